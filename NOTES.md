@@ -1,0 +1,34 @@
+# Notes
+
+## Open questions
+- **Should an upgrade from an unaffected release to a broken one warn?** The phone gains a bug, but
+  the brief says that a warning needs a release that "has a fix". So it doesn't warn.
+- **Do the bugs already filed affect a new release?** The brief doesn't say. They all do, until the
+  lead says otherwise, since a false alarm costs less than a missed one. When adding a release, the
+  lead can name one that it was just branched from. It then starts with that one's fixes and
+  "unaffected" rulings, but not its claims.
+- **May upgrades form a loop,** as between a beta and a stable release? They may, and warnings follow
+  them both ways.
+
+## Rules that always hold
+Who may see and do what:
+- A **visitor**, or someone **waiting** to be let in, sees nothing of the team's work and changes
+  none of it.
+- An **engineer** sees all of the work. They claim jobs, give them back, mark them done, reopen
+  their own fixes and write notes.
+- A **lead** does all that too. Only a lead changes releases, upgrades and bugs, frees or reopens
+  someone else's job, sees email addresses and gives out roles.
+
+The work:
+1. A warning appears exactly when a release has a fix, and an affected release that can be reached
+   from it by one or more upgrades lacks it. What lies between the two makes no difference.
+2. A job with a warning comes before every job without one.
+3. A job has one engineer at a time. Nobody gets a job except by claiming it while it's free.
+4. Only the engineer who has a job can mark it done.
+5. Nobody loses a job or a fix, unless they or a lead say so.
+6. Only a lead can declare a release unaffected, or take that back.
+7. An upgrade joins two different releases that exist, and a job belongs to a bug and a release that
+   exist.
+
+## Other rules that you'd notice
+- A claimed job still lacks its fix, so its warning stays until it's done.
