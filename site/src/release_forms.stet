@@ -1,0 +1,59 @@
+// The lead's dialogs for adding a release and editing one.
+import editing { Draft }
+import widgets/dialog
+import ../../src/releases { Release, ReleaseDetails }
+import ./layout { Field }
+
+pub view NewReleaseDialog(on.close) {
+  var draft = Draft<ReleaseDetails>.blank()
+
+  <dialog.Dialog aria-label="New release" on.close={on.close()}>
+    <form
+      edits={edit @draft}
+      key={1}
+      on.submit={
+        _ = await Server.releases.add(form)
+        on.close()
+      }
+    >
+      <h2>"New release"</h2>
+      <ReleaseFields release={edit @draft}/>
+      <footer>
+        <button type="button" on.click={on.close()}>"Cancel"</button>
+        <button class="primary">"Add"</button>
+      </footer>
+    </form>
+  </dialog.Dialog>
+}
+
+pub view ReleaseEditor(release: Release, on.close) {
+  var draft = Draft.of(release.details)
+
+  <dialog.Dialog aria-label="Edit release" on.close={on.close()}>
+    <form
+      edits={edit @draft}
+      key={release.id}
+      on.submit={
+        await Server.releases.update(release.id, form)
+        on.close()
+      }
+    >
+      <h2>"Edit {release.details.name}"</h2>
+      <ReleaseFields release={edit @draft}/>
+      <footer>
+        <button type="button" on.click={on.close()}>"Cancel"</button>
+        <button class="primary">"Save"</button>
+      </footer>
+    </form>
+  </dialog.Dialog>
+}
+
+view ReleaseFields(edit release: Draft<ReleaseDetails>) {
+  <Field label="Name" value={edit @release.name} placeholder="OS 15" required autofocus/>
+  <Field label="Kernel" value={edit @release.kernel} placeholder="6.6 LTS"/>
+  <Field
+    label="Phones that run it"
+    value={edit @release.phones}
+    placeholder="Aurora 8, Aurora 8 Pro"
+  />
+}

@@ -1,0 +1,79 @@
+// The releases that the team maintains. Only a lead gets the controls that change them.
+import calls
+import icons { Icon }
+import widgets/dialog
+import widgets/menus
+import ../../src/account
+import ../../src/releases { Release }
+import ./layout { Shell }
+import ./release_forms { NewReleaseDialog, ReleaseEditor }
+
+view ReleasesScreen() at "/releases" in Shell {
+  live me = await Server.account.me()
+  live all = await Server.releases.list()
+  var is_adding = false
+
+  <title>"Releases"</title>
+  <header>
+    <hgroup>
+      <h1>"Releases"</h1><p>"What the team maintains, and how phones move between them."</p>
+    </hgroup>
+    if @me.is_lead {
+      <button class="primary" on.click={@is_adding = true}>
+        <Icon name={icons.plus}/>"Add a release"
+      </button>
+    }
+  </header>
+  if @all.is_empty() {
+    <div class="empty">
+      <h2>"No releases yet"</h2><p>"The lead lists them here, oldest first."</p>
+    </div>
+  }
+  <ul class="cards" tabindex="-1">
+    for release in @all {
+      <ReleaseCard release={release} may_change={@me.is_lead}/>
+    }
+  </ul>
+  if @is_adding { <NewReleaseDialog on.close={@is_adding = false}/> }
+}
+
+view ReleaseCard(release: Release, may_change: Bool) {
+  <li class="card stack release">
+    <div class="row">
+      <h3>{release.details.name}</h3>
+      if not release.details.kernel.is_blank() {
+        <span class="badge">{release.details.kernel}</span>
+      }
+      if may_change { <ReleaseMenu release={release}/> }
+    </div>
+    if not release.details.phones.is_blank() {
+      <p class="muted with-icon"><Icon name={icons.smartphone}/>{release.details.phones}</p>
+    }
+  </li>
+}
+
+view ReleaseMenu(release: Release) {
+  live decision = calls.deciding_on(release)
+  var is_editing = false
+
+  action remove() {
+    skip if running
+
+    is_sure = await dialog.confirm(
+      "Remove {release.details.name}?",
+      detail: "This can't be undone.",
+      accept: "Remove release",
+      is_destructive: true,
+    )
+    if is_sure { await Server.releases.remove(@decision.seen) }
+  }
+
+  <menus.Menu class="ghost icon small end" aria-label="Change {release.details.name}">
+    view label() { <Icon name={icons.ellipsis}/> }
+    <menus.MenuItem on.click={@is_editing = true}>"Edit"</menus.MenuItem>
+    <menus.MenuItem on.click={remove()}>"Remove"</menus.MenuItem>
+  </menus.Menu>
+  if @is_editing {
+    <ReleaseEditor release={release} on.close={@is_editing = false}/>
+  }
+}

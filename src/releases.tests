@@ -1,0 +1,55 @@
+import test_tabs { css }
+import server/scenarios { TestClient }
+import ./account { signed_in }
+import ./main { play }
+import ./people { invited }
+
+with scenarios
+
+pub fn add_release(lead: TestClient, name: Str) -> Text {
+  lead.send(Server.releases.add(ReleaseDetails { name }))
+}
+
+test "the lead adds, renames and removes a release" with test_tabs {
+  play(() => {
+    tab = signed_in("lead").open_tab("/releases")
+    expect tab.is_visible("No releases yet")
+    tab.click("Add a release")
+    tab.type("Name", "OS 14")
+    tab.type("Kernel", "6.1 LTS")
+    tab.click("Add")
+    expect tab.texts(css(".release h3")) == ["OS 14"] and tab.is_visible("6.1 LTS")
+
+    tab.click("Change OS 14")
+    tab.click("Edit")
+    tab.type("Name", "OS 15")
+    tab.click("Save")
+    expect tab.texts(css(".release h3")) == ["OS 15"]
+
+    tab.click("Change OS 15")
+    tab.click("Remove")
+    tab.click("Remove release")
+    expect tab.is_visible("No releases yet")
+  })
+}
+
+test "two releases can't have names that look alike" {
+  play(() => {
+    lead = signed_in("lead")
+    (_, second) = (add_release(lead, "OS 14"), add_release(lead, "OS 15"))
+    expect add_release(lead, " os 14") fails e
+      and e.message == "There's already a release called OS 14."
+    renaming = Edit.of(ReleaseDetails { name: "OS 15" }, ReleaseDetails { name: "OS 14" })
+    expect lead.send(Server.releases.update(second, renaming)) fails e and e.kind is :invalid
+  })
+}
+
+test "an engineer sees the releases, but can't change them" with test_tabs {
+  play(() => {
+    (_, (ann, _)) = (add_release(signed_in("lead"), "OS 14"), invited("ann"))
+    tab = ann.open_tab("/releases")
+    expect tab.texts(css(".release h3")) == ["OS 14"]
+    expect not tab.is_visible("Add a release") and not tab.is_visible("Change OS 14")
+    expect add_release(ann, "OS 15") fails e and e.message == "Only the lead can add a release."
+  })
+}
