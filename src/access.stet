@@ -3,7 +3,7 @@
 import calls
 import server/backend { Tx, User }
 import ./roles
-import ./state { Release, State }
+import ./state { Release, State, Upgrade }
 
 // A caller who has been let in. Only this module can make one, so an export can't skip the check.
 pub check Teammate { pub readonly id: Text, pub readonly is_lead: Bool }
@@ -37,3 +37,5 @@ pub fn releases(db: State, _: Teammate) -> Map<Text, Release> { db.releases.all(
 pub fn release(db: State, _: Teammate, id: Str) -> Release {
   db.releases.get(id) else fail calls.not_found("That release has been removed.")
 }
+
+pub fn upgrades(db: State, _: Teammate) -> List<Upgrade> { db.upgrades.all().keys() }

@@ -7,11 +7,20 @@ import ./state { State }
 
 pub type ReleaseDetails = state.ReleaseDetails
 
-pub data Release { key id: Text, details: ReleaseDetails }
+// `upgrades_to` has the ids of the releases that are one upgrade away.
+pub data Release { key id: Text, details: ReleaseDetails, upgrades_to: List<Text> }
+
+fn shown(db: State, viewer: Teammate, id: Str) -> Release {
+  Release {
+    id,
+    details: access.release(db, viewer, id).details,
+    upgrades_to: access.upgrades(db, viewer).filter(it => it.0 == id).map(it => it.1),
+  }
+}
 
 export query list(user: User, db: State) -> List<Release> {
-  access.releases(db, access.viewer(user))
-    .map((id, saved) => Release { id, details: saved.details })
+  viewer = access.viewer(user)
+  access.releases(db, viewer).map((id, _) => shown(db, viewer, id))
 }
 
 export mutation add(edit db: State, edit tx: Tx, details: ReleaseDetails) -> Text {
@@ -38,7 +47,8 @@ export mutation update(
 export mutation remove(edit db: State, edit tx: Tx, seen: Seen<Release>) {
   lead = access.lead(tx, "remove a release")
   id = seen.value.id
-  seen.check_unchanged(Release { id, details: access.release(db, lead, id).details })
+  seen.check_unchanged(shown(db, lead, id))
+  for upgrade in db.upgrades_touching(id) { db.upgrades.remove(upgrade) }
   db.releases.remove(id)
 }
 

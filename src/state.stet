@@ -20,13 +20,21 @@ pub data ReleaseDetails { name: ReleaseName, kernel: ShortText = "", phones: Sho
 
 pub data Release { details: ReleaseDetails }
 
+// The ids of the release that a phone leaves, and of the one that it gets.
+pub type Upgrade = (Text, Text)
+
 pub type State {
   // By user id. Show these to others, and not email addresses.
   pub names: store.Table<Text, UserName> = store.Table(),
   pub releases: store.Table<Text, Release> = store.Table(),  // by id
+  pub upgrades: store.Table<Upgrade, ()> = store.Table(),
 }
 
 pub State is store.Tables
+
+pub fn State.upgrades_touching(self, release_id: Str) -> List<Upgrade> {
+  @upgrades.all().keys().filter(((from, to)) => from == release_id or to == release_id)
+}
 
 pub const database = saved_state.Database<State>.new()
 
@@ -47,7 +55,7 @@ pub State is saved_state.Stored {
   // This runs after every change, and nothing is saved if a rule is broken. Each is also proved for
   // every mutation, including any that's added later.
   fn rules(before: State, after: State, edit tx: saved_state.Tx) {
-    State { names, releases } = after
+    State { names, releases, upgrades } = after
     is_lead = roles.is_lead(tx.role)
 
     only_own_name = names.all_changes(before.names, (user_id, _, _) => user_id == tx.user_id)
@@ -55,7 +63,25 @@ pub State is saved_state.Stored {
     proved require kept_names
 
     is_same_plan = releases.all_changes(before.releases, (_, _, _) => false)
-    kept_plan = tx.keeps_rule("only a lead can change releases", is_lead or is_same_plan)
+      and upgrades.all_changes(before.upgrades, (_, _, _) => false)
+    kept_plan =
+      tx.keeps_rule("only a lead can change releases and upgrades", is_lead or is_same_plan)
     proved require kept_plan
+  }
+
+  fn invariants(before: State, after: State, edit checks: saved_state.Checks) {
+    State { releases, upgrades, .. } = after
+    joins_releases = upgrades.all_changes(before.upgrades, (upgrade, _, row) => {
+      row is none
+        or (upgrade.0 != upgrade.1 and releases.has(upgrade.0) and releases.has(upgrade.1))
+    })
+
+    checks.guard_rule("an upgrade joins two different releases", joins_releases)
+
+    leaves_nothing = releases.all_changes(before.releases, (id, _, release) => {
+      release is not none or after.upgrades_touching(id).is_empty()
+    })
+
+    checks.guard_rule("nothing refers to a release that was removed", leaves_nothing)
   }
 }

@@ -6,6 +6,7 @@ const some_release = Release { details: ReleaseDetails { name: "Some release" } 
 fn sample_state() -> State {
   var sample = State {}
   for id in ["a", "b", "c", "d"] { sample.releases.insert(id, some_release) }
+  sample.upgrades.insert(("a", "b"), ())
   sample
 }
 
@@ -32,4 +33,15 @@ test "only a lead can set someone else's name" {
 test "only a lead can change the releases" {
   expect is_allowed("lead", db => db.releases.put("new", some_release))
   expect not is_allowed(each("ann", "stranger"), db => db.releases.put("new", some_release))
+}
+
+test "only a lead can change the upgrades" {
+  expect is_allowed("lead", db => db.upgrades.remove(("a", "b")))
+  expect not is_allowed("ann", db => db.upgrades.remove(("a", "b")))
+}
+
+test "an upgrade joins two different releases that exist" {
+  expect is_allowed("lead", db => db.upgrades.put(("b", "a"), ()))
+  expect not is_allowed("lead", db => db.upgrades.put(each(("a", "a"), ("a", "x"), ("x", "a")), ()))
+  expect not is_allowed("lead", db => db.releases.remove(each("a", "b")))
 }

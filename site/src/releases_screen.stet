@@ -7,6 +7,7 @@ import ../../src/account
 import ../../src/releases { Release }
 import ./layout { Shell }
 import ./release_forms { NewReleaseDialog, ReleaseEditor }
+import ./upgrade_picker { UpgradePicker }
 
 view ReleasesScreen() at "/releases" in Shell {
   live me = await Server.account.me()
@@ -31,13 +32,13 @@ view ReleasesScreen() at "/releases" in Shell {
   }
   <ul class="cards" tabindex="-1">
     for release in @all {
-      <ReleaseCard release={release} may_change={@me.is_lead}/>
+      <ReleaseCard release={release} all={@all} may_change={@me.is_lead}/>
     }
   </ul>
   if @is_adding { <NewReleaseDialog on.close={@is_adding = false}/> }
 }
 
-view ReleaseCard(release: Release, may_change: Bool) {
+view ReleaseCard(release: Release, all: List<Release>, may_change: Bool) {
   <li class="card stack release">
     <div class="row">
       <h3>{release.details.name}</h3>
@@ -48,6 +49,15 @@ view ReleaseCard(release: Release, may_change: Bool) {
     </div>
     if not release.details.phones.is_blank() {
       <p class="muted with-icon"><Icon name={icons.smartphone}/>{release.details.phones}</p>
+    }
+    <small class="muted">"Upgrades to"</small>
+    if may_change {
+      <UpgradePicker release={release} all={all}/>
+    } else {
+      names = all.filter(it => release.upgrades_to.has(it.id)).map(it => Text(it.details.name))
+      <p class="targets">
+        if names.is_empty() { "Nothing" } else { {names.join(", ")} }
+      </p>
     }
   </li>
 }
@@ -61,7 +71,7 @@ view ReleaseMenu(release: Release) {
 
     is_sure = await dialog.confirm(
       "Remove {release.details.name}?",
-      detail: "This can't be undone.",
+      detail: "Its upgrades go with it. This can't be undone.",
       accept: "Remove release",
       is_destructive: true,
     )
