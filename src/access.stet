@@ -2,8 +2,9 @@
 // test the caller themselves.
 import calls
 import server/backend { Tx, User }
+import ../share/upgrade_paths { Upgrade }
 import ./roles
-import ./state { Release, State, Upgrade }
+import ./state { Release, State }
 
 // A caller who has been let in. Only this module can make one, so an export can't skip the check.
 pub check Teammate { pub readonly id: Text, pub readonly is_lead: Bool }

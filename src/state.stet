@@ -4,6 +4,7 @@ import unicode
 import server/members
 import server/saved_state
 import server/store
+import ../share/upgrade_paths { Upgrade }
 import ./roles { Role }
 
 // A form shows the message that follows each `where`.
@@ -19,9 +20,6 @@ pub type ShortText = Text where it.char_count() <= 80, "Keep this to 80 characte
 pub data ReleaseDetails { name: ReleaseName, kernel: ShortText = "", phones: ShortText = "" }
 
 pub data Release { details: ReleaseDetails }
-
-// The ids of the release that a phone leaves, and of the one that it gets.
-pub type Upgrade = (Text, Text)
 
 pub type State {
   // By user id. Show these to others, and not email addresses.
