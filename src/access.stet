@@ -2,9 +2,10 @@
 // test the caller themselves.
 import calls
 import server/backend { Tx, User }
+import server/private_rows { Private }
 import ../share/upgrade_paths { Upgrade }
 import ./roles
-import ./state { Release, State }
+import ./state { Bug, Job, Release, State }
 
 // A caller who has been let in. Only this module can make one, so an export can't skip the check.
 pub check Teammate { pub readonly id: Text, pub readonly is_lead: Bool }
@@ -40,3 +41,27 @@ pub fn release(db: State, _: Teammate, id: Str) -> Release {
 }
 
 pub fn upgrades(db: State, _: Teammate) -> List<Upgrade> { db.upgrades.all().keys() }
+
+// ## Bugs
+
+// Every private row belongs to the team as a whole.
+const team = "team"
+
+pub fn for_team<T>(take row: T) -> Private<T> { Private(team, row) }
+
+// This is the only way to look inside a private row, as main.stet claims.
+pub fn open<T: Copy + Owned>(stored: Private<T>, _: Teammate) -> T {
+  copy (stored.read(private_rows.read_as(team)) else panic("only for_team makes private rows"))
+}
+
+pub fn bug(db: State, viewer: Teammate, number: Int) -> Bug {
+  stored = db.bugs.get(number)
+    else fail calls.not_found("There's no bug #{number}. It may have been deleted.")
+  open(stored, viewer)
+}
+
+// ## Jobs
+
+pub fn job(db: State, _: Teammate, number: Int, release_id: Text) -> Job {
+  db.job(number, release_id)
+}

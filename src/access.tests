@@ -2,6 +2,7 @@ import server/access_test { Customer }
 import server/scenarios { anonymous }
 import server/two_worlds
 import ./account { joined, signed_in }
+import ./bugs { BugDetails }
 import ./main { play }
 import ./people { invited }
 import ./releases { add_release }
@@ -27,12 +28,25 @@ test "only a lead can tell what someone's email address is" with scenarios {
   })
 }
 
+test "nobody outside the team can tell that a bug has been filed" with scenarios {
+  set_time_limit(5m)
+  two_worlds.run(play, worlds => {
+    lead = signed_in("lead")
+    _ = add_release(lead, "A")
+    _ = worlds.secretly(
+      owner: lead,
+      outsiders: [joined("mal"), anonymous()],
+      () => lead.post_call(Server.bugs.add([], BugDetails { title: "Root hole" })),
+    )
+  })
+}
+
 // These list what a role may use, after `except`, so that a route that's added later is refused.
 const refused_to_strangers =
   "/_calls/* except /_calls/account/* /_calls/reset/* /_calls/session /_calls/sign_out"
 
 const refused_to_engineers = """
-  {refused_to_strangers} /_calls/releases/list
+  {refused_to_strangers} /_calls/releases/list /_calls/board/*
   """
 
 // This is called for each of two users, on one server.
@@ -41,6 +55,7 @@ fn set_up_users(name: Str) -> Customer {
   ((engineer, _), (leaver, leaver_id)) = (invited(name), invited("left-{name}", :lead))
   lead.send(Server.people.set_disabled(leaver_id, true))
   _ = add_release(lead, "{name} 1")
+  _ = lead.send(Server.bugs.add([], BugDetails { title: "{name}'s bug" }))
   Customer {
     people: [lead, copy engineer, copy stranger],
     refused: [

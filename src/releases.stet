@@ -49,6 +49,7 @@ export mutation remove(edit db: State, edit tx: Tx, seen: Seen<Release>) {
   id = seen.value.id
   seen.check_unchanged(shown(db, lead, id))
   for upgrade in db.upgrades_touching(id) { db.upgrades.remove(upgrade) }
+  for bug in db.bugs_touching(id) { db.jobs.remove((bug, id)) }
   db.releases.remove(id)
 }
 

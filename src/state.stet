@@ -2,9 +2,11 @@
 // synced to a log on disk before the reply is sent.
 import unicode
 import server/members
+import server/private_rows { Private }
 import server/saved_state
 import server/store
 import ../share/upgrade_paths { Upgrade }
+import ../share/work { Severity, Stage }
 import ./roles { Role }
 
 // A form shows the message that follows each `where`.
@@ -15,23 +17,62 @@ pub type ReleaseName = Text
   where not unicode.trim(it).is_empty() and it.char_count() <= 24,
     "Enter a name of up to 24 characters."
 
+pub type Title = Text
+  where not unicode.trim(it).is_empty() and it.char_count() <= 120,
+    "Enter a title of up to 120 characters."
+
 pub type ShortText = Text where it.char_count() <= 80, "Keep this to 80 characters."
+pub type Remark = Text where it.char_count() <= 200, "Keep this to 200 characters."
+pub type LongText = Text where it.char_count() <= 4_000, "Keep this to 4,000 characters."
 
 pub data ReleaseDetails { name: ReleaseName, kernel: ShortText = "", phones: ShortText = "" }
 
 pub data Release { details: ReleaseDetails }
+
+pub data BugDetails {
+  title: Title,
+  severity: Severity = :medium,
+  reference: ShortText = "",  // a CVE, or its id in another tracker
+  description: LongText = "",
+}
+
+pub data Bug { details: BugDetails, filed_at: Moment }
+
+// A job has room for only one engineer: the one who has claimed it, or who fixed it.
+pub data Job {
+  stage: Stage = :open,
+  engineer_id: Text? = none,
+  remark: Remark = "",  // the fix's commit, or the reason for the stage
+  since: Moment? = none,
+} where (engineer_id is not none) == (stage is :claimed | :fixed)
 
 pub type State {
   // By user id. Show these to others, and not email addresses.
   pub names: store.Table<Text, UserName> = store.Table(),
   pub releases: store.Table<Text, Release> = store.Table(),  // by id
   pub upgrades: store.Table<Upgrade, ()> = store.Table(),
+
+  // By number. These describe holes that are still open on people's phones, so they're private.
+  pub bugs: store.Table<Int, Private<Bug>> = store.Table(),
+  pub last_bug: Int = 0,
+
+  // By bug and release. A job that has no row is open, so none can be lost by never being added.
+  pub jobs: store.Table<(Int, Text), Job> = store.Table(),
 }
 
 pub State is store.Tables
 
 pub fn State.upgrades_touching(self, release_id: Str) -> List<Upgrade> {
   @upgrades.all().keys().filter(((from, to)) => from == release_id or to == release_id)
+}
+
+pub fn State.job(self, bug: Int, release_id: Text) -> Job {
+  @jobs.get((bug, release_id)) else Job {}
+}
+
+// The bugs that have a saved job in this release.
+pub fn State.bugs_touching(self, release_id: Str) -> List<Int> {
+  @jobs.all().keys().filter(key => key.1 == release_id).map(key => key.0)
 }
 
 pub const database = saved_state.Database<State>.new()
@@ -53,7 +94,7 @@ pub State is saved_state.Stored {
   // This runs after every change, and nothing is saved if a rule is broken. Each is also proved for
   // every mutation, including any that's added later.
   fn rules(before: State, after: State, edit tx: saved_state.Tx) {
-    State { names, releases, upgrades } = after
+    State { names, releases, upgrades, bugs, last_bug: _, jobs } = after
     is_lead = roles.is_lead(tx.role)
 
     only_own_name = names.all_changes(before.names, (user_id, _, _) => user_id == tx.user_id)
@@ -62,13 +103,22 @@ pub State is saved_state.Stored {
 
     is_same_plan = releases.all_changes(before.releases, (_, _, _) => false)
       and upgrades.all_changes(before.upgrades, (_, _, _) => false)
+      and bugs.all_changes(before.bugs, (_, _, _) => false)
     kept_plan =
-      tx.keeps_rule("only a lead can change releases and upgrades", is_lead or is_same_plan)
+      tx.keeps_rule("only a lead can change releases, upgrades and bugs", is_lead or is_same_plan)
     proved require kept_plan
+
+    is_no_ruling = jobs.all_changes(before.jobs, (_, was, now) => {
+      was?.stage != :unaffected and now?.stage != :unaffected
+    })
+
+    kept_rulings =
+      tx.keeps_rule("only a lead says whether a release is affected", is_lead or is_no_ruling)
+    proved require kept_rulings
   }
 
   fn invariants(before: State, after: State, edit checks: saved_state.Checks) {
-    State { releases, upgrades, .. } = after
+    State { releases, upgrades, bugs, jobs, .. } = after
     joins_releases = upgrades.all_changes(before.upgrades, (upgrade, _, row) => {
       row is none
         or (upgrade.0 != upgrade.1 and releases.has(upgrade.0) and releases.has(upgrade.1))
@@ -77,9 +127,22 @@ pub State is saved_state.Stored {
     checks.guard_rule("an upgrade joins two different releases", joins_releases)
 
     leaves_nothing = releases.all_changes(before.releases, (id, _, release) => {
-      release is not none or after.upgrades_touching(id).is_empty()
+      release is not none
+        or (after.upgrades_touching(id).is_empty() and after.bugs_touching(id).is_empty())
     })
 
     checks.guard_rule("nothing refers to a release that was removed", leaves_nothing)
+
+    has_parents = jobs.all_changes(
+      before.jobs,
+      (key, _, job) => job is none or (bugs.has(key.0) and releases.has(key.1)),
+    )
+    checks.guard_rule("a job's bug and release exist", has_parents)
+
+    leaves_no_rows = bugs.all_changes(before.bugs, (number, _, bug) => {
+      bug is not none or jobs.count_under(number) == 0
+    })
+
+    checks.guard_rule("nothing refers to a bug that was deleted", leaves_no_rows)
   }
 }

@@ -3,10 +3,21 @@
 
 const some_release = Release { details: ReleaseDetails { name: "Some release" } }
 
+fn some_bug() -> Private<Bug> {
+  Private("team", Bug { details: BugDetails { title: "Leak" }, filed_at: Moment.epoch() })
+}
+
+fn held(stage: Stage, engineer_id: Text) -> Job { Job { stage, engineer_id } }
+
+// Bug 1 is open in release a. Ann has claimed it in b and fixed it in c, and d is unaffected.
 fn sample_state() -> State {
   var sample = State {}
   for id in ["a", "b", "c", "d"] { sample.releases.insert(id, some_release) }
   sample.upgrades.insert(("a", "b"), ())
+  sample.bugs.insert(1, some_bug())
+  sample.jobs.insert((1, "b"), held(:claimed, "ann"))
+  sample.jobs.insert((1, "c"), held(:fixed, "ann"))
+  sample.jobs.insert((1, "d"), Job { stage: :unaffected })
   sample
 }
 
@@ -44,4 +55,22 @@ test "an upgrade joins two different releases that exist" {
   expect is_allowed("lead", db => db.upgrades.put(("b", "a"), ()))
   expect not is_allowed("lead", db => db.upgrades.put(each(("a", "a"), ("a", "x"), ("x", "a")), ()))
   expect not is_allowed("lead", db => db.releases.remove(each("a", "b")))
+}
+
+test "only a lead can change the bugs" {
+  expect is_allowed("lead", db => db.bugs.put(2, some_bug()))
+  expect not is_allowed("ann", db => db.bugs.put(2, some_bug()))
+}
+
+test "a job's bug and release exist" {
+  expect not is_allowed("lead", db => db.jobs.put(each((2, "a"), (1, "x")), Job {}))
+  expect not is_allowed("lead", db => db.bugs.remove(1))
+  expect not is_allowed("lead", db => db.releases.remove("d"))
+}
+
+test "only a lead says whether a release is affected" {
+  user_id = each("lead", "ann")
+  ruling = Job { stage: :unaffected }
+  expect is_allowed(user_id, db => db.jobs.put((1, each("a", "b")), ruling)) == (user_id == "lead")
+  expect is_allowed(user_id, db => db.jobs.remove((1, "d"))) == (user_id == "lead")
 }

@@ -1,0 +1,20 @@
+// The words that the server and the page both use for the team's work.
+
+// The worst comes first.
+pub table Severity | label: Str {
+  critical         | "Critical"
+  high             | "High"
+  medium           | "Medium"
+  low              | "Low"
+}
+
+// How far one bug's fix has got in one release.
+pub table Stage | label: Str {
+  open          | "Needs fix"
+  claimed       | "Claimed"
+  fixed         | "Fixed"
+  unaffected    | "Unaffected"
+}
+
+// Whether a phone on the release has the bug.
+pub fn Stage.lacks_fix(self) -> Bool { self is :open | :claimed }

@@ -1,0 +1,51 @@
+// Filing, editing and removing bugs, which only a lead does.
+import calls { Edit, Seen }
+import server/backend { Tx }
+import ./access
+import ./state { Job, State }
+
+pub type BugDetails = state.BugDetails
+
+// The page sends the releases that the bug doesn't affect, and not those that it does. So one that
+// was added while the form was open counts as affected, and isn't ruled out unseen.
+export mutation add(
+  edit db: State,
+  edit tx: Tx,
+  unaffected: List<Text>,
+  details: BugDetails,
+) -> Int {
+  lead = access.lead(tx, "file a bug")
+  releases = access.releases(db, lead).keys()
+  if releases.all(id => unaffected.has(id)) {
+    fail calls.invalid("Choose at least one release that the bug affects.")
+  }
+
+  db.last_bug += 1
+  bug = copy db.last_bug
+  db.bugs.insert(bug, access.for_team(state.Bug { details, filed_at: tx.now }))
+  for id in releases {
+    if unaffected.has(id) {
+      db.jobs.put((bug, id), Job { stage: :unaffected, since: tx.now })
+    }
+  }
+
+  bug
+}
+
+export mutation update(
+  edit db: State,
+  edit tx: Tx,
+  bug: Int,
+  change: Edit<BugDetails>,
+) -> BugDetails {
+  saved = access.bug(db, access.lead(tx, "edit a bug"), bug)
+  details = change.over(saved.details)
+  db.bugs.put(bug, access.for_team(state.Bug { ..saved, details }))
+  details
+}
+
+export mutation remove(edit db: State, edit tx: Tx, bug: Int, seen: Seen<BugDetails>) {
+  seen.check_unchanged(access.bug(db, access.lead(tx, "delete a bug"), bug).details)
+  for key in db.jobs.all().under(bug).keys() { db.jobs.remove(key) }
+  db.bugs.remove(bug)
+}

@@ -1,0 +1,52 @@
+import server/scenarios { kill, start }
+import ./main { play }
+import ./releases { add_release }
+import ./team { Team }
+
+with scenarios
+
+test "a bug affects every release that the lead hasn't ruled out, even a later one" {
+  play(() => {
+    team = Team()
+    bug = team.file("Leak", unaffected: ["B", "D"])
+    _ = add_release(team.lead, "E")
+    expect team.stages(bug) == [:open, :unaffected, :open, :unaffected, :open]
+    team.lead.send(Server.releases.remove(Seen.of(team.release("B"))))
+    expect team.stages(bug) == [:open, :open, :unaffected, :open]
+  })
+}
+
+test "a bug has to affect a release, and only the lead can file one" {
+  play(() => {
+    team = Team()
+    expect team.file("Leak", unaffected: ["A", "B", "C", "D"]) fails e and e.kind is :invalid
+    expect team.ann.send(Server.bugs.add([], BugDetails { title: "Leak" })) fails e
+      and e.message == "Only the lead can file a bug."
+  })
+}
+
+test "a bug isn't deleted from a screen that's behind, and its number isn't used again" {
+  play(() => {
+    team = Team()
+    (bug, as_filed) = (team.file("Leak", unaffected: ["A"]), BugDetails { title: "Leak" })
+    edited =
+      team.lead.send(Server.bugs.update(bug, Edit.of(as_filed, BugDetails { title: "Hang" })))
+    expect team.lead.send(Server.bugs.remove(bug, Seen.of(as_filed))) fails e
+      and e.code == "changed_elsewhere"
+    team.lead.send(Server.bugs.remove(bug, Seen.of(edited)))
+    expect team.stages(bug) fails e and e.kind is :not_found
+    expect team.file("Crash") == 2
+  })
+}
+
+test "a bug is filed once, even if it's sent again after the server is killed" {
+  play(() => {
+    team = Team()
+    same_call = team.lead.with_header("idempotency-key", "k1")
+    filing = Server.bugs.add([], BugDetails { title: "Leak" })
+    expect same_call.send(filing) == 1
+    kill()
+    start([])
+    expect same_call.send(filing) == 1 and team.file("Crash") == 2
+  })
+}
