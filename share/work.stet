@@ -18,3 +18,13 @@ pub table Stage | label: Str {
 
 // Whether a phone on the release has the bug.
 pub fn Stage.lacks_fix(self) -> Bool { self is :open | :claimed }
+
+// What someone can do to a job.
+pub table Move       | label: Str {
+  pick_up            | "Claim"
+  mark_done          | "Mark done"
+  give_back          | "Unclaim"
+  reopen             | "Reopen"
+  declare_unaffected | "Declare unaffected"
+  declare_affected   | "Declare affected"
+}

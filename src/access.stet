@@ -4,6 +4,8 @@ import calls
 import server/backend { Tx, User }
 import server/private_rows { Private }
 import ../share/upgrade_paths { Upgrade }
+import ../share/work { Move, Stage }
+import ./account
 import ./roles
 import ./state { Bug, Job, Release, State }
 
@@ -64,4 +66,60 @@ pub fn bug(db: State, viewer: Teammate, number: Int) -> Bug {
 
 pub fn job(db: State, _: Teammate, number: Int, release_id: Text) -> Job {
   db.job(number, release_id)
+}
+
+// The page offers just these, so it can't disagree with `job_to_move`.
+pub fn moves(viewer: Teammate, saved: Job) -> List<Move> {
+  Move.all.filter(move => may_make(viewer, move, saved))
+}
+
+pub fn job_to_move(db: State, caller: Teammate, number: Int, release_id: Text, move: Move) -> Job {
+  _ = bug(db, caller, number)
+  _ = release(db, caller, release_id)
+  saved = db.job(number, release_id)
+  if not may_make(caller, move, saved) { fail calls.forbidden(refusal(db, caller, move, saved)) }
+  saved
+}
+
+fn may_make(caller: Teammate, move: Move, saved: Job) -> Bool {
+  // The rules would all hold if every move were refused, so these say that work can get done.
+  claim if move is :pick_up and saved.stage is :open { result }
+  claim if move is :mark_done and saved.stage is :claimed and saved.engineer_id == caller.id {
+    result
+  }
+
+  is_legal(move, saved.stage, is_own: saved.engineer_id == caller.id, is_lead: caller.is_lead)
+}
+
+table is_legal(move: Move, stage: Stage, is_own: Bool, is_lead: Bool) -> Bool {
+  :pick_up            | :open             | _    | _    => true
+  :mark_done          | :claimed          | true | _    => true
+  :give_back          | :claimed          | true | _    => true
+  :give_back          | :claimed          | _    | true => true
+  :reopen             | :fixed            | true | _    => true
+  :reopen             | :fixed            | _    | true => true
+  :declare_unaffected | :open or :claimed | _    | true => true
+  :declare_affected   | :unaffected       | _    | true => true
+  _                   | _                 | _    | _    => false
+}
+
+// Most refusals come from a screen that's behind, so this says how the job stands now.
+fn refusal(db: State, caller: Teammate, move: Move, saved: Job) -> Text {
+  if move is :declare_unaffected | :declare_affected and not caller.is_lead {
+    return "Only the lead can say whether a release is affected."
+  }
+
+  engineer_id = saved.engineer_id else ""
+  who_has: Text = if engineer_id == caller.id {
+    "You've"
+  } else {
+    "{account.name_of(db, engineer_id)} has"
+  }
+
+  match saved.stage {
+    :open => "This job is open, and nobody has claimed it."
+    :claimed => "{who_has} claimed this job."
+    :fixed => "{who_has} marked this job done."
+    :unaffected => "The lead has declared this release unaffected."
+  }
 }

@@ -47,6 +47,7 @@ const refused_to_strangers =
 
 const refused_to_engineers = """
   {refused_to_strangers} /_calls/releases/list /_calls/board/*
+  /_calls/jobs/pick_up /_calls/jobs/mark_done /_calls/jobs/give_back /_calls/jobs/reopen
   """
 
 // This is called for each of two users, on one server.

@@ -1,5 +1,6 @@
-// What the server saves, and the rules that it follows. Rows are held in memory, and each change is
-// synced to a log on disk before the reply is sent.
+// What the server saves. rules.stet has the rules that every change to it follows.
+part rules
+
 import unicode
 import server/members
 import server/private_rows { Private }
@@ -44,6 +45,7 @@ pub data Job {
   engineer_id: Text? = none,
   remark: Remark = "",  // the fix's commit, or the reason for the stage
   since: Moment? = none,
+  revision: Int = 0,  // goes up with each move
 } where (engineer_id is not none) == (stage is :claimed | :fixed)
 
 pub type State {
@@ -84,65 +86,4 @@ pub const store_options: saved_state.Options = saved_state.Options {
     names: :confirmed_emails,
     top_role: Role.lead.rank(),  // so that a lead who leaves can be removed by another
   },
-}
-
-pub State is saved_state.Stored {
-  keeps_members = true
-  keeps_jobs = true
-  staff_role = Role.lead.rank()  // An export that takes `Staff` is only for leads.
-
-  // This runs after every change, and nothing is saved if a rule is broken. Each is also proved for
-  // every mutation, including any that's added later.
-  fn rules(before: State, after: State, edit tx: saved_state.Tx) {
-    State { names, releases, upgrades, bugs, last_bug: _, jobs } = after
-    is_lead = roles.is_lead(tx.role)
-
-    only_own_name = names.all_changes(before.names, (user_id, _, _) => user_id == tx.user_id)
-    kept_names = tx.keeps_rule("only a lead can set someone else's name", is_lead or only_own_name)
-    proved require kept_names
-
-    is_same_plan = releases.all_changes(before.releases, (_, _, _) => false)
-      and upgrades.all_changes(before.upgrades, (_, _, _) => false)
-      and bugs.all_changes(before.bugs, (_, _, _) => false)
-    kept_plan =
-      tx.keeps_rule("only a lead can change releases, upgrades and bugs", is_lead or is_same_plan)
-    proved require kept_plan
-
-    is_no_ruling = jobs.all_changes(before.jobs, (_, was, now) => {
-      was?.stage != :unaffected and now?.stage != :unaffected
-    })
-
-    kept_rulings =
-      tx.keeps_rule("only a lead says whether a release is affected", is_lead or is_no_ruling)
-    proved require kept_rulings
-  }
-
-  fn invariants(before: State, after: State, edit checks: saved_state.Checks) {
-    State { releases, upgrades, bugs, jobs, .. } = after
-    joins_releases = upgrades.all_changes(before.upgrades, (upgrade, _, row) => {
-      row is none
-        or (upgrade.0 != upgrade.1 and releases.has(upgrade.0) and releases.has(upgrade.1))
-    })
-
-    checks.guard_rule("an upgrade joins two different releases", joins_releases)
-
-    leaves_nothing = releases.all_changes(before.releases, (id, _, release) => {
-      release is not none
-        or (after.upgrades_touching(id).is_empty() and after.bugs_touching(id).is_empty())
-    })
-
-    checks.guard_rule("nothing refers to a release that was removed", leaves_nothing)
-
-    has_parents = jobs.all_changes(
-      before.jobs,
-      (key, _, job) => job is none or (bugs.has(key.0) and releases.has(key.1)),
-    )
-    checks.guard_rule("a job's bug and release exist", has_parents)
-
-    leaves_no_rows = bugs.all_changes(before.bugs, (number, _, bug) => {
-      bug is not none or jobs.count_under(number) == 0
-    })
-
-    checks.guard_rule("nothing refers to a bug that was deleted", leaves_no_rows)
-  }
 }

@@ -74,3 +74,21 @@ test "only a lead says whether a release is affected" {
   expect is_allowed(user_id, db => db.jobs.put((1, each("a", "b")), ruling)) == (user_id == "lead")
   expect is_allowed(user_id, db => db.jobs.remove((1, "d"))) == (user_id == "lead")
 }
+
+test "nobody gets a job except by claiming it while it's free" {
+  expect is_allowed("bo", db => db.jobs.put((1, "a"), held(:claimed, "bo")))
+  expect not is_allowed(each("ann", "lead"), db => db.jobs.put((1, "a"), held(:claimed, "bo")))
+  expect not is_allowed("lead", db => db.jobs.put((1, each("b", "c", "d")), held(:claimed, "lead")))
+  expect not is_allowed("stranger", db => db.jobs.put((1, "a"), held(:claimed, "stranger")))
+}
+
+test "only the engineer who has a job can mark it done" {
+  expect is_allowed("ann", db => db.jobs.put((1, "b"), held(:fixed, "ann")))
+  expect not is_allowed("ann", db => db.jobs.put((1, "a"), held(:fixed, "ann")))
+  expect not is_allowed("lead", db => db.jobs.put((1, "b"), held(:fixed, each("ann", "lead"))))
+}
+
+test "only a lead can change someone else's job" {
+  user_id = each("lead", "ann", "bo")
+  expect is_allowed(user_id, db => db.jobs.put((1, each("b", "c")), Job {})) == (user_id != "bo")
+}

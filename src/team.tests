@@ -1,9 +1,11 @@
 // The team that most scenes start with.
+import calls { ExportCall, Seen }
 import server/scenarios { TestClient }
-import ../share/work { Severity, Stage }
+import ../share/work { Move, Severity, Stage }
 import ./account { signed_in }
 import ./board
 import ./bugs { BugDetails }
+import ./jobs
 import ./people { invited }
 import ./releases { add_release }
 import ./upgrades
@@ -35,4 +37,31 @@ pub fn Team.file(self, title: Str, severity: Severity = :medium, unaffected: [St
 
 pub fn Team.stages(self, bug: Int) -> List<Stage> {
   @lead.send(Server.board.bug(bug)).jobs.map(job => job.stage)
+}
+
+pub fn Team.job(self, bug: Int, release: Str) -> board.Job {
+  row = @lead.send(Server.board.bug(bug))
+  copy (row.jobs.first_where(job => job.release == release) else panic("no such release"))
+}
+
+pub fn Team.make(self, person: TestClient, move: Move, bug: Int, release: Str) {
+  person.send(call_for(move, @job(bug, release)))
+}
+
+pub fn Team.fix(self, person: TestClient, bug: Int, release: Str) {
+  @make(person, :pick_up, bug, release)
+  @make(person, :mark_done, bug, release)
+}
+
+// The call that a page which shows `job` would send.
+pub fn call_for(move: Move, job: board.Job) -> ExportCall<()> {
+  seen = Seen.of(job.version)
+  match move {
+    :pick_up => Server.jobs.pick_up(seen)
+    :mark_done => Server.jobs.mark_done(seen, "abc123")
+    :give_back => Server.jobs.give_back(seen)
+    :reopen => Server.jobs.reopen(seen, "It was reverted")
+    :declare_unaffected => Server.jobs.declare_unaffected(seen, "No such driver")
+    :declare_affected => Server.jobs.declare_affected(seen)
+  }
 }

@@ -1,0 +1,71 @@
+// Moving a job from one stage to another. access.stet says who may make each move.
+import calls { Seen }
+import unicode
+import server/backend { Tx }
+import ../share/work { Move, Stage }
+import ./access
+import ./state { Job, State }
+
+pub type Remark = state.Remark
+
+pub type Reason = Remark
+  where not unicode.trim(it).is_empty(), "Say why, for whoever looks at this next."
+
+// A job as someone saw it. With the revision, a press that arrives late can't undo newer work, even
+// if the job is back in the same stage.
+pub data JobVersion { bug: Int, release_id: Text, revision: Int }
+
+export mutation pick_up(edit db: State, edit tx: Tx, seen: Seen<JobVersion>) {
+  make_move(edit db, edit tx, seen, :pick_up)
+}
+
+export mutation mark_done(edit db: State, edit tx: Tx, seen: Seen<JobVersion>, commit: Remark) {
+  make_move(edit db, edit tx, seen, :mark_done, commit)
+}
+
+export mutation give_back(edit db: State, edit tx: Tx, seen: Seen<JobVersion>) {
+  make_move(edit db, edit tx, seen, :give_back)
+}
+
+export mutation reopen(edit db: State, edit tx: Tx, seen: Seen<JobVersion>, reason: Reason) {
+  make_move(edit db, edit tx, seen, :reopen, reason)
+}
+
+export mutation declare_unaffected(
+  edit db: State,
+  edit tx: Tx,
+  seen: Seen<JobVersion>,
+  reason: Reason,
+) {
+  make_move(edit db, edit tx, seen, :declare_unaffected, reason)
+}
+
+export mutation declare_affected(edit db: State, edit tx: Tx, seen: Seen<JobVersion>) {
+  make_move(edit db, edit tx, seen, :declare_affected)
+}
+
+table stage_after(move: Move) -> Stage {
+  :pick_up                                   => :claimed
+  :mark_done                                 => :fixed
+  :declare_unaffected                        => :unaffected
+  :give_back or :reopen or :declare_affected => :open
+}
+
+fn make_move(edit db: State, edit tx: Tx, seen: Seen<JobVersion>, move: Move, remark: Remark = "") {
+  JobVersion { bug, release_id, .. } = seen.value
+  actor = access.actor(tx)
+
+  // This comes first, since its refusal can say who got there sooner.
+  was = access.job_to_move(db, actor, bug, release_id, move)
+  seen.check_unchanged(JobVersion { bug, release_id, revision: was.revision })
+
+  stage = stage_after(move)
+  engineer_id: Text? = if stage is :claimed | :fixed { actor.id } else { none }
+  db.jobs.put((bug, release_id), Job {
+    stage,
+    engineer_id,
+    remark,
+    since: tx.now,
+    revision: was.revision + 1,
+  })
+}
