@@ -1,11 +1,14 @@
 import server/access_test { Customer }
 import server/scenarios { anonymous }
 import server/two_worlds
+import ../share/work { Move }
 import ./account { joined, signed_in }
 import ./bugs { BugDetails }
 import ./main { play }
 import ./people { invited }
 import ./releases { add_release }
+import ./team { call_for }
+import ./board
 
 // The team shares all of its work, so this tests the roles. It finds each export by itself.
 test "each route refuses the roles that may not use it" with scenarios {
@@ -50,13 +53,22 @@ const refused_to_engineers = """
   /_calls/jobs/pick_up /_calls/jobs/mark_done /_calls/jobs/give_back /_calls/jobs/reopen
   """
 
+// This takes a job through every move, so that the tests have a working call of each.
+const round_trip: List<Move> = [
+  :pick_up, :give_back, :pick_up, :mark_done, :reopen, :declare_unaffected, :declare_affected,
+]
+
 // This is called for each of two users, on one server.
 fn set_up_users(name: Str) -> Customer {
   (lead, stranger) = (signed_in("lead"), joined("new-{name}"))
   ((engineer, _), (leaver, leaver_id)) = (invited(name), invited("left-{name}", :lead))
   lead.send(Server.people.set_disabled(leaver_id, true))
   _ = add_release(lead, "{name} 1")
-  _ = lead.send(Server.bugs.add([], BugDetails { title: "{name}'s bug" }))
+  bug = lead.send(Server.bugs.add([], BugDetails { title: "{name}'s bug" }))
+  for move in round_trip {
+    lead.send(call_for(move, lead.send(Server.board.bug(bug)).jobs[0]))
+  }
+
   Customer {
     people: [lead, copy engineer, copy stranger],
     refused: [
