@@ -16,7 +16,7 @@ pub spec fn UpgradePath.follows(self, upgrades: [Upgrade]) -> Bool {
 
 // Returns a shortest path from each release to each one that it reaches, counting itself.
 pub fn all(releases: [Text], upgrades: [Upgrade]) -> List<UpgradePath> {
-  claim every path in result { path.follows(upgrades) }
+  claim every path in result { releases.has(path.from) and path.follows(upgrades) }
   claim every path: UpgradePath {
     if releases.has(path.from) and path.follows(upgrades) {
       any found in result { found.from == path.from and found.to == path.to }

@@ -1,0 +1,83 @@
+// Turns saved rows into the bugs and jobs that the screens show.
+import graph
+import ../share/upgrade_paths { UpgradePath }
+import ../share/work { Move, Stage }
+import ./access { Teammate }
+import ./account
+import ./jobs { JobVersion }
+import ./state { BugDetails, Release, State }
+import ./warnings { brings_bug_back, Finder }
+
+// The work of carrying one bug's fix to one release.
+pub data Job {
+  version: JobVersion,
+  key release: Text,
+  stage: Stage,
+  engineer: Text?,
+  remark: Text,
+  since: Moment?,
+  is_mine: Bool,
+  moves: List<Move>,  // those that the viewer may make
+  warnings: List<Warning>,
+}
+
+// The names of the releases on a shortest way from a fixed one to a broken one.
+pub data Warning { stops: List<Text> }
+
+// A bug has a job for each release, even one that it doesn't affect.
+pub data Bug { key number: Int, details: BugDetails, filed_at: Moment, jobs: List<Job> }
+
+// One teammate's look at the work, with what all of its bugs have in common.
+pub type Survey { finder: Finder, viewer: Teammate, releases: Map<Text, Release> }
+
+pub fn Survey.new(db: State, viewer: Teammate) -> Survey {
+  Survey { finder: Finder(db), viewer, releases: in_upgrade_order(db, viewer) }
+}
+
+// The order in which they were added, except that each follows those that upgrade to it.
+fn in_upgrade_order(db: State, viewer: Teammate) -> Map<Text, Release> {
+  saved = access.releases(db, viewer)
+  downgrades = access.upgrades(db, viewer).map(((from, to)) => (to, from))
+  ids = graph.strongly_connected_components(saved.keys(), downgrades).flat_map(group => group)
+  Map.of(ids, id => (id, saved[id]))
+}
+
+pub fn Survey.bug(self, number: Int) -> Bug {
+  // A job that's sent to the page has a warning exactly when the brief says that it should.
+  claim if succeeds {
+    every job in result.jobs { is_rightly_warned(@finder.db, job) }
+  }
+
+  saved = access.bug(@finder.db, @viewer, number)
+  jobs = @releases.keys().map(id => @job(number, id))
+  Bug { number, details: saved.details, filed_at: saved.filed_at, jobs }
+}
+
+spec fn is_rightly_warned(db: State, job: Job) -> Bool {
+  (job.warnings.size > 0) == any path: UpgradePath {
+    path.to == job.version.release_id and brings_bug_back(db, job.version.bug, path)
+  }
+}
+
+fn Survey.job(self, bug: Int, release_id: Text) -> Job {
+  claim is_rightly_warned(@finder.db, result)
+
+  saved = access.job(@finder.db, @viewer, bug, release_id)
+  Job {
+    version: JobVersion { bug, release_id, revision: saved.revision },
+    release: @name_of(release_id),
+    stage: saved.stage,
+    engineer: saved.engineer_id.map(id => Text(account.name_of(@finder.db, id))),
+    remark: saved.remark,
+    since: saved.since,
+    is_mine: saved.engineer_id == @viewer.id,
+    moves: access.moves(@viewer, saved),
+    warnings: @finder.warnings(bug, release_id).map(path => @named(path)),
+  }
+}
+
+fn Survey.named(self, path: UpgradePath) -> Warning {
+  Warning { stops: path.stops.map(id => @name_of(id)) }
+}
+
+fn Survey.name_of(self, release_id: Text) -> Text { @releases[release_id].details.name }
