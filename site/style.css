@@ -19,3 +19,28 @@ fieldset[name=code] { display: contents }
 .cards > .card { --gap: 0.625rem; margin: 0; padding: 1rem }
 .with-icon { display: flex; gap: 0.4rem; align-items: start }
 .with-icon > svg { flex: none; margin-block-start: 0.2em }
+.written { max-width: 75ch; white-space: pre-wrap; overflow-wrap: anywhere }
+
+/* A job's colors, which badges, the grid's cells and the map's boxes all use */
+:root { --fixed: light-dark(#14693a, #7bdca3); --broken: light-dark(#b3201b, #ff9d94) }
+.tone-warned { --ink: var(--broken); --wash: light-dark(#fde3e0, #4a1b1a) }
+.tone-open { --ink: light-dark(#7a5200, #f0c869); --wash: light-dark(#fdf3d7, #382d12) }
+.tone-claimed { --ink: light-dark(#2a46a3, #a9bcff); --wash: light-dark(#e4eafd, #1e2950) }
+.tone-fixed { --ink: var(--fixed); --wash: light-dark(#e0f4e7, #143323) }
+.tone-unaffected { --ink: var(--muted-foreground); --wash: var(--background) }
+
+/* The pieces that describe a job */
+.stage { display: inline-flex; gap: 0.35rem; align-items: center; max-width: 100%; padding: 0.2rem 0.55rem; border-radius: 0.375rem; background: var(--wash); color: var(--ink); font-size: 0.8125rem; font-weight: 550 }
+.stage > svg { flex: none; width: 0.875rem; height: 0.875rem }
+.stage > span { overflow: hidden; text-overflow: ellipsis; white-space: nowrap }
+.severity { padding: 0.05rem 0.4rem; border: 1px solid var(--border); border-radius: 0.25rem; color: var(--muted-foreground); font-size: 0.75rem; font-weight: 550 }
+.severity-high { border-color: var(--foreground); color: var(--foreground) }
+.severity-critical { border-color: var(--foreground); background: var(--foreground); color: var(--background) }
+.path { color: var(--muted-foreground) }
+.path > b { font-weight: 400; white-space: nowrap }
+.path > .is-fixed { color: var(--fixed); font-weight: 600 }
+.path > .is-broken { color: var(--broken); font-weight: 600 }
+.facts { display: grid; gap: 0.125rem; justify-items: start; overflow-wrap: anywhere }
+.job-actions { --gap: 0.375rem }
+td .job-actions { flex-wrap: nowrap; justify-content: end }
+.job-dialog { text-align: start; white-space: normal }

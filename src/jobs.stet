@@ -1,5 +1,6 @@
 // Moving a job from one stage to another. access.stet says who may make each move.
 import calls { Seen }
+import fields
 import unicode
 import server/backend { Tx }
 import ../share/work { Move, Stage }
@@ -14,6 +15,8 @@ pub type Reason = Remark
 // A job as someone saw it. With the revision, a press that arrives late can't undo newer work, even
 // if the job is back in the same stage.
 pub data JobVersion { bug: Int, release_id: Text, revision: Int }
+
+pub JobVersion is fields.Fields
 
 export mutation pick_up(edit db: State, edit tx: Tx, seen: Seen<JobVersion>) {
   make_move(edit db, edit tx, seen, :pick_up)

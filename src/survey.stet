@@ -1,4 +1,5 @@
 // Turns saved rows into the bugs and jobs that the screens show.
+import fields
 import graph
 import ../share/upgrade_paths { UpgradePath }
 import ../share/work { Move, Stage }
@@ -26,6 +27,10 @@ pub data Warning { stops: List<Text> }
 
 // A bug has a job for each release, even one that it doesn't affect.
 pub data Bug { key number: Int, details: BugDetails, filed_at: Moment, jobs: List<Job> }
+
+// The page's tables need these.
+pub Job is fields.Fields
+pub Warning is fields.Fields
 
 // One teammate's look at the work, with what all of its bugs have in common.
 pub type Survey { finder: Finder, viewer: Teammate, releases: Map<Text, Release> }

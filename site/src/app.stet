@@ -4,6 +4,7 @@ import calls { CallError }
 import site
 import ./layout { Lobby }
 import ./account_screen
+import ./bug_screen
 import ./grid_screen
 import ./people_screen
 import ./releases_screen

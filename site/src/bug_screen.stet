@@ -1,0 +1,69 @@
+// One bug, and how far its fix has got in each release.
+import icons { Icon }
+import locale
+import extra/data_table
+import ../../src/board { Bug, Job }
+import ./job_actions { JobActions }
+import ./job_parts { JobFacts, SeverityBadge, StageBadge }
+import ./layout { Shell }
+
+view BugScreen(number: Int) at "/bugs/{number}" in Shell {
+  live bug = await Server.board.bug(number)
+
+  <title>"#{number} {@bug.details.title}"</title>
+  <header>
+    <hgroup class="bug-heading">
+      <h1><span class="muted">"#{number} "</span>{@bug.details.title}</h1>
+      <p class="row">
+        <SeverityBadge severity={@bug.details.severity}/>
+        if not @bug.details.reference.is_blank() { <code>{@bug.details.reference}</code> }
+        <span>"Filed {locale.date_time(@bug.filed_at)}"</span>
+      </p>
+    </hgroup>
+  </header>
+  if not @bug.details.description.is_blank() { <p class="written">{@bug.details.description}</p> }
+  <Verdict bug={@bug}/>
+  <JobTable jobs={@bug.jobs}/>
+}
+
+view Verdict(bug: Bug) {
+  warned = bug.jobs.filter(job => not job.warnings.is_empty()).map(job => job.release)
+  left = bug.jobs.count(job => job.stage.lacks_fix())
+
+  if not warned.is_empty() {
+    <p class="alert danger with-icon verdict">
+      <Icon name={icons.triangle_alert}/>
+      "A phone that has this fix would lose it by upgrading to {warned.join(" or ")}."
+    </p>
+  } else if left > 0 {
+    <p class="alert with-icon verdict">
+      <Icon name={icons.info}/>
+      "{left.with_noun("release", "releases")} still to fix. No upgrade brings this bug back."
+    </p>
+  } else {
+    <p class="alert success with-icon verdict">
+      <Icon name={icons.shield_check}/>"No release has this bug."
+    </p>
+  }
+}
+
+view JobTable(jobs: List<Job>) {
+  live columns = [
+    data_table.column("release", "Release", sortable: false),
+    data_table.column("stage", "Status", sortable: false),
+    data_table.column("facts", "Details", cell_class: "wrap", has_data: false),
+    data_table.actions_column("Actions", width: 160),
+  ]
+  live table = data_table.table(jobs, job => job.version.release_id, @columns, is_paged: false)
+
+  <data_table.Table table={@table} label="This bug in each release">
+    view cell(job, field) {
+      match field {
+        "release" => <strong>{job.release}</strong>
+        "stage" => <StageBadge job={job}/>
+        "facts" => <JobFacts job={job}/>
+        else => <JobActions job={job}/>
+      }
+    }
+  </data_table.Table>
+}

@@ -1,0 +1,85 @@
+// The buttons for the moves that the server says this person may make on a job.
+import calls
+import icons { Icon }
+import widgets/dialog
+import widgets/menus
+import ../../share/work { Move }
+import ../../src/board { Job }
+import ../../src/jobs { Reason, Remark }
+import ./layout { Field }
+
+// With `is_compact`, the less usual moves go in a menu.
+pub view JobActions(job: Job, is_compact: Bool = true) {
+  live decision = calls.deciding_on(job.version)
+  live name: Text = "#{job.version.bug} in {job.release}"
+  live in_menu = job.moves.filter(move => is_compact and move is not :pick_up | :mark_done)
+  var asking: Move? = none
+
+  action begin(move: Move) {
+    skip if running
+
+    match move {
+      :pick_up => await Server.jobs.pick_up(@decision.seen)
+      :give_back => await Server.jobs.give_back(@decision.seen)
+      :declare_affected => await Server.jobs.declare_affected(@decision.seen)
+      :mark_done | :reopen | :declare_unaffected => @asking = move
+    }
+  }
+
+  <div class="row job-actions" tabindex="-1">
+    for move in job.moves.filter(it => not @in_menu.has(it)) key move {
+      <button class.small={is_compact} aria-label="{move.label}: {@name}" on.click={begin(move)}>
+        {move.label}
+      </button>
+    }
+    if not @in_menu.is_empty() {
+      <menus.Menu class="ghost icon small" aria-label="More for {@name}">
+        view label() { <Icon name={icons.ellipsis}/> }
+        for move in @in_menu key move {
+          <menus.MenuItem on.click={begin(move)}>{move.label}</menus.MenuItem>
+        }
+      </menus.Menu>
+    }
+  </div>
+  if @asking is some(move) {
+    <dialog.Dialog class="job-dialog" aria-label="About {@name}" on.close={@asking = none}>
+      <h2>"{move.label}: {@name}"</h2>
+      match move {
+        :mark_done => <form
+          on.submit={
+            await Server.jobs.mark_done(@decision.seen, form)
+            @asking = none
+          }
+        >
+          <Field label="Commit or change (optional)" name="commit" autocomplete="off" autofocus/>
+          <Buttons move={move} on.cancel={@asking = none}/>
+        </form>
+        :reopen => <form
+          on.submit={
+            await Server.jobs.reopen(@decision.seen, form)
+            @asking = none
+          }
+        >
+          <Field label="What happened to the fix?" name="reason" autocomplete="off" autofocus/>
+          <Buttons move={move} on.cancel={@asking = none}/>
+        </form>
+        else => <form
+          on.submit={
+            await Server.jobs.declare_unaffected(@decision.seen, form)
+            @asking = none
+          }
+        >
+          <Field label="Why isn't it affected?" name="reason" autocomplete="off" autofocus/>
+          <Buttons move={move} on.cancel={@asking = none}/>
+        </form>
+      }
+    </dialog.Dialog>
+  }
+}
+
+view Buttons(move: Move, on.cancel) {
+  <footer>
+    <button type="button" on.click={on.cancel()}>"Cancel"</button>
+    <button class="primary">{move.label}</button>
+  </footer>
+}

@@ -1,0 +1,69 @@
+// The small pieces that describe a job, wherever it's shown.
+import icons { Icon }
+import widgets/relative_time { RelativeTime }
+import ../../share/work { Severity }
+import ../../src/board { Job, Warning }
+
+// A job has the same color and icon on every screen. style.css defines these classes.
+pub fn tone(job: Job) -> Literal {
+  if not job.warnings.is_empty() { return "tone-warned" }
+  match job.stage {
+    :open => "tone-open"
+    :claimed => "tone-claimed"
+    :fixed => "tone-fixed"
+    :unaffected => "tone-unaffected"
+  }
+}
+
+pub view StageIcon(job: Job) {
+  if not job.warnings.is_empty() {
+    <Icon name={icons.triangle_alert}/>
+    return
+  }
+
+  match job.stage {
+    :open => <Icon name={icons.circle_dashed}/>
+    :claimed => <Icon name={icons.wrench}/>
+    :fixed => <Icon name={icons.check}/>
+    :unaffected => <Icon name={icons.minus}/>
+  }
+}
+
+// Says how a job stands, as in "Fixed by Ann".
+pub fn standing(job: Job) -> Text {
+  if job.is_mine { return "{job.stage.label} by you" }
+  if job.engineer is some(name) { "{job.stage.label} by {name}" } else { job.stage.label }
+}
+
+pub view StageBadge(job: Job) {
+  <span class="stage {tone(job)}"><StageIcon job={job}/><span>{standing(job)}</span></span>
+}
+
+pub view SeverityBadge(severity: Severity) {
+  <span class="severity severity-{severity.name}">{severity.label}</span>
+}
+
+// Draws the way from a fixed release to a broken one.
+pub view WarningPath(warning: Warning) {
+  <span class="path">
+    for i, stop in warning.stops key i {
+      if i > 0 { " → " }
+      <b class.is-fixed={i == 0} class.is-broken={i == warning.stops.size - 1}>{stop}</b>
+    }
+  </span>
+}
+
+// A job's warnings, shortest first, and what was said when it last moved.
+pub view JobFacts(job: Job) {
+  <div class="facts">
+    for i, warning in job.warnings.sorted_by(it => it.stops.size) key i {
+      <WarningPath warning={warning}/>
+    }
+    if not job.remark.is_blank() {
+      if job.stage is :fixed { <code>{job.remark}</code> } else { <span>{job.remark}</span> }
+    }
+    if job.since is some(since) {
+      <small class="muted"><RelativeTime at={since} is_past={true}/></small>
+    }
+  </div>
+}
