@@ -44,3 +44,8 @@ fieldset[name=code] { display: contents }
 .job-actions { --gap: 0.375rem }
 td .job-actions { flex-wrap: nowrap; justify-content: end }
 .job-dialog { text-align: start; white-space: normal }
+
+/* A bug's screen and its forms */
+.bug-heading { flex: 1 1 24rem; min-width: 0; overflow-wrap: anywhere }
+.bug-dialog { width: 38rem }
+.pair { display: grid; gap: 1rem; grid-template-columns: 1fr 2fr; align-items: start }

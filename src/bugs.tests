@@ -1,3 +1,4 @@
+import test_tabs { css }
 import server/scenarios { kill, start }
 import ./main { play }
 import ./releases { add_release }
@@ -48,5 +49,32 @@ test "a bug is filed once, even if it's sent again after the server is killed" {
     kill()
     start([])
     expect same_call.send(filing) == 1 and team.file("Crash") == 2
+  })
+}
+
+// ## Through the page
+
+test "the lead files a bug, edits it and deletes it" with test_tabs {
+  play(() => {
+    team = Team()
+    tab = team.lead.open_tab("/")
+    tab.click("File a bug")
+    tab.type("Title", "Leak")
+    tab.type(css("dialog select"), "critical")
+    tab.click("B")
+    _ = add_release(team.lead, "E")
+    tab.click("File it")
+    expect tab.texts(css("h1")) == ["#1 Leak"] and tab.texts(css(".severity")) == ["Critical"]
+    expect team.stages(1) == [:open, :unaffected, :open, :open, :open]
+    expect not team.ann.open_tab("/bugs/1").is_visible("Edit")
+
+    tab.click("Edit")
+    tab.type("Title", "Hang")
+    tab.click("Save")
+    expect tab.texts(css("h1")) == ["#1 Hang"]
+
+    tab.click("Delete")
+    tab.click("Delete bug")
+    expect tab.address() == "/" and team.stages(1) fails _
   })
 }

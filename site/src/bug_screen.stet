@@ -2,12 +2,15 @@
 import icons { Icon }
 import locale
 import extra/data_table
+import ../../src/account
 import ../../src/board { Bug, Job }
+import ./bug_forms { BugButtons }
 import ./job_actions { JobActions }
 import ./job_parts { JobFacts, SeverityBadge, StageBadge }
 import ./layout { Shell }
 
 view BugScreen(number: Int) at "/bugs/{number}" in Shell {
+  live me = await Server.account.me()
   live bug = await Server.board.bug(number)
 
   <title>"#{number} {@bug.details.title}"</title>
@@ -20,6 +23,7 @@ view BugScreen(number: Int) at "/bugs/{number}" in Shell {
         <span>"Filed {locale.date_time(@bug.filed_at)}"</span>
       </p>
     </hgroup>
+    if @me.is_lead { <BugButtons bug={@bug}/> }
   </header>
   if not @bug.details.description.is_blank() { <p class="written">{@bug.details.description}</p> }
   <Verdict bug={@bug}/>
@@ -54,7 +58,8 @@ view JobTable(jobs: List<Job>) {
     data_table.column("facts", "Details", cell_class: "wrap", has_data: false),
     data_table.actions_column("Actions", width: 160),
   ]
-  live table = data_table.table(jobs, job => job.version.release_id, @columns, is_paged: false)
+  live one_page = data_table.Query { page_size: max(jobs.size, 1) }
+  live table = data_table.table(jobs, job => job.version.release_id, @columns, @one_page)
 
   <data_table.Table table={@table} label="This bug in each release">
     view cell(job, field) {

@@ -1,0 +1,128 @@
+// The lead's dialogs for filing a bug, editing it and deleting it.
+import calls
+import editing { Draft }
+import icons { Icon }
+import router
+import widgets/dialog
+import ../../share/work { Severity }
+import ../../src/board { Bug }
+import ../../src/bugs { BugDetails }
+import ../../src/releases { Release }
+import ./layout { Field }
+
+pub view NewBugDialog(all: List<Release>, on.close) {
+  var draft = Draft<BugDetails>.blank()
+  var unaffected: List<Text> = []
+
+  <dialog.Dialog class="bug-dialog" aria-label="New bug" on.close={on.close()}>
+    <form
+      edits={edit @draft}
+      key={1}
+      on.submit={
+        number = await Server.bugs.add(@unaffected, form)
+        router.push("/bugs/{number}")
+      }
+    >
+      <h2>"New bug"</h2>
+      <BugFields bug={edit @draft}/>
+      <AffectedReleases all={all} unaffected={edit @unaffected}/>
+      <footer>
+        <button type="button" on.click={on.close()}>"Cancel"</button>
+        <button class="primary">"File it"</button>
+      </footer>
+    </form>
+  </dialog.Dialog>
+}
+
+// Every box starts ticked, so that no release is ruled out by being overlooked.
+view AffectedReleases(all: List<Release>, edit unaffected: List<Text>) {
+  <fieldset>
+    <legend>"Releases that it affects"</legend>
+    <div class="row">
+      for release in all {
+        <label>
+          <input
+            type="checkbox"
+            checked={not @unaffected.has(release.id)}
+            on.change={
+              if checked {
+                @unaffected.retain(id => id != release.id)
+              } else {
+                @unaffected.push(release.id)
+              }
+            }
+          />
+          {release.details.name}
+        </label>
+      }
+    </div>
+    <small class="muted">"Unticking a release declares it unaffected."</small>
+  </fieldset>
+}
+
+pub view BugButtons(bug: Bug) {
+  live decision = calls.deciding_on(bug.details)
+  var is_editing = false
+
+  action delete() {
+    skip if running
+
+    is_sure = await dialog.confirm(
+      "Delete bug #{bug.number}?",
+      detail: "Its jobs, warnings and history go with it. This can't be undone.",
+      accept: "Delete bug",
+      is_destructive: true,
+    )
+    if not is_sure { return }
+    await Server.bugs.remove(bug.number, @decision.seen)
+    router.replace("/")
+  }
+
+  <div class="row">
+    <button on.click={@is_editing = true}><Icon name={icons.pencil}/>"Edit"</button>
+    <button class="ghost" on.click={delete()}>"Delete"</button>
+  </div>
+  if @is_editing { <BugEditor bug={bug} on.close={@is_editing = false}/> }
+}
+
+view BugEditor(bug: Bug, on.close) {
+  var draft = Draft.of(bug.details)
+
+  <dialog.Dialog class="bug-dialog" aria-label="Edit bug" on.close={on.close()}>
+    <form
+      edits={edit @draft}
+      key={bug.number}
+      on.submit={
+        await Server.bugs.update(bug.number, form)
+        on.close()
+      }
+    >
+      <h2>"Edit bug #{bug.number}"</h2>
+      <BugFields bug={edit @draft}/>
+      <footer>
+        <button type="button" on.click={on.close()}>"Cancel"</button>
+        <button class="primary">"Save"</button>
+      </footer>
+    </form>
+  </dialog.Dialog>
+}
+
+view BugFields(edit bug: Draft<BugDetails>) {
+  <Field
+    label="Title"
+    value={edit @bug.title}
+    placeholder="subsystem: what goes wrong"
+    required
+    autofocus
+  />
+  <div class="pair">
+    <label>
+      "Severity"
+      <select value={edit @bug.severity}>
+        for severity in Severity.all { <option value={severity.name}>{severity.label}</option> }
+      </select>
+    </label>
+    <Field label="CVE or ticket" value={edit @bug.reference}/>
+  </div>
+  <label>"Description" <textarea value={edit @bug.description}></textarea></label>
+}
