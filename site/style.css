@@ -49,3 +49,8 @@ td .job-actions { flex-wrap: nowrap; justify-content: end }
 .bug-heading { flex: 1 1 24rem; min-width: 0; overflow-wrap: anywhere }
 .bug-dialog { width: 38rem }
 .pair { display: grid; gap: 1rem; grid-template-columns: 1fr 2fr; align-items: start }
+.bug-body { display: grid; gap: 2rem; grid-template-columns: minmax(0, 1fr); align-items: start }
+@media (width >= 70rem) { .bug-body { grid-template-columns: minmax(0, 1fr) 20rem } }
+.history { display: grid; gap: 0.875rem; padding: 0; list-style: none }
+.history > li { display: grid; gap: 0.625rem; grid-template-columns: auto minmax(0, 1fr) }
+.history .written { margin-block: 0.25rem; padding: 0.375rem 0.625rem; border-radius: 0.375rem; background: var(--muted) }

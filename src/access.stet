@@ -7,7 +7,7 @@ import ../share/upgrade_paths { Upgrade }
 import ../share/work { Move, Stage }
 import ./account
 import ./roles
-import ./state { Bug, Job, Release, State }
+import ./state { Bug, Event, Job, Release, State }
 
 // A caller who has been let in. Only this module can make one, so an export can't skip the check.
 pub check Teammate { pub readonly id: Text, pub readonly is_lead: Bool }
@@ -60,6 +60,11 @@ pub fn bug(db: State, viewer: Teammate, number: Int) -> Bug {
   stored = db.bugs.get(number)
     else fail calls.not_found("There's no bug #{number}. It may have been deleted.")
   open(stored, viewer)
+}
+
+// Each event with its id, newest first.
+pub fn history(db: State, viewer: Teammate, number: Int) -> List<(Text, Event)> {
+  db.history.all().under(number).reversed().map(row => (row.key().1, open(row.value(), viewer)))
 }
 
 // ## Jobs

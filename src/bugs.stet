@@ -2,6 +2,7 @@
 import calls { Edit, Seen }
 import server/backend { Tx }
 import ./access
+import ./history
 import ./state { Job, State }
 
 pub type BugDetails = state.BugDetails
@@ -15,18 +16,19 @@ export mutation add(
   details: BugDetails,
 ) -> Int {
   lead = access.lead(tx, "file a bug")
-  releases = access.releases(db, lead).keys()
-  if releases.all(id => unaffected.has(id)) {
+  releases = access.releases(db, lead)
+  if releases.all((id, _) => unaffected.has(id)) {
     fail calls.invalid("Choose at least one release that the bug affects.")
   }
 
   db.last_bug += 1
   bug = copy db.last_bug
   db.bugs.insert(bug, access.for_team(state.Bug { details, filed_at: tx.now }))
-  for id in releases {
-    if unaffected.has(id) {
-      db.jobs.put((bug, id), Job { stage: :unaffected, since: tx.now })
-    }
+  history.record(edit db, edit tx, bug, :filed)
+  for id, release in releases {
+    if not unaffected.has(id) { continue }
+    db.jobs.put((bug, id), Job { stage: :unaffected, since: tx.now })
+    history.record(edit db, edit tx, bug, :moved(:declare_unaffected, release.details.name, ""))
   }
 
   bug
@@ -40,6 +42,7 @@ export mutation update(
 ) -> BugDetails {
   saved = access.bug(db, access.lead(tx, "edit a bug"), bug)
   details = change.over(saved.details)
+  if details != saved.details { history.record(edit db, edit tx, bug, :edited) }
   db.bugs.put(bug, access.for_team(state.Bug { ..saved, details }))
   details
 }
@@ -47,5 +50,6 @@ export mutation update(
 export mutation remove(edit db: State, edit tx: Tx, bug: Int, seen: Seen<BugDetails>) {
   seen.check_unchanged(access.bug(db, access.lead(tx, "delete a bug"), bug).details)
   for key in db.jobs.all().under(bug).keys() { db.jobs.remove(key) }
+  for key in db.history.all().under(bug).keys() { db.history.remove(key) }
   db.bugs.remove(bug)
 }

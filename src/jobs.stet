@@ -5,6 +5,7 @@ import unicode
 import server/backend { Tx }
 import ../share/work { Move, Stage }
 import ./access
+import ./history
 import ./state { Job, State }
 
 pub type Remark = state.Remark
@@ -71,4 +72,7 @@ fn make_move(edit db: State, edit tx: Tx, seen: Seen<JobVersion>, move: Move, re
     since: tx.now,
     revision: was.revision + 1,
   })
+
+  release = access.release(db, actor, release_id)
+  history.record(edit db, edit tx, bug, :moved(move, release.details.name, remark))
 }

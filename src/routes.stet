@@ -5,6 +5,7 @@ import ./account
 import ./account_mail
 import ./board
 import ./bugs
+import ./history
 import ./jobs
 import ./people
 import ./releases
@@ -24,6 +25,7 @@ pub fn add(edit router: backend.Router) {
   account.add_routes(edit router)
   board.add_routes(edit router)
   bugs.add_routes(edit router)
+  history.add_routes(edit router)
   jobs.add_routes(edit router)
   people.add_routes(edit router)
   releases.add_routes(edit router)

@@ -9,7 +9,7 @@ pub State is saved_state.Stored {
   // This runs after every change, and nothing is saved if a rule is broken. Each is also proved for
   // every mutation, including any that's added later.
   fn rules(before: State, after: State, edit tx: saved_state.Tx) {
-    State { names, releases, upgrades, bugs, last_bug: _, jobs } = after
+    State { names, releases, upgrades, bugs, last_bug: _, jobs, history } = after
     is_lead = roles.is_lead(tx.role)
 
     only_own_name = names.all_changes(before.names, (user_id, _, _) => user_id == tx.user_id)
@@ -32,8 +32,11 @@ pub State is saved_state.Stored {
     proved require kept_rulings
 
     is_same_work = jobs.all_changes(before.jobs, (_, _, _) => false)
-    kept_team =
-      tx.keeps_rule("only the team can change jobs", roles.is_on_team(tx.role) or is_same_work)
+      and history.all_changes(before.history, (_, _, _) => false)
+    kept_team = tx.keeps_rule(
+      "only the team can change jobs or write notes",
+      roles.is_on_team(tx.role) or is_same_work,
+    )
     proved require kept_team
 
     only_free_jobs = jobs.all_changes(before.jobs, (_, was, now) => {
@@ -60,10 +63,16 @@ pub State is saved_state.Stored {
     kept_own_jobs =
       tx.keeps_rule("only a lead can change someone else's job", is_lead or only_own_jobs)
     proved require kept_own_jobs
+
+    only_added =
+      history.all_changes(before.history, (key, was, _) => was is none or not bugs.has(key.0))
+    kept_history =
+      tx.keeps_rule("a bug's history is only added to, until the bug is deleted", only_added)
+    proved require kept_history
   }
 
   fn invariants(before: State, after: State, edit checks: saved_state.Checks) {
-    State { releases, upgrades, bugs, jobs, .. } = after
+    State { releases, upgrades, bugs, jobs, history, .. } = after
     joins_releases = upgrades.all_changes(before.upgrades, (upgrade, _, row) => {
       row is none
         or (upgrade.0 != upgrade.1 and releases.has(upgrade.0) and releases.has(upgrade.1))
@@ -85,7 +94,7 @@ pub State is saved_state.Stored {
     checks.guard_rule("a job's bug and release exist", has_parents)
 
     leaves_no_rows = bugs.all_changes(before.bugs, (number, _, bug) => {
-      bug is not none or jobs.count_under(number) == 0
+      bug is not none or (jobs.count_under(number) == 0 and history.count_under(number) == 0)
     })
 
     checks.guard_rule("nothing refers to a bug that was deleted", leaves_no_rows)

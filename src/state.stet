@@ -7,7 +7,7 @@ import server/private_rows { Private }
 import server/saved_state
 import server/store
 import ../share/upgrade_paths { Upgrade }
-import ../share/work { Severity, Stage }
+import ../share/work { Move, Severity, Stage }
 import ./roles { Role }
 
 // A form shows the message that follows each `where`.
@@ -48,6 +48,11 @@ pub data Job {
   revision: Int = 0,  // goes up with each move
 } where (engineer_id is not none) == (stage is :claimed | :fixed)
 
+// A release goes by the name that it had, so that the history still reads well once it's removed.
+pub type Deed = filed | edited | noted(note: Text) | moved(move: Move, release: Text, remark: Text)
+
+pub data Event { author_id: Text, at: Moment, deed: Deed }
+
 pub type State {
   // By user id. Show these to others, and not email addresses.
   pub names: store.Table<Text, UserName> = store.Table(),
@@ -60,6 +65,9 @@ pub type State {
 
   // By bug and release. A job that has no row is open, so none can be lost by never being added.
   pub jobs: store.Table<(Int, Text), Job> = store.Table(),
+
+  // By bug, and then in the order that they happened.
+  pub history: store.Table<(Int, Text), Private<Event>> = store.Table(),
 }
 
 pub State is store.Tables

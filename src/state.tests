@@ -7,6 +7,10 @@ fn some_bug() -> Private<Bug> {
   Private("team", Bug { details: BugDetails { title: "Leak" }, filed_at: Moment.epoch() })
 }
 
+fn some_event(deed: Deed) -> Private<Event> {
+  Private("team", Event { author_id: "ann", at: Moment.epoch(), deed })
+}
+
 fn held(stage: Stage, engineer_id: Text) -> Job { Job { stage, engineer_id } }
 
 // Bug 1 is open in release a. Ann has claimed it in b and fixed it in c, and d is unaffected.
@@ -18,6 +22,7 @@ fn sample_state() -> State {
   sample.jobs.insert((1, "b"), held(:claimed, "ann"))
   sample.jobs.insert((1, "c"), held(:fixed, "ann"))
   sample.jobs.insert((1, "d"), Job { stage: :unaffected })
+  sample.history.insert((1, "first"), some_event(:filed))
   sample
 }
 
@@ -91,4 +96,11 @@ test "only the engineer who has a job can mark it done" {
 test "only a lead can change someone else's job" {
   user_id = each("lead", "ann", "bo")
   expect is_allowed(user_id, db => db.jobs.put((1, each("b", "c")), Job {})) == (user_id != "bo")
+}
+
+test "the team adds to a bug's history, and nobody rewrites it" {
+  expect is_allowed("ann", db => db.history.put((1, "second"), some_event(:edited)))
+  expect not is_allowed("stranger", db => db.history.put((1, "second"), some_event(:edited)))
+  expect not is_allowed("lead", db => db.history.put((1, "first"), some_event(:edited)))
+  expect not is_allowed("lead", db => db.history.remove((1, "first")))
 }

@@ -4,7 +4,9 @@ import locale
 import extra/data_table
 import ../../src/account
 import ../../src/board { Bug, Job }
+import ../../src/history
 import ./bug_forms { BugButtons }
+import ./bug_history { BugHistory }
 import ./job_actions { JobActions }
 import ./job_parts { JobFacts, SeverityBadge, StageBadge }
 import ./layout { Shell }
@@ -12,6 +14,7 @@ import ./layout { Shell }
 view BugScreen(number: Int) at "/bugs/{number}" in Shell {
   live me = await Server.account.me()
   live bug = await Server.board.bug(number)
+  live entries = await Server.history.of_bug(number)
 
   <title>"#{number} {@bug.details.title}"</title>
   <header>
@@ -25,9 +28,16 @@ view BugScreen(number: Int) at "/bugs/{number}" in Shell {
     </hgroup>
     if @me.is_lead { <BugButtons bug={@bug}/> }
   </header>
-  if not @bug.details.description.is_blank() { <p class="written">{@bug.details.description}</p> }
-  <Verdict bug={@bug}/>
-  <JobTable jobs={@bug.jobs}/>
+  <div class="bug-body">
+    <div class="stack">
+      if not @bug.details.description.is_blank() {
+        <p class="written">{@bug.details.description}</p>
+      }
+      <Verdict bug={@bug}/>
+      <JobTable jobs={@bug.jobs}/>
+    </div>
+    <aside class="stack"><h2>"History"</h2><BugHistory bug={number} entries={@entries}/></aside>
+  </div>
 }
 
 view Verdict(bug: Bug) {

@@ -1,0 +1,28 @@
+// What has happened to each bug, and the notes that people have written about it.
+import unicode
+import server/backend { Tx, User }
+import ./access
+import ./account
+import ./state { Event, State }
+
+pub type Deed = state.Deed
+pub type Note = state.LongText where not unicode.trim(it).is_empty(), "Write something first."
+
+pub data Entry { key id: Text, author: Text, at: Moment, deed: Deed }
+
+pub fn record(edit db: State, edit tx: Tx, bug: Int, take deed: Deed) {
+  event = Event { author_id: tx.user_id, at: tx.now, deed }
+  db.history.insert((bug, tx.new_id()), access.for_team(event))
+}
+
+// The newest comes first.
+export query of_bug(user: User, db: State, bug: Int) -> List<Entry> {
+  access.history(db, access.viewer(user), bug).map(((id, event)) => {
+    Entry { id, author: account.name_of(db, event.author_id), at: event.at, deed: event.deed }
+  })
+}
+
+export mutation add_note(edit db: State, edit tx: Tx, bug: Int, note: Note) {
+  _ = access.bug(db, access.actor(tx), bug)
+  record(edit db, edit tx, bug, :noted(note))
+}
