@@ -1,11 +1,11 @@
 // The buttons for the moves that the server says this person may make on a job.
-import calls
+import calls { Seen }
 import icons { Icon }
 import widgets/dialog
 import widgets/menus
 import ../../share/work { Move }
 import ../../src/board { Job }
-import ../../src/jobs { Reason, Remark }
+import ../../src/jobs { JobVersion, Reason, Remark }
 import ./layout { Field }
 
 // With `is_compact`, the less usual moves go in a menu.
@@ -42,44 +42,47 @@ pub view JobActions(job: Job, is_compact: Bool = true) {
     }
   </div>
   if @asking is some(move) {
-    <dialog.Dialog class="job-dialog" aria-label="About {@name}" on.close={@asking = none}>
-      <h2>"{move.label}: {@name}"</h2>
-      match move {
-        :mark_done => <form
-          on.submit={
-            await Server.jobs.mark_done(@decision.seen, form)
-            @asking = none
-          }
-        >
-          <Field label="Commit or change (optional)" name="commit" autocomplete="off" autofocus/>
-          <Buttons move={move} on.cancel={@asking = none}/>
-        </form>
-        :reopen => <form
-          on.submit={
-            await Server.jobs.reopen(@decision.seen, form)
-            @asking = none
-          }
-        >
-          <Field label="What happened to the fix?" name="reason" autocomplete="off" autofocus/>
-          <Buttons move={move} on.cancel={@asking = none}/>
-        </form>
-        else => <form
-          on.submit={
-            await Server.jobs.declare_unaffected(@decision.seen, form)
-            @asking = none
-          }
-        >
-          <Field label="Why isn't it affected?" name="reason" autocomplete="off" autofocus/>
-          <Buttons move={move} on.cancel={@asking = none}/>
-        </form>
-      }
-    </dialog.Dialog>
+    <RemarkDialog
+      key={move}
+      move={move}
+      name={@name}
+      seen={@decision.seen}
+      on.close={@asking = none}
+    />
   }
 }
 
-view Buttons(move: Move, on.cancel) {
-  <footer>
-    <button type="button" on.click={on.cancel()}>"Cancel"</button>
-    <button class="primary">{move.label}</button>
-  </footer>
+view RemarkDialog(move: Move, name: Str, seen: Seen<JobVersion>, on.close) {
+  fn save(remark: Remark) {
+    if move is :mark_done { return await Server.jobs.mark_done(seen, remark) }
+    reason = Reason.of(remark)
+      else fail calls.invalid("Say why, for whoever looks at this next.", field: "remark")
+    if move is :reopen {
+      await Server.jobs.reopen(seen, reason)
+    } else {
+      await Server.jobs.declare_unaffected(seen, reason)
+    }
+  }
+
+  <dialog.Dialog class="job-dialog" aria-label="About {name}" on.close={on.close()}>
+    <form
+      on.submit={
+        await save(form)
+        on.close()
+      }
+    >
+      <h2>"{move.label}: {name}"</h2>
+      <Field label={question(move)} name="remark" autocomplete="off" autofocus/>
+      <footer>
+        <button type="button" on.click={on.close()}>"Cancel"</button>
+        <button class="primary">{move.label}</button>
+      </footer>
+    </form>
+  </dialog.Dialog>
+}
+
+table question(move: Move) -> Str {
+  :mark_done => "Commit or change (optional)"
+  :reopen    => "What happened to the fix?"
+  else       => "Why isn't it affected?"
 }
