@@ -56,6 +56,8 @@ pub fn open<T: Copy + Owned>(stored: Private<T>, _: Teammate) -> T {
   copy (stored.read(private_rows.read_as(team)) else panic("only for_team makes private rows"))
 }
 
+pub fn bug_numbers(db: State, _: Teammate) -> List<Int> { db.bugs.all().keys() }
+
 pub fn bug(db: State, viewer: Teammate, number: Int) -> Bug {
   stored = db.bugs.get(number)
     else fail calls.not_found("There's no bug #{number}. It may have been deleted.")

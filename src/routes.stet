@@ -8,6 +8,7 @@ import ./bugs
 import ./history
 import ./jobs
 import ./people
+import ./queue
 import ./releases
 import ./reset
 import ./state { database }
@@ -28,6 +29,7 @@ pub fn add(edit router: backend.Router) {
   history.add_routes(edit router)
   jobs.add_routes(edit router)
   people.add_routes(edit router)
+  queue.add_routes(edit router)
   releases.add_routes(edit router)
   reset.add_routes(edit router)
   upgrades.add_routes(edit router)

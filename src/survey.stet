@@ -22,6 +22,8 @@ pub data Job {
   warnings: List<Warning>,
 }
 
+pub fn Job.is_warned(self) -> Bool { not @warnings.is_empty() }
+
 // The names of the releases on a shortest way from a fixed one to a broken one.
 pub data Warning { stops: List<Text> }
 
@@ -45,6 +47,11 @@ fn in_upgrade_order(db: State, viewer: Teammate) -> Map<Text, Release> {
   downgrades = access.upgrades(db, viewer).map(((from, to)) => (to, from))
   ids = graph.strongly_connected_components(saved.keys(), downgrades).flat_map(group => group)
   Map.of(ids, id => (id, saved[id]))
+}
+
+// The oldest comes first.
+pub fn Survey.bugs(self) -> List<Bug> {
+  access.bug_numbers(@finder.db, @viewer).map(number => @bug(number))
 }
 
 pub fn Survey.bug(self, number: Int) -> Bug {

@@ -65,3 +65,24 @@ pub fn call_for(move: Move, job: board.Job) -> ExportCall<()> {
     :declare_affected => Server.jobs.declare_affected(seen)
   }
 }
+
+// Files five bugs, in an order that's neither that of their urgency nor of their severity.
+//
+//                           A          B          C          D
+//     #1 Glitch, medium     open       -          -          -
+//     #2 Typo, low          fixed      WARNED     WARNED     open      Bo has claimed it in C.
+//     #3 Solved, critical   -          -          fixed      -
+//     #4 Root, critical     claimed    -          fixed      -         Ann has claimed it in A.
+//     #5 Hang, high         fixed      fixed      WARNED     -
+pub fn Team.busy() -> Team {
+  team = Team()
+  _ = team.file("Glitch", :medium, unaffected: ["B", "C", "D"])
+  team.fix(team.ann, team.file("Typo", :low), "A")
+  team.make(team.bo, :pick_up, 2, "C")
+  team.fix(team.bo, team.file("Solved", :critical, unaffected: ["A", "B", "D"]), "C")
+  team.fix(team.bo, team.file("Root", :critical, unaffected: ["B", "D"]), "C")
+  team.make(team.ann, :pick_up, 4, "A")
+  team.fix(team.ann, team.file("Hang", :high, unaffected: ["D"]), "A")
+  team.fix(team.ann, 5, "B")
+  team
+}

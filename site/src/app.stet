@@ -6,6 +6,7 @@ import ./layout { Lobby }
 import ./account_screen
 import ./bug_screen
 import ./grid_screen
+import ./jobs_screen
 import ./people_screen
 import ./releases_screen
 import ./reset_screens

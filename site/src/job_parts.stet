@@ -1,5 +1,6 @@
 // The small pieces that describe a job, wherever it's shown.
 import icons { Icon }
+import extra/data_table { FilterOption }
 import widgets/relative_time { RelativeTime }
 import ../../share/work { Severity }
 import ../../src/board { Job, Warning }
@@ -39,6 +40,9 @@ pub view StageBadge(job: Job) {
   <span class="stage {tone(job)}"><StageIcon job={job}/><span>{standing(job)}</span></span>
 }
 
+pub const severity_options: List<FilterOption> =
+  Severity.all.map(it => FilterOption { value: it.name, label: it.label })
+
 pub view SeverityBadge(severity: Severity) {
   <span class="severity severity-{severity.name}">{severity.label}</span>
 }
@@ -66,4 +70,14 @@ pub view JobFacts(job: Job) {
       <small class="muted"><RelativeTime at={since} is_past={true}/></small>
     }
   </div>
+}
+
+// For where there's only room for one of a job's warnings.
+pub view ShortestWarning(job: Job) {
+  warning = job.warnings.min_by(it => it.stops.size) else return
+
+  <WarningPath warning={warning}/>
+  if job.warnings.size > 1 {
+    <small class="muted">" and {job.warnings.size - 1} more"</small>
+  }
 }

@@ -38,6 +38,7 @@ pub view Shell(children: view()) in Layout {
     <header>
       <Brand/>
       <nav>
+        <NavLink section="jobs"><Icon name={icons.list_checks}/>"Jobs"</NavLink>
         <NavLink section="releases"><Icon name={icons.git_fork}/>"Releases"</NavLink>
         if @me.is_lead {
           <NavLink section="people"><Icon name={icons.users}/>"People"</NavLink>

@@ -1,0 +1,79 @@
+// Every job that's left to do, most urgent first. The order can't be changed, so that a warning is
+// never sorted out of sight.
+import extra/data_table { DataTable, FilterOption, Query }
+import ../../src/queue { QueuedJob }
+import ../../src/releases
+import ./job_actions { JobActions }
+import ./job_parts { severity_options, SeverityBadge, ShortestWarning, StageBadge }
+import ./layout { Shell }
+
+const holder_options: List<FilterOption> = [
+  FilterOption { value: "me", label: "Me" },
+  FilterOption { value: "nobody", label: "Nobody" },
+  FilterOption { value: "others", label: "Someone else" },
+]
+
+view JobsScreen(
+  edit search: Text = "",
+  edit filter: Text = "",
+  edit sort: Text = "",
+  edit page: Int = 1,
+  edit page_size: Int = 25,
+) at "/jobs" in Shell {
+  live all = await Server.releases.list()
+  live found = await Server.queue.page(Query {
+    search: @search,
+    filter: @filter,
+    page: @page,
+    page_size: @page_size,
+  })
+
+  live query = Query { search: @search, filter: @filter, page: @page, page_size: @page_size }
+  live columns = columns_with(@all.map(it => FilterOption { value: it.id, label: it.details.name }))
+  live table = data_table.table(
+    @found.rows,
+    it => "{it.job.version.bug} {it.job.version.release_id}",
+    @columns,
+    @query,
+    server_total: @found.total,
+    is_loading: @found.query != @query,
+    on.query: (@search, @filter, @sort, @page, @page_size) = value.parts(),
+  )
+
+  <title>"Jobs"</title>
+  <header>
+    <hgroup>
+      <h1>"Jobs"</h1>
+      <p>"Those where an upgrade would bring a bug back come first, and then the worst bugs."</p>
+    </hgroup>
+  </header>
+  <DataTable table={@table} label="Jobs" empty="There's nothing left to carry.">
+    view cell(queued, field) { <JobCell queued={queued} field={field}/> }
+  </DataTable>
+}
+
+fn columns_with(release_options: [FilterOption]) -> List<data_table.Column> {
+  [
+    data_table.column("title", "Bug", sortable: false, cell_class: "wrap"),
+    data_table.column("severity", "Severity", sortable: false, options: severity_options),
+    data_table.column("release", "Release", sortable: false, options: release_options),
+    data_table.column("holder", "Engineer", sortable: false, options: holder_options),
+    data_table.column("facts", "Fixed → broken", sortable: false, cell_class: "wrap"),
+    data_table.actions_column("Actions", width: 150),
+  ]
+}
+
+view JobCell(queued: QueuedJob, field: Str) {
+  job = queued.job
+
+  match field {
+    "title" => <a class="bug-link" href="/bugs/{job.version.bug}">
+      <span class="muted">"#{job.version.bug} "</span>{queued.title}
+    </a>
+    "severity" => <SeverityBadge severity={queued.severity}/>
+    "release" => <strong>{job.release}</strong>
+    "holder" => <StageBadge job={job}/>
+    "facts" => <ShortestWarning job={job}/>
+    else => <JobActions job={job}/>
+  }
+}
