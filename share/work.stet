@@ -28,3 +28,10 @@ pub table Move       | label: Str {
   declare_unaffected | "Declare unaffected"
   declare_affected   | "Declare affected"
 }
+
+// How a bug stands over all of the releases. The most urgent comes first.
+pub table Progress | label: Str {
+  warned           | "Has warnings"
+  under_way        | "Under way"
+  finished         | "Finished"
+}

@@ -56,3 +56,18 @@ td .job-actions { flex-wrap: nowrap; justify-content: end }
 .history { display: grid; gap: 0.875rem; padding: 0; list-style: none }
 .history > li { display: grid; gap: 0.625rem; grid-template-columns: auto minmax(0, 1fr) }
 .history .written { margin-block: 0.25rem; padding: 0.375rem 0.625rem; border-radius: 0.375rem; background: var(--muted) }
+
+/* The first screen */
+.figures { --gap: 0.5rem 1.5rem; margin-inline-end: 1rem; padding: 0; color: var(--muted-foreground); list-style: none }
+.figures a { color: inherit; text-decoration: none }
+.figures a:hover { text-decoration: underline }
+.figures b { color: var(--foreground); font-size: 1.25rem }
+.first-jobs { --gap: 0.75rem; padding: 1rem; border-radius: var(--radius); background: light-dark(#fef1ef, #2c1515) }
+.first-jobs h2 { color: var(--broken); font-size: 1rem }
+.card-foot { justify-content: space-between; margin-block-start: auto }
+.fix-grid td:first-child { min-width: min(20rem, 42vw) }
+.fix-grid :is(td, th):not(:first-child) { width: 7.75rem; padding-inline: 0.2rem }
+.fix-grid .stage { display: flex; justify-content: start; width: 7.35rem; max-width: none; min-height: 2.25rem }
+.fix-grid .stage:hover { box-shadow: inset 0 0 0 1px var(--ink) }
+.fix-grid .tone-warned { box-shadow: inset 0 0 0 1.5px var(--ink) }
+.fix-grid .tone-unaffected { background: none; font-weight: 400 }

@@ -49,7 +49,8 @@ const refused_to_strangers =
   "/_calls/* except /_calls/account/* /_calls/reset/* /_calls/session /_calls/sign_out"
 
 const refused_to_engineers = """
-  {refused_to_strangers} /_calls/releases/list /_calls/board/* /_calls/history/* /_calls/queue/page
+  {refused_to_strangers} /_calls/releases/list /_calls/board/* /_calls/history/*
+  /_calls/queue/page /_calls/grid/overview
   /_calls/jobs/pick_up /_calls/jobs/mark_done /_calls/jobs/give_back /_calls/jobs/reopen
   """
 

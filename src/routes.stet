@@ -5,6 +5,7 @@ import ./account
 import ./account_mail
 import ./board
 import ./bugs
+import ./grid
 import ./history
 import ./jobs
 import ./people
@@ -26,6 +27,7 @@ pub fn add(edit router: backend.Router) {
   account.add_routes(edit router)
   board.add_routes(edit router)
   bugs.add_routes(edit router)
+  grid.add_routes(edit router)
   history.add_routes(edit router)
   jobs.add_routes(edit router)
   people.add_routes(edit router)

@@ -1,6 +1,7 @@
 // What the server saves. rules.stet has the rules that every change to it follows.
 part rules
 
+import fields
 import unicode
 import server/members
 import server/private_rows { Private }
@@ -36,6 +37,8 @@ pub data BugDetails {
   reference: ShortText = "",  // a CVE, or its id in another tracker
   description: LongText = "",
 }
+
+pub BugDetails is fields.Fields
 
 pub data Bug { details: BugDetails, filed_at: Moment }
 

@@ -31,11 +31,12 @@ pub data Warning { stops: List<Text> }
 pub data Bug { key number: Int, details: BugDetails, filed_at: Moment, jobs: List<Job> }
 
 // The page's tables need these.
+pub Bug is fields.Fields
 pub Job is fields.Fields
 pub Warning is fields.Fields
 
 // One teammate's look at the work, with what all of its bugs have in common.
-pub type Survey { finder: Finder, viewer: Teammate, releases: Map<Text, Release> }
+pub type Survey { finder: Finder, viewer: Teammate, pub readonly releases: Map<Text, Release> }
 
 pub fn Survey.new(db: State, viewer: Teammate) -> Survey {
   Survey { finder: Finder(db), viewer, releases: in_upgrade_order(db, viewer) }

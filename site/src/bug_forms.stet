@@ -7,10 +7,10 @@ import widgets/dialog
 import ../../share/work { Severity }
 import ../../src/board { Bug }
 import ../../src/bugs { BugDetails }
-import ../../src/releases { Release }
+import ../../src/grid { Column }
 import ./layout { Field }
 
-pub view NewBugDialog(all: List<Release>, on.close) {
+pub view NewBugDialog(releases: List<Column>, on.close) {
   var draft = Draft<BugDetails>.blank()
   var unaffected: List<Text> = []
 
@@ -25,7 +25,7 @@ pub view NewBugDialog(all: List<Release>, on.close) {
     >
       <h2>"New bug"</h2>
       <BugFields bug={edit @draft}/>
-      <AffectedReleases all={all} unaffected={edit @unaffected}/>
+      <AffectedReleases releases={releases} unaffected={edit @unaffected}/>
       <footer>
         <button type="button" on.click={on.close()}>"Cancel"</button>
         <button class="primary">"File it"</button>
@@ -35,11 +35,11 @@ pub view NewBugDialog(all: List<Release>, on.close) {
 }
 
 // Every box starts ticked, so that no release is ruled out by being overlooked.
-view AffectedReleases(all: List<Release>, edit unaffected: List<Text>) {
+view AffectedReleases(releases: List<Column>, edit unaffected: List<Text>) {
   <fieldset>
     <legend>"Releases that it affects"</legend>
     <div class="row">
-      for release in all {
+      for release in releases {
         <label>
           <input
             type="checkbox"
@@ -52,7 +52,7 @@ view AffectedReleases(all: List<Release>, edit unaffected: List<Text>) {
               }
             }
           />
-          {release.details.name}
+          {release.name}
         </label>
       }
     </div>

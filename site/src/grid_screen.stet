@@ -1,22 +1,110 @@
-// The first screen.
+// The first screen: how the work stands, what to do first, and the grid.
 import icons { Icon }
+import extra/data_table { Query }
 import ../../src/account
-import ../../src/releases
+import ../../src/grid { Totals }
+import ../../src/queue { QueuedJob }
 import ./bug_forms { NewBugDialog }
+import ./fix_grid { FixGrid }
+import ./job_actions { JobActions }
+import ./job_parts { BugLink, SeverityBadge, ShortestWarning, StageBadge }
 import ./layout { Shell }
 
-view GridScreen() at "/" in Shell {
+view GridScreen(
+  edit search: Text = "",
+  edit filter: Text = "",
+  edit sort: Text = "",
+  edit page: Int = 1,
+  edit page_size: Int = 25,
+) at "/" in Shell {
   live me = await Server.account.me()
-  live all = await Server.releases.list()
+  live overview = await Server.grid.overview(Query {
+    search: @search,
+    filter: @filter,
+    page: @page,
+    page_size: @page_size,
+  })
+
+  live query = Query { search: @search, filter: @filter, page: @page, page_size: @page_size }
   var is_filing = false
+
+  <title>"Fix grid"</title>
+  if @overview.columns.is_empty() {
+    <GettingStarted is_lead={@me.is_lead}/>
+    return
+  }
 
   <header>
     <h1>"Fix grid"</h1>
-    if @me.is_lead and not @all.is_empty() {
+    <Figures totals={@overview.totals}/>
+    if @me.is_lead {
       <button class="primary" on.click={@is_filing = true}>
         <Icon name={icons.plus}/>"File a bug"
       </button>
     }
   </header>
-  if @is_filing { <NewBugDialog all={@all} on.close={@is_filing = false}/> }
+  <FirstJobs jobs={@overview.first_jobs} warned={@overview.totals.warned}/>
+  <FixGrid
+    overview={@overview}
+    query={@query}
+    on.query={(@search, @filter, @sort, @page, @page_size) = value.parts()}
+  />
+  if @is_filing {
+    <NewBugDialog releases={@overview.columns} on.close={@is_filing = false}/>
+  }
+}
+
+view GettingStarted(is_lead: Bool) {
+  <div class="empty">
+    <Icon name={icons.git_fork}/>
+    <h1>"Start with your releases"</h1>
+    <p>
+      "Once the lead has listed the releases, the upgrades between them and the bugs, the work shows up here."
+    </p>
+    if is_lead {
+      <div class="row"><a class="button primary" href="/releases">"List the releases"</a></div>
+    }
+  </div>
+}
+
+view Figures(totals: Totals) {
+  <ul class="row figures">
+    <li><a href="/jobs?filter=holder:me"><b>"{totals.mine}"</b> " yours"</a></li>
+    <li><a href="/jobs?filter=holder:nobody"><b>"{totals.unclaimed}"</b> " unclaimed"</a></li>
+    <li><b>"{totals.fixed}"</b> " of {totals.affected} done"</li>
+  </ul>
+}
+
+view FirstJobs(jobs: List<QueuedJob>, warned: Int) {
+  if warned == 0 {
+    <p class="alert success with-icon">
+      <Icon name={icons.shield_check}/>"No upgrade would bring a repaired bug back."
+    </p>
+    return
+  }
+
+  <div class="stack first-jobs">
+    <div class="row">
+      <h2 class="with-icon">
+        <Icon name={icons.triangle_alert}/>
+        "{warned.with_noun("job", "jobs")} where an upgrade brings a repaired bug back"
+      </h2>
+      if warned > jobs.size { <a class="end" href="/jobs">"See all {warned}"</a> }
+    </div>
+    <ul class="cards" tabindex="-1">
+      for queued in jobs key (queued.job.version.bug, queued.job.release) {
+        <UrgentJob queued={queued}/>
+      }
+    </ul>
+  </div>
+}
+
+view UrgentJob(queued: QueuedJob) {
+  <li class="card stack">
+    <p><BugLink number={queued.job.version.bug} title={queued.title}/></p>
+    <div class="row">
+      <SeverityBadge severity={queued.severity}/><p><ShortestWarning job={queued.job}/></p>
+    </div>
+    <div class="row card-foot"><StageBadge job={queued.job}/><JobActions job={queued.job}/></div>
+  </li>
 }

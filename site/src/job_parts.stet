@@ -40,6 +40,10 @@ pub view StageBadge(job: Job) {
   <span class="stage {tone(job)}"><StageIcon job={job}/><span>{standing(job)}</span></span>
 }
 
+pub view BugLink(number: Int, title: Str) {
+  <a class="bug-link" href="/bugs/{number}"><span class="muted">"#{number} "</span>{title}</a>
+}
+
 pub const severity_options: List<FilterOption> =
   Severity.all.map(it => FilterOption { value: it.name, label: it.label })
 

@@ -4,7 +4,7 @@ import extra/data_table { DataTable, FilterOption, Query }
 import ../../src/queue { QueuedJob }
 import ../../src/releases
 import ./job_actions { JobActions }
-import ./job_parts { severity_options, SeverityBadge, ShortestWarning, StageBadge }
+import ./job_parts { BugLink, severity_options, SeverityBadge, ShortestWarning, StageBadge }
 import ./layout { Shell }
 
 const holder_options: List<FilterOption> = [
@@ -67,9 +67,7 @@ view JobCell(queued: QueuedJob, field: Str) {
   job = queued.job
 
   match field {
-    "title" => <a class="bug-link" href="/bugs/{job.version.bug}">
-      <span class="muted">"#{job.version.bug} "</span>{queued.title}
-    </a>
+    "title" => <BugLink number={job.version.bug} title={queued.title}/>
     "severity" => <SeverityBadge severity={queued.severity}/>
     "release" => <strong>{job.release}</strong>
     "holder" => <StageBadge job={job}/>

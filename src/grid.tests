@@ -1,0 +1,75 @@
+import test_tabs { css }
+import server/scenarios { wait }
+import ./account { joined, signed_in }
+import ./main { play }
+import ./team { Team }
+
+with scenarios, test_tabs
+
+test "the grid shows every job, with the bugs that have warnings first" {
+  play(() => {
+    tab = Team.busy().ann.open_tab("/")
+    expect tab.texts(css(".fix-grid th")) == ["Bug", "A", "B", "C", "D"]
+    expect tab.texts(css(".fix-grid .bug-link"))
+      == ["#5 Hang", "#2 Typo", "#4 Root", "#1 Glitch", "#3 Solved"]
+    expect tab.texts(css(".fix-grid .stage")).chunks(4).map(row => row.join(", ")) == [
+      "Fixed, Fixed, Needs fix, Unaffected",
+      "Fixed, Needs fix, bo, Needs fix",
+      "You, Unaffected, Fixed, Unaffected",
+      "Needs fix, Unaffected, Unaffected, Unaffected",
+      "Unaffected, Unaffected, Fixed, Unaffected",
+    ]
+    expect tab.texts(css(".fix-grid .tone-warned")) == ["Needs fix", "Needs fix", "bo"]
+    expect tab.is_visible("#5 in C: Needs fix. Upgrading from A or B brings the bug back")
+  })
+}
+
+test "the figures and the first jobs are the same however the grid is narrowed" {
+  play(() => {
+    tab = Team.busy().ann.open_tab(each("/", "/?search=solved"))
+    expect tab.texts(css(".figures li")) == ["1 yours", "4 unclaimed", "5 of 11 done"]
+    expect tab.is_visible("3 jobs where an upgrade brings a repaired bug back")
+    expect tab.texts(css(".first-jobs .bug-link")) == ["#5 Hang", "#2 Typo", "#2 Typo"]
+    expect tab.texts(css(".first-jobs .path")) == ["B → C", "A → B", "A → B → C"]
+  })
+}
+
+test "the grid can be filtered, searched and paged" {
+  play(() => {
+    (tab, rows) =
+      (Team.busy().ann.open_tab("/?filter=progress:under_way"), css(".fix-grid .bug-link"))
+    expect tab.texts(rows) == ["#4 Root", "#1 Glitch"]
+    tab.visit("/?page=2&page_size=3")
+    expect tab.texts(rows) == ["#1 Glitch", "#3 Solved"]
+    tab.visit("/?filter=severity:critical")
+    expect tab.texts(rows) == ["#4 Root", "#3 Solved"]
+    tab.type("Search bugs", "#3")
+    wait(2s)
+    expect tab.texts(rows) == ["#3 Solved"]
+  })
+}
+
+test "a job is claimed and finished from its cell, which raises the warnings" {
+  play(() => {
+    team = Team()
+    _ = team.file("Leak")
+    tab = team.ann.open_tab("/")
+    expect tab.is_visible("No upgrade would bring a repaired bug back.")
+      and not tab.is_visible("File a bug")
+    tab.click("#1 in B: Needs fix")
+    tab.click("Claim: #1 in B")
+    tab.click("Mark done: #1 in B")
+    tab.click(css(".job-dialog .primary"))
+    tab.click("Close")
+    expect tab.is_visible("1 job where an upgrade brings a repaired bug back")
+  })
+}
+
+test "a new server says where to start, and a newcomer is told to wait" {
+  play(() => {
+    expect signed_in("lead").open_tab("/").is_visible("List the releases")
+    expect joined("mal")
+      .open_tab("/")
+      .is_visible("You have an account. Now ask the lead to let you in.")
+  })
+}
