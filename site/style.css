@@ -71,3 +71,15 @@ td .job-actions { flex-wrap: nowrap; justify-content: end }
 .fix-grid .stage:hover { box-shadow: inset 0 0 0 1px var(--ink) }
 .fix-grid .tone-warned { box-shadow: inset 0 0 0 1.5px var(--ink) }
 .fix-grid .tone-unaffected { background: none; font-weight: 400 }
+
+/* The upgrade map */
+.upgrade-map { border: 1px solid var(--border); border-radius: var(--radius); background: var(--card) }
+.upgrade-map svg:has(.box) { display: block; width: 100%; min-height: 9rem }
+.upgrade-map .arrow { fill: none; stroke: var(--muted-foreground); stroke-width: 1.25; marker-end: url(#arrow-head) }
+.upgrade-map .arrow.is-warned { stroke: var(--broken); stroke-width: 2.5; marker-end: url(#warned-arrow-head) }
+#arrow-head { fill: var(--muted-foreground) }
+#warned-arrow-head { fill: var(--broken) }
+.box > rect { fill: var(--wash); stroke: var(--ink); stroke-opacity: 0.35 }
+.box.tone-warned > rect { stroke-opacity: 1; stroke-width: 1.5 }
+.box > text { fill: var(--ink); font-size: 11.5px; text-anchor: middle }
+.box > .name { font-size: 13px; font-weight: 650 }

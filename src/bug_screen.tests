@@ -91,3 +91,17 @@ test "a claim is made once, whatever the network does" {
     expect not tab.has_text(css("body"), "You've claimed")
   })
 }
+
+test "the map colors each release, and marks the upgrades that lead from fixed to broken" {
+  play(() => {
+    team = Team()
+    team.allow("D", "C")
+    team.fix(team.ann, team.file("Leak", unaffected: ["B"]), "A")
+    tab = team.bo.open_tab("/bugs/1")
+    expect tab.texts(css(".box .name")) == ["A", "B", "D", "C"]
+    expect tab.texts(css(".box .caption")) == ["Fixed", "Unaffected", "Needs fix", "Needs fix"]
+    expect tab.texts(css(".box.tone-warned .name")) == ["C"]
+    expect tab.count(css(".arrow")) == 3 and tab.count(css(".arrow.is-warned")) == 2
+    expect tab.attribute(css(".arrow:not(.is-warned)"), "aria-label") == "D upgrades to C"
+  })
+}

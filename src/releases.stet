@@ -1,5 +1,6 @@
 // The releases that the team maintains.
 import calls { Edit, Seen }
+import graph
 import unicode
 import server/backend { Tx, User }
 import ./access { Teammate }
@@ -18,9 +19,18 @@ fn shown(db: State, viewer: Teammate, id: Str) -> Release {
   }
 }
 
+// The order in which they were added, except that each follows those that upgrade to it.
+pub fn in_upgrade_order(db: State, viewer: Teammate) -> Map<Text, state.Release> {
+  saved = access.releases(db, viewer)
+  downgrades = access.upgrades(db, viewer).map(((from, to)) => (to, from))
+  ids = graph.strongly_connected_components(saved.keys(), downgrades)
+    .flat_map(group => group.sorted())
+  Map.of(ids, id => (id, saved[id]))
+}
+
 export query list(user: User, db: State) -> List<Release> {
   viewer = access.viewer(user)
-  access.releases(db, viewer).map((id, _) => shown(db, viewer, id))
+  in_upgrade_order(db, viewer).map((id, _) => shown(db, viewer, id))
 }
 
 export mutation add(edit db: State, edit tx: Tx, details: ReleaseDetails) -> Text {

@@ -1,11 +1,11 @@
 // Turns saved rows into the bugs and jobs that the screens show.
 import fields
-import graph
 import ../share/upgrade_paths { UpgradePath }
 import ../share/work { Move, Stage }
 import ./access { Teammate }
 import ./account
 import ./jobs { JobVersion }
+import ./releases
 import ./state { BugDetails, Release, State }
 import ./warnings { brings_bug_back, Finder }
 
@@ -39,15 +39,7 @@ pub Warning is fields.Fields
 pub type Survey { finder: Finder, viewer: Teammate, pub readonly releases: Map<Text, Release> }
 
 pub fn Survey.new(db: State, viewer: Teammate) -> Survey {
-  Survey { finder: Finder(db), viewer, releases: in_upgrade_order(db, viewer) }
-}
-
-// The order in which they were added, except that each follows those that upgrade to it.
-fn in_upgrade_order(db: State, viewer: Teammate) -> Map<Text, Release> {
-  saved = access.releases(db, viewer)
-  downgrades = access.upgrades(db, viewer).map(((from, to)) => (to, from))
-  ids = graph.strongly_connected_components(saved.keys(), downgrades).flat_map(group => group)
-  Map.of(ids, id => (id, saved[id]))
+  Survey { finder: Finder(db), viewer, releases: releases.in_upgrade_order(db, viewer) }
 }
 
 // The oldest comes first.

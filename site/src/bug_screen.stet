@@ -5,15 +5,18 @@ import extra/data_table
 import ../../src/account
 import ../../src/board { Bug, Job }
 import ../../src/history
+import ../../src/releases
 import ./bug_forms { BugButtons }
 import ./bug_history { BugHistory }
 import ./job_actions { JobActions }
-import ./job_parts { JobFacts, SeverityBadge, StageBadge }
+import ./job_parts { JobFacts, SeverityBadge, StageBadge, tone }
 import ./layout { Shell }
+import ./upgrade_map { Label, UpgradeMap }
 
 view BugScreen(number: Int) at "/bugs/{number}" in Shell {
   live me = await Server.account.me()
   live bug = await Server.board.bug(number)
+  live all = await Server.releases.list()
   live entries = await Server.history.of_bug(number)
 
   <title>"#{number} {@bug.details.title}"</title>
@@ -34,10 +37,19 @@ view BugScreen(number: Int) at "/bugs/{number}" in Shell {
         <p class="written">{@bug.details.description}</p>
       }
       <Verdict bug={@bug}/>
+      <UpgradeMap
+        all={@all}
+        labels={@bug.jobs.map(map_label)}
+        warnings={@bug.jobs.flat_map(job => job.warnings)}
+      />
       <JobTable jobs={@bug.jobs}/>
     </div>
     <aside class="stack"><h2>"History"</h2><BugHistory bug={number} entries={@entries}/></aside>
   </div>
+}
+
+fn map_label(job: Job) -> Label {
+  Label { release_id: job.version.release_id, caption: job.stage.label, tone: tone(job) }
 }
 
 view Verdict(bug: Bug) {
