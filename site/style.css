@@ -62,8 +62,8 @@ td .job-actions { flex-wrap: nowrap; justify-content: end }
 .figures a { color: inherit; text-decoration: none }
 .figures a:hover { text-decoration: underline }
 .figures b { color: var(--foreground); font-size: 1.25rem }
-.first-jobs { --gap: 0.75rem; padding: 1rem; border-radius: var(--radius); background: light-dark(#fef1ef, #2c1515) }
-.first-jobs h2 { color: var(--broken); font-size: 1rem }
+.warning-panel { --gap: 0.75rem; padding: 1rem; border-radius: var(--radius); background: light-dark(#fef1ef, #2c1515) }
+.warning-panel h2 { color: var(--broken); font-size: 1rem }
 .card-foot { justify-content: space-between; margin-block-start: auto }
 .fix-grid td:first-child { min-width: min(20rem, 42vw) }
 .fix-grid :is(td, th):not(:first-child) { width: 7.75rem; padding-inline: 0.2rem }
@@ -83,3 +83,7 @@ td .job-actions { flex-wrap: nowrap; justify-content: end }
 .box.tone-warned > rect { stroke-opacity: 1; stroke-width: 1.5 }
 .box > text { fill: var(--ink); font-size: 11.5px; text-anchor: middle }
 .box > .name { font-size: 13px; font-weight: 650 }
+
+/* The releases */
+.hazards h3 { font-size: inherit; font-weight: 400 }
+.lost-fixes { max-height: 12rem; overflow-y: auto }

@@ -29,8 +29,8 @@ test "the figures and the first jobs are the same however the grid is narrowed" 
     tab = Team.busy().ann.open_tab(each("/", "/?search=solved"))
     expect tab.texts(css(".figures li")) == ["1 yours", "4 unclaimed", "5 of 11 done"]
     expect tab.is_visible("3 jobs where an upgrade brings a repaired bug back")
-    expect tab.texts(css(".first-jobs .bug-link")) == ["#5 Hang", "#2 Typo", "#2 Typo"]
-    expect tab.texts(css(".first-jobs .path")) == ["B → C", "A → B", "A → B → C"]
+    expect tab.texts(css(".warning-panel .bug-link")) == ["#5 Hang", "#2 Typo", "#2 Typo"]
+    expect tab.texts(css(".warning-panel .path")) == ["B → C", "A → B", "A → B → C"]
   })
 }
 

@@ -6,6 +6,7 @@ import ./account_mail
 import ./board
 import ./bugs
 import ./grid
+import ./hazards
 import ./history
 import ./jobs
 import ./people
@@ -28,6 +29,7 @@ pub fn add(edit router: backend.Router) {
   board.add_routes(edit router)
   bugs.add_routes(edit router)
   grid.add_routes(edit router)
+  hazards.add_routes(edit router)
   history.add_routes(edit router)
   jobs.add_routes(edit router)
   people.add_routes(edit router)

@@ -83,7 +83,7 @@ view FirstJobs(jobs: List<QueuedJob>, warned: Int) {
     return
   }
 
-  <div class="stack first-jobs">
+  <div class="stack warning-panel">
     <div class="row">
       <h2 class="with-icon">
         <Icon name={icons.triangle_alert}/>

@@ -4,7 +4,9 @@ import icons { Icon }
 import widgets/dialog
 import widgets/menus
 import ../../src/account
+import ../../src/hazards
 import ../../src/releases { Release }
+import ./hazard_report { HazardReport }
 import ./layout { Shell }
 import ./release_forms { NewReleaseDialog, ReleaseEditor }
 import ./upgrade_picker { UpgradePicker }
@@ -12,6 +14,7 @@ import ./upgrade_picker { UpgradePicker }
 view ReleasesScreen() at "/releases" in Shell {
   live me = await Server.account.me()
   live all = await Server.releases.list()
+  live report = await Server.hazards.report()
   var is_adding = false
 
   <title>"Releases"</title>
@@ -29,6 +32,9 @@ view ReleasesScreen() at "/releases" in Shell {
     <div class="empty">
       <h2>"No releases yet"</h2><p>"The lead lists them here, oldest first."</p>
     </div>
+  } else {
+    <HazardReport all={@all} report={@report}/>
+    <h2>"Every release"</h2>
   }
   <ul class="cards" tabindex="-1">
     for release in @all {
@@ -71,7 +77,7 @@ view ReleaseMenu(release: Release) {
 
     is_sure = await dialog.confirm(
       "Remove {release.details.name}?",
-      detail: "Its upgrades go with it. This can't be undone.",
+      detail: "Its upgrades and jobs go with it, and so do the warnings that depend on them. This can't be undone.",
       accept: "Remove release",
       is_destructive: true,
     )
