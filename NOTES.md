@@ -24,7 +24,7 @@ The work:
    from it by one or more upgrades lacks it. What lies between the two makes no difference.
 2. A job with a warning comes before every job without one.
 3. A job has one engineer at a time. Nobody gets a job except by claiming it while it's free.
-4. Only the engineer who has a job can mark it done.
+4. Only the engineer who has a job can mark it done. A new branch may inherit its parent's fix.
 5. Nobody loses a job or a fix, unless they or a lead say so.
 6. Only a lead can declare a release unaffected, or take that back.
 7. An upgrade joins two different releases that exist, and a job belongs to a bug and a release that

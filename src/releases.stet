@@ -4,6 +4,7 @@ import graph
 import unicode
 import server/backend { Tx, User }
 import ./access { Teammate }
+import ./history
 import ./state { State }
 
 pub type ReleaseDetails = state.ReleaseDetails
@@ -33,12 +34,34 @@ export query list(user: User, db: State) -> List<Release> {
   in_upgrade_order(db, viewer).map((id, _) => shown(db, viewer, id))
 }
 
-export mutation add(edit db: State, edit tx: Tx, details: ReleaseDetails) -> Text {
+export mutation add(
+  edit db: State,
+  edit tx: Tx,
+  details: ReleaseDetails,
+  branched_from: Text? = none,
+) -> Text {
   lead = access.lead(tx, "add a release")
   id = tx.new_id()
   check_name_is_free(db, lead, id, details.name)
-  db.releases.insert(id, state.Release { details })
+  db.releases.insert(id, state.Release { details, branched_from })
+  if branched_from is some(parent_id) { inherit(edit db, edit tx, lead, id, parent_id) }
   id
+}
+
+// A new branch has its parent's code, and so its fixes. Work that's under way there isn't in it.
+fn inherit(edit db: State, edit tx: Tx, lead: Teammate, id: Text, parent_id: Text) {
+  (branch, parent) = (access.release(db, lead, id), access.release(db, lead, parent_id))
+  for bug in db.bugs_touching(parent_id) {
+    job = access.job(db, lead, bug, parent_id)
+    if job.stage.lacks_fix() { continue }
+    db.jobs.put((bug, id), job)
+    history.record(
+      edit db,
+      edit tx,
+      bug,
+      :branched(branch.details.name, parent.details.name, job.stage),
+    )
+  }
 }
 
 export mutation update(
@@ -48,9 +71,10 @@ export mutation update(
   change: Edit<ReleaseDetails>,
 ) -> ReleaseDetails {
   lead = access.lead(tx, "edit a release")
-  details = change.over(access.release(db, lead, id).details)
+  saved = access.release(db, lead, id)
+  details = change.over(saved.details)
   check_name_is_free(db, lead, id, details.name)
-  db.releases.put(id, state.Release { details })
+  db.releases.put(id, state.Release { ..saved, details })
   details
 }
 

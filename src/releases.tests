@@ -3,6 +3,7 @@ import server/scenarios { TestClient }
 import ./account { signed_in }
 import ./main { play }
 import ./people { invited }
+import ./team { Team }
 
 with scenarios
 
@@ -51,5 +52,22 @@ test "an engineer sees the releases, but can't change them" with test_tabs {
     expect tab.texts(css(".release h3")) == ["OS 14"]
     expect not tab.is_visible("Add a release") and not tab.is_visible("Change OS 14")
     expect add_release(ann, "OS 15") fails e and e.message == "Only the lead can add a release."
+  })
+}
+
+test "a branch starts with its parent's fixes and rulings, but not its claims or later fixes"
+    with test_tabs {
+  play(() => {
+    team = Team.busy()
+    tab = team.lead.open_tab("/releases")
+    tab.click("Add a release")
+    tab.type("Name", "E")
+    tab.type(css("dialog select"), team.release("A").id)
+    tab.click("Add")
+    team.make(team.ann, :mark_done, 4, "A")
+    expect [1, 2, 3, 4, 5].map(bug => team.job(bug, "E").stage)
+      == [:open, :fixed, :unaffected, :open, :fixed]
+    tab.visit("/bugs/2")
+    expect tab.texts(css(".deed"))[0] == "Team lead branched E from A, already fixed"
   })
 }

@@ -48,9 +48,10 @@ pub State is saved_state.Stored {
       tx.keeps_rule("nobody gets a job except by claiming it while it's free", only_free_jobs)
     proved require kept_claims
 
-    only_by_holder = jobs.all_changes(before.jobs, (_, was, now) => {
+    only_by_holder = jobs.all_changes(before.jobs, (key, was, now) => {
       engineer_id = holder(now, :fixed) else return true
-      engineer_id == tx.user_id and holder(was, :claimed) == engineer_id
+      (engineer_id == tx.user_id and holder(was, :claimed) == engineer_id)
+        or is_inherited(before, after, key)
     })
 
     kept_fixes = tx.keeps_rule("only the engineer who has a job can mark it done", only_by_holder)
@@ -104,4 +105,11 @@ pub State is saved_state.Stored {
 // Returns the job's engineer, if it's in that stage.
 fn holder(job: Job?, stage: Stage) -> Text? {
   if job?.stage == stage { job?.engineer_id } else { none }
+}
+
+// Whether a job is in a release that's being branched now, and is a copy of its parent's.
+fn is_inherited(before: State, after: State, key: (Int, Text)) -> Bool {
+  (bug, release_id) = key
+  parent_id = after.releases.get(release_id)?.branched_from else return false
+  not before.releases.has(release_id) and after.jobs.get(key) == before.jobs.get((bug, parent_id))
 }

@@ -29,7 +29,8 @@ pub type LongText = Text where it.char_count() <= 4_000, "Keep this to 4,000 cha
 
 pub data ReleaseDetails { name: ReleaseName, kernel: ShortText = "", phones: ShortText = "" }
 
-pub data Release { details: ReleaseDetails }
+// `branched_from` is the id of the release whose fixes it started with, which may have gone since.
+pub data Release { details: ReleaseDetails, branched_from: Text? = none }
 
 pub data BugDetails {
   title: Title,
@@ -52,7 +53,12 @@ pub data Job {
 } where (engineer_id is not none) == (stage is :claimed | :fixed)
 
 // A release goes by the name that it had, so that the history still reads well once it's removed.
-pub type Deed = filed | edited | noted(note: Text) | moved(move: Move, release: Text, remark: Text)
+pub type Deed =
+  | filed
+  | edited
+  | noted(note: Text)
+  | moved(move: Move, release: Text, remark: Text)
+  | branched(release: Text, parent: Text, stage: Stage)
 
 pub data Event { author_id: Text, at: Moment, deed: Deed }
 

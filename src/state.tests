@@ -104,3 +104,14 @@ test "the team adds to a bug's history, and nobody rewrites it" {
   expect not is_allowed("lead", db => db.history.put((1, "first"), some_event(:edited)))
   expect not is_allowed("lead", db => db.history.remove((1, "first")))
 }
+
+fn branch_with_fix(edit db: State, id: Text, parent_id: Text) {
+  db.releases.put(id, Release { ..some_release, branched_from: parent_id })
+  db.jobs.put((1, id), held(:fixed, "ann"))
+}
+
+test "only a new branch inherits a fix, and only one that its parent has" {
+  expect is_allowed("lead", db => branch_with_fix(edit db, "new", "c"))
+  expect not is_allowed("lead", db => branch_with_fix(edit db, "new", "b"))
+  expect not is_allowed("lead", db => branch_with_fix(edit db, "a", "c"))
+}

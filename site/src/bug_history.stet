@@ -44,6 +44,7 @@ fn describe(deed: Deed) -> Text {
     :filed => "filed this bug"
     :edited => "edited this bug"
     :noted(_) => "wrote"
+    :branched(release, parent, stage) => "branched {release} from {parent}, already {stage.name}"
     :moved(:pick_up, release, _) => "claimed {release}"
     :moved(:mark_done, release, _) => "fixed {release}"
     :moved(:give_back, release, _) => "unclaimed {release}"

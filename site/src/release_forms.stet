@@ -4,7 +4,7 @@ import widgets/dialog
 import ../../src/releases { Release, ReleaseDetails }
 import ./layout { Field }
 
-pub view NewReleaseDialog(on.close) {
+pub view NewReleaseDialog(all: List<Release>, on.close) {
   var draft = Draft<ReleaseDetails>.blank()
 
   <dialog.Dialog aria-label="New release" on.close={on.close()}>
@@ -18,6 +18,16 @@ pub view NewReleaseDialog(on.close) {
     >
       <h2>"New release"</h2>
       <ReleaseFields release={edit @draft}/>
+      <label>
+        "Just branched from"
+        <select name="branched_from">
+          <option value="">"None: every bug affects it"</option>
+          for parent in all { <option value={parent.id}>{parent.details.name}</option> }
+        </select>
+        <small>
+          "A branch starts with every fix that its parent has now, and is unaffected where its parent is."
+        </small>
+      </label>
       <footer>
         <button type="button" on.click={on.close()}>"Cancel"</button>
         <button class="primary">"Add"</button>

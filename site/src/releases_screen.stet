@@ -41,7 +41,9 @@ view ReleasesScreen() at "/releases" in Shell {
       <ReleaseCard release={release} all={@all} may_change={@me.is_lead}/>
     }
   </ul>
-  if @is_adding { <NewReleaseDialog on.close={@is_adding = false}/> }
+  if @is_adding {
+    <NewReleaseDialog all={@all} on.close={@is_adding = false}/>
+  }
 }
 
 view ReleaseCard(release: Release, all: List<Release>, may_change: Bool) {
