@@ -43,8 +43,8 @@ fieldset[name=code] { display: contents }
 .facts { display: grid; gap: 0.125rem; justify-items: start; overflow-wrap: anywhere }
 .bug-link { color: inherit; font-weight: 550; text-decoration: none; overflow-wrap: anywhere }
 .bug-link:hover { text-decoration: underline }
-.job-actions { --gap: 0.375rem }
-td .job-actions { flex-wrap: nowrap; justify-content: end }
+.row-buttons { --gap: 0.375rem }
+td .row-buttons { flex-wrap: nowrap; justify-content: end }
 .job-dialog { text-align: start; white-space: normal }
 
 /* A bug's screen and its forms */

@@ -4,7 +4,7 @@ import fields
 import unicode
 import server/backend { Tx }
 import ../share/work { Move, Stage }
-import ./access
+import ./access { Teammate }
 import ./history
 import ./state { Job, State }
 
@@ -62,16 +62,33 @@ fn make_move(edit db: State, edit tx: Tx, seen: Seen<JobVersion>, move: Move, re
   // This comes first, since its refusal can say who got there sooner.
   was = access.job_to_move(db, actor, bug, release_id, move)
   seen.check_unchanged(JobVersion { bug, release_id, revision: was.revision })
+  save_move(edit db, edit tx, actor, (bug, release_id), move, remark)
+}
 
+// Otherwise the jobs of someone who has left would look as if they were being taken care of.
+pub fn free_all(edit db: State, edit tx: Tx, engineer_id: Str) {
+  lead = access.lead(tx, "free someone's jobs")
+  for key in db.jobs.all().keys() {
+    job = access.job(db, lead, key.0, key.1)
+    if job.stage is :claimed and job.engineer_id == engineer_id {
+      save_move(edit db, edit tx, lead, key, :give_back, "Its engineer has left the team.")
+    }
+  }
+}
+
+fn save_move(
+  edit db: State,
+  edit tx: Tx,
+  actor: Teammate,
+  key: (Int, Text),
+  move: Move,
+  remark: Remark,
+) {
+  (bug, release_id) = key
   stage = stage_after(move)
   engineer_id: Text? = if stage is :claimed | :fixed { actor.id } else { none }
-  db.jobs.put((bug, release_id), Job {
-    stage,
-    engineer_id,
-    remark,
-    since: tx.now,
-    revision: was.revision + 1,
-  })
+  revision = access.job(db, actor, bug, release_id).revision + 1
+  db.jobs.put(key, Job { stage, engineer_id, remark, since: tx.now, revision })
 
   release = access.release(db, actor, release_id)
   history.record(edit db, edit tx, bug, :moved(move, release.details.name, remark))

@@ -1,10 +1,11 @@
 import test_tabs { open_tab }
-import server/scenarios { TestClient, anonymous, checkpoint }
-import ./account { mailed_code, signed_in }
+import server/scenarios { TestClient, anonymous, becomes_true, checkpoint }
+import ./account { joined, mailed_code, signed_in }
 import ./main { play }
 import ./people
 import ./reset
 import ./roles { Role }
+import ./team { Team }
 
 // Returns someone whom the lead has invited, and their account's id.
 pub fn invited(name: Str, role: Role = :engineer) -> (TestClient, Text) {
@@ -23,6 +24,7 @@ test "a lead invites another, demotes them, and disables them" with scenarios, t
   play(() => {
     (office, since) = (signed_in("lead").open_tab("/account"), checkpoint())
     office.click("People")
+    office.click("Invite someone")
     office.type("Their name", "ann")
     office.type("Their email", "ann@example.com")
     office.type("Their role", "lead")
@@ -31,9 +33,11 @@ test "a lead invites another, demotes them, and disables them" with scenarios, t
 
     ann = signed_in("ann")
     expect ann.send(Server.people.list()).size == 2
-    office.click("Make ann@example.com engineer")
+    office.click("Change ann@example.com")
+    office.click("Make engineer")
     expect ann.send(Server.people.list()) fails e and e.kind is :forbidden
-    office.click("Disable ann@example.com")
+    office.click("Change ann@example.com")
+    office.click("Disable, and free their jobs")
     expect ann.send(Server.people.list()) fails e and e.kind is :signed_out
   })
 }
@@ -56,5 +60,27 @@ test "a lead can disable another, even the first, but not themselves" with scena
     ann.send(Server.people.set_disabled(id_of(ann, "lead"), true))
     expect first.send(Server.people.list()) fails e and e.kind is :signed_out
     expect ann.send(Server.people.set_disabled(ann_id, true)) fails e and e.kind is :forbidden
+  })
+}
+
+test "a newcomer sees the work as soon as the lead lets them in" with scenarios, test_tabs {
+  play(() => {
+    (newcomer, office) = (joined("cy").open_tab("/"), Team().lead.open_tab("/people"))
+    expect office.is_visible("1 waiting") and not newcomer.is_visible("Fix grid")
+    office.click("Let in cy@example.com")
+    expect becomes_true(15s, () => newcomer.is_visible("Fix grid"))
+    expect not office.is_visible("1 waiting")
+  })
+}
+
+test "someone who leaves gives up their jobs, and their fixes stay" with scenarios {
+  play(() => {
+    team = Team.busy()
+    ann_id = id_of(team.lead, "ann")
+    team.lead.send(
+      each(Server.people.set_disabled(ann_id, true), Server.people.set_role(ann_id, :waiting))
+    )
+    expect team.job(4, "A").stage is :open
+    expect team.stages(2) == [:fixed, :open, :claimed, :open]
   })
 }

@@ -22,7 +22,14 @@ view ErrorPage(error: CallError) at else in Lobby {
   if error.kind is :signed_out and not Server.session_ended {
     <SignInForm/>
   } else {
-    <h1>{error.message}</h1>
-    <a href="/">"Go to the grid"</a>
+    <div class="card stack">
+      <h1>{error.message}</h1>
+      <div class="row">
+        <a class="button" href="/">"Go to the grid"</a>
+        if error.kind is :forbidden {
+          <button class="ghost" on.click={Server.sign_out("/")}>"Sign out"</button>
+        }
+      </div>
+    </div>
   }
 }

@@ -26,7 +26,7 @@ pub view JobActions(job: Job, is_compact: Bool = true) {
     }
   }
 
-  <div class="row job-actions" tabindex="-1">
+  <div class="row row-buttons" tabindex="-1">
     for move in job.moves.filter(it => not @in_menu.has(it)) key move {
       <button class.small={is_compact} aria-label="{move.label}: {@name}" on.click={begin(move)}>
         {move.label}

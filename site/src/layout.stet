@@ -6,6 +6,7 @@ import widgets/dialog
 import widgets/toasts
 import widgets/tooltips
 import ../../src/account
+import ../../src/people
 import ./sign_in { SignInAgain }
 
 // Goes around every screen.
@@ -43,9 +44,7 @@ pub view Shell(children: view()) in Layout {
         <NavLink section=""><Icon name={icons.layout_grid}/>"Grid"</NavLink>
         <NavLink section="jobs"><Icon name={icons.list_checks}/>"Jobs"</NavLink>
         <NavLink section="releases"><Icon name={icons.git_fork}/>"Releases"</NavLink>
-        if @me.is_lead {
-          <NavLink section="people"><Icon name={icons.users}/>"People"</NavLink>
-        }
+        if @me.is_lead { <PeopleLink/> }
       </nav>
       <div class="row">
         <a class="row me" href="/account" aria-label="Your account">
@@ -68,6 +67,17 @@ view NavLink(section: Str, children: view()) {
   <a href="/{section}" aria-current={if (router.segments().first() else "") == section { "page" }}>
     children()
   </a>
+}
+
+view PeopleLink() {
+  live everyone = Server.people.list()
+  live waiting = @everyone?.count(it => it.role is :waiting and not it.is_disabled) else 0
+
+  <NavLink section="people">
+    <Icon name={icons.users}/>
+    "People"
+    if @waiting > 0 { <span class="badge warning">"{@waiting} waiting"</span> }
+  </NavLink>
 }
 
 // An input and its label. If what's typed is refused, Stet puts the reason after the label, inside

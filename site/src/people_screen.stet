@@ -1,73 +1,110 @@
 // The lead's list of accounts. For anyone else the query is refused, and they get the error page.
-import ../../src/account
+import avatar { Avatar }
+import icons { Icon }
+import extra/data_table { DataTable }
+import widgets/dialog
+import widgets/menus
+import widgets/toasts
 import ../../src/people { Person }
 import ../../src/roles { Role }
 import ./layout { Field, Shell }
 
 view PeopleScreen() at "/people" in Shell {
   live everyone = await Server.people.list()
+  live columns = [
+    data_table.column("name", "Name"),
+    data_table.column("email", "Email"),
+    data_table.column("role", "Role", filter: true),
+    data_table.actions_column("Actions", width: 140),
+  ]
+  live table = data_table.table(@everyone, person => person.id, @columns, default_sort: "role,name")
+  var is_inviting = false
 
   <title>"People"</title>
-  <h1>"People"</h1>
-  <ul class="list">
-    for person in @everyone { <PersonRow person={person}/> }
-  </ul>
-  <h2>"Invite someone"</h2>
-  <form
-    class="card"
-    on.submit={
-      await Server.people.invite(form)
-      form.reset()
-    }
-  >
-    <Field label="Their name" name="name" required autocomplete="off"/>
-    <Field label="Their email" name="email" type="email" required autocomplete="off"/>
-    <label>
-      "Their role"
-      <select name="role">
-        for role in Role.all.filter(it => it is not :waiting) key role {
-          <option value={role}>{role.name}</option>
-        }
-      </select>
-    </label>
-    <p class="muted">"A lead can demote or disable any other lead, including you."</p>
-    <button class="primary">"Invite"</button>
-  </form>
+  <header>
+    <hgroup>
+      <h1>"People"</h1><p>"Someone who joins by themselves sees nothing until you let them in."</p>
+    </hgroup>
+    <button class="primary" on.click={@is_inviting = true}>
+      <Icon name={icons.plus}/>"Invite someone"
+    </button>
+  </header>
+  <DataTable table={@table} label="People">
+    view cell(person, field) { <PersonCell person={person} field={field}/> }
+  </DataTable>
+  if @is_inviting { <InvitationDialog on.close={@is_inviting = false}/> }
 }
 
-view PersonRow(person: Person) {
-  <li tabindex="-1">
-    <div>
-      "{person.name} ({person.email})"
-      <small>
-        {person.role.name}
-        if person.is_invited { ", invited" }
-      </small>
-    </div>
-    if person.may_change {
-      for role in Role.all.filter(it => it != person.role) key role {
-        <button
-          aria-label="Make {person.email} {role.name}"
-          on.click={await Server.people.set_role(person.id, role)}
-        >
-          "Make {role.name}"
-        </button>
-      }
-      verb = if person.is_disabled { "Enable" } else { "Disable" }
+view PersonCell(person: Person, field: Str) {
+  match field {
+    "name" => <span class="row"><Avatar name={person.name}/>{person.name}</span>
+    "email" => "{person.email}"
+    "role" => <span class="row">
+      <span class="badge" class.warning={person.role is :waiting}>{person.role.name}</span>
+      if person.is_invited { <span class="muted">"invited"</span> }
+      if person.is_disabled { <span class="muted">"disabled"</span> }
+    </span>
+    else => if person.may_change { <PersonActions person={person}/> }
+  }
+}
+
+view PersonActions(person: Person) {
+  <div class="row row-buttons" tabindex="-1">
+    if person.role is :waiting and not person.is_disabled {
       <button
-        aria-label="{verb} {person.email}"
+        class="small"
+        aria-label="Let in {person.email}"
+        on.click={await Server.people.set_role(person.id, :engineer)}
+      >
+        "Let in"
+      </button>
+    }
+    <menus.Menu class="ghost icon small" aria-label="Change {person.email}">
+      view label() { <Icon name={icons.ellipsis}/> }
+      for role in Role.all.filter(it => it != person.role and it is not :waiting) key role {
+        <menus.MenuItem on.click={await Server.people.set_role(person.id, role)}>
+          "Make {role.name}"
+        </menus.MenuItem>
+      }
+      <menus.MenuItem
         on.click={await Server.people.set_disabled(person.id, not person.is_disabled)}
       >
-        {verb}
-      </button>
+        if person.is_disabled { "Enable" } else { "Disable, and free their jobs" }
+      </menus.MenuItem>
       if person.is_invited {
-        <button
-          aria-label="Delete {person.email}"
-          on.click={await Server.people.withdraw(person.id)}
-        >
-          "Delete"
-        </button>
+        <menus.MenuItem on.click={await Server.people.withdraw(person.id)}>
+          "Withdraw invitation"
+        </menus.MenuItem>
       }
-    }
-  </li>
+    </menus.Menu>
+  </div>
+}
+
+view InvitationDialog(on.close) {
+  <dialog.Dialog aria-label="New invitation" on.close={on.close()}>
+    <form
+      on.submit={
+        await Server.people.invite(form)
+        toasts.show("Their invitation is on its way.", kind: :success)
+        on.close()
+      }
+    >
+      <h2>"New invitation"</h2>
+      <Field label="Their name" name="name" required autocomplete="off" autofocus/>
+      <Field label="Their email" name="email" type="email" required autocomplete="off"/>
+      <label>
+        "Their role"
+        <select name="role">
+          for role in Role.all.filter(it => it is not :waiting) key role {
+            <option value={role}>{role.name}</option>
+          }
+        </select>
+      </label>
+      <p class="muted">"A lead can demote or disable any other lead, including you."</p>
+      <footer>
+        <button type="button" on.click={on.close()}>"Cancel"</button>
+        <button class="primary">"Invite"</button>
+      </footer>
+    </form>
+  </dialog.Dialog>
 }
