@@ -6,6 +6,7 @@
 /* Signing in */
 .lobby { max-width: 28rem; padding-block-start: 10vh }
 .lobby > .brand { display: flex; gap: 0.5rem; align-items: center; font-size: 1.25rem; font-weight: 650; text-decoration: none }
+.account { max-width: 28rem }
 .signed-out { visibility: hidden }
 .sign-in-again { width: 26rem; border: 0; background: none; box-shadow: none }
 .sign-in-again[open] { display: grid; gap: 1rem }
