@@ -42,6 +42,9 @@ fieldset[name=code] { display: contents }
 .path > .is-fixed { color: var(--fixed); font-weight: 600 }
 .path > .is-broken { color: var(--broken); font-weight: 600 }
 .facts { display: grid; gap: 0.125rem; justify-items: start; overflow-wrap: anywhere }
+.facts:empty { display: none }
+.aside { color: var(--muted-foreground); font-size: 0.8125rem }
+.earlier-fixes code { overflow-wrap: anywhere }
 .bug-link { color: inherit; font-weight: 550; text-decoration: none; overflow-wrap: anywhere }
 .bug-link:hover { text-decoration: underline }
 .row-buttons { --gap: 0.375rem }

@@ -62,6 +62,10 @@ test "a job is claimed and finished from its cell, which raises the warnings" {
     tab.click(css(".job-dialog .primary"))
     tab.click("Close")
     expect tab.is_visible("1 job where an upgrade brings a repaired bug back")
+
+    tab.click(css(".fix-grid .tone-warned"))
+    expect tab.texts(css("dialog .path")) == ["B → C"]
+    expect tab.texts(css(".earlier-fixes li")) == ["B by ann"]
   })
 }
 

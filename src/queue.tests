@@ -17,7 +17,7 @@ test "warnings come first, even for a minor bug, and a job moves up when it gets
     expect listed(tab)
       == ["#5 Hang C", "#2 Typo B", "#2 Typo C", "#4 Root A", "#1 Glitch A", "#2 Typo D"]
     expect tab.texts(css("td .path")) == ["B → C", "A → B", "A → B → C"]
-    expect tab.texts(css("td small")) == ["and 1 more"]
+    expect tab.texts(css("td .aside")) == ["and 1 more"]
 
     team.allow("C", "D")
     expect becomes_true(15s, () => listed(tab)[3] == "#2 Typo D")

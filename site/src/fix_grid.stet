@@ -1,13 +1,10 @@
 // The grid has a row for each bug and a column for each release. A cell opens its job.
 import extra/data_table { FilterOption, Query }
-import widgets/dialog
 import ../../share/work { Progress }
-import ../../src/board { Bug, Job }
+import ../../src/board { Job }
 import ../../src/grid { Column, Overview }
-import ./job_actions { JobActions }
-import ./job_parts {
-  BugLink, JobFacts, severity_options, SeverityBadge, StageBadge, StageIcon, standing, tone,
-}
+import ./job_parts { BugSummary, severity_options, StageIcon, standing, tone }
+import ./job_sheet { JobSheet }
 
 const progress_options: List<FilterOption> =
   Progress.all.map(it => FilterOption { value: it.name, label: it.label })
@@ -42,7 +39,7 @@ pub view FixGrid(overview: Overview, query: Query, on.query: Query) {
         if bug.jobs.first_where(it => it.version.release_id == field) is some(job) {
           <JobCell job={job} on.open={@opened = (bug.number, field)}/>
         } else {
-          <BugCell bug={bug}/>
+          <BugSummary bug={bug}/>
         }
       }
     </data_table.Table>
@@ -61,16 +58,6 @@ fn columns_for(releases: [Column]) -> List<data_table.Column> {
     data_table.column("progress", "Progress", options: progress_options, hidden: true),
   ]
   about_bug + releases.map(it => data_table.column(it.id, it.name, has_data: false))
-}
-
-view BugCell(bug: Bug) {
-  <div class="facts">
-    <BugLink number={bug.number} title={bug.details.title}/>
-    <span>
-      <SeverityBadge severity={bug.details.severity}/>
-      <small class="muted">" {bug.details.reference}"</small>
-    </span>
-  </div>
 }
 
 view JobCell(job: Job, on.open) {
@@ -95,28 +82,4 @@ view JobCell(job: Job, on.open) {
 fn cell_text(job: Job) -> Text {
   if job.stage is not :claimed { return job.stage.label }
   if job.is_mine { "You" } else { job.engineer else "" }
-}
-
-// This asks for its own bug, since a move can take the row to another page of the grid.
-view JobSheet(number: Int, release_id: Text, on.close) {
-  live found = Server.board.bug(number)
-
-  <dialog.Sheet side={:right} aria-label="Job" on.close={on.close()}>
-    <div class="stack">
-      if @found is some(bug)
-          and bug.jobs.first_where(it => it.version.release_id == release_id) is some(job) {
-        <h2>"#{number} in {job.release}"</h2>
-        <BugCell bug={bug}/>
-        <p><StageBadge job={job}/></p>
-        if not job.warnings.is_empty() {
-          <p>"These upgrades take a phone from fixed to broken:"</p>
-        }
-        <JobFacts job={job}/>
-        <JobActions job={job} is_compact={false}/>
-      } else if @found is not none or @found.failure is not none {
-        <p>{@found.failure?.message else "That release has been removed."}</p>
-      }
-      <footer><button class="ghost" on.click={on.close()}>"Close"</button></footer>
-    </div>
-  </dialog.Sheet>
 }

@@ -12,7 +12,7 @@ import ./layout { Field }
 pub view JobActions(job: Job, is_compact: Bool = true) {
   live decision = calls.deciding_on(job.version)
   live name: Text = "#{job.version.bug} in {job.release}"
-  live in_menu = job.moves.filter(move => is_compact and move is not :pick_up | :mark_done)
+  live in_menu = job.moves.filter(move => is_compact and not is_usual(move))
   var asking: Move? = none
 
   action begin(move: Move) {
@@ -28,7 +28,12 @@ pub view JobActions(job: Job, is_compact: Bool = true) {
 
   <div class="row row-buttons" tabindex="-1">
     for move in job.moves.filter(it => not @in_menu.has(it)) key move {
-      <button class.small={is_compact} aria-label="{move.label}: {@name}" on.click={begin(move)}>
+      <button
+        class.small={is_compact}
+        class.primary={not is_compact and is_usual(move)}
+        aria-label="{move.label}: {@name}"
+        on.click={begin(move)}
+      >
         {move.label}
       </button>
     }
@@ -51,6 +56,8 @@ pub view JobActions(job: Job, is_compact: Bool = true) {
     />
   }
 }
+
+fn is_usual(move: Move) -> Bool { move is :pick_up | :mark_done }
 
 view RemarkDialog(move: Move, name: Str, seen: Seen<JobVersion>, on.close) {
   fn save(remark: Remark) {

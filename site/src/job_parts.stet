@@ -1,9 +1,9 @@
-// The small pieces that describe a job, wherever it's shown.
+// The small pieces that describe a bug or a job, wherever it's shown.
 import icons { Icon }
 import extra/data_table { FilterOption }
 import widgets/relative_time { RelativeTime }
 import ../../share/work { Severity }
-import ../../src/board { Job, Warning }
+import ../../src/board { Bug, Job, Warning }
 
 // A job has the same color and icon on every screen. style.css defines these classes.
 pub fn tone(job: Job) -> Literal {
@@ -44,6 +44,16 @@ pub view BugLink(number: Int, title: Str) {
   <a class="bug-link" href="/bugs/{number}"><span class="muted">"#{number} "</span>{title}</a>
 }
 
+pub view BugSummary(bug: Bug) {
+  <div class="facts">
+    <BugLink number={bug.number} title={bug.details.title}/>
+    <span>
+      <SeverityBadge severity={bug.details.severity}/>
+      <span class="aside">" {bug.details.reference}"</span>
+    </span>
+  </div>
+}
+
 pub const severity_options: List<FilterOption> =
   Severity.all.map(it => FilterOption { value: it.name, label: it.label })
 
@@ -82,6 +92,6 @@ pub view ShortestWarning(job: Job) {
 
   <WarningPath warning={warning}/>
   if job.warnings.size > 1 {
-    <small class="muted">" and {job.warnings.size - 1} more"</small>
+    <span class="aside">" and {job.warnings.size - 1} more"</span>
   }
 }
