@@ -5,6 +5,7 @@
 
 /* Signing in */
 .lobby { max-width: 28rem; padding-block-start: 10vh }
+.lobby h1 { font-size: 1.375rem }
 .lobby > .brand { display: flex; gap: 0.5rem; align-items: center; font-size: 1.25rem; font-weight: 650; text-decoration: none }
 .account { max-width: 28rem }
 .signed-out { visibility: hidden }
@@ -14,12 +15,19 @@
 .sign-in-again::backdrop { background: var(--background) }
 fieldset[name=code] { display: contents }
 
+/* The grid needs more width than the look gives a page. */
+@media (width >= 60rem) {
+  .shell > :is(header, main) { max-width: none; padding-inline: max(2rem, (100% - 90rem) / 2) }
+}
+
 /* What several screens use */
+.alert { max-width: none }
+.empty > .button { margin-block-start: 0.75rem }
 .me { color: inherit; text-decoration: none }
 .cards { display: grid; gap: 0.75rem; grid-template-columns: repeat(auto-fill, minmax(min(20rem, 100%), 1fr)); padding: 0; list-style: none }
 .cards > .card { --gap: 0.625rem; margin: 0; padding: 1rem }
 .with-icon { display: flex; gap: 0.4rem; align-items: start }
-.with-icon > svg { flex: none; margin-block-start: 0.2em }
+.with-icon > svg { flex: none; height: 1lh }
 .written { max-width: 75ch; white-space: pre-wrap; overflow-wrap: anywhere }
 
 /* A job's colors, which badges, the grid's cells and the map's boxes all use */
@@ -54,31 +62,40 @@ td .row-buttons { flex-wrap: nowrap; justify-content: end }
 /* A bug's screen and its forms */
 .bug-heading { flex: 1 1 24rem; min-width: 0; overflow-wrap: anywhere }
 .bug-dialog { width: 38rem }
+.bug-dialog fieldset > .row { --gap: 0.5rem 1.5rem }
 .pair { display: grid; gap: 1rem; grid-template-columns: 1fr 2fr; align-items: start }
-.bug-body { display: grid; gap: 2rem; grid-template-columns: minmax(0, 1fr); align-items: start }
-@media (width >= 70rem) { .bug-body { grid-template-columns: minmax(0, 1fr) 20rem } }
+.with-aside { display: grid; gap: 2rem; grid-template-columns: minmax(0, 1fr); align-items: start }
+@media (width >= 70rem) { .with-aside { grid-template-columns: minmax(0, 1fr) 24rem } }
 .history { display: grid; gap: 0.875rem; padding: 0; list-style: none }
 .history > li { display: grid; gap: 0.625rem; grid-template-columns: auto minmax(0, 1fr) }
+.history small { display: block }
 .history .written { margin-block: 0.25rem; padding: 0.375rem 0.625rem; border-radius: 0.375rem; background: var(--muted) }
 
 /* The first screen */
-.figures { --gap: 0.5rem 1.5rem; margin-inline-end: 1rem; padding: 0; color: var(--muted-foreground); list-style: none }
+.figures { --gap: 0.5rem 1.5rem; margin-block: 0; margin-inline-end: 1rem; padding: 0; color: var(--muted-foreground); list-style: none }
 .figures a { color: inherit; text-decoration: none }
 .figures a:hover { text-decoration: underline }
 .figures b { color: var(--foreground); font-size: 1.25rem }
 .warning-panel { --gap: 0.75rem; padding: 1rem; border-radius: var(--radius); background: light-dark(#fef1ef, #2c1515) }
 .warning-panel h2 { color: var(--broken); font-size: 1rem }
 .card-foot { justify-content: space-between; margin-block-start: auto }
-.fix-grid td:first-child { min-width: min(20rem, 42vw) }
+.fix-grid td:first-child { min-width: min(17rem, 38vw); padding-block: 0.5rem }
 .fix-grid :is(td, th):not(:first-child) { width: 7.75rem; padding-inline: 0.2rem }
 .fix-grid .stage { display: flex; justify-content: start; width: 7.35rem; max-width: none; min-height: 2.25rem }
 .fix-grid .stage:hover { box-shadow: inset 0 0 0 1px var(--ink) }
 .fix-grid .tone-warned { box-shadow: inset 0 0 0 1.5px var(--ink) }
 .fix-grid .tone-unaffected { background: none; font-weight: 400 }
 
+/* On a phone, a cell is just its icon. */
+@media (width < 40rem) {
+  .fix-grid :is(td, th):not(:first-child) { width: 3rem; font-size: 0.75rem; white-space: normal }
+  .fix-grid .stage { justify-content: center; width: 2.6rem }
+  .fix-grid .stage > span, .fix-grid .aside { display: none }
+}
+
 /* The upgrade map */
 .upgrade-map { border: 1px solid var(--border); border-radius: var(--radius); background: var(--card) }
-.upgrade-map svg:has(.box) { display: block; width: 100%; min-height: 9rem }
+.upgrade-map svg:has(.box) { display: block; box-sizing: content-box; width: 100%; padding-block: 0.75rem 1.75rem }
 .upgrade-map .arrow { fill: none; stroke: var(--muted-foreground); stroke-width: 1.25; marker-end: url(#arrow-head) }
 .upgrade-map .arrow.is-warned { stroke: var(--broken); stroke-width: 2.5; marker-end: url(#warned-arrow-head) }
 #arrow-head { fill: var(--muted-foreground) }
@@ -89,5 +106,7 @@ td .row-buttons { flex-wrap: nowrap; justify-content: end }
 .box > .name { font-size: 13px; font-weight: 650 }
 
 /* The releases */
+.hazards > .card { --gap: 0.375rem; padding: 0.75rem }
+.release .row > .badge { max-width: 50%; overflow: hidden }
 .hazards h3 { font-size: inherit; font-weight: 400 }
 .lost-fixes { max-height: 12rem; overflow-y: auto }

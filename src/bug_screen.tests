@@ -21,7 +21,7 @@ test "an engineer carries a fix along, and the screen says what's at risk at eac
     expect tab.texts(css("td .path")) == ["A → B", "A → B → C"]
       and tab.texts(css("td code")) == ["9f2c41d"]
     expect tab.texts(css(".verdict"))
-      == ["A phone that has this fix would lose it by upgrading to B or C."]
+      == ["A phone that has this fix could lose it by upgrading to B or C."]
 
     for release in ["B", "C"] { team.fix(team.bo, 1, release) }
     expect becomes_true(15s, () => tab.texts(css(".verdict")) == ["No release has this bug."])

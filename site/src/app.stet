@@ -2,7 +2,7 @@
 // import that file here.
 import calls { CallError }
 import site
-import ./layout { Lobby }
+import ./layout { Layout, LobbyFrame }
 import ./account_screen
 import ./bug_screen
 import ./grid_screen
@@ -17,19 +17,25 @@ const config = site.Config {}
 
 // This takes a screen's place if there's no such address, or if a query that the screen awaits is
 // refused.
-view ErrorPage(error: CallError) at else in Lobby {
-  // If a session has just ended, the layout is already offering a sign-in.
-  if error.kind is :signed_out and not Server.session_ended {
-    <SignInForm/>
-  } else {
-    <div class="card stack">
-      <h1>{error.message}</h1>
-      <div class="row">
-        <a class="button" href="/">"Go to the grid"</a>
-        if error.kind is :forbidden {
-          <button class="ghost" on.click={Server.sign_out("/")}>"Sign out"</button>
-        }
-      </div>
+view ErrorPage(error: CallError) at else in Layout {
+  <LobbyFrame>
+    // If a session has just ended, the layout is already offering a sign-in.
+    if error.kind is :signed_out and not Server.session_ended {
+      <SignInForm/>
+    } else {
+      <Refusal error={error}/>
+    }
+  </LobbyFrame>
+}
+
+view Refusal(error: CallError) {
+  <div class="card stack">
+    <h1>{error.message}</h1>
+    <div class="row">
+      <a class="button" href="/">"Go to the grid"</a>
+      if error.kind is :forbidden {
+        <button class="ghost" on.click={Server.sign_out("/")}>"Sign out"</button>
+      }
     </div>
-  }
+  </div>
 }

@@ -17,7 +17,7 @@ pub view BugHistory(bug: Int, entries: List<Entry>) {
         placeholder="Conflicts, prerequisites, how to test it…"
       ></textarea>
     </div>
-    <footer><button>"Add note"</button></footer>
+    <button>"Add note"</button>
   </form>
   <ol class="history">
     for entry in entries { <HistoryEntry entry={entry}/> }

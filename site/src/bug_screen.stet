@@ -31,7 +31,7 @@ view BugScreen(number: Int) at "/bugs/{number}" in Shell {
     </hgroup>
     if @me.is_lead { <BugButtons bug={@bug}/> }
   </header>
-  <div class="bug-body">
+  <div class="with-aside">
     <div class="stack">
       if not @bug.details.description.is_blank() {
         <p class="written">{@bug.details.description}</p>
@@ -59,7 +59,7 @@ view Verdict(bug: Bug) {
   if not warned.is_empty() {
     <p class="alert danger with-icon verdict">
       <Icon name={icons.triangle_alert}/>
-      "A phone that has this fix would lose it by upgrading to {warned.join(" or ")}."
+      "A phone that has this fix could lose it by upgrading to {warned.join(" or ")}."
     </p>
   } else if left > 0 {
     <p class="alert with-icon verdict">

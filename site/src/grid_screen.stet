@@ -6,6 +6,7 @@ import ../../src/grid { Totals }
 import ../../src/queue { QueuedJob }
 import ./bug_forms { NewBugDialog }
 import ./fix_grid { FixGrid }
+import ./hazard_report { AllClear }
 import ./job_actions { JobActions }
 import ./job_parts { BugLink, SeverityBadge, ShortestWarning, StageBadge }
 import ./layout { Shell }
@@ -62,7 +63,7 @@ view GettingStarted(is_lead: Bool) {
       "Once the lead has listed the releases, the upgrades between them and the bugs, the work shows up here."
     </p>
     if is_lead {
-      <div class="row"><a class="button primary" href="/releases">"List the releases"</a></div>
+      <a class="button primary" href="/releases">"List the releases"</a>
     }
   </div>
 }
@@ -77,9 +78,7 @@ view Figures(totals: Totals) {
 
 view FirstJobs(jobs: List<QueuedJob>, warned: Int) {
   if warned == 0 {
-    <p class="alert success with-icon">
-      <Icon name={icons.shield_check}/>"No upgrade would bring a repaired bug back."
-    </p>
+    <AllClear/>
     return
   }
 

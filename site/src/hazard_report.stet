@@ -5,22 +5,12 @@ import ../../src/releases { Release }
 import ./job_parts { BugLink, SeverityBadge, WarningPath }
 import ./upgrade_map { Label, UpgradeMap }
 
-pub view HazardReport(all: List<Release>, report: Report) {
+pub view HazardMap(all: List<Release>, report: Report) {
   <UpgradeMap
     all={all}
     labels={report.backlogs.map(map_label)}
     warnings={report.hazards.map(it => it.path)}
   />
-  if not report.hazards.is_empty() {
-    <div class="stack warning-panel">
-      <h2 class="with-icon">
-        <Icon name={icons.triangle_alert}/>"Upgrades that bring a repaired bug back"
-      </h2>
-      <ul class="cards hazards">
-        for hazard in report.hazards key hazard.path.stops { <HazardCard hazard={hazard}/> }
-      </ul>
-    </div>
-  }
 }
 
 fn map_label(backlog: Backlog) -> Label {
@@ -34,6 +24,26 @@ fn map_label(backlog: Backlog) -> Label {
   }
 
   Label { release_id, caption: "{left} to fix, {warned} urgent", tone: "tone-warned" }
+}
+
+pub view HazardList(hazards: List<Hazard>) {
+  if hazards.is_empty() {
+    <AllClear/>
+    return
+  }
+
+  <div class="stack warning-panel">
+    <h2 class="with-icon"><Icon name={icons.triangle_alert}/>"Upgrades that bring a bug back"</h2>
+    <ul class="cards hazards">
+      for hazard in hazards key hazard.path.stops { <HazardCard hazard={hazard}/> }
+    </ul>
+  </div>
+}
+
+pub view AllClear() {
+  <p class="alert success with-icon">
+    <Icon name={icons.shield_check}/>"No upgrade would bring a repaired bug back."
+  </p>
 }
 
 view HazardCard(hazard: Hazard) {

@@ -27,9 +27,10 @@ pub view Layout(children: view()) {
 }
 
 // Goes around the screens that someone outside the team may see.
-pub view Lobby(children: view()) in Layout {
-  <main class="flow lobby"><Brand/> children()</main>
-}
+pub view Lobby(children: view()) in Layout { <LobbyFrame>children()</LobbyFrame> }
+
+// The error page draws this itself, since it only gets the layouts of the screen that it replaces.
+pub view LobbyFrame(children: view()) { <main class="flow lobby"><Brand/> children()</main> }
 
 // Goes around the screens that need an account.
 pub view Shell(children: view()) in Layout {

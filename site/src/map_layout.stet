@@ -49,7 +49,8 @@ fn waypoints(from: Spot, to: Spot) -> List<(Int, Int)> {
   if (to.column - from.column).abs() == 1 { return [start, end] }
 
   bend = if is_rightward { column_gap } else { -column_gap }
-  lane = to.top() + if is_rightward { -row_gap / 2 } else { box_height + row_gap / 2 }
+  passes_above = if from.row == to.row { is_rightward } else { from.row < to.row }
+  lane = to.top() + if passes_above { -row_gap / 2 } else { box_height + row_gap / 2 }
   [start, (start_x + bend, lane), (end_x - bend, lane), end]
 }
 

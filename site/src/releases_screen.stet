@@ -6,7 +6,7 @@ import widgets/menus
 import ../../src/account
 import ../../src/hazards
 import ../../src/releases { Release }
-import ./hazard_report { HazardReport }
+import ./hazard_report { HazardList, HazardMap }
 import ./layout { Shell }
 import ./release_forms { NewReleaseDialog, ReleaseEditor }
 import ./upgrade_picker { UpgradePicker }
@@ -33,14 +33,16 @@ view ReleasesScreen() at "/releases" in Shell {
       <h2>"No releases yet"</h2><p>"The lead lists them here, oldest first."</p>
     </div>
   } else {
-    <HazardReport all={@all} report={@report}/>
-    <h2>"Every release"</h2>
+    <HazardMap all={@all} report={@report}/>
+    <div class="with-aside">
+      <ul class="cards" tabindex="-1">
+        for release in @all {
+          <ReleaseCard release={release} all={@all} may_change={@me.is_lead}/>
+        }
+      </ul>
+      <aside><HazardList hazards={@report.hazards}/></aside>
+    </div>
   }
-  <ul class="cards" tabindex="-1">
-    for release in @all {
-      <ReleaseCard release={release} all={@all} may_change={@me.is_lead}/>
-    }
-  </ul>
   if @is_adding {
     <NewReleaseDialog all={@all} on.close={@is_adding = false}/>
   }

@@ -56,19 +56,17 @@ view ArrowHead(id: HtmlName) {
 view ReleaseBox(name: Str, label: Label, spot: Spot) {
   <g class="box {label.tone}" transform="translate({spot.left()} {spot.top()})">
     <rect width="{box_width}" height="{box_height}" rx="8"/>
-    <Line class="name" y="21" words={name}/>
-    <Line class="caption" y="37" words={label.caption}/>
+    // SVG doesn't wrap or clip text, so a long name is squeezed into the box.
+    squeezed = if name.char_count() > 16 { some(box_width - 12) } else { none }
+    <text
+      class="name"
+      x="{box_width / 2}"
+      y="21"
+      textLength={squeezed}
+      lengthAdjust="spacingAndGlyphs"
+    >
+      {name}
+    </text>
+    <text class="caption" x="{box_width / 2}" y="37">{label.caption}</text>
   </g>
-}
-
-// SVG doesn't wrap or clip text, so a long line is squeezed into the box.
-view Line(words: Str, ...text) {
-  <text
-    x="{box_width / 2}"
-    textLength={if words.char_count() > 17 { box_width - 12 }}
-    lengthAdjust="spacingAndGlyphs"
-    ...
-  >
-    {words}
-  </text>
 }
