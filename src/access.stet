@@ -15,6 +15,7 @@ pub check Teammate { pub readonly id: Text, pub readonly is_lead: Bool }
 fn teammate(id: Str, rank: Int) -> Teammate {
   if not roles.is_on_team(rank) {
     fail calls.forbidden("You have an account. Now ask the lead to let you in.")
+      .with_code("waiting")
   }
 
   Teammate { id, is_lead: roles.is_lead(rank) }

@@ -18,24 +18,18 @@ const config = site.Config {}
 // This takes a screen's place if there's no such address, or if a query that the screen awaits is
 // refused.
 view ErrorPage(error: CallError) at else in Layout {
-  <LobbyFrame>
-    // If a session has just ended, the layout is already offering a sign-in.
-    if error.kind is :signed_out and not Server.session_ended {
-      <SignInForm/>
-    } else {
-      <Refusal error={error}/>
-    }
-  </LobbyFrame>
-}
+  // If a session has just ended, the layout is already offering a sign-in.
+  if error.kind is :signed_out and not Server.session_ended {
+    <LobbyFrame><SignInForm/></LobbyFrame>
+    return
+  }
 
-view Refusal(error: CallError) {
-  <div class="card stack">
+  <div class="empty">
     <h1>{error.message}</h1>
-    <div class="row">
+    if error.code == "waiting" {
+      <p>"This page will open as soon as they do."</p>
+    } else {
       <a class="button" href="/">"Go to the grid"</a>
-      if error.kind is :forbidden {
-        <button class="ghost" on.click={Server.sign_out("/")}>"Sign out"</button>
-      }
-    </div>
+    }
   </div>
 }
