@@ -45,7 +45,7 @@ pub fn by_urgency(jobs: [QueuedJob]) -> List<QueuedJob> {
   claim is_permutation(result, jobs)
   claim every later in 0..result.size {
     every earlier in 0..later {
-      if result[later].job.is_warned() { result[earlier].job.is_warned() }
+      if result[later].job.warnings.size > 0 { result[earlier].job.warnings.size > 0 }
     }
   }
 

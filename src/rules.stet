@@ -6,8 +6,8 @@ pub State is saved_state.Stored {
   keeps_jobs = true
   staff_role = Role.lead.rank()  // An export that takes `Staff` is only for leads.
 
-  // This runs after every change, and nothing is saved if a rule is broken. Each is also proved for
-  // every mutation, including any that's added later.
+  // These are also proved for every mutation, including any that's added later. For that, each has
+  // to be stated here, and not in a helper.
   fn rules(before: State, after: State, edit tx: saved_state.Tx) {
     State { names, releases, upgrades, bugs, last_bug: _, jobs, history } = after
     is_lead = roles.is_lead(tx.role)
@@ -39,6 +39,7 @@ pub State is saved_state.Stored {
     )
     proved require kept_team
 
+    // Together, the next three keep a job with one engineer at a time.
     only_free_jobs = jobs.all_changes(before.jobs, (_, was, now) => {
       engineer_id = holder(now, :claimed) else return true
       engineer_id == tx.user_id and (was?.stage else :open) == :open
@@ -72,6 +73,7 @@ pub State is saved_state.Stored {
     proved require kept_history
   }
 
+  // These are checked on every change, and aren't proved.
   fn invariants(before: State, after: State, edit checks: saved_state.Checks) {
     State { releases, upgrades, bugs, jobs, history, .. } = after
     joins_releases = upgrades.all_changes(before.upgrades, (upgrade, _, row) => {

@@ -58,7 +58,7 @@ pub fn Survey.bug(self, number: Int) -> Bug {
   Bug { number, details: saved.details, filed_at: saved.filed_at, jobs }
 }
 
-spec fn is_rightly_warned(db: State, job: Job) -> Bool {
+pub spec fn is_rightly_warned(db: State, job: Job) -> Bool {
   (job.warnings.size > 0) == any path: UpgradePath {
     path.to == job.version.release_id and brings_bug_back(db, job.version.bug, path)
   }
