@@ -1,0 +1,82 @@
+#!/usr/bin/env python3
+"""Fills the built server with years of work, and checks the figures that its screens would show."""
+import http.client
+import json
+import os
+import subprocess
+import time
+import uuid
+
+RELEASES, BUGS = 12, 2000
+PORT = int(os.environ["PORT"])
+EMAIL, PASSWORD = "lead@example.com", "a long test password"
+
+
+class Client:
+    def __init__(self):
+        self.connection = http.client.HTTPConnection("127.0.0.1", PORT, timeout=60)
+        self.headers = {"content-type": "application/json", "origin": f"http://127.0.0.1:{PORT}"}
+
+    def wait_for_server(self):
+        for _ in range(300):
+            try:
+                return self.connection.connect()
+            except ConnectionRefusedError:
+                time.sleep(0.1)
+        raise SystemExit("The server didn't start.")
+
+    def call(self, name, arguments):
+        headers = {**self.headers, "idempotency-key": str(uuid.uuid4())}
+        self.connection.request("POST", f"/_calls/{name}", json.dumps(arguments), headers)
+        reply = self.connection.getresponse()
+        body = reply.read()
+        assert reply.status == 200, (name, reply.status, body)
+        if cookies := reply.headers.get_all("set-cookie"):
+            self.headers["cookie"] = "; ".join(cookie.split(";")[0] for cookie in cookies)
+        return json.loads(body)
+
+    def timed(self, name, arguments):
+        start = time.monotonic()
+        result = self.call(name, arguments)
+        print(f"{name}: {time.monotonic() - start:.3f} s")
+        return result
+
+
+def fill(lead):
+    """Makes a chain of releases, and fixes every bug in just the oldest of them."""
+    ids = [lead.call("releases/add", {"details": {"name": f"OS {n}"}}) for n in range(RELEASES)]
+    for older, newer in zip(ids, ids[1:]):
+        lead.call("upgrades/allow", {"from": older, "to": newer})
+    for _ in range(BUGS):
+        details = {"title": "t" * 120, "description": "d" * 4000}
+        bug = lead.call("bugs/add", {"unaffected": [], "details": details})
+        job = {"bug": bug, "release_id": ids[0]}
+        lead.call("jobs/pick_up", {"seen": {**job, "revision": 0}})
+        lead.call("jobs/mark_done", {"seen": {**job, "revision": 1}, "commit": "c" * 200})
+    return ids
+
+
+def check(lead, ids):
+    warned = BUGS * (RELEASES - 1)
+    overview = lead.timed("grid/overview", {"query": {}})
+    assert overview["totals"]["warned"] == warned and len(overview["bugs"]["rows"]) == 25
+    assert lead.timed("queue/page", {"query": {}})["total"] == warned
+    assert len(lead.timed("hazards/report", {})["hazards"]) == RELEASES - 1
+
+    lead.timed("releases/add", {"details": {"name": "Branch"}, "branched_from": ids[0]})
+    assert lead.call("grid/overview", {"query": {}})["totals"]["fixed"] == 2 * BUGS
+    lead.timed("releases/remove", {"seen": lead.call("releases/list", {})[0]})
+    assert lead.timed("grid/overview", {"query": {}})["totals"]["warned"] == 0
+
+
+settings = {**os.environ, "ADMIN_EMAIL": EMAIL, "ADMIN_PASSWORD": PASSWORD}
+with open("server.log", "w") as log:
+    server = subprocess.Popen([os.environ["PROGRAM"]], env=settings, stdout=log, stderr=log)
+try:
+    lead = Client()
+    lead.wait_for_server()
+    lead.call("account/sign_in", {"email": EMAIL, "password": PASSWORD})
+    check(lead, fill(lead))
+finally:
+    server.terminate()
+    server.wait()
