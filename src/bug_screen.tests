@@ -103,5 +103,11 @@ test "the map colors each release, and marks the upgrades that lead from fixed t
     expect tab.texts(css(".box.tone-warned .name")) == ["C"]
     expect tab.count(css(".arrow")) == 3 and tab.count(css(".arrow.is-warned")) == 2
     expect tab.attribute(css(".arrow:not(.is-warned)"), "aria-label") == "D upgrades to C"
+    expect tab.texts(css(".box.tone-fixed .name")) == ["A"]
+      and tab.texts(css(".box.tone-open .name")) == ["D"]
+
+    // It runs from the right side of D, in the second row, to the left side of C.
+    drawn = tab.attribute(css(".arrow:not(.is-warned)"), "d") else ""
+    expect drawn.starts_with("M156,128 ") and drawn.ends_with(" 400,48")
   })
 }

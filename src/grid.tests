@@ -77,3 +77,15 @@ test "a new server says where to start, and a newcomer is told to wait" {
       .is_visible("You have an account. Now ask the lead to let you in.")
   })
 }
+
+test "up to three jobs are put above the grid, and only ones with warnings" {
+  play(() => {
+    team = Team.busy()
+    team.allow("C", "D")
+    tab = team.ann.open_tab("/")
+    expect tab.count(css(".warning-panel li")) == 3 and tab.is_visible("See all 4")
+    team.make(team.ann, :reopen, 2, "A")
+    tab.reload()
+    expect tab.texts(css(".warning-panel .bug-link")) == ["#5 Hang"]
+  })
+}

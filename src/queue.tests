@@ -1,13 +1,14 @@
 import test_tabs { BrowserTab, css }
 import server/scenarios { becomes_true, wait }
+import ./bugs { BugDetails }
 import ./main { play }
 import ./team { Team }
 
 with scenarios, test_tabs
 
 fn listed(tab: BrowserTab) -> List<Text> {
-  (bugs, releases) = (tab.texts(css("td .bug-link")), tab.texts(css("td strong")))
-  List.filled_by(bugs.size, i => "{bugs[i]} {releases[i]}")
+  (titles, releases) = (tab.texts(css("td .bug-link")), tab.texts(css("td strong")))
+  List.filled_by(titles.size, i => "{titles[i]} {releases[i]}")
 }
 
 test "warnings come first, even for a minor bug, and a job moves up when it gets one" {
@@ -50,5 +51,18 @@ test "a job leaves the list when it's done" {
     tab.click("Mark done: #1 in A")
     tab.click("Mark done")
     expect tab.is_visible("There's nothing left to carry.")
+  })
+}
+
+test "of two bugs that are as bad, the older comes first, and either is found by its CVE" {
+  play(() => {
+    team = Team()
+    _ = team.file("Older")
+    _ = team.lead.send(Server.bugs.add([], BugDetails { title: "Newer", reference: "CVE-2027-77" }))
+    tab = team.ann.open_tab("/jobs?filter=release:{team.release("A").id}")
+    expect listed(tab) == ["#1 Older A", "#2 Newer A"]
+    tab.type("Search", "cve-2027-77")
+    wait(2s)
+    expect listed(tab) == ["#2 Newer A"]
   })
 }
