@@ -29,6 +29,19 @@ The work:
 6. Only a lead can declare a release unaffected, or take that back.
 7. An upgrade joins two different releases that exist, and a job belongs to a bug and a release that
    exist.
+8. A bug's history is only added to, until the bug is deleted.
 
 ## Other rules that you'd notice
 - A claimed job still lacks its fix, so its warning stays until it's done.
+- After warnings, jobs go by severity, and then oldest bug first. The grid's rows go the same way,
+  with finished bugs last.
+- A job gets one warning for each fixed release that reaches it, which shows a shortest way there.
+  The map colors just those ways.
+- A bug has to affect at least one release when it's filed.
+- Reopening a fix takes a reason, and so does declaring a release unaffected after the bug is filed.
+  A fixed release has to be reopened before it can be declared unaffected.
+- When someone is disabled, their claimed jobs become free, and their fixes stay.
+- Removing a release removes its jobs and upgrades. If A upgraded to C only by way of B, removing B
+  ends the warnings from A to C, until the lead allows that upgrade directly.
+- Two releases can't have names that differ only in case or spacing.
+- A deleted bug's number isn't used again.
