@@ -89,3 +89,18 @@ test "up to three jobs are put above the grid, and only ones with warnings" {
     expect tab.texts(css(".warning-panel .bug-link")) == ["#5 Hang"]
   })
 }
+
+test "a card that's being marked done isn't pushed out by more urgent jobs" {
+  play(() => {
+    team = Team.busy()
+    tab = team.bo.open_tab("/")
+    tab.click("Mark done: #2 in C")
+    tab.type("Commit or change (optional)", "f00d")
+    team.fix(team.ann, team.file("Escape", :critical), "A")
+    wait(1m)
+    expect tab.is_visible("5 jobs where an upgrade brings a repaired bug back")
+    tab.click("Mark done")
+    expect team.job(2, "C").remark == "f00d"
+    expect tab.texts(css(".warning-panel .bug-link")) == ["#6 Escape", "#6 Escape", "#5 Hang"]
+  })
+}

@@ -66,3 +66,36 @@ test "of two bugs that are as bad, the older comes first, and either is found by
     expect listed(tab) == ["#2 Newer A"]
   })
 }
+
+test "a job that's being marked done stays until its dialog closes, though it's on the next page" {
+  play(() => {
+    team = Team()
+    team.make(team.ann, :pick_up, team.file("Typo", :low, unaffected: ["B", "C", "D"]), "A")
+    tab = team.ann.open_tab("/jobs")
+    tab.click("Mark done: #1 in A")
+    tab.type("Commit or change (optional)", "f00d")
+    for _ in 0..7 { _ = team.file("Worse") }
+    wait(1m)
+    expect listed(tab).size == 26
+    (button, remark) = each(("Mark done", "f00d"), ("Cancel", ""))
+    tab.click(button)
+    expect team.job(1, "A").remark == remark
+    expect listed(tab).size == 25 and not listed(tab).has("#1 Typo A")
+  })
+}
+
+test "an open dialog can't finish a job that has since gone to someone else" {
+  play(() => {
+    team = Team.busy()
+    tab = team.ann.open_tab("/jobs?filter=holder:me")
+    tab.click("Mark done: #4 in A")
+    team.make(team.lead, :give_back, 4, "A")
+    team.make(team.bo, :pick_up, 4, "A")
+    wait(1m)
+    tab.click("Mark done")
+    expect tab.texts(css("dialog [role=alert]")) == ["bo has claimed this job."]
+    expect team.job(4, "A").stage == :claimed and team.job(4, "A").engineer == "bo"
+    tab.click("Cancel")
+    expect listed(tab).is_empty()
+  })
+}

@@ -7,7 +7,7 @@ import ../../src/queue { QueuedJob }
 import ./bug_forms { NewBugDialog }
 import ./fix_grid { FixGrid }
 import ./hazard_report { AllClear }
-import ./job_actions { JobActions }
+import ./job_actions { JobActions, keeping, list_key }
 import ./job_parts { BugLink, SeverityBadge, ShortestWarning, StageBadge }
 import ./layout { Shell }
 
@@ -77,7 +77,9 @@ view Figures(totals: Totals) {
 }
 
 view FirstJobs(jobs: List<QueuedJob>, warned: Int) {
-  if warned == 0 {
+  var asked: QueuedJob? = none
+
+  if warned == 0 and @asked is none {
     <AllClear/>
     return
   }
@@ -91,19 +93,21 @@ view FirstJobs(jobs: List<QueuedJob>, warned: Int) {
       if warned > jobs.size { <a class="end" href="/jobs">"See all {warned}"</a> }
     </div>
     <ul class="cards" tabindex="-1">
-      for queued in jobs key (queued.job.version.bug, queued.job.release) {
-        <UrgentJob queued={queued}/>
+      for queued in keeping(@asked, jobs) key list_key(queued) {
+        <UrgentJob queued={queued} on.asking={@asked = if value { queued } else { none }}/>
       }
     </ul>
   </div>
 }
 
-view UrgentJob(queued: QueuedJob) {
+view UrgentJob(queued: QueuedJob, on.asking: Bool) {
   <li class="card stack">
     <p><BugLink number={queued.job.version.bug} title={queued.title}/></p>
     <div class="row">
       <SeverityBadge severity={queued.severity}/><p><ShortestWarning job={queued.job}/></p>
     </div>
-    <div class="row card-foot"><StageBadge job={queued.job}/><JobActions job={queued.job}/></div>
+    <div class="row card-foot">
+      <StageBadge job={queued.job}/><JobActions job={queued.job} on.asking={on.asking(value)}/>
+    </div>
   </li>
 }

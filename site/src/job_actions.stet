@@ -6,10 +6,11 @@ import widgets/menus
 import ../../share/work { Move }
 import ../../src/board { Job }
 import ../../src/jobs { JobVersion, Reason, Remark }
+import ../../src/queue { QueuedJob }
 import ./layout { Field }
 
-// With `is_compact`, the less usual moves go in a menu.
-pub view JobActions(job: Job, is_compact: Bool = true) {
+// With `is_compact`, the less usual moves go in a menu. `on.asking` says whether a dialog is open.
+pub view JobActions(job: Job, is_compact: Bool = true, on.asking: Bool) {
   live decision = calls.deciding_on(job.version)
   live name: Text = "#{job.version.bug} in {job.release}"
   live in_menu = job.moves.filter(move => is_compact and not is_usual(move))
@@ -22,7 +23,10 @@ pub view JobActions(job: Job, is_compact: Bool = true) {
       :pick_up => await Server.jobs.pick_up(@decision.seen)
       :give_back => await Server.jobs.give_back(@decision.seen)
       :declare_affected => await Server.jobs.declare_affected(@decision.seen)
-      :mark_done | :reopen | :declare_unaffected => @asking = move
+      :mark_done | :reopen | :declare_unaffected => {
+        @asking = move
+        on.asking(true)
+      }
     }
   }
 
@@ -52,9 +56,26 @@ pub view JobActions(job: Job, is_compact: Bool = true) {
       move={move}
       name={@name}
       seen={@decision.seen}
-      on.close={@asking = none}
+      on.close={
+        @asking = none
+        on.asking(false)
+      }
     />
   }
+}
+
+// A job stays in its list while its dialog is open, even if others have pushed it out. Otherwise
+// the dialog would go with it, and so would what's been typed there.
+pub fn keeping(asked: QueuedJob?, take listed: List<QueuedJob>) -> List<QueuedJob> {
+  if asked is some(kept) and not listed.any(it => list_key(it) == list_key(kept)) {
+    listed.push(kept)
+  }
+
+  listed
+}
+
+pub fn list_key(queued: QueuedJob) -> Text {
+  "{queued.job.version.bug} {queued.job.version.release_id}"
 }
 
 fn is_usual(move: Move) -> Bool { move is :pick_up | :mark_done }

@@ -3,7 +3,7 @@
 import extra/data_table { DataTable, FilterOption, Query }
 import ../../src/queue { QueuedJob }
 import ../../src/releases
-import ./job_actions { JobActions }
+import ./job_actions { JobActions, keeping, list_key }
 import ./job_parts { BugLink, severity_options, SeverityBadge, ShortestWarning, StageBadge }
 import ./layout { Shell }
 
@@ -28,11 +28,13 @@ view JobsScreen(
     page_size: @page_size,
   })
 
+  var asked: QueuedJob? = none
+  live rows = keeping(@asked, @found.rows)
   live query = Query { search: @search, filter: @filter, page: @page, page_size: @page_size }
   live columns = columns_with(@all.map(it => FilterOption { value: it.id, label: it.details.name }))
   live table = data_table.table(
-    @found.rows,
-    it => "{it.job.version.bug} {it.job.version.release_id}",
+    @rows,
+    list_key,
     @columns,
     @query,
     server_total: @found.total,
@@ -48,7 +50,13 @@ view JobsScreen(
     </hgroup>
   </header>
   <DataTable table={@table} label="Jobs" empty="There's nothing left to carry.">
-    view cell(queued, field) { <JobCell queued={queued} field={field}/> }
+    view cell(queued, field) {
+      <JobCell
+        queued={queued}
+        field={field}
+        on.asking={@asked = if value { queued } else { none }}
+      />
+    }
   </DataTable>
 }
 
@@ -63,7 +71,7 @@ fn columns_with(release_options: [FilterOption]) -> List<data_table.Column> {
   ]
 }
 
-view JobCell(queued: QueuedJob, field: Str) {
+view JobCell(queued: QueuedJob, field: Str, on.asking: Bool) {
   job = queued.job
 
   match field {
@@ -72,6 +80,6 @@ view JobCell(queued: QueuedJob, field: Str) {
     "release" => <strong>{job.release}</strong>
     "holder" => <StageBadge job={job}/>
     "facts" => <ShortestWarning job={job}/>
-    else => <JobActions job={job}/>
+    else => <JobActions job={job} on.asking={on.asking(value)}/>
   }
 }
