@@ -31,7 +31,7 @@ To check a change, run `stet prove --thorough`, and then `stet test --thorough -
 | No job or upgrade refers to something that's gone | Checked on every change |
 | Outsiders see none of the work, and only leads manage accounts | Tested on every route, apart from a search for leaks through setting a password. The compiler also checks that a bug or its history is only read for someone on the team |
 
-Races, lost replies, crashes and stale screens are tested, and nothing about the page is proved. The grid is worked out afresh for each request. With 2,000 bugs in 12 releases, as in test/large_team.py, that took about 0.1 s.
+Races, lost replies, crashes and stale screens are tested, and nothing about the page is proved. The grid is worked out afresh for each request. With 2,000 bugs in 12 releases, as in test/large_team.py, that took about 0.1 s, and the server's memory peaked at about 120 MB.
 
 ## Reading the code
 
