@@ -1,96 +1,137 @@
-// Plays generated steps against the server, and against a plain model of one bug in four releases.
-import server/scenarios
-import ../share/work { Move, Stage }
-import ./board
-import ./main { play }
-import ./team { Team }
-import ./upgrades
+// A slow, plain model of the team's work, written from SPEC.md and NOTES.md. It calls none of the
+// server's code, and knows releases by their names. comparison.tests plays steps against both.
+import ../share/work { Move, Severity, Stage }
+import ./state { Deed }
 
-type Place = Int where 0 <= it < 4
-type Who = lead | ann | bo
-type Step = make(Who, Move, Place) | fix(Who, Place) | allow(Place, Place) | withdraw(Place, Place)
-
-const names: List<Text> = ["A", "B", "C", "D"]
-
-type Model {
-  stages: List<Stage> = [:open, :open, :open, :open],
-  engineers: List<Who?> = [none, none, none, none],
-  upgrades: List<(Int, Int)> = [(0, 1), (1, 2)],
+pub table Who | shown_as: Str {
+  lead        | "Team lead"
+  ann         | "ann"
+  bo          | "bo"
 }
 
-// Returns whether the move is allowed.
-fn Model.make(edit self, who: Who, move: Move, at: Place) -> Bool {
-  (is_lead, is_own) = (who == :lead, @engineers[at] == who)
-  @stages[at] = match (move, @stages[at]) {
+pub data PlainJob { stage: Stage = :open, engineer: Who? = none }
+
+pub data PlainBug {
+  severity: Severity,
+  jobs: Map<Text, PlainJob>,   // one for each release
+  history: List<(Who, Deed)>,  // oldest first
+}
+
+pub data Model {
+  releases: List<Text> = ["A", "B", "C", "D"],
+  upgrades: List<(Text, Text)> = [("A", "B"), ("B", "C")],
+  bugs: Map<Int, PlainBug> = Map(),
+  bugs_filed: Int = 0,
+}
+
+// ## Jobs
+
+// The stage that the move leads to, or none if it isn't allowed.
+pub fn PlainJob.after(self, who: Who, move: Move) -> Stage? {
+  (is_lead, is_own) = (who == :lead, @engineer == who)
+  match (move, @stage) {
     (:pick_up, :open) => :claimed
     (:mark_done, :claimed) if is_own => :fixed
     (:give_back, :claimed) | (:reopen, :fixed) if is_own or is_lead => :open
     (:declare_unaffected, :open | :claimed) if is_lead => :unaffected
     (:declare_affected, :unaffected) if is_lead => :open
-    else => return false
+    else => none
   }
+}
 
-  @engineers[at] = if move is :pick_up | :mark_done { some(who) } else { none }
+// Returns whether the move is allowed.
+pub fn Model.make(
+  edit self,
+  who: Who,
+  move: Move,
+  number: Int,
+  release: Text,
+  remark: Str,
+) -> Bool {
+  edit bug = @bugs[number]
+  stage = bug.jobs[release].after(who, move) else return false
+  engineer = if move is :pick_up | :mark_done { some(who) } else { none }
+  bug.jobs[release] = PlainJob { stage, engineer }
+  bug.history.push((who, :moved(move, release, remark)))
   true
 }
 
-fn Model.reaches(self, from: Int, to: Int, steps: Int) -> Bool {
+pub fn Model.leave(edit self, who: Who) {
+  for number in @bugs.keys() {
+    for release in copy @releases {
+      if @bugs[number].jobs[release] == (PlainJob { stage: :claimed, engineer: who }) {
+        _ = @make(:lead, :give_back, number, release, "Its engineer has left the team.")
+      }
+    }
+  }
+}
+
+// ## Bugs
+
+// Returns the bug's number, or none if it's refused.
+pub fn Model.file(edit self, severity: Severity, unaffected: [Text]) -> Int? {
+  if @releases.all(release => unaffected.has(release)) { return none }
+  @bugs_filed += 1
+  number = copy @bugs_filed
+  jobs = Map.of(@releases, release => (release, PlainJob {}))
+  @bugs[number] = PlainBug { severity, jobs, history: [(:lead, :filed)] }
+  for release in @releases.filter(it => unaffected.has(it)) {
+    _ = @make(:lead, :declare_unaffected, number, release, "")
+  }
+
+  number
+}
+
+pub fn Model.regrade(edit self, number: Int, severity: Severity) {
+  edit bug = @bugs[number]
+  if bug.severity != severity { bug.history.push((:lead, :edited)) }
+  bug.severity = severity
+}
+
+// ## Releases
+
+pub fn Model.add_release(edit self, name: Text, branched_from: Text?) {
+  @releases.push(name)
+  for _, edit bug in @bugs {
+    bug.jobs[name] = PlainJob {}
+    parent = branched_from else continue
+    if bug.jobs[parent].stage is :fixed | :unaffected {
+      bug.jobs[name] = bug.jobs[parent]
+      bug.history.push((:lead, :branched(name, parent, bug.jobs[parent].stage)))
+    }
+  }
+}
+
+pub fn Model.rename(edit self, was: Text, now: Text) {
+  @releases = @releases.map(it => renamed(it, was, now))
+  @upgrades = @upgrades.map(it => (renamed(it.0, was, now), renamed(it.1, was, now)))
+  for _, edit bug in @bugs {
+    bug.jobs[now] = bug.jobs.swap_remove(was) else panic("no such release")
+  }
+}
+
+fn renamed(name: Text, was: Text, now: Text) -> Text {
+  if name == was { now } else { name }
+}
+
+pub fn Model.remove_release(edit self, name: Text) {
+  @releases.retain(it => it != name)
+  @upgrades.retain(it => it.0 != name and it.1 != name)
+  for _, edit bug in @bugs { bug.jobs.retain((release, _) => release != name) }
+}
+
+// ## Warnings
+
+// Whether a phone can get there in at most that many upgrades.
+pub fn Model.reaches(self, from: Str, to: Str, steps: Int) -> Bool {
   from == to or (steps > 0 and @upgrades.any(it => it.0 == from and @reaches(it.1, to, steps - 1)))
 }
 
-// The fixed releases whose phones would get the bug back at `to`.
-fn Model.at_risk(self, to: Int) -> List<Text> {
-  if @stages[to] is :fixed | :unaffected { return [] }
-  [0, 1, 2, 3]
-    .filter(from => @stages[from] is :fixed and @reaches(from, to, 3))
-    .map(from => names[from])
-}
-
-fn make_in_both(team: Team, edit model: Model, who: Who, move: Move, at: Place) {
-  person = match who {
-    :lead => team.lead
-    :ann => team.ann
-    :bo => team.bo
-  }
-
-  is_allowed = model.make(who, move, at)
-  expect is_allowed != (team.make(person, move, 1, names[at]) fails e and e.kind is :forbidden)
-}
-
-fn take_step(team: Team, edit model: Model, step: Step) {
-  match step {
-    :make(who, move, at) => make_in_both(team, edit model, who, move, at)
-    :fix(who, at) => for move in [Move.pick_up, Move.mark_done] {
-      make_in_both(team, edit model, who, move, at)
-    }
-    :allow(from, to) if from == to =>
-      expect team.allow(names[from], names[to]) fails e and e.kind is :invalid
-    :allow(from, to) => {
-      team.allow(names[from], names[to])
-      model.upgrades.push((from, to))
-    }
-    :withdraw(from, to) => {
-      team.lead.send(
-        Server.upgrades.withdraw(team.release(names[from]).id, team.release(names[to]).id)
-      )
-      model.upgrades.retain(it => it != (from, to))
-    }
-  }
-}
-
-test "jobs and warnings match a plain model after any steps" (steps: [Step; 16]) with scenarios {
-  set_time_limit(2m)
-  play(() => {
-    team = Team()
-    bug = team.file("Leak")
-    var model = Model {}
-    for step in steps {
-      take_step(team, edit model, step)
-      for job in team.bo.send(Server.board.bug(bug)).jobs {
-        at = names.find(job.release) else panic("no such release")
-        expect job.stage == model.stages[at]
-        expect job.warnings.map(it => it.stops[0]).sorted() == model.at_risk(at)
-      }
-    }
-  })
+// The fixed releases whose phones would get the bug back at `to`, in order of name.
+pub fn Model.at_risk(self, number: Int, to: Text) -> List<Text> {
+  jobs = @bugs[number].jobs
+  if jobs[to].stage is :fixed | :unaffected { return [] }
+  @releases
+    .filter(from => jobs[from].stage is :fixed and @reaches(from, to, @releases.size))
+    .sorted()
 }

@@ -55,15 +55,22 @@ pub fn Team.fix(self, person: TestClient, bug: Int, release: Str) {
 
 // The call that a page which shows `job` would send.
 pub fn call_for(move: Move, job: board.Job) -> ExportCall<()> {
-  seen = Seen.of(job.version)
+  (seen, remark) = (Seen.of(job.version), remark_for(move))
   match move {
     :pick_up => Server.jobs.pick_up(seen)
-    :mark_done => Server.jobs.mark_done(seen, "abc123")
+    :mark_done => Server.jobs.mark_done(seen, remark)
     :give_back => Server.jobs.give_back(seen)
-    :reopen => Server.jobs.reopen(seen, "It was reverted")
-    :declare_unaffected => Server.jobs.declare_unaffected(seen, "No such driver")
+    :reopen => Server.jobs.reopen(seen, remark)
+    :declare_unaffected => Server.jobs.declare_unaffected(seen, remark)
     :declare_affected => Server.jobs.declare_affected(seen)
   }
+}
+
+pub table remark_for(move: Move) -> Str {
+  :mark_done          => "abc123"
+  :reopen             => "It was reverted"
+  :declare_unaffected => "No such driver"
+  else                => ""
 }
 
 // Files five bugs, in an order that's neither that of their urgency nor of their severity.

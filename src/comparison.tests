@@ -1,0 +1,207 @@
+// Plays generated steps against the server and against model.tests, and compares them after each.
+import calls { Edit, Seen }
+import server/scenarios { TestClient }
+import ../share/work { Move, Severity }
+import ./account { signed_in }
+import ./board
+import ./bugs { BugDetails }
+import ./main { play }
+import ./model { Model, Who }
+import ./model_screens { check_screens }
+import ./people { id_of }
+import ./releases { ReleaseDetails }
+import ./team { Team, remark_for }
+import ./upgrades
+
+// Chooses among the bugs or the releases that there are by then.
+type Pick = Int where 0 <= it < 6
+
+fn picked<T: Copy + Owned>(choices: [T], pick: Pick) -> T { choices[pick % choices.size] }
+
+// Each Pick here is of a release.
+type Work = make(Who, Move, Pick) | fix(Who, Pick) | allow(Pick, Pick) | withdraw(Pick, Pick)
+
+type Step =
+  | work(bug: Pick, Work)
+  | file(Severity, unaffected: List<Pick>)
+  | regrade(bug: Pick, Severity)
+  | delete(bug: Pick)
+  | add_release
+  | branch(parent: Pick)
+  | rename(release: Pick)
+  | remove(release: Pick)
+  | leave_and_return(is_ann: Bool, is_disabled: Bool)
+
+type Both { team: Team, model: Model = Model {}, names_given: Int = 0 }
+
+fn Both.person(self, who: Who) -> TestClient {
+  match who {
+    :lead => @team.lead
+    :ann => @team.ann
+    :bo => @team.bo
+  }
+}
+
+fn Both.bug(self, pick: Pick) -> Int { picked(@model.bugs.keys(), pick) }
+fn Both.release(self, pick: Pick) -> Text { picked(@model.releases, pick) }
+
+// Each sorts before the last, so that the order of the names isn't the order of the ids.
+fn Both.new_name(edit self) -> Text {
+  @names_given += 1
+  "{99 - @names_given}"
+}
+
+fn Both.make(edit self, who: Who, move: Move, bug: Int, release: Text) {
+  if @model.make(who, move, bug, release, remark_for(move)) {
+    @team.make(@person(who), move, bug, release)
+  } else {
+    expect @team.make(@person(who), move, bug, release) fails e and e.kind is :forbidden
+  }
+}
+
+fn Both.work(edit self, bug: Int, work: Work) {
+  match work {
+    :make(who, move, at) => @make(who, move, bug, @release(at))
+    :fix(who, at) => for move in [Move.pick_up, Move.mark_done] {
+      @make(who, move, bug, @release(at))
+    }
+    :allow(from, to) if @release(from) == @release(to) =>
+      expect @team.allow(@release(from), @release(to)) fails e and e.kind is :invalid
+    :allow(from, to) => {
+      @team.allow(@release(from), @release(to))
+      @model.upgrades.push((@release(from), @release(to)))
+    }
+    :withdraw(from, to) => {
+      upgrade = (@release(from), @release(to))
+      (from_id, to_id) = (@team.release(upgrade.0).id, @team.release(upgrade.1).id)
+      @team.lead.send(Server.upgrades.withdraw(from_id, to_id))
+      @model.upgrades.retain(it => it != upgrade)
+    }
+  }
+}
+
+fn Both.file(edit self, severity: Severity, unaffected: [Text]) {
+  names = unaffected.map(name => name[..])
+  match @model.file(severity, unaffected) {
+    some(number) => expect @team.file("Bug {number}", severity, names) == number
+    none => expect @team.file("Nowhere", severity, names) fails e and e.kind is :invalid
+  }
+}
+
+fn Both.regrade(edit self, bug: Int, severity: Severity) {
+  was = @team.lead.send(Server.board.bug(bug)).details
+  _ = @team.lead.send(Server.bugs.update(bug, Edit.of(was, BugDetails { ..was, severity })))
+  @model.regrade(bug, severity)
+}
+
+fn Both.delete(edit self, bug: Int) {
+  seen = Seen.of(@team.lead.send(Server.board.bug(bug)).details)
+  @team.lead.send(Server.bugs.remove(bug, seen))
+  @model.bugs.retain((number, _) => number != bug)
+}
+
+fn Both.add_release(edit self, parent: Text?) {
+  name = @new_name()
+  parent_id = parent.map(it => copy @team.release(it).id)
+  _ = @team.lead.send(Server.releases.add(ReleaseDetails { name }, parent_id))
+  @model.add_release(name, parent)
+}
+
+fn Both.rename(edit self, was: Text) {
+  (release, name) = (@team.release(was), @new_name())
+  change = Edit.of(release.details, ReleaseDetails { name })
+  _ = @team.lead.send(Server.releases.update(release.id, change))
+  @model.rename(was, name)
+}
+
+fn Both.remove(edit self, release: Text) {
+  @team.lead.send(Server.releases.remove(Seen.of(@team.release(release))))
+  @model.remove_release(release)
+}
+
+// They come back so that later steps can use them, and mustn't get their jobs back.
+fn Both.leave_and_return(edit self, who: Who, is_disabled: Bool) {
+  id = id_of(@team.lead, who.name)
+  for is_away in [true, false] {
+    @team.lead.send(
+      if is_disabled {
+        Server.people.set_disabled(id, is_away)
+      } else {
+        Server.people.set_role(id, if is_away { :waiting } else { :engineer })
+      }
+    )
+  }
+
+  if who is :ann { @team.ann = signed_in("ann") } else { @team.bo = signed_in("bo") }
+  @model.leave(who)
+}
+
+fn Both.take_step(edit self, step: Step) {
+  // With nothing to pick from, the step goes to adding something.
+  if @model.releases.is_empty() { return @add_release(none) }
+  if @model.bugs.is_empty() { return @file(:medium, []) }
+  match step {
+    :work(bug, work) => @work(@bug(bug), work)
+    :file(severity, unaffected) => @file(severity, unaffected.map(pick => @release(pick)))
+    :regrade(bug, severity) => @regrade(@bug(bug), severity)
+    :delete(bug) => @delete(@bug(bug))
+    :add_release => @add_release(none)
+    :branch(parent) => @add_release(@release(parent))
+    :rename(release) => @rename(@release(release))
+    :remove(release) => @remove(@release(release))
+    :leave_and_return(is_ann, is_disabled) =>
+      @leave_and_return(if is_ann { :ann } else { :bo }, is_disabled)
+  }
+}
+
+fn Both.check(self, viewer: Who) { check_screens(@model, viewer, @person(viewer)) }
+
+// So that even the first step has warnings, claims and rulings to disturb.
+const opening: List<Step> = [
+  :file(:medium, []),
+  :file(:low, [3]),
+  :file(:critical, [1]),
+  :work(1, :fix(:ann, 0)),
+  :work(1, :make(:bo, :pick_up, 2)),
+  :work(2, :fix(:bo, 2)),
+  :work(2, :make(:ann, :pick_up, 0)),
+  :work(0, :fix(:bo, 1)),
+]
+
+fn compare_after_each(steps: [Step], viewer: Who) {
+  play(() => {
+    var both = Both { team: Team() }
+    for step in opening { both.take_step(step) }
+    for step in steps {
+      both.take_step(step)
+      both.check(viewer)
+    }
+  })
+}
+
+with scenarios
+
+test "jobs and warnings match a plain model after any work on one bug" (steps: [Work; 16]) {
+  set_time_limit(5m)
+  play(() => {
+    var both = Both { team: Team() }
+    both.file(:medium, [])
+    for step in steps {
+      both.work(1, step)
+      both.check(:bo)
+    }
+  })
+}
+
+test "the screens match a plain model as bugs, releases and engineers come and go" (
+  steps: [Step; 12],
+  viewer: Who,
+) {
+  set_time_limit(5m)
+  compare_after_each(steps, viewer)
+}
+
+test "the screens match a plain model as every release or every bug goes, and others come" {
+  clearing = List.filled(4, each(Step.remove(0), Step.delete(0)))
+  compare_after_each(clearing + [:add_release, :branch(0), :work(0, :fix(:ann, 0))], :ann)
+}
