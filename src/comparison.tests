@@ -7,7 +7,7 @@ import ./board
 import ./bugs { BugDetails }
 import ./main { play }
 import ./model { Model, Who }
-import ./model_screens { check_screens }
+import ./model_screens { check_filters, check_screens }
 import ./people { id_of }
 import ./releases { ReleaseDetails }
 import ./team { Team, remark_for }
@@ -176,6 +176,8 @@ fn compare_after_each(steps: [Step], viewer: Who) {
       both.take_step(step)
       both.check(viewer)
     }
+
+    check_filters(both.model, viewer, both.person(viewer))
   })
 }
 

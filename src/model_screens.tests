@@ -1,22 +1,170 @@
 // Checks what each screen is sent against model.tests.
+import extra/data_table { Query, ServerPage }
 import server/scenarios { TestClient }
-import ../share/work { Move }
+import ../share/work { Move, Progress, Severity }
 import ./board { Bug, Job, Warning }
+import ./grid { Totals }
+import ./hazards
 import ./history
-import ./model { Model, Who }
+import ./model { Model, PlainJob, Who }
+import ./queue { QueuedJob }
 import ./releases
 
-// One person's look at the work. `columns` has the releases' names, in the order that they're
+// One person's look at the work. `ids` has each release's id by name, in the order that they're
 // shown.
-type Look { model: Model, who: Who, client: TestClient, columns: List<Text> }
+type Look { model: Model, who: Who, client: TestClient, ids: Map<Text, Text> }
 
 pub fn check_screens(model: Model, who: Who, client: TestClient) {
-  look = Look { model, who, client, columns: checked_releases(model, client) }
+  look = Look { model, who, client, ids: checked_releases(model, client) }
   for number in 1..=model.bugs_filed { look.check_bug_screen(number) }
+  look.check_grid("", look.rows())
+  look.check_jobs_list("", look.jobs_left())
+  look.check_report()
 }
 
+// Tries each value of each filter.
+pub fn check_filters(model: Model, who: Who, client: TestClient) {
+  look = Look { model, who, client, ids: checked_releases(model, client) }
+  (rows, jobs) = (look.rows(), look.jobs_left())
+  for severity in Severity.all {
+    filter = "severity:{severity.name}"
+    look.check_grid(filter, rows.filter(number => model.bugs[number].severity == severity))
+    look.check_jobs_list(filter, jobs.filter(it => model.bugs[it.bug].severity == severity))
+  }
+
+  for progress in Progress.all {
+    look.check_grid("progress:{progress.name}", rows.filter(it => look.progress(it) == progress))
+  }
+
+  for name, id in look.ids {
+    look.check_jobs_list("release:{id}", jobs.filter(it => it.release == name))
+  }
+
+  look.check_jobs_list("holder:me", jobs.filter(it => it.job.engineer == who))
+  look.check_jobs_list("holder:nobody", jobs.filter(it => it.job.stage is :open))
+  look.check_jobs_list(
+    "holder:others",
+    jobs.filter(it => it.job.stage is :claimed and it.job.engineer != who),
+  )
+}
+
+// ## What the screens should have
+
+data Cell { bug: Int, release: Text, job: PlainJob, at_risk: List<Text> }
+
+fn Cell.is_warned(self) -> Bool { @at_risk.size > 0 }
+
+fn Cell.is_lost_between(self, ends: (Text, Text)) -> Bool {
+  @at_risk.has(ends.0) and @release == ends.1
+}
+
+// The worst first, and then the oldest.
+fn Look.bugs(self) -> List<Int> {
+  Severity.all.flat_map(severity => {
+    @model.bugs.keys().sorted().filter(number => @model.bugs[number].severity == severity)
+  })
+}
+
+fn Look.cells(self) -> List<Cell> {
+  @bugs().flat_map(bug => @ids.keys().map(release => {
+    Cell {
+      bug,
+      release,
+      job: @model.bugs[bug].jobs[release],
+      at_risk: @model.at_risk(bug, release),
+    }
+  }))
+}
+
+fn Look.jobs_left(self) -> List<Cell> {
+  left = @cells().filter(it => it.job.stage is :open | :claimed)
+  left.filter(it => it.is_warned()) + left.filter(it => not it.is_warned())
+}
+
+fn Look.progress(self, number: Int) -> Progress {
+  first = @jobs_left().first_where(it => it.bug == number) else return :finished
+  if first.is_warned() { :warned } else { :under_way }
+}
+
+fn Look.rows(self) -> List<Int> {
+  [Progress.warned, :under_way, :finished].flat_map(
+    progress => @bugs().filter(number => @progress(number) == progress)
+  )
+}
+
+// ## The grid, the Jobs list and the releases' report
+
+const page_size = 5
+
+fn last_page<T>(all: [T]) -> Int { max(1, all.size.ceil_div(page_size)) }
+
+fn on_page<T: Copy + Owned>(all: [T], page: Int) -> List<T> {
+  all[(page - 1) * page_size..min(page * page_size, all.size)]
+}
+
+fn Look.check_grid(self, filter: Str, rows: [Int]) {
+  (cells, warned) = (@cells(), @jobs_left().filter(it => it.is_warned()))
+  for page in 1..=last_page(rows) {
+    shown = @client.send(Server.grid.overview(Query { filter, page, page_size }))
+    expect shown.columns.map(it => (it.name, it.id)) == @ids.map((name, id) => (name, id))
+    expect shown.bugs.total == rows.size
+    expect shown.bugs.rows.map(bug => bug.number) == on_page(rows, page)
+    for bug in shown.bugs.rows { @check_bug(bug) }
+
+    @check_queued(shown.first_jobs, warned[..min(3, warned.size)])
+    expect shown.totals == Totals {
+      warned: warned.size,
+      unclaimed: cells.count(it => it.job.stage is :open),
+      mine: cells.count(it => it.job.stage is :claimed and it.job.engineer == @who),
+      fixed: cells.count(it => it.job.stage is :fixed),
+      affected: cells.count(it => it.job.stage is :open | :claimed | :fixed),
+    }
+  }
+}
+
+fn Look.check_jobs_list(self, filter: Str, jobs: [Cell]) {
+  for page in 1..=last_page(jobs) {
+    shown = @client.send(Server.queue.page(Query { filter, page, page_size }))
+    expect shown.total == jobs.size
+    @check_queued(shown.rows, on_page(jobs, page))
+  }
+}
+
+fn Look.check_queued(self, shown: [QueuedJob], cells: [Cell]) {
+  expect shown.map(it => (it.job.version.bug, it.job.release))
+    == cells.map(it => (it.bug, it.release))
+  for queued in shown {
+    number = queued.job.version.bug
+    expect queued.title == "Bug {number}" and queued.severity == @model.bugs[number].severity
+    @check_job(number, queued.job)
+  }
+}
+
+fn Look.check_report(self) {
+  (report, jobs) = (@client.send(Server.hazards.report()), @jobs_left())
+  expect report.backlogs.map(it => (it.release_id, it.left, it.warned)) == @ids.map((name, id) => {
+    here = jobs.filter(it => it.release == name)
+    (id, Int(here.size), Int(here.count(it => it.is_warned())))
+  })
+
+  // Each pair of releases is listed once, in the place of its most urgent job.
+  ends = report.hazards.map(hazard => @checked_ends(hazard.path))
+  risky = Set.of(jobs.flat_map(it => it.at_risk.map(from => (from, it.release))))
+  expect ends.size == risky.size and Set.of(ends) == risky
+  places = ends.filter_map(pair => jobs.find_where(it => it.is_lost_between(pair)))
+  expect places == places.sorted()
+  for i, hazard in report.hazards {
+    expect hazard.lost.map(fix => (fix.number, fix.title, fix.severity))
+      == jobs
+        .filter(it => it.is_lost_between(ends[i]))
+        .map(it => (it.bug, "Bug {it.bug}", @model.bugs[it.bug].severity))
+  }
+}
+
+// ## Releases, bugs and jobs
+
 // The model doesn't say which order they come in, so long as upgrades go from left to right.
-fn checked_releases(model: Model, client: TestClient) -> List<Text> {
+fn checked_releases(model: Model, client: TestClient) -> Map<Text, Text> {
   listed = client.send(Server.releases.list())
   names = listed.map(release => Text(release.details.name))
   expect names.sorted() == model.releases.sorted()
@@ -27,7 +175,7 @@ fn checked_releases(model: Model, client: TestClient) -> List<Text> {
     }
   }
 
-  names
+  Map.of(listed, release => (Text(release.details.name), release.id))
 }
 
 fn Look.check_bug_screen(self, number: Int) {
@@ -47,13 +195,14 @@ fn Look.check_bug_screen(self, number: Int) {
 fn Look.check_bug(self, bug: Bug) {
   expect bug.details.title == "Bug {bug.number}"
   expect bug.details.severity == @model.bugs[bug.number].severity
-  expect bug.jobs.map(job => job.release) == @columns
+  expect bug.jobs.map(job => job.release) == @ids.keys()
   for job in bug.jobs { @check_job(bug.number, job) }
 }
 
 fn Look.check_job(self, number: Int, job: Job) {
   plain = @model.bugs[number].jobs[job.release]
-  expect job.version.bug == number and job.stage == plain.stage
+  expect job.version.bug == number and job.version.release_id == @ids[job.release]
+  expect job.stage == plain.stage
   expect job.engineer == plain.engineer.map(who => Text(who.shown_as))
   expect job.is_mine == (plain.engineer == @who)
   expect job.moves == Move.all.filter(move => plain.after(@who, move) is not none)
