@@ -71,9 +71,14 @@ pub State is saved_state.Stored {
     kept_history =
       tx.keeps_rule("a bug's history is only added to, until the bug is deleted", only_added)
     proved require kept_history
+
+    // No mutation leaves a loose end, so none relies on the checks below to stop it.
+    if not tx.skips_proof {
+      proved require if before.has_no_loose_ends() { after.has_no_loose_ends() }
+    }
   }
 
-  // These are checked on every change, and aren't proved.
+  // These are checked on every change, and at a start on rows that another build saved.
   fn invariants(before: State, after: State, edit checks: saved_state.Checks) {
     State { releases, upgrades, bugs, jobs, history, .. } = after
     joins_releases = upgrades.all_changes(before.upgrades, (upgrade, _, row) => {
@@ -96,13 +101,39 @@ pub State is saved_state.Stored {
     )
     checks.guard_rule("a job's bug and release exist", has_parents)
 
+    has_bug =
+      history.all_changes(before.history, (key, _, event) => event is none or bugs.has(key.0))
+    checks.guard_rule("an event's bug exists", has_bug)
+
     leaves_no_rows = bugs.all_changes(before.bugs, (number, _, bug) => {
       bug is not none or (jobs.count_under(number) == 0 and history.count_under(number) == 0)
     })
 
     checks.guard_rule("nothing refers to a bug that was deleted", leaves_no_rows)
+
+    // Those checks miss nothing, so a server can't start on rows that have a loose end.
+    proved require if before.has_no_loose_ends() and checks.have_passed() {
+      after.has_no_loose_ends()
+    }
   }
 }
+
+// No upgrade, job or event refers to something that's gone, and no release upgrades to itself.
+pub spec fn State.has_no_loose_ends(self) -> Bool {
+  (every upgrade: Upgrade {
+    if @upgrades.row(upgrade) is not none {
+      upgrade.0 != upgrade.1 and @has_release(upgrade.0) and @has_release(upgrade.1)
+    }
+  })
+    and (every key: (Int, Text) {
+      if @jobs.row(key) is not none { @has_bug(key.0) and @has_release(key.1) }
+    })
+    and every key: (Int, Text) {
+      if @history.row(key) is not none { @has_bug(key.0) }
+    }
+}
+
+pub proof fn new_state_has_no_loose_ends() { claim State {}.has_no_loose_ends() }
 
 // Returns the job's engineer, if it's in that stage.
 fn holder(job: Job?, stage: Stage) -> Text? {

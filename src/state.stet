@@ -81,6 +81,9 @@ pub type State {
 
 pub State is store.Tables
 
+pub spec fn State.has_release(self, id: Text) -> Bool { @releases.row(id) is not none }
+pub spec fn State.has_bug(self, number: Int) -> Bool { @bugs.row(number) is not none }
+
 pub fn State.upgrades_touching(self, release_id: Str) -> List<Upgrade> {
   @upgrades.all().keys().filter(((from, to)) => from == release_id or to == release_id)
 }

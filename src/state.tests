@@ -73,6 +73,21 @@ test "a job's bug and release exist" {
   expect not is_allowed("lead", db => db.releases.remove("d"))
 }
 
+test "an event's bug exists" {
+  expect not is_allowed("lead", db => db.history.put((2, "first"), some_event(:filed)))
+}
+
+test "a bug takes both its jobs and its history with it" {
+  (keeps_jobs, keeps_history) = (each(false, true), each(false, true))
+  is_deleted = is_allowed("lead", db => {
+    db.bugs.remove(1)
+    if not keeps_jobs { db.jobs.clear() }
+    if not keeps_history { db.history.clear() }
+  })
+
+  expect is_deleted == not (keeps_jobs or keeps_history)
+}
+
 test "only a lead says whether a release is affected" {
   user_id = each("lead", "ann")
   ruling = Job { stage: :unaffected }
