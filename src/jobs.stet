@@ -6,6 +6,7 @@ import server/backend { Tx }
 import ../share/work { Move, Stage }
 import ./access { Teammate }
 import ./history
+import ./move_rules { is_allowed, is_made }
 import ./state { Job, State }
 
 pub type Remark = state.Remark
@@ -20,18 +21,30 @@ pub data JobVersion { bug: Int, release_id: Text, revision: Int }
 pub JobVersion is fields.Fields
 
 export mutation pick_up(edit db: State, edit tx: Tx, seen: Seen<JobVersion>) {
+  claim succeeds == is_allowed(old db, old tx, seen.value, :pick_up)
+  claim fails or is_made(old db, db, old tx, seen.value, :pick_up, "")
+
   make_move(edit db, edit tx, seen, :pick_up)
 }
 
 export mutation mark_done(edit db: State, edit tx: Tx, seen: Seen<JobVersion>, commit: Remark) {
+  claim succeeds == is_allowed(old db, old tx, seen.value, :mark_done)
+  claim fails or is_made(old db, db, old tx, seen.value, :mark_done, commit)
+
   make_move(edit db, edit tx, seen, :mark_done, commit)
 }
 
 export mutation give_back(edit db: State, edit tx: Tx, seen: Seen<JobVersion>) {
+  claim succeeds == is_allowed(old db, old tx, seen.value, :give_back)
+  claim fails or is_made(old db, db, old tx, seen.value, :give_back, "")
+
   make_move(edit db, edit tx, seen, :give_back)
 }
 
 export mutation reopen(edit db: State, edit tx: Tx, seen: Seen<JobVersion>, reason: Reason) {
+  claim succeeds == is_allowed(old db, old tx, seen.value, :reopen)
+  claim fails or is_made(old db, db, old tx, seen.value, :reopen, reason)
+
   make_move(edit db, edit tx, seen, :reopen, reason)
 }
 
@@ -41,10 +54,16 @@ export mutation declare_unaffected(
   seen: Seen<JobVersion>,
   reason: Reason,
 ) {
+  claim succeeds == is_allowed(old db, old tx, seen.value, :declare_unaffected)
+  claim fails or is_made(old db, db, old tx, seen.value, :declare_unaffected, reason)
+
   make_move(edit db, edit tx, seen, :declare_unaffected, reason)
 }
 
 export mutation declare_affected(edit db: State, edit tx: Tx, seen: Seen<JobVersion>) {
+  claim succeeds == is_allowed(old db, old tx, seen.value, :declare_affected)
+  claim fails or is_made(old db, db, old tx, seen.value, :declare_affected, "")
+
   make_move(edit db, edit tx, seen, :declare_affected)
 }
 

@@ -1,0 +1,62 @@
+// What jobs.stet claims of each move. It's written from NOTES.md, and shares no table with the code
+// that decides and saves moves, so that a slip in one of those can't hide in both.
+import server/backend { Tx }
+import ../share/work { Move }
+import ./access
+import ./jobs { JobVersion, Remark }
+import ./roles
+import ./state { Event, Job, State }
+
+// The caller is on the team, the job is still as they saw it, and the move is theirs to make.
+pub spec fn is_allowed(db: State, tx: Tx, seen: JobVersion, move: Move) -> Bool {
+  job = db.jobs.row((seen.bug, seen.release_id)) else Job {}
+  (is_own, is_lead) = (job.engineer_id == tx.user_id, roles.is_lead(tx.role))
+  roles.is_on_team(tx.role)
+    and db.has_bug(seen.bug)
+    and db.has_release(seen.release_id)
+    and job.revision == seen.revision
+    and match move {
+      :pick_up => job.stage is :open
+      :mark_done => job.stage is :claimed and is_own
+      :give_back => job.stage is :claimed and (is_own or is_lead)
+      :reopen => job.stage is :fixed and (is_own or is_lead)
+      :declare_unaffected => is_lead and job.stage is :open | :claimed
+      :declare_affected => is_lead and job.stage is :unaffected
+    }
+}
+
+// The move is saved and in the history, and nothing else has changed.
+pub spec fn is_made(
+  was: State,
+  db: State,
+  tx: Tx,
+  seen: JobVersion,
+  move: Move,
+  remark: Remark,
+) -> Bool {
+  key = (seen.bug, seen.release_id)
+  job = db.jobs.row(key) else return false
+  release = was.releases.row(seen.release_id) else return false
+  deed: state.Deed = :moved(move, release.details.name, remark)
+  event = access.for_team(Event { author_id: tx.user_id, at: tx.now, deed })
+  is_outcome_of(move, job, tx.user_id)
+    and job.remark == remark
+    and job.since == tx.now
+    and job.revision > seen.revision
+    and identical(db, State { ..was, jobs: db.jobs, history: db.history })
+    and db.jobs.differs_only_at(was.jobs, key)
+    and any id: Text {
+      was.history.row((seen.bug, id)) is none
+        and db.history.row((seen.bug, id)) == event
+        and db.history.differs_only_at(was.history, (seen.bug, id))
+    }
+}
+
+spec fn is_outcome_of(move: Move, job: Job, user_id: Text) -> Bool {
+  match move {
+    :pick_up => job.stage is :claimed and job.engineer_id == user_id
+    :mark_done => job.stage is :fixed and job.engineer_id == user_id
+    :declare_unaffected => job.stage is :unaffected
+    :give_back | :reopen | :declare_affected => job.stage is :open
+  }
+}
