@@ -26,6 +26,8 @@ export mutation add(
   db.bugs.insert(bug, access.for_team(state.Bug { details, filed_at: tx.now }))
   history.record(edit db, edit tx, bug, :filed)
   for id, release in releases {
+    invariant db.has_recorded_changes(old db)
+
     if not unaffected.has(id) { continue }
     db.jobs.put((bug, id), Job { stage: :unaffected, since: tx.now })
     history.record(edit db, edit tx, bug, :moved(:declare_unaffected, release.details.name, ""))

@@ -88,6 +88,8 @@ fn make_move(edit db: State, edit tx: Tx, seen: Seen<JobVersion>, move: Move, re
 pub fn free_all(edit db: State, edit tx: Tx, engineer_id: Str) {
   lead = access.lead(tx, "free someone's jobs")
   for key in db.jobs.all().keys() {
+    invariant db.has_recorded_changes(old db)
+
     job = access.job(db, lead, key.0, key.1)
     if job.stage is :claimed and job.engineer_id == engineer_id {
       save_move(edit db, edit tx, lead, key, :give_back, "Its engineer has left the team.")

@@ -52,6 +52,12 @@ export mutation add(
 fn inherit(edit db: State, edit tx: Tx, lead: Teammate, id: Text, parent_id: Text) {
   (branch, parent) = (access.release(db, lead, id), access.release(db, lead, parent_id))
   for bug in db.bugs_touching(parent_id) {
+    invariant db.has_recorded_changes(old db)
+    invariant every key: (Int, Text) {
+      db.jobs.row(key) == (old db).jobs.row(key)
+        or (key.1 == id and db.jobs.row(key) == (old db).jobs.row((key.0, parent_id)))
+    }
+
     job = access.job(db, lead, bug, parent_id)
     if job.stage.lacks_fix() { continue }
     db.jobs.put((bug, id), job)

@@ -72,6 +72,14 @@ pub State is saved_state.Stored {
       tx.keeps_rule("a bug's history is only added to, until the bug is deleted", only_added)
     proved require kept_history
 
+    is_recorded = jobs.all_changes(before.jobs, ((bug, release_id), _, _) => {
+      history.count_under(bug) > before.history.count_under(bug)
+        or not (bugs.has(bug) and releases.has(release_id))
+    })
+
+    kept_record = tx.keeps_rule("a change to a job adds to its bug's history", is_recorded)
+    proved require kept_record
+
     // No mutation leaves a loose end, so none relies on the checks below to stop it.
     if not tx.skips_proof {
       proved require if before.has_no_loose_ends() { after.has_no_loose_ends() }
@@ -134,6 +142,15 @@ pub spec fn State.has_no_loose_ends(self) -> Bool {
 }
 
 pub proof fn new_state_has_no_loose_ends() { claim State {}.has_no_loose_ends() }
+
+// What a loop that edits jobs has to keep true, for the rule that each change is recorded.
+pub spec fn State.has_recorded_changes(self, since: State) -> Bool {
+  (every bug: Int { @event_count(bug) >= since.event_count(bug) }) and every key: (Int, Text) {
+    @jobs.row(key) == since.jobs.row(key) or @event_count(key.0) > since.event_count(key.0)
+  }
+}
+
+spec fn State.event_count(self, bug: Int) -> Int { @history.count_in(:under(bug)) }
 
 // Returns the job's engineer, if it's in that stage.
 fn holder(job: Job?, stage: Stage) -> Text? {

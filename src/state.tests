@@ -32,13 +32,24 @@ table role_of(user_id: Str) -> Role {
   else       => :engineer
 }
 
-fn is_allowed(user_id: Str, make_edit: fn(edit State)) -> Bool {
+// The name of the first rule that the edit breaks.
+fn broken_rule(user_id: Str, make_edit: fn(edit State)) -> Text? {
   before = sample_state()
   var after = copy before
   var tx = saved_state.fake_tx(user_id, Moment.epoch(), role_of(user_id).rank())
   make_edit(edit after)
   saved_state.run_rules(before, after, edit tx)
-  tx.broken_rule is none
+  tx.broken_rule.map(rule => "{rule}")
+}
+
+fn is_allowed(user_id: Str, make_edit: fn(edit State)) -> Bool {
+  broken_rule(user_id, make_edit) is none
+}
+
+// Adds an event too, so that a test of another rule isn't refused for the lack of one.
+fn set_job(edit db: State, key: (Int, Text), job: Job?) {
+  if job is some(saved) { db.jobs.put(key, saved) } else { db.jobs.remove(key) }
+  db.history.put((key.0, "second"), some_event(:edited))
 }
 
 test "only a lead can set someone else's name" {
@@ -68,7 +79,8 @@ test "only a lead can change the bugs" {
 }
 
 test "a job's bug and release exist" {
-  expect not is_allowed("lead", db => db.jobs.put(each((2, "a"), (1, "x")), Job {}))
+  expect broken_rule("lead", db => set_job(edit db, each((2, "a"), (1, "x")), Job {}))
+    == "a job's bug and release exist"
   expect not is_allowed("lead", db => db.bugs.remove(1))
   expect not is_allowed("lead", db => db.releases.remove("d"))
 }
@@ -91,26 +103,32 @@ test "a bug takes both its jobs and its history with it" {
 test "only a lead says whether a release is affected" {
   user_id = each("lead", "ann")
   ruling = Job { stage: :unaffected }
-  expect is_allowed(user_id, db => db.jobs.put((1, each("a", "b")), ruling)) == (user_id == "lead")
-  expect is_allowed(user_id, db => db.jobs.remove((1, "d"))) == (user_id == "lead")
+  expect is_allowed(user_id, db => set_job(edit db, (1, each("a", "b")), ruling))
+    == (user_id == "lead")
+  expect is_allowed(user_id, db => set_job(edit db, (1, "d"), none)) == (user_id == "lead")
 }
 
 test "nobody gets a job except by claiming it while it's free" {
-  expect is_allowed("bo", db => db.jobs.put((1, "a"), held(:claimed, "bo")))
-  expect not is_allowed(each("ann", "lead"), db => db.jobs.put((1, "a"), held(:claimed, "bo")))
-  expect not is_allowed("lead", db => db.jobs.put((1, each("b", "c", "d")), held(:claimed, "lead")))
-  expect not is_allowed("stranger", db => db.jobs.put((1, "a"), held(:claimed, "stranger")))
+  expect is_allowed("bo", db => set_job(edit db, (1, "a"), held(:claimed, "bo")))
+  expect not is_allowed(each("ann", "lead"), db => set_job(edit db, (1, "a"), held(:claimed, "bo")))
+  expect not is_allowed(
+    "lead",
+    db => set_job(edit db, (1, each("b", "c", "d")), held(:claimed, "lead")),
+  )
+  expect broken_rule("stranger", db => db.jobs.put((1, "a"), held(:claimed, "stranger")))
+    == "only the team can change jobs or write notes"
 }
 
 test "only the engineer who has a job can mark it done" {
-  expect is_allowed("ann", db => db.jobs.put((1, "b"), held(:fixed, "ann")))
-  expect not is_allowed("ann", db => db.jobs.put((1, "a"), held(:fixed, "ann")))
-  expect not is_allowed("lead", db => db.jobs.put((1, "b"), held(:fixed, each("ann", "lead"))))
+  expect is_allowed("ann", db => set_job(edit db, (1, "b"), held(:fixed, "ann")))
+  expect not is_allowed("ann", db => set_job(edit db, (1, "a"), held(:fixed, "ann")))
+  expect not is_allowed("lead", db => set_job(edit db, (1, "b"), held(:fixed, each("ann", "lead"))))
 }
 
 test "only a lead can change someone else's job" {
   user_id = each("lead", "ann", "bo")
-  expect is_allowed(user_id, db => db.jobs.put((1, each("b", "c")), Job {})) == (user_id != "bo")
+  expect is_allowed(user_id, db => set_job(edit db, (1, each("b", "c")), Job {}))
+    == (user_id != "bo")
 }
 
 test "the team adds to a bug's history, and nobody rewrites it" {
@@ -120,9 +138,20 @@ test "the team adds to a bug's history, and nobody rewrites it" {
   expect not is_allowed("lead", db => db.history.remove((1, "first")))
 }
 
+test "a job can't change without an event in its own bug's history" {
+  unrecorded = "a change to a job adds to its bug's history"
+  expect broken_rule("bo", db => db.jobs.put((1, "a"), held(:claimed, "bo"))) == unrecorded
+  expect broken_rule("lead", db => db.jobs.remove((1, "c"))) == unrecorded
+  expect unrecorded == broken_rule("lead", db => {
+    db.jobs.remove((1, "c"))
+    db.bugs.put(2, some_bug())
+    db.history.put((2, "first"), some_event(:filed))
+  })
+}
+
 fn branch_with_fix(edit db: State, id: Text, parent_id: Text) {
   db.releases.put(id, Release { ..some_release, branched_from: parent_id })
-  db.jobs.put((1, id), held(:fixed, "ann"))
+  set_job(edit db, (1, id), held(:fixed, "ann"))
 }
 
 test "only a new branch inherits a fix, and only one that its parent has" {
