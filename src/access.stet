@@ -39,6 +39,8 @@ pub fn lead(tx: Tx, deed: Str) -> Teammate {
 // Oldest first, by id.
 pub fn releases(db: State, _: Teammate) -> Map<Text, Release> { db.releases.all().to_map() }
 
+pub fn release_ids(db: State, _: Teammate) -> List<Text> { db.releases.all().keys() }
+
 pub fn release(db: State, _: Teammate, id: Str) -> Release {
   db.releases.get(id) else fail calls.not_found("That release has been removed.")
 }

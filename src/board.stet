@@ -1,6 +1,8 @@
 // One bug with its jobs, and the types that every screen shows them by.
 import server/backend { User }
 import ./access
+import ./roles
+import ./screen_rules { is_whole_bug }
 import ./state { State }
 import ./survey { Survey }
 
@@ -9,11 +11,8 @@ pub type Job = survey.Job
 pub type Warning = survey.Warning
 
 export query bug(user: User, db: State, number: Int) -> Bug {
-  claim if succeeds {
-    every job in result.jobs {
-      job.version.bug == number and survey.is_rightly_warned(db, job)
-    }
-  }
+  claim succeeds == (roles.is_on_team(user.role) and db.has_bug(number))
+  claim if succeeds { result.number == number and is_whole_bug(db, result) }
 
   Survey(db, access.viewer(user)).bug(number)
 }

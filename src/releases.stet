@@ -22,11 +22,15 @@ fn shown(db: State, viewer: Teammate, id: Str) -> Release {
 
 // The order in which they were added, except that each follows those that upgrade to it.
 pub fn in_upgrade_order(db: State, viewer: Teammate) -> Map<Text, state.Release> {
-  saved = access.releases(db, viewer)
+  claim is_permutation(result.keys(), db.releases.all().keys())
+  claim every id, release in result { db.releases.row(id) == release }
+
+  (saved, ids) = (access.releases(db, viewer), access.release_ids(db, viewer))
   downgrades = access.upgrades(db, viewer).map(((from, to)) => (to, from))
-  ids = graph.strongly_connected_components(saved.keys(), downgrades)
-    .flat_map(group => group.sorted())
-  Map.of(ids, id => (id, saved[id]))
+  order = graph.strongly_connected_components(ids, downgrades).flat_map(group => group.sorted())
+
+  // The library's answer only sorts the releases, so that none can be lost whatever it is.
+  Map.of(ids.sorted_by(id => order.find(id) else order.size), id => (id, saved[id]))
 }
 
 export query list(user: User, db: State) -> List<Release> {

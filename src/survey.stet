@@ -6,8 +6,9 @@ import ./access { Teammate }
 import ./account
 import ./jobs { JobVersion }
 import ./releases
+import ./screen_rules { is_called, is_true_job, is_whole_bug, names_path }
 import ./state { BugDetails, Release, State }
-import ./warnings { brings_bug_back, Finder }
+import ./warnings { Finder }
 
 // The work of carrying one bug's fix to one release.
 pub data Job {
@@ -37,6 +38,8 @@ pub Warning is fields.Fields
 
 // One teammate's look at the work, with what all of its bugs have in common.
 pub type Survey { finder: Finder, viewer: Teammate, pub readonly releases: Map<Text, Release> }
+  claim is_permutation(@releases.keys(), @finder.db.releases.all().keys())
+  claim every id, release in @releases { is_called(@finder.db, id, release.details.name) }
 
 pub fn Survey.new(db: State, viewer: Teammate) -> Survey {
   Survey { finder: Finder(db), viewer, releases: releases.in_upgrade_order(db, viewer) }
@@ -44,28 +47,25 @@ pub fn Survey.new(db: State, viewer: Teammate) -> Survey {
 
 // The oldest comes first.
 pub fn Survey.bugs(self) -> List<Bug> {
+  claim succeeds and result.map(bug => bug.number) == @finder.db.bugs.all().keys()
+  claim succeeds and every bug in result { is_whole_bug(@finder.db, bug) }
+
   access.bug_numbers(@finder.db, @viewer).map(number => @bug(number))
 }
 
 pub fn Survey.bug(self, number: Int) -> Bug {
-  // A job that's sent to the page has a warning exactly when the brief says that it should.
-  claim if succeeds {
-    every job in result.jobs { is_rightly_warned(@finder.db, job) }
-  }
+  claim succeeds == @finder.db.has_bug(number)
+  claim if succeeds { result.number == number and is_whole_bug(@finder.db, result) }
 
   saved = access.bug(@finder.db, @viewer, number)
   jobs = @releases.keys().map(id => @job(number, id))
   Bug { number, details: saved.details, filed_at: saved.filed_at, jobs }
 }
 
-pub spec fn is_rightly_warned(db: State, job: Job) -> Bool {
-  (job.warnings.size > 0) == any path: UpgradePath {
-    path.to == job.version.release_id and brings_bug_back(db, job.version.bug, path)
-  }
-}
-
 fn Survey.job(self, bug: Int, release_id: Text) -> Job {
-  claim is_rightly_warned(@finder.db, result)
+  proved require @finder.db.has_bug(bug)
+  claim result.version.bug == bug and result.version.release_id == release_id
+  claim is_true_job(@finder.db, result)
 
   saved = access.job(@finder.db, @viewer, bug, release_id)
   Job {
@@ -82,6 +82,8 @@ fn Survey.job(self, bug: Int, release_id: Text) -> Job {
 }
 
 fn Survey.named(self, path: UpgradePath) -> Warning {
+  claim names_path(@finder.db, result, path)
+
   Warning { stops: path.stops.map(id => @name_of(id)) }
 }
 

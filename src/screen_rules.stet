@@ -1,0 +1,67 @@
+// What the queries claim of the bugs and jobs that they send. These read the saved rows for
+// themselves, and call none of the code that builds a reply.
+import ../share/upgrade_paths { UpgradePath }
+import ../share/work { Stage }
+import ./state { State }
+import ./survey { Bug, Job, Warning }
+import ./warnings { brings_bug_back }
+
+// ## The saved work
+
+pub spec fn stage_of(db: State, bug: Int, release_id: Text) -> Stage {
+  db.jobs.row((bug, release_id))?.stage else :open
+}
+
+// Whether a phone that has the bug's fix could lose it by upgrading to this release.
+pub spec fn is_at_risk(db: State, bug: Int, release_id: Text) -> Bool {
+  any path: UpgradePath { path.to == release_id and brings_bug_back(db, bug, path) }
+}
+
+pub spec fn is_called(db: State, release_id: Text, name: Text) -> Bool {
+  db.releases.row(release_id) is some(release) and release.details.name == name
+}
+
+// ## What's sent
+
+// The warning names each release on the path, in order.
+pub spec fn names_path(db: State, warning: Warning, path: UpgradePath) -> Bool {
+  warning.stops.size == path.stops.size
+    and every i, id in path.stops { is_called(db, id, warning.stops[i]) }
+}
+
+// The warning has the same ends as the path, though it may go another way.
+pub spec fn names_ends(db: State, warning: Warning, path: UpgradePath) -> Bool {
+  warning.stops.size > 0
+    and is_called(db, path.from, warning.stops[0])
+    and is_called(db, path.to, warning.stops[warning.stops.size - 1])
+}
+
+// The warning names a series of upgrades that would bring the bug back on this release.
+pub spec fn is_true_warning(db: State, bug: Int, release_id: Text, warning: Warning) -> Bool {
+  any path: UpgradePath {
+    path.to == release_id and brings_bug_back(db, bug, path) and names_path(db, warning, path)
+  }
+}
+
+// The job has its saved stage and its release's name. It has a true warning from each release
+// whose phones would lose the fix there, and no other.
+pub spec fn is_true_job(db: State, job: Job) -> Bool {
+  (bug, release_id) = (job.version.bug, job.version.release_id)
+  db.has_bug(bug)
+    and is_called(db, release_id, job.release)
+    and job.stage == stage_of(db, bug, release_id)
+    and (job.warnings.size > 0) == is_at_risk(db, bug, release_id)
+    and (every warning in job.warnings { is_true_warning(db, bug, release_id, warning) })
+    and every path: UpgradePath {
+      if path.to == release_id and brings_bug_back(db, bug, path) {
+        any warning in job.warnings { names_ends(db, warning, path) }
+      }
+    }
+}
+
+// The bug has one true job for each release.
+pub spec fn is_whole_bug(db: State, bug: Bug) -> Bool {
+  db.has_bug(bug.number)
+    and is_permutation(bug.jobs.map(job => job.version.release_id), db.releases.all().keys())
+    and every job in bug.jobs { job.version.bug == bug.number and is_true_job(db, job) }
+}
