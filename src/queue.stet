@@ -3,8 +3,13 @@ import fields
 import extra/data_table { Query, ServerPage }
 import server/backend { User }
 import ../share/work { Severity }
-import ./access
-import ./search
+import ./access { Teammate }
+import ./roles
+import ./screen_rules {
+  are_all_jobs_left, are_true_jobs_left, has_warnings_first, is_queue_for, jobs_at_risk, jobs_in,
+  left_among, jobs_left,
+}
+import ./search { has_page, is_unfiltered }
 import ./state { State }
 import ./survey { Bug, Job, Survey }
 
@@ -14,13 +19,46 @@ pub QueuedJob is fields.Fields
 
 // The filters are "severity", "release" and "holder".
 export query page(user: User, db: State, query: Query) -> ServerPage<QueuedJob> {
-  bugs = search.bugs(Survey(db, access.viewer(user)).bugs(), query)
-  jobs = unfinished(bugs).filter(it => {
-    search.passes(query, "release", it.job.version.release_id)
-      and search.passes(query, "holder", holder(it.job))
-  })
+  claim succeeds == roles.is_on_team(user.role)
+  claim if succeeds {
+    are_true_jobs_left(db, result.rows) and has_warnings_first(result.rows)
+  }
 
-  query.page_of(by_urgency(jobs))
+  // Unless the list is narrowed, it has as many jobs as are left, and those at risk fill its first
+  // places, however many pages that takes.
+  claim if succeeds and is_unfiltered(query) { result.total == jobs_left(db).size }
+  claim if succeeds and is_unfiltered(query) and has_page(query, result.total) {
+    result.rows.size == min(query.limit(), result.total - query.offset())
+      and every i, row in result.rows {
+        (row.job.warnings.size > 0) == (query.offset() + i < jobs_at_risk(db).size)
+      }
+  }
+
+  jobs = matching(db, access.viewer(user), query)
+  proof if is_unfiltered(query) { screen_rules.risks_fill_the_front(db, jobs) }
+  search.page_of(jobs, query)
+}
+
+fn matching(db: State, viewer: Teammate, query: Query) -> List<QueuedJob> {
+  claim succeeds and are_true_jobs_left(db, result) and has_warnings_first(result)
+  claim if succeeds and is_unfiltered(query) { are_all_jobs_left(db, result) }
+
+  bugs = search.bugs(Survey(db, viewer).bugs(), query)
+  left = unfinished(bugs)
+  proof screen_rules.queue_is_true(db, bugs, left)
+  proof if is_unfiltered(query) { screen_rules.queue_is_whole(db, bugs, left) }
+  jobs = left.filter(it => passes(query, it.job))
+  prove if is_unfiltered(query) { jobs == left }
+  sorted = by_urgency(jobs)
+  proof screen_rules.sorting_loses_nothing(db, jobs, sorted)
+  sorted
+}
+
+fn passes(query: Query, job: Job) -> Bool {
+  claim if query.filter == "" { result }
+
+  search.passes(query, "release", job.version.release_id)
+    and search.passes(query, "holder", holder(job))
 }
 
 fn holder(job: Job) -> Literal {
@@ -28,9 +66,16 @@ fn holder(job: Job) -> Literal {
 }
 
 pub fn unfinished(bugs: [Bug]) -> List<QueuedJob> {
+  claim is_queue_for(bugs, result)
+
   var jobs = List<QueuedJob>()
-  for bug in bugs {
-    for job in bug.jobs {
+  for done, bug in bugs {
+    invariant is_queue_for(bugs[..done], jobs)
+
+    for at, job in bug.jobs {
+      invariant jobs.map(it => it.job)
+        == left_among(jobs_in(bugs[..done])) + left_among(bug.jobs[..at])
+
       if job.stage.lacks_fix() {
         jobs.push(QueuedJob { title: bug.details.title, severity: bug.details.severity, job })
       }
@@ -43,11 +88,7 @@ pub fn unfinished(bugs: [Bug]) -> List<QueuedJob> {
 // Warnings come first, then the worst bugs, and then the oldest.
 pub fn by_urgency(jobs: [QueuedJob]) -> List<QueuedJob> {
   claim is_permutation(result, jobs)
-  claim every later in 0..result.size {
-    every earlier in 0..later {
-      if result[later].job.warnings.size > 0 { result[earlier].job.warnings.size > 0 }
-    }
-  }
+  claim has_warnings_first(result)
 
   jobs.sorted_by(it => (not it.job.is_warned(), Int(it.severity), it.job.version.bug))
 }

@@ -22,7 +22,7 @@ fn shown(db: State, viewer: Teammate, id: Str) -> Release {
 
 // The order in which they were added, except that each follows those that upgrade to it.
 pub fn in_upgrade_order(db: State, viewer: Teammate) -> Map<Text, state.Release> {
-  claim is_permutation(result.keys(), db.releases.all().keys())
+  claim is_permutation(result.keys(), db.release_ids())
   claim every id, release in result { db.releases.row(id) == release }
 
   (saved, ids) = (access.releases(db, viewer), access.release_ids(db, viewer))

@@ -1,7 +1,10 @@
 // What the queries claim of the bugs and jobs that they send. These read the saved rows for
 // themselves, and call none of the code that builds a reply.
+part proofs/screen_rules
+
 import ../share/upgrade_paths { UpgradePath }
 import ../share/work { Stage }
+import ./queue { QueuedJob }
 import ./state { State }
 import ./survey { Bug, Job, Warning }
 import ./warnings { brings_bug_back }
@@ -15,6 +18,19 @@ pub spec fn stage_of(db: State, bug: Int, release_id: Text) -> Stage {
 // Whether a phone that has the bug's fix could lose it by upgrading to this release.
 pub spec fn is_at_risk(db: State, bug: Int, release_id: Text) -> Bool {
   any path: UpgradePath { path.to == release_id and brings_bug_back(db, bug, path) }
+}
+
+// Each job's bug and release.
+pub spec fn all_jobs(db: State) -> [(Int, Text)] {
+  db.bug_numbers().flat_map(bug => db.release_ids().map(id => (bug, id)))
+}
+
+pub spec fn jobs_left(db: State) -> [(Int, Text)] {
+  all_jobs(db).filter(key => stage_of(db, key.0, key.1) is :open | :claimed)
+}
+
+pub spec fn jobs_at_risk(db: State) -> [(Int, Text)] {
+  all_jobs(db).filter(key => is_at_risk(db, key.0, key.1))
 }
 
 pub spec fn is_called(db: State, release_id: Text, name: Text) -> Bool {
@@ -46,6 +62,7 @@ pub spec fn is_true_warning(db: State, bug: Int, release_id: Text, warning: Warn
 // The job has its saved stage and its release's name. It has a true warning from each release
 // whose phones would lose the fix there, and no other.
 pub spec fn is_true_job(db: State, job: Job) -> Bool {
+  opaque
   (bug, release_id) = (job.version.bug, job.version.release_id)
   db.has_bug(bug)
     and is_called(db, release_id, job.release)
@@ -61,7 +78,30 @@ pub spec fn is_true_job(db: State, job: Job) -> Bool {
 
 // The bug has one true job for each release.
 pub spec fn is_whole_bug(db: State, bug: Bug) -> Bool {
+  opaque
   db.has_bug(bug.number)
-    and is_permutation(bug.jobs.map(job => job.version.release_id), db.releases.all().keys())
+    and is_permutation(bug.jobs.map(job => job.version.release_id), db.release_ids())
     and every job in bug.jobs { job.version.bug == bug.number and is_true_job(db, job) }
+}
+
+pub spec fn are_all_bugs(db: State, bugs: [Bug]) -> Bool {
+  bugs.map(bug => bug.number) == db.bug_numbers() and every bug in bugs { is_whole_bug(db, bug) }
+}
+
+pub spec fn are_true_jobs_left(db: State, jobs: [QueuedJob]) -> Bool {
+  every it in jobs { is_true_job(db, it.job) and it.job.stage is :open | :claimed }
+}
+
+pub spec fn are_all_jobs_left(db: State, jobs: [QueuedJob]) -> Bool {
+  are_true_jobs_left(db, jobs) and is_permutation(jobs.map(it => key_of(it.job)), jobs_left(db))
+}
+
+pub spec fn key_of(job: Job) -> (Int, Text) { (job.version.bug, job.version.release_id) }
+
+pub spec fn has_warnings_first(jobs: [QueuedJob]) -> Bool {
+  every later in 0..jobs.size {
+    every earlier in 0..later {
+      if jobs[later].job.warnings.size > 0 { jobs[earlier].job.warnings.size > 0 }
+    }
+  }
 }

@@ -81,6 +81,10 @@ pub type State {
 
 pub State is store.Tables
 
+// These are how claims read the tables.
+pub spec fn State.release_ids(self) -> [Text] { @releases.entries().map(entry => entry.0) }
+pub spec fn State.upgrade_list(self) -> [Upgrade] { @upgrades.entries().map(entry => entry.0) }
+pub spec fn State.bug_numbers(self) -> [Int] { @bugs.entries().map(entry => entry.0) }
 pub spec fn State.has_release(self, id: Text) -> Bool { @releases.row(id) is not none }
 pub spec fn State.has_bug(self, number: Int) -> Bool { @bugs.row(number) is not none }
 

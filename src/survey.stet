@@ -6,7 +6,7 @@ import ./access { Teammate }
 import ./account
 import ./jobs { JobVersion }
 import ./releases
-import ./screen_rules { is_called, is_true_job, is_whole_bug, names_path }
+import ./screen_rules { are_all_bugs, is_called, is_true_job, is_whole_bug, names_path }
 import ./state { BugDetails, Release, State }
 import ./warnings { Finder }
 
@@ -38,7 +38,7 @@ pub Warning is fields.Fields
 
 // One teammate's look at the work, with what all of its bugs have in common.
 pub type Survey { finder: Finder, viewer: Teammate, pub readonly releases: Map<Text, Release> }
-  claim is_permutation(@releases.keys(), @finder.db.releases.all().keys())
+  claim is_permutation(@releases.keys(), @finder.db.release_ids())
   claim every id, release in @releases { is_called(@finder.db, id, release.details.name) }
 
 pub fn Survey.new(db: State, viewer: Teammate) -> Survey {
@@ -47,8 +47,7 @@ pub fn Survey.new(db: State, viewer: Teammate) -> Survey {
 
 // The oldest comes first.
 pub fn Survey.bugs(self) -> List<Bug> {
-  claim succeeds and result.map(bug => bug.number) == @finder.db.bugs.all().keys()
-  claim succeeds and every bug in result { is_whole_bug(@finder.db, bug) }
+  claim succeeds and are_all_bugs(@finder.db, result)
 
   access.bug_numbers(@finder.db, @viewer).map(number => @bug(number))
 }

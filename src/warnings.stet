@@ -6,7 +6,7 @@ import ./state { State }
 // The brief's rule: a release has the fix, and an affected one that's reachable from it lacks it.
 pub spec fn brings_bug_back(db: State, bug: Int, path: UpgradePath) -> Bool {
   db.releases.row(path.from) is not none
-    and path.follows(db.upgrades.all().keys())
+    and path.follows(db.upgrade_list())
     and db.jobs.row((bug, path.from))?.stage == :fixed
     and db.jobs.row((bug, path.to))?.stage != :fixed
     and db.jobs.row((bug, path.to))?.stage != :unaffected
@@ -15,10 +15,10 @@ pub spec fn brings_bug_back(db: State, bug: Int, path: UpgradePath) -> Bool {
 // The paths are the same for every bug, so a query works them out once.
 pub type Finder { pub readonly db: read State, pub readonly paths: List<UpgradePath> }
   claim every path in @paths {
-    @db.releases.row(path.from) is not none and path.follows(@db.upgrades.all().keys())
+    @db.releases.row(path.from) is not none and path.follows(@db.upgrade_list())
   }
   claim every path: UpgradePath {
-    if @db.releases.row(path.from) is not none and path.follows(@db.upgrades.all().keys()) {
+    if @db.releases.row(path.from) is not none and path.follows(@db.upgrade_list()) {
       any found in @paths { found.from == path.from and found.to == path.to }
     }
   }
