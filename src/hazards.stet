@@ -18,7 +18,7 @@ pub data Report { hazards: List<Hazard>, backlogs: List<Backlog> }
 
 export query report(user: User, db: State) -> Report {
   work = Survey(db, access.viewer(user))
-  jobs = queue.by_urgency(queue.unfinished(work.bugs()))
+  jobs = queue.for_bugs(work.bugs())
   Report { hazards: by_path(jobs), backlogs: work.releases.map((id, _) => backlog(jobs, id)) }
 }
 

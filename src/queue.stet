@@ -6,8 +6,8 @@ import ../share/work { Severity }
 import ./access { Teammate }
 import ./roles
 import ./screen_rules {
-  are_all_jobs_left, are_true_jobs_left, has_warnings_first, is_queue_for, jobs_at_risk, jobs_in,
-  left_among, jobs_left,
+  are_all_bugs, are_all_jobs_left, are_true_jobs_left, has_warnings_first, is_queue_for,
+  jobs_at_risk, jobs_in, left_among, jobs_left,
 }
 import ./search { has_page, is_unfiltered }
 import ./state { State }
@@ -65,7 +65,26 @@ fn holder(job: Job) -> Literal {
   if job.is_mine { "me" } else if job.engineer is none { "nobody" } else { "others" }
 }
 
-pub fn unfinished(bugs: [Bug]) -> List<QueuedJob> {
+// All the jobs that those bugs have left, most urgent first.
+pub fn for_bugs(bugs: [Bug]) -> List<QueuedJob> {
+  claim has_warnings_first(result)
+  claim every db: State {
+    if are_all_bugs(db, bugs) { are_all_jobs_left(db, result) }
+  }
+
+  left = unfinished(bugs)
+  sorted = by_urgency(left)
+  prove every db: State {
+    if are_all_bugs(db, bugs) { are_all_jobs_left(db, sorted) }
+  } by {
+    screen_rules.queue_is_whole(db, bugs, left)
+    screen_rules.sorting_loses_nothing(db, left, sorted)
+  }
+
+  sorted
+}
+
+fn unfinished(bugs: [Bug]) -> List<QueuedJob> {
   claim is_queue_for(bugs, result)
 
   var jobs = List<QueuedJob>()
@@ -86,7 +105,7 @@ pub fn unfinished(bugs: [Bug]) -> List<QueuedJob> {
 }
 
 // Warnings come first, then the worst bugs, and then the oldest.
-pub fn by_urgency(jobs: [QueuedJob]) -> List<QueuedJob> {
+fn by_urgency(jobs: [QueuedJob]) -> List<QueuedJob> {
   claim is_permutation(result, jobs)
   claim has_warnings_first(result)
 

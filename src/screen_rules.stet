@@ -2,7 +2,7 @@
 // themselves, and call none of the code that builds a reply.
 part proofs/screen_rules
 
-import ../share/upgrade_paths { UpgradePath }
+import ../share/upgrade_paths { Upgrade, UpgradePath }
 import ../share/work { Stage }
 import ./queue { QueuedJob }
 import ./state { State }
@@ -31,6 +31,37 @@ pub spec fn jobs_left(db: State) -> [(Int, Text)] {
 
 pub spec fn jobs_at_risk(db: State) -> [(Int, Text)] {
   all_jobs(db).filter(key => is_at_risk(db, key.0, key.1))
+}
+
+pub spec fn bugs_at_risk(db: State) -> [Int] { db.bug_numbers().filter(bug => has_risk(db, bug)) }
+
+spec fn has_risk(db: State, bug: Int) -> Bool {
+  any id in db.release_ids() { is_at_risk(db, bug, id) }
+}
+
+// What "No upgrade would bring a repaired bug back" means.
+pub spec fn is_all_clear(db: State) -> Bool {
+  every bug: Int {
+    every path: UpgradePath {
+      if db.has_bug(bug) and db.has_release(path.to) { not brings_bug_back(db, bug, path) }
+    }
+  }
+}
+
+// The harm itself, without the rule's definitions: a phone takes one upgrade, and loses a fix.
+spec fn loses_fix(db: State, bug: Int, upgrade: Upgrade) -> Bool {
+  db.upgrades.row(upgrade) is not none
+    and stage_of(db, bug, upgrade.0) is :fixed
+    and stage_of(db, bug, upgrade.1) is :open | :claimed
+}
+
+// That can't happen while the screens say that all is clear.
+pub proof fn all_clear_is_safe(db: State, bug: Int, upgrade: Upgrade) {
+  require db.has_no_loose_ends() and is_all_clear(db)
+  claim not loses_fix(db, bug, upgrade)
+
+  spec path = UpgradePath { from: upgrade.0, to: upgrade.1, stops: [upgrade.0, upgrade.1] }
+  prove if loses_fix(db, bug, upgrade) { brings_bug_back(db, bug, path) }
 }
 
 pub spec fn is_called(db: State, release_id: Text, name: Text) -> Bool {
@@ -102,6 +133,18 @@ pub spec fn has_warnings_first(jobs: [QueuedJob]) -> Bool {
   every later in 0..jobs.size {
     every earlier in 0..later {
       if jobs[later].job.warnings.size > 0 { jobs[earlier].job.warnings.size > 0 }
+    }
+  }
+}
+
+pub spec fn has_warning(bug: Bug) -> Bool {
+  any job in bug.jobs { job.warnings.size > 0 }
+}
+
+pub spec fn has_warned_bugs_first(bugs: [Bug]) -> Bool {
+  every later in 0..bugs.size {
+    every earlier in 0..later {
+      if has_warning(bugs[later]) { has_warning(bugs[earlier]) }
     }
   }
 }

@@ -129,3 +129,63 @@ pub proof fn sorting_loses_nothing(db: State, queued: [QueuedJob], sorted: [Queu
 
   permutation_map(sorted, queued, it => key_of(it.job))
 }
+
+pub proof fn bugs_have_each_warning(db: State, bugs: [Bug]) {
+  require are_all_bugs(db, bugs)
+  claim jobs_in(bugs).count(job => job.warnings.size > 0) == jobs_at_risk(db).size
+
+  jobs_are_true(db, bugs)
+  no_job_is_missing(db, bugs)
+  filters_agree(
+    jobs_in(bugs),
+    all_jobs(db),
+    job => job.warnings.size > 0,
+    key => is_at_risk(db, key.0, key.1),
+  )
+}
+
+proof fn is_among_all_jobs(db: State, bug: Int, id: Text) {
+  claim all_jobs(db).has((bug, id)) == (db.has_bug(bug) and db.has_release(id))
+
+  prove db.has_bug(bug) == db.bug_numbers().has(bug)
+  prove db.has_release(id) == db.release_ids().has(id)
+}
+
+pub proof fn all_clear_means_no_risk(db: State) {
+  claim is_all_clear(db) == (jobs_at_risk(db).size == 0)
+
+  if jobs_at_risk(db).first() is some(key) {
+    is_among_all_jobs(db, key.0, key.1)
+  } else {
+    prove every bug: Int {
+      every id: Text {
+        not (db.has_bug(bug) and db.has_release(id) and is_at_risk(db, bug, id))
+      }
+    } by {
+      is_among_all_jobs(db, bug, id)
+    }
+  }
+}
+
+pub proof fn warned_bugs_fill_the_front(db: State, bugs: [Bug], rows: [Bug]) {
+  require are_all_bugs(db, bugs) and is_permutation(rows, bugs) and has_warned_bugs_first(rows)
+  claim every i, row in rows { has_warning(row) == (i < bugs_at_risk(db).size) }
+
+  prove every bug in bugs { has_warning(bug) == has_risk(db, bug.number) } by {
+    warning_shows_risk(db, bug)
+  }
+
+  prove bugs.count(has_warning) == bugs.map(bug => bug.number).count(bug => has_risk(db, bug))
+
+  fill_the_front(rows, has_warning)
+}
+
+proof fn warning_shows_risk(db: State, bug: Bug) {
+  require is_whole_bug(db, bug)
+  claim has_warning(bug) == has_risk(db, bug.number)
+
+  spec ids = bug.jobs.map(job => job.version.release_id)
+  prove every i, job in bug.jobs {
+    (job.warnings.size > 0) == is_at_risk(db, bug.number, ids[i])
+  }
+}
