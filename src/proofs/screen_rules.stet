@@ -189,3 +189,29 @@ proof fn warning_shows_risk(db: State, bug: Bug) {
     (job.warnings.size > 0) == is_at_risk(db, bug.number, ids[i])
   }
 }
+
+pub proof fn is_in_the_queue(db: State, queued: [QueuedJob], bug: Int, id: Text) {
+  require are_all_jobs_left(db, queued)
+  require db.has_bug(bug) and db.has_release(id) and stage_of(db, bug, id) is :open | :claimed
+  claim any it in queued { key_of(it.job) == (bug, id) }
+
+  is_among_all_jobs(db, bug, id)
+  prove jobs_left(db).has((bug, id))
+  prove queued.map(it => key_of(it.job)).has((bug, id))
+}
+
+pub proof fn release_counts_agree(db: State, queued: [QueuedJob], id: Text) {
+  require are_all_jobs_left(db, queued)
+  claim queued.count(it => it.job.version.release_id == id)
+    == jobs_left(db).count(key => key.1 == id)
+  claim queued.count(it => it.job.version.release_id == id and it.job.warnings.size > 0)
+    == jobs_at_risk(db).count(key => key.1 == id)
+
+  spec keys = queued.map(it => key_of(it.job))
+  prove queued.count(it => it.job.version.release_id == id) == keys.count(key => key.1 == id)
+  prove queued.count(it => it.job.version.release_id == id and it.job.warnings.size > 0)
+    == keys.count(key => key.1 == id and is_at_risk(db, key.0, key.1))
+  risks_are_left(db, all_jobs(db))
+  prove jobs_left(db).filter(key => is_at_risk(db, key.0, key.1)).count(key => key.1 == id)
+    == jobs_left(db).count(key => key.1 == id and is_at_risk(db, key.0, key.1))
+}
