@@ -1,0 +1,62 @@
+// An engineer claims a job just as the lead takes away something that it depends on.
+import calls { Seen }
+import tasks
+import extra/data_table { Query }
+import server/scenarios
+import ./board
+import ./bugs { BugDetails }
+import ./grid
+import ./main { play }
+import ./people { id_of }
+import ./releases
+import ./team { Team, call_for }
+
+with scenarios
+
+test "someone who claims a job as they're put off the team doesn't keep it" {
+  set_time_limit(2m)
+  play(() => {
+    team = Team()
+    (bug, ann_id) = (team.file("Leak"), id_of(team.lead, "ann"))
+    claiming = call_for(:pick_up, team.job(bug, "A"))
+    dismissing =
+      each(Server.people.set_disabled(ann_id, true), Server.people.set_role(ann_id, :waiting))
+    lead_turn = each(0, 1)
+    simulate(only: [], () => {
+      replies = tasks.map_index(2, turn => {
+        if turn == lead_turn {
+          team.lead.post_call(dismissing)
+        } else {
+          team.ann.post_call(claiming)
+        }
+      })
+
+      expect replies[lead_turn].status() == 200
+      expect team.job(bug, "A").stage is :open
+      expect (replies[1 - lead_turn].status(), team.job(bug, "A").version.revision) is (200, 2)
+        | (401 | 403, 0)
+    })
+  })
+}
+
+test "a job that's claimed as its bug or release goes is either removed too, or refused" {
+  set_time_limit(2m)
+  play(() => {
+    team = Team()
+    bug = team.file("Leak")
+    claiming = call_for(:pick_up, team.job(bug, "A"))
+    removing = each(
+      Server.bugs.remove(bug, Seen.of(BugDetails { title: "Leak" })),
+      Server.releases.remove(Seen.of(team.release("A"))),
+    )
+    lead_turn = each(0, 1)
+    simulate(only: [], () => {
+      replies = tasks.map_index(2, turn => {
+        if turn == lead_turn { team.lead.post_call(removing) } else { team.ann.post_call(claiming) }
+      })
+
+      expect replies[lead_turn].status() == 200 and replies[1 - lead_turn].status() is 200 | 404
+      expect team.ann.send(Server.grid.overview(Query {})).totals.mine == 0
+    })
+  })
+}
