@@ -3,6 +3,7 @@ import calls { Edit, Seen }
 import server/backend { Tx }
 import ./access
 import ./history
+import ./screen_rules { stage_of }
 import ./state { Job, State }
 
 pub type BugDetails = state.BugDetails
@@ -15,6 +16,13 @@ export mutation add(
   unaffected: List<Text>,
   details: BugDetails,
 ) -> Int {
+  // A new bug is open in every release but those that the lead ruled out.
+  claim if succeeds and (old db).has_no_loose_ends() {
+    db.has_bug(result) and every id in db.release_ids() {
+      stage_of(db, result, id) == if unaffected.has(id) { :unaffected } else { :open }
+    }
+  }
+
   lead = access.lead(tx, "file a bug")
   releases = access.releases(db, lead)
   if releases.all((id, _) => unaffected.has(id)) {

@@ -6,7 +6,7 @@ import server/backend { Tx }
 import ../share/work { Move, Stage }
 import ./access { Teammate }
 import ./history
-import ./move_rules { is_allowed, is_made }
+import ./move_rules { is_allowed, is_freed, is_made }
 import ./state { Job, State }
 
 pub type Remark = state.Remark
@@ -86,8 +86,18 @@ fn make_move(edit db: State, edit tx: Tx, seen: Seen<JobVersion>, move: Move, re
 
 // Otherwise the jobs of someone who has left would look as if they were being taken care of.
 pub fn free_all(edit db: State, edit tx: Tx, engineer_id: Str) {
+  claim if succeeds {
+    every key: (Int, Text) { is_freed(old db, db, engineer_id, key) }
+  }
+
   lead = access.lead(tx, "free someone's jobs")
-  for key in db.jobs.all().keys() {
+  keys = db.jobs.all().keys()
+  for done, key in keys {
+    invariant every other: (Int, Text) {
+      is_freed(old db, db, engineer_id, other) or db.jobs.row(other) == (old db).jobs.row(other)
+    }
+
+    invariant every i in 0..done { is_freed(old db, db, engineer_id, keys[i]) }
     invariant db.has_recorded_changes(old db)
 
     job = access.job(db, lead, key.0, key.1)

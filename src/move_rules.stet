@@ -60,3 +60,13 @@ spec fn is_outcome_of(move: Move, job: Job, user_id: Text) -> Bool {
     :give_back | :reopen | :declare_affected => job.stage is :open
   }
 }
+
+// The job is open if that engineer had claimed it, and otherwise it's as it was.
+pub spec fn is_freed(was: State, db: State, engineer_id: Str, key: (Int, Text)) -> Bool {
+  job = was.jobs.row(key)
+  if job?.stage == :claimed and job?.engineer_id == engineer_id {
+    db.jobs.row(key)?.stage == :open
+  } else {
+    db.jobs.row(key) == job
+  }
+}

@@ -3,7 +3,6 @@ import calls { Seen }
 import tasks
 import extra/data_table { Query }
 import server/scenarios
-import ./board
 import ./bugs { BugDetails }
 import ./grid
 import ./main { play }

@@ -54,8 +54,24 @@ export mutation add(
 
 // A new branch has its parent's code, and so its fixes. Work that's under way there isn't in it.
 fn inherit(edit db: State, edit tx: Tx, lead: Teammate, id: Text, parent_id: Text) {
+  claim if succeeds and id != parent_id {
+    every bug: Int { has_inherited(old db, db, id, parent_id, bug) }
+  }
+
   (branch, parent) = (access.release(db, lead, id), access.release(db, lead, parent_id))
-  for bug in db.bugs_touching(parent_id) {
+  bugs = db.bugs_touching(parent_id)
+  for done, bug in bugs {
+    invariant if id != parent_id {
+      every i in 0..done { has_inherited(old db, db, id, parent_id, bugs[i]) }
+    }
+
+    invariant if id != parent_id {
+      every other: Int {
+        has_inherited(old db, db, id, parent_id, other)
+          or db.jobs.row((other, id)) == (old db).jobs.row((other, id))
+      }
+    }
+
     invariant db.has_recorded_changes(old db)
     invariant every key: (Int, Text) {
       db.jobs.row(key) == (old db).jobs.row(key)
@@ -72,6 +88,11 @@ fn inherit(edit db: State, edit tx: Tx, lead: Teammate, id: Text, parent_id: Tex
       :branched(branch.details.name, parent.details.name, job.stage),
     )
   }
+}
+
+spec fn has_inherited(was: State, db: State, id: Text, parent_id: Text, bug: Int) -> Bool {
+  is_settled = was.jobs.row((bug, parent_id))?.stage is some(:fixed | :unaffected)
+  db.jobs.row((bug, id)) == was.jobs.row((bug, if is_settled { parent_id } else { id }))
 }
 
 export mutation update(

@@ -23,6 +23,17 @@ pub State is saved_state.Stored {
       tx.keeps_rule("only a lead can change releases, upgrades and bugs", is_lead or is_same_plan)
     proved require kept_plan
 
+    // A warning knows its releases only by name.
+    has_own_names = releases.all_changes(before.releases, (id, _, now) => {
+      release = now else return true
+      releases.all()
+        .to_map()
+        .all((other_id, other) => other_id == id or other.details.name != release.details.name)
+    })
+
+    kept_own_names = tx.keeps_rule("no release is given another's name", has_own_names)
+    proved require kept_own_names
+
     is_no_ruling = jobs.all_changes(before.jobs, (_, was, now) => {
       was?.stage != :unaffected and now?.stage != :unaffected
     })

@@ -1,7 +1,7 @@
 // These tests break each rule on purpose. The mutations never do, so nothing else would notice if a
 // rule were weakened or removed.
 
-const some_release = Release { details: ReleaseDetails { name: "Some release" } }
+fn named(name: Str) -> Release { Release { details: ReleaseDetails { name } } }
 
 fn some_bug() -> Private<Bug> {
   Private("team", Bug { details: BugDetails { title: "Leak" }, filed_at: Moment.epoch() })
@@ -16,7 +16,7 @@ fn held(stage: Stage, engineer_id: Text) -> Job { Job { stage, engineer_id } }
 // Bug 1 is open in release a. Ann has claimed it in b and fixed it in c, and d is unaffected.
 fn sample_state() -> State {
   var sample = State {}
-  for id in ["a", "b", "c", "d"] { sample.releases.insert(id, some_release) }
+  for id in ["a", "b", "c", "d"] { sample.releases.insert(id, named(id)) }
   sample.upgrades.insert(("a", "b"), ())
   sample.bugs.insert(1, some_bug())
   sample.jobs.insert((1, "b"), held(:claimed, "ann"))
@@ -58,8 +58,14 @@ test "only a lead can set someone else's name" {
 }
 
 test "only a lead can change the releases" {
-  expect is_allowed("lead", db => db.releases.put("new", some_release))
-  expect not is_allowed(each("ann", "stranger"), db => db.releases.put("new", some_release))
+  expect is_allowed("lead", db => db.releases.put("new", named("new")))
+  expect not is_allowed(each("ann", "stranger"), db => db.releases.put("new", named("new")))
+}
+
+test "no release is given another's name" {
+  id = each("a", "new")
+  expect is_allowed("lead", db => db.releases.put(id, named("z")))
+  expect not is_allowed("lead", db => db.releases.put(id, named("b")))
 }
 
 test "only a lead can change the upgrades" {
@@ -150,7 +156,7 @@ test "a job can't change without an event in its own bug's history" {
 }
 
 fn branch_with_fix(edit db: State, id: Text, parent_id: Text) {
-  db.releases.put(id, Release { ..some_release, branched_from: parent_id })
+  db.releases.put(id, Release { ..named(id), branched_from: parent_id })
   set_job(edit db, (1, id), held(:fixed, "ann"))
 }
 
