@@ -1,12 +1,13 @@
 import server/access_test { Customer }
-import server/scenarios { anonymous }
+import server/scenarios { anonymous, checkpoint }
 import server/two_worlds
 import ../share/work { Move }
-import ./account { joined, signed_in }
+import ./account { joined, mailed_code, signed_in }
 import ./bugs { BugDetails }
 import ./main { play }
 import ./people { invited }
 import ./releases { add_release }
+import ./reset
 import ./team { call_for }
 import ./board
 
@@ -34,13 +35,20 @@ test "only a lead can tell what someone's email address is" with scenarios {
 test "nobody outside the team can tell that a bug has been filed" with scenarios {
   set_time_limit(5m)
   two_worlds.run(play, worlds => {
-    lead = signed_in("lead")
-    _ = add_release(lead, "A")
+    (lead, outsiders) = (signed_in("lead"), [joined("mal"), anonymous()])
+    _ = (add_release(lead, "A"), joined("eve"))
     _ = worlds.secretly(
       owner: lead,
-      outsiders: [joined("mal"), anonymous()],
+      outsiders: outsiders,
       () => lead.post_call(Server.bugs.add([], BugDetails { title: "Root hole" })),
     )
+
+    // This route takes a mailed code, which two_worlds can't make up.
+    for outsider in outsiders {
+      since = checkpoint()
+      outsider.send(Server.reset.send_link("eve@example.com"))
+      outsider.send(Server.reset.set_password(mailed_code("eve", since), "another-password"))
+    }
   })
 }
 

@@ -3,6 +3,7 @@ import unicode
 import server/backend { Tx, User }
 import ./access
 import ./account
+import ./roles
 import ./state { Event, State }
 
 pub type Deed = state.Deed
@@ -17,6 +18,8 @@ pub fn record(edit db: State, edit tx: Tx, bug: Int, take deed: Deed) {
 
 // The newest comes first.
 export query of_bug(user: User, db: State, bug: Int) -> List<Entry> {
+  claim succeeds == roles.is_on_team(user.role)
+
   access.history(db, access.viewer(user), bug).map(((id, event)) => {
     Entry { id, author: account.name_of(db, event.author_id), at: event.at, deed: event.deed }
   })

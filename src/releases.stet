@@ -5,6 +5,7 @@ import unicode
 import server/backend { Tx, User }
 import ./access { Teammate }
 import ./history
+import ./roles
 import ./state { State }
 
 pub type ReleaseDetails = state.ReleaseDetails
@@ -34,6 +35,8 @@ pub fn in_upgrade_order(db: State, viewer: Teammate) -> Map<Text, state.Release>
 }
 
 export query list(user: User, db: State) -> List<Release> {
+  claim succeeds == roles.is_on_team(user.role)
+
   viewer = access.viewer(user)
   in_upgrade_order(db, viewer).map((id, _) => shown(db, viewer, id))
 }
