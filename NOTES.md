@@ -27,9 +27,11 @@ The work:
 4. Only the engineer who has a job can mark it done. A new branch may inherit its parent's fix.
 5. Nobody loses a job or a fix, unless they or a lead say so.
 6. Only a lead can declare a release unaffected, or take that back.
-7. An upgrade joins two different releases that exist, and a job belongs to a bug and a release that
-   exist.
-8. A bug's history is only added to, until the bug is deleted.
+7. An upgrade joins two different releases that exist, a job belongs to a bug and a release that
+   exist, and an event to a bug that exists.
+8. A bug's history is only added to, until the bug is deleted. Each change to a job adds to it,
+   unless the job is removed with its release.
+9. A move that's allowed, on a job that's still as its caller saw it, is saved.
 
 ## Other rules that you'd notice
 - A claimed job still lacks its fix, so its warning stays until it's done.
@@ -41,7 +43,7 @@ The work:
 - A bug has to affect at least one release when it's filed.
 - Reopening a fix takes a reason, and so does declaring a release unaffected after the bug is filed.
   A fixed release has to be reopened before it can be declared unaffected.
-- When someone is disabled, their claimed jobs become free, and their fixes stay.
+- When someone is disabled or set back to waiting, their claimed jobs become free, and their fixes stay.
 - Removing a release removes its jobs and upgrades. If A upgraded to C only by way of B, removing B
   ends the warnings from A to C, until the lead allows that upgrade directly.
 - Two releases can't have names that differ only in case, or by extra spaces.
