@@ -69,6 +69,19 @@ def check(lead, ids):
     assert lead.timed("grid/overview", {"query": {}})["totals"]["warned"] == 0
 
 
+def check_lagging_releases(lead, broken):
+    """Puts a chain of releases that have every fix in front of the chain that has none."""
+    fixed = [it["id"] for it in lead.call("releases/list", {}) if it["id"] not in broken]
+    while len(fixed) < RELEASES:
+        details = {"name": f"Branch {len(fixed)}"}
+        fixed.append(lead.call("releases/add", {"details": details, "branched_from": fixed[0]}))
+    for older, newer in zip(fixed, fixed[1:] + broken):
+        lead.call("upgrades/allow", {"from": older, "to": newer})
+    assert lead.timed("grid/overview", {"query": {}})["totals"]["warned"] == BUGS * len(broken)
+    assert lead.timed("queue/page", {"query": {}})["total"] == BUGS * len(broken)
+    assert len(lead.timed("hazards/report", {})["hazards"]) == len(fixed) * len(broken)
+
+
 settings = {**os.environ, "ADMIN_EMAIL": EMAIL, "ADMIN_PASSWORD": PASSWORD}
 with open("server.log", "w") as log:
     server = subprocess.Popen([os.environ["PROGRAM"]], env=settings, stdout=log, stderr=log)
@@ -76,7 +89,9 @@ try:
     lead = Client()
     lead.wait_for_server()
     lead.call("account/sign_in", {"email": EMAIL, "password": PASSWORD})
-    check(lead, fill(lead))
+    ids = fill(lead)
+    check(lead, ids)
+    check_lagging_releases(lead, ids[1:])
 finally:
     server.terminate()
     server.wait()
