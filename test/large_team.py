@@ -1,13 +1,15 @@
 #!/usr/bin/env python3
 """Fills the built server with years of work, and checks the figures that its screens would show."""
 import http.client
+import itertools
 import json
 import os
+import random
 import subprocess
 import time
 import uuid
 
-RELEASES, BUGS = 12, 2000
+RELEASES, LAGGING, BUGS = 12, 20, 2000
 PORT = int(os.environ["PORT"])
 EMAIL, PASSWORD = "lead@example.com", "a long test password"
 
@@ -69,17 +71,55 @@ def check(lead, ids):
     assert lead.timed("grid/overview", {"query": {}})["totals"]["warned"] == 0
 
 
-def check_lagging_releases(lead, broken):
-    """Puts a chain of releases that have every fix in front of the chain that has none."""
+def add_releases(lead, broken):
+    """Returns the ids of LAGGING releases that have every fix, and of as many that have none."""
     fixed = [it["id"] for it in lead.call("releases/list", {}) if it["id"] not in broken]
-    while len(fixed) < RELEASES:
-        details = {"name": f"Branch {len(fixed)}"}
-        fixed.append(lead.call("releases/add", {"details": details, "branched_from": fixed[0]}))
-    for older, newer in zip(fixed, fixed[1:] + broken):
-        lead.call("upgrades/allow", {"from": older, "to": newer})
-    assert lead.timed("grid/overview", {"query": {}})["totals"]["warned"] == BUGS * len(broken)
-    assert lead.timed("queue/page", {"query": {}})["total"] == BUGS * len(broken)
-    assert len(lead.timed("hazards/report", {})["hazards"]) == len(fixed) * len(broken)
+    for group, parent in (fixed, fixed[0]), (broken, broken[0]):
+        while len(group) < LAGGING:
+            details = {"name": f"Branch {len(fixed) + len(broken)}"}
+            group.append(lead.call("releases/add", {"details": details, "branched_from": parent}))
+    return fixed, broken
+
+
+def shapes(fixed, broken):
+    """Ways to join the releases: with the longest paths, the most, loops, and at random."""
+    ids, draw = fixed + broken, random.Random(1)
+    pairs = list(itertools.permutations(ids, 2))
+    yield "a chain", list(zip(ids, ids[1:]))
+    yield "a chain to the fixed ones", list(zip(ids[1:], ids))
+    yield "a ring", list(zip(ids, ids[1:] + ids[:1]))
+    yield "every upgrade", pairs
+    for count in len(ids), 2 * len(ids):
+        yield f"{count} at random", draw.sample(pairs, count)
+
+
+def set_upgrades(lead, wanted):
+    saved = {(it["id"], to) for it in lead.call("releases/list", {}) for to in it["upgrades_to"]}
+    for name, upgrades in ("withdraw", saved - set(wanted)), ("allow", set(wanted) - saved):
+        for older, newer in upgrades:
+            lead.call(f"upgrades/{name}", {"from": older, "to": newer})
+
+
+def reached_from(start, upgrades):
+    found = {start}
+    while more := {newer for older, newer in upgrades if older in found} - found:
+        found |= more
+    return found
+
+
+def check_any_upgrades(lead, fixed, broken):
+    """However the releases are joined, every screen is sent within the server's limits."""
+    for name, upgrades in shapes(fixed, broken):
+        print(name)
+        set_upgrades(lead, upgrades)
+        risky = [(at, to) for at in fixed for to in reached_from(at, upgrades) if to in broken]
+        warned = BUGS * len({to for _, to in risky})
+        assert lead.timed("grid/overview", {"query": {}})["totals"]["warned"] == warned
+        assert lead.timed("queue/page", {"query": {}})["total"] == BUGS * len(broken)
+        hazards = lead.timed("hazards/report", {})["hazards"]
+        assert [len(hazard["lost"]) for hazard in hazards] == [BUGS] * len(risky)
+        jobs = lead.call("board/bug", {"number": BUGS})["jobs"]
+        assert sum(len(job["warnings"]) for job in jobs) == len(risky)
 
 
 settings = {**os.environ, "ADMIN_EMAIL": EMAIL, "ADMIN_PASSWORD": PASSWORD}
@@ -91,7 +131,7 @@ try:
     lead.call("account/sign_in", {"email": EMAIL, "password": PASSWORD})
     ids = fill(lead)
     check(lead, ids)
-    check_lagging_releases(lead, ids[1:])
+    check_any_upgrades(lead, *add_releases(lead, ids[1:]))
 finally:
     server.terminate()
     server.wait()
