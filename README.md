@@ -39,7 +39,7 @@ The proofs are about calls that return, so they don't rule out a panic, and they
 
 src/comparison.tests plays generated steps against the server and a plain model, in which bugs, releases, upgrades and engineers come and go. After each step it compares what's sent for the grid, the Jobs list, the releases and each bug. Races, lost replies, crashes and stale screens are tested too.
 
-The grid is worked out afresh for each request. With 2,000 bugs in 12 releases, as in test/large_team.py, that took about 0.1 s, and the server's memory peaked at about 120 MB.
+Each screen is worked out afresh, for every open tab after every change. With 2,000 bugs in 12 releases that takes about 0.03 s. With 40 releases, half of which lack every fix, as in test/large_team.py, the grid takes 0.2 s, the releases' report 1 s, and the server's memory peaks at about 100 MB. With ten times as many bugs again, the report takes 7 s of the 10 that a request is allowed.
 
 ## Reading the code
 

@@ -109,4 +109,4 @@ td .row-buttons { flex-wrap: nowrap; justify-content: end }
 .hazards > .card { --gap: 0.375rem; padding: 0.75rem }
 .release .row > .badge { max-width: 50%; overflow: hidden }
 .hazards h3 { font-size: inherit; font-weight: 400 }
-.lost-fixes { max-height: 12rem; overflow-y: auto }
+.lost-fixes { max-height: 24rem; overflow-y: auto }

@@ -6,12 +6,13 @@ import ./access
 import ./queue { QueuedJob }
 import ./roles
 import ./screen_rules {
-  are_all_bugs, are_true_jobs_left, bugs_at_risk, has_warned_bugs_first, has_warning, is_all_clear,
-  is_called, is_whole_bug, jobs_at_risk, jobs_in,
+  are_true_jobs_left, bugs_at_risk, cells_in, has_warned_bugs_first, has_warned_cell,
+  has_warned_rows_first, has_warning, is_all_clear, is_called, is_whole_bug, is_whole_row,
+  jobs_at_risk,
 }
 import ./search { has_page, is_unfiltered }
 import ./state { State }
-import ./survey { Bug, Survey }
+import ./survey { Bug, Cell, Row, Survey }
 
 // Each is a count of jobs.
 pub data Totals { warned: Int, unclaimed: Int, mine: Int, fixed: Int, affected: Int }
@@ -40,12 +41,12 @@ export query overview(user: User, db: State, query: Query) -> Overview {
   claim if succeeds { is_grid_page(db, query, result.bugs) }
 
   work = Survey(db, access.viewer(user))
-  all = work.bugs()
-  proof screen_rules.bugs_have_each_warning(db, all)
+  all = work.rows()
+  proof screen_rules.rows_have_each_warning(db, all)
   proof screen_rules.all_clear_means_no_risk(db)
-  jobs = queue.for_bugs(all)
-  proof screen_rules.queue_has_each_warning(db, jobs)
-  cards = first_jobs(jobs)
+  left = queue.for_bugs(all)
+  proof screen_rules.queue_has_each_warning(db, left)
+  cards = queue.in_full(work, first_cells(left))
   prove are_first_jobs(db, cards)
   figures = totals(all)
 
@@ -54,10 +55,11 @@ export query overview(user: User, db: State, query: Query) -> Overview {
   prove are_all_columns(db, columns)
 
   spec unsorted = all
-  found = rows(all, query)
-  proof if is_unfiltered(query) { screen_rules.warned_bugs_fill_the_front(db, unsorted, found) }
-  prove every bug in found { is_whole_bug(db, bug) }
-  bugs = search.page_of(found, query)
+  found = matching(all, query)
+  proof if is_unfiltered(query) { screen_rules.warned_rows_fill_the_front(db, unsorted, found) }
+  prove every row in found { is_whole_row(db, row) }
+  page = search.page_of(found, query)
+  bugs = ServerPage { rows: in_full(work, page.rows), total: page.total, query: page.query }
   prove is_grid_page(db, query, bugs)
   Overview { totals: figures, first_jobs: cards, columns, bugs }
 }
@@ -87,38 +89,58 @@ spec fn is_grid_page(db: State, query: Query, page: ServerPage<Bug>) -> Bool {
     }
 }
 
-fn first_jobs(take jobs: List<QueuedJob>) -> List<QueuedJob> {
-  claim result.size == min(3, (old jobs).count(it => it.job.warnings.size > 0))
-  claim every it in result { (old jobs).has(it) and it.job.warnings.size > 0 }
+fn first_cells(take cells: List<Cell>) -> List<Cell> {
+  claim result.size == min(3, (old cells).count(cell => cell.is_warned))
+  claim every cell in result { (old cells).has(cell) and cell.is_warned }
 
-  jobs.retain(it => it.job.is_warned())
-  jobs.truncate(max_first_jobs)
-  jobs
+  cells.retain(cell => cell.is_warned)
+  cells.truncate(max_first_jobs)
+  cells
 }
 
-fn totals(bugs: [Bug]) -> Totals {
-  claim result.warned == jobs_in(bugs).count(job => job.warnings.size > 0)
+fn totals(rows: [Row]) -> Totals {
+  claim result.warned == cells_in(rows).count(cell => cell.is_warned)
 
   Totals {
-    warned: bugs.sum(bug => bug.jobs.count(job => job.is_warned())),
-    unclaimed: bugs.sum(bug => bug.jobs.count(job => job.stage is :open)),
-    mine: bugs.sum(bug => bug.jobs.count(job => job.stage is :claimed and job.is_mine)),
-    fixed: bugs.sum(bug => bug.jobs.count(job => job.stage is :fixed)),
-    affected: bugs.sum(bug => bug.jobs.count(job => job.stage is not :unaffected)),
+    warned: rows.sum(row => row.cells.count(cell => cell.is_warned)),
+    unclaimed: rows.sum(row => row.cells.count(cell => cell.stage is :open)),
+    mine: rows.sum(row => row.cells.count(cell => cell.stage is :claimed and cell.is_mine)),
+    fixed: rows.sum(row => row.cells.count(cell => cell.stage is :fixed)),
+    affected: rows.sum(row => row.cells.count(cell => cell.stage is not :unaffected)),
   }
 }
 
-fn rows(take bugs: List<Bug>, query: Query) -> List<Bug> {
-  claim has_warned_bugs_first(result) and every bug in result { (old bugs).has(bug) }
-  claim if is_unfiltered(query) { is_permutation(result, old bugs) }
+fn matching(take rows: List<Row>, query: Query) -> List<Row> {
+  claim has_warned_rows_first(result) and every row in result { (old rows).has(row) }
+  claim if is_unfiltered(query) { is_permutation(result, old rows) }
 
-  var found = search.bugs(bugs, query)
-  found.retain(bug => search.passes(query, "progress", progress(bug).name))
-  found.sort_by(bug => (Int(progress(bug)), Int(bug.details.severity), bug.number))
+  var found = search.bugs(rows, query)
+  found.retain(row => search.passes(query, "progress", progress(row).name))
+  found.sort_by(row => (Int(progress(row)), Int(row.severity), row.number))
   found
 }
 
-fn progress(bug: Bug) -> Progress {
-  if bug.jobs.any(job => job.is_warned()) { return :warned }
-  if bug.jobs.any(job => job.stage.lacks_fix()) { :under_way } else { :finished }
+fn progress(row: Row) -> Progress {
+  if row.cells.any(cell => cell.is_warned) { return :warned }
+  if row.cells.any(cell => cell.stage.lacks_fix()) { :under_way } else { :finished }
+}
+
+// The bugs that those rows stand for.
+fn in_full(work: Survey, rows: [Row]) -> List<Bug> {
+  spec db = work.finder.db
+  proved require every row in rows { is_whole_row(db, row) }
+  claim succeeds and result.size == rows.size
+  claim if succeeds {
+    every i, bug in result {
+      is_whole_bug(db, bug) and has_warning(bug) == has_warned_cell(rows[i])
+    }
+  }
+
+  bugs = rows.map(row => work.bug(row.number))
+  prove every i, bug in bugs { has_warning(bug) == has_warned_cell(rows[i]) } by {
+    screen_rules.warning_shows_risk(db, bug)
+    screen_rules.cell_shows_risk(db, rows[i])
+  }
+
+  bugs
 }

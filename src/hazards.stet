@@ -5,24 +5,26 @@ import server/backend { User }
 import ../share/upgrade_paths { UpgradePath }
 import ../share/work { Severity }
 import ./access
-import ./queue { QueuedJob }
+import ./queue
 import ./roles
 import ./screen_rules {
-  are_all_jobs_left, is_all_clear, jobs_at_risk, jobs_left, key_of, names_ends, names_path,
+  are_all_cells_left, are_all_rows, has_warned_cell, is_all_clear, jobs_at_risk, jobs_left,
+  names_ends, names_path,
 }
 import ./state { State }
-import ./survey { Survey, Warning }
+import ./survey { Cell, Row, Survey, Warning }
 import ./warnings { brings_bug_back }
 
 pub data LostFix { key number: Int, title: Text, severity: Severity }
 
-// The fixes that a phone would lose by going from one end of `path` to the other.
-pub data Hazard { path: Warning, lost: List<LostFix> }
+// The numbers of the bugs that a phone would get back by going from one end of `path` to the other.
+pub data Hazard { path: Warning, lost: List<Int> }
 
 // How many jobs a release has left, and how many of those have warnings.
 pub data Backlog { release_id: Text, left: Int, warned: Int }
 
-pub data Report { hazards: List<Hazard>, backlogs: List<Backlog> }
+// Many hazards may lose the same fix, so each is described just once, in `fixes`.
+pub data Report { hazards: List<Hazard>, fixes: List<LostFix>, backlogs: List<Backlog> }
 
 export query report(user: User, db: State) -> Report {
   claim succeeds == roles.is_on_team(user.role)
@@ -33,31 +35,34 @@ export query report(user: User, db: State) -> Report {
     are_true_hazards(db, result.hazards) and are_all_hazards(db, result.hazards)
   }
 
+  claim if succeeds { describe_each_loss(result.fixes, result.hazards) }
   claim if succeeds {
     is_permutation(result.backlogs.map(it => it.release_id), db.release_ids())
       and every it in result.backlogs { is_true_backlog(db, it) }
   }
 
   work = Survey(db, access.viewer(user))
-  jobs = queue.for_bugs(work.bugs())
-  hazards = by_path(jobs)
-  proof hazards_are_true(db, jobs, hazards)
-  proof no_hazard_is_missing(db, jobs, hazards)
-  proof no_hazards_means_all_clear(db, jobs, hazards)
+  rows = work.rows()
+  left = queue.for_bugs(rows)
+  hazards = most_urgent_first(work, left)
+  proof no_hazards_means_all_clear(db, hazards)
 
-  backlogs = work.releases.map((id, _) => backlog(jobs, id))
+  fixes = lost_fixes(rows)
+  proof each_loss_is_described(db, rows, fixes, hazards)
+
+  backlogs = work.releases.map((id, _) => backlog(left, id))
   prove backlogs.map(it => it.release_id) == work.releases.keys()
   prove every it in backlogs { is_true_backlog(db, it) } by {
-    screen_rules.release_counts_agree(db, jobs, it.release_id)
+    screen_rules.release_counts_agree(db, left, it.release_id)
   }
 
-  Report { hazards, backlogs }
+  Report { hazards, fixes, backlogs }
 }
 
 // Each hazard names a series of upgrades that would lose every fix that it lists.
 spec fn are_true_hazards(db: State, hazards: [Hazard]) -> Bool {
   every hazard in hazards {
-    hazard.lost.size > 0 and every fix in hazard.lost { is_lost_on(db, fix.number, hazard.path) }
+    hazard.lost.size > 0 and every bug in hazard.lost { is_lost_on(db, bug, hazard.path) }
   }
 }
 
@@ -72,16 +77,18 @@ spec fn are_all_hazards(db: State, hazards: [Hazard]) -> Bool {
   every bug: Int {
     every path: UpgradePath {
       if db.has_bug(bug) and db.has_release(path.to) and brings_bug_back(db, bug, path) {
-        any hazard in hazards {
-          names_ends(db, hazard.path, path) and lists(hazard.lost, bug)
-        }
+        any hazard in hazards { names_ends(db, hazard.path, path) and hazard.lost.has(bug) }
       }
     }
   }
 }
 
-spec fn lists(lost: [LostFix], bug: Int) -> Bool {
-  any fix in lost { fix.number == bug }
+spec fn describe_each_loss(fixes: [LostFix], hazards: [Hazard]) -> Bool {
+  every hazard in hazards {
+    every bug in hazard.lost {
+      any fix in fixes { fix.number == bug }
+    }
+  }
 }
 
 spec fn is_true_backlog(db: State, it: Backlog) -> Bool {
@@ -90,46 +97,71 @@ spec fn is_true_backlog(db: State, it: Backlog) -> Bool {
 }
 
 // Each hazard takes the place of its most urgent job.
-fn by_path(jobs: [QueuedJob]) -> List<Hazard> {
-  claim come_from(result, jobs) and cover(result, jobs)
+fn most_urgent_first(work: Survey, left: [Cell]) -> List<Hazard> {
+  spec db = work.finder.db
+  proved require are_all_cells_left(db, left)
+  claim succeeds and are_true_hazards(db, result) and are_all_hazards(db, result)
 
-  var lost_on = Map<Warning, List<LostFix>>()
-  for done, queued in jobs {
-    invariant has_grouped(lost_on, jobs, done)
+  var hazards = List<Hazard>()
+  ids = work.releases.keys()
+  for done, id in ids {
+    invariant are_true_hazards(db, hazards)
+    invariant every i in 0..done { are_all_hazards_to(db, ids[i], hazards) }
 
-    fix = LostFix { number: queued.job.version.bug, title: queued.title, severity: queued.severity }
-    for at, path in queued.job.warnings {
-      invariant has_grouped(lost_on, jobs, done)
-      invariant every i in 0..at { is_listed(lost_on, queued.job.warnings[i], fix.number) }
-
-      add_loss(edit lost_on, path, fix)
-    }
+    hazards.append(ending_at(work, left, id))
   }
 
-  lost_on.map((path, lost) => Hazard { path, lost })
+  proof no_hazard_is_missing(db, ids, hazards)
+  severities = Map.of(left, cell => (cell.bug, Int(cell.severity)))
+  hazards.sort_by(hazard => (severities[hazard.lost[0]], hazard.lost[0]))
+  hazards
 }
 
-fn add_loss(edit lost_on: Map<Warning, List<LostFix>>, path: Warning, fix: LostFix) {
-  claim every warning: Warning {
-    every bug: Int {
-      is_listed(lost_on, warning, bug)
-        == (is_listed(old lost_on, warning, bug) or (warning == path and bug == fix.number))
+fn ending_at(work: Survey, left: [Cell], release_id: Text) -> List<Hazard> {
+  spec db = work.finder.db
+  proved require are_all_cells_left(db, left) and db.has_release(release_id)
+  claim are_true_hazards(db, result) and are_all_hazards_to(db, release_id, result)
+
+  at_risk = bugs_warned_in(left, release_id)
+  proof has_each_bug_at_risk(db, left, release_id, at_risk)
+  var hazards = List<Hazard>()
+  paths = work.finder.paths_to[release_id]
+  for done, path in paths {
+    invariant are_true_hazards(db, hazards)
+    invariant every i in 0..done {
+      every bug in at_risk {
+        if work.finder.starts_fixed(bug, paths[i]) {
+          any hazard in hazards {
+            names_ends(db, hazard.path, paths[i]) and hazard.lost.has(bug)
+          }
+        }
+      }
     }
+
+    lost = at_risk.filter(bug => work.finder.starts_fixed(bug, path))
+    if not lost.is_empty() { hazards.push(Hazard { path: work.named(path), lost }) }
   }
 
-  claim if every _, lost in old lost_on { lost.size > 0 } {
-    every _, lost in lost_on { lost.size > 0 }
-  }
-
-  lost_on.get_or_insert(path, []).push(fix)
+  hazards
 }
 
-fn backlog(jobs: [QueuedJob], release_id: Text) -> Backlog {
+fn bugs_warned_in(cells: [Cell], release_id: Text) -> List<Int> {
+  cells.filter(cell => cell.is_warned and cell.release_id == release_id).map(cell => cell.bug)
+}
+
+fn lost_fixes(rows: [Row]) -> List<LostFix> {
+  claim are_fixes_for(rows, result)
+
+  rows
+    .filter(row => row.cells.any(cell => cell.is_warned))
+    .map(row => LostFix { number: row.number, title: row.title, severity: row.severity })
+}
+
+fn backlog(cells: [Cell], release_id: Text) -> Backlog {
   claim result.release_id == release_id
-  claim result.left == jobs.count(it => it.job.version.release_id == release_id)
-  claim result.warned
-    == jobs.count(it => it.job.version.release_id == release_id and it.job.warnings.size > 0)
+  claim result.left == cells.count(cell => cell.release_id == release_id)
+  claim result.warned == cells.count(cell => cell.release_id == release_id and cell.is_warned)
 
-  here = jobs.filter(it => it.job.version.release_id == release_id)
-  Backlog { release_id, left: here.size, warned: here.count(it => it.job.is_warned()) }
+  here = cells.filter(cell => cell.release_id == release_id)
+  Backlog { release_id, left: here.size, warned: here.count(cell => cell.is_warned) }
 }

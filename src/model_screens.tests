@@ -154,11 +154,14 @@ fn Look.check_report(self) {
   places = ends.filter_map(pair => jobs.find_where(it => it.is_lost_between(pair)))
   expect places == places.sorted()
   for i, hazard in report.hazards {
-    expect hazard.lost.map(fix => (fix.number, fix.title, fix.severity))
-      == jobs
-        .filter(it => it.is_lost_between(ends[i]))
-        .map(it => (it.bug, "Bug {it.bug}", @model.bugs[it.bug].severity))
+    expect hazard.lost == jobs.filter(it => it.is_lost_between(ends[i])).map(it => it.bug)
   }
+
+  expect report.fixes.map(fix => (fix.number, fix.title, fix.severity))
+    == @bugs()
+      .filter(number => @progress(number) is :warned)
+      .sorted()
+      .map(number => (number, "Bug {number}", @model.bugs[number].severity))
 }
 
 // ## Releases, bugs and jobs

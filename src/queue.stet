@@ -3,15 +3,15 @@ import fields
 import extra/data_table { Query, ServerPage }
 import server/backend { User }
 import ../share/work { Severity }
-import ./access { Teammate }
+import ./access
 import ./roles
 import ./screen_rules {
-  are_all_bugs, are_all_jobs_left, are_true_jobs_left, has_warnings_first, is_queue_for,
-  jobs_at_risk, jobs_in, left_among, jobs_left,
+  are_all_cells_left, are_all_rows, are_true_cells_left, are_true_jobs_left, cells_in,
+  has_warned_cells_first, has_warnings_first, jobs_at_risk, jobs_left, left_among,
 }
 import ./search { has_page, is_unfiltered }
 import ./state { State }
-import ./survey { Bug, Job, Survey }
+import ./survey { Cell, Job, Row, Survey }
 
 pub data QueuedJob { title: Text, severity: Severity, job: Job }
 
@@ -34,80 +34,83 @@ export query page(user: User, db: State, query: Query) -> ServerPage<QueuedJob> 
       }
   }
 
-  jobs = matching(db, access.viewer(user), query)
-  proof if is_unfiltered(query) { screen_rules.risks_fill_the_front(db, jobs) }
-  search.page_of(jobs, query)
+  work = Survey(db, access.viewer(user))
+  cells = matching(work, query)
+  proof if is_unfiltered(query) { screen_rules.risks_fill_the_front(db, cells) }
+  found = search.page_of(cells, query)
+  ServerPage { rows: in_full(work, found.rows), total: found.total, query: found.query }
 }
 
-fn matching(db: State, viewer: Teammate, query: Query) -> List<QueuedJob> {
-  claim succeeds and are_true_jobs_left(db, result) and has_warnings_first(result)
-  claim if succeeds and is_unfiltered(query) { are_all_jobs_left(db, result) }
+fn matching(work: Survey, query: Query) -> List<Cell> {
+  spec db = work.finder.db
+  claim succeeds and are_true_cells_left(db, result) and has_warned_cells_first(result)
+  claim if succeeds and is_unfiltered(query) { are_all_cells_left(db, result) }
 
-  bugs = search.bugs(Survey(db, viewer).bugs(), query)
-  left = unfinished(bugs)
-  proof screen_rules.queue_is_true(db, bugs, left)
-  proof if is_unfiltered(query) { screen_rules.queue_is_whole(db, bugs, left) }
-  jobs = left.filter(it => passes(query, it.job))
-  prove if is_unfiltered(query) { jobs == left }
-  sorted = by_urgency(jobs)
-  proof screen_rules.sorting_loses_nothing(db, jobs, sorted)
+  rows = search.bugs(work.rows(), query)
+  left = unfinished(rows)
+  proof screen_rules.queue_is_true(db, rows, left)
+  proof if is_unfiltered(query) { screen_rules.queue_is_whole(db, rows, left) }
+  cells = left.filter(cell => passes(query, cell))
+  prove if is_unfiltered(query) { cells == left }
+  sorted = by_urgency(cells)
+  proof screen_rules.sorting_loses_nothing(db, cells, sorted)
   sorted
 }
 
-fn passes(query: Query, job: Job) -> Bool {
+fn passes(query: Query, cell: Cell) -> Bool {
   claim if query.filter == "" { result }
 
-  search.passes(query, "release", job.version.release_id)
-    and search.passes(query, "holder", holder(job))
+  search.passes(query, "release", cell.release_id) and search.passes(query, "holder", holder(cell))
 }
 
-fn holder(job: Job) -> Literal {
-  if job.is_mine { "me" } else if job.engineer is none { "nobody" } else { "others" }
+fn holder(cell: Cell) -> Literal {
+  if cell.is_mine { "me" } else if cell.stage is :open { "nobody" } else { "others" }
+}
+
+// The jobs that those cells stand for.
+pub fn in_full(work: Survey, cells: [Cell]) -> List<QueuedJob> {
+  proved require are_true_cells_left(work.finder.db, cells)
+  claim succeeds and result.size == cells.size and are_true_jobs_left(work.finder.db, result)
+  claim if succeeds {
+    every i, it in result { (it.job.warnings.size > 0) == cells[i].is_warned }
+  }
+
+  cells.map(cell => QueuedJob {
+    title: work.details(cell.bug).title,
+    severity: cell.severity,
+    job: work.job(cell.bug, cell.release_id),
+  })
 }
 
 // All the jobs that those bugs have left, most urgent first.
-pub fn for_bugs(bugs: [Bug]) -> List<QueuedJob> {
-  claim has_warnings_first(result)
+pub fn for_bugs(rows: [Row]) -> List<Cell> {
+  claim has_warned_cells_first(result)
   claim every db: State {
-    if are_all_bugs(db, bugs) { are_all_jobs_left(db, result) }
+    if are_all_rows(db, rows) { are_all_cells_left(db, result) }
   }
 
-  left = unfinished(bugs)
+  left = unfinished(rows)
   sorted = by_urgency(left)
   prove every db: State {
-    if are_all_bugs(db, bugs) { are_all_jobs_left(db, sorted) }
+    if are_all_rows(db, rows) { are_all_cells_left(db, sorted) }
   } by {
-    screen_rules.queue_is_whole(db, bugs, left)
+    screen_rules.queue_is_whole(db, rows, left)
     screen_rules.sorting_loses_nothing(db, left, sorted)
   }
 
   sorted
 }
 
-fn unfinished(bugs: [Bug]) -> List<QueuedJob> {
-  claim is_queue_for(bugs, result)
+fn unfinished(rows: [Row]) -> List<Cell> {
+  claim result == left_among(cells_in(rows))
 
-  var jobs = List<QueuedJob>()
-  for done, bug in bugs {
-    invariant is_queue_for(bugs[..done], jobs)
-
-    for at, job in bug.jobs {
-      invariant jobs.map(it => it.job)
-        == left_among(jobs_in(bugs[..done])) + left_among(bug.jobs[..at])
-
-      if job.stage.lacks_fix() {
-        jobs.push(QueuedJob { title: bug.details.title, severity: bug.details.severity, job })
-      }
-    }
-  }
-
-  jobs
+  rows.flat_map(row => row.cells.filter(cell => cell.stage.lacks_fix()))
 }
 
 // Warnings come first, then the worst bugs, and then the oldest.
-fn by_urgency(jobs: [QueuedJob]) -> List<QueuedJob> {
-  claim is_permutation(result, jobs)
-  claim has_warnings_first(result)
+fn by_urgency(cells: [Cell]) -> List<Cell> {
+  claim is_permutation(result, cells)
+  claim has_warned_cells_first(result)
 
-  jobs.sorted_by(it => (not it.job.is_warned(), Int(it.severity), it.job.version.bug))
+  cells.sorted_by(cell => (not cell.is_warned, Int(cell.severity), cell.bug))
 }

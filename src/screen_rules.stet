@@ -6,7 +6,7 @@ import ../share/upgrade_paths { Upgrade, UpgradePath }
 import ../share/work { Stage }
 import ./queue { QueuedJob }
 import ./state { State }
-import ./survey { Bug, Job, Warning }
+import ./survey { Bug, Cell, Job, Row, Warning }
 import ./warnings { brings_bug_back }
 
 // ## The saved work
@@ -35,7 +35,7 @@ pub spec fn jobs_at_risk(db: State) -> [(Int, Text)] {
 
 pub spec fn bugs_at_risk(db: State) -> [Int] { db.bug_numbers().filter(bug => has_risk(db, bug)) }
 
-spec fn has_risk(db: State, bug: Int) -> Bool {
+pub spec fn has_risk(db: State, bug: Int) -> Bool {
   any id in db.release_ids() { is_at_risk(db, bug, id) }
 }
 
@@ -115,19 +115,9 @@ pub spec fn is_whole_bug(db: State, bug: Bug) -> Bool {
     and every job in bug.jobs { job.version.bug == bug.number and is_true_job(db, job) }
 }
 
-pub spec fn are_all_bugs(db: State, bugs: [Bug]) -> Bool {
-  bugs.map(bug => bug.number) == db.bug_numbers() and every bug in bugs { is_whole_bug(db, bug) }
-}
-
 pub spec fn are_true_jobs_left(db: State, jobs: [QueuedJob]) -> Bool {
   every it in jobs { is_true_job(db, it.job) and it.job.stage is :open | :claimed }
 }
-
-pub spec fn are_all_jobs_left(db: State, jobs: [QueuedJob]) -> Bool {
-  are_true_jobs_left(db, jobs) and is_permutation(jobs.map(it => key_of(it.job)), jobs_left(db))
-}
-
-pub spec fn key_of(job: Job) -> (Int, Text) { (job.version.bug, job.version.release_id) }
 
 pub spec fn has_warnings_first(jobs: [QueuedJob]) -> Bool {
   every later in 0..jobs.size {

@@ -1,17 +1,17 @@
 // Applies a table's search and filters.
 import text_search
 import extra/data_table { Query, ServerPage }
-import ./survey { Bug }
+import ./survey { Row }
 
 // Keeps the bugs that have every word of the search, and pass the filter on "severity".
-pub fn bugs(take all: List<Bug>, query: Query) -> List<Bug> {
+pub fn bugs(take all: List<Row>, query: Query) -> List<Row> {
   claim every bug in result { (old all).has(bug) }
   claim if is_unfiltered(query) { result == old all }
 
   words = query.search_words()
   all.retain(bug => {
-    text = "#{bug.number} {bug.details.title} {bug.details.reference}"
-    passes(query, "severity", bug.details.severity.name)
+    text = "#{bug.number} {bug.title} {bug.reference}"
+    passes(query, "severity", bug.severity.name)
       and words.all(word => text_search.contains(text, word))
   })
 

@@ -1,12 +1,14 @@
 // Turns saved rows into the bugs and jobs that the screens show.
 import fields
 import ../share/upgrade_paths { UpgradePath }
-import ../share/work { Move, Stage }
+import ../share/work { Move, Severity, Stage }
 import ./access { Teammate }
 import ./account
 import ./jobs { JobVersion }
 import ./releases
-import ./screen_rules { are_all_bugs, is_called, is_true_job, is_whole_bug, names_path }
+import ./screen_rules {
+  are_all_rows, is_called, is_true_cell, is_true_job, is_whole_bug, is_whole_row, names_path,
+}
 import ./state { BugDetails, Release, State }
 import ./warnings { Finder }
 
@@ -23,8 +25,6 @@ pub data Job {
   warnings: List<Warning>,
 }
 
-pub fn Job.is_warned(self) -> Bool { not @warnings.is_empty() }
-
 // The names of the releases on a shortest way from a fixed one to a broken one.
 pub data Warning { stops: List<Text> }
 
@@ -36,8 +36,26 @@ pub Bug is fields.Fields
 pub Job is fields.Fields
 pub Warning is fields.Fields
 
+// Just enough of a bug and of a job to count, filter and sort them. A job can have a warning from
+// each release, and each of those can name every release. So a query goes through all the work as
+// rows and cells, and only makes a Bug or a Job of the few that it sends.
+pub data Row { number: Int, title: Text, reference: Text, severity: Severity, cells: List<Cell> }
+
+pub data Cell {
+  bug: Int,
+  release_id: Text,
+  severity: Severity,
+  stage: Stage,
+  is_mine: Bool,
+  is_warned: Bool,
+}
+
 // One teammate's look at the work, with what all of its bugs have in common.
-pub type Survey { finder: Finder, viewer: Teammate, pub readonly releases: Map<Text, Release> }
+pub type Survey {
+  pub readonly finder: Finder,
+  viewer: Teammate,
+  pub readonly releases: Map<Text, Release>,
+}
   claim is_permutation(@releases.keys(), @finder.db.release_ids())
   claim every id, release in @releases { is_called(@finder.db, id, release.details.name) }
 
@@ -46,10 +64,39 @@ pub fn Survey.new(db: State, viewer: Teammate) -> Survey {
 }
 
 // The oldest comes first.
-pub fn Survey.bugs(self) -> List<Bug> {
-  claim succeeds and are_all_bugs(@finder.db, result)
+pub fn Survey.rows(self) -> List<Row> {
+  claim succeeds and are_all_rows(@finder.db, result)
 
-  access.bug_numbers(@finder.db, @viewer).map(number => @bug(number))
+  access.bug_numbers(@finder.db, @viewer).map(number => @row(number))
+}
+
+fn Survey.row(self, number: Int) -> Row {
+  claim succeeds == @finder.db.has_bug(number)
+  claim if succeeds { result.number == number and is_whole_row(@finder.db, result) }
+
+  BugDetails { title, reference, severity, .. } = @details(number)
+  cells = @releases.keys().map(id => @cell(number, id, severity))
+  Row { number, title, reference, severity, cells }
+}
+
+fn Survey.cell(self, bug: Int, release_id: Text, severity: Severity) -> Cell {
+  proved require @finder.db.has_bug(bug) and @finder.db.has_release(release_id)
+  claim result.bug == bug and result.release_id == release_id
+  claim is_true_cell(@finder.db, result)
+
+  saved = access.job(@finder.db, @viewer, bug, release_id)
+  Cell {
+    bug,
+    release_id,
+    severity,
+    stage: saved.stage,
+    is_mine: saved.engineer_id == @viewer.id,
+    is_warned: @finder.is_warned(bug, release_id),
+  }
+}
+
+pub fn Survey.details(self, number: Int) -> BugDetails {
+  access.bug(@finder.db, @viewer, number).details
 }
 
 pub fn Survey.bug(self, number: Int) -> Bug {
@@ -61,8 +108,8 @@ pub fn Survey.bug(self, number: Int) -> Bug {
   Bug { number, details: saved.details, filed_at: saved.filed_at, jobs }
 }
 
-fn Survey.job(self, bug: Int, release_id: Text) -> Job {
-  proved require @finder.db.has_bug(bug)
+pub fn Survey.job(self, bug: Int, release_id: Text) -> Job {
+  proved require @finder.db.has_bug(bug) and @finder.db.has_release(release_id)
   claim result.version.bug == bug and result.version.release_id == release_id
   claim is_true_job(@finder.db, result)
 
@@ -80,7 +127,7 @@ fn Survey.job(self, bug: Int, release_id: Text) -> Job {
   }
 }
 
-fn Survey.named(self, path: UpgradePath) -> Warning {
+pub fn Survey.named(self, path: UpgradePath) -> Warning {
   claim names_path(@finder.db, result, path)
 
   Warning { stops: path.stops.map(id => @name_of(id)) }

@@ -12,23 +12,42 @@ pub spec fn brings_bug_back(db: State, bug: Int, path: UpgradePath) -> Bool {
     and db.jobs.row((bug, path.to))?.stage != :unaffected
 }
 
-// The paths are the same for every bug, so a query works them out once.
-pub type Finder { pub readonly db: read State, pub readonly paths: List<UpgradePath> }
-  claim every path in @paths {
-    @db.releases.row(path.from) is not none and path.follows(@db.upgrade_list())
-  }
-  claim every path: UpgradePath {
-    if @db.releases.row(path.from) is not none and path.follows(@db.upgrade_list()) {
-      any found in @paths { found.from == path.from and found.to == path.to }
+// The paths are the same for every bug, so a query works them out once. They're kept by the release
+// that they lead to.
+pub type Finder { pub readonly db: read State, pub readonly paths_to: Map<Text, List<UpgradePath>> }
+  claim every id: Text {
+    if @db.has_release(id) {
+      @paths_to.get(id) is some(paths) and are_paths_to(@db, id, paths)
     }
   }
 
+// Each is a real way to that release, and there's one from every release that reaches it.
+pub spec fn are_paths_to(db: State, release_id: Text, paths: [UpgradePath]) -> Bool {
+  (every path in paths {
+    path.to == release_id and db.has_release(path.from) and path.follows(db.upgrade_list())
+  })
+    and every path: UpgradePath {
+      if path.to == release_id and db.has_release(path.from) and path.follows(db.upgrade_list()) {
+        any found in paths { found.from == path.from }
+      }
+    }
+}
+
 pub fn Finder.new(db: State) -> Finder {
-  Finder { db, paths: upgrade_paths.all(db.releases.all().keys(), db.upgrades.all().keys()) }
+  (ids, upgrades) = (db.releases.all().keys(), db.upgrades.all().keys())
+  paths = upgrade_paths.all(ids, upgrades)
+  prove every path: UpgradePath { path.follows(upgrades) == path.follows(db.upgrade_list()) }
+  prove every path in paths {
+    db.has_release(path.from) and path.follows(db.upgrade_list())
+  }
+
+  Finder { db, paths_to: Map.of(ids, id => (id, paths.filter(path => path.to == id))) }
 }
 
 // Returns a path from each fixed release whose phones would get the bug back on this one.
 pub fn Finder.warnings(self, bug: Int, release_id: Text) -> List<UpgradePath> {
+  proved require @db.has_release(release_id)
+
   // No warning is a false alarm.
   claim every path in result { path.to == release_id and brings_bug_back(@db, bug, path) }
 
@@ -40,5 +59,19 @@ pub fn Finder.warnings(self, bug: Int, release_id: Text) -> List<UpgradePath> {
   }
 
   if not @db.job(bug, release_id).stage.lacks_fix() { return [] }
-  @paths.filter(path => path.to == release_id and @db.job(bug, path.from).stage is :fixed)
+  @paths_to[release_id].filter(path => @starts_fixed(bug, path))
+}
+
+// Whether there's any warning, which is much cheaper to find out than what they all are.
+pub fn Finder.is_warned(self, bug: Int, release_id: Text) -> Bool {
+  proved require @db.has_release(release_id)
+  claim result
+    == any path: UpgradePath { path.to == release_id and brings_bug_back(@db, bug, path) }
+
+  @db.job(bug, release_id).stage.lacks_fix()
+    and @paths_to[release_id].any(path => @starts_fixed(bug, path))
+}
+
+pub fn Finder.starts_fixed(self, bug: Int, path: UpgradePath) -> Bool {
+  @db.job(bug, path.from).stage is :fixed
 }

@@ -1,6 +1,6 @@
 // The map of all the releases, and the upgrades on it that would cost a phone a fix.
 import icons { Icon }
-import ../../src/hazards { Backlog, Hazard, Report }
+import ../../src/hazards { Backlog, Hazard, LostFix, Report }
 import ../../src/releases { Release }
 import ./job_parts { BugLink, SeverityBadge, WarningPath }
 import ./upgrade_map { Label, UpgradeMap }
@@ -26,8 +26,10 @@ fn map_label(backlog: Backlog) -> Label {
   Label { release_id, caption: "{left} to fix, {warned} urgent", tone: "tone-warned" }
 }
 
-pub view HazardList(hazards: List<Hazard>) {
-  if hazards.is_empty() {
+pub view HazardList(report: Report) {
+  live fixes = Map.of(report.fixes, fix => (fix.number, fix))
+
+  if report.hazards.is_empty() {
     <AllClear/>
     return
   }
@@ -35,7 +37,9 @@ pub view HazardList(hazards: List<Hazard>) {
   <div class="stack warning-panel">
     <h2 class="with-icon"><Icon name={icons.triangle_alert}/>"Upgrades that bring a bug back"</h2>
     <ul class="cards hazards">
-      for hazard in hazards key hazard.path.stops { <HazardCard hazard={hazard}/> }
+      for hazard in report.hazards key hazard.path.stops {
+        <HazardCard hazard={hazard} fixes={@fixes}/>
+      }
     </ul>
   </div>
 }
@@ -46,18 +50,30 @@ pub view AllClear() {
   </p>
 }
 
-view HazardCard(hazard: Hazard) {
+// A new release can lose every fix there's ever been, from each release before it.
+const first_fixes = 5
+
+view HazardCard(hazard: Hazard, fixes: Map<Int, LostFix>) {
+  var shows_all = false
+  live shown = if @shows_all { hazard.lost.size } else { min(hazard.lost.size, first_fixes) }
+
   <li class="card stack">
     <h3>
       <WarningPath warning={hazard.path}/> " loses {hazard.lost.size.with_noun("fix", "fixes")}"
     </h3>
     <div class="stack lost-fixes">
-      for fix in hazard.lost {
+      for number in hazard.lost[..@shown] key number {
+        fix = fixes[number]
         <p>
           <SeverityBadge severity={fix.severity}/> " "
           <BugLink number={fix.number} title={fix.title}/>
         </p>
       }
     </div>
+    if hazard.lost.size > first_fixes {
+      <button class="ghost small" on.click={@shows_all = not @shows_all}>
+        if @shows_all { "Show the first {first_fixes}" } else { "Show all {hazard.lost.size}" }
+      </button>
+    }
   </li>
 }

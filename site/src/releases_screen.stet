@@ -40,7 +40,7 @@ view ReleasesScreen() at "/releases" in Shell {
           <ReleaseCard release={release} all={@all} may_change={@me.is_lead}/>
         }
       </ul>
-      <aside><HazardList hazards={@report.hazards}/></aside>
+      <aside><HazardList report={@report}/></aside>
     </div>
   }
   if @is_adding {

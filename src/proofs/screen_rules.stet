@@ -1,79 +1,112 @@
-// Lemmas that carry what's known of each bug over to the lists and counts that are made from them.
+// What's known of each row and cell, and the lemmas that carry it over to the lists and counts that
+// are made from them.
 part of screen_rules
 
-pub spec fn jobs_in(bugs: [Bug]) -> [Job] { bugs.flat_map(bug => bug.jobs) }
-
-pub spec fn is_queue_for(bugs: [Bug], queued: [QueuedJob]) -> Bool {
-  queued.map(it => it.job) == left_among(jobs_in(bugs))
+pub spec fn is_true_cell(db: State, cell: Cell) -> Bool {
+  opaque
+  db.has_bug(cell.bug)
+    and db.has_release(cell.release_id)
+    and cell.stage == stage_of(db, cell.bug, cell.release_id)
+    and cell.is_warned == is_at_risk(db, cell.bug, cell.release_id)
 }
 
-pub spec fn left_among(jobs: [Job]) -> [Job] { jobs.filter(job => job.stage is :open | :claimed) }
-
-pub proof fn jobs_are_true(db: State, bugs: [Bug]) {
-  require every bug in bugs { is_whole_bug(db, bug) }
-  claim every job in jobs_in(bugs) { is_true_job(db, job) }
+pub spec fn is_whole_row(db: State, row: Row) -> Bool {
+  opaque
+  db.has_bug(row.number)
+    and is_permutation(row.cells.map(cell => cell.release_id), db.release_ids())
+    and every cell in row.cells { cell.bug == row.number and is_true_cell(db, cell) }
 }
 
-pub proof fn no_job_is_missing(db: State, bugs: [Bug]) {
-  require every bug in bugs { is_whole_bug(db, bug) }
+pub spec fn are_all_rows(db: State, rows: [Row]) -> Bool {
+  rows.map(row => row.number) == db.bug_numbers() and every row in rows { is_whole_row(db, row) }
+}
+
+pub spec fn are_true_cells_left(db: State, cells: [Cell]) -> Bool {
+  every cell in cells { is_true_cell(db, cell) and cell.stage is :open | :claimed }
+}
+
+pub spec fn are_all_cells_left(db: State, cells: [Cell]) -> Bool {
+  are_true_cells_left(db, cells) and is_permutation(cells.map(key_of), jobs_left(db))
+}
+
+pub spec fn has_warned_cells_first(cells: [Cell]) -> Bool {
+  every later in 0..cells.size {
+    every earlier in 0..later {
+      if cells[later].is_warned { cells[earlier].is_warned }
+    }
+  }
+}
+
+pub spec fn has_warned_cell(row: Row) -> Bool {
+  any cell in row.cells { cell.is_warned }
+}
+
+pub spec fn has_warned_rows_first(rows: [Row]) -> Bool {
+  every later in 0..rows.size {
+    every earlier in 0..later {
+      if has_warned_cell(rows[later]) { has_warned_cell(rows[earlier]) }
+    }
+  }
+}
+
+pub spec fn key_of(cell: Cell) -> (Int, Text) { (cell.bug, cell.release_id) }
+pub spec fn cells_in(rows: [Row]) -> [Cell] { rows.flat_map(row => row.cells) }
+pub spec fn left_among(cells: [Cell]) -> [Cell] { cells.filter(it => it.stage is :open | :claimed) }
+
+pub proof fn cells_are_true(db: State, rows: [Row]) {
+  require every row in rows { is_whole_row(db, row) }
+  claim every cell in cells_in(rows) { is_true_cell(db, cell) }
+}
+
+pub proof fn no_cell_is_missing(db: State, rows: [Row]) {
+  require every row in rows { is_whole_row(db, row) }
   claim is_permutation(
-    jobs_in(bugs).map(key_of),
-    bugs.map(bug => bug.number).flat_map(bug => db.release_ids().map(id => (bug, id))),
+    cells_in(rows).map(key_of),
+    rows.map(row => row.number).flat_map(bug => db.release_ids().map(id => (bug, id))),
   )
 
-  if bugs.last() is some(last) {
-    no_job_is_missing(db, bugs[..bugs.size - 1])
-    bug_has_each_key(db, last)
+  if rows.last() is some(last) {
+    no_cell_is_missing(db, rows[..rows.size - 1])
+    row_has_each_key(db, last)
   }
 }
 
-proof fn bug_has_each_key(db: State, bug: Bug) {
-  require is_whole_bug(db, bug)
-  claim is_permutation(bug.jobs.map(key_of), db.release_ids().map(id => (bug.number, id)))
+proof fn row_has_each_key(db: State, row: Row) {
+  require is_whole_row(db, row)
+  claim is_permutation(row.cells.map(key_of), db.release_ids().map(id => (row.number, id)))
 
-  spec ids = bug.jobs.map(job => job.version.release_id)
-  permutation_map(ids, db.release_ids(), id => (bug.number, id))
-  prove bug.jobs.map(key_of) == ids.map(id => (bug.number, id))
+  spec ids = row.cells.map(cell => cell.release_id)
+  permutation_map(ids, db.release_ids(), id => (row.number, id))
+  prove row.cells.map(key_of) == ids.map(id => (row.number, id))
 }
 
-pub proof fn queue_is_true(db: State, bugs: [Bug], queued: [QueuedJob]) {
-  require is_queue_for(bugs, queued) and every bug in bugs { is_whole_bug(db, bug) }
-  claim are_true_jobs_left(db, queued)
+pub proof fn queue_is_true(db: State, rows: [Row], queued: [Cell]) {
+  require queued == left_among(cells_in(rows)) and every row in rows { is_whole_row(db, row) }
+  claim are_true_cells_left(db, queued)
 
-  jobs_are_true(db, bugs)
-  prove every job in queued.map(it => it.job) {
-    is_true_job(db, job) and job.stage is :open | :claimed
-  }
+  cells_are_true(db, rows)
 }
 
-pub proof fn queue_is_whole(db: State, bugs: [Bug], queued: [QueuedJob]) {
-  require is_queue_for(bugs, queued) and are_all_bugs(db, bugs)
-  claim are_all_jobs_left(db, queued)
+pub proof fn queue_is_whole(db: State, rows: [Row], queued: [Cell]) {
+  require queued == left_among(cells_in(rows)) and are_all_rows(db, rows)
+  claim are_all_cells_left(db, queued)
 
-  jobs_are_true(db, bugs)
-  queue_is_true(db, bugs, queued)
-  no_job_is_missing(db, bugs)
+  cells_are_true(db, rows)
+  queue_is_true(db, rows, queued)
+  no_cell_is_missing(db, rows)
   filters_agree(
-    jobs_in(bugs),
+    cells_in(rows),
     all_jobs(db),
-    job => job.stage is :open | :claimed,
+    cell => cell.stage is :open | :claimed,
     key => stage_of(db, key.0, key.1) is :open | :claimed,
   )
-  prove queued.map(it => key_of(it.job)) == queued.map(it => it.job).map(key_of)
 }
 
-pub proof fn queue_has_each_warning(db: State, queued: [QueuedJob]) {
-  require are_all_jobs_left(db, queued)
-  claim queued.count(it => it.job.warnings.size > 0) == jobs_at_risk(db).size
+pub proof fn queue_has_each_warning(db: State, queued: [Cell]) {
+  require are_all_cells_left(db, queued)
+  claim queued.count(it => it.is_warned) == jobs_at_risk(db).size
 
-  prove queued.map(it => key_of(it.job)) == queued.map(it => it.job).map(key_of)
-
-  filters_agree(
-    queued.map(it => it.job),
-    jobs_left(db),
-    job => job.warnings.size > 0,
-    key => is_at_risk(db, key.0, key.1),
-  )
+  filters_agree(queued, jobs_left(db), cell => cell.is_warned, key => is_at_risk(db, key.0, key.1))
   risks_are_left(db, all_jobs(db))
 }
 
@@ -84,21 +117,21 @@ proof fn risks_are_left(db: State, keys: [(Int, Text)]) {
     == keys.filter(key => is_at_risk(db, key.0, key.1))
 }
 
-// Picking among the jobs that were built is the same as picking among the saved ones.
+// Picking among the cells that were built is the same as picking among the saved ones.
 pub proof fn filters_agree(
-  jobs: [Job],
+  cells: [Cell],
   keys: [(Int, Text)],
-  by_job: fn(Job) -> Bool,
+  by_cell: fn(Cell) -> Bool,
   by_key: fn((Int, Text)) -> Bool,
 ) {
-  require is_permutation(jobs.map(key_of), keys)
-  require every job in jobs { by_job(job) == by_key(key_of(job)) }
-  claim is_permutation(jobs.filter(by_job).map(key_of), keys.filter(by_key))
-  claim jobs.count(by_job) == keys.filter(by_key).size
+  require is_permutation(cells.map(key_of), keys)
+  require every cell in cells { by_cell(cell) == by_key(key_of(cell)) }
+  claim is_permutation(cells.filter(by_cell).map(key_of), keys.filter(by_key))
+  claim cells.count(by_cell) == keys.filter(by_key).size
 
-  prove jobs.filter(by_job).map(key_of) == jobs.map(key_of).filter(by_key)
+  prove cells.filter(by_cell).map(key_of) == cells.map(key_of).filter(by_key)
 
-  permutation_filter(jobs.map(key_of), keys, by_key)
+  permutation_filter(cells.map(key_of), keys, by_key)
 }
 
 // If the items that pass a test come first, their count says where they end.
@@ -114,32 +147,32 @@ pub proof fn fill_the_front<T: Exact>(items: [T], passes: fn(T) -> Bool) {
   if items.size > 0 { fill_the_front(items[..items.size - 1], passes) }
 }
 
-pub proof fn risks_fill_the_front(db: State, queued: [QueuedJob]) {
-  require are_all_jobs_left(db, queued) and has_warnings_first(queued)
-  claim every i, it in queued { (it.job.warnings.size > 0) == (i < jobs_at_risk(db).size) }
+pub proof fn risks_fill_the_front(db: State, queued: [Cell]) {
+  require are_all_cells_left(db, queued) and has_warned_cells_first(queued)
+  claim every i, it in queued { it.is_warned == (i < jobs_at_risk(db).size) }
 
   queue_has_each_warning(db, queued)
-  fill_the_front(queued, it => it.job.warnings.size > 0)
+  fill_the_front(queued, it => it.is_warned)
 }
 
-pub proof fn sorting_loses_nothing(db: State, queued: [QueuedJob], sorted: [QueuedJob]) {
+pub proof fn sorting_loses_nothing(db: State, queued: [Cell], sorted: [Cell]) {
   require is_permutation(sorted, queued)
-  claim if are_true_jobs_left(db, queued) { are_true_jobs_left(db, sorted) }
-  claim if are_all_jobs_left(db, queued) { are_all_jobs_left(db, sorted) }
+  claim if are_true_cells_left(db, queued) { are_true_cells_left(db, sorted) }
+  claim if are_all_cells_left(db, queued) { are_all_cells_left(db, sorted) }
 
-  permutation_map(sorted, queued, it => key_of(it.job))
+  permutation_map(sorted, queued, key_of)
 }
 
-pub proof fn bugs_have_each_warning(db: State, bugs: [Bug]) {
-  require are_all_bugs(db, bugs)
-  claim jobs_in(bugs).count(job => job.warnings.size > 0) == jobs_at_risk(db).size
+pub proof fn rows_have_each_warning(db: State, rows: [Row]) {
+  require are_all_rows(db, rows)
+  claim cells_in(rows).count(cell => cell.is_warned) == jobs_at_risk(db).size
 
-  jobs_are_true(db, bugs)
-  no_job_is_missing(db, bugs)
+  cells_are_true(db, rows)
+  no_cell_is_missing(db, rows)
   filters_agree(
-    jobs_in(bugs),
+    cells_in(rows),
     all_jobs(db),
-    job => job.warnings.size > 0,
+    cell => cell.is_warned,
     key => is_at_risk(db, key.0, key.1),
   )
 }
@@ -167,20 +200,20 @@ pub proof fn all_clear_means_no_risk(db: State) {
   }
 }
 
-pub proof fn warned_bugs_fill_the_front(db: State, bugs: [Bug], rows: [Bug]) {
-  require are_all_bugs(db, bugs) and is_permutation(rows, bugs) and has_warned_bugs_first(rows)
-  claim every i, row in rows { has_warning(row) == (i < bugs_at_risk(db).size) }
+pub proof fn warned_rows_fill_the_front(db: State, rows: [Row], sorted: [Row]) {
+  require are_all_rows(db, rows) and is_permutation(sorted, rows) and has_warned_rows_first(sorted)
+  claim every i, row in sorted { has_warned_cell(row) == (i < bugs_at_risk(db).size) }
 
-  prove every bug in bugs { has_warning(bug) == has_risk(db, bug.number) } by {
-    warning_shows_risk(db, bug)
+  prove every row in rows { has_warned_cell(row) == has_risk(db, row.number) } by {
+    cell_shows_risk(db, row)
   }
 
-  prove bugs.count(has_warning) == bugs.map(bug => bug.number).count(bug => has_risk(db, bug))
+  prove rows.count(has_warned_cell) == rows.map(row => row.number).count(bug => has_risk(db, bug))
 
-  fill_the_front(rows, has_warning)
+  fill_the_front(sorted, has_warned_cell)
 }
 
-proof fn warning_shows_risk(db: State, bug: Bug) {
+pub proof fn warning_shows_risk(db: State, bug: Bug) {
   require is_whole_bug(db, bug)
   claim has_warning(bug) == has_risk(db, bug.number)
 
@@ -190,26 +223,33 @@ proof fn warning_shows_risk(db: State, bug: Bug) {
   }
 }
 
-pub proof fn is_in_the_queue(db: State, queued: [QueuedJob], bug: Int, id: Text) {
-  require are_all_jobs_left(db, queued)
+pub proof fn cell_shows_risk(db: State, row: Row) {
+  require is_whole_row(db, row)
+  claim has_warned_cell(row) == has_risk(db, row.number)
+
+  spec ids = row.cells.map(cell => cell.release_id)
+  prove every i, cell in row.cells { cell.is_warned == is_at_risk(db, row.number, ids[i]) }
+}
+
+pub proof fn is_in_the_queue(db: State, queued: [Cell], bug: Int, id: Text) {
+  require are_all_cells_left(db, queued)
   require db.has_bug(bug) and db.has_release(id) and stage_of(db, bug, id) is :open | :claimed
-  claim any it in queued { key_of(it.job) == (bug, id) }
+  claim any it in queued { key_of(it) == (bug, id) }
 
   is_among_all_jobs(db, bug, id)
   prove jobs_left(db).has((bug, id))
-  prove queued.map(it => key_of(it.job)).has((bug, id))
+  prove queued.map(key_of).has((bug, id))
 }
 
-pub proof fn release_counts_agree(db: State, queued: [QueuedJob], id: Text) {
-  require are_all_jobs_left(db, queued)
-  claim queued.count(it => it.job.version.release_id == id)
-    == jobs_left(db).count(key => key.1 == id)
-  claim queued.count(it => it.job.version.release_id == id and it.job.warnings.size > 0)
+pub proof fn release_counts_agree(db: State, queued: [Cell], id: Text) {
+  require are_all_cells_left(db, queued)
+  claim queued.count(it => it.release_id == id) == jobs_left(db).count(key => key.1 == id)
+  claim queued.count(it => it.release_id == id and it.is_warned)
     == jobs_at_risk(db).count(key => key.1 == id)
 
-  spec keys = queued.map(it => key_of(it.job))
-  prove queued.count(it => it.job.version.release_id == id) == keys.count(key => key.1 == id)
-  prove queued.count(it => it.job.version.release_id == id and it.job.warnings.size > 0)
+  spec keys = queued.map(key_of)
+  prove queued.count(it => it.release_id == id) == keys.count(key => key.1 == id)
+  prove queued.count(it => it.release_id == id and it.is_warned)
     == keys.count(key => key.1 == id and is_at_risk(db, key.0, key.1))
   risks_are_left(db, all_jobs(db))
   prove jobs_left(db).filter(key => is_at_risk(db, key.0, key.1)).count(key => key.1 == id)
