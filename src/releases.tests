@@ -45,6 +45,15 @@ test "two releases can't have names that look alike" {
   })
 }
 
+test "a second space doesn't make a new name, since a page draws it as one" {
+  play(() => {
+    lead = signed_in("lead")
+    _ = add_release(lead, "OS 14")
+    expect add_release(lead, "OS  14") fails e
+      and e.message == "There's already a release called OS 14."
+  })
+}
+
 test "an engineer sees the releases, but can't change them" with test_tabs {
   play(() => {
     (_, (ann, _)) = (add_release(signed_in("lead"), "OS 14"), invited("ann"))
