@@ -46,5 +46,6 @@ The work:
 - When someone is disabled or set back to waiting, their claimed jobs become free, and their fixes stay.
 - Removing a release removes its jobs and upgrades. If A upgraded to C only by way of B, removing B
   ends the warnings from A to C, until the lead allows that upgrade directly.
-- Two releases can't have names that differ only in case, or by extra spaces.
+- Two releases can't have names that differ only in case, by extra spaces, in the kind of space, or by
+  invisible characters.
 - A deleted bug's number isn't used again.

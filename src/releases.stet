@@ -49,7 +49,7 @@ export mutation add(
 ) -> Text {
   lead = access.lead(tx, "add a release")
   id = tx.new_id()
-  check_name_is_free(db, lead, id, details.name)
+  check_name(db, lead, id, details.name)
   db.releases.insert(id, state.Release { details, branched_from })
   if branched_from is some(parent_id) { inherit(edit db, edit tx, lead, id, parent_id) }
   id
@@ -107,7 +107,7 @@ export mutation update(
   lead = access.lead(tx, "edit a release")
   saved = access.release(db, lead, id)
   details = change.over(saved.details)
-  check_name_is_free(db, lead, id, details.name)
+  check_name(db, lead, id, details.name)
   db.releases.put(id, state.Release { ..saved, details })
   details
 }
@@ -122,10 +122,21 @@ export mutation remove(edit db: State, edit tx: Tx, seen: Seen<Release>) {
 }
 
 // A warning names its releases, so two that looked alike would make it useless.
-fn check_name_is_free(db: State, lead: Teammate, id: Str, name: Str) {
+fn check_name(db: State, lead: Teammate, id: Str, name: Str) {
+  looks = appearance(name)
+  if looks.is_empty() {
+    fail calls.invalid("Enter a name that can be seen.", field: "name")
+  }
+
   for other_id, other in access.releases(db, lead) {
-    if other_id != id and unicode.name_key(other.details.name) == unicode.name_key(name) {
+    if other_id != id and appearance(other.details.name) == looks {
       fail calls.invalid("There's already a release called {other.details.name}.", field: "name")
     }
   }
+}
+
+// A page draws any run of spaces as one, and some characters not at all. Case is left out too.
+fn appearance(name: Str) -> Text {
+  visible = unicode.split_where(name, unicode.is_default_ignorable).join("")
+  unicode.name_key(unicode.words(visible).join(" "))
 }
