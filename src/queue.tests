@@ -99,3 +99,19 @@ test "an open dialog can't finish a job that has since gone to someone else" {
     expect listed(tab).is_empty()
   })
 }
+
+test "a ruling can be sent again after someone's claim has taken its job out of the list" {
+  play(() => {
+    team = Team.busy()
+    tab = team.lead.open_tab("/jobs?filter=holder:nobody")
+    tab.click("More for #1 in A")
+    tab.click("Declare unaffected")
+    tab.type("Why isn't it affected?", "No such driver")
+    team.make(team.ann, :pick_up, 1, "A")
+    wait(1m)
+    tab.click("Declare unaffected")
+    expect team.job(1, "A").stage is :claimed
+    tab.click("Declare unaffected")
+    expect team.job(1, "A").stage is :unaffected
+  })
+}
