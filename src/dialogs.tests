@@ -1,0 +1,38 @@
+// What holds for every dialog that people type in.
+import test_tabs { css }
+import server/scenarios { wait }
+import ../share/work { Move }
+import ./main { play }
+import ./team { Team }
+
+with scenarios, test_tabs
+
+test "on any screen, a job that changes under its dialog stops one press, and shows how it stands" {
+  set_time_limit(2m)
+  play(() => {
+    team = Team()
+    team.fix(team.ann, team.file("Typo", :low, unaffected: ["C", "D"]), "A")
+    move = each(Move.mark_done, Move.declare_unaffected)
+    if move is :mark_done { team.make(team.lead, :pick_up, 1, "B") }
+    tab = team.lead.open_tab(each("/", "/jobs?page_size=3", "/bugs/1"))
+    if move is :mark_done {
+      tab.click("Mark done: #1 in B")
+    } else {
+      tab.click("More for #1 in B")
+      tab.click("Declare unaffected")
+    }
+
+    tab.type(css(".job-dialog input"), "What I typed")
+    if move is :mark_done { team.make(team.lead, :give_back, 1, "B") }
+    team.make(team.lead, :pick_up, 1, "B")
+
+    // Two worse bugs have four warnings, which push the job out of both lists.
+    for _ in 0..each(0, 2) { team.fix(team.ann, team.file("Root", :critical), "A") }
+    wait(1m)
+    tab.click(css(".job-dialog .primary"))
+    expect tab.has_text(css(".job-dialog"), "Please check it and try again.")
+    expect team.job(1, "B").stage is :claimed and tab.texts(css(".stage")).has("Claimed by you")
+    tab.click(css(".job-dialog .primary"))
+    expect team.job(1, "B").remark == "What I typed" and tab.count(css("dialog")) == 0
+  })
+}
