@@ -39,7 +39,8 @@ The work:
   with finished bugs last.
 - A job gets one warning for each fixed release that reaches it, which shows a shortest way there.
   The map colors just those ways.
-- While a job's dialog is open, the job stays in its list as it was, even if it no longer belongs there.
+- While a job's dialog is open, the job stays in its list, even if it no longer belongs there. If it
+  changes meanwhile, the next press is stopped, once.
 - A bug has to affect at least one release when it's filed.
 - Reopening a fix takes a reason, and so does declaring a release unaffected after the bug is filed.
   A fixed release has to be reopened before it can be declared unaffected.

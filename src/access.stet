@@ -74,6 +74,10 @@ pub fn history(db: State, viewer: Teammate, number: Int) -> List<(Text, Event)> 
 
 // ## Jobs
 
+pub fn has_job(db: State, _: Teammate, number: Int, release_id: Text) -> Bool {
+  db.bugs.has(number) and db.releases.has(release_id)
+}
+
 pub fn job(db: State, _: Teammate, number: Int, release_id: Text) -> Job {
   db.job(number, release_id)
 }

@@ -1,8 +1,11 @@
 // What holds for every dialog that people type in.
+import calls { Seen }
 import test_tabs { css }
 import server/scenarios { wait }
 import ../share/work { Move }
+import ./bugs { BugDetails }
 import ./main { play }
+import ./releases
 import ./team { Team }
 
 with scenarios, test_tabs
@@ -34,5 +37,24 @@ test "on any screen, a job that changes under its dialog stops one press, and sh
     expect team.job(1, "B").stage is :claimed and tab.texts(css(".stage")).has("Claimed by you")
     tab.click(css(".job-dialog .primary"))
     expect team.job(1, "B").remark == "What I typed" and tab.count(css("dialog")) == 0
+  })
+}
+
+test "a job's dialog outlasts its release or its bug, and says which has gone" {
+  play(() => {
+    team = Team.busy()
+    tab = team.ann.open_tab("/jobs")
+    tab.click("Mark done: #4 in A")
+    (removing, refusal) = each(
+      (Server.releases.remove(Seen.of(team.release("A"))), "That release has been removed."),
+      (
+        Server.bugs.remove(4, Seen.of(BugDetails { title: "Root", severity: :critical })),
+        "There's no bug #4. It may have been deleted.",
+      ),
+    )
+    team.lead.send(removing)
+    wait(1m)
+    tab.click("Mark done")
+    expect tab.texts(css("dialog [role=alert]")) == [refusal]
   })
 }

@@ -92,6 +92,9 @@ test "an open dialog can't finish a job that has since gone to someone else" {
     team.make(team.lead, :give_back, 4, "A")
     team.make(team.bo, :pick_up, 4, "A")
     wait(1m)
+    expect tab.texts(css("td .stage")) == ["Claimed by bo"]
+    tab.click("Mark done")
+    expect tab.has_text(css("dialog [role=alert]"), "this has changed since you opened it")
     tab.click("Mark done")
     expect tab.texts(css("dialog [role=alert]")) == ["bo has claimed this job."]
     expect team.job(4, "A").stage == :claimed and team.job(4, "A").engineer == "bo"

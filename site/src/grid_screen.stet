@@ -77,9 +77,9 @@ view Figures(totals: Totals) {
 }
 
 view FirstJobs(jobs: List<QueuedJob>, warned: Int) {
-  var asked: QueuedJob? = none
+  live cards = keeping(jobs)
 
-  if warned == 0 and @asked is none {
+  if @cards.jobs.is_empty() {
     <AllClear/>
     return
   }
@@ -93,8 +93,8 @@ view FirstJobs(jobs: List<QueuedJob>, warned: Int) {
       if warned > jobs.size { <a class="end" href="/jobs">"See all {warned}"</a> }
     </div>
     <ul class="cards" tabindex="-1">
-      for queued in keeping(@asked, jobs) key list_key(queued) {
-        <UrgentJob queued={queued} on.asking={@asked = if value { queued } else { none }}/>
+      for queued in @cards.jobs key list_key(queued) {
+        <UrgentJob queued={queued} on.asking={@cards.set_asking(queued, value)}/>
       }
     </ul>
   </div>

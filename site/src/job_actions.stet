@@ -65,13 +65,21 @@ pub view JobActions(job: Job, is_compact: Bool = true, on.asking: Bool) {
 }
 
 // A job stays in its list while its dialog is open, even if others have pushed it out. Otherwise
-// the dialog would go with it, and so would what's been typed there.
-pub fn keeping(asked: QueuedJob?, take listed: List<QueuedJob>) -> List<QueuedJob> {
-  if asked is some(kept) and not listed.any(it => list_key(it) == list_key(kept)) {
-    listed.push(kept)
+// the dialog would go with it, and so would what's been typed there. It's still followed, since
+// the server refuses a move on a job that's no longer as it's shown.
+pub helper keeping(listed: List<QueuedJob>) {
+  var asked: QueuedJob? = none
+  live latest = Server.board.latest(@asked?.job.version)
+
+  pub live jobs = if @asked is some(kept) and not listed.any(it => list_key(it) == list_key(kept)) {
+    listed + [QueuedJob { ..kept, job: (@latest else none) else kept.job }]
+  } else {
+    listed
   }
 
-  listed
+  pub fn set_asking(queued: QueuedJob, is_asking: Bool) {
+    @asked = if is_asking { queued } else { none }
+  }
 }
 
 pub fn list_key(queued: QueuedJob) -> Text {

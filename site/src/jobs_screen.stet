@@ -28,12 +28,11 @@ view JobsScreen(
     page_size: @page_size,
   })
 
-  var asked: QueuedJob? = none
-  live rows = keeping(@asked, @found.rows)
+  live rows = keeping(@found.rows)
   live query = Query { search: @search, filter: @filter, page: @page, page_size: @page_size }
   live columns = columns_with(@all.map(it => FilterOption { value: it.id, label: it.details.name }))
   live table = data_table.table(
-    @rows,
+    @rows.jobs,
     list_key,
     @columns,
     @query,
@@ -51,11 +50,7 @@ view JobsScreen(
   </header>
   <DataTable table={@table} label="Jobs" empty="There's nothing left to carry.">
     view cell(queued, field) {
-      <JobCell
-        queued={queued}
-        field={field}
-        on.asking={@asked = if value { queued } else { none }}
-      />
+      <JobCell queued={queued} field={field} on.asking={@rows.set_asking(queued, value)}/>
     }
   </DataTable>
 }
