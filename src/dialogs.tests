@@ -1,6 +1,6 @@
 // What holds for every dialog that people type in.
 import calls { Seen }
-import test_tabs { css }
+import test_tabs { BrowserTab, css }
 import server/scenarios { wait }
 import ../share/work { Move }
 import ./bugs { BugDetails }
@@ -56,5 +56,21 @@ test "a job's dialog outlasts its release or its bug, and says which has gone" {
     wait(1m)
     tab.click("Mark done")
     expect tab.texts(css("dialog [role=alert]")) == [refusal]
+  })
+}
+
+fn click_outside(tab: BrowserTab) {
+  tab.point_at(css("dialog:has(> form)"), -50.0, -50.0)
+  tab.pointer_down()
+  tab.pointer_up()
+}
+
+test "a stray click doesn't lose the description of a bug that's being filed" {
+  play(() => {
+    tab = Team().lead.open_tab("/")
+    tab.click("File a bug")
+    tab.type("Description", "How to get root")
+    click_outside(tab)
+    expect tab.count(css("textarea")) == 1 and tab.value(css("textarea")) == "How to get root"
   })
 }
