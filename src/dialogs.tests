@@ -74,3 +74,40 @@ test "a stray click doesn't lose the description of a bug that's being filed" {
     expect tab.count(css("textarea")) == 1 and tab.value(css("textarea")) == "How to get root"
   })
 }
+
+// Each has a screen, the clicks that open a dialog there, and one of its fields.
+const forms: List<(Text, List<Text>, Text)> = [
+  ("/", ["File a bug"], "Description"),
+  ("/", ["#1 in A: Needs fix", "Declare unaffected: #1 in A"], "Why isn't it affected?"),
+  ("/bugs/1", ["Edit"], "Title"),
+  ("/releases", ["Add a release"], "Kernel"),
+  ("/releases", ["Change A", "Edit"], "Name"),
+  ("/people", ["Invite someone"], "Their name"),
+]
+
+test "Escape or a click outside closes a dialog, but asks first if that would lose typing" {
+  set_time_limit(2m)
+  play(() => {
+    team = Team()
+    _ = team.file("Leak")
+    (address, clicks, field) = forms[each(0..forms.size)]
+    (tab, is_by_key) = (team.lead.open_tab(address), each(false, true))
+    for label in clicks { tab.click(label) }
+    if each(false, true) {
+      tab.type(field, "What I typed")
+      dismiss(tab, is_by_key)
+      tab.click("Keep editing")
+      expect tab.value(field) == "What I typed"
+      dismiss(tab, is_by_key)
+      tab.click("Discard")
+    } else {
+      dismiss(tab, is_by_key)
+    }
+
+    expect not tab.is_visible(field) and not tab.is_visible("Discard")
+  })
+}
+
+fn dismiss(tab: BrowserTab, is_by_key: Bool) {
+  if is_by_key { tab.press("escape") } else { click_outside(tab) }
+}
