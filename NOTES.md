@@ -41,6 +41,8 @@ The work:
   The map colors just those ways.
 - While a job's dialog is open, the job stays in its list, even if it no longer belongs there. If it
   changes meanwhile, the next press is stopped, once.
+- Once anything has been entered in a dialog, Escape or a click outside it asks before discarding that.
+  Cancel doesn't ask.
 - A bug has to affect at least one release when it's filed.
 - Reopening a fix takes a reason, and so does declaring a release unaffected after the bug is filed.
   A fixed release has to be reopened before it can be declared unaffected.

@@ -85,26 +85,29 @@ const forms: List<(Text, List<Text>, Text)> = [
   ("/people", ["Invite someone"], "Their name"),
 ]
 
+// This is one scene, since a click outside needs Chromium, which is slow to start.
 test "Escape or a click outside closes a dialog, but asks first if that would lose typing" {
-  set_time_limit(2m)
+  set_time_limit(5m)
   play(() => {
     team = Team()
     _ = team.file("Leak")
-    (address, clicks, field) = forms[each(0..forms.size)]
-    (tab, is_by_key) = (team.lead.open_tab(address), each(false, true))
-    for label in clicks { tab.click(label) }
-    if each(false, true) {
-      tab.type(field, "What I typed")
-      dismiss(tab, is_by_key)
-      tab.click("Keep editing")
-      expect tab.value(field) == "What I typed"
-      dismiss(tab, is_by_key)
-      tab.click("Discard")
-    } else {
-      dismiss(tab, is_by_key)
-    }
+    tab = team.lead.open_tab("/")
+    for (address, clicks, field) in forms {
+      for (is_by_key, is_typed) in [(false, false), (false, true), (true, false), (true, true)] {
+        tab.visit(address)
+        for label in clicks { tab.click(label) }
+        if is_typed {
+          tab.type(field, "What I typed")
+          dismiss(tab, is_by_key)
+          tab.click("Keep editing")
+          expect tab.value(field) == "What I typed"
+        }
 
-    expect not tab.is_visible(field) and not tab.is_visible("Discard")
+        dismiss(tab, is_by_key)
+        if is_typed { tab.click("Discard") }
+        expect not tab.is_visible(field) and not tab.is_visible("Discard")
+      }
+    }
   })
 }
 

@@ -8,13 +8,14 @@ import ../../share/work { Severity }
 import ../../src/board { Bug }
 import ../../src/bugs { BugDetails }
 import ../../src/grid { Column }
+import ./form_dialog { FormDialog }
 import ./layout { Field }
 
 pub view NewBugDialog(releases: List<Column>, on.close) {
   var draft = Draft<BugDetails>.blank()
   var unaffected: List<Text> = []
 
-  <dialog.Dialog class="bug-dialog" aria-label="New bug" on.close={on.close()}>
+  <FormDialog class="bug-dialog" aria-label="New bug" on.close={on.close()}>
     <form
       edits={edit @draft}
       key={1}
@@ -31,7 +32,7 @@ pub view NewBugDialog(releases: List<Column>, on.close) {
         <button class="primary">"File it"</button>
       </footer>
     </form>
-  </dialog.Dialog>
+  </FormDialog>
 }
 
 // Every box starts ticked, so that no release is ruled out by being overlooked.
@@ -88,7 +89,7 @@ pub view BugButtons(bug: Bug) {
 view BugEditor(bug: Bug, on.close) {
   var draft = Draft.of(bug.details)
 
-  <dialog.Dialog class="bug-dialog" aria-label="Edit bug" on.close={on.close()}>
+  <FormDialog class="bug-dialog" aria-label="Edit bug" on.close={on.close()}>
     <form
       edits={edit @draft}
       key={bug.number}
@@ -104,7 +105,7 @@ view BugEditor(bug: Bug, on.close) {
         <button class="primary">"Save"</button>
       </footer>
     </form>
-  </dialog.Dialog>
+  </FormDialog>
 }
 
 view BugFields(edit bug: Draft<BugDetails>) {

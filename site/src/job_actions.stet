@@ -1,12 +1,12 @@
 // The buttons for the moves that the server says this person may make on a job.
 import calls { Seen }
 import icons { Icon }
-import widgets/dialog
 import widgets/menus
 import ../../share/work { Move }
 import ../../src/board { Job }
 import ../../src/jobs { JobVersion, Reason, Remark }
 import ../../src/queue { QueuedJob }
+import ./form_dialog { FormDialog }
 import ./layout { Field }
 
 // With `is_compact`, the less usual moves go in a menu. `on.asking` says whether a dialog is open.
@@ -100,7 +100,7 @@ view RemarkDialog(move: Move, name: Str, seen: Seen<JobVersion>, on.close) {
     }
   }
 
-  <dialog.Dialog class="job-dialog" aria-label="About {name}" on.close={on.close()}>
+  <FormDialog class="job-dialog" aria-label="About {name}" on.close={on.close()}>
     <form
       on.submit={
         await save(form)
@@ -114,7 +114,7 @@ view RemarkDialog(move: Move, name: Str, seen: Seen<JobVersion>, on.close) {
         <button class="primary">{move.label}</button>
       </footer>
     </form>
-  </dialog.Dialog>
+  </FormDialog>
 }
 
 table question(move: Move) -> Str {

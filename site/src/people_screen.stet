@@ -2,11 +2,11 @@
 import avatar { Avatar }
 import icons { Icon }
 import extra/data_table { DataTable }
-import widgets/dialog
 import widgets/menus
 import widgets/toasts
 import ../../src/people { Person }
 import ../../src/roles { Role }
+import ./form_dialog { FormDialog }
 import ./layout { Field, Shell }
 
 view PeopleScreen() at "/people" in Shell {
@@ -81,7 +81,7 @@ view PersonActions(person: Person) {
 }
 
 view InvitationDialog(on.close) {
-  <dialog.Dialog aria-label="New invitation" on.close={on.close()}>
+  <FormDialog aria-label="New invitation" on.close={on.close()}>
     <form
       on.submit={
         await Server.people.invite(form)
@@ -106,5 +106,5 @@ view InvitationDialog(on.close) {
         <button class="primary">"Invite"</button>
       </footer>
     </form>
-  </dialog.Dialog>
+  </FormDialog>
 }

@@ -1,13 +1,13 @@
 // The lead's dialogs for adding a release and editing one.
 import editing { Draft }
-import widgets/dialog
 import ../../src/releases { Release, ReleaseDetails }
+import ./form_dialog { FormDialog }
 import ./layout { Field }
 
 pub view NewReleaseDialog(all: List<Release>, on.close) {
   var draft = Draft<ReleaseDetails>.blank()
 
-  <dialog.Dialog aria-label="New release" on.close={on.close()}>
+  <FormDialog aria-label="New release" on.close={on.close()}>
     <form
       edits={edit @draft}
       key={1}
@@ -33,13 +33,13 @@ pub view NewReleaseDialog(all: List<Release>, on.close) {
         <button class="primary">"Add"</button>
       </footer>
     </form>
-  </dialog.Dialog>
+  </FormDialog>
 }
 
 pub view ReleaseEditor(release: Release, on.close) {
   var draft = Draft.of(release.details)
 
-  <dialog.Dialog aria-label="Edit release" on.close={on.close()}>
+  <FormDialog aria-label="Edit release" on.close={on.close()}>
     <form
       edits={edit @draft}
       key={release.id}
@@ -55,7 +55,7 @@ pub view ReleaseEditor(release: Release, on.close) {
         <button class="primary">"Save"</button>
       </footer>
     </form>
-  </dialog.Dialog>
+  </FormDialog>
 }
 
 view ReleaseFields(edit release: Draft<ReleaseDetails>) {
