@@ -71,6 +71,11 @@ def check(lead, ids):
     assert lead.timed("grid/overview", {"query": {}})["totals"]["warned"] == 0
 
 
+def check_long_queries(lead):
+    unknown = ",".join(f"a:{n}" for n in range(600))
+    assert lead.timed("queue/page", {"query": {"filter": unknown}})["total"] == BUGS * (RELEASES - 1)
+
+
 def add_releases(lead, broken):
     """Returns the ids of LAGGING releases that have every fix, and of as many that have none."""
     fixed = [it["id"] for it in lead.call("releases/list", {}) if it["id"] not in broken]
@@ -131,6 +136,7 @@ try:
     lead.call("account/sign_in", {"email": EMAIL, "password": PASSWORD})
     ids = fill(lead)
     check(lead, ids)
+    check_long_queries(lead)
     check_any_upgrades(lead, *add_releases(lead, ids[1:]))
 finally:
     server.terminate()
