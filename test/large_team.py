@@ -27,12 +27,12 @@ class Client:
                 time.sleep(0.1)
         raise SystemExit("The server didn't start.")
 
-    def call(self, name, arguments):
+    def call(self, name, arguments, status=200):
         headers = {**self.headers, "idempotency-key": str(uuid.uuid4())}
         self.connection.request("POST", f"/_calls/{name}", json.dumps(arguments), headers)
         reply = self.connection.getresponse()
         body = reply.read()
-        assert reply.status == 200, (name, reply.status, body)
+        assert reply.status == status, (name, reply.status, body[:200])
         if cookies := reply.headers.get_all("set-cookie"):
             self.headers["cookie"] = "; ".join(cookie.split(";")[0] for cookie in cookies)
         return json.loads(body)
@@ -72,8 +72,15 @@ def check(lead, ids):
 
 
 def check_long_queries(lead):
-    unknown = ",".join(f"a:{n}" for n in range(600))
-    assert lead.timed("queue/page", {"query": {"filter": unknown}})["total"] == BUGS * (RELEASES - 1)
+    """A search or a filter of any length is soon answered, or refused if it's over 8,000 bytes."""
+    long_texts = [("filter", "a:{},"), ("filter", "release:{},"), ("filter", "severity:{},")]
+    long_texts += [("filter", "holder:{},"), ("filter", "progress:{},"), ("search", "t{} ")]
+    for name, (field, item) in itertools.product(["grid/overview", "queue/page"], long_texts):
+        text = "".join(item.format(n) for n in range(300_000))
+        for size in 8_000, 8_001, 1_500_000:
+            start = time.monotonic()
+            lead.call(name, {"query": {field: text[:size]}}, 200 if size <= 8_000 else 400)
+            assert time.monotonic() - start < 3, (name, item, size)
 
 
 def add_releases(lead, broken):
