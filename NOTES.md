@@ -43,6 +43,7 @@ The work:
   changes meanwhile, the next press is stopped, once.
 - Once anything has been entered in a dialog, Escape or a click outside it asks before discarding that.
   Cancel doesn't ask.
+- A search, or a set of filters, of over 8,000 bytes is refused.
 - A bug has to affect at least one release when it's filed.
 - Reopening a fix takes a reason, and so does declaring a release unaffected after the bug is filed.
   A fixed release has to be reopened before it can be declared unaffected.

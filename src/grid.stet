@@ -10,7 +10,7 @@ import ./screen_rules {
   has_warned_rows_first, has_warning, is_all_clear, is_called, is_whole_bug, is_whole_row,
   jobs_at_risk,
 }
-import ./search { has_page, is_unfiltered }
+import ./search { Filter, has_page, is_short, is_unfiltered }
 import ./state { State }
 import ./survey { Bug, Cell, Row, Survey }
 
@@ -31,7 +31,7 @@ const max_first_jobs = 3
 
 // The filters are "severity" and "progress".
 export query overview(user: User, db: State, query: Query) -> Overview {
-  claim succeeds == roles.is_on_team(user.role)
+  claim succeeds == (roles.is_on_team(user.role) and is_short(query))
 
   // The page says "No upgrade would bring a repaired bug back" when this count is 0.
   claim if succeeds { result.totals.warned == jobs_at_risk(db).size }
@@ -41,6 +41,7 @@ export query overview(user: User, db: State, query: Query) -> Overview {
   claim if succeeds { is_grid_page(db, query, result.bugs) }
 
   work = Survey(db, access.viewer(user))
+  search.check_is_short(query)
   all = work.rows()
   proof screen_rules.rows_have_each_warning(db, all)
   proof screen_rules.all_clear_means_no_risk(db)
@@ -115,7 +116,8 @@ fn matching(take rows: List<Row>, query: Query) -> List<Row> {
   claim if is_unfiltered(query) { is_permutation(result, old rows) }
 
   var found = search.bugs(rows, query)
-  found.retain(row => search.passes(query, "progress", progress(row).name))
+  wanted = Filter(query, "progress")
+  found.retain(row => wanted.passes(progress(row).name))
   found.sort_by(row => (Int(progress(row)), Int(row.severity), row.number))
   found
 }

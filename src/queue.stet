@@ -9,7 +9,7 @@ import ./screen_rules {
   are_all_cells_left, are_all_rows, are_true_cells_left, are_true_jobs_left, cells_in,
   has_warned_cells_first, has_warnings_first, jobs_at_risk, jobs_left, left_among,
 }
-import ./search { has_page, is_unfiltered }
+import ./search { Filter, has_page, is_short, is_unfiltered }
 import ./state { State }
 import ./survey { Cell, Job, Row, Survey }
 
@@ -19,7 +19,7 @@ pub QueuedJob is fields.Fields
 
 // The filters are "severity", "release" and "holder".
 export query page(user: User, db: State, query: Query) -> ServerPage<QueuedJob> {
-  claim succeeds == roles.is_on_team(user.role)
+  claim succeeds == (roles.is_on_team(user.role) and is_short(query))
   claim if succeeds {
     are_true_jobs_left(db, result.rows) and has_warnings_first(result.rows)
   }
@@ -35,6 +35,7 @@ export query page(user: User, db: State, query: Query) -> ServerPage<QueuedJob> 
   }
 
   work = Survey(db, access.viewer(user))
+  search.check_is_short(query)
   cells = matching(work, query)
   proof if is_unfiltered(query) { screen_rules.risks_fill_the_front(db, cells) }
   found = search.page_of(cells, query)
@@ -50,17 +51,12 @@ fn matching(work: Survey, query: Query) -> List<Cell> {
   left = unfinished(rows)
   proof screen_rules.queue_is_true(db, rows, left)
   proof if is_unfiltered(query) { screen_rules.queue_is_whole(db, rows, left) }
-  cells = left.filter(cell => passes(query, cell))
+  (releases, holders) = (Filter(query, "release"), Filter(query, "holder"))
+  cells = left.filter(cell => releases.passes(cell.release_id) and holders.passes(holder(cell)))
   prove if is_unfiltered(query) { cells == left }
   sorted = by_urgency(cells)
   proof screen_rules.sorting_loses_nothing(db, cells, sorted)
   sorted
-}
-
-fn passes(query: Query, cell: Cell) -> Bool {
-  claim if query.filter == "" { result }
-
-  search.passes(query, "release", cell.release_id) and search.passes(query, "holder", holder(cell))
 }
 
 fn holder(cell: Cell) -> Literal {

@@ -118,3 +118,13 @@ test "a ruling can be sent again after someone's claim has taken its job out of 
     expect team.job(1, "A").stage is :unaffected
   })
 }
+
+test "a search that's too long is refused, with a way back" {
+  play(() => {
+    tab = Team.busy().ann.open_tab("/jobs")
+    tab.paste("Search", "stack trace ".repeat(700))
+    expect becomes_true(5s, () => tab.is_visible("That search or filter is too long."))
+    tab.click("Jobs")
+    expect listed(tab).size == 6
+  })
+}

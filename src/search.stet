@@ -1,30 +1,45 @@
 // Applies a table's search and filters.
+import calls
 import text_search
 import extra/data_table { Query, ServerPage }
 import ./survey { Row }
+
+// data_table takes seconds to read a very long search or filter.
+const max_bytes = 8_000
+
+pub fn check_is_short(query: Query) {
+  claim succeeds == is_short(query)
+
+  if max(query.search.size, query.filter.size) > max_bytes {
+    fail calls.invalid("That search or filter is too long.")
+  }
+}
 
 // Keeps the bugs that have every word of the search, and pass the filter on "severity".
 pub fn bugs(take all: List<Row>, query: Query) -> List<Row> {
   claim every bug in result { (old all).has(bug) }
   claim if is_unfiltered(query) { result == old all }
 
-  words = query.search_words()
+  (words, severities) = (query.search_words(), Filter(query, "severity"))
   all.retain(bug => {
     text = "#{bug.number} {bug.title} {bug.reference}"
-    passes(query, "severity", bug.severity.name)
-      and words.all(word => text_search.contains(text, word))
+    severities.passes(bug.severity.name) and words.all(word => text_search.contains(text, word))
   })
 
   all
 }
 
-// A filter with nothing ticked lets everything through.
-pub fn passes(query: Query, filter: Str, value: Str) -> Bool {
-  claim if query.filter == "" { result }
+// The values that are ticked in one filter. Reading them is slow, so make one before a loop.
+pub type Filter { ticked: Set<Text> }
 
-  ticked = query.filter_values(filter)
-  ticked.is_empty() or ticked.has(value)
+pub fn Filter.new(query: Query, name: Str) -> Filter {
+  claim if query.filter == "" { result.is_off() }
+
+  Filter { ticked: Set.of(query.filter_values(name)) }
 }
+
+pub fn Filter.is_off(self) -> Bool { @ticked.is_empty() }
+pub fn Filter.passes(self, value: Str) -> Bool { @is_off() or @ticked.has(value) }
 
 // data_table's own `page_of` has no claims.
 pub fn page_of<T: Owned + Copy>(all: [T], query: Query) -> ServerPage<T> {
@@ -34,6 +49,10 @@ pub fn page_of<T: Owned + Copy>(all: [T], query: Query) -> ServerPage<T> {
   }
 
   query.page_of(all)
+}
+
+pub spec fn is_short(query: Query) -> Bool {
+  query.search.size <= 8_000 and query.filter.size <= 8_000
 }
 
 pub spec fn is_unfiltered(query: Query) -> Bool {
