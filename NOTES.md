@@ -9,6 +9,19 @@
   "unaffected" rulings, but not its claims.
 - **May upgrades form a loop,** as between a beta and a stable release? They may, and warnings follow
   them both ways.
+- **Should people be free to take any name?** They are, and the history and "Fixed by" show a
+  person's name as it is today. So an engineer who renames themselves "Team lead" appears as that in
+  all they ever did, even once they're set back to waiting. Instead, only a lead could rename people,
+  or a name that's in use could be refused.
+- **Should a branch follow its parent when a fix there is reopened?** It doesn't. If the fix turns
+  out to be wrong, each branch that inherited it still shows as fixed, and gets no warning, until it's
+  reopened too. A branch that's listed late also inherits fixes that came after it was really made.
+  Instead, inherited fixes could be marked, for someone to confirm.
+- **Should a release be retired, and not removed?** Removing one deletes its fixes, even those made
+  since the lead's screen was drawn, and no history says so. The warnings that start there or pass
+  through it end, though phones may still run it. A retired release could keep them, and take no jobs.
+- **Should the team's notes have a limit?** They have none, and a bug's screen loads its whole
+  history. 10,000 notes of the greatest length make that 41 MB, and only deleting the bug removes them.
 
 ## Rules that always hold
 Who may see and do what:

@@ -22,7 +22,7 @@ To check a change, run `stet prove --thorough`, and then `stet test --thorough -
 | About | Proved | Where the proof stops, and tests take over |
 |-|-|-|
 | Warnings | A job that's sent to a bug's screen, the grid or the Jobs list has a warning exactly when its release is affected, lacks the fix, and can be reached by upgrades from one that has it. Each warning names a real series of upgrades from a fixed release to that one, and no such fixed release is left out | That the way shown is a shortest one, and is shown once |
-| A bug's screen | It's sent one job for each release, with its saved stage | On every screen: titles, severities, engineers' names and the moves that are offered |
+| A bug's screen | It's sent one job for each release, with its saved stage | On every screen: titles, severities, engineers' names, the moves that are offered, the revision that a move is checked against, and the map's arrows |
 | The grid | It has a column for each release, and each row has all of its bug's jobs. The count of warnings is the number of jobs at risk, whatever the search. The cards are jobs with warnings: three, or as many as there are | Which jobs get the cards, and the other figures |
 | Warnings first | On any page of the Jobs list or the grid, the rows with warnings come first. With no search or filter, the list is as long as the jobs that are left, or the bugs, and those at risk fill its first places across pages, for up to a million rows | What a search or a filter keeps, and its order from page to page. The order by severity and age |
 | The releases' report | It lists every fix that upgrading would lose, under the releases between which it's lost, and lists no other. Each release's counts of jobs left and at risk are right | Its order, and that nothing is listed twice |
@@ -30,20 +30,20 @@ To check a change, run `stet prove --thorough`, and then `stet test --thorough -
 | Moves | Claiming, finishing, unclaiming, reopening and the lead's two rulings each succeed exactly when the move is the caller's to make and the job is as they saw it. The move is then saved, its bug's history says who made it and where, and no other work changes | That the history is sent and drawn in order |
 | Who has a job | In every mutation: nobody gets a job except by claiming it while it's free, and only they or a lead can then change it. Only its engineer marks it done, though a new branch may copy its parent's fix | |
 | The lead | In every mutation: only a lead declares a release unaffected, takes that back, or changes releases, upgrades and bugs | That only leads manage accounts |
-| The history | In every mutation: only the team changes jobs or writes notes, and a history is never rewritten. A change to a job adds to it, unless the job goes with its bug or release | What the event says, apart from a move's |
-| Planning | An upgrade is allowed or withdrawn as the lead asks. A new bug is open wherever it wasn't ruled out. No release is given another's exact name. The functions that copy a parent's fixes and free a leaver's jobs miss none | That branching and leaving call those functions. Adding a release, edits and removals, names that only look alike, and that a bug's number isn't used again |
+| The history | In every mutation: only the team changes jobs or writes notes, and a saved event is never changed, though it's shown with its author's present name. A change to a job adds to the history, unless the job goes with its bug or release | What the event says, apart from a move's |
+| Planning | An upgrade is allowed or withdrawn as the lead asks. A new bug is open wherever it wasn't ruled out. No release is given another's exact name. The functions that copy a parent's fixes and free a leaver's jobs miss none | That branching and leaving call those functions. That a lead's new bug is accepted. Adding a release, edits and removals, names that only look alike, and that a bug's number isn't used again |
 | Loose ends | No mutation leaves an upgrade, a job or an event that refers to something that's gone | Rows that another build saved are checked as the server starts. That check is proved to miss nothing |
-| Outsiders | The queries for a bug, its history, the grid, the jobs, the releases and the report refuse everyone outside the team. The compiler checks that a bug or its history is only read for someone on it | That no route or refusal gives away a bug or an email address, and signing in |
+| Outsiders | The queries for a bug, a job, a history, the grid, the jobs, the releases and the report refuse everyone outside the team. The compiler checks that a bug or its history is only read for someone on it | That no route or refusal gives away a bug or an email address. The compiler's check leaves out the releases, and a job's commit or reason. Signing in is only tested too |
 
-The proofs are about calls that return, so they don't rule out a panic, and they take the store's word for how its tables work. The rules in src/rules.stet are also checked on every change. Nothing about the page is proved.
+The proofs are about calls that return, so they don't rule out a panic or running out of time or memory, and they take the store's word for how its tables work. The rules in src/rules.stet are also checked on every change. Nothing about the page is proved.
 
 src/comparison.tests plays generated steps against the server and a plain model, in which bugs, releases, upgrades and engineers come and go. After each step it compares what's sent for the grid, the Jobs list, the releases and each bug. Races, lost replies, crashes and stale screens are tested too.
 
-Each screen is worked out afresh, for every open tab after every change. With 2,000 bugs in 12 releases that takes about 0.03 s. With 40 releases, half of which lack every fix, as in test/large_team.py, the grid takes 0.2 s, the releases' report 1 s, and the server's memory peaks at about 100 MB. With ten times as many bugs again, the report takes 7 s of the 10 that a request is allowed.
+Each screen is worked out afresh, for every open tab after every change. With 2,000 bugs in 12 releases that takes about 0.03 s. With 40 releases, half of which lack every fix, as in test/large_team.py, the grid takes 0.2 s, the releases' report 1 s, and the server's memory peaks at about 100 MB. With 20,000 bugs in those, the report takes 7 s of the 10 that a request is allowed.
 
 ## Reading the code
 
-Start with src/state.stet for the data, src/rules.stet for how it may change, src/access.stet for who may do what, and src/warnings.stet for the warnings. src/screen_rules.stet and src/move_rules.stet define the words that the claims use, and src/proofs/ has their lemmas. The page starts in site/src/app.stet, and share/ has what both sides use.
+Start with src/state.stet for the data, src/rules.stet for how it may change, src/access.stet for who may do what, src/warnings.stet for the warnings, and src/survey.stet for how the screens' rows are made. src/screen_rules.stet and src/move_rules.stet define the words that the claims use, and src/proofs/ has their lemmas. The page starts in site/src/app.stet, and share/ has what both sides use.
 
 The page uses Stet's look, data_table, zoomable, dialog, menus, toasts, tooltips, icons and MultiSelect. These parts might have fitted, and were left:
 - **MultiSelect for a new bug's releases,** since checkboxes keep the ones that are being ruled out in view.
