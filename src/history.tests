@@ -46,3 +46,12 @@ test "a note needs a bug" {
     expect Team().ann.send(Server.history.add_note(7, "Hello")) fails e and e.kind is :not_found
   })
 }
+
+test "an event's date and time can be read without a mouse" with test_tabs {
+  play(() => {
+    team = Team()
+    tab = team.ann.open_tab("/bugs/{team.file("Leak")}")
+    on_hover = tab.attribute(css(".history time"), "title") else panic("it has no title")
+    expect on_hover.contains("2027") and tab.has_text(css(".history"), on_hover)
+  })
+}
