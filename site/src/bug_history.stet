@@ -1,5 +1,6 @@
 // A bug's history, newest first, with a form for adding a note to it.
 import avatar { Avatar }
+import locale
 import widgets/relative_time { RelativeTime }
 import ../../src/history { Deed, Entry }
 
@@ -34,7 +35,7 @@ view HistoryEntry(entry: Entry) {
         :moved(_, _, remark) if not remark.is_blank() => <p class="written">{remark}</p>
         else => {}
       }
-      <small class="muted"><RelativeTime at={entry.at} is_past={true}/></small>
+      <small class="muted"><RelativeTime at={entry.at} is_past={true}/> " · {locale.date_time(entry.at)}"</small>
     </div>
   </li>
 }
