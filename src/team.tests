@@ -7,15 +7,20 @@ import ./board
 import ./bugs { BugDetails }
 import ./jobs
 import ./people { invited }
-import ./releases { add_release }
+import ./releases { ReleaseDetails, add_release }
 import ./upgrades
 
 pub data Team { lead: TestClient, ann: TestClient, bo: TestClient }
 
+pub fn Team.with_releases(names: [Str]) -> Team {
+  team = Team { lead: signed_in("lead"), ann: invited("ann").0, bo: invited("bo").0 }
+  for name in names { _ = add_release(team.lead, name) }
+  team
+}
+
 // Phones upgrade from A to B, and from B to C. D stands alone.
 pub fn Team.new() -> Team {
-  team = Team { lead: signed_in("lead"), ann: invited("ann").0, bo: invited("bo").0 }
-  for name in ["A", "B", "C", "D"] { _ = add_release(team.lead, name) }
+  team = Team.with_releases(["A", "B", "C", "D"])
   team.allow("A", "B")
   team.allow("B", "C")
   team
@@ -24,6 +29,10 @@ pub fn Team.new() -> Team {
 pub fn Team.release(self, name: Str) -> releases.Release {
   all = @lead.send(Server.releases.list())
   copy (all.first_where(it => it.details.name == name) else panic("no such release"))
+}
+
+pub fn Team.branch(self, name: Str, from: Str) {
+  _ = @lead.send(Server.releases.add(ReleaseDetails { name }, @release(from).id))
 }
 
 pub fn Team.allow(self, from: Str, to: Str) {
