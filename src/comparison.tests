@@ -32,6 +32,9 @@ type Step =
   | remove(release: Pick)
   | leave_and_return(is_ann: Bool, is_disabled: Bool)
 
+// What can happen to one bug's fixes and rulings, as releases are branched from one another.
+type Branching = branch(Pick) | branch_newest | settle(Who, Pick) | undo(Who, Pick) | remove(Pick)
+
 type Both { team: Team, model: Model = Model {}, names_given: Int = 0 }
 
 fn Both.person(self, who: Who) -> TestClient {
@@ -154,6 +157,21 @@ fn Both.take_step(edit self, step: Step) {
   }
 }
 
+// Each is turned into a move that its job's stage allows, so that few are wasted.
+fn Both.step_for(self, branching: Branching) -> Step {
+  match branching {
+    :branch(parent) => :branch(parent)
+    :branch_newest => :branch(min(@model.releases.size - 1, 5))
+    :settle(:lead, at) => :work(0, :make(:lead, :declare_unaffected, at))
+    :settle(who, at) => :work(0, :fix(who, at))
+    :undo(_, at) if @model.bugs[1].jobs[@release(at)].stage is :unaffected =>
+      :work(0, :make(:lead, :declare_affected, at))
+    :undo(who, at) => :work(0, :make(who, :reopen, at))
+    :remove(at) if @model.releases.size > 1 => :remove(at)
+    :remove(at) => :rename(at)
+  }
+}
+
 fn Both.check(self, viewer: Who) { check_screens(@model, viewer, @person(viewer)) }
 
 // So that even the first step has warnings, claims and rulings to disturb.
@@ -191,6 +209,27 @@ test "jobs and warnings match a plain model after any work on one bug" (steps: [
     for step in steps {
       both.work(1, step)
       both.check(:bo)
+    }
+  })
+}
+
+test "a fix or a ruling takes just its own copies with it, however releases are branched" (
+  first: Who,
+  steps: [Branching; 12],
+) {
+  set_time_limit(5m)
+  play(() => {
+    var both = Both {
+      team: Team.with_releases(["A"]),
+      model: Model { releases: ["A"], upgrades: [] },
+    }
+
+    both.file(:medium, [])
+    start: List<Branching> = [:settle(first, 0), :branch_newest, :branch_newest, :branch(0)]
+    for step in start { both.take_step(both.step_for(step)) }
+    for step in steps {
+      both.take_step(both.step_for(step))
+      both.check(:ann)
     }
   })
 }

@@ -15,6 +15,9 @@ pub data PlainBug {
   severity: Severity,
   jobs: Map<Text, PlainJob>,   // one for each release
   history: List<(Who, Deed)>,  // oldest first
+
+  // For each branch whose job is still a copy, its parent. A release stays here once it's removed.
+  copied_from: Map<Text, Text> = Map(),
 }
 
 pub data Model {
@@ -39,6 +42,16 @@ pub fn PlainJob.after(self, who: Who, move: Move) -> Stage? {
   }
 }
 
+fn PlainBug.is_copy(self, release: Text, of: Text) -> Bool {
+  parent = @copied_from.get(release) else return false
+  parent == of or @is_copy(parent, of)
+}
+
+// The releases whose jobs were copied from that one's, directly or not.
+pub fn Model.copies(self, number: Int, release: Text) -> List<Text> {
+  @releases.filter(it => @bugs[number].is_copy(it, release))
+}
+
 // Returns whether the move is allowed.
 pub fn Model.make(
   edit self,
@@ -48,11 +61,16 @@ pub fn Model.make(
   release: Text,
   remark: Str,
 ) -> Bool {
+  copies = if move is :reopen | :declare_affected { @copies(number, release) } else { [] }
   edit bug = @bugs[number]
   stage = bug.jobs[release].after(who, move) else return false
   engineer = if move is :pick_up | :mark_done { some(who) } else { none }
-  bug.jobs[release] = PlainJob { stage, engineer }
-  bug.history.push((who, :moved(move, release, remark)))
+  for moved in [release] + copies {
+    bug.jobs[moved] = PlainJob { stage, engineer }
+    _ = bug.copied_from.swap_remove(moved)
+    bug.history.push((who, :moved(move, moved, remark)))
+  }
+
   true
 }
 
@@ -97,6 +115,7 @@ pub fn Model.add_release(edit self, name: Text, branched_from: Text?) {
     parent = branched_from else continue
     if bug.jobs[parent].stage is :fixed | :unaffected {
       bug.jobs[name] = bug.jobs[parent]
+      bug.copied_from[name] = parent
       bug.history.push((:lead, :branched(name, parent, bug.jobs[parent].stage)))
     }
   }
@@ -107,6 +126,10 @@ pub fn Model.rename(edit self, was: Text, now: Text) {
   @upgrades = @upgrades.map(it => (renamed(it.0, was, now), renamed(it.1, was, now)))
   for _, edit bug in @bugs {
     bug.jobs[now] = bug.jobs.swap_remove(was) else panic("no such release")
+    bug.copied_from = Map.of(
+      bug.copied_from.keys(),
+      it => (renamed(it, was, now), renamed(bug.copied_from[it], was, now)),
+    )
   }
 }
 
