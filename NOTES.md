@@ -13,10 +13,6 @@
   person's name as it is today. So an engineer who renames themselves "Team lead" appears as that in
   all they ever did, even once they're set back to waiting. Instead, only a lead could rename people,
   or a name that's in use could be refused.
-- **Should a branch follow its parent when a fix there is reopened?** It doesn't. If the fix turns
-  out to be wrong, each branch that inherited it still shows as fixed, and gets no warning, until it's
-  reopened too. A branch that's listed late also inherits fixes that came after it was really made.
-  Instead, inherited fixes could be marked, for someone to confirm.
 - **Should a release be retired, and not removed?** Removing one deletes its fixes, even those made
   since the lead's screen was drawn, and no history says so. The warnings that start there or pass
   through it end, though phones may still run it. A retired release could keep them, and take no jobs.
@@ -45,8 +41,13 @@ The work:
 8. A bug's history is only added to, until the bug is deleted. Each change to a job adds to it,
    unless the job is removed with its release.
 9. A move that's allowed, on a job that's still as its caller saw it, is saved.
+10. Once a fix is reopened or a ruling is taken back, no copy taken from it still stands, and no other
+    job has changed. A new fix or ruling never spreads to an existing branch.
 
 ## Other rules that you'd notice
+- A fix or a ruling that a branch inherits is a copy until that job next changes. Copies are followed
+  through other branches, even removed ones, whatever the reason for reopening. Reopening a copy
+  leaves its parent and its siblings alone. Each copy gets its own event, with the same reason.
 - A claimed job still lacks its fix, so its warning stays until it's done.
 - After warnings, jobs go by severity, and then oldest bug first. The grid's rows go the same way,
   with finished bugs last.

@@ -15,6 +15,8 @@ A kernel team's tracker for carrying each fix to several phone releases. It warn
 
 That needs Node 22.15 or later. Open http://127.0.0.1:8081 and sign in with those details, which make you the lead. List the releases and their upgrades, and file a bug. Invite engineers under People, or let them in there once they've made accounts. `stet run` prints the mail that it would send.
 
+**Copies that an earlier version saved can't be followed,** since it didn't mark them, and a ruling that was inherited looks just like one that was made in both releases. They load as the branch's own fixes and rulings, and have to be reopened by hand. A bug's history names each, as in "branched Fold from OS 14, already fixed".
+
 To check a change, run `stet prove --thorough`, and then `stet test --thorough --scripts`. After changing a saved type, run `stet accept`.
 
 ## What's proved, and what's only tested

@@ -6,7 +6,7 @@ import server/backend { Tx }
 import ../share/work { Move, Stage }
 import ./access { Teammate }
 import ./history
-import ./move_rules { is_allowed, is_freed, is_made }
+import ./move_rules { are_made, is_allowed, is_freed, is_made, is_undone }
 import ./state { Job, State }
 
 pub type Remark = state.Remark
@@ -43,9 +43,9 @@ export mutation give_back(edit db: State, edit tx: Tx, seen: Seen<JobVersion>) {
 
 export mutation reopen(edit db: State, edit tx: Tx, seen: Seen<JobVersion>, reason: Reason) {
   claim succeeds == is_allowed(old db, old tx, seen.value, :reopen)
-  claim fails or is_made(old db, db, old tx, seen.value, :reopen, reason)
+  claim fails or is_undone(old db, db, old tx, seen.value, :reopen, reason)
 
-  make_move(edit db, edit tx, seen, :reopen, reason)
+  undo(edit db, edit tx, seen, :reopen, reason)
 }
 
 export mutation declare_unaffected(
@@ -62,9 +62,9 @@ export mutation declare_unaffected(
 
 export mutation declare_affected(edit db: State, edit tx: Tx, seen: Seen<JobVersion>) {
   claim succeeds == is_allowed(old db, old tx, seen.value, :declare_affected)
-  claim fails or is_made(old db, db, old tx, seen.value, :declare_affected, "")
+  claim fails or is_undone(old db, db, old tx, seen.value, :declare_affected, "")
 
-  make_move(edit db, edit tx, seen, :declare_affected)
+  undo(edit db, edit tx, seen, :declare_affected)
 }
 
 table stage_after(move: Move) -> Stage {
@@ -82,6 +82,27 @@ fn make_move(edit db: State, edit tx: Tx, seen: Seen<JobVersion>, move: Move, re
   was = access.job_to_move(db, actor, bug, release_id, move)
   seen.check_unchanged(JobVersion { bug, release_id, revision: was.revision })
   save_move(edit db, edit tx, actor, (bug, release_id), move, remark)
+}
+
+// Reopens a fix or takes back a ruling, and does the same to each copy that was taken from it.
+fn undo(edit db: State, edit tx: Tx, seen: Seen<JobVersion>, move: Move, remark: Remark = "") {
+  JobVersion { bug, release_id, .. } = seen.value
+  actor = access.actor(tx)
+  source = access.job(db, actor, bug, release_id)
+  copies = db.copies_among(access.releases(db, actor), bug, release_id)
+  make_move(edit db, edit tx, seen, move, remark)
+  for done, id in copies {
+    invariant are_made(old db, db, old tx, bug, [release_id] + copies[..done], move, remark)
+    invariant db.has_recorded_changes(old db)
+
+    // That's why whoever may move the job may move its copies.
+    job = access.job(db, actor, bug, id)
+    if job.stage != source.stage or job.engineer_id != source.engineer_id {
+      panic("a copy has the stage and the engineer of its source")
+    }
+
+    save_move(edit db, edit tx, actor, (bug, id), move, remark)
+  }
 }
 
 // Otherwise the jobs of someone who has left would look as if they were being taken care of.

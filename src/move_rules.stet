@@ -1,6 +1,7 @@
 // What jobs.stet claims of each move. It's written from NOTES.md, and shares no table with the code
 // that decides and saves moves, so that a slip in one of those can't hide in both.
 import server/backend { Tx }
+import server/private_rows { Private }
 import ../share/work { Move }
 import ./access
 import ./jobs { JobVersion, Remark }
@@ -35,21 +36,91 @@ pub spec fn is_made(
   remark: Remark,
 ) -> Bool {
   key = (seen.bug, seen.release_id)
-  job = db.jobs.row(key) else return false
-  release = was.releases.row(seen.release_id) else return false
-  deed: state.Deed = :moved(move, release.details.name, remark)
-  event = access.for_team(Event { author_id: tx.user_id, at: tx.now, deed })
-  is_outcome_of(move, job, tx.user_id)
-    and job.remark == remark
-    and job.since == tx.now
-    and job.revision > seen.revision
+  is_saved(was, db, tx, key, move, remark)
     and identical(db, State { ..was, jobs: db.jobs, history: db.history })
     and db.jobs.differs_only_at(was.jobs, key)
     and any id: Text {
       was.history.row((seen.bug, id)) is none
-        and db.history.row((seen.bug, id)) == event
+        and db.history.row((seen.bug, id)) == event_for(was, tx, seen.release_id, move, remark)
         and db.history.differs_only_at(was.history, (seen.bug, id))
     }
+}
+
+// The move is saved for the job and for each of its copies, each of those has one new event, and
+// nothing else has changed.
+pub spec fn is_undone(
+  was: State,
+  db: State,
+  tx: Tx,
+  seen: JobVersion,
+  move: Move,
+  remark: Remark,
+) -> Bool {
+  copies = was.release_ids().filter(id => is_copy(was, seen.bug, id, seen.release_id))
+  are_made(was, db, tx, seen.bug, [seen.release_id] + copies, move, remark)
+}
+
+pub spec fn are_made(
+  was: State,
+  db: State,
+  tx: Tx,
+  bug: Int,
+  release_ids: [Text],
+  move: Move,
+  remark: Remark,
+) -> Bool {
+  identical(db, State { ..was, jobs: db.jobs, history: db.history })
+    and (every key: (Int, Text) {
+      if key.0 == bug and release_ids.has(key.1) {
+        is_saved(was, db, tx, key, move, remark)
+      } else {
+        db.jobs.row(key) == was.jobs.row(key)
+      }
+    })
+    and (every key: (Int, Text) {
+      db.history.row(key) == was.history.row(key) or (key.0 == bug and was.history.row(key) is none)
+    })
+    and db.event_count(bug) == was.event_count(bug) + release_ids.size
+    and every release_id in release_ids {
+      any id: Text {
+        was.history.row((bug, id)) is none
+          and db.history.row((bug, id)) == event_for(was, tx, release_id, move, remark)
+      }
+    }
+}
+
+// The job has come down from that release, by one branch or several, and hasn't moved since.
+pub spec fn is_copy(db: State, bug: Int, release_id: Text, source_id: Text) -> Bool {
+  db.releases.row(release_id) is some(release)
+    and db.jobs.row((bug, release_id)) is some(job)
+    and any i, ancestor in release.ancestors { ancestor.id == source_id and i < job.times_copied }
+}
+
+spec fn is_saved(
+  was: State,
+  db: State,
+  tx: Tx,
+  key: (Int, Text),
+  move: Move,
+  remark: Remark,
+) -> Bool {
+  job = db.jobs.row(key) else return false
+  is_outcome_of(move, job, tx.user_id)
+    and job.remark == remark
+    and job.since == tx.now
+    and job.revision > (was.jobs.row(key)?.revision else 0)
+    and job.times_copied == 0
+}
+
+spec fn event_for(
+  db: State,
+  tx: Tx,
+  release_id: Text,
+  move: Move,
+  remark: Remark,
+) -> Private<Event> {
+  deed: state.Deed = :moved(move, db.releases.row(release_id)?.details.name else "", remark)
+  access.for_team(Event { author_id: tx.user_id, at: tx.now, deed })
 }
 
 spec fn is_outcome_of(move: Move, job: Job, user_id: Text) -> Bool {

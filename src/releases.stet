@@ -5,8 +5,10 @@ import unicode
 import server/backend { Tx, User }
 import ./access { Teammate }
 import ./history
+import ./move_rules { is_copy }
 import ./roles
-import ./state { State }
+import ./screen_rules { stage_of }
+import ./state { Ancestor, Job, State, is_direct_copy }
 
 pub type ReleaseDetails = state.ReleaseDetails
 
@@ -47,12 +49,31 @@ export mutation add(
   details: ReleaseDetails,
   branched_from: Text? = none,
 ) -> Text {
+  // A branch has a copy of each fix and ruling in its parent, and so of whatever those were copies
+  // of.
+  claim if succeeds and branched_from is some(parent_id) and (old db).has_no_loose_ends() {
+    every bug: Int {
+      every source_id: Text {
+        is_copy(db, bug, result, source_id)
+          == (stage_of(old db, bug, parent_id) is :fixed | :unaffected
+            and (source_id == parent_id or is_copy(old db, bug, parent_id, source_id)))
+      }
+    }
+  }
+
   lead = access.lead(tx, "add a release")
   id = tx.new_id()
   check_name(db, lead, id, details.name)
-  db.releases.insert(id, state.Release { details, branched_from })
+  ancestors = if branched_from is some(parent_id) { lineage(db, lead, parent_id) } else { [] }
+  db.releases.insert(id, state.Release { details, branched_from, ancestors })
   if branched_from is some(parent_id) { inherit(edit db, edit tx, lead, id, parent_id) }
   id
+}
+
+// That release, and then its ancestors.
+fn lineage(db: State, lead: Teammate, id: Text) -> List<Ancestor> {
+  release = access.release(db, lead, id)
+  [Ancestor { id, name: release.details.name }] + release.ancestors
 }
 
 // A new branch has its parent's code, and so its fixes. Work that's under way there isn't in it.
@@ -78,12 +99,12 @@ fn inherit(edit db: State, edit tx: Tx, lead: Teammate, id: Text, parent_id: Tex
     invariant db.has_recorded_changes(old db)
     invariant every key: (Int, Text) {
       db.jobs.row(key) == (old db).jobs.row(key)
-        or (key.1 == id and db.jobs.row(key) == (old db).jobs.row((key.0, parent_id)))
+        or (key.1 == id and is_direct_copy(db.jobs.row(key), (old db).jobs.row((key.0, parent_id))))
     }
 
     job = access.job(db, lead, bug, parent_id)
     if job.stage.lacks_fix() { continue }
-    db.jobs.put((bug, id), job)
+    db.jobs.put((bug, id), Job { ..job, times_copied: job.times_copied + 1 })
     history.record(
       edit db,
       edit tx,
@@ -94,8 +115,11 @@ fn inherit(edit db: State, edit tx: Tx, lead: Teammate, id: Text, parent_id: Tex
 }
 
 spec fn has_inherited(was: State, db: State, id: Text, parent_id: Text, bug: Int) -> Bool {
-  is_settled = was.jobs.row((bug, parent_id))?.stage is some(:fixed | :unaffected)
-  db.jobs.row((bug, id)) == was.jobs.row((bug, if is_settled { parent_id } else { id }))
+  if stage_of(was, bug, parent_id) is :fixed | :unaffected {
+    is_direct_copy(db.jobs.row((bug, id)), was.jobs.row((bug, parent_id)))
+  } else {
+    db.jobs.row((bug, id)) == was.jobs.row((bug, id))
+  }
 }
 
 export mutation update(

@@ -77,6 +77,14 @@ pub State is saved_state.Stored {
       tx.keeps_rule("only a lead can change someone else's job", is_lead or only_own_jobs)
     proved require kept_own_jobs
 
+    // This is only checked. A proof would have to know that a removed release's id isn't used
+    // again.
+    leaves_no_copy = jobs.all_changes(before.jobs, ((bug, release_id), was, _) => {
+      was is none or not releases.has(release_id) or not has_copy(after, bug, release_id)
+    })
+
+    tx.guard_rule("no copy outlasts the fix or ruling that it was taken from", leaves_no_copy)
+
     only_added =
       history.all_changes(before.history, (key, was, _) => was is none or not bugs.has(key.0))
     kept_history =
@@ -161,7 +169,7 @@ pub spec fn State.has_recorded_changes(self, since: State) -> Bool {
   }
 }
 
-spec fn State.event_count(self, bug: Int) -> Int { @history.count_in(:under(bug)) }
+pub spec fn State.event_count(self, bug: Int) -> Int { @history.count_in(:under(bug)) }
 
 // Returns the job's engineer, if it's in that stage.
 fn holder(job: Job?, stage: Stage) -> Text? {
@@ -172,5 +180,20 @@ fn holder(job: Job?, stage: Stage) -> Text? {
 fn is_inherited(before: State, after: State, key: (Int, Text)) -> Bool {
   (bug, release_id) = key
   parent_id = after.releases.get(release_id)?.branched_from else return false
-  not before.releases.has(release_id) and after.jobs.get(key) == before.jobs.get((bug, parent_id))
+  not before.releases.has(release_id)
+    and is_direct_copy(after.jobs.get(key), before.jobs.get((bug, parent_id)))
+}
+
+pub fn is_direct_copy(job: Job?, source: Job?) -> Bool {
+  job is some(taken)
+    and source is some(original)
+    and taken.times_copied == original.times_copied + 1
+    and (Job { ..taken, times_copied: original.times_copied }) == original
+}
+
+fn has_copy(db: State, bug: Int, source_id: Text) -> Bool {
+  db.jobs.all().under(bug).to_list().any(((key, job)) => {
+    db.releases.get(key.1) is some(release)
+      and any i, ancestor in release.ancestors { i < job.times_copied and ancestor.id == source_id }
+  })
 }

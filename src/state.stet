@@ -30,7 +30,16 @@ pub type LongText = Text where it.char_count() <= 4_000, "Keep this to 4,000 cha
 pub data ReleaseDetails { name: ReleaseName, kernel: ShortText = "", phones: ShortText = "" }
 
 // `branched_from` is the id of the release whose fixes it started with, which may have gone since.
-pub data Release { details: ReleaseDetails, branched_from: Text? = none }
+// `ancestors` has that one, then its parent, and so on, so that removing one loses no link. It's
+// empty in a branch that was listed before copies were followed.
+pub data Release {
+  details: ReleaseDetails,
+  branched_from: Text? = none,
+  ancestors: List<Ancestor> = [],
+}
+
+// The name is the one that it had when it was branched from, for once it has been removed.
+pub data Ancestor { id: Text, name: Text }
 
 pub data BugDetails {
   title: Title,
@@ -49,7 +58,8 @@ pub data Job {
   engineer_id: Text? = none,
   remark: Remark = "",  // the fix's commit, or the reason for the stage
   since: Moment? = none,
-  revision: Int = 0,  // goes up with each move
+  revision: Int = 0,       // goes up with each move
+  times_copied: Size = 0,  // how many branches it has come down since it last moved
 } where (engineer_id is not none) == (stage is :claimed | :fixed)
 
 // A release goes by the name that it had, so that the history still reads well once it's removed.
@@ -94,6 +104,19 @@ pub fn State.upgrades_touching(self, release_id: Str) -> List<Upgrade> {
 
 pub fn State.job(self, bug: Int, release_id: Text) -> Job {
   @jobs.get((bug, release_id)) else Job {}
+}
+
+// Those of the releases whose jobs are copies of this one, directly or through other branches.
+pub fn State.copies_among(
+  self,
+  releases: Map<Text, Release>,
+  bug: Int,
+  source_id: Text,
+) -> List<Text> {
+  releases.keys().filter(id => {
+    releases[id].ancestors.find_where(it => it.id == source_id) is some(distance)
+      and distance < @job(bug, id).times_copied
+  })
 }
 
 // The bugs that have a saved job in this release.

@@ -34,7 +34,10 @@ table role_of(user_id: Str) -> Role {
 
 // The name of the first rule that the edit breaks.
 fn broken_rule(user_id: Str, make_edit: fn(edit State)) -> Text? {
-  before = sample_state()
+  rule_broken_from(sample_state(), user_id, make_edit)
+}
+
+fn rule_broken_from(before: State, user_id: Str, make_edit: fn(edit State)) -> Text? {
   var after = copy before
   var tx = saved_state.fake_tx(user_id, Moment.epoch(), role_of(user_id).rank())
   make_edit(edit after)
@@ -156,12 +159,32 @@ test "a job can't change without an event in its own bug's history" {
 }
 
 fn branch_with_fix(edit db: State, id: Text, parent_id: Text) {
-  db.releases.put(id, Release { ..named(id), branched_from: parent_id })
-  set_job(edit db, (1, id), held(:fixed, "ann"))
+  ancestors: List<Ancestor> = [Ancestor { id: parent_id, name: parent_id }]
+  db.releases.put(id, Release { ..named(id), branched_from: parent_id, ancestors })
+  set_job(edit db, (1, id), Job { ..held(:fixed, "ann"), times_copied: 1 })
 }
 
 test "only a new branch inherits a fix, and only one that its parent has" {
   expect is_allowed("lead", db => branch_with_fix(edit db, "new", "c"))
   expect not is_allowed("lead", db => branch_with_fix(edit db, "new", "b"))
   expect not is_allowed("lead", db => branch_with_fix(edit db, "a", "c"))
+}
+
+test "an inherited fix is marked as a copy" {
+  expect not is_allowed("lead", db => {
+    branch_with_fix(edit db, "new", "c")
+    db.jobs.put((1, "new"), held(:fixed, "ann"))
+  })
+}
+
+test "no copy outlasts the fix that it was taken from" {
+  var before = sample_state()
+  branch_with_fix(edit before, "new", "c")
+  reopened: List<Text> = each(["c"], ["new"], ["c", "new"])
+  broken = rule_broken_from(before, "ann", db => {
+    for id in reopened { db.jobs.put((1, id), Job {}) }
+    db.history.put((1, "third"), some_event(:edited))
+  })
+
+  expect (broken is none) == reopened.has("new")
 }

@@ -35,7 +35,9 @@ view HistoryEntry(entry: Entry) {
         :moved(_, _, remark) if not remark.is_blank() => <p class="written">{remark}</p>
         else => {}
       }
-      <small class="muted"><RelativeTime at={entry.at} is_past={true}/> " · {locale.date_time(entry.at)}"</small>
+      <small class="muted">
+        <RelativeTime at={entry.at} is_past={true}/> " · {locale.date_time(entry.at)}"
+      </small>
     </div>
   </li>
 }
