@@ -40,7 +40,8 @@ The work:
    exist, and an event to a bug that exists.
 8. A bug's history is only added to, until the bug is deleted. Each change to a job adds to it,
    unless the job is removed with its release.
-9. A move that's allowed, on a job that's still as its caller saw it, is saved.
+9. A move that's allowed, on a job that's still as its caller saw it, is saved. A job that has
+   gained a copy since isn't as they saw it.
 10. Once a fix is reopened or a ruling is taken back, no copy taken from it still stands, and no other
     job has changed. A new fix or ruling never spreads to an existing branch.
 
@@ -48,6 +49,10 @@ The work:
 - A fix or a ruling that a branch inherits is a copy until that job next changes. Copies are followed
   through other branches, even removed ones, whatever the reason for reopening. Reopening a copy
   leaves its parent and its siblings alone. Each copy gets its own event, with the same reason.
+- Reopen and Declare affected name the copies first, and are refused if there's one that they didn't
+  name. Declare affected asks nothing if there are none, and takes no reason.
+- A copy's details name its parent. A parent that has been removed goes by the name that it had when it
+  was branched from.
 - A claimed job still lacks its fix, so its warning stays until it's done.
 - After warnings, jobs go by severity, and then oldest bug first. The grid's rows go the same way,
   with finished bugs last.

@@ -1,9 +1,12 @@
 // What becomes of the fixes and rulings that a branch has inherited.
 import calls { Seen }
-import server/scenarios { kill, start }
+import tasks
+import test_tabs { BrowserTab, css }
+import server/scenarios { kill, start, wait }
+import ../share/work { Stage }
 import ./main { play }
-import ./releases
-import ./team { Team }
+import ./releases { ReleaseDetails }
+import ./team { Team, call_for }
 
 with scenarios
 
@@ -36,6 +39,7 @@ test "a copy takes its own copies with it, and is no longer one once it has move
     expect team.job(1, "Fold").warnings.size == 1
 
     team.fix(team.bo, 1, "Fold")
+    expect team.job(1, "OS 14").version.copies == ["Flip"]
     team.make(team.ann, :reopen, 1, "OS 14")
     expect team.stages(1) == [:open, :fixed, :open, :open] and team.job(1, "Fold").engineer == "bo"
   })
@@ -47,6 +51,7 @@ test "a copy is followed through a branch that has been removed, and after a res
     team.lead.send(Server.releases.remove(Seen.of(team.release("Fold"))))
     kill()
     start([])
+    expect team.job(1, "Fold 2").inherited_from == "Fold (removed)"
     team.make(team.ann, :reopen, 1, "OS 14")
     expect team.stages(1) == [:open, :open]
   })
@@ -66,5 +71,109 @@ test "taking back a ruling takes back its copies, but not a ruling that only loo
     team = ruled_alike()
     for bug in [1, 2] { team.make(team.lead, :declare_affected, bug, "OS 14") }
     expect [1, 2].map(bug => team.job(bug, "Fold").stage) == [:open, :unaffected]
+  })
+}
+
+fn begin(tab: BrowserTab, move: Str, release: Str) {
+  tab.click("More for #1 in {release}")
+  tab.click(move)
+}
+
+test "Reopen names the copies first, and each gets an event with the reason" with test_tabs {
+  play(() => {
+    team = branched_twice()
+    tab = team.ann.open_tab("/bugs/1")
+    expect tab.texts(css(".inherited")) == ["Inherited from OS 14", "Inherited from Fold"]
+    earlier = tab.texts(css(".deed"))
+    begin(tab, "Reopen", "OS 14")
+    expect tab.texts(css("dialog .copies"))
+      == ["This also reopens the fix where it was inherited: Fold, Fold 2."]
+    tab.type("What happened to the fix?", "wrong patch")
+    tab.click("Reopen")
+
+    expect tab.texts(css("td .stage")) == ["Needs fix", "Needs fix", "Needs fix"]
+    expect tab.count(css("td .path")) == 0 and tab.count(css(".inherited")) == 0
+    expect tab.texts(css(".deed"))
+      == ["ann reopened Fold 2", "ann reopened Fold", "ann reopened OS 14"] + earlier
+    expect tab.texts(css(".history .written"))
+      == ["wrong patch", "wrong patch", "wrong patch", "abc123"]
+
+    team.fix(team.ann, 1, "OS 14")
+    tab.reload()
+    expect tab.texts(css("td .stage")) == ["Fixed by you", "Needs fix", "Needs fix"]
+    expect tab.texts(css("td .path")) == ["OS 14 → Fold"]
+    begin(tab, "Reopen", "OS 14")
+    expect tab.is_visible("What happened to the fix?") and tab.count(css(".copies")) == 0
+  })
+}
+
+test "Declare affected names the ruling's copies first" with test_tabs {
+  play(() => {
+    team = ruled_alike()
+    tab = team.lead.open_tab("/")
+    tab.click("#1 in OS 14: Unaffected")
+    for (answer, stage) in [("Cancel", Stage.unaffected), ("Declare affected", Stage.open)] {
+      tab.click("Declare affected: #1 in OS 14")
+      expect tab.is_visible("This also takes back the ruling where it was inherited: Fold.")
+      tab.click(answer)
+      expect team.stages(1) == [stage, :open, stage]
+    }
+  })
+}
+
+test "a branch that's added under the dialog is named before it's reopened" with test_tabs {
+  play(() => {
+    team = branched_twice()
+    tab = team.ann.open_tab("/bugs/1")
+    begin(tab, "Reopen", "OS 14")
+    tab.type("What happened to the fix?", "wrong patch")
+    if each(true, false) {
+      team.branch("Flip", "Fold")
+      wait(1m)
+      tab.click("Reopen")
+    } else {
+      tab.set_network(:late_request(2s))
+      tab.click("Reopen")
+      team.branch("Flip", "Fold")
+      wait(1m)
+      tab.set_network(:ok)
+    }
+
+    expect team.stages(1) == [:fixed, :fixed, :fixed, :fixed]
+    expect tab.has_text(css(".job-dialog"), "inherited: Fold, Fold 2, Flip.")
+    tab.click("Reopen")
+    expect team.stages(1) == [:open, :open, :open, :open]
+  })
+}
+
+test "a late Reopen is still saved if one of the copies that it named has gone" {
+  play(() => {
+    team = branched_twice()
+    late = call_for(:reopen, team.job(1, "OS 14"))
+    team.make(team.lead, :reopen, 1, "Fold 2")
+    team.ann.send(late)
+    expect team.stages(1) == [:open, :open, :open]
+  })
+}
+
+test "a release that's branched just as a fix is reopened never keeps a fix that has gone" {
+  set_time_limit(2m)
+  play(() => {
+    team = branched_twice()
+    reopening = call_for(:reopen, team.job(1, "OS 14"))
+    branching = Server.releases.add(ReleaseDetails { name: "Flip" }, team.release("Fold").id)
+    lead_turn = each(0, 1)
+    simulate(only: [], () => {
+      replies = tasks.map_index(2, turn => {
+        if turn == lead_turn {
+          team.lead.post_call(branching)
+        } else {
+          team.ann.post_call(reopening)
+        }
+      })
+
+      stage = if replies[1 - lead_turn].status() == 200 { Stage.open } else { Stage.fixed }
+      expect team.stages(1) == [stage, stage, stage, stage]
+    })
   })
 }

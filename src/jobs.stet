@@ -15,8 +15,8 @@ pub type Reason = Remark
   where not unicode.trim(it).is_empty(), "Say why, for whoever looks at this next."
 
 // A job as someone saw it. With the revision, a press that arrives late can't undo newer work, even
-// if the job is back in the same stage.
-pub data JobVersion { bug: Int, release_id: Text, revision: Int }
+// if the job is back in the same stage. `copies` names the releases that were said to go with it.
+pub data JobVersion { bug: Int, release_id: Text, revision: Int, copies: List<Text> = [] }
 
 pub JobVersion is fields.Fields
 
@@ -80,7 +80,7 @@ fn make_move(edit db: State, edit tx: Tx, seen: Seen<JobVersion>, move: Move, re
 
   // This comes first, since its refusal can say who got there sooner.
   was = access.job_to_move(db, actor, bug, release_id, move)
-  seen.check_unchanged(JobVersion { bug, release_id, revision: was.revision })
+  seen.check_unchanged(JobVersion { ..seen.value, revision: was.revision })
   save_move(edit db, edit tx, actor, (bug, release_id), move, remark)
 }
 
@@ -89,8 +89,16 @@ fn undo(edit db: State, edit tx: Tx, seen: Seen<JobVersion>, move: Move, remark:
   JobVersion { bug, release_id, .. } = seen.value
   actor = access.actor(tx)
   source = access.job(db, actor, bug, release_id)
-  copies = db.copies_among(access.releases(db, actor), bug, release_id)
+  releases = access.releases(db, actor)
+  copies = db.copies_among(releases, bug, release_id)
   make_move(edit db, edit tx, seen, move, remark)
+
+  // A copy that has gone since does no harm, but one that wasn't named would be lost unseen.
+  names = copies.map(id => Text(releases[id].details.name))
+  if not names.all(name => seen.value.copies.has(name)) {
+    seen.check_unchanged(JobVersion { ..seen.value, copies: names })
+  }
+
   for done, id in copies {
     invariant are_made(old db, db, old tx, bug, [release_id] + copies[..done], move, remark)
     invariant db.has_recorded_changes(old db)

@@ -25,6 +25,7 @@ pub data Model {
   upgrades: List<(Text, Text)> = [("A", "B"), ("B", "C")],
   bugs: Map<Int, PlainBug> = Map(),
   bugs_filed: Int = 0,
+  parents_then: Map<Text, Text> = Map(),  // what each branch's parent was called at the time
 }
 
 // ## Jobs
@@ -50,6 +51,11 @@ fn PlainBug.is_copy(self, release: Text, of: Text) -> Bool {
 // The releases whose jobs were copied from that one's, directly or not.
 pub fn Model.copies(self, number: Int, release: Text) -> List<Text> {
   @releases.filter(it => @bugs[number].is_copy(it, release))
+}
+
+pub fn Model.inherited_from(self, number: Int, release: Text) -> Text? {
+  parent = try @bugs[number].copied_from.get(release)
+  if @releases.has(parent) { parent } else { "{@parents_then[release]} (removed)" }
 }
 
 // Returns whether the move is allowed.
@@ -110,6 +116,7 @@ pub fn Model.regrade(edit self, number: Int, severity: Severity) {
 
 pub fn Model.add_release(edit self, name: Text, branched_from: Text?) {
   @releases.push(name)
+  if branched_from is some(parent) { @parents_then[name] = parent }
   for _, edit bug in @bugs {
     bug.jobs[name] = PlainJob {}
     parent = branched_from else continue
@@ -123,6 +130,7 @@ pub fn Model.add_release(edit self, name: Text, branched_from: Text?) {
 
 pub fn Model.rename(edit self, was: Text, now: Text) {
   @releases = @releases.map(it => renamed(it, was, now))
+  if @parents_then.swap_remove(was) is some(parent) { @parents_then[now] = parent }
   @upgrades = @upgrades.map(it => (renamed(it.0, was, now), renamed(it.1, was, now)))
   for _, edit bug in @bugs {
     bug.jobs[now] = bug.jobs.swap_remove(was) else panic("no such release")

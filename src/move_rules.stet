@@ -20,10 +20,18 @@ pub spec fn is_allowed(db: State, tx: Tx, seen: JobVersion, move: Move) -> Bool 
       :pick_up => job.stage is :open
       :mark_done => job.stage is :claimed and is_own
       :give_back => job.stage is :claimed and (is_own or is_lead)
-      :reopen => job.stage is :fixed and (is_own or is_lead)
+      :reopen => job.stage is :fixed and (is_own or is_lead) and names_each_copy(db, seen)
       :declare_unaffected => is_lead and job.stage is :open | :claimed
-      :declare_affected => is_lead and job.stage is :unaffected
+      :declare_affected => is_lead and job.stage is :unaffected and names_each_copy(db, seen)
     }
+}
+
+spec fn names_each_copy(db: State, seen: JobVersion) -> Bool {
+  every id: Text {
+    if is_copy(db, seen.bug, id, seen.release_id) {
+      db.releases.row(id) is some(release) and seen.copies.has(release.details.name)
+    }
+  }
 }
 
 // The move is saved and in the history, and nothing else has changed.

@@ -20,6 +20,7 @@ pub data Job {
   engineer: Text?,
   remark: Text,
   since: Moment?,
+  inherited_from: Text?,  // the parent's name, while this is a copy of its job
   is_mine: Bool,
   moves: List<Move>,  // those that the viewer may make
   warnings: List<Warning>,
@@ -114,13 +115,15 @@ pub fn Survey.job(self, bug: Int, release_id: Text) -> Job {
   claim is_true_job(@finder.db, result)
 
   saved = access.job(@finder.db, @viewer, bug, release_id)
+  copies = if saved.stage.lacks_fix() { [] } else { @copy_names(bug, release_id) }
   Job {
-    version: JobVersion { bug, release_id, revision: saved.revision },
+    version: JobVersion { bug, release_id, revision: saved.revision, copies },
     release: @name_of(release_id),
     stage: saved.stage,
     engineer: saved.engineer_id.map(id => Text(account.name_of(@finder.db, id))),
     remark: saved.remark,
     since: saved.since,
+    inherited_from: if saved.times_copied > 0 { @parent_name(release_id) } else { none },
     is_mine: saved.engineer_id == @viewer.id,
     moves: access.moves(@viewer, saved),
     warnings: @finder.warnings(bug, release_id).map(path => @named(path)),
@@ -131,6 +134,15 @@ pub fn Survey.named(self, path: UpgradePath) -> Warning {
   claim names_path(@finder.db, result, path)
 
   Warning { stops: path.stops.map(id => @name_of(id)) }
+}
+
+fn Survey.copy_names(self, bug: Int, release_id: Text) -> List<Text> {
+  @finder.db.copies_among(@releases, bug, release_id).map(id => @name_of(id))
+}
+
+fn Survey.parent_name(self, release_id: Text) -> Text {
+  parent = @releases[release_id].ancestors[0]
+  if @releases.has(parent.id) { @name_of(parent.id) } else { "{parent.name} (removed)" }
 }
 
 fn Survey.name_of(self, release_id: Text) -> Text { @releases[release_id].details.name }

@@ -1,6 +1,7 @@
 // The buttons for the moves that the server says this person may make on a job.
 import calls { Seen }
 import icons { Icon }
+import widgets/dialog
 import widgets/menus
 import ../../share/work { Move }
 import ../../src/board { Job }
@@ -22,7 +23,15 @@ pub view JobActions(job: Job, is_compact: Bool = true, on.asking: Bool) {
     match move {
       :pick_up => await Server.jobs.pick_up(@decision.seen)
       :give_back => await Server.jobs.give_back(@decision.seen)
-      :declare_affected => await Server.jobs.declare_affected(@decision.seen)
+      :declare_affected => {
+        is_sure = job.version.copies.is_empty()
+          or await dialog.confirm(
+            "{move.label}: {@name}?",
+            detail: "This also takes back the ruling where it was inherited: {job.version.copies.join(", ")}.",
+            accept: move.label,
+          )
+        if is_sure { await Server.jobs.declare_affected(@decision.seen) }
+      }
       :mark_done | :reopen | :declare_unaffected => {
         @asking = move
         on.asking(true)
@@ -108,6 +117,11 @@ view RemarkDialog(move: Move, name: Str, seen: Seen<JobVersion>, on.close) {
       }
     >
       <h2>"{move.label}: {name}"</h2>
+      if not seen.value.copies.is_empty() {
+        <p class="alert copies">
+          "This also reopens the fix where it was inherited: {seen.value.copies.join(", ")}."
+        </p>
+      }
       <Field label={question(move)} name="remark" autocomplete="off" autofocus/>
       <footer>
         <button type="button" on.click={on.close()}>"Cancel"</button>

@@ -71,7 +71,8 @@ pub view WarningPath(warning: Warning) {
   </span>
 }
 
-// A job's warnings, shortest first, and what was said when it last moved.
+// A job's warnings, shortest first, what was said when it last moved, and where it was inherited
+// from.
 pub view JobFacts(job: Job) {
   <div class="facts">
     for i, warning in job.warnings.sorted_by(it => it.stops.size) key i {
@@ -79,6 +80,9 @@ pub view JobFacts(job: Job) {
     }
     if not job.remark.is_blank() {
       if job.stage is :fixed { <code>{job.remark}</code> } else { <span>{job.remark}</span> }
+    }
+    if job.inherited_from is some(parent) {
+      <span class="inherited">"Inherited from {parent}"</span>
     }
     if job.since is some(since) {
       <small class="muted"><RelativeTime at={since} is_past={true}/></small>
