@@ -48,7 +48,7 @@ test "a copy takes its own copies with it, and is no longer one once it has move
 test "a copy is followed through a branch that has been removed, and after a restart" {
   play(() => {
     team = branched_twice()
-    team.lead.send(Server.releases.remove(Seen.of(team.release("Fold"))))
+    team.remove("Fold")
     kill()
     start([])
     expect team.job(1, "Fold 2").inherited_from == "Fold (removed)"

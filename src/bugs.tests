@@ -12,7 +12,7 @@ test "a bug affects every release that the lead hasn't ruled out, even a later o
     bug = team.file("Leak", unaffected: ["B", "D"])
     _ = add_release(team.lead, "E")
     expect team.stages(bug) == [:open, :unaffected, :open, :unaffected, :open]
-    team.lead.send(Server.releases.remove(Seen.of(team.release("B"))))
+    team.remove("B")
     expect team.stages(bug) == [:open, :open, :unaffected, :open]
   })
 }

@@ -118,7 +118,7 @@ fn Both.rename(edit self, was: Text) {
 }
 
 fn Both.remove(edit self, release: Text) {
-  @team.lead.send(Server.releases.remove(Seen.of(@team.release(release))))
+  @team.remove(release)
   @model.remove_release(release)
 }
 

@@ -5,7 +5,6 @@ import server/scenarios { wait }
 import ../share/work { Move }
 import ./bugs { BugDetails }
 import ./main { play }
-import ./releases
 import ./team { Team }
 
 with scenarios, test_tabs
@@ -46,7 +45,7 @@ test "a job's dialog outlasts its release or its bug, and says which has gone" {
     tab = team.ann.open_tab("/jobs")
     tab.click("Mark done: #4 in A")
     (removing, refusal) = each(
-      (Server.releases.remove(Seen.of(team.release("A"))), "That release has been removed."),
+      (team.removal("A"), "That release has been removed."),
       (
         Server.bugs.remove(4, Seen.of(BugDetails { title: "Root", severity: :critical })),
         "There's no bug #4. It may have been deleted.",

@@ -4,7 +4,6 @@ import ./account { joined }
 import ./main { play }
 import ./people { invited }
 import ./team { Team, call_for }
-import ./releases
 import ./board
 
 with scenarios
@@ -97,7 +96,7 @@ test "a refusal says what stands in the way" {
       and e.message == "Only the lead can say whether a release is affected."
     expect team.make(joined("mal"), :pick_up, bug, "B") fails e and e.message.contains("let you in")
 
-    team.lead.send(Server.releases.remove(Seen.of(team.release("D"))))
+    team.remove("D")
     expect team.bo.send(call_for(:pick_up, in_d)) fails e
       and e.message == "That release has been removed."
   })

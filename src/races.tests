@@ -7,7 +7,6 @@ import ./bugs { BugDetails }
 import ./grid
 import ./main { play }
 import ./people { id_of }
-import ./releases
 import ./team { Team, call_for }
 
 with scenarios
@@ -44,10 +43,8 @@ test "a job that's claimed as its bug or release goes is either removed too, or 
     team = Team()
     bug = team.file("Leak")
     claiming = call_for(:pick_up, team.job(bug, "A"))
-    removing = each(
-      Server.bugs.remove(bug, Seen.of(BugDetails { title: "Leak" })),
-      Server.releases.remove(Seen.of(team.release("A"))),
-    )
+    removing =
+      each(Server.bugs.remove(bug, Seen.of(BugDetails { title: "Leak" })), team.removal("A"))
     lead_turn = each(0, 1)
     simulate(only: [], () => {
       replies = tasks.map_index(2, turn => {

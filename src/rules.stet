@@ -91,9 +91,11 @@ pub State is saved_state.Stored {
       tx.keeps_rule("a bug's history is only added to, until the bug is deleted", only_added)
     proved require kept_history
 
-    is_recorded = jobs.all_changes(before.jobs, ((bug, release_id), _, _) => {
+    // Only a job that nobody had claimed, fixed or ruled on can go with its release unrecorded.
+    is_recorded = jobs.all_changes(before.jobs, ((bug, release_id), was, _) => {
       history.count_under(bug) > before.history.count_under(bug)
-        or not (bugs.has(bug) and releases.has(release_id))
+        or not bugs.has(bug)
+        or (was?.stage == :open and not releases.has(release_id))
     })
 
     kept_record = tx.keeps_rule("a change to a job adds to its bug's history", is_recorded)

@@ -188,3 +188,16 @@ test "no copy outlasts the fix that it was taken from" {
 
   expect (broken is none) == reopened.has("new")
 }
+
+test "a claim, a fix or a ruling can't go with its release unrecorded" {
+  (id, is_recorded) = (each("a", "b", "c", "d"), each(false, true))
+  var before = sample_state()
+  before.upgrades.clear()
+  before.jobs.put((1, "a"), Job { revision: 2 })
+  broken = rule_broken_from(before, "lead", db => {
+    if is_recorded { set_job(edit db, (1, id), none) } else { db.jobs.remove((1, id)) }
+    db.releases.remove(id)
+  })
+
+  expect (broken is none) == (is_recorded or id == "a")
+}

@@ -35,6 +35,13 @@ pub fn Team.branch(self, name: Str, from: Str) {
   _ = @lead.send(Server.releases.add(ReleaseDetails { name }, @release(from).id))
 }
 
+// The call that confirms the question about removing a release, if that's asked now.
+pub fn Team.removal(self, name: Str) -> ExportCall<()> {
+  Server.releases.remove(Seen.of(@release(name)))
+}
+
+pub fn Team.remove(self, name: Str) { @lead.send(@removal(name)) }
+
 pub fn Team.allow(self, from: Str, to: Str) {
   @lead.send(Server.upgrades.allow(@release(from).id, @release(to).id))
 }

@@ -4,7 +4,6 @@ import ./main { play }
 import ./team { Team }
 import ./board
 import ./upgrades
-import ./releases
 
 with scenarios
 
@@ -60,7 +59,7 @@ test "warnings follow changes to the upgrades, and go round a loop" {
     expect warned(team, bug) == ["CA", "CAB"]
     team.lead.send(Server.upgrades.withdraw(team.release("A").id, team.release("B").id))
     expect warned(team, bug) == ["CA"]
-    team.lead.send(Server.releases.remove(Seen.of(team.release("C"))))
+    team.remove("C")
     expect warned(team, bug).is_empty()
   })
 }
