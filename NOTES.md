@@ -13,9 +13,6 @@
   person's name as it is today. So an engineer who renames themselves "Team lead" appears as that in
   all they ever did, even once they're set back to waiting. Instead, only a lead could rename people,
   or a name that's in use could be refused.
-- **Should a release be retired, and not removed?** Removing one deletes its fixes, even those made
-  since the lead's screen was drawn, and no history says so. The warnings that start there or pass
-  through it end, though phones may still run it. A retired release could keep them, and take no jobs.
 - **Should the team's notes have a limit?** They have none, and a bug's screen loads its whole
   history. 10,000 notes of the greatest length make that 41 MB, and only deleting the bug removes them.
 
@@ -39,11 +36,13 @@ The work:
 7. An upgrade joins two different releases that exist, a job belongs to a bug and a release that
    exist, and an event to a bug that exists.
 8. A bug's history is only added to, until the bug is deleted. Each change to a job adds to it,
-   unless the job is removed with its release.
+   unless the job is open and goes with its release.
 9. A move that's allowed, on a job that's still as its caller saw it, is saved. A job that has
    gained a copy since isn't as they saw it.
 10. Once a fix is reopened or a ruling is taken back, no copy taken from it still stands, and no other
     job has changed. A new fix or ruling never spreads to an existing branch.
+11. No claim, fix or ruling goes with its release unless the lead was asked after it was made, and its
+    bug's history says so: who removed which release, and what the job's stage was.
 
 ## Other rules that you'd notice
 - A fix or a ruling that a branch inherits is a copy until that job next changes. Copies are followed
@@ -69,6 +68,9 @@ The work:
 - When someone is disabled or set back to waiting, their claimed jobs become free, and their fixes stay.
 - Removing a release removes its jobs and upgrades. If A upgraded to C only by way of B, removing B
   ends the warnings from A to C, until the lead allows that upgrade directly.
+- The question before a removal counts the release's fixes (inherited ones too), its claimed jobs, and
+  the jobs elsewhere that have a warning and would be left with none. If any of its jobs has moved
+  since, or its details, its own upgrades or a figure has changed, the lead is asked again.
 - Two releases can't have names that differ only in case, by extra spaces, in the kind of space, or by
   invisible characters.
 - A deleted bug's number isn't used again.

@@ -28,8 +28,9 @@ pub fn viewer(user: User) -> Teammate { teammate(user.id, user.role) }
 pub fn actor(tx: Tx) -> Teammate { teammate(tx.user_id, tx.role) }
 
 // The caller of a mutation that's only for leads. `deed` ends the refusal's sentence.
-pub fn lead(tx: Tx, deed: Str) -> Teammate {
-  caller = actor(tx)
+pub fn lead(tx: Tx, deed: Str) -> Teammate { only_lead(actor(tx), deed) }
+
+pub fn only_lead(take caller: Teammate, deed: Str) -> Teammate {
   if not caller.is_lead { fail calls.forbidden("Only the lead can {deed}.") }
   caller
 }

@@ -10,6 +10,7 @@ import ./model { Model, Who }
 import ./model_screens { check_filters, check_screens }
 import ./people { id_of }
 import ./releases { ReleaseDetails }
+import ./removals
 import ./team { Team, remark_for }
 import ./upgrades
 
@@ -172,7 +173,14 @@ fn Both.step_for(self, branching: Branching) -> Step {
   }
 }
 
-fn Both.check(self, viewer: Who) { check_screens(@model, viewer, @person(viewer)) }
+fn Both.check(self, viewer: Who) {
+  check_screens(@model, viewer, @person(viewer))
+  for release in @team.lead.send(Server.releases.list()) {
+    asked = @team.lead.send(Server.removals.question(release.id))
+    expect (asked.fixes, asked.claimed, asked.unwarned)
+      == @model.removal_figures(release.details.name)
+  }
+}
 
 // So that even the first step has warnings, claims and rulings to disturb.
 const opening: List<Step> = [

@@ -148,7 +148,24 @@ fn renamed(name: Text, was: Text, now: Text) -> Text {
 pub fn Model.remove_release(edit self, name: Text) {
   @releases.retain(it => it != name)
   @upgrades.retain(it => it.0 != name and it.1 != name)
-  for _, edit bug in @bugs { bug.jobs.retain((release, _) => release != name) }
+  for _, edit bug in @bugs {
+    job = bug.jobs.swap_remove(name) else panic("no such release")
+    if job.stage is :claimed | :fixed | :unaffected {
+      bug.history.push((:lead, :removed(name, job.stage)))
+    }
+  }
+}
+
+// Its fixes, its claimed jobs, and the jobs elsewhere that removing it would leave with no warning.
+pub fn Model.removal_figures(self, name: Text) -> (Int, Int, Int) {
+  var after = copy self
+  after.remove_release(name)
+  stages = @bugs.map((_, bug) => bug.jobs[name].stage)
+  unwarned = @bugs.keys().sum(bug => after.releases.count(release => {
+    @at_risk(bug, release).size > 0 and after.at_risk(bug, release).size == 0
+  }))
+
+  (stages.count(it => it is :fixed), stages.count(it => it is :claimed), unwarned)
 }
 
 // ## Warnings

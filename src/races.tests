@@ -37,14 +37,13 @@ test "someone who claims a job as they're put off the team doesn't keep it" {
   })
 }
 
-test "a job that's claimed as its bug or release goes is either removed too, or refused" {
+test "a job that's claimed as its bug goes is either removed too, or refused" {
   set_time_limit(2m)
   play(() => {
     team = Team()
     bug = team.file("Leak")
     claiming = call_for(:pick_up, team.job(bug, "A"))
-    removing =
-      each(Server.bugs.remove(bug, Seen.of(BugDetails { title: "Leak" })), team.removal("A"))
+    removing = Server.bugs.remove(bug, Seen.of(BugDetails { title: "Leak" }))
     lead_turn = each(0, 1)
     simulate(only: [], () => {
       replies = tasks.map_index(2, turn => {
@@ -53,6 +52,29 @@ test "a job that's claimed as its bug or release goes is either removed too, or 
 
       expect replies[lead_turn].status() == 200 and replies[1 - lead_turn].status() is 200 | 404
       expect team.ann.send(Server.grid.overview(Query {})).totals.mine == 0
+    })
+  })
+}
+
+test "of a claim and the removal of its release, just the first is saved" {
+  set_time_limit(2m)
+  play(() => {
+    team = Team()
+    bug = team.file("Leak")
+    (claiming, removing) = (call_for(:pick_up, team.job(bug, "A")), team.removal("A"))
+    lead_turn = each(0, 1)
+    simulate(only: [], () => {
+      replies = tasks.map_index(2, turn => {
+        if turn == lead_turn { team.lead.post_call(removing) } else { team.ann.post_call(claiming) }
+      })
+
+      (removal, pick_up) = (replies[lead_turn], replies[1 - lead_turn])
+      if removal.status() == 200 {
+        expect pick_up.status() == 404 and team.stages(bug) == [:open, :open, :open]
+      } else {
+        expect removal.contains("changed_elsewhere") and pick_up.status() == 200
+        expect team.stages(bug) == [:claimed, :open, :open, :open]
+      }
     })
   })
 }

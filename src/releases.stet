@@ -1,5 +1,5 @@
 // The releases that the team maintains.
-import calls { Edit, Seen }
+import calls { Edit }
 import graph
 import unicode
 import server/backend { Tx, User }
@@ -15,7 +15,7 @@ pub type ReleaseDetails = state.ReleaseDetails
 // `upgrades_to` has the ids of the releases that are one upgrade away.
 pub data Release { key id: Text, details: ReleaseDetails, upgrades_to: List<Text> }
 
-fn shown(db: State, viewer: Teammate, id: Str) -> Release {
+pub fn shown(db: State, viewer: Teammate, id: Str) -> Release {
   Release {
     id,
     details: access.release(db, viewer, id).details,
@@ -134,15 +134,6 @@ export mutation update(
   check_name(db, lead, id, details.name)
   db.releases.put(id, state.Release { ..saved, details })
   details
-}
-
-export mutation remove(edit db: State, edit tx: Tx, seen: Seen<Release>) {
-  lead = access.lead(tx, "remove a release")
-  id = seen.value.id
-  seen.check_unchanged(shown(db, lead, id))
-  for upgrade in db.upgrades_touching(id) { db.upgrades.remove(upgrade) }
-  for bug in db.bugs_touching(id) { db.jobs.remove((bug, id)) }
-  db.releases.remove(id)
 }
 
 // A warning names its releases, so two that looked alike would make it useless.

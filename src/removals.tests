@@ -1,11 +1,10 @@
-// What the lead is asked before a release is removed, and what's left of its work afterward.
-import calls { Seen }
 import test_tabs { BrowserTab, css }
 import server/scenarios { wait }
 import ../share/work { Move }
 import ./bugs { BugDetails }
+import ./history
 import ./main { play }
-import ./releases
+import ./removals
 import ./team { Team }
 
 with scenarios, test_tabs
@@ -69,5 +68,64 @@ test "so does a ruling that's made as a bug is filed, even if another is deleted
     team.lead.send(Server.bugs.remove(deleted, Seen.of(BugDetails { title: "Leak" })))
     _ = team.file("Hang", unaffected: ["D"])
     expect team.lead.send(late) fails e and e.code == "changed_elsewhere"
+  })
+}
+
+test "the lead is asked again with fresh figures, and each bug that had work there says so" {
+  play(() => {
+    team = Team()
+    bugs = ["One", "Two", "Three", "Four"].map(title => team.file(title))
+    team.fix(team.ann, 1, "A")
+    team.fix(team.ann, 2, "B")
+    team.make(team.bo, :pick_up, 3, "B")
+    tab = ask_to_remove(team, "B")
+    expect tab.has_text(css("dialog"), "It has 1 fix and 1 claimed job,")
+    expect tab.has_text(css("dialog"), " 2 jobs in other releases would be left with no warning.")
+
+    team.make(team.bo, :mark_done, 3, "B")
+    earlier = bugs.map(bug => team.ann.send(Server.history.of_bug(bug)))
+    wait(each(0s, 1m))
+    tab.click("Remove release")
+    expect team.stages(3) == [:open, :fixed, :open, :open]
+    expect tab.has_text(css("dialog"), "Nothing was removed")
+    expect tab.has_text(css("dialog"), "It has 2 fixes and 0 claimed jobs,")
+    expect tab.has_text(css("dialog"), " 3 jobs in other releases would be left with no warning.")
+
+    tab.click("Remove release")
+    expect tab.texts(css(".release h3")).sorted() == ["A", "C", "D"]
+      and tab.count(css("dialog")) == 0
+    for i, bug in bugs {
+      entries = team.ann.send(Server.history.of_bug(bug))
+      gained = if bug is 2 | 3 { 1 } else { 0 }
+      expect entries[gained..] == earlier[i]
+      for entry in entries[..gained] {
+        expect entry.author == "Team lead" and entry.deed == :removed("B", :fixed)
+      }
+    }
+  })
+}
+
+test "the lead is also asked again if work elsewhere has changed a figure, and can then decline" {
+  play(() => {
+    team = Team()
+    bug = team.file("Leak")
+    tab = ask_to_remove(team, "B")
+    team.fix(team.ann, bug, "A")
+    tab.click("Remove release")
+    expect tab.has_text(css("dialog"), " 1 job in other releases would be left with no warning.")
+    tab.click("Cancel")
+    expect team.stages(bug).size == 4 and tab.count(css("dialog")) == 0
+  })
+}
+
+test "a double click doesn't answer the second question too" {
+  play(() => {
+    team = Team()
+    bug = team.file("Leak")
+    tab = ask_to_remove(team, "D")
+    team.fix(team.ann, bug, "D")
+    tab.double_click("Remove release")
+    expect team.stages(bug) == [:open, :open, :open, :fixed]
+    expect tab.has_text(css("dialog"), "It has 1 fix and 0 claimed jobs,")
   })
 }

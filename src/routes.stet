@@ -12,6 +12,7 @@ import ./jobs
 import ./people
 import ./queue
 import ./releases
+import ./removals
 import ./reset
 import ./state { database }
 import ./upgrades
@@ -35,6 +36,7 @@ pub fn add(edit router: backend.Router) {
   people.add_routes(edit router)
   queue.add_routes(edit router)
   releases.add_routes(edit router)
+  removals.add_routes(edit router)
   reset.add_routes(edit router)
   upgrades.add_routes(edit router)
   backend.add_sign_out(edit router, database)

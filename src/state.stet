@@ -69,6 +69,7 @@ pub type Deed =
   | noted(note: Text)
   | moved(move: Move, release: Text, remark: Text)
   | branched(release: Text, parent: Text, stage: Stage)
+  | removed(release: Text, stage: Stage)
 
 pub data Event { author_id: Text, at: Moment, deed: Deed }
 

@@ -8,6 +8,7 @@ import ./bugs { BugDetails }
 import ./jobs
 import ./people { invited }
 import ./releases { ReleaseDetails, add_release }
+import ./removals
 import ./upgrades
 
 pub data Team { lead: TestClient, ann: TestClient, bo: TestClient }
@@ -37,7 +38,7 @@ pub fn Team.branch(self, name: Str, from: Str) {
 
 // The call that confirms the question about removing a release, if that's asked now.
 pub fn Team.removal(self, name: Str) -> ExportCall<()> {
-  Server.releases.remove(Seen.of(@release(name)))
+  Server.removals.confirm(Seen.of(@lead.send(Server.removals.question(@release(name).id))))
 }
 
 pub fn Team.remove(self, name: Str) { @lead.send(@removal(name)) }

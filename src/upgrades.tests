@@ -5,6 +5,7 @@ import ./account { signed_in }
 import ./main { play }
 import ./people { invited }
 import ./releases { add_release }
+import ./removals
 
 with scenarios
 
@@ -34,7 +35,7 @@ test "an upgrade needs two releases, and goes when either of them does" {
     lead.send(Server.upgrades.allow(b, c))
     lead.send(Server.upgrades.allow(a, c))
 
-    lead.send(Server.releases.remove(Seen.of(lead.send(Server.releases.list())[1])))
+    lead.send(Server.removals.confirm(Seen.of(lead.send(Server.removals.question(b)))))
     left = lead.send(Server.releases.list())
     expect left[0].upgrades_to == [c] and left[1].upgrades_to.is_empty()
     expect lead.send(Server.upgrades.allow(a, b)) fails e

@@ -72,6 +72,18 @@ pub fn Finder.is_warned(self, bug: Int, release_id: Text) -> Bool {
     and @paths_to[release_id].any(path => @starts_fixed(bug, path))
 }
 
+// How many of those bugs' jobs in other releases have a warning, and would have none if this one
+// went.
+pub fn Finder.count_unwarned_without(self, gone: Text, bugs: [Int]) -> Int {
+  others = @db.releases.all().keys().filter(id => id != gone)
+  upgrades = @db.upgrades.all().keys().filter(((from, to)) => from != gone and to != gone)
+  detours = upgrade_paths.all(others, upgrades)
+  others.sum(id => {
+    paths = detours.filter(path => path.to == id)
+    bugs.count(bug => @is_warned(bug, id) and not paths.any(path => @starts_fixed(bug, path)))
+  })
+}
+
 pub fn Finder.starts_fixed(self, bug: Int, path: UpgradePath) -> Bool {
   @db.job(bug, path.from).stage is :fixed
 }

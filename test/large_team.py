@@ -67,7 +67,9 @@ def check(lead, ids):
 
     lead.timed("releases/add", {"details": {"name": "Branch"}, "branched_from": ids[0]})
     assert lead.call("grid/overview", {"query": {}})["totals"]["fixed"] == 2 * BUGS
-    lead.timed("releases/remove", {"seen": lead.call("releases/list", {})[0]})
+    question = lead.timed("removals/question", {"id": ids[0]})
+    assert (question["fixes"], question["claimed"], question["unwarned"]) == (BUGS, 0, warned)
+    lead.timed("removals/confirm", {"seen": question})
     assert lead.timed("grid/overview", {"query": {}})["totals"]["warned"] == 0
 
 
@@ -130,6 +132,10 @@ def check_any_upgrades(lead, fixed, broken):
         assert lead.timed("queue/page", {"query": {}})["total"] == BUGS * len(broken)
         hazards = lead.timed("hazards/report", {})["hazards"]
         assert [len(hazard["lost"]) for hazard in hazards] == [BUGS] * len(risky)
+        rest = [upgrade for upgrade in upgrades if fixed[-1] not in upgrade]
+        still = {to for at in fixed[:-1] for to in reached_from(at, rest) if to in broken}
+        question = lead.timed("removals/question", {"id": fixed[-1]})
+        assert question["unwarned"] == warned - BUGS * len(still)
         jobs = lead.call("board/bug", {"number": BUGS})["jobs"]
         assert sum(len(job["warnings"]) for job in jobs) == len(risky)
 

@@ -48,6 +48,7 @@ fn describe(deed: Deed) -> Text {
     :edited => "edited this bug"
     :noted(_) => "wrote"
     :branched(release, parent, stage) => "branched {release} from {parent}, already {stage.name}"
+    :removed(release, stage) => "removed {release}, where this was {stage.name}"
     :moved(:pick_up, release, _) => "claimed {release}"
     :moved(:mark_done, release, _) => "fixed {release}"
     :moved(:give_back, release, _) => "unclaimed {release}"

@@ -1,11 +1,12 @@
 // The releases that the team maintains. Only a lead gets the controls that change them.
-import calls
+import calls { Seen }
 import icons { Icon }
 import widgets/dialog
 import widgets/menus
 import ../../src/account
 import ../../src/hazards
 import ../../src/releases { Release }
+import ../../src/removals { Question }
 import ./hazard_report { HazardList, HazardMap }
 import ./layout { Shell }
 import ./release_forms { NewReleaseDialog, ReleaseEditor }
@@ -73,19 +74,31 @@ view ReleaseCard(release: Release, all: List<Release>, may_change: Bool) {
 }
 
 view ReleaseMenu(release: Release) {
-  live decision = calls.deciding_on(release)
   var is_editing = false
 
   action remove() {
     skip if running
 
-    is_sure = await dialog.confirm(
-      "Remove {release.details.name}?",
-      detail: "Its upgrades and jobs go with it, and so do the warnings that depend on them. This can't be undone.",
-      accept: "Remove release",
-      is_destructive: true,
-    )
-    if is_sure { await Server.releases.remove(@decision.seen) }
+    var preface = ""
+    loop {
+      question = await Server.removals.question(release.id)
+      is_sure = await dialog.confirm(
+        "Remove {question.release.details.name}?",
+        detail: preface + consequences(question),
+        accept: "Remove release",
+        is_destructive: true,
+      )
+      if not is_sure { return }
+
+      // allow(unchecked-edit): The question is never refreshed while it's up.
+      await Server.removals.confirm(Seen.of(question)) catch e {
+        if e.code != "changed_elsewhere" { fail e }
+        preface = "Nothing was removed, since the work changed while you were being asked. "
+        continue
+      }
+
+      return
+    }
   }
 
   <menus.Menu class="ghost icon small end" aria-label="Change {release.details.name}">
@@ -96,4 +109,12 @@ view ReleaseMenu(release: Release) {
   if @is_editing {
     <ReleaseEditor release={release} on.close={@is_editing = false}/>
   }
+}
+
+fn consequences(question: Question) -> Text {
+  fixes = question.fixes.with_noun("fix", "fixes")
+  claimed = question.claimed.with_noun("claimed job", "claimed jobs")
+  unwarned = question.unwarned.with_noun("job", "jobs")
+  "It has {fixes} and {claimed}, which go with it, as do its rulings and upgrades. "
+    + "{unwarned} in other releases would be left with no warning. This can't be undone."
 }
