@@ -1,3 +1,4 @@
+import calls { Edit }
 import test_tabs { open_tab }
 import server/scenarios { TestClient, anonymous, becomes_true, checkpoint }
 import ./account { joined, mailed_code, signed_in }
@@ -82,5 +83,15 @@ test "someone who leaves gives up their jobs, and their fixes stay" with scenari
     )
     expect team.job(4, "A").stage is :open
     expect team.stages(2) == [:fixed, :open, :claimed, :open]
+  })
+}
+
+test "an engineer can't sign her work as the lead" with scenarios {
+  play(() => {
+    team = Team()
+    team.fix(team.ann, team.file("Leak"), "A")
+    expect team.ann.send(Server.account.rename(Edit.of("ann", "Team lead"))) fails e
+      and e.kind is :forbidden
+    expect team.job(1, "A").engineer == "ann"
   })
 }
