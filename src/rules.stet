@@ -12,8 +12,10 @@ pub State is saved_state.Stored {
     State { names, releases, upgrades, bugs, last_bug: _, jobs, history } = after
     is_lead = roles.is_lead(tx.role)
 
-    only_own_name = names.all_changes(before.names, (user_id, _, _) => user_id == tx.user_id)
-    kept_names = tx.keeps_rule("only a lead can set someone else's name", is_lead or only_own_name)
+    // Someone who joins has no name yet, and chooses their own.
+    is_joining =
+      names.all_changes(before.names, (user_id, was, _) => was is none and user_id == tx.user_id)
+    kept_names = tx.keeps_rule("only a lead changes anyone's name", is_lead or is_joining)
     proved require kept_names
 
     is_same_plan = releases.all_changes(before.releases, (_, _, _) => false)

@@ -55,9 +55,19 @@ fn set_job(edit db: State, key: (Int, Text), job: Job?) {
   db.history.put((key.0, "second"), some_event(:edited))
 }
 
-test "only a lead can set someone else's name" {
+test "someone who has no name gets one from themselves or a lead" {
   expect is_allowed(each("ann", "lead"), db => db.names.put("ann", "Ann"))
   expect not is_allowed("bo", db => db.names.put("ann", "Ann"))
+}
+
+test "only a lead changes or removes anyone's name" {
+  (user_id, whose) = (each("lead", "ann", "stranger"), each("lead", "ann", "stranger"))
+  var before = sample_state()
+  before.names.put(whose, "Before")
+  expect (rule_broken_from(before, user_id, db => db.names.put(whose, "After")) is none)
+    == (user_id == "lead")
+  expect (rule_broken_from(before, user_id, db => db.names.remove(whose)) is none)
+    == (user_id == "lead")
 }
 
 test "only a lead can change the releases" {
