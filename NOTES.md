@@ -9,10 +9,6 @@
   "unaffected" rulings, but not its claims.
 - **May upgrades form a loop,** as between a beta and a stable release? They may, and warnings follow
   them both ways.
-- **Should people be free to take any name?** They are, and the history and "Fixed by" show a
-  person's name as it is today. So an engineer who renames themselves "Team lead" appears as that in
-  all they ever did, even once they're set back to waiting. Instead, only a lead could rename people,
-  or a name that's in use could be refused.
 - **Should the team's notes have a limit?** They have none, and a bug's screen loads its whole
   history. 10,000 notes of the greatest length make that 41 MB, and only deleting the bug removes them.
 
@@ -24,6 +20,8 @@ Who may see and do what:
   their own fixes and write notes.
 - A **lead** does all that too. Only a lead changes releases, upgrades and bugs, frees or reopens
   someone else's job, sees email addresses and gives out roles.
+- People get their name when they join or are invited. After that, only a lead changes anyone's name,
+  under People, and that includes a lead's own.
 
 The work:
 1. A warning appears exactly when a release has a fix, and an affected release that can be reached
@@ -73,4 +71,5 @@ The work:
   since, or its details, its own upgrades or a figure has changed, the lead is asked again.
 - Two releases can't have names that differ only in case, by extra spaces, in the kind of space, or by
   invisible characters.
+- Two people may share a name, and the history and "Fixed by" show present names.
 - A deleted bug's number isn't used again.

@@ -1,6 +1,6 @@
 // Joining, signing in, and a user's own account.
-import calls { Edit }
-import server/backend { Password, Session, Tx, User }
+import calls
+import server/backend { Password, Session, User }
 import ../share/joining { anyone_may_join }
 import ./account_mail
 import ./roles
@@ -14,12 +14,6 @@ pub data Me { name: UserName, is_lead: Bool }
 
 export query me(user: User, db: State) -> Me {
   Me { name: name_of(db, user.id), is_lead: roles.is_lead(user.role) }
-}
-
-export mutation rename(edit db: State, edit tx: Tx, change: Edit<UserName>) -> UserName {
-  name = change.over(name_of(db, tx.user_id))
-  db.names.put(tx.user_id, name)
-  name
 }
 
 // The page calls this twice: the first call mails a code, and the second brings it. Without that, a

@@ -1,5 +1,5 @@
 // Scenes get their users from `joined`, `signed_in` and `join_by_form`, and from people.tests.
-import test_tabs { BrowserTab, open_tab }
+import test_tabs { BrowserTab, css, open_tab }
 import server/scenarios {
   Checkpoint, Reply, TestClient, anonymous, as_user, becomes_true, checkpoint, last_as_reply,
 }
@@ -84,9 +84,12 @@ test "nobody joins without the code that was mailed to their address" with scena
 test "the first lead, who comes from the settings, chooses a name" with scenarios, test_tabs {
   play(() => {
     lead = signed_in("lead")
-    tab = lead.open_tab("/account")
-    tab.type("Name", "Ines")
-    tab.click("Change name")
+    tab = lead.open_tab("/people")
+    tab.click("Change lead@example.com")
+    expect tab.texts(css("[role=menuitem]")) == ["Rename"]
+    tab.click("Rename")
+    tab.type("New name", "Ines")
+    tab.click("Save")
     expect lead.send(Server.account.me()).name == "Ines"
   })
 }

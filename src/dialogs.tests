@@ -82,6 +82,7 @@ const forms: List<(Text, List<Text>, Text)> = [
   ("/releases", ["Add a release"], "Kernel"),
   ("/releases", ["Change A", "Edit"], "Name"),
   ("/people", ["Invite someone"], "Their name"),
+  ("/people", ["Change ann@example.com", "Rename"], "New name"),
 ]
 
 // This is one scene, since a click outside needs Chromium, which is slow to start.

@@ -1,8 +1,9 @@
-// What leads do to other people's accounts. They can demote or disable each other, but nobody can
-// change their own account, so a lead is always left.
+// What leads do to people's accounts. They can demote or disable each other, but not themselves, so
+// a lead is always left.
 //
 // Nothing here sets a password or an address, since whoever can do that can sign in as anyone, and
 // read what's private to them. People choose their own passwords, by a link that's mailed to them.
+import calls { Edit }
 import fields
 import server/backend { After, Staff, Tx }
 import server/members
@@ -29,12 +30,12 @@ pub fn add_first_lead() {
 
 pub data Person {
   key id: Text,
-  name: Text,
+  name: UserName,
   email: Text,
   role: Role,
   is_invited: Bool,
   is_disabled: Bool,
-  may_change: Bool,
+  may_change: Bool,  // their role, or whether they're disabled
 }
 
 pub Person is fields.Fields
@@ -73,6 +74,20 @@ Invitation is backend.Change {
 export mutation withdraw(staff: Staff, edit db: State, edit tx: Tx, id: Text) {
   members.withdraw_invitation(edit tx, id, members.as_staff(staff), database)
   db.names.remove(id)
+}
+
+// The history shows present names, so whoever could choose theirs could sign as anyone.
+export mutation rename(
+  _: Staff,
+  edit db: State,
+  edit tx: Tx,
+  id: Text,
+  change: Edit<UserName>,
+) -> UserName {
+  if tx.members.get(id) is none { fail calls.not_found() }
+  name = change.over(account.name_of(db, id))
+  db.names.put(id, name)
+  name
 }
 
 export mutation set_role(staff: Staff, edit db: State, edit tx: Tx, id: Text, role: Role) {

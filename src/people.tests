@@ -1,5 +1,5 @@
 import calls { Edit }
-import test_tabs { open_tab }
+import test_tabs { css, open_tab }
 import server/scenarios { TestClient, anonymous, becomes_true, checkpoint }
 import ./account { joined, mailed_code, signed_in }
 import ./main { play }
@@ -90,8 +90,57 @@ test "an engineer can't sign her work as the lead" with scenarios {
   play(() => {
     team = Team()
     team.fix(team.ann, team.file("Leak"), "A")
-    expect team.ann.send(Server.account.rename(Edit.of("ann", "Team lead"))) fails e
-      and e.kind is :forbidden
+    renaming = Server.people.rename(id_of(team.lead, "ann"), Edit.of("ann", "Team lead"))
+    expect team.ann.send(renaming) fails e and e.kind is :forbidden
     expect team.job(1, "A").engineer == "ann"
+  })
+}
+
+test "an engineer, or someone who is waiting, has no way to rename themselves"
+    with scenarios, test_tabs {
+  play(() => {
+    (name, person) = if each(true, false) {
+      ("ann", invited("ann").0)
+    } else {
+      ("wes", joined("wes"))
+    }
+
+    tab = person.open_tab("/account")
+    expect tab.has_text(css(".account"), "Your name is {name}. Only a lead can change it")
+    expect tab.count(css("input:not([type=password])")) == 0
+      and not tab.has_text(css("nav"), "People")
+
+    renaming = Server.people.rename(id_of(signed_in("lead"), name), Edit.of(name, "Team lead"))
+    expect person.send(renaming) fails e and e.kind is :forbidden
+    expect person.send(Server.account.me()).name == name
+  })
+}
+
+test "the lead renames someone, even to a name in use, and their earlier work shows it"
+    with scenarios, test_tabs {
+  play(() => {
+    team = Team()
+    team.fix(team.ann, team.file("Leak"), "A")
+    (tab, name) = (team.lead.open_tab("/people"), each("Ann Okafor", "bo"))
+    tab.click("Change ann@example.com")
+    tab.click("Rename")
+    tab.type("New name", name)
+    tab.click("Save")
+    tab.visit("/bugs/1")
+    expect tab.is_visible("Fixed by {name}") and tab.texts(css(".deed"))[0] == "{name} fixed A"
+  })
+}
+
+test "a late rename can't undo a newer one, or name someone who has gone" with scenarios {
+  play(() => {
+    lead = signed_in("lead")
+    lead.send(Server.people.invite("cy", "cy@example.com", :engineer))
+    id = id_of(lead, "cy")
+    _ = lead.send(Server.people.rename(id, Edit.of("cy", "Cy Young")))
+    expect lead.send(Server.people.rename(id, Edit.of("cy", "Cyrus"))) fails e
+      and e.code == "changed_elsewhere"
+    lead.send(Server.people.withdraw(id))
+    expect lead.send(Server.people.rename(id, Edit.of("Someone", "Cyrus"))) fails e
+      and e.kind is :not_found
   })
 }

@@ -1,6 +1,4 @@
 // A user's own account.
-import editing { Draft }
-import widgets/toasts
 import ../../src/account
 import ./layout { Field, Shell }
 
@@ -9,24 +7,10 @@ view AccountScreen() at "/account" in Shell {
 
   <title>"Your account"</title>
   <h1>"Your account"</h1>
-  <div class="stack account"><NameForm name={@me.name}/><PasswordForm/></div>
-}
-
-view NameForm(name: account.UserName) {
-  var draft = Draft.of(name)
-
-  <form
-    class="card"
-    edits={edit @draft}
-    key={1}
-    on.submit={
-      await Server.account.rename(form)
-      toasts.show("Your name has been changed.", kind: :success)
-    }
-  >
-    <Field label="Name" value={edit @draft} required autocomplete="name"/>
-    <button>"Change name"</button>
-  </form>
+  <div class="stack account">
+    <p>"Your name is "<strong>{@me.name}</strong>". Only a lead can change it, under People."</p>
+    <PasswordForm/>
+  </div>
 }
 
 view PasswordForm() {

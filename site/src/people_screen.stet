@@ -1,5 +1,6 @@
 // The lead's list of accounts. For anyone else the query is refused, and they get the error page.
 import avatar { Avatar }
+import editing { Draft }
 import icons { Icon }
 import extra/data_table { DataTable }
 import widgets/menus
@@ -19,6 +20,7 @@ view PeopleScreen() at "/people" in Shell {
   ]
   live table = data_table.table(@everyone, person => person.id, @columns, default_sort: "role")
   var is_inviting = false
+  var renamed_id: Text? = none
 
   <title>"People"</title>
   <header>
@@ -30,12 +32,17 @@ view PeopleScreen() at "/people" in Shell {
     </button>
   </header>
   <DataTable table={@table} label="People">
-    view cell(person, field) { <PersonCell person={person} field={field}/> }
+    view cell(person, field) {
+      <PersonCell person={person} field={field} on.rename={@renamed_id = person.id}/>
+    }
   </DataTable>
   if @is_inviting { <InvitationDialog on.close={@is_inviting = false}/> }
+  if @everyone.first_where(it => it.id == @renamed_id) is some(person) {
+    <NameEditor person={person} on.close={@renamed_id = none}/>
+  }
 }
 
-view PersonCell(person: Person, field: Str) {
+view PersonCell(person: Person, field: Str, on.rename) {
   match field {
     "name" => <span class="row"><Avatar name={person.name}/>{person.name}</span>
     "email" => "{person.email}"
@@ -44,11 +51,11 @@ view PersonCell(person: Person, field: Str) {
       if person.is_invited { <span class="muted">"invited"</span> }
       if person.is_disabled { <span class="muted">"disabled"</span> }
     </span>
-    else => if person.may_change { <PersonActions person={person}/> }
+    else => <PersonActions person={person} on.rename={on.rename()}/>
   }
 }
 
-view PersonActions(person: Person) {
+view PersonActions(person: Person, on.rename) {
   <div class="row row-buttons" tabindex="-1">
     if person.role is :waiting and not person.is_disabled {
       <button
@@ -61,16 +68,19 @@ view PersonActions(person: Person) {
     }
     <menus.Menu class="ghost icon small" aria-label="Change {person.email}">
       view label() { <Icon name={icons.ellipsis}/> }
-      for role in Role.all.filter(it => it != person.role and it is not :waiting) key role {
-        <menus.MenuItem on.click={await Server.people.set_role(person.id, role)}>
-          "Make {role.name}"
+      <menus.MenuItem on.click={on.rename()}>"Rename"</menus.MenuItem>
+      if person.may_change {
+        for role in Role.all.filter(it => it != person.role and it is not :waiting) key role {
+          <menus.MenuItem on.click={await Server.people.set_role(person.id, role)}>
+            "Make {role.name}"
+          </menus.MenuItem>
+        }
+        <menus.MenuItem
+          on.click={await Server.people.set_disabled(person.id, not person.is_disabled)}
+        >
+          if person.is_disabled { "Enable" } else { "Disable, and free their jobs" }
         </menus.MenuItem>
       }
-      <menus.MenuItem
-        on.click={await Server.people.set_disabled(person.id, not person.is_disabled)}
-      >
-        if person.is_disabled { "Enable" } else { "Disable, and free their jobs" }
-      </menus.MenuItem>
       if person.is_invited {
         <menus.MenuItem on.click={await Server.people.withdraw(person.id)}>
           "Withdraw invitation"
@@ -78,6 +88,29 @@ view PersonActions(person: Person) {
       }
     </menus.Menu>
   </div>
+}
+
+view NameEditor(person: Person, on.close) {
+  var draft = Draft.of(person.name)
+
+  <FormDialog aria-label="Rename" on.close={on.close()}>
+    <form
+      edits={edit @draft}
+      key={person.id}
+      on.submit={
+        await Server.people.rename(person.id, form)
+        on.close()
+      }
+    >
+      <h2>"Rename {person.name}"</h2>
+      <Field label="New name" value={edit @draft} required autocomplete="off" autofocus/>
+      <p class="muted">"All that they've done so far will show this name too."</p>
+      <footer>
+        <button type="button" on.click={on.close()}>"Cancel"</button>
+        <button class="primary">"Save"</button>
+      </footer>
+    </form>
+  </FormDialog>
 }
 
 view InvitationDialog(on.close) {
