@@ -1,6 +1,6 @@
 import calls { Edit }
 import test_tabs { css, open_tab }
-import server/scenarios { TestClient, anonymous, becomes_true, checkpoint }
+import server/scenarios { TestClient, anonymous, becomes_true, checkpoint, wait }
 import ./account { joined, mailed_code, signed_in }
 import ./main { play }
 import ./people
@@ -16,9 +16,11 @@ pub fn invited(name: Str, role: Role = :engineer) -> (TestClient, Text) {
   (signed_in(name), id_of(lead, name))
 }
 
-pub fn id_of(lead: TestClient, name: Str) -> Text {
+pub fn id_of(lead: TestClient, name: Str) -> Text { listed(lead, name).id }
+
+fn listed(lead: TestClient, name: Str) -> Person {
   everyone = lead.send(Server.people.list())
-  copy (everyone.first_where(it => it.email == "{name}@example.com") else panic("not listed")).id
+  copy (everyone.first_where(it => it.email == "{name}@example.com") else panic("not listed"))
 }
 
 test "a lead invites another, demotes them, and disables them" with scenarios, test_tabs {
@@ -142,5 +144,27 @@ test "a late rename can't undo a newer one, or name someone who has gone" with s
     lead.send(Server.people.withdraw(id))
     expect lead.send(Server.people.rename(id, Edit.of("Someone", "Cyrus"))) fails e
       and e.kind is :not_found
+  })
+}
+
+fn role_of(lead: TestClient, name: Str) -> Role { listed(lead, name).role }
+
+test "a late Let in doesn't demote someone who has been made a lead" with scenarios, test_tabs {
+  play(() => {
+    (_, lead) = (joined("wes"), signed_in("lead"))
+    (first, second) = (lead.open_tab("/people"), invited("ann", :lead).0.open_tab("/people"))
+    second.set_network(:late_request(5s))
+    second.click("Let in wes@example.com")
+    first.click("Change wes@example.com")
+    first.click("Make lead")
+    wait(8s)
+    second.set_network(:ok)
+    expect role_of(lead, "wes") is :lead
+    expect second.has_text(css("body"), "Nothing was changed, since wes's role is now lead.")
+
+    expect becomes_true(30s, () => not second.is_visible("Let in wes@example.com"))
+    second.click("Change wes@example.com")
+    second.click("Make engineer")
+    expect role_of(lead, "wes") is :engineer
   })
 }
