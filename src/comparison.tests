@@ -8,7 +8,7 @@ import ./bugs { BugDetails }
 import ./main { play }
 import ./model { Model, Who }
 import ./model_screens { check_filters, check_screens }
-import ./people { id_of }
+import ./people { id_of, role_change }
 import ./releases { ReleaseDetails }
 import ./removals
 import ./team { Team, remark_for }
@@ -131,7 +131,7 @@ fn Both.leave_and_return(edit self, who: Who, is_disabled: Bool) {
       if is_disabled {
         Server.people.set_disabled(id, is_away)
       } else {
-        Server.people.set_role(id, if is_away { :waiting } else { :engineer })
+        role_change(@team.lead, who.name, if is_away { :waiting } else { :engineer })
       }
     )
   }

@@ -1,4 +1,5 @@
-import calls { Edit }
+import calls { Edit, ExportCall }
+import tasks
 import test_tabs { css, open_tab }
 import server/scenarios { TestClient, anonymous, becomes_true, checkpoint, wait }
 import ./account { joined, mailed_code, signed_in }
@@ -11,9 +12,18 @@ import ./team { Team }
 // Returns someone whom the lead has invited, and their account's id.
 pub fn invited(name: Str, role: Role = :engineer) -> (TestClient, Text) {
   (lead, since) = (signed_in("lead"), checkpoint())
-  lead.send(Server.people.invite(name, "{name}@example.com", role))
+  lead.send(invitation(lead, name, role))
   anonymous().send(Server.reset.set_password(mailed_code(name, since), "a-password"))
   (signed_in(name), id_of(lead, name))
+}
+
+// These two are the calls that a page would send, if it were drawn now.
+fn invitation(_: TestClient, name: Str, role: Role) -> ExportCall<()> {
+  Server.people.invite(name, "{name}@example.com", role)
+}
+
+pub fn role_change(lead: TestClient, name: Str, role: Role) -> ExportCall<()> {
+  Server.people.set_role(id_of(lead, name), role)
 }
 
 pub fn id_of(lead: TestClient, name: Str) -> Text { listed(lead, name).id }
@@ -81,7 +91,7 @@ test "someone who leaves gives up their jobs, and their fixes stay" with scenari
     team = Team.busy()
     ann_id = id_of(team.lead, "ann")
     team.lead.send(
-      each(Server.people.set_disabled(ann_id, true), Server.people.set_role(ann_id, :waiting))
+      each(Server.people.set_disabled(ann_id, true), role_change(team.lead, "ann", :waiting))
     )
     expect team.job(4, "A").stage is :open
     expect team.stages(2) == [:fixed, :open, :claimed, :open]
@@ -136,7 +146,7 @@ test "the lead renames someone, even to a name in use, and their earlier work sh
 test "a late rename can't undo a newer one, or name someone who has gone" with scenarios {
   play(() => {
     lead = signed_in("lead")
-    lead.send(Server.people.invite("cy", "cy@example.com", :engineer))
+    lead.send(invitation(lead, "cy", :engineer))
     id = id_of(lead, "cy")
     _ = lead.send(Server.people.rename(id, Edit.of("cy", "Cy Young")))
     expect lead.send(Server.people.rename(id, Edit.of("cy", "Cyrus"))) fails e
@@ -166,5 +176,65 @@ test "a late Let in doesn't demote someone who has been made a lead" with scenar
     second.click("Change wes@example.com")
     second.click("Make engineer")
     expect role_of(lead, "wes") is :engineer
+  })
+}
+
+test "a change of role is saved just when the role is still the one shown" with scenarios {
+  play(() => {
+    (_, lead) = (joined("wes"), signed_in("lead"))
+    for shown in Role.all {
+      for meanwhile in Role.all {
+        for wanted in Role.all.filter(it => it != shown) {
+          lead.send(role_change(lead, "wes", shown))
+          late = role_change(lead, "wes", wanted)
+          lead.send(role_change(lead, "wes", meanwhile))
+          if meanwhile == shown {
+            lead.send(late)
+          } else {
+            expect lead.send(late) fails e and e.code == "changed_elsewhere"
+          }
+
+          expect role_of(lead, "wes") == if meanwhile == shown { wanted } else { meanwhile }
+        }
+      }
+    }
+  })
+}
+
+test "so is one that's made by inviting someone again" with scenarios {
+  play(() => {
+    lead = signed_in("lead")
+    shown: Role? = each(none, some(Role.engineer), some(Role.lead))
+    if shown is some(role) { lead.send(invitation(lead, "cy", role)) }
+    late = invitation(lead, "cy", :lead)
+    lead.send(
+      if shown is none {
+        invitation(lead, "cy", :engineer)
+      } else {
+        role_change(lead, "cy", :engineer)
+      }
+    )
+    if shown == :engineer {
+      lead.send(late)
+    } else {
+      expect lead.send(late) fails e and e.code == "changed_elsewhere"
+    }
+
+    expect role_of(lead, "cy") == if shown == :engineer { Role.lead } else { Role.engineer }
+  })
+}
+
+test "of two leads who give someone different roles at once, one is refused" with scenarios {
+  set_time_limit(2m)
+  play(() => {
+    (_, leads) = (joined("wes"), [signed_in("lead"), invited("ann", :lead).0])
+    wanted = [Role.lead, Role.engineer]
+    changes = wanted.map(role => role_change(leads[0], "wes", role))
+    simulate(only: [], () => {
+      replies = tasks.map_index(2, i => leads[i].post_call(changes[i]))
+      winner = replies.find_where(reply => reply.status() == 200) else panic("nobody won")
+      expect replies[1 - winner].contains("changed_elsewhere")
+      expect role_of(leads[0], "wes") == wanted[winner]
+    })
   })
 }

@@ -6,7 +6,7 @@ import server/scenarios
 import ./bugs { BugDetails }
 import ./grid
 import ./main { play }
-import ./people { id_of }
+import ./people { id_of, role_change }
 import ./team { Team, call_for }
 
 with scenarios
@@ -18,7 +18,7 @@ test "someone who claims a job as they're put off the team doesn't keep it" {
     (bug, ann_id) = (team.file("Leak"), id_of(team.lead, "ann"))
     claiming = call_for(:pick_up, team.job(bug, "A"))
     dismissing =
-      each(Server.people.set_disabled(ann_id, true), Server.people.set_role(ann_id, :waiting))
+      each(Server.people.set_disabled(ann_id, true), role_change(team.lead, "ann", :waiting))
     lead_turn = each(0, 1)
     simulate(only: [], () => {
       replies = tasks.map_index(2, turn => {
