@@ -22,6 +22,8 @@ Who may see and do what:
   someone else's job, sees email addresses and gives out roles.
 - People get their name when they join or are invited. After that, only a lead changes anyone's name,
   under People, and that includes a lead's own.
+- A change of role is refused, with a message, if the person's role is no longer the one that the
+  screen showed. That includes one made by inviting them again.
 
 The work:
 1. A warning appears exactly when a release has a fix, and an affected release that can be reached

@@ -1,13 +1,14 @@
 import server/access_test { Customer }
-import server/scenarios { anonymous, checkpoint }
+import server/scenarios { TestClient, anonymous, checkpoint }
 import server/two_worlds
 import ../share/work { Move }
 import ./account { joined, mailed_code, signed_in }
 import ./bugs { BugDetails }
 import ./main { play }
-import ./people { invited }
+import ./people { invited, role_change }
 import ./releases { add_release }
 import ./reset
+import ./roles { Role }
 import ./team { call_for }
 import ./board
 
@@ -26,9 +27,11 @@ test "only a lead can tell what someone's email address is" with scenarios {
     _ = worlds.secretly_either(
       owner: lead,
       outsiders: [bo, anonymous()],
-      () => lead.post_call(Server.people.invite("Ann", "ann@example.com", :engineer)),
-      () => lead.post_call(Server.people.invite("Ann", "amy@example.com", :engineer)),
+      () => lead.post_call(Server.people.invite([], "Ann", "ann@example.com", :engineer)),
+      () => lead.post_call(Server.people.invite([], "Ann", "amy@example.com", :engineer)),
     )
+
+    try_to_promote(lead, "bo", [bo, anonymous()])
   })
 }
 
@@ -49,7 +52,16 @@ test "nobody outside the team can tell that a bug has been filed" with scenarios
       outsider.send(Server.reset.send_link("eve@example.com"))
       outsider.send(Server.reset.set_password(mailed_code("eve", since), "another-password"))
     }
+
+    try_to_promote(lead, "mal", outsiders)
   })
+}
+
+// This route takes the person's present role, which two_worlds doesn't find by itself.
+fn try_to_promote(lead: TestClient, name: Str, outsiders: [TestClient]) {
+  for outsider in outsiders {
+    expect outsider.post_call(role_change(lead, name, :lead)).status() is 401 | 403
+  }
 }
 
 // These list what a role may use, after `except`, so that a route that's added later is refused.
@@ -71,6 +83,7 @@ const round_trip: List<Move> = [
 fn set_up_users(name: Str) -> Customer {
   (lead, stranger) = (signed_in("lead"), joined("new-{name}"))
   ((engineer, _), (leaver, leaver_id)) = (invited(name), invited("left-{name}", :lead))
+  for role in [Role.engineer, Role.lead] { lead.send(role_change(lead, "left-{name}", role)) }
   lead.send(Server.people.set_disabled(leaver_id, true))
   _ = add_release(lead, "{name} 1")
   bug = lead.send(Server.bugs.add([], BugDetails { title: "{name}'s bug" }))

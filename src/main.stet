@@ -10,6 +10,7 @@ import server/compression
 import server/config
 import server/earlier_pages
 import server/http
+import server/members
 import server/private_rows
 import server/saved_state
 import ./access
@@ -19,6 +20,9 @@ import ./state { database }
 
 // Looking inside a private row takes a Teammate.
 claim never uses private_rows.read_as except [access.open]
+
+// A role is only changed from the one that the lead's screen showed.
+claim never uses members.set_role except [people.change_role]
 
 fn main() {
   system.private_file_modes()  // so that this machine's other users can't read what it saves

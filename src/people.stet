@@ -55,17 +55,31 @@ export query list(staff: Staff) -> List<Person> {
 // Adds a member, and mails them a link. Until they've used it, inviting them again sends a new one.
 // Checking the mail settings needs a port, which a transaction can't use. So this returns `After`,
 // and Invitation's `save` is the transaction.
-export mutation invite(_: Staff, name: UserName, email: Text, role: Role) -> After<Invitation, ()> {
+export mutation invite(
+  _: Staff,
+  shown: List<Invitee>,
+  name: UserName,
+  email: Text,
+  role: Role,
+) -> After<Invitation, ()> {
   account_mail.check_can_send()
-  After(Invitation { name, email, role })
+  After(Invitation { shown, name, email, role })
 }
 
-data Invitation { name: UserName, email: Text, role: Role }
+// Inviting someone again can change their role, so the page says who it showed as invited.
+pub data Invitee { id: Text, role: Role }
+
+data Invitation { shown: List<Invitee>, name: UserName, email: Text, role: Role }
 
 Invitation is backend.Change {
   fn save(self, staff: Staff, edit db: State, edit tx: Tx) {
     member = password_reset.invite(edit tx, @email, members.as_staff(staff), database)
-    members.set_role(edit tx, member.id, @role.rank(), members.as_staff(staff), database)
+    if member.role != @role.rank() {
+      // A new member starts out waiting.
+      shown = @shown.first_where(it => it.id == member.id)?.role else :waiting
+      change_role(staff, db, edit tx, member.id, shown, @role)
+    }
+
     db.names.put(member.id, @name)
   }
 }
@@ -90,9 +104,34 @@ export mutation rename(
   name
 }
 
-export mutation set_role(staff: Staff, edit db: State, edit tx: Tx, id: Text, role: Role) {
-  members.set_role(edit tx, id, role.rank(), members.as_staff(staff), database)
+export mutation set_role(
+  staff: Staff,
+  edit db: State,
+  edit tx: Tx,
+  id: Text,
+  shown: Role,
+  role: Role,
+) {
+  change_role(staff, db, edit tx, id, shown, role)
   if role is :waiting { jobs.free_all(edit db, edit tx, id) }
+}
+
+// Every change of role comes through here, as main.stet claims. `shown` is the role that the lead's
+// screen had, so that a late press can't undo another lead's.
+pub fn change_role(staff: Staff, db: State, edit tx: Tx, id: Text, shown: Role, role: Role) {
+  claim if succeeds {
+    (old tx).members.get(id) is some(was) and roles.with_rank(was.role) == shown
+  }
+
+  member = tx.members.get(id) else fail calls.not_found()
+  current = roles.with_rank(member.role)
+  if current != shown {
+    name = account.name_of(db, id)
+    fail calls.invalid("Nothing was changed, since {name}'s role is now {current.name}.")
+      .with_code("changed_elsewhere")
+  }
+
+  members.set_role(edit tx, id, role.rank(), members.as_staff(staff), database)
 }
 
 // For someone who has left. They're signed out and can't sign in, and their rows stay.

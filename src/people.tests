@@ -18,12 +18,15 @@ pub fn invited(name: Str, role: Role = :engineer) -> (TestClient, Text) {
 }
 
 // These two are the calls that a page would send, if it were drawn now.
-fn invitation(_: TestClient, name: Str, role: Role) -> ExportCall<()> {
-  Server.people.invite(name, "{name}@example.com", role)
+fn invitation(lead: TestClient, name: Str, role: Role) -> ExportCall<()> {
+  invitees = lead.send(Server.people.list()).filter(it => it.is_invited)
+  shown = invitees.map(it => Invitee { id: it.id, role: it.role })
+  Server.people.invite(shown, name, "{name}@example.com", role)
 }
 
 pub fn role_change(lead: TestClient, name: Str, role: Role) -> ExportCall<()> {
-  Server.people.set_role(id_of(lead, name), role)
+  person = listed(lead, name)
+  Server.people.set_role(person.id, person.role, role)
 }
 
 pub fn id_of(lead: TestClient, name: Str) -> Text { listed(lead, name).id }
@@ -58,10 +61,11 @@ test "a lead invites another, demotes them, and disables them" with scenarios, t
 test "an engineer can't invite anyone, or change an account" with scenarios {
   play(() => {
     ((ann, _), _) = (invited("ann"), invited("bo"))
-    inviting = Server.people.invite("cy", "cy@example.com", :engineer)
+    inviting = Server.people.invite([], "cy", "cy@example.com", :engineer)
     expect ann.send(inviting) fails e and e.kind is :forbidden
     for person in signed_in("lead").send(Server.people.list()) {
-      expect ann.send(Server.people.set_role(person.id, :lead)) fails e and e.kind is :forbidden
+      expect ann.send(Server.people.set_role(person.id, person.role, :lead)) fails e
+        and e.kind is :forbidden
       expect ann.send(Server.people.set_disabled(person.id, true)) fails e and e.kind is :forbidden
     }
   })
@@ -236,5 +240,20 @@ test "of two leads who give someone different roles at once, one is refused" wit
       expect replies[1 - winner].contains("changed_elsewhere")
       expect role_of(leads[0], "wes") == wanted[winner]
     })
+  })
+}
+
+test "a lead who can see someone's invitation sends it again, with another role"
+    with scenarios, test_tabs {
+  play(() => {
+    lead = signed_in("lead")
+    lead.send(invitation(lead, "cy", :engineer))
+    tab = lead.open_tab("/people")
+    tab.click("Invite someone")
+    tab.type("Their name", "cy")
+    tab.type("Their email", "CY@example.com")
+    tab.type("Their role", "lead")
+    tab.click("Invite")
+    expect role_of(lead, "cy") is :lead and lead.send(Server.people.list()).size == 2
   })
 }

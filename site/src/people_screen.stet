@@ -5,7 +5,7 @@ import icons { Icon }
 import extra/data_table { DataTable }
 import widgets/menus
 import widgets/toasts
-import ../../src/people { Person }
+import ../../src/people { Invitee, Person }
 import ../../src/roles { Role }
 import ./form_dialog { FormDialog }
 import ./layout { Field, Shell }
@@ -36,7 +36,9 @@ view PeopleScreen() at "/people" in Shell {
       <PersonCell person={person} field={field} on.rename={@renamed_id = person.id}/>
     }
   </DataTable>
-  if @is_inviting { <InvitationDialog on.close={@is_inviting = false}/> }
+  if @is_inviting {
+    <InvitationDialog everyone={@everyone} on.close={@is_inviting = false}/>
+  }
   if @everyone.first_where(it => it.id == @renamed_id) is some(person) {
     <NameEditor person={person} on.close={@renamed_id = none}/>
   }
@@ -61,7 +63,7 @@ view PersonActions(person: Person, on.rename) {
       <button
         class="small"
         aria-label="Let in {person.email}"
-        on.click={await Server.people.set_role(person.id, :engineer)}
+        on.click={await Server.people.set_role(person.id, person.role, :engineer)}
       >
         "Let in"
       </button>
@@ -71,7 +73,7 @@ view PersonActions(person: Person, on.rename) {
       <menus.MenuItem on.click={on.rename()}>"Rename"</menus.MenuItem>
       if person.may_change {
         for role in Role.all.filter(it => it != person.role and it is not :waiting) key role {
-          <menus.MenuItem on.click={await Server.people.set_role(person.id, role)}>
+          <menus.MenuItem on.click={await Server.people.set_role(person.id, person.role, role)}>
             "Make {role.name}"
           </menus.MenuItem>
         }
@@ -113,11 +115,14 @@ view NameEditor(person: Person, on.close) {
   </FormDialog>
 }
 
-view InvitationDialog(on.close) {
+view InvitationDialog(everyone: List<Person>, on.close) {
+  live invitees =
+    everyone.filter(it => it.is_invited).map(it => Invitee { id: it.id, role: it.role })
+
   <FormDialog aria-label="New invitation" on.close={on.close()}>
     <form
       on.submit={
-        await Server.people.invite(form)
+        await Server.people.invite(@invitees, form)
         toasts.show("Their invitation is on its way.", kind: :success)
         on.close()
       }
