@@ -12,6 +12,10 @@ pub type Note = state.LongText where not unicode.trim(it).is_empty(), "Write som
 pub data Entry { key id: Text, author: Text, at: Moment, deed: Deed }
 
 pub fn record(edit db: State, edit tx: Tx, bug: Int, take deed: Deed) {
+  claim every other: Int {
+    db.event_count(other) == (old db).event_count(other) + if other == bug { 1 } else { 0 }
+  }
+
   event = Event { author_id: tx.user_id, at: tx.now, deed }
   db.history.insert((bug, tx.new_id()), access.for_team(event))
 }

@@ -6,7 +6,7 @@ import server/backend { Tx }
 import ../share/work { Move, Stage }
 import ./access { Teammate }
 import ./history
-import ./move_rules { are_made, is_allowed, is_freed, is_made, is_undone }
+import ./move_rules { are_made, is_allowed, is_copy, is_freed, is_made, is_undone, names_each_copy }
 import ./state { Job, State }
 
 pub type Remark = state.Remark
@@ -75,30 +75,39 @@ table stage_after(move: Move) -> Stage {
 }
 
 fn make_move(edit db: State, edit tx: Tx, seen: Seen<JobVersion>, move: Move, remark: Remark = "") {
+  claim succeeds == is_allowed(old db, old tx, seen.value, move)
+  claim fails or is_made(old db, db, old tx, seen.value, move, remark)
+
   JobVersion { bug, release_id, .. } = seen.value
   actor = access.actor(tx)
 
   // This comes first, since its refusal can say who got there sooner.
   was = access.job_to_move(db, actor, bug, release_id, move)
   seen.check_unchanged(JobVersion { ..seen.value, revision: was.revision })
+  if move is :reopen | :declare_affected { check_copies_were_named(db, seen) }
   save_move(edit db, edit tx, actor, (bug, release_id), move, remark)
+}
+
+// A copy that has gone since does no harm, but one that wasn't named would be lost unseen.
+fn check_copies_were_named(db: State, seen: Seen<JobVersion>) {
+  claim succeeds == names_each_copy(db, seen.value)
+
+  copies = db.copy_names(seen.value.bug, seen.value.release_id)
+  if not copies.all(name => seen.value.copies.has(name)) {
+    seen.check_unchanged(JobVersion { ..seen.value, copies })
+  }
 }
 
 // Reopens a fix or takes back a ruling, and does the same to each copy that was taken from it.
 fn undo(edit db: State, edit tx: Tx, seen: Seen<JobVersion>, move: Move, remark: Remark = "") {
+  proved require move is :reopen | :declare_affected
+  claim succeeds == is_allowed(old db, old tx, seen.value, move)
+  claim fails or is_undone(old db, db, old tx, seen.value, move, remark)
+
   JobVersion { bug, release_id, .. } = seen.value
   actor = access.actor(tx)
-  source = access.job(db, actor, bug, release_id)
-  releases = access.releases(db, actor)
-  copies = db.copies_among(releases, bug, release_id)
+  (source, copies) = (access.job(db, actor, bug, release_id), db.copies_of(bug, release_id))
   make_move(edit db, edit tx, seen, move, remark)
-
-  // A copy that has gone since does no harm, but one that wasn't named would be lost unseen.
-  names = copies.map(id => Text(releases[id].details.name))
-  if not names.all(name => seen.value.copies.has(name)) {
-    seen.check_unchanged(JobVersion { ..seen.value, copies: names })
-  }
-
   for done, id in copies {
     invariant are_made(old db, db, old tx, bug, [release_id] + copies[..done], move, remark)
     invariant db.has_recorded_changes(old db)

@@ -26,7 +26,7 @@ pub spec fn is_allowed(db: State, tx: Tx, seen: JobVersion, move: Move) -> Bool 
     }
 }
 
-spec fn names_each_copy(db: State, seen: JobVersion) -> Bool {
+pub spec fn names_each_copy(db: State, seen: JobVersion) -> Bool {
   every id: Text {
     if is_copy(db, seen.bug, id, seen.release_id) {
       db.releases.row(id) is some(release) and seen.copies.has(release.details.name)

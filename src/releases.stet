@@ -16,6 +16,11 @@ pub type ReleaseDetails = state.ReleaseDetails
 pub data Release { key id: Text, details: ReleaseDetails, upgrades_to: List<Text> }
 
 pub fn shown(db: State, viewer: Teammate, id: Str) -> Release {
+  claim succeeds == db.has_release(id)
+  claim if succeeds {
+    result.id == id and db.releases.row(id)?.details == result.details
+  }
+
   Release {
     id,
     details: access.release(db, viewer, id).details,
@@ -78,22 +83,18 @@ fn lineage(db: State, lead: Teammate, id: Text) -> List<Ancestor> {
 
 // A new branch has its parent's code, and so its fixes. Work that's under way there isn't in it.
 fn inherit(edit db: State, edit tx: Tx, lead: Teammate, id: Text, parent_id: Text) {
-  claim if succeeds and id != parent_id {
+  proved require id != parent_id
+  claim if succeeds {
     every bug: Int { has_inherited(old db, db, id, parent_id, bug) }
   }
 
   (branch, parent) = (access.release(db, lead, id), access.release(db, lead, parent_id))
   bugs = db.bugs_touching(parent_id)
   for done, bug in bugs {
-    invariant if id != parent_id {
-      every i in 0..done { has_inherited(old db, db, id, parent_id, bugs[i]) }
-    }
-
-    invariant if id != parent_id {
-      every other: Int {
-        has_inherited(old db, db, id, parent_id, other)
-          or db.jobs.row((other, id)) == (old db).jobs.row((other, id))
-      }
+    invariant every i in 0..done { has_inherited(old db, db, id, parent_id, bugs[i]) }
+    invariant every other: Int {
+      has_inherited(old db, db, id, parent_id, other)
+        or db.jobs.row((other, id)) == (old db).jobs.row((other, id))
     }
 
     invariant db.has_recorded_changes(old db)

@@ -9,6 +9,7 @@ import server/saved_state
 import server/store
 import ../share/upgrade_paths { Upgrade }
 import ../share/work { Move, Severity, Stage }
+import ./move_rules { is_copy }
 import ./roles { Role }
 
 // A form shows the message that follows each `where`.
@@ -107,21 +108,49 @@ pub fn State.job(self, bug: Int, release_id: Text) -> Job {
   @jobs.get((bug, release_id)) else Job {}
 }
 
-// Those of the releases whose jobs are copies of this one, directly or through other branches.
-pub fn State.copies_among(
-  self,
-  releases: Map<Text, Release>,
-  bug: Int,
-  source_id: Text,
-) -> List<Text> {
-  releases.keys().filter(id => {
-    releases[id].ancestors.find_where(it => it.id == source_id) is some(distance)
-      and distance < @job(bug, id).times_copied
+// The releases whose jobs are copies of this one, directly or through other branches.
+pub fn State.copies_of(self, bug: Int, source_id: Text) -> List<Text> {
+  claim result == @release_ids().filter(id => is_copy(self, bug, id, source_id))
+
+  @releases.all().keys().filter(id => @has_copied(bug, id, source_id))
+}
+
+pub fn State.copy_names(self, bug: Int, source_id: Text) -> List<Text> {
+  claim every id: Text {
+    if is_copy(self, bug, id, source_id) {
+      @releases.row(id) is some(release) and result.has(release.details.name)
+    }
+  }
+
+  claim every name in result {
+    any id: Text {
+      is_copy(self, bug, id, source_id) and @releases.row(id)?.details.name == name
+    }
+  }
+
+  @copies_of(bug, source_id).map(id => {
+    release = @releases.get(id) else panic("it has just been listed")
+    Text(release.details.name)
   })
+}
+
+fn State.has_copied(self, bug: Int, id: Text, source_id: Text) -> Bool {
+  claim result == is_copy(self, bug, id, source_id)
+
+  place = @releases.read(id, release => release.ancestors.find_where(it => it.id == source_id))
+  place is some(some(distance)) and distance < @job(bug, id).times_copied
 }
 
 // The bugs that have a saved job in this release.
 pub fn State.bugs_touching(self, release_id: Str) -> List<Int> {
+  claim every bug: Int {
+    result.has(bug) == (@jobs.row((bug, release_id)) is not none)
+  }
+
+  claim every j in 0..result.size {
+    every i in 0..j { result[i] != result[j] }
+  }
+
   @jobs.all().keys().filter(key => key.1 == release_id).map(key => key.0)
 }
 

@@ -115,7 +115,7 @@ pub fn Survey.job(self, bug: Int, release_id: Text) -> Job {
   claim is_true_job(@finder.db, result)
 
   saved = access.job(@finder.db, @viewer, bug, release_id)
-  copies = if saved.stage.lacks_fix() { [] } else { @copy_names(bug, release_id) }
+  copies = if saved.stage.lacks_fix() { [] } else { @finder.db.copy_names(bug, release_id) }
   Job {
     version: JobVersion { bug, release_id, revision: saved.revision, copies },
     release: @name_of(release_id),
@@ -134,10 +134,6 @@ pub fn Survey.named(self, path: UpgradePath) -> Warning {
   claim names_path(@finder.db, result, path)
 
   Warning { stops: path.stops.map(id => @name_of(id)) }
-}
-
-fn Survey.copy_names(self, bug: Int, release_id: Text) -> List<Text> {
-  @finder.db.copies_among(@releases, bug, release_id).map(id => @name_of(id))
 }
 
 fn Survey.parent_name(self, release_id: Text) -> Text {
