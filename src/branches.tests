@@ -39,7 +39,7 @@ test "a copy takes its own copies with it, and is no longer one once it has move
     expect team.job(1, "Fold").warnings.size == 1
 
     team.fix(team.bo, 1, "Fold")
-    expect team.job(1, "OS 14").version.copies == ["Flip"]
+    expect team.job(1, "OS 14").copies == ["Flip"]
     team.make(team.ann, :reopen, 1, "OS 14")
     expect team.stages(1) == [:open, :fixed, :open, :open] and team.job(1, "Fold").engineer == "bo"
   })
@@ -175,5 +175,52 @@ test "a release that's branched just as a fix is reopened never keeps a fix that
       stage = if replies[1 - lead_turn].status() == 200 { Stage.open } else { Stage.fixed }
       expect team.stages(1) == [stage, stage, stage, stage]
     })
+  })
+}
+
+fn reopen(tab: BrowserTab, release: Str) {
+  begin(tab, "Reopen", release)
+  tab.type("What happened to the fix?", "wrong patch")
+  tab.click("Reopen")
+}
+
+test "a change to the copies from before the dialog opened doesn't stop its press" with test_tabs {
+  play(() => {
+    team = branched_twice()
+    tab = team.ann.open_tab("/bugs/1")
+    reopen(tab, "Fold")
+    team.fix(team.bo, 1, "Fold")
+    if each(false, true) { team.branch("Flip", "OS 14") }
+    wait(1m)
+    reopen(tab, "OS 14")
+    expect tab.count(css("dialog")) == 0
+    expect tab.texts(css("td .stage"))[..3] == ["Needs fix", "Fixed by bo", "Needs fix"]
+  })
+}
+
+test "whoever has reopened some copies can go straight on to claim one" with test_tabs {
+  play(() => {
+    team = branched_twice()
+    tab = team.lead.open_tab("/bugs/1")
+    reopen(tab, "OS 14")
+    tab.click("Claim: #1 in Fold")
+    expect team.stages(1) == [:open, :claimed, :open]
+  })
+}
+
+test "a ruling isn't taken back from a branch that was added after the question" with test_tabs {
+  play(() => {
+    team = ruled_alike()
+    tab = team.lead.open_tab("/bugs/1")
+    begin(tab, "Declare affected", "OS 14")
+    team.branch("Flip", "Fold")
+    wait(1m)
+    tab.click("Declare affected")
+    expect team.stages(1) == [:unaffected, :open, :unaffected, :unaffected]
+
+    begin(tab, "Declare affected", "OS 14")
+    expect tab.has_text(css("dialog"), "inherited: Fold, Flip.")
+    tab.click("Declare affected")
+    expect team.stages(1) == [:open, :open, :open, :open]
   })
 }

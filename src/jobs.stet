@@ -6,7 +6,9 @@ import server/backend { Tx }
 import ../share/work { Move, Stage }
 import ./access { Teammate }
 import ./history
-import ./move_rules { are_made, is_allowed, is_copy, is_freed, is_made, is_undone, names_each_copy }
+import ./move_rules {
+  are_made, is_allowed, is_freed, is_made, is_undone, may_undo, names_each_copy,
+}
 import ./state { Job, State }
 
 pub type Remark = state.Remark
@@ -15,10 +17,13 @@ pub type Reason = Remark
   where not unicode.trim(it).is_empty(), "Say why, for whoever looks at this next."
 
 // A job as someone saw it. With the revision, a press that arrives late can't undo newer work, even
-// if the job is back in the same stage. `copies` names the releases that were said to go with it.
-pub data JobVersion { bug: Int, release_id: Text, revision: Int, copies: List<Text> = [] }
+// if the job is back in the same stage.
+pub data JobVersion { bug: Int, release_id: Text, revision: Int }
 
 pub JobVersion is fields.Fields
+
+// The names of the releases whose jobs are copies of one, and go with it if it's opened again.
+pub type Copies = List<Text>
 
 export mutation pick_up(edit db: State, edit tx: Tx, seen: Seen<JobVersion>) {
   claim succeeds == is_allowed(old db, old tx, seen.value, :pick_up)
@@ -41,11 +46,17 @@ export mutation give_back(edit db: State, edit tx: Tx, seen: Seen<JobVersion>) {
   make_move(edit db, edit tx, seen, :give_back)
 }
 
-export mutation reopen(edit db: State, edit tx: Tx, seen: Seen<JobVersion>, reason: Reason) {
-  claim succeeds == is_allowed(old db, old tx, seen.value, :reopen)
+export mutation reopen(
+  edit db: State,
+  edit tx: Tx,
+  seen: Seen<JobVersion>,
+  named: Seen<Copies>,
+  reason: Reason,
+) {
+  claim succeeds == may_undo(old db, old tx, seen.value, named.value, :reopen)
   claim fails or is_undone(old db, db, old tx, seen.value, :reopen, reason)
 
-  undo(edit db, edit tx, seen, :reopen, reason)
+  undo(edit db, edit tx, seen, named, :reopen, reason)
 }
 
 export mutation declare_unaffected(
@@ -60,11 +71,16 @@ export mutation declare_unaffected(
   make_move(edit db, edit tx, seen, :declare_unaffected, reason)
 }
 
-export mutation declare_affected(edit db: State, edit tx: Tx, seen: Seen<JobVersion>) {
-  claim succeeds == is_allowed(old db, old tx, seen.value, :declare_affected)
+export mutation declare_affected(
+  edit db: State,
+  edit tx: Tx,
+  seen: Seen<JobVersion>,
+  named: Seen<Copies>,
+) {
+  claim succeeds == may_undo(old db, old tx, seen.value, named.value, :declare_affected)
   claim fails or is_undone(old db, db, old tx, seen.value, :declare_affected, "")
 
-  undo(edit db, edit tx, seen, :declare_affected)
+  undo(edit db, edit tx, seen, named, :declare_affected)
 }
 
 table stage_after(move: Move) -> Stage {
@@ -83,36 +99,34 @@ fn make_move(edit db: State, edit tx: Tx, seen: Seen<JobVersion>, move: Move, re
 
   // This comes first, since its refusal can say who got there sooner.
   was = access.job_to_move(db, actor, bug, release_id, move)
-  seen.check_unchanged(JobVersion { ..seen.value, revision: was.revision })
-  if move is :reopen | :declare_affected { check_copies_were_named(db, seen) }
+  seen.check_unchanged(JobVersion { bug, release_id, revision: was.revision })
   save_move(edit db, edit tx, actor, (bug, release_id), move, remark)
 }
 
-// A copy that has gone since does no harm, but one that wasn't named would be lost unseen.
-fn check_copies_were_named(db: State, seen: Seen<JobVersion>) {
-  claim succeeds == names_each_copy(db, seen.value)
-
-  copies = db.copy_names(seen.value.bug, seen.value.release_id)
-  if not copies.all(name => seen.value.copies.has(name)) {
-    seen.check_unchanged(JobVersion { ..seen.value, copies })
-  }
-}
-
 // Reopens a fix or takes back a ruling, and does the same to each copy that was taken from it.
-fn undo(edit db: State, edit tx: Tx, seen: Seen<JobVersion>, move: Move, remark: Remark = "") {
+fn undo(
+  edit db: State,
+  edit tx: Tx,
+  seen: Seen<JobVersion>,
+  named: Seen<Copies>,
+  move: Move,
+  remark: Remark = "",
+) {
   proved require move is :reopen | :declare_affected
-  claim succeeds == is_allowed(old db, old tx, seen.value, move)
+  claim succeeds == may_undo(old db, old tx, seen.value, named.value, move)
   claim fails or is_undone(old db, db, old tx, seen.value, move, remark)
 
   JobVersion { bug, release_id, .. } = seen.value
   actor = access.actor(tx)
-  (source, copies) = (access.job(db, actor, bug, release_id), db.copies_of(bug, release_id))
+  source = access.job_to_move(db, actor, bug, release_id, move)
+  check_copies_were_named(db, seen.value, named)
+  copies = db.copies_of(bug, release_id)
   make_move(edit db, edit tx, seen, move, remark)
   for done, id in copies {
     invariant are_made(old db, db, old tx, bug, [release_id] + copies[..done], move, remark)
     invariant db.has_recorded_changes(old db)
 
-    // That's why whoever may move the job may move its copies.
+    // The caller may move a copy only because it's the same work as its source.
     job = access.job(db, actor, bug, id)
     if job.stage != source.stage or job.engineer_id != source.engineer_id {
       panic("a copy has the stage and the engineer of its source")
@@ -120,6 +134,14 @@ fn undo(edit db: State, edit tx: Tx, seen: Seen<JobVersion>, move: Move, remark:
 
     save_move(edit db, edit tx, actor, (bug, id), move, remark)
   }
+}
+
+// A copy that has gone since does no harm, but one that wasn't named would be lost unseen.
+fn check_copies_were_named(db: State, job: JobVersion, named: Seen<Copies>) {
+  claim succeeds == names_each_copy(db, job, named.value)
+
+  copies = db.copy_names(job.bug, job.release_id)
+  if not copies.all(name => named.value.has(name)) { named.check_unchanged(copies) }
 }
 
 // Otherwise the jobs of someone who has left would look as if they were being taken care of.

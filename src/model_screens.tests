@@ -208,7 +208,7 @@ fn Look.check_job(self, number: Int, job: Job) {
   expect job.stage == plain.stage
   expect job.engineer == plain.engineer.map(who => Text(who.shown_as))
   expect job.inherited_from == @model.inherited_from(number, job.release)
-  expect job.version.copies.sorted() == @model.copies(number, job.release).sorted()
+  expect job.copies.sorted() == @model.copies(number, job.release).sorted()
   expect job.is_mine == (plain.engineer == @who)
   expect job.moves == Move.all.filter(move => plain.after(@who, move) is not none)
   expect job.warnings.map(warning => @checked_ends(warning)).sorted()

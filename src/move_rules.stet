@@ -20,16 +20,21 @@ pub spec fn is_allowed(db: State, tx: Tx, seen: JobVersion, move: Move) -> Bool 
       :pick_up => job.stage is :open
       :mark_done => job.stage is :claimed and is_own
       :give_back => job.stage is :claimed and (is_own or is_lead)
-      :reopen => job.stage is :fixed and (is_own or is_lead) and names_each_copy(db, seen)
+      :reopen => job.stage is :fixed and (is_own or is_lead)
       :declare_unaffected => is_lead and job.stage is :open | :claimed
-      :declare_affected => is_lead and job.stage is :unaffected and names_each_copy(db, seen)
+      :declare_affected => is_lead and job.stage is :unaffected
     }
 }
 
-pub spec fn names_each_copy(db: State, seen: JobVersion) -> Bool {
+// To reopen a fix or take back a ruling, they also have to have been told of all its copies.
+pub spec fn may_undo(db: State, tx: Tx, seen: JobVersion, named: [Text], move: Move) -> Bool {
+  is_allowed(db, tx, seen, move) and names_each_copy(db, seen, named)
+}
+
+pub spec fn names_each_copy(db: State, seen: JobVersion, named: [Text]) -> Bool {
   every id: Text {
     if is_copy(db, seen.bug, id, seen.release_id) {
-      db.releases.row(id) is some(release) and seen.copies.has(release.details.name)
+      db.releases.row(id) is some(release) and named.has(release.details.name)
     }
   }
 }

@@ -4,7 +4,7 @@ import ../share/upgrade_paths { UpgradePath }
 import ../share/work { Move, Severity, Stage }
 import ./access { Teammate }
 import ./account
-import ./jobs { JobVersion }
+import ./jobs { Copies, JobVersion }
 import ./releases
 import ./screen_rules {
   are_all_rows, is_called, is_true_cell, is_true_job, is_whole_bug, is_whole_row, names_path,
@@ -21,6 +21,7 @@ pub data Job {
   remark: Text,
   since: Moment?,
   inherited_from: Text?,  // the parent's name, while this is a copy of its job
+  copies: Copies,
   is_mine: Bool,
   moves: List<Move>,  // those that the viewer may make
   warnings: List<Warning>,
@@ -115,15 +116,15 @@ pub fn Survey.job(self, bug: Int, release_id: Text) -> Job {
   claim is_true_job(@finder.db, result)
 
   saved = access.job(@finder.db, @viewer, bug, release_id)
-  copies = if saved.stage.lacks_fix() { [] } else { @finder.db.copy_names(bug, release_id) }
   Job {
-    version: JobVersion { bug, release_id, revision: saved.revision, copies },
+    version: JobVersion { bug, release_id, revision: saved.revision },
     release: @name_of(release_id),
     stage: saved.stage,
     engineer: saved.engineer_id.map(id => Text(account.name_of(@finder.db, id))),
     remark: saved.remark,
     since: saved.since,
     inherited_from: if saved.times_copied > 0 { @parent_name(release_id) } else { none },
+    copies: if saved.stage.lacks_fix() { [] } else { @finder.db.copy_names(bug, release_id) },
     is_mine: saved.engineer_id == @viewer.id,
     moves: access.moves(@viewer, saved),
     warnings: @finder.warnings(bug, release_id).map(path => @named(path)),

@@ -72,14 +72,14 @@ pub fn Team.fix(self, person: TestClient, bug: Int, release: Str) {
 
 // The call that a page which shows `job` would send.
 pub fn call_for(move: Move, job: board.Job) -> ExportCall<()> {
-  (seen, remark) = (Seen.of(job.version), remark_for(move))
+  (seen, named, remark) = (Seen.of(job.version), Seen.of(job.copies), remark_for(move))
   match move {
     :pick_up => Server.jobs.pick_up(seen)
     :mark_done => Server.jobs.mark_done(seen, remark)
     :give_back => Server.jobs.give_back(seen)
-    :reopen => Server.jobs.reopen(seen, remark)
+    :reopen => Server.jobs.reopen(seen, named, remark)
     :declare_unaffected => Server.jobs.declare_unaffected(seen, remark)
-    :declare_affected => Server.jobs.declare_affected(seen)
+    :declare_affected => Server.jobs.declare_affected(seen, named)
   }
 }
 

@@ -5,7 +5,7 @@ import widgets/dialog
 import widgets/menus
 import ../../share/work { Move }
 import ../../src/board { Job }
-import ../../src/jobs { JobVersion, Reason, Remark }
+import ../../src/jobs { Copies, JobVersion, Reason, Remark }
 import ../../src/queue { QueuedJob }
 import ./form_dialog { FormDialog }
 import ./layout { Field }
@@ -24,13 +24,18 @@ pub view JobActions(job: Job, is_compact: Bool = true, on.asking: Bool) {
       :pick_up => await Server.jobs.pick_up(@decision.seen)
       :give_back => await Server.jobs.give_back(@decision.seen)
       :declare_affected => {
-        is_sure = job.version.copies.is_empty()
+        named = copy job.copies
+        is_sure = named.is_empty()
           or await dialog.confirm(
             "{move.label}: {@name}?",
-            detail: "This also takes back the ruling where it was inherited: {job.version.copies.join(", ")}.",
+            detail: "This also takes back the ruling where it was inherited: {named.join(", ")}.",
             accept: move.label,
           )
-        if is_sure { await Server.jobs.declare_affected(@decision.seen) }
+
+        // allow(unchecked-edit): The names are never refreshed while the question is up.
+        if is_sure {
+          await Server.jobs.declare_affected(@decision.seen, Seen.of(named))
+        }
       }
       :mark_done | :reopen | :declare_unaffected => {
         @asking = move
@@ -65,6 +70,7 @@ pub view JobActions(job: Job, is_compact: Bool = true, on.asking: Bool) {
       move={move}
       name={@name}
       seen={@decision.seen}
+      copies={job.copies}
       on.close={
         @asking = none
         on.asking(false)
@@ -97,13 +103,16 @@ pub fn list_key(queued: QueuedJob) -> Text {
 
 fn is_usual(move: Move) -> Bool { move is :pick_up | :mark_done }
 
-view RemarkDialog(move: Move, name: Str, seen: Seen<JobVersion>, on.close) {
+view RemarkDialog(move: Move, name: Str, seen: Seen<JobVersion>, copies: Copies, on.close) {
+  // The copies are first shown here, so only a change from now on stops a press.
+  live named = calls.deciding_on(copies)
+
   fn save(remark: Remark) {
     if move is :mark_done { return await Server.jobs.mark_done(seen, remark) }
     reason = Reason.of(remark)
       else fail calls.invalid("Say why, for whoever looks at this next.", field: "remark")
     if move is :reopen {
-      await Server.jobs.reopen(seen, reason)
+      await Server.jobs.reopen(seen, @named.seen, reason)
     } else {
       await Server.jobs.declare_unaffected(seen, reason)
     }
@@ -117,9 +126,9 @@ view RemarkDialog(move: Move, name: Str, seen: Seen<JobVersion>, on.close) {
       }
     >
       <h2>"{move.label}: {name}"</h2>
-      if not seen.value.copies.is_empty() {
+      if move is :reopen and not copies.is_empty() {
         <p class="alert copies">
-          "This also reopens the fix where it was inherited: {seen.value.copies.join(", ")}."
+          "This also reopens the fix where it was inherited: {copies.join(", ")}."
         </p>
       }
       <Field label={question(move)} name="remark" autocomplete="off" autofocus/>
