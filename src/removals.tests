@@ -79,7 +79,7 @@ test "the lead is asked again with fresh figures, and each bug that had work the
     team.fix(team.ann, 2, "B")
     team.make(team.bo, :pick_up, 3, "B")
     tab = ask_to_remove(team, "B")
-    expect tab.has_text(css("dialog"), "It has 1 fix and 1 claimed job,")
+    expect tab.has_text(css("dialog"), "B has 1 fix and 1 claimed job,")
     expect tab.has_text(css("dialog"), " 2 jobs in other releases would be left with no warning.")
 
     team.make(team.bo, :mark_done, 3, "B")
@@ -88,7 +88,7 @@ test "the lead is asked again with fresh figures, and each bug that had work the
     tab.click("Remove release")
     expect team.stages(3) == [:open, :fixed, :open, :open]
     expect tab.has_text(css("dialog"), "Nothing was removed")
-    expect tab.has_text(css("dialog"), "It has 2 fixes and 0 claimed jobs,")
+    expect tab.has_text(css("dialog"), "B has 2 fixes and 0 claimed jobs,")
     expect tab.has_text(css("dialog"), " 3 jobs in other releases would be left with no warning.")
 
     tab.click("Remove release")
@@ -126,6 +126,6 @@ test "a double click doesn't answer the second question too" {
     team.fix(team.ann, bug, "D")
     tab.double_click("Remove release")
     expect team.stages(bug) == [:open, :open, :open, :fixed]
-    expect tab.has_text(css("dialog"), "It has 1 fix and 0 claimed jobs,")
+    expect tab.has_text(css("dialog"), "D has 1 fix and 0 claimed jobs,")
   })
 }

@@ -115,6 +115,6 @@ fn consequences(question: Question) -> Text {
   fixes = question.fixes.with_noun("fix", "fixes")
   claimed = question.claimed.with_noun("claimed job", "claimed jobs")
   unwarned = question.unwarned.with_noun("job", "jobs")
-  "It has {fixes} and {claimed}, which go with it, as do its rulings and upgrades. "
+  "{question.release.details.name} has {fixes} and {claimed}, which go with it, as do its rulings and upgrades. "
     + "{unwarned} in other releases would be left with no warning. This can't be undone."
 }
