@@ -1,16 +1,9 @@
 # Notes
 
 ## Open questions
-- **Should an upgrade from an unaffected release to a broken one warn?** The phone gains a bug, but
-  the brief says that a warning needs a release that "has a fix". So it doesn't warn.
-- **Do the bugs already filed affect a new release?** The brief doesn't say. They all do, until the
-  lead says otherwise, since a false alarm costs less than a missed one. When adding a release, the
-  lead can name one that it was just branched from. It then starts with that one's fixes and
-  "unaffected" rulings, but not its claims.
-- **May upgrades form a loop,** as between a beta and a stable release? They may, and warnings follow
-  them both ways.
-- **Should the team's notes have a limit?** They have none, and a bug's screen loads its whole
-  history. 10,000 notes of the greatest length make that 41 MB, and only deleting the bug removes them.
+- **Should deleting a bug be as careful as removing a release?** It isn't. The lead is only stopped if
+  the bug's details have changed, so a claim or a fix that's made while they're being asked goes
+  unseen, along with the whole history.
 
 ## Rules that always hold
 Who may see and do what:
@@ -27,7 +20,8 @@ Who may see and do what:
 
 The work:
 1. A warning appears exactly when a release has a fix, and an affected release that can be reached
-   from it by one or more upgrades lacks it. What lies between the two makes no difference.
+   from it by one or more upgrades lacks it. What lies between the two makes no difference. Going
+   from an unaffected release to a broken one doesn't warn.
 2. A job with a warning comes before every job without one.
 3. A job has one engineer at a time. Nobody gets a job except by claiming it while it's free.
 4. Only the engineer who has a job can mark it done. A new branch may inherit its parent's fix.
@@ -38,13 +32,16 @@ The work:
 8. A bug's history is only added to, until the bug is deleted. Each change to a job adds to it,
    unless the job is open and goes with its release.
 9. A move that's allowed, on a job that's still as its caller saw it, is saved. A job that has
-   gained a copy since isn't as they saw it.
+   a copy which wasn't named to them isn't as they saw it.
 10. Once a fix is reopened or a ruling is taken back, no copy taken from it still stands, and no other
     job has changed. A new fix or ruling never spreads to an existing branch.
 11. No claim, fix or ruling goes with its release unless the lead was asked after it was made, and its
     bug's history says so: who removed which release, and what the job's stage was.
 
 ## Other rules that you'd notice
+- Every bug affects a new release, unless it's branched. A branch starts with the fixes and rulings
+  that its parent has when it's listed, but not its claims.
+- Upgrades may form a loop, and warnings follow them both ways.
 - A fix or a ruling that a branch inherits is a copy until that job next changes. Copies are followed
   through other branches, even removed ones, whatever the reason for reopening. Reopening a copy
   leaves its parent and its siblings alone. Each copy gets its own event, with the same reason.
@@ -62,12 +59,13 @@ The work:
 - Once anything has been entered in a dialog, Escape or a click outside it asks before discarding that.
   Cancel doesn't ask.
 - A search, or a set of filters, of over 8,000 bytes is refused.
+- A bug can have any number of notes, and its screen loads them all.
 - A bug has to affect at least one release when it's filed.
 - Reopening a fix takes a reason, and so does declaring a release unaffected after the bug is filed.
   A fixed release has to be reopened before it can be declared unaffected.
 - When someone is disabled or set back to waiting, their claimed jobs become free, and their fixes stay.
-- Removing a release removes its jobs and upgrades. If A upgraded to C only by way of B, removing B
-  ends the warnings from A to C, until the lead allows that upgrade directly.
+- A release can be removed, but not retired. Its jobs and upgrades go with it. If A upgraded to C
+  only by way of B, removing B ends the warnings from A to C, until the lead allows that upgrade directly.
 - The question before a removal counts the release's fixes (inherited ones too), its claimed jobs, and
   the jobs elsewhere that have a warning and would be left with none. If any of its jobs has moved
   since, or its details, its own upgrades or a figure has changed, the lead is asked again.
