@@ -6,7 +6,7 @@ import ./access { Teammate }
 import ./history
 import ./releases { Release }
 import ./roles
-import ./screen_rules { is_at_risk, is_called, stage_of }
+import ./screen_rules { is_called, stage_of }
 import ./state { Event, State }
 import ./warnings { Finder, jobs_warned_only_through }
 
