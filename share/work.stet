@@ -19,6 +19,24 @@ pub table Stage | label: Str {
 // Whether a phone on the release has the bug.
 pub fn Stage.lacks_fix(self) -> Bool { self is :open | :claimed }
 
+// Which bugs a release still gets fixes for.
+pub table Support | label: Str {
+  full          | "Full"
+  critical_only | "Critical only"
+  ended         | "Ended"
+}
+
+pub table Support.covers(self, severity: Severity) -> Bool {
+  :full          | _         => true
+  :critical_only | :critical => true
+  _              | _         => false
+}
+
+// Being shelved isn't a stage, and is never saved, so it can't fall behind what it depends on.
+pub fn Support.shelves(self, severity: Severity, stage: Stage, is_warned: Bool) -> Bool {
+  stage is :open and not @covers(severity) and not is_warned
+}
+
 // What someone can do to a job.
 pub table Move       | label: Str {
   pick_up            | "Claim"

@@ -60,6 +60,12 @@ pub fn open<T: Copy + Owned>(stored: Private<T>, _: Teammate) -> T {
   copy (stored.read(private_rows.read_as(team)) else panic("only for_team makes private rows"))
 }
 
+// How claims read a bug.
+pub spec fn saved_bug(db: State, number: Int) -> Bug? {
+  stored = try db.bugs.row(number)
+  open(stored, Teammate { id: "", is_lead: false })
+}
+
 pub fn bug_numbers(db: State, _: Teammate) -> List<Int> { db.bugs.all().keys() }
 
 pub fn bug(db: State, viewer: Teammate, number: Int) -> Bug {

@@ -15,6 +15,7 @@ import ./releases
 import ./removals
 import ./reset
 import ./state { database }
+import ./support
 import ./upgrades
 
 // To keep one user from filling the server, add `calls_per_tenant` (`stet doc OVERLOAD`).
@@ -38,6 +39,7 @@ pub fn add(edit router: backend.Router) {
   releases.add_routes(edit router)
   removals.add_routes(edit router)
   reset.add_routes(edit router)
+  support.add_routes(edit router)
   upgrades.add_routes(edit router)
   backend.add_sign_out(edit router, database)
   router.background(() => account_mail.send_codes(database))

@@ -3,7 +3,8 @@
 part proofs/screen_rules
 
 import ../share/upgrade_paths { Upgrade, UpgradePath }
-import ../share/work { Stage }
+import ../share/work { Stage, Support }
+import ./access
 import ./queue { QueuedJob }
 import ./state { State }
 import ./survey { Bug, Cell, Job, Row, Warning }
@@ -18,6 +19,19 @@ pub spec fn stage_of(db: State, bug: Int, release_id: Text) -> Stage {
 // Whether a phone that has the bug's fix could lose it by upgrading to this release.
 pub spec fn is_at_risk(db: State, bug: Int, release_id: Text) -> Bool {
   any path: UpgradePath { path.to == release_id and brings_bug_back(db, bug, path) }
+}
+
+// Full covers every bug, Critical only covers critical bugs, and Ended covers none.
+pub spec fn is_uncovered_under(db: State, bug: Int, support: Support) -> Bool {
+  support is :ended
+    or (support is :critical_only and access.saved_bug(db, bug)?.details.severity != :critical)
+}
+
+// Whether the job would be shelved if its release had that support.
+pub spec fn is_shelved_under(db: State, bug: Int, release_id: Text, support: Support) -> Bool {
+  stage_of(db, bug, release_id) is :open
+    and is_uncovered_under(db, bug, support)
+    and not is_at_risk(db, bug, release_id)
 }
 
 // Each job's bug and release.

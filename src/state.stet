@@ -8,7 +8,7 @@ import server/private_rows { Private }
 import server/saved_state
 import server/store
 import ../share/upgrade_paths { Upgrade }
-import ../share/work { Move, Severity, Stage }
+import ../share/work { Move, Severity, Stage, Support }
 import ./move_rules { is_copy }
 import ./roles { Role }
 
@@ -37,7 +37,12 @@ pub data Release {
   details: ReleaseDetails,
   branched_from: Text? = none,
   ancestors: List<Ancestor> = [],
+  support: Support = :full,
+  support_change: SupportChange? = none,  // the last one
 }
+
+// `revision` goes up with each change to a release's support.
+pub data SupportChange { author_id: Text, at: Moment, reason: Remark, revision: Int }
 
 // The name is the one that it had when it was branched from, for once it has been removed.
 pub data Ancestor { id: Text, name: Text }

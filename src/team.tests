@@ -1,7 +1,7 @@
 // The team that most scenes start with.
 import calls { ExportCall, Seen }
 import server/scenarios { TestClient }
-import ../share/work { Move, Severity, Stage }
+import ../share/work { Move, Severity, Stage, Support }
 import ./account { signed_in }
 import ./board
 import ./bugs { BugDetails }
@@ -9,6 +9,7 @@ import ./jobs
 import ./people { invited }
 import ./releases { ReleaseDetails, add_release }
 import ./removals
+import ./support { Question }
 import ./upgrades
 
 pub data Team { lead: TestClient, ann: TestClient, bo: TestClient }
@@ -22,6 +23,14 @@ pub fn Team.with_releases(names: [Str]) -> Team {
 // Phones upgrade from A to B, and from B to C. D stands alone.
 pub fn Team.new() -> Team {
   team = Team.with_releases(["A", "B", "C", "D"])
+  team.allow("A", "B")
+  team.allow("B", "C")
+  team
+}
+
+// The same, without D.
+pub fn Team.chain() -> Team {
+  team = Team.with_releases(["A", "B", "C"])
   team.allow("A", "B")
   team.allow("B", "C")
   team
@@ -42,6 +51,25 @@ pub fn Team.removal(self, name: Str) -> ExportCall<()> {
 }
 
 pub fn Team.remove(self, name: Str) { @lead.send(@removal(name)) }
+
+pub fn Team.support_question(self, name: Str, to: Support) -> Question {
+  @lead.send(Server.support.question(@release(name).id, to))
+}
+
+// The jobs that would be shelved, come back and stay.
+pub fn Team.support_figures(self, name: Str, to: Support) -> (Int, Int, Int) {
+  figures = @support_question(name, to).figures
+  (figures.shelved, figures.back, figures.staying)
+}
+
+// The call that confirms the question about that change, if it's asked now.
+pub fn Team.support_change(self, name: Str, to: Support, reason: Str = "Its time has come") -> ExportCall<()> {
+  Server.support.confirm(Seen.of(@support_question(name, to)), reason)
+}
+
+pub fn Team.set_support(self, name: Str, to: Support, reason: Str = "Its time has come") {
+  @lead.send(@support_change(name, to, reason))
+}
 
 pub fn Team.allow(self, from: Str, to: Str) {
   @lead.send(Server.upgrades.allow(@release(from).id, @release(to).id))
