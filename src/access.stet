@@ -7,7 +7,9 @@ import ../share/upgrade_paths { Upgrade }
 import ../share/work { Move, Stage }
 import ./account
 import ./roles
+import ./screen_rules
 import ./state { Bug, Event, Job, Release, State }
+import ./warnings { Finder }
 
 // A caller who has been let in. Only this module can make one, so an export can't skip the check.
 pub check Teammate { pub readonly id: Text, pub readonly is_lead: Bool }
@@ -90,8 +92,8 @@ pub fn job(db: State, _: Teammate, number: Int, release_id: Text) -> Job {
 }
 
 // The page offers just these, so it can't disagree with `job_to_move`.
-pub fn moves(viewer: Teammate, saved: Job) -> List<Move> {
-  Move.all.filter(move => may_make(viewer, move, saved))
+pub fn moves(viewer: Teammate, saved: Job, is_shelved: Bool) -> List<Move> {
+  Move.all.filter(move => may_make(viewer, move, saved) and not (move is :pick_up and is_shelved))
 }
 
 pub fn job_to_move(db: State, caller: Teammate, number: Int, release_id: Text, move: Move) -> Job {
@@ -99,7 +101,24 @@ pub fn job_to_move(db: State, caller: Teammate, number: Int, release_id: Text, m
   _ = release(db, caller, release_id)
   saved = db.job(number, release_id)
   if not may_make(caller, move, saved) { fail calls.forbidden(refusal(db, caller, move, saved)) }
+  if move is :pick_up { check_is_not_shelved(db, caller, number, release_id) }
   saved
+}
+
+fn check_is_not_shelved(db: State, caller: Teammate, number: Int, release_id: Text) {
+  proved require db.has_bug(number) and db.has_release(release_id)
+  claim fails == screen_rules.is_shelved(db, number, release_id)
+
+  Release { details, support, .. } = release(db, caller, release_id)
+  severity = bug(db, caller, number).details.severity
+  if support.covers(severity) { return }  // Most claims needn't wait for the upgrades to be walked.
+
+  is_warned = Finder(db).is_warned(number, release_id)
+  if support.shelves(severity, db.job(number, release_id).stage, is_warned) {
+    fail calls.forbidden(
+      "This job is shelved: {details.name}'s support is {support.label}, and the job has no warning."
+    )
+  }
 }
 
 fn may_make(caller: Teammate, move: Move, saved: Job) -> Bool {

@@ -6,6 +6,7 @@ import ../share/work { Move }
 import ./access
 import ./jobs { JobVersion, Remark }
 import ./roles
+import ./screen_rules { is_shelved }
 import ./state { Event, Job, State }
 
 // The caller is on the team, the job is still as they saw it, and the move is theirs to make.
@@ -17,7 +18,7 @@ pub spec fn is_allowed(db: State, tx: Tx, seen: JobVersion, move: Move) -> Bool 
     and db.has_release(seen.release_id)
     and job.revision == seen.revision
     and match move {
-      :pick_up => job.stage is :open
+      :pick_up => job.stage is :open and not is_shelved(db, seen.bug, seen.release_id)
       :mark_done => job.stage is :claimed and is_own
       :give_back => job.stage is :claimed and (is_own or is_lead)
       :reopen => job.stage is :fixed and (is_own or is_lead)

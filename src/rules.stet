@@ -79,6 +79,14 @@ pub State is saved_state.Stored {
       tx.keeps_rule("only a lead can change someone else's job", is_lead or only_own_jobs)
     proved require kept_own_jobs
 
+    // Nobody claims a job while it's shelved. This is only proved, since to check it here, the rules
+    // would have to look inside private rows.
+    if not tx.skips_proof {
+      proved require every key: (Int, Text) {
+        if after.jobs.row(key)?.stage == :claimed { not screen_rules.is_shelved(before, key.0, key.1) }
+      }
+    }
+
     // This is only checked. A proof would have to know that a removed release's id isn't used
     // again.
     leaves_no_copy = jobs.all_changes(before.jobs, ((bug, release_id), was, _) => {

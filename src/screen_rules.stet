@@ -34,6 +34,14 @@ pub spec fn is_shelved_under(db: State, bug: Int, release_id: Text, support: Sup
     and not is_at_risk(db, bug, release_id)
 }
 
+pub spec fn support_of(db: State, release_id: Text) -> Support {
+  db.releases.row(release_id)?.support else :full
+}
+
+pub spec fn is_shelved(db: State, bug: Int, release_id: Text) -> Bool {
+  is_shelved_under(db, bug, release_id, support_of(db, release_id))
+}
+
 // Each job's bug and release.
 pub spec fn all_jobs(db: State) -> [(Int, Text)] {
   db.bug_numbers().flat_map(bug => db.release_ids().map(id => (bug, id)))
@@ -104,14 +112,17 @@ pub spec fn is_true_warning(db: State, bug: Int, release_id: Text, warning: Warn
   }
 }
 
-// The job has its saved stage and its release's name. It has a true warning from each release
-// whose phones would lose the fix there, and no other.
+// The job has its saved stage and its release's name, and says rightly whether it's covered or
+// shelved. It has a true warning from each release whose phones would lose the fix there, and no
+// other.
 pub spec fn is_true_job(db: State, job: Job) -> Bool {
   opaque
   (bug, release_id) = (job.version.bug, job.version.release_id)
   db.has_bug(bug)
     and is_called(db, release_id, job.release)
     and job.stage == stage_of(db, bug, release_id)
+    and job.is_covered != is_uncovered_under(db, bug, support_of(db, release_id))
+    and job.is_shelved == is_shelved(db, bug, release_id)
     and (job.warnings.size > 0) == is_at_risk(db, bug, release_id)
     and (every warning in job.warnings { is_true_warning(db, bug, release_id, warning) })
     and every path: UpgradePath {

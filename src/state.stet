@@ -11,6 +11,7 @@ import ../share/upgrade_paths { Upgrade }
 import ../share/work { Move, Severity, Stage, Support }
 import ./move_rules { is_copy }
 import ./roles { Role }
+import ./screen_rules
 
 // A form shows the message that follows each `where`.
 pub type UserName = Text

@@ -7,7 +7,7 @@ import ./account
 import ./jobs { Copies, JobVersion }
 import ./releases
 import ./screen_rules {
-  are_all_rows, is_called, is_true_cell, is_true_job, is_whole_bug, is_whole_row, names_path,
+  are_all_rows, is_true_cell, is_true_job, is_whole_bug, is_whole_row, names_path,
 }
 import ./state { BugDetails, Release, State }
 import ./warnings { Finder }
@@ -17,6 +17,8 @@ pub data Job {
   version: JobVersion,
   key release: Text,
   stage: Stage,
+  is_covered: Bool,  // by its release's support
+  is_shelved: Bool,
   engineer: Text?,
   remark: Text,
   since: Moment?,
@@ -59,7 +61,7 @@ pub type Survey {
   pub readonly releases: Map<Text, Release>,
 }
   claim is_permutation(@releases.keys(), @finder.db.release_ids())
-  claim every id, release in @releases { is_called(@finder.db, id, release.details.name) }
+  claim every id, release in @releases { @finder.db.releases.row(id) == release }
 
 pub fn Survey.new(db: State, viewer: Teammate) -> Survey {
   Survey { finder: Finder(db), viewer, releases: releases.in_upgrade_order(db, viewer) }
@@ -112,22 +114,27 @@ pub fn Survey.bug(self, number: Int) -> Bug {
 
 pub fn Survey.job(self, bug: Int, release_id: Text) -> Job {
   proved require @finder.db.has_bug(bug) and @finder.db.has_release(release_id)
-  claim result.version.bug == bug and result.version.release_id == release_id
-  claim is_true_job(@finder.db, result)
+  claim succeeds and result.version.bug == bug and result.version.release_id == release_id
+  claim if succeeds { is_true_job(@finder.db, result) }
 
   saved = access.job(@finder.db, @viewer, bug, release_id)
+  (support, severity) = (@releases[release_id].support, @details(bug).severity)
+  warnings = @finder.warnings(bug, release_id).map(path => @named(path))
+  is_shelved = support.shelves(severity, saved.stage, is_warned: not warnings.is_empty())
   Job {
     version: JobVersion { bug, release_id, revision: saved.revision },
     release: @name_of(release_id),
     stage: saved.stage,
+    is_covered: support.covers(severity),
+    is_shelved,
     engineer: saved.engineer_id.map(id => Text(account.name_of(@finder.db, id))),
     remark: saved.remark,
     since: saved.since,
     inherited_from: if saved.times_copied > 0 { @parent_name(release_id) } else { none },
     copies: if saved.stage.lacks_fix() { [] } else { @finder.db.copy_names(bug, release_id) },
     is_mine: saved.engineer_id == @viewer.id,
-    moves: access.moves(@viewer, saved),
-    warnings: @finder.warnings(bug, release_id).map(path => @named(path)),
+    moves: access.moves(@viewer, saved, is_shelved),
+    warnings,
   }
 }
 
