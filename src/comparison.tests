@@ -1,7 +1,7 @@
 // Plays generated steps against the server and against model.tests, and compares them after each.
 import calls { Edit, Seen }
 import server/scenarios { TestClient }
-import ../share/work { Move, Severity }
+import ../share/work { Move, Severity, Support }
 import ./account { signed_in }
 import ./board
 import ./bugs { BugDetails }
@@ -31,7 +31,11 @@ type Step =
   | branch(parent: Pick)
   | rename(release: Pick)
   | remove(release: Pick)
+  | set_support(release: Pick, Support)
   | leave_and_return(is_ann: Bool, is_disabled: Bool)
+
+// What can shelve a job, or bring one back.
+type Shelving = work(bug: Pick, Work) | regrade(bug: Pick, Severity) | set_support(Pick, Support)
 
 // What can happen to one bug's fixes and rulings, as releases are branched from one another.
 type Branching = branch(Pick) | branch_newest | settle(Who, Pick) | undo(Who, Pick) | remove(Pick)
@@ -123,6 +127,17 @@ fn Both.remove(edit self, release: Text) {
   @model.remove_release(release)
 }
 
+fn Both.set_support(edit self, release: Text, support: Support) {
+  if support == @model.support(release) {
+    expect @team.set_support(release, support) fails e and e.kind is :invalid
+    return
+  }
+
+  expect @team.support_figures(release, support) == @model.support_figures(release, support)
+  @team.set_support(release, support)
+  @model.set_support(release, support)
+}
+
 // They come back so that later steps can use them, and mustn't get their jobs back.
 fn Both.leave_and_return(edit self, who: Who, is_disabled: Bool) {
   id = id_of(@team.lead, who.name)
@@ -153,6 +168,7 @@ fn Both.take_step(edit self, step: Step) {
     :branch(parent) => @add_release(@release(parent))
     :rename(release) => @rename(@release(release))
     :remove(release) => @remove(@release(release))
+    :set_support(release, support) => @set_support(@release(release), support)
     :leave_and_return(is_ann, is_disabled) =>
       @leave_and_return(if is_ann { :ann } else { :bo }, is_disabled)
   }
@@ -248,6 +264,22 @@ test "the screens match a plain model as bugs, releases and engineers come and g
 ) {
   set_time_limit(5m)
   compare_after_each(steps, viewer)
+}
+
+test "the screens match a plain model while releases have less than Full support" (
+  supports: [Support; 4],
+  steps: [Shelving; 12],
+  viewer: Who,
+) {
+  set_time_limit(5m)
+  start = List.filled_by(4, i => Step.set_support(i, supports[i]))
+  later = steps.map(step => match step {
+    :work(bug, work) => Step.work(bug, work)
+    :regrade(bug, severity) => Step.regrade(bug, severity)
+    :set_support(release, support) => Step.set_support(release, support)
+  })
+
+  compare_after_each(start + later, viewer)
 }
 
 test "the screens match a plain model as every release or every bug goes, and others come" {

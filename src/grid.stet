@@ -14,8 +14,8 @@ import ./search { Filter, has_page, is_short, is_unfiltered }
 import ./state { State }
 import ./survey { Bug, Cell, Row, Survey }
 
-// Each is a count of jobs.
-pub data Totals { warned: Int, unclaimed: Int, mine: Int, fixed: Int, affected: Int }
+// Each is a count of jobs, and only the last has those that are shelved.
+pub data Totals { warned: Int, unclaimed: Int, mine: Int, fixed: Int, affected: Int, shelved: Int }
 
 pub data Column { key id: Text, name: Text }
 
@@ -104,10 +104,11 @@ fn totals(rows: [Row]) -> Totals {
 
   Totals {
     warned: rows.sum(row => row.cells.count(cell => cell.is_warned)),
-    unclaimed: rows.sum(row => row.cells.count(cell => cell.stage is :open)),
+    unclaimed: rows.sum(row => row.cells.count(cell => cell.stage is :open and cell.is_left())),
     mine: rows.sum(row => row.cells.count(cell => cell.stage is :claimed and cell.is_mine)),
     fixed: rows.sum(row => row.cells.count(cell => cell.stage is :fixed)),
-    affected: rows.sum(row => row.cells.count(cell => cell.stage is not :unaffected)),
+    affected: rows.sum(row => row.cells.count(cell => cell.stage is :fixed or cell.is_left())),
+    shelved: rows.sum(row => row.cells.count(cell => cell.is_shelved)),
   }
 }
 
@@ -124,7 +125,7 @@ fn matching(take rows: List<Row>, query: Query) -> List<Row> {
 
 fn progress(row: Row) -> Progress {
   if row.cells.any(cell => cell.is_warned) { return :warned }
-  if row.cells.any(cell => cell.stage.lacks_fix()) { :under_way } else { :finished }
+  if row.cells.any(cell => cell.is_left()) { :under_way } else { :finished }
 }
 
 // The bugs that those rows stand for.

@@ -9,7 +9,7 @@ import ./queue
 import ./roles
 import ./screen_rules {
   are_all_cells_left, are_all_rows, has_warned_cell, is_all_clear, jobs_at_risk, jobs_left,
-  names_ends, names_path,
+  jobs_shelved, names_ends, names_path,
 }
 import ./state { State }
 import ./survey { Cell, Row, Survey, Warning }
@@ -20,8 +20,9 @@ pub data LostFix { key number: Int, title: Text, severity: Severity }
 // The numbers of the bugs that a phone would get back by going from one end of `path` to the other.
 pub data Hazard { path: Warning, lost: List<Int> }
 
-// How many jobs a release has left, and how many of those have warnings.
-pub data Backlog { release_id: Text, left: Int, warned: Int }
+// How many jobs a release has left, and how many of those have warnings. Those that are shelved
+// aren't left.
+pub data Backlog { release_id: Text, left: Int, warned: Int, shelved: Int }
 
 // Many hazards may lose the same fix, so each is described just once, in `fixes`.
 pub data Report { hazards: List<Hazard>, fixes: List<LostFix>, backlogs: List<Backlog> }
@@ -50,7 +51,8 @@ export query report(user: User, db: State) -> Report {
   fixes = lost_fixes(rows)
   proof each_loss_is_described(db, rows, fixes, hazards)
 
-  backlogs = work.releases.map((id, _) => backlog(left, id))
+  shelved = rows.flat_map(row => row.cells.filter(cell => cell.is_shelved))
+  backlogs = work.releases.map((id, _) => backlog(left, shelved, id))
   prove backlogs.map(it => it.release_id) == work.releases.keys()
   prove every it in backlogs { is_true_backlog(db, it) } by {
     screen_rules.release_counts_agree(db, left, it.release_id)
@@ -94,6 +96,7 @@ spec fn describe_each_loss(fixes: [LostFix], hazards: [Hazard]) -> Bool {
 spec fn is_true_backlog(db: State, it: Backlog) -> Bool {
   it.left == jobs_left(db).count(key => key.1 == it.release_id)
     and it.warned == jobs_at_risk(db).count(key => key.1 == it.release_id)
+    and it.shelved == jobs_shelved(db).count(key => key.1 == it.release_id)
 }
 
 // Each hazard takes the place of its most urgent job.
@@ -157,11 +160,17 @@ fn lost_fixes(rows: [Row]) -> List<LostFix> {
     .map(row => LostFix { number: row.number, title: row.title, severity: row.severity })
 }
 
-fn backlog(cells: [Cell], release_id: Text) -> Backlog {
+fn backlog(cells: [Cell], shelved: [Cell], release_id: Text) -> Backlog {
   claim result.release_id == release_id
   claim result.left == cells.count(cell => cell.release_id == release_id)
   claim result.warned == cells.count(cell => cell.release_id == release_id and cell.is_warned)
+  claim result.shelved == shelved.count(cell => cell.release_id == release_id)
 
   here = cells.filter(cell => cell.release_id == release_id)
-  Backlog { release_id, left: here.size, warned: here.count(cell => cell.is_warned) }
+  Backlog {
+    release_id,
+    left: here.size,
+    warned: here.count(cell => cell.is_warned),
+    shelved: shelved.count(cell => cell.release_id == release_id),
+  }
 }

@@ -1,6 +1,6 @@
 // A slow, plain model of the team's work, written from SPEC.md and NOTES.md. It calls none of the
 // server's code, and knows releases by their names. comparison.tests plays steps against both.
-import ../share/work { Move, Severity, Stage }
+import ../share/work { Move, Severity, Stage, Support }
 import ./state { Deed }
 
 pub table Who | shown_as: Str {
@@ -26,6 +26,7 @@ pub data Model {
   bugs: Map<Int, PlainBug> = Map(),
   bugs_filed: Int = 0,
   parents_then: Map<Text, Text> = Map(),  // what each branch's parent was called at the time
+  lesser_support: Map<Text, Support> = Map(),  // A release that isn't here has Full.
 }
 
 // ## Jobs
@@ -48,6 +49,11 @@ fn PlainBug.is_copy(self, release: Text, of: Text) -> Bool {
   parent == of or @is_copy(parent, of)
 }
 
+pub fn Model.allows(self, who: Who, move: Move, number: Int, release: Text) -> Bool {
+  if move is :pick_up and @is_shelved(number, release) { return false }
+  @bugs[number].jobs[release].after(who, move) is not none
+}
+
 // The releases whose jobs were copied from that one's, directly or not.
 pub fn Model.copies(self, number: Int, release: Text) -> List<Text> {
   @releases.filter(it => @bugs[number].is_copy(it, release))
@@ -67,9 +73,10 @@ pub fn Model.make(
   release: Text,
   remark: Str,
 ) -> Bool {
+  if not @allows(who, move, number, release) { return false }
   copies = if move is :reopen | :declare_affected { @copies(number, release) } else { [] }
   edit bug = @bugs[number]
-  stage = bug.jobs[release].after(who, move) else return false
+  stage = bug.jobs[release].after(who, move) else panic("it was allowed")
   engineer = if move is :pick_up | :mark_done { some(who) } else { none }
   for moved in [release] + copies {
     bug.jobs[moved] = PlainJob { stage, engineer }
@@ -131,6 +138,7 @@ pub fn Model.add_release(edit self, name: Text, branched_from: Text?) {
 pub fn Model.rename(edit self, was: Text, now: Text) {
   @releases = @releases.map(it => renamed(it, was, now))
   if @parents_then.swap_remove(was) is some(parent) { @parents_then[now] = parent }
+  if @lesser_support.swap_remove(was) is some(support) { @lesser_support[now] = support }
   @upgrades = @upgrades.map(it => (renamed(it.0, was, now), renamed(it.1, was, now)))
   for _, edit bug in @bugs {
     bug.jobs[now] = bug.jobs.swap_remove(was) else panic("no such release")
@@ -166,6 +174,46 @@ pub fn Model.removal_figures(self, name: Text) -> (Int, Int, Int) {
   }))
 
   (stages.count(it => it is :fixed), stages.count(it => it is :claimed), unwarned)
+}
+
+// ## Support
+
+pub fn Model.support(self, release: Text) -> Support { @lesser_support.get(release) else :full }
+
+pub fn Model.set_support(edit self, release: Text, support: Support) {
+  _ = @lesser_support.swap_remove(release)
+  if support is not :full { @lesser_support[release] = support }
+}
+
+pub fn Model.is_covered(self, number: Int, release: Text) -> Bool {
+  match @support(release) {
+    :full => true
+    :critical_only => @bugs[number].severity is :critical
+    :ended => false
+  }
+}
+
+pub fn Model.is_shelved(self, number: Int, release: Text) -> Bool {
+  @bugs[number].jobs[release].stage is :open
+    and not @is_covered(number, release)
+    and @at_risk(number, release).is_empty()
+}
+
+pub fn Model.is_claimed_or_warned(self, number: Int, release: Text) -> Bool {
+  @bugs[number].jobs[release].stage is :claimed or @at_risk(number, release).size > 0
+}
+
+// The jobs that the change would shelve, those that it would bring back, and the uncovered ones
+// that would stay.
+pub fn Model.support_figures(self, release: Text, support: Support) -> (Int, Int, Int) {
+  var after = copy self
+  after.set_support(release, support)
+  bugs = @bugs.keys()
+  (
+    bugs.count(bug => after.is_shelved(bug, release) and not @is_shelved(bug, release)),
+    bugs.count(bug => @is_shelved(bug, release) and not after.is_shelved(bug, release)),
+    bugs.count(bug => not after.is_covered(bug, release) and after.is_claimed_or_warned(bug, release)),
+  )
 }
 
 // ## Warnings

@@ -9,6 +9,7 @@ import ./history
 import ./model { Model, PlainJob, Who }
 import ./queue { QueuedJob }
 import ./releases
+import ./support
 
 // One person's look at the work. `ids` has each release's id by name, in the order that they're
 // shown.
@@ -40,6 +41,7 @@ pub fn check_filters(model: Model, who: Who, client: TestClient) {
     look.check_jobs_list("release:{id}", jobs.filter(it => it.release == name))
   }
 
+  look.check_jobs_list("holder:shelved", look.cells().filter(it => it.is_shelved))
   look.check_jobs_list("holder:me", jobs.filter(it => it.job.engineer == who))
   look.check_jobs_list("holder:nobody", jobs.filter(it => it.job.stage is :open))
   look.check_jobs_list(
@@ -50,7 +52,7 @@ pub fn check_filters(model: Model, who: Who, client: TestClient) {
 
 // ## What the screens should have
 
-data Cell { bug: Int, release: Text, job: PlainJob, at_risk: List<Text> }
+data Cell { bug: Int, release: Text, job: PlainJob, at_risk: List<Text>, is_shelved: Bool }
 
 fn Cell.is_warned(self) -> Bool { @at_risk.size > 0 }
 
@@ -72,12 +74,13 @@ fn Look.cells(self) -> List<Cell> {
       release,
       job: @model.bugs[bug].jobs[release],
       at_risk: @model.at_risk(bug, release),
+      is_shelved: @model.is_shelved(bug, release),
     }
   }))
 }
 
 fn Look.jobs_left(self) -> List<Cell> {
-  left = @cells().filter(it => it.job.stage is :open | :claimed)
+  left = @cells().filter(it => it.job.stage is :open | :claimed and not it.is_shelved)
   left.filter(it => it.is_warned()) + left.filter(it => not it.is_warned())
 }
 
@@ -103,7 +106,7 @@ fn on_page<T: Copy + Owned>(all: [T], page: Int) -> List<T> {
 }
 
 fn Look.check_grid(self, filter: Str, rows: [Int]) {
-  (cells, warned) = (@cells(), @jobs_left().filter(it => it.is_warned()))
+  (cells, warned) = (@cells().filter(it => not it.is_shelved), @jobs_left().filter(it => it.is_warned()))
   for page in 1..=last_page(rows) {
     shown = @client.send(Server.grid.overview(Query { filter, page, page_size }))
     expect shown.columns.map(it => (it.name, it.id)) == @ids.map((name, id) => (name, id))
@@ -118,6 +121,7 @@ fn Look.check_grid(self, filter: Str, rows: [Int]) {
       mine: cells.count(it => it.job.stage is :claimed and it.job.engineer == @who),
       fixed: cells.count(it => it.job.stage is :fixed),
       affected: cells.count(it => it.job.stage is :open | :claimed | :fixed),
+      shelved: @cells().size - cells.size,
     }
   }
 }
@@ -146,6 +150,9 @@ fn Look.check_report(self) {
     here = jobs.filter(it => it.release == name)
     (id, Int(here.size), Int(here.count(it => it.is_warned())))
   })
+
+  expect report.backlogs.map(it => it.shelved)
+    == @ids.keys().map(name => Int(@bugs().count(number => @model.is_shelved(number, name))))
 
   // Each pair of releases is listed once, in the place of its most urgent job.
   ends = report.hazards.map(hazard => @checked_ends(hazard.path))
@@ -178,6 +185,8 @@ fn checked_releases(model: Model, client: TestClient) -> Map<Text, Text> {
     }
   }
 
+  expect Set.of(client.send(Server.support.list()).map(it => (it.release_id, it.support)))
+    == Set.of(listed.map(it => (it.id, model.support(it.details.name))))
   Map.of(listed, release => (Text(release.details.name), release.id))
 }
 
@@ -206,11 +215,13 @@ fn Look.check_job(self, number: Int, job: Job) {
   plain = @model.bugs[number].jobs[job.release]
   expect job.version.bug == number and job.version.release_id == @ids[job.release]
   expect job.stage == plain.stage
+  expect job.is_covered == @model.is_covered(number, job.release)
+  expect job.is_shelved == @model.is_shelved(number, job.release)
   expect job.engineer == plain.engineer.map(who => Text(who.shown_as))
   expect job.inherited_from == @model.inherited_from(number, job.release)
   expect job.copies.sorted() == @model.copies(number, job.release).sorted()
   expect job.is_mine == (plain.engineer == @who)
-  expect job.moves == Move.all.filter(move => plain.after(@who, move) is not none)
+  expect job.moves == Move.all.filter(move => @model.allows(@who, move, number, job.release))
   expect job.warnings.map(warning => @checked_ends(warning)).sorted()
     == @model.at_risk(number, job.release).map(from => (from, job.release))
 }

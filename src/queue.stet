@@ -17,11 +17,16 @@ pub data QueuedJob { title: Text, severity: Severity, job: Job }
 
 pub QueuedJob is fields.Fields
 
-// The filters are "severity", "release" and "holder".
+// The filters are "severity", "release" and "holder". Shelved jobs are only listed if that last one
+// asks for them.
 export query page(user: User, db: State, query: Query) -> ServerPage<QueuedJob> {
   claim succeeds == (roles.is_on_team(user.role) and is_short(query))
   claim if succeeds {
     are_true_jobs_left(db, result.rows) and has_warnings_first(result.rows)
+  }
+
+  claim if succeeds and not asks_for_shelved(query) {
+    every it in result.rows { not it.job.is_shelved }
   }
 
   // Unless the list is narrowed, it has as many jobs as are left, and those at risk fill its first
@@ -42,16 +47,21 @@ export query page(user: User, db: State, query: Query) -> ServerPage<QueuedJob> 
   ServerPage { rows: in_full(work, found.rows), total: found.total, query: found.query }
 }
 
+spec fn asks_for_shelved(query: Query) -> Bool { query.filter_values("holder").has("shelved") }
+
 fn matching(work: Survey, query: Query) -> List<Cell> {
   spec db = work.finder.db
   claim succeeds and are_true_cells_left(db, result) and has_warned_cells_first(result)
   claim if succeeds and is_unfiltered(query) { are_all_cells_left(db, result) }
+  claim if succeeds and not asks_for_shelved(query) {
+    every cell in result { not cell.is_shelved }
+  }
 
   rows = search.bugs(work.rows(), query)
-  left = unfinished(rows)
+  (releases, holders) = (Filter(query, "release"), Filter(query, "holder"))
+  left = if holders.has("shelved") { unfixed(rows) } else { unfinished(rows) }
   proof screen_rules.queue_is_true(db, rows, left)
   proof if is_unfiltered(query) { screen_rules.queue_is_whole(db, rows, left) }
-  (releases, holders) = (Filter(query, "release"), Filter(query, "holder"))
   cells = left.filter(cell => releases.passes(cell.release_id) and holders.passes(holder(cell)))
   prove if is_unfiltered(query) { cells == left }
   sorted = by_urgency(cells)
@@ -60,6 +70,7 @@ fn matching(work: Survey, query: Query) -> List<Cell> {
 }
 
 fn holder(cell: Cell) -> Literal {
+  if cell.is_shelved { return "shelved" }
   if cell.is_mine { "me" } else if cell.stage is :open { "nobody" } else { "others" }
 }
 
@@ -68,7 +79,9 @@ pub fn in_full(work: Survey, cells: [Cell]) -> List<QueuedJob> {
   proved require are_true_cells_left(work.finder.db, cells)
   claim succeeds and result.size == cells.size and are_true_jobs_left(work.finder.db, result)
   claim if succeeds {
-    every i, it in result { (it.job.warnings.size > 0) == cells[i].is_warned }
+    every i, it in result {
+      (it.job.warnings.size > 0) == cells[i].is_warned and it.job.is_shelved == cells[i].is_shelved
+    }
   }
 
   cells.map(cell => QueuedJob {
@@ -99,6 +112,13 @@ pub fn for_bugs(rows: [Row]) -> List<Cell> {
 
 fn unfinished(rows: [Row]) -> List<Cell> {
   claim result == left_among(cells_in(rows))
+
+  rows.flat_map(row => row.cells.filter(cell => cell.is_left()))
+}
+
+// The same, with the shelved ones too.
+fn unfixed(rows: [Row]) -> List<Cell> {
+  claim result == cells_in(rows).filter(cell => cell.stage is :open | :claimed)
 
   rows.flat_map(row => row.cells.filter(cell => cell.stage.lacks_fix()))
 }

@@ -47,8 +47,16 @@ pub spec fn all_jobs(db: State) -> [(Int, Text)] {
   db.bug_numbers().flat_map(bug => db.release_ids().map(id => (bug, id)))
 }
 
+pub spec fn is_left(db: State, bug: Int, release_id: Text) -> Bool {
+  stage_of(db, bug, release_id) is :open | :claimed and not is_shelved(db, bug, release_id)
+}
+
 pub spec fn jobs_left(db: State) -> [(Int, Text)] {
-  all_jobs(db).filter(key => stage_of(db, key.0, key.1) is :open | :claimed)
+  all_jobs(db).filter(key => is_left(db, key.0, key.1))
+}
+
+pub spec fn jobs_shelved(db: State) -> [(Int, Text)] {
+  all_jobs(db).filter(key => is_shelved(db, key.0, key.1))
 }
 
 pub spec fn jobs_at_risk(db: State) -> [(Int, Text)] {

@@ -34,12 +34,14 @@ pub type Filter { ticked: Set<Text> }
 
 pub fn Filter.new(query: Query, name: Str) -> Filter {
   claim if query.filter == "" { result.is_off() }
+  claim every value: Text { result.has(value) == query.filter_values(name).has(value) }
 
   Filter { ticked: Set.of(query.filter_values(name)) }
 }
 
 pub fn Filter.is_off(self) -> Bool { @ticked.is_empty() }
-pub fn Filter.passes(self, value: Str) -> Bool { @is_off() or @ticked.has(value) }
+pub fn Filter.has(self, value: Str) -> Bool { @ticked.has(value) }
+pub fn Filter.passes(self, value: Str) -> Bool { @is_off() or @has(value) }
 
 // data_table's own `page_of` has no claims.
 pub fn page_of<T: Owned + Copy>(all: [T], query: Query) -> ServerPage<T> {

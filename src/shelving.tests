@@ -2,13 +2,13 @@
 import calls { Edit }
 import tasks
 import server/scenarios
+import ../share/work { Severity }
+import ./board
 import ./bugs { BugDetails }
 import ./history
 import ./main { play }
 import ./team { Team, call_for }
 import ./upgrades
-import ../share/work
-import ./board
 
 with scenarios
 
@@ -32,7 +32,7 @@ test "a job is shelved when its warning goes, and a Claim from the earlier scree
   })
 }
 
-fn regrade(team: Team, bug: Int, severity: work.Severity) {
+fn regrade(team: Team, bug: Int, severity: Severity) {
   was = team.lead.send(Server.board.bug(bug)).details
   _ = team.lead.send(Server.bugs.update(bug, Edit.of(was, BugDetails { ..was, severity })))
 }

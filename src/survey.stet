@@ -1,13 +1,13 @@
 // Turns saved rows into the bugs and jobs that the screens show.
 import fields
 import ../share/upgrade_paths { UpgradePath }
-import ../share/work { Move, Severity, Stage }
+import ../share/work { Move, Severity, Stage, Support }
 import ./access { Teammate }
 import ./account
 import ./jobs { Copies, JobVersion }
 import ./releases
 import ./screen_rules {
-  are_all_rows, is_true_cell, is_true_job, is_whole_bug, is_whole_row, names_path,
+  are_all_rows, is_true_cell, is_true_job, is_whole_bug, is_whole_row, names_path, support_of,
 }
 import ./state { BugDetails, Release, State }
 import ./warnings { Finder }
@@ -52,7 +52,11 @@ pub data Cell {
   stage: Stage,
   is_mine: Bool,
   is_warned: Bool,
+  is_shelved: Bool,
 }
+
+// Whether it's work that someone should do.
+pub fn Cell.is_left(self) -> Bool { @stage.lacks_fix() and not @is_shelved }
 
 // One teammate's look at the work, with what all of its bugs have in common.
 pub type Survey {
@@ -79,23 +83,27 @@ fn Survey.row(self, number: Int) -> Row {
   claim if succeeds { result.number == number and is_whole_row(@finder.db, result) }
 
   BugDetails { title, reference, severity, .. } = @details(number)
-  cells = @releases.keys().map(id => @cell(number, id, severity))
+  cells = @releases.map((id, release) => @cell(number, id, severity, release.support))
   Row { number, title, reference, severity, cells }
 }
 
-fn Survey.cell(self, bug: Int, release_id: Text, severity: Severity) -> Cell {
+fn Survey.cell(self, bug: Int, release_id: Text, severity: Severity, support: Support) -> Cell {
   proved require @finder.db.has_bug(bug) and @finder.db.has_release(release_id)
+  proved require access.saved_bug(@finder.db, bug)?.details.severity == severity
+  proved require support == support_of(@finder.db, release_id)
   claim result.bug == bug and result.release_id == release_id
   claim is_true_cell(@finder.db, result)
 
   saved = access.job(@finder.db, @viewer, bug, release_id)
+  is_warned = @finder.is_warned(bug, release_id)
   Cell {
     bug,
     release_id,
     severity,
     stage: saved.stage,
     is_mine: saved.engineer_id == @viewer.id,
-    is_warned: @finder.is_warned(bug, release_id),
+    is_warned,
+    is_shelved: support.shelves(severity, saved.stage, is_warned),
   }
 }
 

@@ -14,7 +14,7 @@ pub view HazardMap(all: List<Release>, report: Report) {
 }
 
 fn map_label(backlog: Backlog) -> Label {
-  Backlog { release_id, left, warned } = backlog
+  Backlog { release_id, left, warned, .. } = backlog
   if left == 0 {
     return Label { release_id, caption: "Up to date", tone: "tone-fixed" }
   }

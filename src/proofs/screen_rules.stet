@@ -8,6 +8,7 @@ pub spec fn is_true_cell(db: State, cell: Cell) -> Bool {
     and db.has_release(cell.release_id)
     and cell.stage == stage_of(db, cell.bug, cell.release_id)
     and cell.is_warned == is_at_risk(db, cell.bug, cell.release_id)
+    and cell.is_shelved == is_shelved(db, cell.bug, cell.release_id)
 }
 
 pub spec fn is_whole_row(db: State, row: Row) -> Bool {
@@ -51,7 +52,7 @@ pub spec fn has_warned_rows_first(rows: [Row]) -> Bool {
 
 pub spec fn key_of(cell: Cell) -> (Int, Text) { (cell.bug, cell.release_id) }
 pub spec fn cells_in(rows: [Row]) -> [Cell] { rows.flat_map(row => row.cells) }
-pub spec fn left_among(cells: [Cell]) -> [Cell] { cells.filter(it => it.stage is :open | :claimed) }
+pub spec fn left_among(cells: [Cell]) -> [Cell] { cells.filter(it => it.stage is :open | :claimed and not it.is_shelved) }
 
 pub proof fn cells_are_true(db: State, rows: [Row]) {
   require every row in rows { is_whole_row(db, row) }
