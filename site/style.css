@@ -36,6 +36,7 @@ fieldset[name=code] { display: contents }
 .tone-open { --ink: light-dark(#7a5200, #f0c869); --wash: light-dark(#fdf3d7, #382d12) }
 .tone-claimed { --ink: light-dark(#2a46a3, #a9bcff); --wash: light-dark(#e4eafd, #1e2950) }
 .tone-fixed { --ink: var(--fixed); --wash: light-dark(#e0f4e7, #143323) }
+.tone-shelved { --ink: light-dark(#6b3f94, #d3b3f2); --wash: light-dark(#f3ecfa, #2c2138) }
 .tone-unaffected { --ink: var(--muted-foreground); --wash: var(--background) }
 
 /* The pieces that describe a job */
@@ -51,7 +52,7 @@ fieldset[name=code] { display: contents }
 .path > .is-broken { color: var(--broken); font-weight: 600 }
 .facts { display: grid; gap: 0.125rem; justify-items: start; overflow-wrap: anywhere }
 .facts:empty { display: none }
-.aside { color: var(--muted-foreground); font-size: 0.8125rem }
+.aside, .uncovered { color: var(--muted-foreground); font-size: 0.8125rem }
 .earlier-fixes code { overflow-wrap: anywhere }
 .bug-link { color: inherit; font-weight: 550; text-decoration: none; overflow-wrap: anywhere }
 .bug-link:hover { text-decoration: underline }

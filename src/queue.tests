@@ -6,7 +6,7 @@ import ./team { Team }
 
 with scenarios, test_tabs
 
-fn listed(tab: BrowserTab) -> List<Text> {
+pub fn listed(tab: BrowserTab) -> List<Text> {
   (titles, releases) = (tab.texts(css("td .bug-link")), tab.texts(css("td strong")))
   List.filled_by(titles.size, i => "{titles[i]} {releases[i]}")
 }

@@ -1,12 +1,14 @@
 // What becomes of the jobs that a release's support doesn't cover.
 import calls { Edit }
 import tasks
-import server/scenarios
+import test_tabs { css }
+import server/scenarios { becomes_true }
 import ../share/work { Severity }
 import ./board
 import ./bugs { BugDetails }
 import ./history
 import ./main { play }
+import ./queue { listed }
 import ./team { Team, call_for }
 import ./upgrades
 
@@ -84,5 +86,85 @@ test "of a claim and the end of its release's support, just the first is saved" 
         expect change.contains("changed_elsewhere") and job.stage is :claimed and job.is_covered
       }
     })
+  })
+}
+
+// ## Through the page
+
+test "a shelved job isn't listed or counted, and comes back when its bug is made critical"
+    with test_tabs {
+  play(() => {
+    team = Team.chain()
+    _ = (team.file("Root", :critical), team.file("Leak", :high))
+    expect team.support_figures("A", :critical_only) == (1, 0, 0)
+    team.set_support("A", :critical_only)
+    (grid, jobs) = (team.ann.open_tab("/"), team.ann.open_tab("/jobs"))
+    expect listed(jobs) == ["#1 Root A", "#1 Root B", "#1 Root C", "#2 Leak B", "#2 Leak C"]
+    expect grid.texts(css(".figures li")) == ["0 yours", "5 unclaimed", "0 of 5 done", "1 shelved"]
+    expect grid.texts(css(".fix-grid .tone-shelved")) == ["Shelved"]
+    grid.click("#2 in A: Shelved")
+    expect grid.is_visible("Outside this release's support, so it still has the bug")
+    expect not grid.is_visible("Claim: #2 in A")
+
+    regrade(team, 2, :critical)
+    expect becomes_true(15s, () => listed(jobs).size == 6)
+    jobs.click("Claim: #2 in A")
+    expect team.job(2, "A").engineer == "ann"
+  })
+}
+
+test "a bug that's only shelved is finished, but no screen takes it for fixed" with test_tabs {
+  play(() => {
+    team = Team.chain()
+    team.set_support("A", :ended)
+    _ = (team.file("Root", :critical), team.file("Typo", :low))
+    for release in ["B", "C"] { team.fix(team.ann, 1, release) }
+    tab = team.ann.open_tab("/")
+    expect tab.texts(css(".fix-grid .bug-link")) == ["#2 Typo", "#1 Root"]
+    expect tab.texts(css(".figures li")) == ["0 yours", "2 unclaimed", "2 of 4 done", "2 shelved"]
+    tab.click("2 shelved")
+    expect listed(tab) == ["#1 Root A", "#2 Typo A"]
+    expect tab.texts(css("td .stage")) == ["Shelved", "Shelved"]
+
+    tab.visit("/bugs/1")
+    expect tab.texts(css(".verdict:not(.success)"))
+      == ["No work is left. A still has this bug, and the fix is shelved there."]
+    expect tab.texts(css(".box .caption")) == ["Shelved", "Fixed", "Fixed"]
+    tab.visit("/releases")
+    expect tab.texts(css(".box .caption")) == ["2 shelved", "1 to fix", "1 to fix"]
+
+    team.branch("D", "A")
+    tab.visit("/")
+    expect tab.texts(css(".fix-grid .bug-link")) == ["#1 Root", "#2 Typo"]
+    expect tab.is_visible("#1 in D: Needs fix") and tab.is_visible("#2 in D: Needs fix")
+  })
+}
+
+test "a warned job is wanted where it isn't covered, beside those that are shelved" with test_tabs {
+  play(() => {
+    team = Team.chain()
+    team.set_support("A", :critical_only)
+    team.set_support("B", :ended)
+    team.fix(team.ann, team.file("Root", :critical), "A")
+    _ = team.file("Leak", :high)
+    tab = team.bo.open_tab("/bugs/1")
+    expect tab.texts(css(".uncovered"))
+      == ["Outside this release's support, and only wanted for the warning"]
+    tab.click("Claim: #1 in B")
+
+    tab.visit("/bugs/2")
+    expect tab.texts(css(".verdict")) == [
+      "1 release still to fix. No upgrade brings this bug back. "
+        + "A and B still have this bug, and the fix is shelved there.",
+    ]
+    tab.visit("/releases")
+    expect tab.texts(css(".box .caption"))
+      == ["1 shelved", "1 to fix, 1 urgent", "1 shelved", "2 to fix, 1 urgent"]
+
+    tab.visit("/jobs?filter=holder:nobody")
+    expect tab.texts(css("th")).has("Status") and not tab.texts(css("th")).has("Engineer")
+    expect listed(tab) == ["#1 Root C", "#2 Leak C"]
+    tab.visit("/jobs?filter=holder:shelved,holder:me")
+    expect listed(tab) == ["#1 Root B", "#2 Leak A", "#2 Leak B"]
   })
 }

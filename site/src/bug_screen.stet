@@ -9,7 +9,7 @@ import ../../src/releases
 import ./bug_forms { BugButtons }
 import ./bug_history { BugHistory }
 import ./job_actions { JobActions }
-import ./job_parts { JobFacts, SeverityBadge, StageBadge, tone }
+import ./job_parts { JobFacts, listed, SeverityBadge, StageBadge, status, tone }
 import ./layout { Shell }
 import ./upgrade_map { Label, UpgradeMap }
 
@@ -49,28 +49,37 @@ view BugScreen(number: Int) at "/bugs/{number}" in Shell {
 }
 
 fn map_label(job: Job) -> Label {
-  Label { release_id: job.version.release_id, caption: job.stage.label, tone: tone(job) }
+  Label { release_id: job.version.release_id, caption: status(job), tone: tone(job) }
 }
 
 view Verdict(bug: Bug) {
   warned = bug.jobs.filter(job => not job.warnings.is_empty()).map(job => job.release)
-  left = bug.jobs.count(job => job.stage.lacks_fix())
+  left = bug.jobs.count(job => job.stage.lacks_fix() and not job.is_shelved)
+  shelved = bug.jobs.filter(job => job.is_shelved).map(job => job.release)
+  aside: Text = if shelved.is_empty() { "" } else { " {still_have_it(shelved)}" }
 
   if not warned.is_empty() {
     <p class="alert danger with-icon verdict">
       <Icon name={icons.triangle_alert}/>
-      "A phone that has this fix could lose it by upgrading to {warned.join(" or ")}."
+      "A phone that has this fix could lose it by upgrading to {warned.join(" or ")}.{aside}"
     </p>
   } else if left > 0 {
     <p class="alert with-icon verdict">
       <Icon name={icons.info}/>
-      "{left.with_noun("release", "releases")} still to fix. No upgrade brings this bug back."
+      "{left.with_noun("release", "releases")} still to fix. No upgrade brings this bug back.{aside}"
     </p>
+  } else if not shelved.is_empty() {
+    <p class="alert with-icon verdict"><Icon name={icons.archive}/>"No work is left.{aside}"</p>
   } else {
     <p class="alert success with-icon verdict">
       <Icon name={icons.shield_check}/>"No release has this bug."
     </p>
   }
+}
+
+fn still_have_it(shelved: [Text]) -> Text {
+  verb = if shelved.size == 1 { "has" } else { "have" }
+  "{listed(shelved, "and")} still {verb} this bug, and the fix is shelved there."
 }
 
 view JobTable(jobs: List<Job>) {

@@ -3,7 +3,7 @@ import extra/data_table { FilterOption, Query }
 import ../../share/work { Progress }
 import ../../src/board { Job }
 import ../../src/grid { Column, Overview }
-import ./job_parts { BugSummary, severity_options, StageIcon, standing, tone }
+import ./job_parts { BugSummary, severity_options, StageIcon, standing, status, tone }
 import ./job_sheet { JobSheet }
 
 const progress_options: List<FilterOption> =
@@ -80,6 +80,6 @@ view JobCell(job: Job, on.open) {
 }
 
 fn cell_text(job: Job) -> Text {
-  if job.stage is not :claimed { return job.stage.label }
+  if job.stage is not :claimed { return status(job) }
   if job.is_mine { "You" } else { job.engineer else "" }
 }

@@ -73,6 +73,9 @@ view Figures(totals: Totals) {
     <li><a href="/jobs?filter=holder:me"><b>"{totals.mine}"</b> " yours"</a></li>
     <li><a href="/jobs?filter=holder:nobody"><b>"{totals.unclaimed}"</b> " unclaimed"</a></li>
     <li><b>"{totals.fixed}"</b> " of {totals.affected} done"</li>
+    if totals.shelved > 0 {
+      <li><a href="/jobs?filter=holder:shelved"><b>"{totals.shelved}"</b> " shelved"</a></li>
+    }
   </ul>
 }
 

@@ -14,16 +14,21 @@ pub view HazardMap(all: List<Release>, report: Report) {
 }
 
 fn map_label(backlog: Backlog) -> Label {
-  Backlog { release_id, left, warned, .. } = backlog
+  Backlog { release_id, left, warned, shelved } = backlog
+  aside: Text? = if shelved > 0 { "{shelved} shelved" } else { none }
+  if left == 0 and aside is some(caption) {
+    return Label { release_id, caption, tone: "tone-shelved" }
+  }
+
   if left == 0 {
     return Label { release_id, caption: "Up to date", tone: "tone-fixed" }
   }
 
   if warned == 0 {
-    return Label { release_id, caption: "{left} to fix", tone: "tone-open" }
+    return Label { release_id, caption: "{left} to fix", aside, tone: "tone-open" }
   }
 
-  Label { release_id, caption: "{left} to fix, {warned} urgent", tone: "tone-warned" }
+  Label { release_id, caption: "{left} to fix, {warned} urgent", aside, tone: "tone-warned" }
 }
 
 pub view HazardList(report: Report) {

@@ -8,6 +8,7 @@ import ../../src/board { Bug, Job, Warning }
 // A job has the same color and icon on every screen. style.css defines these classes.
 pub fn tone(job: Job) -> Literal {
   if not job.warnings.is_empty() { return "tone-warned" }
+  if job.is_shelved { return "tone-shelved" }
   match job.stage {
     :open => "tone-open"
     :claimed => "tone-claimed"
@@ -23,6 +24,7 @@ pub view StageIcon(job: Job) {
   }
 
   match job.stage {
+    :open if job.is_shelved => <Icon name={icons.archive}/>
     :open => <Icon name={icons.circle_dashed}/>
     :claimed => <Icon name={icons.wrench}/>
     :fixed => <Icon name={icons.check}/>
@@ -30,14 +32,24 @@ pub view StageIcon(job: Job) {
   }
 }
 
+pub fn status(job: Job) -> Text {
+  if job.is_shelved { "Shelved" } else { job.stage.label }
+}
+
 // Says how a job stands, as in "Fixed by Ann".
 pub fn standing(job: Job) -> Text {
-  if job.is_mine { return "{job.stage.label} by you" }
-  if job.engineer is some(name) { "{job.stage.label} by {name}" } else { job.stage.label }
+  if job.is_mine { return "{status(job)} by you" }
+  if job.engineer is some(name) { "{status(job)} by {name}" } else { status(job) }
 }
 
 pub view StageBadge(job: Job) {
   <span class="stage {tone(job)}"><StageIcon job={job}/><span>{standing(job)}</span></span>
+}
+
+// Joins names as a sentence would, as in "A, B or C".
+pub fn listed(names: [Text], conjunction: Str) -> Text {
+  if names.size < 2 { return names.join("") }
+  "{names[..names.size - 1].join(", ")} {conjunction} {names[names.size - 1]}"
 }
 
 pub view BugLink(number: Int, title: Str) {
@@ -71,12 +83,17 @@ pub view WarningPath(warning: Warning) {
   </span>
 }
 
-// A job's warnings, shortest first, what was said when it last moved, and where it was inherited
-// from.
+// A job's warnings, shortest first, whether it's outside its release's support, what was said when it
+// last moved, and where it was inherited from.
 pub view JobFacts(job: Job) {
   <div class="facts">
     for i, warning in job.warnings.sorted_by(it => it.stops.size) key i {
       <WarningPath warning={warning}/>
+    }
+    if job.is_shelved {
+      <span class="uncovered">"Outside this release's support, so it still has the bug"</span>
+    } else if not job.is_covered and not job.warnings.is_empty() {
+      <span class="uncovered">"Outside this release's support, and only wanted for the warning"</span>
     }
     if not job.remark.is_blank() {
       if job.stage is :fixed { <code>{job.remark}</code> } else { <span>{job.remark}</span> }

@@ -8,9 +8,10 @@ import ./job_parts { BugLink, severity_options, SeverityBadge, ShortestWarning, 
 import ./layout { Shell }
 
 const holder_options: List<FilterOption> = [
-  FilterOption { value: "me", label: "Me" },
-  FilterOption { value: "nobody", label: "Nobody" },
-  FilterOption { value: "others", label: "Someone else" },
+  FilterOption { value: "me", label: "Claimed by you" },
+  FilterOption { value: "others", label: "Claimed by someone else" },
+  FilterOption { value: "nobody", label: "Needs fix" },
+  FilterOption { value: "shelved", label: "Shelved" },
 ]
 
 view JobsScreen(
@@ -45,7 +46,10 @@ view JobsScreen(
   <header>
     <hgroup>
       <h1>"Jobs"</h1>
-      <p>"Those where an upgrade would bring a bug back come first, and then the worst bugs."</p>
+      <p>
+        "Those where an upgrade would bring a bug back come first, and then the worst bugs. "
+        "To see shelved jobs, filter by status."
+      </p>
     </hgroup>
   </header>
   <DataTable table={@table} label="Jobs" empty="There's nothing left to carry.">
@@ -60,7 +64,7 @@ fn columns_with(release_options: [FilterOption]) -> List<data_table.Column> {
     data_table.column("title", "Bug", sortable: false, cell_class: "wrap"),
     data_table.column("severity", "Severity", sortable: false, options: severity_options),
     data_table.column("release", "Release", sortable: false, options: release_options),
-    data_table.column("holder", "Engineer", sortable: false, options: holder_options),
+    data_table.column("holder", "Status", sortable: false, options: holder_options),
     data_table.column("facts", "Fixed → broken", sortable: false, cell_class: "wrap"),
     data_table.actions_column("Actions", width: 150),
   ]

@@ -4,8 +4,8 @@ import ../../src/board { Warning }
 import ../../src/releases { Release }
 import ./map_layout { box_height, box_width, Spot }
 
-// What a release's box says under its name, and the class that colors it.
-pub data Label { release_id: Text, caption: Text, tone: Literal }
+// What a release's box says under its name, in one line or two, and the class that colors it.
+pub data Label { release_id: Text, caption: Text, aside: Text? = none, tone: Literal }
 
 pub view UpgradeMap(all: List<Release>, labels: List<Label>, warnings: List<Warning>) {
   live upgrades = all.flat_map(from => from.upgrades_to.map(to => (from.id, to)))
@@ -54,6 +54,8 @@ view ArrowHead(id: HtmlName) {
 }
 
 view ReleaseBox(name: Str, label: Label, spot: Spot) {
+  (name_y, caption_y) = if label.aside is none { (21, 37) } else { (16, 29) }
+
   <g class="box {label.tone}" transform="translate({spot.left()} {spot.top()})">
     <rect width="{box_width}" height="{box_height}" rx="8"/>
     // SVG doesn't wrap or clip text, so a long name is squeezed into the box.
@@ -61,12 +63,13 @@ view ReleaseBox(name: Str, label: Label, spot: Spot) {
     <text
       class="name"
       x="{box_width / 2}"
-      y="21"
+      y="{name_y}"
       textLength={squeezed}
       lengthAdjust="spacingAndGlyphs"
     >
       {name}
     </text>
-    <text class="caption" x="{box_width / 2}" y="37">{label.caption}</text>
+    <text class="caption" x="{box_width / 2}" y="{caption_y}">{label.caption}</text>
+    if label.aside is some(aside) { <text class="caption" x="{box_width / 2}" y="42">{aside}</text> }
   </g>
 }
