@@ -31,12 +31,12 @@ fieldset[name=code] { display: contents }
 .written { max-width: 75ch; white-space: pre-wrap; overflow-wrap: anywhere }
 
 /* A job's colors, which badges, the grid's cells and the map's boxes all use */
-:root { --fixed: light-dark(#14693a, #7bdca3); --broken: light-dark(#b3201b, #ff9d94) }
+:root { --fixed: light-dark(#14693a, #7bdca3); --broken: light-dark(#b3201b, #ff9d94); --shelved: light-dark(#6b3f94, #d3b3f2) }
 .tone-warned { --ink: var(--broken); --wash: light-dark(#fde3e0, #4a1b1a) }
 .tone-open { --ink: light-dark(#7a5200, #f0c869); --wash: light-dark(#fdf3d7, #382d12) }
 .tone-claimed { --ink: light-dark(#2a46a3, #a9bcff); --wash: light-dark(#e4eafd, #1e2950) }
 .tone-fixed { --ink: var(--fixed); --wash: light-dark(#e0f4e7, #143323) }
-.tone-shelved { --ink: light-dark(#6b3f94, #d3b3f2); --wash: light-dark(#f3ecfa, #2c2138) }
+.tone-shelved { --ink: var(--shelved); --wash: light-dark(#f3ecfa, #2c2138) }
 .tone-unaffected { --ink: var(--muted-foreground); --wash: var(--background) }
 
 /* The pieces that describe a job */
@@ -109,5 +109,6 @@ td .row-buttons { flex-wrap: nowrap; justify-content: end }
 /* The releases */
 .hazards > .card { --gap: 0.375rem; padding: 0.75rem }
 .release .row > .badge { max-width: 50%; overflow: hidden }
+.support > .is-lesser > b { color: var(--shelved) }
 .hazards h3 { font-size: inherit; font-weight: 400 }
 .lost-fixes { max-height: 24rem; overflow-y: auto }

@@ -81,6 +81,7 @@ const forms: List<(Text, List<Text>, Text)> = [
   ("/bugs/1", ["Edit"], "Title"),
   ("/releases", ["Add a release"], "Kernel"),
   ("/releases", ["Change A", "Edit"], "Name"),
+  ("/releases", ["Change A", "Change support…"], "Why is it changing?"),
   ("/people", ["Invite someone"], "Their name"),
   ("/people", ["Change ann@example.com", "Rename"], "New name"),
 ]

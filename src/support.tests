@@ -1,6 +1,7 @@
 // Changing a release's support. shelving.tests has what follows from it.
 import tasks
-import server/scenarios { kill, start }
+import test_tabs { BrowserTab, css }
+import server/scenarios { becomes_true, kill, start, wait }
 import ./main { play }
 import ./people { invited }
 import ./releases { ReleaseDetails, add_release }
@@ -113,5 +114,101 @@ test "of two leads who change a release's support at once, just one does" {
       expect replies[1 - winner].contains("changed_elsewhere")
       expect standing(team, "A").support == wanted[winner]
     })
+  })
+}
+
+// ## Through the page
+
+fn ask(tab: BrowserTab, release: Str, to: Support) {
+  tab.click("Change {release}")
+  tab.click("Change support…")
+  tab.type(css("dialog select"), to.name)
+  tab.type("Why is it changing?", "No phones are sold with it")
+  tab.click("Continue")
+}
+
+fn question_shown(tab: BrowserTab) -> Text { tab.texts(css("dialog.confirm p")).join("") }
+
+test "the team sees each release's support, and only the lead is offered a change" with test_tabs {
+  play(() => {
+    team = Team.chain()
+    _ = (team.file("Root", :critical), team.file("Leak", :high))
+    (lead, ann) = (team.lead.open_tab("/releases"), team.ann.open_tab("/releases"))
+    ask(lead, "A", :critical_only)
+    expect lead.is_visible("Change A from Full to Critical only?")
+    expect question_shown(lead)
+      == "1 job would be shelved, 0 would come back, and 0 uncovered jobs would stay for being claimed or warned."
+    lead.click("Change support")
+    expect lead.count(css("dialog")) == 0
+
+    expect becomes_true(
+      15s,
+      () => ann.texts(css(".support b")) == ["Critical only", "Full", "Full"],
+    )
+    expect ann.is_visible("No phones are sold with it")
+    expect ann.texts(css(".support small")) == ["Changed by Team lead, Mar 1, 2027, 9:00 AM"]
+    expect ann.count(css(".release button")) == 0
+  })
+}
+
+test "a change takes a reason and a different support, and declining keeps the form"
+    with test_tabs {
+  play(() => {
+    team = Team.chain()
+    tab = team.lead.open_tab("/releases")
+    ask(tab, "A", :full)
+    expect tab.is_visible("Its support is already Full.")
+    tab.type(css("dialog select"), "ended")
+    tab.type("Why is it changing?", " ")
+    tab.click("Continue")
+    expect tab.is_visible("Say why, for whoever looks at this next.")
+    tab.type("Why is it changing?", "Too old")
+    tab.click("Continue")
+    tab.click("Go back")
+    expect tab.value("Why is it changing?") == "Too old" and standing(team, "A").support is :full
+  })
+}
+
+test "the lead is asked again if a job is claimed meanwhile, and claimed jobs stay" with test_tabs {
+  play(() => {
+    team = Team.chain()
+    _ = (team.file("Leak", :high), team.file("Hang", :high))
+    team.make(team.bo, :pick_up, 1, "A")
+    tab = team.lead.open_tab("/releases")
+    ask(tab, "A", :ended)
+    expect question_shown(tab)
+      .starts_with("1 job would be shelved, 0 would come back, and 1 uncovered")
+
+    team.make(team.ann, :pick_up, 2, "A")
+    wait(each(0s, 1m))
+    tab.click("Change support")
+    expect standing(team, "A").support is :full
+      and question_shown(tab).starts_with("Nothing was saved")
+    expect question_shown(tab)
+      .contains(" 0 jobs would be shelved, 0 would come back, and 2 uncovered")
+    tab.click("Change support")
+    expect standing(team, "A").support is :ended and tab.count(css("dialog")) == 0
+
+    team.make(team.bo, :mark_done, 1, "A")
+    expect ["B", "C"].map(release => team.job(1, release).warnings.size) == [1, 1]
+    team.make(team.ann, :give_back, 2, "A")
+    expect team.job(2, "A").is_shelved
+    ask(tab, "A", :full)
+    expect question_shown(tab)
+      .starts_with("0 jobs would be shelved, 1 would come back, and 0 uncovered")
+  })
+}
+
+test "the lead is asked again if another lead changes the support meanwhile" with test_tabs {
+  play(() => {
+    team = Team.chain()
+    tab = invited("cy", :lead).0.open_tab("/releases")
+    ask(tab, "A", :ended)
+    team.set_support("A", :critical_only)
+    wait(1m)
+    tab.click("Change support")
+    expect tab.is_visible("Change A from Critical only to Ended?")
+    tab.click("Change support")
+    expect standing(team, "A").support is :ended and standing(team, "A").last_change?.author == "cy"
   })
 }

@@ -3,18 +3,22 @@ import calls { Seen }
 import icons { Icon }
 import widgets/dialog
 import widgets/menus
+import ../../share/work { Support }
 import ../../src/account
 import ../../src/hazards
 import ../../src/releases { Release }
 import ../../src/removals { Question }
+import ../../src/support { Standing }
 import ./hazard_report { HazardList, HazardMap }
 import ./layout { Shell }
 import ./release_forms { NewReleaseDialog, ReleaseEditor }
+import ./release_support { SupportDialog, SupportFacts }
 import ./upgrade_picker { UpgradePicker }
 
 view ReleasesScreen() at "/releases" in Shell {
   live me = await Server.account.me()
   live all = await Server.releases.list()
+  live standings = await Server.support.list()
   live report = await Server.hazards.report()
   var is_adding = false
 
@@ -38,7 +42,8 @@ view ReleasesScreen() at "/releases" in Shell {
     <div class="with-aside">
       <ul class="cards" tabindex="-1">
         for release in @all {
-          <ReleaseCard release={release} all={@all} may_change={@me.is_lead}/>
+          standing = @standings.first_where(it => it.release_id == release.id) else continue
+          <ReleaseCard release={release} standing={standing} all={@all} may_change={@me.is_lead}/>
         }
       </ul>
       <aside><HazardList report={@report}/></aside>
@@ -49,18 +54,19 @@ view ReleasesScreen() at "/releases" in Shell {
   }
 }
 
-view ReleaseCard(release: Release, all: List<Release>, may_change: Bool) {
+view ReleaseCard(release: Release, standing: Standing, all: List<Release>, may_change: Bool) {
   <li class="card stack release">
     <div class="row">
       <h3>{release.details.name}</h3>
       if not release.details.kernel.is_blank() {
         <span class="badge">{release.details.kernel}</span>
       }
-      if may_change { <ReleaseMenu release={release}/> }
+      if may_change { <ReleaseMenu release={release} support={standing.support}/> }
     </div>
     if not release.details.phones.is_blank() {
       <p class="muted with-icon"><Icon name={icons.smartphone}/>{release.details.phones}</p>
     }
+    <SupportFacts standing={standing}/>
     <small class="muted">"Upgrades to"</small>
     if may_change {
       <UpgradePicker release={release} all={all}/>
@@ -73,8 +79,9 @@ view ReleaseCard(release: Release, all: List<Release>, may_change: Bool) {
   </li>
 }
 
-view ReleaseMenu(release: Release) {
+view ReleaseMenu(release: Release, support: Support) {
   var is_editing = false
+  var is_changing_support = false
 
   action remove() {
     skip if running
@@ -104,10 +111,14 @@ view ReleaseMenu(release: Release) {
   <menus.Menu class="ghost icon small end" aria-label="Change {release.details.name}">
     view label() { <Icon name={icons.ellipsis}/> }
     <menus.MenuItem on.click={@is_editing = true}>"Edit"</menus.MenuItem>
+    <menus.MenuItem on.click={@is_changing_support = true}>"Change support…"</menus.MenuItem>
     <menus.MenuItem on.click={remove()}>"Remove"</menus.MenuItem>
   </menus.Menu>
   if @is_editing {
     <ReleaseEditor release={release} on.close={@is_editing = false}/>
+  }
+  if @is_changing_support {
+    <SupportDialog release={release} current={support} on.close={@is_changing_support = false}/>
   }
 }
 

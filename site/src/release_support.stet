@@ -1,0 +1,78 @@
+// A release's support, and the lead's dialog for changing it.
+import calls { Seen }
+import locale
+import widgets/dialog
+import ../../share/work { Support }
+import ../../src/jobs { Reason }
+import ../../src/releases { Release }
+import ../../src/support { Figures, Standing }
+import ./form_dialog { FormDialog }
+import ./layout { Field }
+
+pub view SupportFacts(standing: Standing) {
+  <div class="facts support">
+    <span class.is-lesser={standing.support is not :full}>
+      "Support: " <b>{standing.support.label}</b>
+    </span>
+    if standing.last_change is some(change) {
+      <span>{change.reason}</span>
+      <small class="muted">"Changed by {change.author}, {locale.date_time(change.at)}"</small>
+    }
+  </div>
+}
+
+pub view SupportDialog(release: Release, current: Support, on.close) {
+  // Returns false if the lead declines, which leaves what they've entered in the form.
+  fn ask_and_save(support: Support, reason: Reason) -> Bool {
+    var preface = ""
+    loop {
+      question = await Server.support.question(release.id, support)
+      is_sure = await dialog.confirm(
+        "Change {release.details.name} from {question.from.label} to {question.to.label}?",
+        detail: preface + consequences(question.figures),
+        accept: "Change support",
+        decline: "Go back",
+      )
+      if not is_sure { return false }
+
+      // allow(unchecked-edit): The question is never refreshed while it's up.
+      await Server.support.confirm(Seen.of(question), reason) catch e {
+        if e.code != "changed_elsewhere" { fail e }
+        preface = "Nothing was saved, since the support or a figure changed while you were being asked. "
+        continue
+      }
+
+      return true
+    }
+  }
+
+  <FormDialog aria-label="Support" on.close={on.close()}>
+    <form on.submit={if await ask_and_save(form) { await on.close() }}>
+      <h2>"Support for {release.details.name}"</h2>
+      <div>
+        <label>
+          "Support"
+          <select name="support" value={current.name} autofocus>
+            for support in Support.all { <option value={support.name}>{support.label}</option> }
+          </select>
+          <small>
+            "Full covers every bug, Critical only covers critical bugs, and Ended covers none. "
+            "An uncovered job is shelved, unless it's claimed or has a warning."
+          </small>
+        </label>
+      </div>
+      <Field label="Why is it changing?" name="reason" autocomplete="off"/>
+      <footer>
+        <button type="button" on.click={on.close()}>"Cancel"</button>
+        <button class="primary">"Continue"</button>
+      </footer>
+    </form>
+  </FormDialog>
+}
+
+fn consequences(figures: Figures) -> Text {
+  shelved = figures.shelved.with_noun("job", "jobs")
+  staying = figures.staying.with_noun("uncovered job", "uncovered jobs")
+  "{shelved} would be shelved, {figures.back} would come back, "
+    + "and {staying} would stay for being claimed or warned."
+}
