@@ -8,7 +8,7 @@ import ./roles
 import ./screen_rules {
   are_true_jobs_left, bugs_at_risk, cells_in, has_warned_bugs_first, has_warned_cell,
   has_warned_rows_first, has_warning, is_all_clear, is_called, is_whole_bug, is_whole_row,
-  jobs_at_risk,
+  jobs_at_risk, is_at_risk, stage_of, support_of,
 }
 import ./search { Filter, has_page, is_short, is_unfiltered }
 import ./state { State }
@@ -17,7 +17,9 @@ import ./survey { Bug, Cell, Row, Survey }
 // Each is a count of jobs, and only the last has those that are shelved.
 pub data Totals { warned: Int, unclaimed: Int, mine: Int, fixed: Int, affected: Int, shelved: Int }
 
-pub data Column { key id: Text, name: Text }
+// The grid hides a dormant column unless it's asked for. That's an Ended release's, if no bug's job
+// there is claimed or warned.
+pub data Column { key id: Text, name: Text, is_dormant: Bool }
 
 // The search and the filters narrow only `bugs`, so they can't hide that there are warnings.
 pub data Overview {
@@ -51,7 +53,12 @@ export query overview(user: User, db: State, query: Query) -> Overview {
   prove are_first_jobs(db, cards)
   figures = totals(all)
 
-  columns = work.releases.map((id, release) => Column { id, name: release.details.name })
+  columns = work.releases.map((id, release) => Column {
+    id,
+    name: release.details.name,
+    is_dormant: release.support is :ended and not left.any(cell => cell.release_id == id),
+  })
+
   prove columns.map(it => it.id) == work.releases.keys()
   prove are_all_columns(db, columns)
 
@@ -73,8 +80,15 @@ spec fn are_first_jobs(db: State, jobs: [QueuedJob]) -> Bool {
 }
 
 spec fn are_all_columns(db: State, columns: [Column]) -> Bool {
-  is_permutation(columns.map(it => it.id), db.release_ids())
-    and every column in columns { is_called(db, column.id, column.name) }
+  is_permutation(columns.map(it => it.id), db.release_ids()) and every column in columns {
+    is_called(db, column.id, column.name) and column.is_dormant == is_dormant(db, column.id)
+  }
+}
+
+spec fn is_dormant(db: State, id: Text) -> Bool {
+  support_of(db, id) is :ended and every bug in db.bug_numbers() {
+    stage_of(db, bug, id) is not :claimed and not is_at_risk(db, bug, id)
+  }
 }
 
 // Unless the grid is narrowed, it has a row for each bug, and those at risk fill its first places.

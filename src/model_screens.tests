@@ -89,6 +89,11 @@ fn Look.progress(self, number: Int) -> Progress {
   if first.is_warned() { :warned } else { :under_way }
 }
 
+fn Look.is_hidden(self, release: Text) -> Bool {
+  @model.support(release) is :ended
+    and not @bugs().any(number => @model.is_claimed_or_warned(number, release))
+}
+
 fn Look.rows(self) -> List<Int> {
   [Progress.warned, :under_way, :finished].flat_map(
     progress => @bugs().filter(number => @progress(number) == progress)
@@ -110,6 +115,7 @@ fn Look.check_grid(self, filter: Str, rows: [Int]) {
   for page in 1..=last_page(rows) {
     shown = @client.send(Server.grid.overview(Query { filter, page, page_size }))
     expect shown.columns.map(it => (it.name, it.id)) == @ids.map((name, id) => (name, id))
+    expect shown.columns.map(it => it.is_dormant) == @ids.keys().map(name => @is_hidden(name))
     expect shown.bugs.total == rows.size
     expect shown.bugs.rows.map(bug => bug.number) == on_page(rows, page)
     for bug in shown.bugs.rows { @check_bug(bug) }

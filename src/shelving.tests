@@ -1,8 +1,8 @@
 // What becomes of the jobs that a release's support doesn't cover.
 import calls { Edit }
 import tasks
-import test_tabs { css }
-import server/scenarios { becomes_true }
+import test_tabs { BrowserTab, css }
+import server/scenarios { becomes_true, kill, start }
 import ../share/work { Severity }
 import ./board
 import ./bugs { BugDetails }
@@ -166,5 +166,83 @@ test "a warned job is wanted where it isn't covered, beside those that are shelv
     expect listed(tab) == ["#1 Root C", "#2 Leak C"]
     tab.visit("/jobs?filter=holder:shelved,holder:me")
     expect listed(tab) == ["#1 Root B", "#2 Leak A", "#2 Leak B"]
+  })
+}
+
+fn columns(tab: BrowserTab) -> List<Text> { tab.texts(css(".fix-grid th"))[1..] }
+
+test "an Ended release's column is hidden, unless a job there is claimed or warned" with test_tabs {
+  play(() => {
+    team = Team.chain()
+    team.fix(team.ann, team.file("Leak", :high), "A")
+    expect team.support_figures("A", :ended) == (0, 0, 0)
+    team.set_support("A", :ended)
+    expect team.support_figures("B", :ended) == (0, 0, 1)
+    team.set_support("B", :ended)
+    expect ["B", "C"].map(release => team.job(1, release).warnings.size) == [1, 1]
+
+    // What a search finds makes no difference.
+    tab = team.bo.open_tab("/?search=nothing")
+    expect columns(tab) == ["B", "C"] and tab.is_visible("1 ended release hidden")
+    tab.visit("/")
+    tab.click("#1 in B: Needs fix. Upgrading from A brings the bug back")
+    tab.click("Claim: #1 in B")
+    tab.click("Mark done: #1 in B")
+    tab.click(css(".job-dialog .primary"))
+    tab.click("Close")
+    expect columns(tab) == ["C"] and tab.is_visible("2 ended releases hidden")
+    expect team.job(1, "C").warnings.map(it => it.stops) == [["A", "B", "C"], ["B", "C"]]
+
+    tab.click("Show ended releases")
+    expect columns(tab) == ["A", "B", "C"] and not tab.is_visible("2 ended releases hidden")
+    expect tab.texts(css(".fix-grid .stage")) == ["Fixed", "Fixed", "Needs fix"]
+    tab.click("Show ended releases")
+    expect columns(tab) == ["C"]
+  })
+}
+
+test "with every column hidden, a new bug can still be ruled out of any release" with test_tabs {
+  play(() => {
+    team = Team.chain()
+    for release in ["A", "B", "C"] { team.set_support(release, :ended) }
+    tab = team.lead.open_tab("/")
+    expect columns(tab).is_empty() and tab.is_visible("3 ended releases hidden")
+    tab.click("File a bug")
+    tab.type("Title", "Leak")
+    tab.click("B")
+    tab.click("File it")
+    expect tab.texts(css("td .stage")) == ["Shelved", "Unaffected", "Shelved"]
+  })
+}
+
+test "a copy in an Ended branch is reopened and shelved, until a warning brings it back"
+    with test_tabs {
+  play(() => {
+    team = Team.chain()
+    team.fix(team.ann, team.file("Leak", :high), "C")
+    team.branch("Fold", "C")
+    team.set_support("Fold", :ended)
+    tab = team.ann.open_tab("/bugs/1")
+    tab.click("More for #1 in C")
+    tab.click("Reopen")
+    expect tab.texts(css("dialog .copies"))
+      == ["This also reopens the fix where it was inherited: Fold."]
+    tab.type("What happened to the fix?", "wrong patch")
+    tab.click("Reopen")
+    expect tab.texts(css(".deed"))[..2] == ["ann reopened Fold", "ann reopened C"]
+    expect tab.texts(css("td .stage")) == ["Needs fix", "Needs fix", "Needs fix", "Shelved"]
+
+    team.allow("C", "Fold")
+    team.fix(team.ann, 1, "C")
+    if each(false, true) {
+      kill()
+      start([])
+    }
+
+    tab.visit("/jobs")
+    expect listed(tab) == ["#1 Leak Fold", "#1 Leak A", "#1 Leak B"]
+    expect tab.texts(css("td .path")) == ["C → Fold"] and not team.job(1, "Fold").is_covered
+    tab.visit("/")
+    expect columns(tab) == ["A", "B", "C", "Fold"] and not tab.is_visible("Show ended releases")
   })
 }

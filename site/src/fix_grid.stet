@@ -11,7 +11,9 @@ const progress_options: List<FilterOption> =
 
 pub view FixGrid(overview: Overview, query: Query, on.query: Query) {
   var opened: (Int, Text)? = none
-  live columns = columns_for(overview.columns)
+  var shows_dormant = false
+  live dormant = overview.columns.count(it => it.is_dormant)
+  live columns = columns_for(overview.columns.filter(it => @shows_dormant or not it.is_dormant))
   live table = data_table.table(
     overview.bugs.rows,
     bug => "{bug.number}",
@@ -27,6 +29,7 @@ pub view FixGrid(overview: Overview, query: Query, on.query: Query) {
       <data_table.Search table={@table} label="Search bugs"/>
       <data_table.Filter table={@table} field="severity"/>
       <data_table.Filter table={@table} field="progress"/>
+      if @dormant > 0 { <DormantSwitch count={@dormant} is_on={edit @shows_dormant}/> }
     </div>
     <data_table.Table
       table={@table}
@@ -48,6 +51,15 @@ pub view FixGrid(overview: Overview, query: Query, on.query: Query) {
   if @opened is some((number, release_id)) {
     <JobSheet number={number} release_id={release_id} on.close={@opened = none}/>
   }
+}
+
+view DormantSwitch(count: Int, edit is_on: Bool) {
+  <div class="row end dormant">
+    if not @is_on {
+      <span class="muted">"{count.with_noun("ended release", "ended releases")} hidden"</span>
+    }
+    <label><input type="checkbox" role="switch" checked={edit @is_on}/>"Show ended releases"</label>
+  </div>
 }
 
 // The hidden columns are only there for their filters.
