@@ -104,13 +104,17 @@ spec fn is_grid_page(db: State, query: Query, page: ServerPage<Bug>) -> Bool {
     }
 }
 
+// Each warned bug gets a card before any gets a second, and they stay in the order that they came
+// in. That has each bug's cells together.
 fn first_cells(take cells: List<Cell>) -> List<Cell> {
   claim result.size == min(3, (old cells).count(cell => cell.is_warned))
   claim every cell in result { (old cells).has(cell) and cell.is_warned }
 
   cells.retain(cell => cell.is_warned)
-  cells.truncate(max_first_jobs)
-  cells
+  var places = List.filled_by(cells.size, i => i)
+  places.sort_by(i => i > 0 and cells[i - 1].bug == cells[i].bug)
+  places.truncate(max_first_jobs)
+  places.sorted().map(i => cells[i])
 }
 
 fn totals(rows: [Row]) -> Totals {

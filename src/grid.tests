@@ -1,5 +1,6 @@
-import test_tabs { css }
+import test_tabs { BrowserTab, css }
 import server/scenarios { wait }
+import ../share/work { Severity }
 import ./account { joined, signed_in }
 import ./main { play }
 import ./team { Team }
@@ -101,6 +102,32 @@ test "a card that's being marked done isn't pushed out by more urgent jobs" {
     expect tab.is_visible("5 jobs where an upgrade brings a repaired bug back")
     tab.click("Mark done")
     expect team.job(2, "C").remark == "f00d"
-    expect tab.texts(css(".warning-panel .bug-link")) == ["#6 Escape", "#6 Escape", "#5 Hang"]
+    expect tab.texts(css(".warning-panel .bug-link")) == ["#6 Escape", "#5 Hang", "#2 Typo"]
+  })
+}
+
+// Each card's bug, and the way that its fix would be lost.
+pub fn cards(tab: BrowserTab) -> List<Text> {
+  (bugs, paths) =
+    (tab.texts(css(".warning-panel .bug-link")), tab.texts(css(".warning-panel .path")))
+  List.filled_by(bugs.size, i => "{bugs[i]}: {paths[i]}")
+}
+
+test "each warned bug gets a card before any gets a second" {
+  play(() => {
+    team = Team()
+    team.allow("C", "D")
+    tab = team.ann.open_tab("/")
+    steps: List<(Severity, List<Text>)> = [
+      (:low, ["#1 Bug: A → B", "#1 Bug: A → B → C", "#1 Bug: A → B → C → D"]),
+      (:high, ["#2 Bug: A → B", "#2 Bug: A → B → C", "#1 Bug: A → B"]),
+      (:high, ["#2 Bug: A → B", "#3 Bug: A → B", "#1 Bug: A → B"]),
+      (:critical, ["#4 Bug: A → B", "#2 Bug: A → B", "#3 Bug: A → B"]),
+    ]
+    for (severity, expected) in steps {
+      team.fix(team.ann, team.file("Bug", severity), "A")
+      tab.reload()
+      expect cards(tab) == expected
+    }
   })
 }

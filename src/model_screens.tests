@@ -110,6 +110,17 @@ fn on_page<T: Copy + Owned>(all: [T], page: Int) -> List<T> {
   all[(page - 1) * page_size..min(page * page_size, all.size)]
 }
 
+// Deals out three cards, each to the most urgent of the bugs that have had the fewest.
+fn cards_among(warned: [Cell]) -> List<Cell> {
+  var dealt = List<Cell>()
+  for _ in 0..3 {
+    rest = warned.filter(it => not dealt.has(it))
+    dealt.push(rest.min_by(it => dealt.count(card => card.bug == it.bug)) else break)
+  }
+
+  warned.filter(it => dealt.has(it))
+}
+
 fn Look.check_grid(self, filter: Str, rows: [Int]) {
   (cells, warned) = (@cells().filter(it => not it.is_shelved), @jobs_left().filter(it => it.is_warned()))
   for page in 1..=last_page(rows) {
@@ -120,7 +131,7 @@ fn Look.check_grid(self, filter: Str, rows: [Int]) {
     expect shown.bugs.rows.map(bug => bug.number) == on_page(rows, page)
     for bug in shown.bugs.rows { @check_bug(bug) }
 
-    @check_queued(shown.first_jobs, warned[..min(3, warned.size)])
+    @check_queued(shown.first_jobs, cards_among(warned))
     expect shown.totals == Totals {
       warned: warned.size,
       unclaimed: cells.count(it => it.job.stage is :open),
