@@ -81,6 +81,8 @@ pub fn history(db: State, viewer: Teammate, number: Int) -> List<(Text, Event)> 
   db.history.all().under(number).reversed().map(row => (row.key().1, open(row.value(), viewer)))
 }
 
+pub fn history_size(db: State, _: Teammate, number: Int) -> Int { db.history.count_under(number) }
+
 // ## Jobs
 
 pub fn has_job(db: State, _: Teammate, number: Int, release_id: Text) -> Bool {

@@ -1,8 +1,9 @@
 // Filing, editing and removing bugs, which only a lead does.
 import calls { Edit, Seen }
-import server/backend { Tx }
-import ./access
+import server/backend { Tx, User }
+import ./access { Teammate }
 import ./history
+import ./roles
 import ./screen_rules { stage_of }
 import ./state { Job, State }
 
@@ -57,8 +58,32 @@ export mutation update(
   details
 }
 
-export mutation remove(edit db: State, edit tx: Tx, bug: Int, seen: Seen<BugDetails>) {
-  seen.check_unchanged(access.bug(db, access.lead(tx, "delete a bug"), bug).details)
+// What the lead is asked before a bug is deleted. A history is only added to, so its size tells
+// whether it has grown.
+pub data Deletion { bug: Int, details: BugDetails, events: Int }
+
+export query deletion(user: User, db: State, bug: Int) -> Deletion {
+  claim succeeds == (roles.is_lead(user.role) and db.has_bug(bug))
+  claim if succeeds { result.bug == bug and is_true_deletion(db, result) }
+
+  deletion_of(db, access.only_lead(access.viewer(user), "delete a bug"), bug)
+}
+
+fn deletion_of(db: State, lead: Teammate, bug: Int) -> Deletion {
+  details = access.bug(db, lead, bug).details
+  Deletion { bug, details, events: access.history_size(db, lead, bug) }
+}
+
+spec fn is_true_deletion(db: State, asked: Deletion) -> Bool {
+  access.saved_bug(db, asked.bug)?.details == asked.details
+    and db.event_count(asked.bug) == asked.events
+}
+
+export mutation remove(edit db: State, edit tx: Tx, seen: Seen<Deletion>) {
+  claim succeeds == (roles.is_lead(old tx.role) and is_true_deletion(old db, seen.value))
+
+  bug = seen.value.bug
+  seen.check_unchanged(deletion_of(db, access.lead(tx, "delete a bug"), bug))
   for key in db.jobs.all().under(bug).keys() { db.jobs.remove(key) }
   for key in db.history.all().under(bug).keys() { db.history.remove(key) }
   db.bugs.remove(bug)

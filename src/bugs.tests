@@ -1,5 +1,7 @@
 import test_tabs { css }
-import server/scenarios { kill, start }
+import server/scenarios { kill, start, wait }
+import ../share/work { Move, Severity }
+import ./grid { cards }
 import ./main { play }
 import ./releases { add_release }
 import ./team { Team }
@@ -30,13 +32,33 @@ test "a bug isn't deleted from a screen that's behind, and its number isn't used
   play(() => {
     team = Team()
     (bug, as_filed) = (team.file("Leak", unaffected: ["A"]), BugDetails { title: "Leak" })
-    edited =
-      team.lead.send(Server.bugs.update(bug, Edit.of(as_filed, BugDetails { title: "Hang" })))
-    expect team.lead.send(Server.bugs.remove(bug, Seen.of(as_filed))) fails e
-      and e.code == "changed_elsewhere"
-    team.lead.send(Server.bugs.remove(bug, Seen.of(edited)))
+    late = team.deletion(bug)
+    _ = team.lead.send(Server.bugs.update(bug, Edit.of(as_filed, BugDetails { title: "Hang" })))
+    expect team.lead.send(late) fails e and e.code == "changed_elsewhere"
+    team.lead.send(team.deletion(bug))
     expect team.stages(bug) fails e and e.kind is :not_found
     expect team.file("Crash") == 2
+  })
+}
+
+test "whatever adds to a bug's history after the question stops the deletion of just that bug" {
+  play(() => {
+    team = Team()
+    (bug, other) = (team.file("Leak"), team.file("Hang"))
+    team.fix(team.ann, bug, "A")
+    (late, elsewhere) = (team.deletion(bug), team.deletion(other))
+    match each("note", "claim and unclaim", "branch", "removal") {
+      "note" => team.bo.send(Server.history.add_note(bug, "It's real"))
+      "claim and unclaim" => for move in [Move.pick_up, Move.give_back] {
+        team.make(team.bo, move, bug, "B")
+      }
+      "branch" => team.branch("E", "A")
+      else => team.remove("A")
+    }
+
+    expect team.lead.send(late) fails e and e.code == "changed_elsewhere"
+    expect team.stages(bug) succeeds
+    expect team.lead.send(elsewhere) succeeds
   })
 }
 
@@ -76,5 +98,31 @@ test "the lead files a bug, edits it and deletes it" with test_tabs {
     tab.click("Delete")
     tab.click("Delete bug")
     expect tab.address() == "/" and team.stages(1) fails _
+  })
+}
+
+test "the lead is asked again if a job is claimed while they're asked about deleting its bug"
+    with test_tabs {
+  play(() => {
+    team = Team.chain()
+    for (title, severity) in [("Leak", Severity.high), ("Hang", :high), ("Typo", :low)] {
+      team.fix(team.ann, team.file(title, severity), "A")
+    }
+
+    tab = team.lead.open_tab("/")
+    expect cards(tab) == ["#1 Leak: A → B", "#2 Hang: A → B", "#3 Typo: A → B"]
+    tab.visit("/bugs/3")
+    tab.click("Delete")
+    expect tab.has_text(css("dialog"), "“Typo” has 3 events")
+    team.make(team.bo, :pick_up, 3, "B")
+    wait(each(0s, 1m))
+    tab.click("Delete bug")
+    expect team.stages(3) == [:fixed, :claimed, :open]
+    expect tab.has_text(css("dialog"), "Nothing was deleted")
+    expect tab.has_text(css("dialog"), "“Typo” has 4 events")
+
+    tab.click("Delete bug")
+    expect tab.address() == "/" and team.stages(3) fails e and e.kind is :not_found
+    expect cards(tab) == ["#1 Leak: A → B", "#1 Leak: A → B → C", "#2 Hang: A → B"]
   })
 }

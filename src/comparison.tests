@@ -1,5 +1,5 @@
 // Plays generated steps against the server and against model.tests, and compares them after each.
-import calls { Edit, Seen }
+import calls { Edit }
 import server/scenarios { TestClient }
 import ../share/work { Move, Severity, Support }
 import ./account { signed_in }
@@ -103,8 +103,7 @@ fn Both.regrade(edit self, bug: Int, severity: Severity) {
 }
 
 fn Both.delete(edit self, bug: Int) {
-  seen = Seen.of(@team.lead.send(Server.board.bug(bug)).details)
-  @team.lead.send(Server.bugs.remove(bug, seen))
+  @team.lead.send(@team.deletion(bug))
   @model.bugs.retain((number, _) => number != bug)
 }
 

@@ -1,9 +1,7 @@
 // What holds for every dialog that people type in.
-import calls { Seen }
 import test_tabs { BrowserTab, css }
 import server/scenarios { wait }
 import ../share/work { Move }
-import ./bugs { BugDetails }
 import ./main { play }
 import ./team { Team }
 
@@ -46,10 +44,7 @@ test "a job's dialog outlasts its release or its bug, and says which has gone" {
     tab.click("Mark done: #4 in A")
     (removing, refusal) = each(
       (team.removal("A"), "That release has been removed."),
-      (
-        Server.bugs.remove(4, Seen.of(BugDetails { title: "Root", severity: :critical })),
-        "There's no bug #4. It may have been deleted.",
-      ),
+      (team.deletion(4), "There's no bug #4. It may have been deleted."),
     )
     team.lead.send(removing)
     wait(1m)

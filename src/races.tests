@@ -1,9 +1,7 @@
 // An engineer claims a job just as the lead takes away something that it depends on.
-import calls { Seen }
 import tasks
 import extra/data_table { Query }
 import server/scenarios
-import ./bugs { BugDetails }
 import ./grid
 import ./main { play }
 import ./people { id_of, role_change }
@@ -37,21 +35,26 @@ test "someone who claims a job as they're put off the team doesn't keep it" {
   })
 }
 
-test "a job that's claimed as its bug goes is either removed too, or refused" {
+test "of a claim and the deletion of its bug, just the first is saved" {
   set_time_limit(2m)
   play(() => {
     team = Team()
     bug = team.file("Leak")
     claiming = call_for(:pick_up, team.job(bug, "A"))
-    removing = Server.bugs.remove(bug, Seen.of(BugDetails { title: "Leak" }))
+    removing = team.deletion(bug)
     lead_turn = each(0, 1)
     simulate(only: [], () => {
       replies = tasks.map_index(2, turn => {
         if turn == lead_turn { team.lead.post_call(removing) } else { team.ann.post_call(claiming) }
       })
 
-      expect replies[lead_turn].status() == 200 and replies[1 - lead_turn].status() is 200 | 404
-      expect team.ann.send(Server.grid.overview(Query {})).totals.mine == 0
+      (deletion, pick_up) = (replies[lead_turn], replies[1 - lead_turn])
+      mine = team.ann.send(Server.grid.overview(Query {})).totals.mine
+      if deletion.status() == 200 {
+        expect pick_up.status() == 404 and mine == 0
+      } else {
+        expect deletion.contains("changed_elsewhere") and pick_up.status() == 200 and mine == 1
+      }
     })
   })
 }

@@ -1,7 +1,6 @@
 import test_tabs { BrowserTab, css }
 import server/scenarios { wait }
 import ../share/work { Move }
-import ./bugs { BugDetails }
 import ./history
 import ./main { play }
 import ./removals
@@ -65,7 +64,7 @@ test "so does a ruling that's made as a bug is filed, even if another is deleted
     team = Team()
     deleted = team.file("Leak", unaffected: ["D"])
     late = team.removal("D")
-    team.lead.send(Server.bugs.remove(deleted, Seen.of(BugDetails { title: "Leak" })))
+    team.lead.send(team.deletion(deleted))
     _ = team.file("Hang", unaffected: ["D"])
     expect team.lead.send(late) fails e and e.code == "changed_elsewhere"
   })

@@ -80,6 +80,11 @@ pub fn Team.file(self, title: Str, severity: Severity = :medium, unaffected: [St
   @lead.send(Server.bugs.add(ids, BugDetails { title, severity }))
 }
 
+// The call that confirms the question about deleting a bug, if that's asked now.
+pub fn Team.deletion(self, bug: Int) -> ExportCall<()> {
+  Server.bugs.remove(Seen.of(@lead.send(Server.bugs.deletion(bug))))
+}
+
 pub fn Team.stages(self, bug: Int) -> List<Stage> {
   @lead.send(Server.board.bug(bug)).jobs.map(job => job.stage)
 }

@@ -1,5 +1,5 @@
 // The lead's dialogs for filing a bug, editing it and deleting it.
-import calls
+import calls { Seen }
 import editing { Draft }
 import icons { Icon }
 import router
@@ -62,21 +62,34 @@ view AffectedReleases(releases: List<Column>, edit unaffected: List<Text>) {
 }
 
 pub view BugButtons(bug: Bug) {
-  live decision = calls.deciding_on(bug.details)
   var is_editing = false
 
   action delete() {
     skip if running
 
-    is_sure = await dialog.confirm(
-      "Delete bug #{bug.number}?",
-      detail: "Its jobs, warnings and history go with it. This can't be undone.",
-      accept: "Delete bug",
-      is_destructive: true,
-    )
-    if not is_sure { return }
-    await Server.bugs.remove(bug.number, @decision.seen)
-    router.replace("/")
+    var preface = ""
+    loop {
+      question = await Server.bugs.deletion(bug.number)
+      events = question.events.with_noun("event", "events")
+      is_sure = await dialog.confirm(
+        "Delete bug #{bug.number}?",
+        detail: preface
+          + "“{question.details.title}” has {events} in its history, which goes with it, "
+          + "as do its jobs and warnings. This can't be undone.",
+        accept: "Delete bug",
+        is_destructive: true,
+      )
+      if not is_sure { return }
+
+      // allow(unchecked-edit): The question is never refreshed while it's up.
+      await Server.bugs.remove(Seen.of(question)) catch e {
+        if e.code != "changed_elsewhere" { fail e }
+        preface = "Nothing was deleted, since the bug's history grew while you were being asked. "
+        continue
+      }
+
+      return router.replace("/")
+    }
   }
 
   <div class="row">
