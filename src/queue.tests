@@ -128,3 +128,21 @@ test "a search that's too long is refused, with a way back" {
     expect listed(tab).size == 6
   })
 }
+
+test "a search for #3 doesn't find bug 30, in the Jobs list or the grid" {
+  play(() => {
+    team = Team.with_releases(["A"])
+    for _ in 1..=30 { _ = team.file("Leak") }
+    tab = team.ann.open_tab(each("/", "/jobs"))
+    searches: List<(Text, List<Text>)> = [
+      ("#3", ["#3 Leak"]),
+      ("leak #30", ["#30 Leak"]),
+      ("3", ["#3 Leak", "#13 Leak", "#23 Leak", "#30 Leak"]),
+    ]
+    for (search, found) in searches {
+      tab.type(css("input[type=search]"), search)
+      wait(2s)
+      expect tab.texts(css("td .bug-link")) == found
+    }
+  })
+}

@@ -23,11 +23,26 @@ pub fn bugs(take all: List<Row>, query: Query) -> List<Row> {
   (words, severities) = (query.search_words(), Filter(query, "severity"))
   all.retain(bug => {
     text = "#{bug.number} {bug.title} {bug.reference}"
-    severities.passes(bug.severity.name) and words.all(word => text_search.contains(text, word))
+    severities.passes(bug.severity.name) and words.all(word => has_word(text, word))
   })
 
   all
 }
+
+// A word such as "#3" is a whole number, and not the start of "#30".
+fn has_word(text: Str, word: Str) -> Bool {
+  is_number = word.strip_prefix("#") is some(digits)
+    and starts_with_digit(digits)
+    and digits.bytes.all(c => c.is_digit())
+  if not is_number { return text_search.contains(text, word) }
+  text.split_text(word).list()[1..].any(rest => not starts_with_digit(rest))
+}
+
+fn starts_with_digit(text: Str) -> Bool { text.size > 0 and text[0].is_digit() }
+
+expect has_word("#3 Leak", "#3") and has_word("#30 Undoes #31 and #3", "#3")
+expect not has_word("#30 Leak", "#3") and not has_word("#4 Undoes #31", "#3")
+expect has_word("#30 Leak", each("3", "#", "lea")) and has_word("#4 See #3rd", "#3r")
 
 // The values that are ticked in one filter. Reading them is slow, so make one before a loop.
 pub type Filter { ticked: Set<Text> }
