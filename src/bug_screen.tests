@@ -30,6 +30,20 @@ test "an engineer carries a fix along, and the screen says what's at risk at eac
   })
 }
 
+test "the banner and a cell list several releases as a sentence would" {
+  play(() => {
+    team = Team()
+    team.allow("C", "D")
+    team.fix(team.ann, team.file("Leak"), "A")
+    tab = team.ann.open_tab("/bugs/1")
+    expect tab.texts(css(".verdict"))
+      == ["A phone that has this fix could lose it by upgrading to B, C or D."]
+    for release in ["B", "C"] { team.fix(team.ann, 1, release) }
+    tab.visit("/")
+    expect tab.is_visible("#1 in D: Needs fix. Upgrading from A, B or C brings the bug back")
+  })
+}
+
 test "only the lead is offered Declare unaffected, and has to give a reason" {
   play(() => {
     team = Team()

@@ -61,7 +61,7 @@ view Verdict(bug: Bug) {
   if not warned.is_empty() {
     <p class="alert danger with-icon verdict">
       <Icon name={icons.triangle_alert}/>
-      "A phone that has this fix could lose it by upgrading to {warned.join(" or ")}.{aside}"
+      "A phone that has this fix could lose it by upgrading to {listed(warned, "or")}.{aside}"
     </p>
   } else if left > 0 {
     <p class="alert with-icon verdict">

@@ -3,7 +3,7 @@ import extra/data_table { FilterOption, Query }
 import ../../share/work { Progress }
 import ../../src/board { Job }
 import ../../src/grid { Column, Overview }
-import ./job_parts { BugSummary, severity_options, StageIcon, standing, status, tone }
+import ./job_parts { BugSummary, listed, severity_options, StageIcon, standing, status, tone }
 import ./job_sheet { JobSheet }
 
 const progress_options: List<FilterOption> =
@@ -73,7 +73,7 @@ fn columns_for(releases: [Column]) -> List<data_table.Column> {
 }
 
 view JobCell(job: Job, on.open) {
-  sources = job.warnings.filter_map(it => it.stops.first()).join(" or ")
+  sources = listed(job.warnings.filter_map(it => it.stops.first()), "or")
   summary: Text = if sources.is_empty() {
     standing(job)
   } else {
