@@ -80,16 +80,18 @@ td .row-buttons { flex-wrap: nowrap; justify-content: end }
 .warning-panel { --gap: 0.75rem; padding: 1rem; border-radius: var(--radius); background: light-dark(#fef1ef, #2c1515) }
 .warning-panel h2 { color: var(--broken); font-size: 1rem }
 .card-foot { justify-content: space-between; margin-block-start: auto }
-.fix-grid td:first-child { min-width: min(17rem, 38vw); padding-block: 0.5rem }
-.fix-grid :is(td, th):not(:first-child) { width: 7.75rem; padding-inline: 0.2rem }
-.fix-grid .stage { display: flex; justify-content: start; width: 7.35rem; max-width: none; min-height: 2.25rem }
+
+/* Ten columns fit in a window that's 1366 pixels wide, with its scroll bar. */
+.fix-grid td:first-child { min-width: min(15rem, 38vw); padding-block: 0.5rem }
+.fix-grid :is(td, th):not(:first-child) { width: 6.4rem; padding-inline: 0.15rem; white-space: normal; overflow-wrap: anywhere }
+.fix-grid .stage { display: flex; gap: 0.25rem; justify-content: start; width: 6.1rem; max-width: none; min-height: 2.25rem; padding-inline: 0.4rem 0.2rem }
 .fix-grid .stage:hover { box-shadow: inset 0 0 0 1px var(--ink) }
 .fix-grid .tone-warned { box-shadow: inset 0 0 0 1.5px var(--ink) }
 .fix-grid .tone-unaffected { background: none; font-weight: 400 }
 
 /* On a phone, a cell is just its icon. */
 @media (width < 40rem) {
-  .fix-grid :is(td, th):not(:first-child) { width: 3rem; font-size: 0.75rem; white-space: normal }
+  .fix-grid :is(td, th):not(:first-child) { width: 3rem; font-size: 0.75rem; overflow-wrap: normal }
   .fix-grid .stage { justify-content: center; width: 2.6rem }
   .fix-grid .stage > span, .fix-grid .aside { display: none }
 }

@@ -1,0 +1,46 @@
+// What has to fit on a screen. These measure the page, so they run in Chromium.
+import test_tabs { css }
+import server/scenarios
+import ./main { play }
+import ./team { Team }
+
+with scenarios, test_tabs
+
+// The releases form a chain. Three bugs with long titles are fixed in the second.
+fn chain_of(names: [Str]) -> Team {
+  team = Team.with_releases(names)
+  for i in 1..names.size { team.allow(names[i - 1], names[i]) }
+  title = "usb: gadget: use after free when the cable is pulled out during a transfer, which lets any app become root on a phone"
+  for _ in 0..3 {
+    team.fix(team.ann, team.file(title, :high, unaffected: [names[names.size - 1]]), names[1])
+  }
+
+  team
+}
+
+const ten: [Str] = [
+  "OS 10",
+  "OS 11",
+  "OS 12",
+  "OS 12 Enterprise Edition",
+  "OS 13",
+  "OS 14",
+  "Aurora_Fold_2_carrier_jp",
+  "OS 15",
+  "OS 16 beta",
+  "OS 17",
+]
+
+test "ten releases fit in the grid at 1366 pixels, with room for a scroll bar" {
+  set_time_limit(2m)
+  play(() => {
+    tab = chain_of(ten).lead.open_tab("/")
+    tab.resize(1366 - 17, 768)
+    (grid, headings) = (tab.bounding_box(css(".fix-grid")), tab.bounding_boxes(css(".fix-grid th")))
+    expect headings.size == 11 and headings[10].x + headings[10].width <= grid.x + grid.width + 0.5
+    expect grid.x + grid.width <= 1366.0 - 17.0
+
+    // The longest word isn't cut short to make them fit.
+    expect not tab.overflows_horizontally(css(".fix-grid tr:first-child .tone-unaffected > span"))
+  })
+}
