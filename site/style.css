@@ -96,6 +96,22 @@ td .row-buttons { flex-wrap: nowrap; justify-content: end }
   .fix-grid .stage > span, .fix-grid .aside { display: none }
 }
 
+/* So that the grid starts on a phone's first screen, the heading is tighter, and the cards go in a row that scrolls. */
+@media (width < 40rem) {
+  .grid-heading { display: grid; gap: 0.5rem; grid-template-columns: 1fr auto; align-items: center }
+  .grid-heading > .figures { --gap: 0 0.875rem; grid-area: 2 / 1 / 3 / 3; margin: 0 }
+  .figures b { font-size: 1rem }
+}
+@media (width < 40rem), (height < 30rem) {
+  .first-jobs { --gap: 0.5rem; padding: 0.75rem }
+  .first-jobs > .row { flex-wrap: nowrap; align-items: baseline }
+  .first-jobs > .row > a { white-space: nowrap }
+  .first-jobs h2 { font-size: 0.875rem }
+  .first-jobs > .cards { display: flex; gap: 0.5rem; overflow-x: auto; scroll-snap-type: x proximity }
+  .first-jobs .card { --gap: 0.375rem; flex: 1 0 min(88%, 20rem); min-width: 0; padding: 0.625rem; scroll-snap-align: start }
+  .first-jobs .bug-link { display: -webkit-box; overflow: hidden; -webkit-box-orient: vertical; -webkit-line-clamp: 2 }
+}
+
 /* The upgrade map */
 .upgrade-map { border: 1px solid var(--border); border-radius: var(--radius); background: var(--card) }
 .upgrade-map svg:has(.box) { display: block; box-sizing: content-box; width: 100%; padding-block: 0.75rem 1.75rem }

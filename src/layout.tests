@@ -44,3 +44,19 @@ test "ten releases fit in the grid at 1366 pixels, with room for a scroll bar" {
     expect not tab.overflows_horizontally(css(".fix-grid tr:first-child .tone-unaffected > span"))
   })
 }
+
+test "on a phone, the cards leave room for the grid, and the last can still be claimed" {
+  set_time_limit(2m)
+  play(() => {
+    team = chain_of(["OS 13", "OS 14", "OS 15", "OS 16"])
+    tab = team.lead.open_tab("/")
+    tab.resize(390, 664)
+    (panel, nav) =
+      (tab.bounding_box(css(".first-jobs")), tab.bounding_box(css("nav:has(> [href='/jobs'])")))
+    row = tab.bounding_boxes(css(".fix-grid tbody tr"))[0]
+    expect panel.height < 664.0 / 3.0 and row.y + 40.0 < nav.y
+    expect not tab.overflows_horizontally(css("main"))
+    tab.click("Claim: #3 in OS 15")
+    expect team.job(3, "OS 15").stage is :claimed
+  })
+}

@@ -35,7 +35,7 @@ view GridScreen(
     return
   }
 
-  <header>
+  <header class="grid-heading">
     <h1>"Fix grid"</h1>
     <Figures totals={@overview.totals}/>
     if @me.is_lead {
@@ -87,7 +87,7 @@ view FirstJobs(jobs: List<QueuedJob>, warned: Int) {
     return
   }
 
-  <div class="stack warning-panel">
+  <div class="stack warning-panel first-jobs">
     <div class="row">
       <h2 class="with-icon">
         <Icon name={icons.triangle_alert}/>
