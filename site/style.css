@@ -113,7 +113,7 @@ td .row-buttons { flex-wrap: nowrap; justify-content: end }
 }
 
 /* The upgrade map */
-.upgrade-map { border: 1px solid var(--border); border-radius: var(--radius); background: var(--card) }
+.upgrade-map { overflow-x: auto; border: 1px solid var(--border); border-radius: var(--radius); background: var(--card) }
 .upgrade-map svg:has(.box) { display: block; box-sizing: content-box; width: 100%; padding-block: 0.75rem 1.75rem }
 .upgrade-map .arrow { fill: none; stroke: var(--muted-foreground); stroke-width: 1.25; marker-end: url(#arrow-head) }
 .upgrade-map .arrow.is-warned { stroke: var(--broken); stroke-width: 2.5; marker-end: url(#warned-arrow-head) }

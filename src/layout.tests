@@ -60,3 +60,27 @@ test "on a phone, the cards leave room for the grid, and the last can still be c
     expect team.job(3, "OS 15").stage is :claimed
   })
 }
+
+test "a bug's map of seven releases can be read, and is swiped along on a phone" {
+  set_time_limit(2m)
+  play(() => {
+    tab = chain_of(ten[..7]).ann.open_tab("/bugs/1")
+    boxes = css(".box > rect")
+
+    // A box is 132 pixels wide at its full size, where a name's letters are 13 high.
+    tab.resize(1366, 768)
+    expect tab.bounding_boxes(boxes).all(box => box.width > 125.0 and box.x + box.width < 1366.0)
+
+    tab.resize(390, 844)
+    expect tab.bounding_boxes(boxes).all(box => box.width > 110.0)
+    expect not tab.overflows_horizontally(css("main"))
+    for _ in 0..4 {
+      tab.finger_down(css(".upgrade-map"), 340.0, 20.0)
+      for x in [300.0, 200.0, 40.0] { tab.finger_move(css(".upgrade-map"), x, 20.0) }
+      tab.finger_up()
+    }
+
+    last = tab.bounding_boxes(boxes)[6]
+    expect last.x > 0.0 and last.x + last.width < 390.0
+  })
+}

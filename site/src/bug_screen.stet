@@ -31,19 +31,16 @@ view BugScreen(number: Int) at "/bugs/{number}" in Shell {
     </hgroup>
     if @me.is_lead { <BugButtons bug={@bug}/> }
   </header>
+  if not @bug.details.description.is_blank() { <p class="written">{@bug.details.description}</p> }
+  <Verdict bug={@bug}/>
+  <UpgradeMap
+    all={@all}
+    labels={@bug.jobs.map(map_label)}
+    warnings={@bug.jobs.flat_map(job => job.warnings)}
+    least_percent={85}
+  />
   <div class="with-aside">
-    <div class="stack">
-      if not @bug.details.description.is_blank() {
-        <p class="written">{@bug.details.description}</p>
-      }
-      <Verdict bug={@bug}/>
-      <UpgradeMap
-        all={@all}
-        labels={@bug.jobs.map(map_label)}
-        warnings={@bug.jobs.flat_map(job => job.warnings)}
-      />
-      <JobTable jobs={@bug.jobs}/>
-    </div>
+    <JobTable jobs={@bug.jobs}/>
     <aside class="stack"><h2>"History"</h2><BugHistory bug={number} entries={@entries}/></aside>
   </div>
 }

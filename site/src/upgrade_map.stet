@@ -7,31 +7,34 @@ import ./map_layout { box_height, box_width, Spot }
 // What a release's box says under its name, in one line or two, and the class that colors it.
 pub data Label { release_id: Text, caption: Text, aside: Text? = none, tone: Literal }
 
-pub view UpgradeMap(all: List<Release>, labels: List<Label>, warnings: List<Warning>) {
+// The map shrinks to fit, as far as `least_percent` of its size, and then scrolls sideways.
+pub view UpgradeMap(all: List<Release>, labels: List<Label>, warnings: List<Warning>, least_percent: Int = 0) {
   live upgrades = all.flat_map(from => from.upgrades_to.map(to => (from.id, to)))
   live spots = map_layout.place(all.map(it => it.id), @upgrades)
   live size = map_layout.size(@spots.values())
 
-  <Zoomable label="Upgrade map" class="upgrade-map">
-    <svg viewBox="0 0 {@size.0} {@size.1}" style.max-height="{@size.1}px">
-      <defs><ArrowHead id="arrow-head"/><ArrowHead id="warned-arrow-head"/></defs>
-      for from in all {
-        for to in all if from.upgrades_to.has(to.id) {
-          <path
-            class="arrow"
-            class.is-warned={warnings.any(it => has_step(it, from.details.name, to.details.name))}
-            d={map_layout.arrow(@spots[from.id], @spots[to.id])}
-            role="img"
-            aria-label="{from.details.name} upgrades to {to.details.name}"
-          />
+  <div class="upgrade-map">
+    <Zoomable label="Upgrade map" style.min-width="{@size.0 * least_percent / 100}px">
+      <svg viewBox="0 0 {@size.0} {@size.1}" style.max-height="{@size.1}px">
+        <defs><ArrowHead id="arrow-head"/><ArrowHead id="warned-arrow-head"/></defs>
+        for from in all {
+          for to in all if from.upgrades_to.has(to.id) {
+            <path
+              class="arrow"
+              class.is-warned={warnings.any(it => has_step(it, from.details.name, to.details.name))}
+              d={map_layout.arrow(@spots[from.id], @spots[to.id])}
+              role="img"
+              aria-label="{from.details.name} upgrades to {to.details.name}"
+            />
+          }
         }
-      }
-      for release in all {
-        label = labels.first_where(it => it.release_id == release.id) else continue
-        <ReleaseBox name={release.details.name} label={label} spot={@spots[release.id]}/>
-      }
-    </svg>
-  </Zoomable>
+        for release in all {
+          label = labels.first_where(it => it.release_id == release.id) else continue
+          <ReleaseBox name={release.details.name} label={label} spot={@spots[release.id]}/>
+        }
+      </svg>
+    </Zoomable>
+  </div>
 }
 
 fn has_step(warning: Warning, from: Str, to: Str) -> Bool {
