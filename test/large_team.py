@@ -140,6 +140,33 @@ def check_any_upgrades(lead, fixed, broken):
         assert sum(len(job["warnings"]) for job in jobs) == len(risky)
 
 
+def check_support(lead, fixed, broken):
+    """Ends every broken release. Just the last keeps its warnings, so the others' jobs are shelved."""
+    print("support")
+    set_upgrades(lead, list(zip(fixed, fixed[1:] + broken[-1:])))
+    for release in broken:
+        question = lead.call("support/question", {"id": release, "to": "ended"})
+        shelved, staying = (0, BUGS) if release == broken[-1] else (BUGS, 0)
+        assert question["figures"] == {"shelved": shelved, "back": 0, "staying": staying}
+        lead.call("support/confirm", {"seen": question, "reason": "r" * 200})
+
+    shelved = BUGS * (len(broken) - 1)
+    overview = lead.timed("grid/overview", {"query": {}})
+    assert (overview["totals"]["shelved"], overview["totals"]["unclaimed"]) == (shelved, BUGS)
+    assert {it["id"] for it in overview["columns"] if it["is_dormant"]} == set(broken[:-1])
+    assert lead.timed("queue/page", {"query": {}})["total"] == BUGS
+    assert lead.timed("queue/page", {"query": {"filter": "holder:shelved"}})["total"] == shelved
+    assert sum(it["shelved"] for it in lead.timed("hazards/report", {})["backlogs"]) == shelved
+
+    job = {"bug": BUGS, "revision": 0}
+    lead.call("jobs/pick_up", {"seen": {**job, "release_id": broken[0]}}, 403)
+    lead.timed("jobs/pick_up", {"seen": {**job, "release_id": broken[-1]}})
+    question = lead.timed("support/question", {"id": broken[0], "to": "full"})
+    assert question["figures"] == {"shelved": 0, "back": BUGS, "staying": 0}
+    lead.timed("support/confirm", {"seen": question, "reason": "Its phones are still sold"})
+    lead.timed("bugs/remove", {"seen": lead.timed("bugs/deletion", {"bug": BUGS})})
+
+
 settings = {**os.environ, "ADMIN_EMAIL": EMAIL, "ADMIN_PASSWORD": PASSWORD}
 with open("server.log", "w") as log:
     server = subprocess.Popen([os.environ["PROGRAM"]], env=settings, stdout=log, stderr=log)
@@ -150,7 +177,9 @@ try:
     ids = fill(lead)
     check(lead, ids)
     check_long_queries(lead)
-    check_any_upgrades(lead, *add_releases(lead, ids[1:]))
+    fixed, broken = add_releases(lead, ids[1:])
+    check_any_upgrades(lead, fixed, broken)
+    check_support(lead, fixed, broken)
 finally:
     server.terminate()
     server.wait()
