@@ -21,9 +21,9 @@ pub fn Stage.lacks_fix(self) -> Bool { self is :open | :claimed }
 
 // Which bugs a release still gets fixes for.
 pub table Support | label: Str {
-  full          | "Full"
-  critical_only | "Critical only"
-  ended         | "Ended"
+  full            | "Full"
+  critical_only   | "Critical only"
+  ended           | "Ended"
 }
 
 pub table Support.covers(self, severity: Severity) -> Bool {

@@ -25,7 +25,7 @@ pub data Model {
   upgrades: List<(Text, Text)> = [("A", "B"), ("B", "C")],
   bugs: Map<Int, PlainBug> = Map(),
   bugs_filed: Int = 0,
-  parents_then: Map<Text, Text> = Map(),  // what each branch's parent was called at the time
+  parents_then: Map<Text, Text> = Map(),       // what each branch's parent was called at the time
   lesser_support: Map<Text, Support> = Map(),  // A release that isn't here has Full.
 }
 
@@ -212,7 +212,9 @@ pub fn Model.support_figures(self, release: Text, support: Support) -> (Int, Int
   (
     bugs.count(bug => after.is_shelved(bug, release) and not @is_shelved(bug, release)),
     bugs.count(bug => @is_shelved(bug, release) and not after.is_shelved(bug, release)),
-    bugs.count(bug => not after.is_covered(bug, release) and after.is_claimed_or_warned(bug, release)),
+    bugs.count(
+      bug => not after.is_covered(bug, release) and after.is_claimed_or_warned(bug, release)
+    ),
   )
 }
 

@@ -122,7 +122,8 @@ fn cards_among(warned: [Cell]) -> List<Cell> {
 }
 
 fn Look.check_grid(self, filter: Str, rows: [Int]) {
-  (cells, warned) = (@cells().filter(it => not it.is_shelved), @jobs_left().filter(it => it.is_warned()))
+  (cells, warned) =
+    (@cells().filter(it => not it.is_shelved), @jobs_left().filter(it => it.is_warned()))
   for page in 1..=last_page(rows) {
     shown = @client.send(Server.grid.overview(Query { filter, page, page_size }))
     expect shown.columns.map(it => (it.name, it.id)) == @ids.map((name, id) => (name, id))

@@ -79,11 +79,13 @@ pub State is saved_state.Stored {
       tx.keeps_rule("only a lead can change someone else's job", is_lead or only_own_jobs)
     proved require kept_own_jobs
 
-    // Nobody claims a job while it's shelved. This is only proved, since to check it here, the rules
-    // would have to look inside private rows.
+    // Nobody claims a job while it's shelved. This is only proved, since to check it here, the
+    // rules would have to look inside private rows.
     if not tx.skips_proof {
       proved require every key: (Int, Text) {
-        if after.jobs.row(key)?.stage == :claimed { not screen_rules.is_shelved(before, key.0, key.1) }
+        if after.jobs.row(key)?.stage == :claimed {
+          not screen_rules.is_shelved(before, key.0, key.1)
+        }
       }
     }
 

@@ -63,7 +63,12 @@ pub fn Team.support_figures(self, name: Str, to: Support) -> (Int, Int, Int) {
 }
 
 // The call that confirms the question about that change, if it's asked now.
-pub fn Team.support_change(self, name: Str, to: Support, reason: Str = "Its time has come") -> ExportCall<()> {
+pub fn Team.support_change(
+  self,
+  name: Str,
+  to: Support,
+  reason: Str = "Its time has come",
+) -> ExportCall<()> {
   Server.support.confirm(Seen.of(@support_question(name, to)), reason)
 }
 

@@ -29,7 +29,9 @@ pub view FixGrid(overview: Overview, query: Query, on.query: Query) {
       <data_table.Search table={@table} label="Search bugs"/>
       <data_table.Filter table={@table} field="severity"/>
       <data_table.Filter table={@table} field="progress"/>
-      if @dormant > 0 { <DormantSwitch count={@dormant} is_on={edit @shows_dormant}/> }
+      if @dormant > 0 {
+        <DormantSwitch count={@dormant} is_on={edit @shows_dormant}/>
+      }
     </div>
     <data_table.Table
       table={@table}

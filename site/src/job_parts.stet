@@ -83,8 +83,8 @@ pub view WarningPath(warning: Warning) {
   </span>
 }
 
-// A job's warnings, shortest first, whether it's outside its release's support, what was said when it
-// last moved, and where it was inherited from.
+// A job's warnings, shortest first, whether it's outside its release's support, what was said when
+// it last moved, and where it was inherited from.
 pub view JobFacts(job: Job) {
   <div class="facts">
     for i, warning in job.warnings.sorted_by(it => it.stops.size) key i {
@@ -93,7 +93,9 @@ pub view JobFacts(job: Job) {
     if job.is_shelved {
       <span class="uncovered">"Outside this release's support, so it still has the bug"</span>
     } else if not job.is_covered and not job.warnings.is_empty() {
-      <span class="uncovered">"Outside this release's support, and only wanted for the warning"</span>
+      <span class="uncovered">
+        "Outside this release's support, and only wanted for the warning"
+      </span>
     }
     if not job.remark.is_blank() {
       if job.stage is :fixed { <code>{job.remark}</code> } else { <span>{job.remark}</span> }

@@ -38,7 +38,8 @@ pub view SupportDialog(release: Release, current: Support, on.close) {
       // allow(unchecked-edit): The question is never refreshed while it's up.
       await Server.support.confirm(Seen.of(question), reason) catch e {
         if e.code != "changed_elsewhere" { fail e }
-        preface = "Nothing was saved, since the support or a figure changed while you were being asked. "
+        preface =
+          "Nothing was saved, since the support or a figure changed while you were being asked. "
         continue
       }
 
@@ -47,6 +48,7 @@ pub view SupportDialog(release: Release, current: Support, on.close) {
   }
 
   <FormDialog aria-label="Support" on.close={on.close()}>
+    // allow(unchecked-edit): The question names the support that would be replaced.
     <form on.submit={if await ask_and_save(form) { await on.close() }}>
       <h2>"Support for {release.details.name}"</h2>
       <div>

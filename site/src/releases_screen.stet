@@ -61,7 +61,9 @@ view ReleaseCard(release: Release, standing: Standing, all: List<Release>, may_c
       if not release.details.kernel.is_blank() {
         <span class="badge">{release.details.kernel}</span>
       }
-      if may_change { <ReleaseMenu release={release} support={standing.support}/> }
+      if may_change {
+        <ReleaseMenu release={release} support={standing.support}/>
+      }
     </div>
     if not release.details.phones.is_blank() {
       <p class="muted with-icon"><Icon name={icons.smartphone}/>{release.details.phones}</p>

@@ -8,7 +8,12 @@ import ./map_layout { box_height, box_width, Spot }
 pub data Label { release_id: Text, caption: Text, aside: Text? = none, tone: Literal }
 
 // The map shrinks to fit, as far as `least_percent` of its size, and then scrolls sideways.
-pub view UpgradeMap(all: List<Release>, labels: List<Label>, warnings: List<Warning>, least_percent: Int = 0) {
+pub view UpgradeMap(
+  all: List<Release>,
+  labels: List<Label>,
+  warnings: List<Warning>,
+  least_percent: Int = 0,
+) {
   live upgrades = all.flat_map(from => from.upgrades_to.map(to => (from.id, to)))
   live spots = map_layout.place(all.map(it => it.id), @upgrades)
   live size = map_layout.size(@spots.values())
@@ -73,6 +78,8 @@ view ReleaseBox(name: Str, label: Label, spot: Spot) {
       {name}
     </text>
     <text class="caption" x="{box_width / 2}" y="{caption_y}">{label.caption}</text>
-    if label.aside is some(aside) { <text class="caption" x="{box_width / 2}" y="42">{aside}</text> }
+    if label.aside is some(aside) {
+      <text class="caption" x="{box_width / 2}" y="42">{aside}</text>
+    }
   </g>
 }

@@ -52,7 +52,10 @@ pub spec fn has_warned_rows_first(rows: [Row]) -> Bool {
 
 pub spec fn key_of(cell: Cell) -> (Int, Text) { (cell.bug, cell.release_id) }
 pub spec fn cells_in(rows: [Row]) -> [Cell] { rows.flat_map(row => row.cells) }
-pub spec fn left_among(cells: [Cell]) -> [Cell] { cells.filter(it => it.stage is :open | :claimed and not it.is_shelved) }
+
+pub spec fn left_among(cells: [Cell]) -> [Cell] {
+  cells.filter(it => it.stage is :open | :claimed and not it.is_shelved)
+}
 
 pub proof fn cells_are_true(db: State, rows: [Row]) {
   require every row in rows { is_whole_row(db, row) }
