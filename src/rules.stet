@@ -26,8 +26,9 @@ pub State is saved_state.Stored {
     proved require kept_plan
 
     // A warning knows its releases only by name.
-    has_own_names = releases.all_changes(before.releases, (id, _, now) => {
+    has_own_names = releases.all_changes(before.releases, (id, was, now) => {
       release = now else return true
+      if was?.details.name == release.details.name { return true }
       releases.all()
         .to_map()
         .all((other_id, other) => other_id == id or other.details.name != release.details.name)

@@ -81,6 +81,12 @@ test "no release is given another's name" {
   expect not is_allowed("lead", db => db.releases.put(id, named("b")))
 }
 
+test "only a lead can change a release's support" {
+  user_id = each("lead", "ann", "stranger")
+  expect is_allowed(user_id, db => db.releases.put("a", Release { ..named("a"), support: :ended }))
+    == (user_id == "lead")
+}
+
 test "only a lead can change the upgrades" {
   expect is_allowed("lead", db => db.upgrades.remove(("a", "b")))
   expect not is_allowed("ann", db => db.upgrades.remove(("a", "b")))
