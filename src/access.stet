@@ -62,10 +62,10 @@ pub fn open<T: Copy + Owned>(stored: Private<T>, _: Teammate) -> T {
   copy (stored.read(private_rows.read_as(team)) else panic("only for_team makes private rows"))
 }
 
-// How claims read a bug.
+// How claims read a bug. It never runs, so it needs no Teammate.
 pub spec fn saved_bug(db: State, number: Int) -> Bug? {
   stored = try db.bugs.row(number)
-  open(stored, Teammate { id: "", is_lead: false })
+  try stored.read(private_rows.read_as(team))
 }
 
 pub fn bug_numbers(db: State, _: Teammate) -> List<Int> { db.bugs.all().keys() }

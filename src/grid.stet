@@ -1,4 +1,6 @@
 // What the first screen shows: the grid of bugs by releases, and the figures above it.
+part proofs/grid
+
 import extra/data_table { Query, ServerPage }
 import server/backend { User }
 import ../share/work { Progress }
@@ -8,7 +10,7 @@ import ./roles
 import ./screen_rules {
   are_true_jobs_left, bugs_at_risk, cells_in, has_warned_bugs_first, has_warned_cell,
   has_warned_rows_first, has_warning, is_all_clear, is_called, is_whole_bug, is_whole_row,
-  jobs_at_risk, is_at_risk, stage_of, support_of,
+  jobs_at_risk, all_jobs, is_at_risk, is_shelved, jobs_left, jobs_shelved, stage_of, support_of,
 }
 import ./search { Filter, has_page, is_short, is_unfiltered }
 import ./state { State }
@@ -38,6 +40,7 @@ export query overview(user: User, db: State, query: Query) -> Overview {
   // The page says "No upgrade would bring a repaired bug back" when this count is 0.
   claim if succeeds { result.totals.warned == jobs_at_risk(db).size }
   claim if succeeds { (result.totals.warned == 0) == is_all_clear(db) }
+  claim if succeeds { are_true_totals(db, result.totals) }
   claim if succeeds { are_first_jobs(db, result.first_jobs) }
   claim if succeeds { are_all_columns(db, result.columns) }
   claim if succeeds { is_grid_page(db, query, result.bugs) }
@@ -52,6 +55,7 @@ export query overview(user: User, db: State, query: Query) -> Overview {
   cards = queue.in_full(work, first_cells(left))
   prove are_first_jobs(db, cards)
   figures = totals(all)
+  proof totals_are_true(db, all, figures)
 
   columns = work.releases.map((id, release) => Column {
     id,
@@ -60,6 +64,10 @@ export query overview(user: User, db: State, query: Query) -> Overview {
   })
 
   prove columns.map(it => it.id) == work.releases.keys()
+  prove every column in columns { column.is_dormant == is_dormant(db, column.id) } by {
+    dormant_has_none_left(db, left, column.id)
+  }
+
   prove are_all_columns(db, columns)
 
   spec unsorted = all
@@ -70,6 +78,15 @@ export query overview(user: User, db: State, query: Query) -> Overview {
   bugs = ServerPage { rows: in_full(work, page.rows), total: page.total, query: page.query }
   prove is_grid_page(db, query, bugs)
   Overview { totals: figures, first_jobs: cards, columns, bugs }
+}
+
+// Only a saved fix counts as done, and a shelved job is only counted as shelved.
+spec fn are_true_totals(db: State, totals: Totals) -> Bool {
+  totals.fixed == all_jobs(db).count(key => stage_of(db, key.0, key.1) is :fixed)
+    and totals.affected == totals.fixed + jobs_left(db).size
+    and totals.unclaimed == all_jobs(db)
+      .count(key => stage_of(db, key.0, key.1) is :open and not is_shelved(db, key.0, key.1))
+    and totals.shelved == jobs_shelved(db).size
 }
 
 // The cards are three jobs that are at risk, or as many as there are.
@@ -119,15 +136,23 @@ fn first_cells(take cells: List<Cell>) -> List<Cell> {
 
 fn totals(rows: [Row]) -> Totals {
   claim result.warned == cells_in(rows).count(cell => cell.is_warned)
+  claim are_totals_of(cells_in(rows), result)
 
+  fixed = count_cells(rows, cell => cell.stage is :fixed)
   Totals {
-    warned: rows.sum(row => row.cells.count(cell => cell.is_warned)),
-    unclaimed: rows.sum(row => row.cells.count(cell => cell.stage is :open and cell.is_left())),
-    mine: rows.sum(row => row.cells.count(cell => cell.stage is :claimed and cell.is_mine)),
-    fixed: rows.sum(row => row.cells.count(cell => cell.stage is :fixed)),
-    affected: rows.sum(row => row.cells.count(cell => cell.stage is :fixed or cell.is_left())),
-    shelved: rows.sum(row => row.cells.count(cell => cell.is_shelved)),
+    warned: count_cells(rows, cell => cell.is_warned),
+    unclaimed: count_cells(rows, cell => cell.stage is :open and not cell.is_shelved),
+    mine: count_cells(rows, cell => cell.stage is :claimed and cell.is_mine),
+    fixed,
+    affected: fixed + count_cells(rows, cell => cell.is_left()),
+    shelved: count_cells(rows, cell => cell.is_shelved),
   }
+}
+
+fn count_cells(rows: [Row], counts: fn(Cell) -> Bool) -> Int {
+  claim result == cells_in(rows).count(counts)
+
+  rows.sum(row => row.cells.count(counts))
 }
 
 fn matching(take rows: List<Row>, query: Query) -> List<Row> {

@@ -8,8 +8,8 @@ import ./access
 import ./queue
 import ./roles
 import ./screen_rules {
-  are_all_cells_left, are_all_rows, has_warned_cell, is_all_clear, jobs_at_risk, jobs_left,
-  jobs_shelved, names_ends, names_path,
+  are_all_cells_left, are_all_rows, cells_in, has_warned_cell, is_all_clear, jobs_at_risk,
+  jobs_left, jobs_shelved, names_ends, names_path,
 }
 import ./state { State }
 import ./survey { Cell, Row, Survey, Warning }
@@ -51,11 +51,12 @@ export query report(user: User, db: State) -> Report {
   fixes = lost_fixes(rows)
   proof each_loss_is_described(db, rows, fixes, hazards)
 
-  shelved = rows.flat_map(row => row.cells.filter(cell => cell.is_shelved))
+  shelved = shelved_cells(rows)
   backlogs = work.releases.map((id, _) => backlog(left, shelved, id))
   prove backlogs.map(it => it.release_id) == work.releases.keys()
   prove every it in backlogs { is_true_backlog(db, it) } by {
     screen_rules.release_counts_agree(db, left, it.release_id)
+    screen_rules.shelved_counts_agree(db, rows, shelved, it.release_id)
   }
 
   Report { hazards, fixes, backlogs }
@@ -158,6 +159,12 @@ fn lost_fixes(rows: [Row]) -> List<LostFix> {
   rows
     .filter(row => row.cells.any(cell => cell.is_warned))
     .map(row => LostFix { number: row.number, title: row.title, severity: row.severity })
+}
+
+fn shelved_cells(rows: [Row]) -> List<Cell> {
+  claim result == cells_in(rows).filter(cell => cell.is_shelved)
+
+  rows.flat_map(row => row.cells.filter(cell => cell.is_shelved))
 }
 
 fn backlog(cells: [Cell], shelved: [Cell], release_id: Text) -> Backlog {

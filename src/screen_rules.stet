@@ -94,6 +94,17 @@ pub proof fn all_clear_is_safe(db: State, bug: Int, upgrade: Upgrade) {
   prove if loses_fix(db, bug, upgrade) { brings_bug_back(db, bug, path) }
 }
 
+// Shelving hides no such harm, and takes nobody's work: a job is never shelved where a phone would
+// lose a fix by upgrading to it, or once it has been claimed, fixed or ruled on.
+pub proof fn shelving_is_safe(db: State, bug: Int, upgrade: Upgrade) {
+  require db.has_no_loose_ends() and is_shelved(db, bug, upgrade.1)
+  claim not loses_fix(db, bug, upgrade)
+  claim db.jobs.row((bug, upgrade.1))?.stage is none | some(:open)
+
+  spec path = UpgradePath { from: upgrade.0, to: upgrade.1, stops: [upgrade.0, upgrade.1] }
+  prove if loses_fix(db, bug, upgrade) { brings_bug_back(db, bug, path) }
+}
+
 pub spec fn is_called(db: State, release_id: Text, name: Text) -> Bool {
   db.releases.row(release_id) is some(release) and release.details.name == name
 }

@@ -1,14 +1,15 @@
 // How much of the work each release still gets. The lead is asked before that changes.
 import calls { Seen }
 import server/backend { Tx, User }
-import ../share/work { Severity, Support }
+import ../share/upgrade_paths { UpgradePath }
+import ../share/work { Severity, Stage, Support }
 import ./access { Teammate }
 import ./account
 import ./jobs { Reason }
 import ./roles
 import ./screen_rules { is_at_risk, is_shelved_under, is_uncovered_under, stage_of }
 import ./state { State, SupportChange }
-import ./warnings { Finder }
+import ./warnings { Finder, brings_bug_back }
 
 // This isn't part of releases.Release, where a change to it would stop a removal.
 pub data Standing { key release_id: Text, support: Support, last_change: LastChange? }
@@ -54,6 +55,15 @@ export mutation confirm(edit db: State, edit tx: Tx, seen: Seen<Question>, reaso
       and is_true_question(old db, asked))
   claim if succeeds { is_changed(old db, db, old tx, asked, reason) }
 
+  // The harm that this is meant to avoid: no warning is silenced, and none is raised.
+  claim if succeeds {
+    every bug: Int {
+      every path: UpgradePath {
+        brings_bug_back(db, bug, path) == brings_bug_back(old db, bug, path)
+      }
+    }
+  }
+
   lead = access.lead(tx, "change a release's support")
   Question { release_id, to, .. } = seen.value
   current = question_about(db, lead, release_id, to)
@@ -78,26 +88,47 @@ fn question_about(db: State, lead: Teammate, id: Text, to: Support) -> Question 
   }
 
   release = access.release(db, lead, id)
-  (from, finder) = (release.support, Finder(db))
-  jobs = access.bug_numbers(db, lead).map(bug => Stake {
-    severity: access.bug(db, lead, bug).details.severity,
-    stage: access.job(db, lead, bug, id).stage,
-    is_warned: finder.is_warned(bug, id),
-  })
+  from = release.support
+  figures = figures_for(Finder(db), lead, id, from, to)
+  Question { release_id: id, from, to, revision: release.support_change?.revision else 0, figures }
+}
 
-  figures = Figures {
+fn figures_for(finder: Finder, lead: Teammate, id: Text, from: Support, to: Support) -> Figures {
+  proved require finder.db.has_release(id)
+  claim succeeds and are_true_figures(finder.db, id, from, to, result)
+
+  jobs = access.bug_numbers(finder.db, lead).map(bug => stake_in(finder, lead, bug, id))
+  prove jobs.map(job => job.bug) == finder.db.bug_numbers()
+  prove every job in jobs { is_true_stake(finder.db, id, job) }
+  Figures {
     shelved: jobs.count(job => job.is_shelved_under(to) and not job.is_shelved_under(from)),
     back: jobs.count(job => job.is_shelved_under(from) and not job.is_shelved_under(to)),
     staying: jobs.count(
       job => not to.covers(job.severity) and (job.stage is :claimed or job.is_warned)
     ),
   }
-
-  Question { release_id: id, from, to, revision: release.support_change?.revision else 0, figures }
 }
 
 // What decides how a change of support would affect one job.
-data Stake { severity: Severity, stage: work.Stage, is_warned: Bool }
+data Stake { bug: Int, severity: Severity, stage: Stage, is_warned: Bool }
+
+fn stake_in(finder: Finder, lead: Teammate, bug: Int, id: Text) -> Stake {
+  proved require finder.db.has_bug(bug) and finder.db.has_release(id)
+  claim succeeds and result.bug == bug and is_true_stake(finder.db, id, result)
+
+  Stake {
+    bug,
+    severity: access.bug(finder.db, lead, bug).details.severity,
+    stage: access.job(finder.db, lead, bug, id).stage,
+    is_warned: finder.is_warned(bug, id),
+  }
+}
+
+spec fn is_true_stake(db: State, id: Text, job: Stake) -> Bool {
+  access.saved_bug(db, job.bug)?.details.severity == job.severity
+    and job.stage == stage_of(db, job.bug, id)
+    and job.is_warned == is_at_risk(db, job.bug, id)
+}
 
 fn Stake.is_shelved_under(self, support: Support) -> Bool {
   support.shelves(@severity, @stage, @is_warned)
@@ -109,17 +140,28 @@ spec fn is_a_change(db: State, id: Text, to: Support) -> Bool {
 
 // The support is the release's latest, and the figures are right.
 spec fn is_true_question(db: State, asked: Question) -> Bool {
-  (id, from, to, bugs) = (asked.release_id, asked.from, asked.to, db.bug_numbers())
-  db.releases.row(id) is some(release)
-    and from == release.support
+  db.releases.row(asked.release_id) is some(release)
+    and asked.from == release.support
     and asked.revision == (release.support_change?.revision else 0)
-    and asked.figures.shelved == bugs.count(
-      bug => is_shelved_under(db, bug, id, to) and not is_shelved_under(db, bug, id, from)
-    )
-    and asked.figures.back == bugs.count(
+    and are_true_figures(db, asked.release_id, asked.from, asked.to, asked.figures)
+}
+
+spec fn are_true_figures(
+  db: State,
+  id: Text,
+  from: Support,
+  to: Support,
+  figures: Figures,
+) -> Bool {
+  opaque
+  bugs = db.bug_numbers()
+  figures.shelved == bugs.count(
+    bug => is_shelved_under(db, bug, id, to) and not is_shelved_under(db, bug, id, from)
+  )
+    and figures.back == bugs.count(
       bug => is_shelved_under(db, bug, id, from) and not is_shelved_under(db, bug, id, to)
     )
-    and asked.figures.staying == bugs.count(bug => {
+    and figures.staying == bugs.count(bug => {
       is_uncovered_under(db, bug, to)
         and (stage_of(db, bug, id) is :claimed or is_at_risk(db, bug, id))
     })

@@ -27,7 +27,9 @@ pub spec fn are_true_cells_left(db: State, cells: [Cell]) -> Bool {
 }
 
 pub spec fn are_all_cells_left(db: State, cells: [Cell]) -> Bool {
-  are_true_cells_left(db, cells) and is_permutation(cells.map(key_of), jobs_left(db))
+  are_true_cells_left(db, cells)
+    and (every cell in cells { not cell.is_shelved })
+    and is_permutation(cells.map(key_of), jobs_left(db))
 }
 
 pub spec fn has_warned_cells_first(cells: [Cell]) -> Bool {
@@ -85,7 +87,8 @@ proof fn row_has_each_key(db: State, row: Row) {
 }
 
 pub proof fn queue_is_true(db: State, rows: [Row], queued: [Cell]) {
-  require queued == left_among(cells_in(rows)) and every row in rows { is_whole_row(db, row) }
+  require every row in rows { is_whole_row(db, row) }
+  require every it in queued { cells_in(rows).has(it) and it.stage is :open | :claimed }
   claim are_true_cells_left(db, queued)
 
   cells_are_true(db, rows)
@@ -101,8 +104,8 @@ pub proof fn queue_is_whole(db: State, rows: [Row], queued: [Cell]) {
   filters_agree(
     cells_in(rows),
     all_jobs(db),
-    cell => cell.stage is :open | :claimed,
-    key => stage_of(db, key.0, key.1) is :open | :claimed,
+    cell => cell.stage is :open | :claimed and not cell.is_shelved,
+    key => is_left(db, key.0, key.1),
   )
 }
 
@@ -115,9 +118,7 @@ pub proof fn queue_has_each_warning(db: State, queued: [Cell]) {
 }
 
 proof fn risks_are_left(db: State, keys: [(Int, Text)]) {
-  claim keys
-      .filter(key => stage_of(db, key.0, key.1) is :open | :claimed)
-      .filter(key => is_at_risk(db, key.0, key.1))
+  claim keys.filter(key => is_left(db, key.0, key.1)).filter(key => is_at_risk(db, key.0, key.1))
     == keys.filter(key => is_at_risk(db, key.0, key.1))
 }
 
@@ -237,7 +238,7 @@ pub proof fn cell_shows_risk(db: State, row: Row) {
 
 pub proof fn is_in_the_queue(db: State, queued: [Cell], bug: Int, id: Text) {
   require are_all_cells_left(db, queued)
-  require db.has_bug(bug) and db.has_release(id) and stage_of(db, bug, id) is :open | :claimed
+  require db.has_bug(bug) and db.has_release(id) and is_left(db, bug, id)
   claim any it in queued { key_of(it) == (bug, id) }
 
   is_among_all_jobs(db, bug, id)
@@ -258,4 +259,19 @@ pub proof fn release_counts_agree(db: State, queued: [Cell], id: Text) {
   risks_are_left(db, all_jobs(db))
   prove jobs_left(db).filter(key => is_at_risk(db, key.0, key.1)).count(key => key.1 == id)
     == jobs_left(db).count(key => key.1 == id and is_at_risk(db, key.0, key.1))
+}
+
+pub proof fn shelved_counts_agree(db: State, rows: [Row], shelved: [Cell], id: Text) {
+  require are_all_rows(db, rows) and shelved == cells_in(rows).filter(cell => cell.is_shelved)
+  claim shelved.count(it => it.release_id == id) == jobs_shelved(db).count(key => key.1 == id)
+
+  cells_are_true(db, rows)
+  no_cell_is_missing(db, rows)
+  filters_agree(
+    cells_in(rows),
+    all_jobs(db),
+    cell => cell.is_shelved,
+    key => is_shelved(db, key.0, key.1),
+  )
+  filters_agree(shelved, jobs_shelved(db), cell => cell.release_id == id, key => key.1 == id)
 }
