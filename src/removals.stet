@@ -1,6 +1,7 @@
 // Removing a release, which the lead is asked about first.
 import calls { Seen }
 import server/backend { Tx, User }
+import ../share/upgrade_paths { Upgrade }
 import ../share/work { Stage }
 import ./access { Teammate }
 import ./history
@@ -61,8 +62,27 @@ export mutation confirm(edit db: State, edit tx: Tx, seen: Seen<Question>) {
   release = seen.value.release
   seen.check_unchanged(question_about(db, lead, release.id))
   write_off_jobs(edit db, edit tx, lead, release)
-  for upgrade in db.upgrades_touching(release.id) { db.upgrades.remove(upgrade) }
+  withdraw_upgrades(edit db, release.id)
   db.releases.remove(release.id)
+}
+
+fn withdraw_upgrades(edit db: State, id: Text) {
+  claim identical(db, State { ..old db, upgrades: db.upgrades })
+  claim every upgrade: Upgrade {
+    (db.upgrades.row(upgrade) is not none)
+      == ((old db).upgrades.row(upgrade) is not none and upgrade.0 != id and upgrade.1 != id)
+  }
+
+  touching = db.upgrades_touching(id)
+  for done, gone in touching {
+    invariant identical(db, State { ..old db, upgrades: db.upgrades })
+    invariant every upgrade: Upgrade {
+      (db.upgrades.row(upgrade) is not none)
+        == ((old db).upgrades.row(upgrade) is not none and not touching[..done].has(upgrade))
+    }
+
+    db.upgrades.remove(gone)
+  }
 }
 
 fn write_off_jobs(edit db: State, edit tx: Tx, lead: Teammate, release: Release) {
