@@ -122,7 +122,14 @@ test "a bug that's only shelved is finished, but no screen takes it for fixed" w
     tab = team.ann.open_tab("/")
     expect tab.texts(css(".fix-grid .bug-link")) == ["#2 Typo", "#1 Root"]
     expect tab.texts(css(".figures li")) == ["0 yours", "2 unclaimed", "2 of 4 done", "2 shelved"]
-    tab.click("2 shelved")
+    if each(true, false) {
+      tab.click("2 shelved")
+    } else {
+      tab.click("Jobs")
+      tab.click(css("button", text: "Status"))
+      tab.click("Shelved")
+    }
+
     expect listed(tab) == ["#1 Root A", "#2 Typo A"]
     expect tab.texts(css("td .stage")) == ["Shelved", "Shelved"]
 
