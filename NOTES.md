@@ -72,9 +72,9 @@ The work:
 - After warnings, jobs go by severity, and then oldest bug first. The grid's rows go the same way,
   with finished bugs last.
 - Each warned bug, most urgent first, gets one of the grid's three cards before any gets a second. The
-  cards are in the order of the Jobs list.
+  cards are in the order of the Jobs list. On a phone they're in one row, which scrolls sideways.
 - A job gets one warning for each fixed release that reaches it, which shows a shortest way there.
-  The map colors just those ways.
+  The map colors just those ways. A bug's map scrolls sideways rather than shrink too far to be read.
 - While a job's dialog is open, the job stays in its list, even if it no longer belongs there. If it
   changes meanwhile, the next press is stopped, once.
 - Once anything has been entered in a dialog, Escape or a click outside it asks before discarding that.
@@ -95,4 +95,5 @@ The work:
 - Two releases can't have names that differ only in case, by extra spaces, in the kind of space, or by
   invisible characters.
 - Two people may share a name, and the history and "Fixed by" show present names.
+- The question before a deletion gives the bug's present title, and how many events its history has.
 - A deleted bug's number isn't used again.

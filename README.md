@@ -3,8 +3,8 @@
 A kernel team's tracker for carrying each fix to several phone releases. It warns wherever an upgrade would take a phone from fixed to broken, and puts those jobs first.
 
 - **Grid** has every bug by every release. A cell opens its job, to claim or to mark done.
-- **Jobs** is what's left to do, most urgent first.
-- **Releases** maps the upgrades, and says which fixes each would lose.
+- **Jobs** is what's left to do, most urgent first. Its Status filter lists the shelved jobs.
+- **Releases** maps the upgrades, and says which fixes each would lose. There a lead sets each release's support to Full, Critical only or Ended. An open job that it doesn't cover is shelved, unless it has a warning.
 - **A bug's screen** has the same map for that bug, with its history and the team's notes.
 
 [NOTES.md](NOTES.md) has the rules, and any question that's still open.
@@ -15,7 +15,9 @@ A kernel team's tracker for carrying each fix to several phone releases. It warn
 
 That needs Node 22.15 or later. Open http://127.0.0.1:8081 and sign in with those details, which make you the lead. List the releases and their upgrades, and file a bug. Invite engineers under People, or let them in there once they've made accounts. `stet run` prints the mail that it would send.
 
-**Copies that an earlier version saved can't be followed,** since it didn't mark them, and a ruling that was inherited looks just like one that was made in both releases. They load as the branch's own fixes and rulings, and have to be reopened by hand. A bug's history names each, as in "branched Fold from OS 14, already fixed". Once this version has saved a branch or a removal, an earlier one won't start on the data.
+**Copies that an earlier version saved can't be followed,** since it didn't mark them, and a ruling that was inherited looks just like one that was made in both releases. They load as the branch's own fixes and rulings, and have to be reopened by hand. A bug's history names each, as in "branched Fold from OS 14, already fixed".
+
+Releases that an earlier version saved start with Full support. Back up the data before upgrading, since an earlier version refuses what this one saves.
 
 To check a change, run `stet prove --thorough`, and then `stet test --thorough --scripts`. After changing a saved type, run `stet accept`.
 
@@ -25,30 +27,33 @@ To check a change, run `stet prove --thorough`, and then `stet test --thorough -
 |-|-|-|
 | Warnings | A job that's sent to a bug's screen, the grid or the Jobs list has a warning exactly when its release is affected, lacks the fix, and can be reached by upgrades from one that has it. Each warning names a real series of upgrades from a fixed release to that one, and no such fixed release is left out | That the way shown is a shortest one, and is shown once |
 | A bug's screen | It's sent one job for each release, with its saved stage | On every screen: titles, severities, engineers' names, the moves that are offered, the revision that a move is checked against, and the map's arrows |
-| The grid | It has a column for each release, and each row has all of its bug's jobs. The count of warnings is the number of jobs at risk, whatever the search. The cards are jobs with warnings: three, or as many as there are | Which jobs get the cards, and the other figures |
-| Warnings first | On any page of the Jobs list or the grid, the rows with warnings come first. With no search or filter, the list is as long as the jobs that are left, or the bugs, and those at risk fill its first places across pages, for up to a million rows | What a search or a filter keeps, and its order from page to page. The order by severity and age |
-| The releases' report | It lists every fix that upgrading would lose, under the releases between which it's lost, and lists no other. Each release's counts of jobs left and at risk are right | Its order, and that nothing is listed twice |
+| The grid | It has a column for each release, and each row has all of its bug's jobs. The count of warnings is the number of jobs at risk, whatever the search. The cards are jobs with warnings: three, or as many as there are | Which jobs get the cards, and the count of your own jobs |
+| Warnings first | On any page of the Jobs list or the grid, the rows with warnings come first. With no search or filter, the list is as long as the jobs that are left and not shelved, or the bugs, and those at risk fill its first places across pages, for up to a million rows | What a search or a filter keeps, and its order from page to page. The order by severity and age |
+| The releases' report | It lists every fix that upgrading would lose, under the releases between which it's lost, and lists no other. Each release's counts of jobs left, at risk and shelved are right | Its order, and that nothing is listed twice |
 | "No upgrade would bring a repaired bug back" | The grid's count is 0, and the report has no hazards, exactly when that's true. No allowed upgrade then leads from a fixed release to a broken one | That the page says it just then |
-| Moves | Claiming, finishing, unclaiming, reopening and the lead's two rulings each succeed exactly when the move is the caller's to make and the job is as they saw it. The move is then saved, its bug's history says who made it and where, and no other work changes, apart from the job's copies | That the history is sent and drawn in order |
+| Shelved jobs | A job that's sent to a screen is marked as shelved exactly when it's open, uncovered and without a warning, so never as fixed or unaffected. In every mutation, nobody claims one. The Jobs list has none unless its filter asks for them. The grid's counts of unclaimed, done, all and shelved jobs are right, and only the last includes them. A column is marked to be hidden exactly when its release is Ended and no job there is claimed or warned | That the filter lists them all, in order. That Claim isn't offered, and what its refusal says. Which bugs count as finished. The banners, "Up to date" and the switch |
+| Changing support | The question's three figures are right. A change succeeds exactly when a lead makes it, to another level, and the support and the figures are still as they were asked. It's saved with who, when and why. Nothing else changes, and every warning stays as it was | That the lead is asked again. That a new release or branch starts at Full, and that editing a release keeps its support. What Releases is sent about it |
+| Moves | Claiming, finishing, unclaiming, reopening and the lead's two rulings each succeed exactly when the move is the caller's to make and the job is as they saw it, and for a claim, isn't shelved. The move is then saved, its bug's history says who made it and where, and no other work changes, apart from the job's copies | That the history is sent and drawn in order |
 | Copies | A new branch's job is a copy just where its parent is fixed or unaffected, and is then a copy of all that the parent's was. Reopening a fix or taking back a ruling is refused unless the call names every copy. It then opens just that job and its copies, each with one event. A job that has moved is no longer a copy | That no change leaves a copy standing without its source is checked on every change, and that a copy has its source's stage and engineer on every reopening. The names that a screen is sent, and that editing a release keeps its ancestors |
 | Removing a release | The question's three figures are right. A removal only succeeds if they still are, and every job there is at the revision that the lead was asked about. Each claim, fix or ruling that goes gets one event, with who removed which release and the job's stage. Other releases and their jobs don't change | That an up-to-date answer is accepted, that the lead is asked again, and that just its own upgrades go |
+| Deleting a bug | It succeeds exactly when a lead does it, and the bug's details and the size of its history are those in the question | That the lead is asked again, and that just that bug goes |
 | Names and roles | In every mutation: only a lead changes or removes a name. The app only sets a role in one function, which refuses unless the person has the role that it's told was shown | That the page and the mutations pass on the role that was shown. That a lead's renaming is accepted |
 | Who has a job | In every mutation: nobody gets a job except by claiming it while it's free, and only they or a lead can then change it. Only its engineer marks it done, though a new branch may copy its parent's fix | |
-| The lead | In every mutation: only a lead declares a release unaffected, takes that back, or changes releases, upgrades and bugs | That only leads manage accounts |
+| The lead | In every mutation: only a lead declares a release unaffected, takes that back, or changes releases, their support, upgrades and bugs | That only leads manage accounts |
 | The history | In every mutation: only the team changes jobs or writes notes, and a saved event is never changed, though it's shown with its author's present name. A change to a job adds to the history, unless the job goes with its bug, or is open and goes with its release | What the event says, apart from a move's or a removal's |
-| Planning | An upgrade is allowed or withdrawn as the lead asks. A new bug is open wherever it wasn't ruled out. No release is given another's exact name. The functions that copy a parent's fixes and free a leaver's jobs miss none | That leaving calls its function. That a lead's new bug or release is accepted. Edits, deleting a bug, names that only look alike, and that a bug's number isn't used again |
+| Planning | An upgrade is allowed or withdrawn as the lead asks. A new bug is open wherever it wasn't ruled out. No release is given another's exact name. The functions that copy a parent's fixes and free a leaver's jobs miss none | That leaving calls its function. That a lead's new bug or release is accepted. Edits, names that only look alike, and that a bug's number isn't used again |
 | Loose ends | No mutation leaves an upgrade, a job or an event that refers to something that's gone | Rows that another build saved are checked as the server starts. That check is proved to miss nothing |
-| Outsiders | The queries for a bug, a job, a history, the grid, the jobs, the releases and the report refuse everyone outside the team, and the question about a removal everyone but a lead. The compiler checks that a bug or its history is only read for someone on it | That no route or refusal gives away a bug or an email address. The compiler's check leaves out the releases, and a job's commit or reason. Signing in is only tested too |
+| Outsiders | The queries for a bug, a job, a history, the grid, the jobs, the releases, their support and the report refuse everyone outside the team, and the questions about a removal, a deletion and a change of support everyone but a lead. The compiler checks that a bug or its history is only read for someone on it | That no route or refusal gives away a bug or an email address. The compiler's check leaves out the releases, and a job's commit or reason. Signing in is only tested too |
 
-The proofs are about calls that return, so they don't rule out a panic or running out of time or memory, and they take the store's word for how its tables work. The rules in src/rules.stet are also checked on every change. Nothing about the page is proved.
+The proofs are about calls that return, so they don't rule out a panic or running out of time or memory, and they take the store's word for how its tables work. The rules in src/rules.stet are also checked on every change, apart from the one about claiming a shelved job. Nothing about the page is proved.
 
-src/comparison.tests plays generated steps against the server and a plain model, in which bugs, releases, upgrades and engineers come and go. After each step it compares what's sent for the grid, the Jobs list, the releases, each bug and the question about removing each release. Races, lost replies, crashes and stale screens are tested too.
+src/comparison.tests plays generated steps against the server and a plain model, in which bugs, releases, upgrades and engineers come and go, and support changes. After each step it compares what's sent for the grid, the Jobs list, the releases, each bug and the question about removing each release. Races, lost replies, crashes and stale screens are tested too, and src/layout.tests measures what has to fit on a laptop and a phone.
 
-Each screen is worked out afresh, for every open tab after every change. With 2,000 bugs in 12 releases that takes about 0.03 s. With 40 releases, half of which lack every fix, as in test/large_team.py, the grid and the question about a removal each take about 0.2 s, the releases' report 1 s, and the server's memory peaks at about 100 MB. With 20,000 bugs in those, a removal takes about 2 s, and the report 7 to 11 s, which is close to a request's limit.
+Each screen is worked out afresh, for every open tab after every change. With 2,000 bugs in 12 releases that takes about 0.03 s. With 40 releases, half of which lack every fix, as in test/large_team.py, the grid and the question about a removal each take about 0.2 s, the releases' report 1 s, and the server's memory peaks at about 100 MB. With 20,000 bugs in those, a removal takes about 2 s, and the report 7 to 11 s, which is close to a request's limit. Asking about a change of support, or saving one, takes 0.03 s at that size.
 
 ## Reading the code
 
-Start with src/state.stet for the data, src/rules.stet for how it may change, src/access.stet for who may do what, src/warnings.stet for the warnings, src/jobs.stet for moves and their copies, and src/survey.stet for how the screens' rows are made. src/screen_rules.stet and src/move_rules.stet define the words that the claims use, and src/proofs/ has their lemmas. The page starts in site/src/app.stet, and share/ has what both sides use.
+Start with src/state.stet for the data, src/rules.stet for how it may change, src/access.stet for who may do what, src/warnings.stet for the warnings, src/jobs.stet for moves and their copies, src/support.stet for changing support, and src/survey.stet for how the screens' rows are made. src/screen_rules.stet and src/move_rules.stet define the words that the claims use, and src/proofs/ has their lemmas. The page starts in site/src/app.stet, and share/ has what both sides use.
 
 The page uses Stet's look, data_table, zoomable, dialog, menus, toasts, tooltips, icons and MultiSelect. These parts might have fitted, and were left:
 - **MultiSelect for a new bug's releases,** since checkboxes keep the ones that are being ruled out in view.
