@@ -212,3 +212,39 @@ test "the lead is asked again if another lead changes the support meanwhile" wit
     expect standing(team, "A").support is :ended and standing(team, "A").last_change?.author == "cy"
   })
 }
+
+test "a question that has been overtaken says why nothing can be saved" with test_tabs {
+  play(() => {
+    team = Team.chain()
+    tab = invited("cy", :lead).0.open_tab("/releases")
+    ask(tab, "A", :ended)
+    (is_removed, has_heard) = (each(false, true), each(false, true))
+    if is_removed { team.remove("A") } else { team.set_support("A", :ended) }
+    if has_heard { wait(1m) }
+
+    // The question goes with its release's card.
+    is_withdrawn = is_removed and has_heard
+    if not is_withdrawn { tab.click("Change support") }
+    refusal = if is_withdrawn {
+      "This page changed before you could answer"
+    } else if is_removed {
+      "That release has been removed."
+    } else {
+      "Its support is already Ended."
+    }
+
+    expect tab.has_text(css("body"), refusal) and tab.count(css("dialog.confirm")) == 0
+  })
+}
+
+test "a double click doesn't answer the second question about support too" with test_tabs {
+  play(() => {
+    team = Team.chain()
+    tab = team.lead.open_tab("/releases")
+    ask(tab, "A", :ended)
+    _ = team.file("Leak")
+    tab.double_click("Change support")
+    expect standing(team, "A").support is :full
+    expect question_shown(tab).contains(" 1 job would be shelved")
+  })
+}
