@@ -1,7 +1,9 @@
 # Notes
 
 ## Open questions
-None.
+- Claim all is to give someone "the bug's open jobs", and a shelved job is open. But nobody claims a job
+  while it's shelved (rule 12), so the button neither counts nor takes one, and its message names that
+  release among those that still have the bug. Is that what's wanted?
 
 ## Rules that always hold
 Who may see and do what:
@@ -42,6 +44,8 @@ The work:
     the support and the three figures are still those that the lead was asked about.
 14. A shelved job is never shown or counted as fixed or unaffected.
 15. A bug isn't deleted if its history has grown since the lead was asked. They're asked again.
+16. A press of Claim all claims just the jobs that its message names as claimed, all together, each with
+    one event. It takes no job from anyone, and changes no fix, ruling or warning.
 
 ## Other rules that you'd notice
 - Every bug affects a new release, unless it's branched. A branch starts with the fixes and rulings
@@ -68,6 +72,12 @@ The work:
   name. Declare affected asks nothing if there are none, and takes no reason.
 - A copy's details name its parent. A parent that has been removed goes by the name that it had when it
   was branched from.
+- A bug's screen has Claim all while two or more of its jobs can be claimed, and says how many. A press
+  asks nothing, and takes those that the screen showed, warned or not. It leaves out any that has moved
+  or been shelved since, or whose release has gone, and still claims the rest. Each is an ordinary claim.
+- Claim all's message names the releases that were claimed, or says that none was. It then names each
+  that still has the bug and whose job isn't theirs, even a shelved one. Both go by the releases' present
+  names, in the order of the bug's list. It shows for 5 seconds, or 20 if it names any that isn't theirs.
 - A claimed job still lacks its fix, so its warning stays until it's done.
 - After warnings, jobs go by severity, and then oldest bug first. The grid's rows go the same way,
   with finished bugs last.
