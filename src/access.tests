@@ -72,6 +72,7 @@ const refused_to_engineers = """
   {refused_to_strangers} /_calls/releases/list /_calls/board/* /_calls/history/*
   /_calls/queue/page /_calls/grid/overview /_calls/hazards/report /_calls/support/list
   /_calls/jobs/pick_up /_calls/jobs/mark_done /_calls/jobs/give_back /_calls/jobs/reopen
+  /_calls/jobs/pick_up_all
   """
 
 // This takes a job through every move, so that the tests have a working call of each.

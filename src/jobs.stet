@@ -10,6 +10,7 @@ import ./move_rules {
   are_made, is_allowed, is_freed, is_made, is_undone, may_undo, names_each_copy,
 }
 import ./state { Job, State }
+import ./survey { Survey }
 
 pub type Remark = state.Remark
 
@@ -30,6 +31,33 @@ export mutation pick_up(edit db: State, edit tx: Tx, seen: Seen<JobVersion>) {
   claim fails or is_made(old db, db, old tx, seen.value, :pick_up, "")
 
   make_move(edit db, edit tx, seen, :pick_up)
+}
+
+// The releases that a press of Claim all got, and those that still have the bug and whose job isn't
+// the caller's. Both are by name, in the order of the bug's screen.
+pub data Haul { claimed: List<Text>, not_yours: List<Text> }
+
+// Claims each shown job that a single Claim would get. This takes no Seen, since a job that has
+// changed is only left out, and doesn't stop the rest.
+export mutation pick_up_all(
+  edit db: State,
+  edit tx: Tx,
+  bug: Int,
+  shown: List<JobVersion>,
+) -> Haul {
+  actor = access.actor(tx)
+  jobs = Survey(db, actor).bug(bug).jobs
+  taken = jobs.filter(job => is_taken(job, shown))
+  for job in taken {
+    save_move(edit db, edit tx, actor, (bug, job.version.release_id), :pick_up, "")
+  }
+
+  missed = jobs.filter(job => job.stage.lacks_fix() and not job.is_mine and not is_taken(job, shown))
+  Haul { claimed: taken.map(job => job.release), not_yours: missed.map(job => job.release) }
+}
+
+fn is_taken(job: survey.Job, shown: [JobVersion]) -> Bool {
+  job.moves.has(:pick_up) and shown.has(job.version)
 }
 
 export mutation mark_done(edit db: State, edit tx: Tx, seen: Seen<JobVersion>, commit: Remark) {

@@ -5,7 +5,7 @@ import ../share/work { Move, Severity, Stage, Support }
 import ./account { signed_in }
 import ./board
 import ./bugs { BugDetails }
-import ./jobs
+import ./jobs { Haul }
 import ./people { invited }
 import ./releases { ReleaseDetails, add_release }
 import ./removals
@@ -106,6 +106,12 @@ pub fn Team.make(self, person: TestClient, move: Move, bug: Int, release: Str) {
 pub fn Team.fix(self, person: TestClient, bug: Int, release: Str) {
   @make(person, :pick_up, bug, release)
   @make(person, :mark_done, bug, release)
+}
+
+// The call that Claim all would send from the bug's screen as it is now.
+pub fn Team.claiming_all(self, bug: Int) -> ExportCall<Haul> {
+  free = @lead.send(Server.board.bug(bug)).jobs.filter(job => job.moves.has(:pick_up))
+  Server.jobs.pick_up_all(bug, free.map(job => job.version))
 }
 
 // The call that a page which shows `job` would send.
