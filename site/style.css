@@ -30,6 +30,9 @@ fieldset[name=code] { display: contents }
 .with-icon > svg { flex: none; height: 1lh }
 .written { max-width: 75ch; white-space: pre-wrap; overflow-wrap: anywhere }
 
+/* On a phone, a toast would otherwise cover the nav. */
+@media (width < 48rem) { .toasts { --toasts-inset: auto 1rem calc(4.5rem + env(safe-area-inset-bottom)) auto } }
+
 /* A job's colors, which badges, the grid's cells and the map's boxes all use */
 :root { --fixed: light-dark(#14693a, #7bdca3); --broken: light-dark(#b3201b, #ff9d94); --shelved: light-dark(#6b3f94, #d3b3f2) }
 .tone-warned { --ink: var(--broken); --wash: light-dark(#fde3e0, #4a1b1a) }
@@ -71,6 +74,9 @@ td .row-buttons { flex-wrap: nowrap; justify-content: end }
 .history > li { display: grid; gap: 0.625rem; grid-template-columns: auto minmax(0, 1fr) }
 .history small { display: block }
 .history .written { margin-block: 0.25rem; padding: 0.375rem 0.625rem; border-radius: 0.375rem; background: var(--muted) }
+
+/* This is as high without Claim all as with it, so that the jobs' buttons don't move when it goes. */
+.jobs-heading { align-items: start; min-height: 2.75rem }
 
 /* The first screen */
 .figures { --gap: 0.5rem 1.5rem; margin-block: 0; margin-inline-end: 1rem; padding: 0; color: var(--muted-foreground); list-style: none }

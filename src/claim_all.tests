@@ -5,10 +5,8 @@ import ./account { joined }
 import ./history
 import ./jobs { Haul, JobVersion }
 import ./main { play }
-import ./releases { add_release }
 import ./state { Deed }
 import ./team { Team, call_for }
-import ./upgrades
 import ./board
 
 with scenarios

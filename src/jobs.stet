@@ -52,7 +52,8 @@ export mutation pick_up_all(
     save_move(edit db, edit tx, actor, (bug, job.version.release_id), :pick_up, "")
   }
 
-  missed = jobs.filter(job => job.stage.lacks_fix() and not job.is_mine and not is_taken(job, shown))
+  missed =
+    jobs.filter(job => job.stage.lacks_fix() and not job.is_mine and not is_taken(job, shown))
   Haul { claimed: taken.map(job => job.release), not_yours: missed.map(job => job.release) }
 }
 

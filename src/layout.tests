@@ -84,3 +84,29 @@ test "a bug's map of seven releases can be read, and is swiped along on a phone"
     expect last.x > 0.0 and last.x + last.width < 390.0
   })
 }
+
+test "Claim all is just above a bug's releases, which don't move when it goes" {
+  set_time_limit(2m)
+  play(() => {
+    tab = chain_of(ten[..4]).ann.open_tab("/bugs/1")
+    width = each(1366, 390)
+    tab.resize(width, 1200)
+    (button, list) = (tab.bounding_box("Claim all 2"), tab.bounding_box(css("table")))
+    expect 0.0 <= list.y - (button.y + button.height) < 20.0
+    expect button.x + button.width < F64(width)
+    tab.click("Claim all 2")
+    expect not tab.is_visible("Claim all 2") and tab.bounding_box(css("table")).y == list.y
+  })
+}
+
+test "on a phone, the message after Claim all doesn't cover the nav" {
+  set_time_limit(2m)
+  play(() => {
+    tab = chain_of(ten).ann.open_tab("/bugs/1")
+    tab.resize(390, 664)
+    tab.click("Claim all 8")
+    (toast, nav) =
+      (tab.bounding_box(css(".toast")), tab.bounding_box(css("nav:has(> [href='/jobs'])")))
+    expect toast.x >= 0.0 and toast.y >= 0.0 and toast.y + toast.height < nav.y
+  })
+}

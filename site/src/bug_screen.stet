@@ -8,6 +8,7 @@ import ../../src/history
 import ../../src/releases
 import ./bug_forms { BugButtons }
 import ./bug_history { BugHistory }
+import ./claim_all { ClaimAll }
 import ./job_actions { JobActions }
 import ./job_parts { JobFacts, listed, SeverityBadge, StageBadge, status, tone }
 import ./layout { Shell }
@@ -40,7 +41,10 @@ view BugScreen(number: Int) at "/bugs/{number}" in Shell {
     least_percent={85}
   />
   <div class="with-aside">
-    <JobTable jobs={@bug.jobs}/>
+    <div>
+      <div class="row jobs-heading" tabindex="-1"><h2>"Releases"</h2><ClaimAll bug={@bug}/></div>
+      <JobTable jobs={@bug.jobs}/>
+    </div>
     <aside class="stack"><h2>"History"</h2><BugHistory bug={number} entries={@entries}/></aside>
   </div>
 }
