@@ -188,6 +188,22 @@ fn Both.step_for(self, branching: Branching) -> Step {
   }
 }
 
+// Each bug's screen is drawn, the steps are taken, and only then do the presses arrive.
+fn Both.claim_all_late(edit self, who: Who, meanwhile: [Step]) {
+  presses = @model.bugs.keys().map(bug => (bug, @team.claiming_all(bug)))
+  for bug in @model.bugs.keys() { @model.look_at(bug) }
+  for step in meanwhile { @take_step(step) }
+  listed = @team.lead.send(Server.releases.list()).map(it => Text(it.details.name))
+  for (bug, press) in presses {
+    if @model.bugs.has(bug) {
+      haul = @person(who).send(press)
+      expect (haul.claimed, haul.not_yours) == @model.claim_all(who, bug, listed)
+    } else {
+      expect @person(who).send(press) fails e and e.kind is :not_found
+    }
+  }
+}
+
 fn Both.check(self, viewer: Who) {
   check_screens(@model, viewer, @person(viewer))
   for release in @team.lead.send(Server.releases.list()) {
@@ -284,4 +300,20 @@ test "the screens match a plain model while releases have less than Full support
 test "the screens match a plain model as every release or every bug goes, and others come" {
   clearing = List.filled(4, each(Step.remove(0), Step.delete(0)))
   compare_after_each(clearing + [:add_release, :branch(0), :work(0, :fix(:ann, 0))], :ann)
+}
+
+test "Claim all matches a plain model, whatever happens before the press arrives" (
+  supports: [Support; 2],
+  rounds: [(Who, [Step; 5]); 2],
+) {
+  set_time_limit(5m)
+  play(() => {
+    var both = Both { team: Team() }
+    for step in opening { both.take_step(step) }
+    for i, support in supports { both.take_step(:set_support(2 * i, support)) }
+    for (who, meanwhile) in rounds {
+      both.claim_all_late(who, meanwhile)
+      both.check(who)
+    }
+  })
 }

@@ -18,6 +18,9 @@ pub data PlainBug {
 
   // For each branch whose job is still a copy, its parent. A release stays here once it's removed.
   copied_from: Map<Text, Text> = Map(),
+
+  // The jobs that Claim all counted when the screen was last looked at, and that haven't moved.
+  offered: List<Text> = [],
 }
 
 pub data Model {
@@ -81,10 +84,25 @@ pub fn Model.make(
   for moved in [release] + copies {
     bug.jobs[moved] = PlainJob { stage, engineer }
     _ = bug.copied_from.swap_remove(moved)
+    bug.offered.retain(it => it != moved)
     bug.history.push((who, :moved(move, moved, remark)))
   }
 
   true
+}
+
+pub fn Model.look_at(edit self, number: Int) {
+  offered = @releases.filter(it => @bugs[number].jobs[it].stage is :open and not @is_shelved(number, it))
+  @bugs[number].offered = offered
+}
+
+// Returns the releases that were claimed, and those that have the bug and aren't theirs. `listed` is
+// the order of the screen.
+pub fn Model.claim_all(edit self, who: Who, number: Int, listed: [Text]) -> (List<Text>, List<Text>) {
+  claimed = listed.filter(it => @bugs[number].offered.has(it) and not @is_shelved(number, it))
+  for release in claimed { _ = @make(who, :pick_up, number, release, "") }
+  jobs = @bugs[number].jobs
+  (claimed, listed.filter(it => jobs[it].stage is :open | :claimed and jobs[it].engineer != who))
 }
 
 pub fn Model.leave(edit self, who: Who) {
@@ -142,6 +160,7 @@ pub fn Model.rename(edit self, was: Text, now: Text) {
   @upgrades = @upgrades.map(it => (renamed(it.0, was, now), renamed(it.1, was, now)))
   for _, edit bug in @bugs {
     bug.jobs[now] = bug.jobs.swap_remove(was) else panic("no such release")
+    bug.offered = bug.offered.map(it => renamed(it, was, now))
     bug.copied_from = Map.of(
       bug.copied_from.keys(),
       it => (renamed(it, was, now), renamed(bug.copied_from[it], was, now)),
