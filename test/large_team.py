@@ -167,6 +167,27 @@ def check_support(lead, fixed, broken):
     lead.timed("bugs/remove", {"seen": lead.timed("bugs/deletion", {"bug": BUGS})})
 
 
+def claim_all(lead, bug, copies=1):
+    """Presses Claim all, checks its answer against the bug's screen, and returns the two counts."""
+    before = lead.call("board/bug", {"number": bug})["jobs"]
+    shown = [job["version"] for job in before if job["stage"] == "open"]
+    haul = lead.timed("jobs/pick_up_all", {"bug": bug, "shown": shown * copies})
+    after = lead.call("board/bug", {"number": bug})["jobs"]
+    assert haul["claimed"] == [job["release"] for job in after if job["stage"] == "claimed"]
+    assert haul["not_yours"] == [job["release"] for job in after if job["stage"] == "open"]
+    return len(haul["claimed"]), len(haul["not_yours"])
+
+
+def check_claim_all(lead, fixed, broken):
+    """Only two of the broken releases aren't shelved, until a ring gives them all a warning."""
+    print("claim all")
+    assert claim_all(lead, 1) == (2, len(broken) - 2)
+    set_upgrades(lead, dict(shapes(fixed, broken))["a ring"])
+    assert claim_all(lead, 2) == (len(broken), 0)
+    assert claim_all(lead, 3, copies=1000) == (len(broken), 0)
+    assert lead.call("grid/overview", {"query": {}})["totals"]["mine"] == 2 + 2 * len(broken)
+
+
 settings = {**os.environ, "ADMIN_EMAIL": EMAIL, "ADMIN_PASSWORD": PASSWORD}
 with open("server.log", "w") as log:
     server = subprocess.Popen([os.environ["PROGRAM"]], env=settings, stdout=log, stderr=log)
@@ -180,6 +201,7 @@ try:
     fixed, broken = add_releases(lead, ids[1:])
     check_any_upgrades(lead, fixed, broken)
     check_support(lead, fixed, broken)
+    check_claim_all(lead, fixed, broken)
 finally:
     server.terminate()
     server.wait()
