@@ -92,13 +92,19 @@ pub fn Model.make(
 }
 
 pub fn Model.look_at(edit self, number: Int) {
-  offered = @releases.filter(it => @bugs[number].jobs[it].stage is :open and not @is_shelved(number, it))
+  offered =
+    @releases.filter(it => @bugs[number].jobs[it].stage is :open and not @is_shelved(number, it))
   @bugs[number].offered = offered
 }
 
-// Returns the releases that were claimed, and those that have the bug and aren't theirs. `listed` is
-// the order of the screen.
-pub fn Model.claim_all(edit self, who: Who, number: Int, listed: [Text]) -> (List<Text>, List<Text>) {
+// Returns the releases that were claimed, and those that have the bug and aren't theirs. `listed`
+// is the order of the screen.
+pub fn Model.claim_all(
+  edit self,
+  who: Who,
+  number: Int,
+  listed: [Text],
+) -> (List<Text>, List<Text>) {
   claimed = listed.filter(it => @bugs[number].offered.has(it) and not @is_shelved(number, it))
   for release in claimed { _ = @make(who, :pick_up, number, release, "") }
   jobs = @bugs[number].jobs

@@ -6,7 +6,7 @@ import ../share/work { Move }
 import ./access
 import ./jobs { JobVersion, Remark }
 import ./roles
-import ./screen_rules { is_shelved }
+import ./screen_rules { is_called, is_shelved, stage_of }
 import ./state { Event, Job, State }
 
 // The caller is on the team, the job is still as they saw it, and the move is theirs to make.
@@ -154,4 +154,48 @@ pub spec fn is_freed(was: State, db: State, engineer_id: Str, key: (Int, Text)) 
   } else {
     db.jobs.row(key) == job
   }
+}
+
+// ## Claiming a whole bug
+
+// The releases where a single Claim of the job, as it was shown, would go through.
+pub spec fn claimable(db: State, tx: Tx, bug: Int, shown: [JobVersion]) -> [Text] {
+  db.release_ids().filter(id => is_claimable(db, tx, bug, id, shown))
+}
+
+pub spec fn is_claimable(db: State, tx: Tx, bug: Int, id: Text, shown: [JobVersion]) -> Bool {
+  any seen in shown {
+    seen.bug == bug and seen.release_id == id and is_allowed(db, tx, seen, :pick_up)
+  }
+}
+
+// The releases that still have the bug, and whose job isn't that person's.
+pub spec fn missed(db: State, user_id: Text, bug: Int) -> [Text] {
+  db.release_ids().filter(id => is_missed(db, user_id, bug, id))
+}
+
+pub spec fn is_missed(db: State, user_id: Text, bug: Int, id: Text) -> Bool {
+  stage_of(db, bug, id) is :open | :claimed and db.jobs.row((bug, id))?.engineer_id != user_id
+}
+
+pub spec fn stays_missed(db: State, tx: Tx, bug: Int, id: Text, shown: [JobVersion]) -> Bool {
+  is_missed(db, tx.user_id, bug, id) and not is_claimable(db, tx, bug, id, shown)
+}
+
+// The names are those of just these releases, in any order.
+pub spec fn are_names_of(db: State, names: [Text], ids: [Text]) -> Bool {
+  opaque
+  (every id in ids {
+    any name in names { is_called(db, id, name) }
+  })
+    and every name in names {
+      any id in ids { is_called(db, id, name) }
+    }
+}
+
+pub proof fn order_is_free(db: State, names: [Text], ids: [Text], reordered: [Text]) {
+  require are_names_of(db, names, ids) and is_permutation(ids, reordered)
+  claim are_names_of(db, names, reordered)
+
+  prove every id: Text { ids.has(id) == reordered.has(id) }
 }

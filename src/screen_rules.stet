@@ -151,6 +151,18 @@ pub spec fn is_true_job(db: State, job: Job) -> Bool {
     }
 }
 
+// The job has its saved revision, says rightly whether it's that person's, and offers Claim exactly
+// when it's open and not shelved.
+pub spec fn is_true_offer(db: State, user_id: Text, job: Job) -> Bool {
+  opaque
+  (bug, release_id) = (job.version.bug, job.version.release_id)
+  saved = db.jobs.row((bug, release_id))
+  job.version.revision == (saved?.revision else 0)
+    and job.is_mine == (saved?.engineer_id == user_id)
+    and job.moves.has(:pick_up)
+      == (stage_of(db, bug, release_id) is :open and not is_shelved(db, bug, release_id))
+}
+
 // The bug has one true job for each release.
 pub spec fn is_whole_bug(db: State, bug: Bug) -> Bool {
   opaque

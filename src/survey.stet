@@ -7,7 +7,8 @@ import ./account
 import ./jobs { Copies, JobVersion }
 import ./releases
 import ./screen_rules {
-  are_all_rows, is_true_cell, is_true_job, is_whole_bug, is_whole_row, names_path, support_of,
+  are_all_rows, is_true_cell, is_true_job, is_true_offer, is_whole_bug, is_whole_row, names_path,
+  support_of,
 }
 import ./state { BugDetails, Release, State }
 import ./warnings { Finder }
@@ -114,6 +115,9 @@ pub fn Survey.details(self, number: Int) -> BugDetails {
 pub fn Survey.bug(self, number: Int) -> Bug {
   claim succeeds == @finder.db.has_bug(number)
   claim if succeeds { result.number == number and is_whole_bug(@finder.db, result) }
+  claim if succeeds {
+    every job in result.jobs { is_true_offer(@finder.db, @viewer.id, job) }
+  }
 
   saved = access.bug(@finder.db, @viewer, number)
   jobs = @releases.keys().map(id => @job(number, id))
@@ -124,6 +128,7 @@ pub fn Survey.job(self, bug: Int, release_id: Text) -> Job {
   proved require @finder.db.has_bug(bug) and @finder.db.has_release(release_id)
   claim succeeds and result.version.bug == bug and result.version.release_id == release_id
   claim if succeeds { is_true_job(@finder.db, result) }
+  claim if succeeds { is_true_offer(@finder.db, @viewer.id, result) }
 
   saved = access.job(@finder.db, @viewer, bug, release_id)
   (support, severity) = (@releases[release_id].support, @details(bug).severity)

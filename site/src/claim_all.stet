@@ -14,7 +14,9 @@ pub view ClaimAll(bug: Bug) {
     announce(number, await Server.jobs.pick_up_all(number, @free))
   }
 
-  if @free.size >= 2 { <button class="end" on.click={claim_all()}>"Claim all {@free.size}"</button> }
+  if @free.size >= 2 {
+    <button class="end" on.click={claim_all()}>"Claim all {@free.size}"</button>
+  }
 }
 
 // It gives the bug's number, since they may have gone on to the next bug while it still shows.

@@ -275,3 +275,17 @@ pub proof fn shelved_counts_agree(db: State, rows: [Row], shelved: [Cell], id: T
   )
   filters_agree(shelved, jobs_shelved(db), cell => cell.release_id == id, key => key.1 == id)
 }
+
+// Picking among a bug's jobs is the same as picking among the releases.
+pub proof fn picks_agree(db: State, jobs: [Job], by_job: fn(Job) -> Bool, by_id: fn(Text) -> Bool) {
+  require is_permutation(jobs.map(job => job.version.release_id), db.release_ids())
+  require every job in jobs { by_job(job) == by_id(job.version.release_id) }
+  claim is_permutation(
+    jobs.filter(by_job).map(job => job.version.release_id),
+    db.release_ids().filter(by_id),
+  )
+
+  spec ids = jobs.map(job => job.version.release_id)
+  prove jobs.filter(by_job).map(job => job.version.release_id) == ids.filter(by_id)
+  permutation_filter(ids, db.release_ids(), by_id)
+}
