@@ -196,6 +196,4 @@ pub spec fn are_names_of(db: State, names: [Text], ids: [Text]) -> Bool {
 pub proof fn order_is_free(db: State, names: [Text], ids: [Text], reordered: [Text]) {
   require are_names_of(db, names, ids) and is_permutation(ids, reordered)
   claim are_names_of(db, names, reordered)
-
-  prove every id: Text { ids.has(id) == reordered.has(id) }
 }

@@ -284,8 +284,4 @@ pub proof fn picks_agree(db: State, jobs: [Job], by_job: fn(Job) -> Bool, by_id:
     jobs.filter(by_job).map(job => job.version.release_id),
     db.release_ids().filter(by_id),
   )
-
-  spec ids = jobs.map(job => job.version.release_id)
-  prove jobs.filter(by_job).map(job => job.version.release_id) == ids.filter(by_id)
-  permutation_filter(ids, db.release_ids(), by_id)
 }
