@@ -5,7 +5,7 @@ A kernel team's tracker for carrying each fix to several phone releases. It warn
 - **Grid** has every bug by every release. A cell opens its job, to claim or to mark done.
 - **Jobs** is what's left to do, most urgent first. Its Status filter lists the shelved jobs.
 - **Releases** maps the upgrades, and says which fixes each would lose. There a lead sets each release's support to Full, Critical only or Ended. An open job that it doesn't cover is shelved, unless it has a warning.
-- **A bug's screen** has the same map for that bug, with its history and the team's notes.
+- **A bug's screen** has the same map for that bug, with its history and the team's notes. Claim all takes its open jobs in one press, apart from any that are shelved.
 
 [NOTES.md](NOTES.md) has the rules, and any question that's still open.
 
@@ -34,6 +34,7 @@ To check a change, run `stet prove --thorough`, and then `stet test --thorough -
 | Shelved jobs | A job that's sent to a screen is marked as shelved exactly when it's open, uncovered and without a warning, so never as fixed or unaffected. In every mutation, nobody claims one. The Jobs list has none unless its filter asks for them. The grid's counts of unclaimed, done, all and shelved jobs are right, and only the last includes them. A column is marked to be hidden exactly when its release is Ended and no job there is claimed or warned | That the filter lists them all, in order. That Claim isn't offered, and what its refusal says. Which bugs count as finished. The banners, "Up to date" and the switch |
 | Changing support | The question's three figures are right. A change succeeds exactly when a lead makes it, to another level, and the support and the figures are still as they were asked. It's saved with who, when and why. Nothing else changes, and every warning stays as it was | That the lead is asked again. That a new release or branch starts at Full, and that editing a release keeps its support. What Releases is sent about it |
 | Moves | Claiming, finishing, unclaiming, reopening and the lead's two rulings each succeed exactly when the move is the caller's to make and the job is as they saw it, and for a claim, isn't shelved. The move is then saved, its bug's history says who made it and where, and no other work changes, apart from the job's copies | That the history is sent and drawn in order |
+| Claim all | It succeeds exactly when someone on the team asks and the bug exists. Of the jobs that it's sent, it claims just those of that bug that a single Claim would get, each with one event, and no other work changes. Its answer names just those releases as claimed, and as not theirs, just those that still have the bug and whose job they don't have. No claim, fix, ruling or warning changes | That the button counts and sends the jobs that the screen shows. The message's words and order, and that it names no release twice. That a crash saves all of the claims or none |
 | Copies | A new branch's job is a copy just where its parent is fixed or unaffected, and is then a copy of all that the parent's was. Reopening a fix or taking back a ruling is refused unless the call names every copy. It then opens just that job and its copies, each with one event. A job that has moved is no longer a copy | That no change leaves a copy standing without its source is checked on every change, and that a copy has its source's stage and engineer on every reopening. The names that a screen is sent, and that editing a release keeps its ancestors |
 | Removing a release | The question's three figures are right. A removal only succeeds if they still are, and every job there is at the revision that the lead was asked about. Each claim, fix or ruling that goes gets one event, with who removed which release and the job's stage. Other releases and their jobs don't change | That an up-to-date answer is accepted, that the lead is asked again, and that just its own upgrades go |
 | Deleting a bug | It succeeds exactly when a lead does it, and the bug's details and the size of its history are those in the question | That the lead is asked again, and that just that bug goes |
@@ -47,13 +48,13 @@ To check a change, run `stet prove --thorough`, and then `stet test --thorough -
 
 The proofs are about calls that return, so they don't rule out a panic or running out of time or memory, and they take the store's word for how its tables work. The rules in src/rules.stet are also checked on every change, apart from the one about claiming a shelved job. Nothing about the page is proved.
 
-src/comparison.tests plays generated steps against the server and a plain model, in which bugs, releases, upgrades and engineers come and go, and support changes. After each step it compares what's sent for the grid, the Jobs list, the releases, each bug and the question about removing each release. Races, lost replies, crashes and stale screens are tested too, and src/layout.tests measures what has to fit on a laptop and a phone.
+src/comparison.tests plays generated steps against the server and a plain model, in which bugs, releases, upgrades and engineers come and go, and support changes. After each step it compares what's sent for the grid, the Jobs list, the releases, each bug and the question about removing each release. It also compares presses of Claim all that such steps have overtaken. Races, lost replies, crashes and stale screens are tested too, and src/layout.tests measures what has to fit on a laptop and a phone.
 
-Each screen is worked out afresh, for every open tab after every change. With 2,000 bugs in 12 releases that takes about 0.03 s. With 40 releases, half of which lack every fix, as in test/large_team.py, the grid and the question about a removal each take about 0.2 s, the releases' report 1 s, and the server's memory peaks at about 100 MB. With 20,000 bugs in those, a removal takes about 2 s, and the report 7 to 11 s, which is close to a request's limit. Asking about a change of support, or saving one, takes 0.03 s at that size.
+Each screen is worked out afresh, for every open tab after every change. With 2,000 bugs in 12 releases that takes about 0.03 s. With 40 releases, half of which lack every fix, as in test/large_team.py, the grid and the question about a removal each take about 0.2 s, the releases' report 1 s, and the server's memory peaks at about 100 MB. With 20,000 bugs in those, a removal takes about 2 s, and the report 7 to 11 s, which is close to a request's limit. Asking about a change of support, or saving one, takes 0.03 s at that size. Claim all takes about 0.01 s in 40 releases, and 0.2 s in a chain of 150.
 
 ## Reading the code
 
-Start with src/state.stet for the data, src/rules.stet for how it may change, src/access.stet for who may do what, src/warnings.stet for the warnings, src/jobs.stet for moves and their copies, src/support.stet for changing support, and src/survey.stet for how the screens' rows are made. src/screen_rules.stet and src/move_rules.stet define the words that the claims use, and src/proofs/ has their lemmas. The page starts in site/src/app.stet, and share/ has what both sides use.
+Start with src/state.stet for the data, src/rules.stet for how it may change, src/access.stet for who may do what, src/warnings.stet for the warnings, src/jobs.stet for moves, their copies and Claim all, src/support.stet for changing support, and src/survey.stet for how the screens' rows are made. src/screen_rules.stet and src/move_rules.stet define the words that the claims use, and src/proofs/ has their lemmas. The page starts in site/src/app.stet, and share/ has what both sides use.
 
 The page uses Stet's look, data_table, zoomable, dialog, menus, toasts, tooltips, icons and MultiSelect. These parts might have fitted, and were left:
 - **MultiSelect for a new bug's releases,** since checkboxes keep the ones that are being ruled out in view.
