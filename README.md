@@ -23,30 +23,36 @@ To check a change, run `stet prove --thorough`, and then `stet test --thorough -
 
 ## What's proved, and what's only tested
 
-| About | Proved | Where the proof stops, and tests take over |
-|-|-|-|
-| Warnings | A job that's sent to a bug's screen, the grid or the Jobs list has a warning exactly when its release is affected, lacks the fix, and can be reached by upgrades from one that has it. Each warning names a real series of upgrades from a fixed release to that one, and no such fixed release is left out | That the way shown is a shortest one, and is shown once |
-| A bug's screen | It's sent one job for each release, with its saved stage | On every screen: titles, severities, engineers' names, the moves that are offered, the revision that a move is checked against, and the map's arrows |
-| The grid | It has a column for each release, and each row has all of its bug's jobs. The count of warnings is the number of jobs at risk, whatever the search. The cards are jobs with warnings: three, or as many as there are | Which jobs get the cards, and the count of your own jobs |
-| Warnings first | On any page of the Jobs list or the grid, the rows with warnings come first. With no search or filter, the list is as long as the jobs that are left and not shelved, or the bugs, and those at risk fill its first places across pages, for up to a million rows | What a search or a filter keeps, and its order from page to page. The order by severity and age |
-| The releases' report | It lists every fix that upgrading would lose, under the releases between which it's lost, and lists no other. Each release's counts of jobs left, at risk and shelved are right | Its order, and that nothing is listed twice |
-| "No upgrade would bring a repaired bug back" | The grid's count is 0, and the report has no hazards, exactly when that's true. No allowed upgrade then leads from a fixed release to a broken one | That the page says it just then |
-| Shelved jobs | A job that's sent to a screen is marked as shelved exactly when it's open, uncovered and without a warning, so never as fixed or unaffected. In every mutation, nobody claims one. The Jobs list has none unless its filter asks for them. The grid's counts of unclaimed, done, all and shelved jobs are right, and only the last includes them. A column is marked to be hidden exactly when its release is Ended and no job there is claimed or warned | That the filter lists them all, in order. That Claim isn't offered, and what its refusal says. Which bugs count as finished. The banners, "Up to date" and the switch |
-| Changing support | The question's three figures are right. A change succeeds exactly when a lead makes it, to another level, and the support and the figures are still as they were asked. It's saved with who, when and why. Nothing else changes, and every warning stays as it was | That the lead is asked again. That a new release or branch starts at Full, and that editing a release keeps its support. What Releases is sent about it |
-| Moves | Claiming, finishing, unclaiming, reopening and the lead's two rulings each succeed exactly when the move is the caller's to make and the job is as they saw it, and for a claim, isn't shelved. The move is then saved, its bug's history says who made it and where, and no other work changes, apart from the job's copies | That the history is sent and drawn in order |
-| Claim all | It succeeds exactly when someone on the team asks and the bug exists. Of the jobs that it's sent, it claims just those of that bug that a single Claim would get, each with one event, and no other work changes. Its answer names just those releases as claimed, and as not theirs, just those that still have the bug and whose job they don't have. No claim, fix, ruling or warning changes | That the button counts and sends the jobs that the screen shows. The message's words and order, and that it names no release twice. That a crash saves all of the claims or none |
-| Copies | A new branch's job is a copy just where its parent is fixed or unaffected, and is then a copy of all that the parent's was. Reopening a fix or taking back a ruling is refused unless the call names every copy. It then opens just that job and its copies, each with one event. A job that has moved is no longer a copy | That no change leaves a copy standing without its source is checked on every change, and that a copy has its source's stage and engineer on every reopening. The names that a screen is sent, and that editing a release keeps its ancestors |
-| Removing a release | The question's three figures are right. A removal only succeeds if they still are, and every job there is at the revision that the lead was asked about. Each claim, fix or ruling that goes gets one event, with who removed which release and the job's stage. Other releases and their jobs don't change | That an up-to-date answer is accepted, that the lead is asked again, and that just its own upgrades go |
-| Deleting a bug | It succeeds exactly when a lead does it, and the bug's details and the size of its history are those in the question | That the lead is asked again, and that just that bug goes |
-| Names and roles | In every mutation: only a lead changes or removes a name. The app only sets a role in one function, which refuses unless the person has the role that it's told was shown | That the page and the mutations pass on the role that was shown. That a lead's renaming is accepted |
-| Who has a job | In every mutation: nobody gets a job except by claiming it while it's free, and only they or a lead can then change it. Only its engineer marks it done, though a new branch may copy its parent's fix | |
-| The lead | In every mutation: only a lead declares a release unaffected, takes that back, or changes releases, their support, upgrades and bugs | That only leads manage accounts |
-| The history | In every mutation: only the team changes jobs or writes notes, and a saved event is never changed, though it's shown with its author's present name. A change to a job adds to the history, unless the job goes with its bug, or is open and goes with its release | What the event says, apart from a move's or a removal's |
-| Planning | An upgrade is allowed or withdrawn as the lead asks. A new bug is open wherever it wasn't ruled out. No release is given another's exact name. The functions that copy a parent's fixes and free a leaver's jobs miss none | That leaving calls its function. That a lead's new bug or release is accepted. Edits, names that only look alike, and that a bug's number isn't used again |
-| Loose ends | No mutation leaves an upgrade, a job or an event that refers to something that's gone | Rows that another build saved are checked as the server starts. That check is proved to miss nothing |
-| Outsiders | The queries for a bug, a job, a history, the grid, the jobs, the releases, their support and the report refuse everyone outside the team, and the questions about a removal, a deletion and a change of support everyone but a lead. The compiler checks that a bug or its history is only read for someone on it | That no route or refusal gives away a bug or an email address. The compiler's check leaves out the releases, and a job's commit or reason. Signing in is only tested too |
+The proofs are about what the server saves and sends. **Nothing about the page is proved:** what it draws, its buttons, links and messages, and that it sends back just what it showed. Tests cover parts of that.
 
-The proofs are about calls that return, so they don't rule out a panic or running out of time or memory, and they take the store's word for how its tables work. The rules in src/rules.stet are also checked on every change, apart from the one about claiming a shelved job. Nothing about the page is proved.
+A *move* is claiming, finishing, unclaiming or reopening a job, or making or taking back a *ruling*, which is the lead's word that a release is unaffected. A *copy* is a fix or a ruling that a branch inherited. The *question* is what the lead is asked before a removal, a deletion or a change of support.
+
+| About | Proved | Only tested |
+|-|-|-|
+| Warnings | A job that's sent to a bug's screen, the grid or Jobs has a warning exactly when its release is affected, lacks the fix, and can be reached by upgrades from one that has it. Each warning names a real series of upgrades from a fixed release to that one, and no such fixed release is left out | That the way named is a shortest one, and is named once |
+| A bug's screen | It's sent one job for each release, with its saved stage | On every screen: titles, severities, engineers' names, the moves that are offered, the version of a job that a move is checked against, and the map's arrows |
+| The grid | It's sent a column for each release, and each row has all of its bug's jobs. The count of warnings is the number of jobs that have one, whatever the search. There are three cards, or one for each such job if there are fewer, and each is a job with a warning | Which jobs get the cards, and that none gets two. The count of your own jobs |
+| Warnings first | On any page of Jobs or the grid, the rows with warnings come first. With no search or filter, that also holds across pages, for up to a million rows. Jobs then has the right number of rows for the work that's left and not shelved, and the grid for the bugs | That each job or bug is listed once, and none is missing. What a search or a filter keeps, and its order across pages. The order by severity and age |
+| The report on Releases | It lists every fix that upgrading would lose, under the releases between which it's lost, and lists no other. Each release's counts of jobs left, warned and shelved are right | Its order, and that nothing is listed twice |
+| "No upgrade would bring a repaired bug back" | The grid's count of warnings is 0, and the report lists no lost fix, exactly when that's true. No allowed upgrade then leads from a fixed release to a broken one | |
+| Shelved jobs | A job is sent as shelved exactly when it's open, outside its release's support and without a warning. Nobody can claim one, and Jobs has none unless its filter asks for them. The grid counts them rightly, and its figures for unclaimed and done are right without them. A column is marked to be hidden exactly when its release is Ended and no job there is claimed or warned | That the filter lists them all, in order. What a refused claim says. Which bugs count as finished |
+| Changing support | The question's three figures are right. A change succeeds exactly when a lead makes it, to another level, and the support and the figures are still those in the question. It's saved with who, when and why. Nothing else changes, and every warning stays as it was | That a new release or branch starts at Full, and that editing a release keeps its support. What Releases is sent about it |
+| Moves | A move succeeds exactly when it's the caller's to make and the job is as they saw it, unless it claims a shelved job or leaves a copy unnamed. It's then saved, and its bug's history says who made it and where. No other work changes, apart from the job's copies | That the history is sent in order |
+| Claim all | It succeeds exactly when someone on the team asks and the bug exists. Of that bug's jobs that it's sent, it claims just those that a single Claim would get, each with one event. Its answer names just those releases as claimed. It names as not theirs just the releases that still have the bug and whose job they don't have. No other job changes, and no warning does | The order of the names, and that none comes twice. That a crash saves all of the claims or none |
+| Copies | A new branch has a copy of each of its parent's fixes and rulings, and of nothing else. A copy of a copy counts as a copy of the original too. Reopening a fix or taking back a ruling is refused unless the call names every copy. It then opens just that job and its copies, each with one event. A job that has moved is no longer a copy | The names of the copies that a screen is sent, and that editing a release doesn't lose track of them |
+| Removing a release | The question's three figures are right. A removal only succeeds if they still are, and no job there has moved since the question. Each claim, fix or ruling that goes gets one event, with who removed which release and the job's stage. Other releases and their saved jobs don't change, though those jobs may lose warnings, and so be shelved | That an up-to-date answer is accepted, and that just its own upgrades go |
+| Deleting a bug | It succeeds exactly when a lead does it, and the bug's details and the size of its history are those in the question | That this bug goes, and no other |
+| Names and roles | Once someone has a name, only a lead can change or remove it. One function makes every change of role, and it refuses unless the person still has the role that it's told the lead saw | That it's told the role that the lead really saw. That a lead's renaming is accepted |
+| Who has a job | Nobody gets a job except by claiming it while it's free, and only they or a lead can then change it. Only its engineer marks it done, though a new branch may copy its parent's fix. Freeing someone's jobs frees all that they've claimed, and no other | That their jobs are freed when they're disabled or set back to waiting |
+| The lead | Only a lead makes or takes back a ruling, or changes releases, their support, upgrades and bugs | That only leads manage accounts |
+| The history | Only the team changes jobs or writes notes. An event stays as it was saved until its bug is deleted, though it's shown with its author's present name. A change to a job adds to the history, unless the job goes with its bug, or is open and goes with its release | What an event says, apart from one for a move or a removal |
+| Releases, upgrades and bugs | An upgrade is allowed or withdrawn as the lead asks. A new bug is open wherever it wasn't ruled out. No release is given another's exact name | That a lead's new bug or release is accepted. Edits, names that only look alike, and that a bug's number isn't used again |
+| Loose ends | No change leaves an upgrade, a job or an event that refers to something that's gone. Data that another build saved is checked for those as the server starts, and that check misses none | |
+| Outsiders | The queries for a bug, a job, a history, the grid, the jobs, the releases, their support and the report refuse everyone outside the team. The three questions refuse everyone but a lead. The compiler checks that a bug's details and events are only read for someone on the team, but its check leaves out the releases, and a job's commit or reason | That no route or refusal gives away a bug or an email address. Signing in |
+
+Two rules about copies are checked as the server runs, and not proved. Every change is checked to leave no copy of a job that it changed, unless that job's release was removed. Every reopening checks that each copy has the stage and the engineer of its original.
+
+The proofs don't rule out a panic, or running out of time or memory, and they take the store's word for how its tables work. The rules in src/rules.stet are also checked on every change, apart from the one about claiming a shelved job.
 
 src/comparison.tests plays generated steps against the server and a plain model, in which bugs, releases, upgrades and engineers come and go, and support changes. After each step it compares what's sent for the grid, the Jobs list, the releases, each bug and the question about removing each release. It also compares presses of Claim all that such steps have overtaken. Races, lost replies, crashes and stale screens are tested too, and src/layout.tests measures what has to fit on a laptop and a phone.
 
