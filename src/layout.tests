@@ -110,3 +110,18 @@ test "on a phone, the message after Claim all doesn't cover the nav" {
     expect toast.x >= 0.0 and toast.y >= 0.0 and toast.y + toast.height < nav.y
   })
 }
+
+test "each link in a phone's bottom bar opens its screen" {
+  set_time_limit(2m)
+  play(() => {
+    tab = Team.busy().lead.open_tab("/bugs/2")
+    tab.resize(390, 664)
+    for label in ["Grid", "Jobs", "Grid", "Releases", "Grid", "People", "Grid"] {
+      link = css("nav a", text: label)
+      expect tab.bounding_box(link).y > 580.0
+      tab.click(link)
+      expect tab.title() == if label == "Grid" { "Fix grid" } else { label }
+      expect tab.texts(css("header [aria-current=page]")) == [label]
+    }
+  })
+}
