@@ -47,6 +47,9 @@ The work:
 16. A press of Claim all claims just the jobs that its message names as claimed, all together, each with
     one event. It takes no job from anyone, and changes no fix, ruling or warning.
 
+The screens:
+- Every link that a screen shows opens what it names.
+
 ## Other rules that you'd notice
 - Every bug affects a new release, unless it's branched. A branch starts with the fixes and rulings
   that its parent has when it's listed, but not its claims.

@@ -42,9 +42,9 @@ pub view Shell(children: view()) in Layout {
     <header>
       <Brand/>
       <nav>
-        <NavLink section=""><Icon name={icons.layout_grid}/>"Grid"</NavLink>
-        <NavLink section="jobs"><Icon name={icons.list_checks}/>"Jobs"</NavLink>
-        <NavLink section="releases"><Icon name={icons.git_fork}/>"Releases"</NavLink>
+        <NavLink to="/"><Icon name={icons.layout_grid}/>"Grid"</NavLink>
+        <NavLink to="/jobs"><Icon name={icons.list_checks}/>"Jobs"</NavLink>
+        <NavLink to="/releases"><Icon name={icons.git_fork}/>"Releases"</NavLink>
         if @me.is_lead { <PeopleLink/> }
       </nav>
       <div class="row">
@@ -64,17 +64,17 @@ view Brand() {
   <a class="brand" href="/"><Icon name={icons.git_pull_request_arrow}/>"No Fix Left Behind"</a>
 }
 
-view NavLink(section: Str, children: view()) {
-  <a href="/{section}" aria-current={if (router.segments().first() else "") == section { "page" }}>
-    children()
-  </a>
+view NavLink(to: Href, children: view()) {
+  live section: Text = "/{router.segments().first() else ""}"
+
+  <a href={to} aria-current={if to.text() == @section { "page" }}>children()</a>
 }
 
 view PeopleLink() {
   live everyone = Server.people.list()
   live waiting = @everyone?.count(it => it.role is :waiting and not it.is_disabled) else 0
 
-  <NavLink section="people">
+  <NavLink to="/people">
     <Icon name={icons.users}/>
     "People"
     if @waiting > 0 { <span class="badge warning">"{@waiting} waiting"</span> }
