@@ -1,9 +1,7 @@
 # Notes
 
 ## Open questions
-- Claim all is to give someone "the bug's open jobs", and a shelved job is open. But nobody claims a job
-  while it's shelved (rule 12), so the button neither counts nor takes one, and its message names that
-  release among those that still have the bug. Is that what's wanted?
+None.
 
 ## Rules that always hold
 Who may see and do what:
@@ -75,9 +73,10 @@ The screens:
   name. Declare affected asks nothing if there are none, and takes no reason.
 - A copy's details name its parent. A parent that has been removed goes by the name that it had when it
   was branched from.
-- A bug's screen has Claim all while two or more of its jobs can be claimed, and says how many. A press
-  asks nothing, and takes those that the screen showed, warned or not. It leaves out any that has moved
-  or been shelved since, or whose release has gone, and still claims the rest. Each is an ordinary claim.
+- A bug's screen has Claim all while two or more of its jobs can be claimed, and says how many. A shelved
+  job is neither counted nor taken. A press asks nothing, and takes those that the screen showed, warned
+  or not. It leaves out any that has moved or been shelved since, or whose release has gone, and still
+  claims the rest. Each is an ordinary claim.
 - Claim all's message names the releases that were claimed, or says that none was. It then names each
   that still has the bug and whose job isn't theirs, even a shelved one. Both go by the releases' present
   names, in the order of the bug's list. It shows for 5 seconds, or 20 if it names any that isn't theirs.
