@@ -18,7 +18,7 @@ pub fn invited(name: Str, role: Role = :engineer) -> (TestClient, Text) {
 }
 
 // These two are the calls that a page would send, if it were drawn now.
-fn invitation(lead: TestClient, name: Str, role: Role) -> ExportCall<()> {
+pub fn invitation(lead: TestClient, name: Str, role: Role) -> ExportCall<()> {
   invitees = lead.send(Server.people.list()).filter(it => it.is_invited)
   shown = invitees.map(it => Invitee { id: it.id, role: it.role })
   Server.people.invite(shown, name, "{name}@example.com", role)
