@@ -106,6 +106,7 @@ The screens:
   since, or its details, its own upgrades or a figure has changed, the lead is asked again.
 - Two releases can't have names that differ only in case, by extra spaces, in the kind of space, or by
   invisible characters.
+- People gives the present name of whoever last sent each unused invitation, if that was saved.
 - Two people may share a name, and the history and "Fixed by" show present names.
 - The question before a deletion gives the bug's present title, and how many events its history has.
 - A deleted bug's number isn't used again.

@@ -1,4 +1,5 @@
 // An invitation lasts only while the lead who last sent it does.
+import test_tabs { BrowserTab, css, in_row }
 import server/scenarios { TestClient, anonymous, checkpoint, kill, start }
 import ./account { mailed_code, signed_in }
 import ./main { play }
@@ -26,6 +27,26 @@ test "a former lead can't come back by an invitation to another address of their
     lead.send(role_change(lead, "xan", :engineer))
     lead.send(Server.people.set_disabled(xan_id, true))
     expect accept(code) fails e and e.code == "bad-link"
+  })
+}
+
+// What People says of someone under Role.
+fn role_shown(tab: BrowserTab, name: Str) -> Text {
+  tab.texts(in_row("{name}@example.com", css("td:nth-child(3)"))).join("")
+}
+
+test "People says who last sent each invitation, until it's used" with test_tabs {
+  play(() => {
+    (lead, (xan, _)) = (signed_in("lead"), invited("xan", :lead))
+    _ = (invite(xan, "spare", role: :lead), invite(xan, "cy"), invite(lead, "cy"))
+    code = invite(xan, "bo")
+    tab = lead.open_tab("/people")
+    expect role_shown(tab, "spare") == "lead invited by xan"
+    expect role_shown(tab, "bo") == "engineer invited by xan"
+    expect role_shown(tab, "cy") == "engineer invited by Team lead"
+    accept(code)
+    tab.reload()
+    expect role_shown(tab, "bo") == "engineer" and role_shown(tab, "xan") == "lead"
   })
 }
 
@@ -131,6 +152,7 @@ test "a link works just until it's replaced, or its sender is demoted or disable
       for guest in Guest.all {
         person = everyone.first_where(it => it.name == guest.name)
         expect (person?.is_invited == true) == model.unused.has(guest)
+        expect person?.invited_by == model.unused.get(guest).map(it => Text(it.sender.name))
         expect (person?.is_invited == false) == model.accepted.has(guest)
       }
     }

@@ -34,6 +34,7 @@ pub data Person {
   email: Text,
   role: Role,
   is_invited: Bool,
+  invited_by: UserName?,  // who last sent their invitation, while it's unused
   is_disabled: Bool,
   may_change: Bool,  // their role, or whether they're disabled
 }
@@ -41,12 +42,14 @@ pub data Person {
 pub Person is fields.Fields
 
 export query list(staff: Staff) -> List<Person> {
+  db = database.state()
   database.members().list().items.map(member => Person {
     id: member.id,
-    name: account.name_of(database.state(), member.id),
+    name: account.name_of(db, member.id),
     email: member.name,
     role: roles.with_rank(member.role),
     is_invited: member.invited,
+    invited_by: db.senders.get(member.id).map(id => account.name_of(db, id)),
     is_disabled: member.disabled,
     may_change: member.id != staff.id,
   })
@@ -81,6 +84,7 @@ Invitation is backend.Change {
     }
 
     db.names.put(member.id, @name)
+    db.senders.put(member.id, staff.id)
   }
 }
 
@@ -88,6 +92,7 @@ Invitation is backend.Change {
 export mutation withdraw(staff: Staff, edit db: State, edit tx: Tx, id: Text) {
   members.withdraw_invitation(edit tx, id, members.as_staff(staff), database)
   db.names.remove(id)
+  db.senders.remove(id)
 }
 
 // The history shows present names, so whoever could choose theirs could sign as anyone.

@@ -9,7 +9,7 @@ pub State is saved_state.Stored {
   // These are also proved for every mutation, including any that's added later. For that, each has
   // to be stated here, and not in a helper.
   fn rules(before: State, after: State, edit tx: saved_state.Tx) {
-    State { names, releases, upgrades, bugs, last_bug: _, jobs, history } = after
+    State { names, senders: _, releases, upgrades, bugs, last_bug: _, jobs, history } = after
     is_lead = roles.is_lead(tx.role)
 
     // Someone who joins has no name yet, and chooses their own.

@@ -83,6 +83,11 @@ pub data Event { author_id: Text, at: Moment, deed: Deed }
 pub type State {
   // By user id. Show these to others, and not email addresses.
   pub names: store.Table<Text, UserName> = store.Table(),
+
+  // Who last sent each unused invitation, by the id of the person that it invites. One that was
+  // sent before these were saved has no row.
+  pub senders: store.Table<Text, Text> = store.Table(),
+
   pub releases: store.Table<Text, Release> = store.Table(),  // by id
   pub upgrades: store.Table<Upgrade, ()> = store.Table(),
 

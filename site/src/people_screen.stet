@@ -50,7 +50,11 @@ view PersonCell(person: Person, field: Str, on.rename) {
     "email" => "{person.email}"
     "role" => <span class="row">
       <span class="badge" class.warning={person.role is :waiting}>{person.role.name}</span>
-      if person.is_invited { <span class="muted">"invited"</span> }
+      if person.invited_by is some(sender) {
+        <span class="muted">"invited by {sender}"</span>
+      } else if person.is_invited {
+        <span class="muted">"invited"</span>
+      }
       if person.is_disabled { <span class="muted">"disabled"</span> }
     </span>
     else => <PersonActions person={person} on.rename={on.rename()}/>
