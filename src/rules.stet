@@ -9,7 +9,7 @@ pub State is saved_state.Stored {
   // These are also proved for every mutation, including any that's added later. For that, each has
   // to be stated here, and not in a helper.
   fn rules(before: State, after: State, edit tx: saved_state.Tx) {
-    State { names, senders: _, releases, upgrades, bugs, last_bug: _, jobs, history } = after
+    State { names, senders, releases, upgrades, bugs, last_bug: _, jobs, history } = after
     is_lead = roles.is_lead(tx.role)
 
     // Someone who joins has no name yet, and chooses their own.
@@ -17,6 +17,14 @@ pub State is saved_state.Stored {
       names.all_changes(before.names, (user_id, was, _) => was is none and user_id == tx.user_id)
     kept_names = tx.keeps_rule("only a lead changes anyone's name", is_lead or is_joining)
     proved require kept_names
+
+    // This is only checked, since the accounts are the library's. It reads every row, because a
+    // change to an account needn't touch this table.
+    has_senders = senders.all().values().all(id => {
+      tx.members.get(id) is some(sender) and roles.is_lead(sender.role) and not sender.disabled
+    })
+
+    tx.guard_rule("an unused invitation's sender is a lead who isn't disabled", has_senders)
 
     is_same_plan = releases.all_changes(before.releases, (_, _, _) => false)
       and upgrades.all_changes(before.upgrades, (_, _, _) => false)

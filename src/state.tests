@@ -60,6 +60,11 @@ test "someone who has no name gets one from themselves or a lead" {
   expect not is_allowed("bo", db => db.names.put("ann", "Ann"))
 }
 
+test "an invitation can't name a sender who isn't a lead" {
+  expect broken_rule("lead", db => db.senders.put("cy", "nobody"))
+    == "an unused invitation's sender is a lead who isn't disabled"
+}
+
 test "only a lead changes or removes anyone's name" {
   (user_id, whose) = (each("lead", "ann", "stranger"), each("lead", "ann", "stranger"))
   var before = sample_state()
