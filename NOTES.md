@@ -15,6 +15,7 @@ Who may see and do what:
   under People, and that includes a lead's own.
 - A change of role is refused, with a message, if the person's role is no longer the one that the
   screen showed. That includes one made by inviting them again.
+- An invitation that names its sender can't be accepted once that lead has been demoted or disabled.
 
 The work:
 1. A warning appears exactly when a release has a fix, and an affected release that can be reached
@@ -106,6 +107,9 @@ The screens:
   since, or its details, its own upgrades or a figure has changed, the lead is asked again.
 - Two releases can't have names that differ only in case, by extra spaces, in the kind of space, or by
   invisible characters.
+- When a lead is demoted or disabled, every unused invitation that they were the last to send is withdrawn,
+  whatever its role, and restoring them brings none back. Whoever made the change is told each one's name,
+  address and role, in a message that stays until it's dismissed.
 - People gives the present name of whoever last sent each unused invitation, if that was saved.
 - Two people may share a name, and the history and "Fixed by" show present names.
 - The question before a deletion gives the bug's present title, and how many events its history has.

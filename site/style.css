@@ -30,6 +30,9 @@ fieldset[name=code] { display: contents }
 .with-icon > svg { flex: none; height: 1lh }
 .written { max-width: 75ch; white-space: pre-wrap; overflow-wrap: anywhere }
 
+/* A message can name any number of withdrawn invitations. */
+.toast { align-items: safe center; max-height: 45dvh; overflow-y: auto }
+
 /* On a phone, a toast would otherwise cover the nav. */
 @media (width < 48rem) { .toasts { --toasts-inset: auto 1rem calc(4.5rem + env(safe-area-inset-bottom)) auto } }
 

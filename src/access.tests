@@ -84,8 +84,8 @@ const round_trip: List<Move> = [
 fn set_up_users(name: Str) -> Customer {
   (lead, stranger) = (signed_in("lead"), joined("new-{name}"))
   ((engineer, _), (leaver, leaver_id)) = (invited(name), invited("left-{name}", :lead))
-  for role in [Role.engineer, Role.lead] { lead.send(role_change(lead, "left-{name}", role)) }
-  lead.send(Server.people.set_disabled(leaver_id, true))
+  for role in [Role.engineer, Role.lead] { _ = lead.send(role_change(lead, "left-{name}", role)) }
+  _ = lead.send(Server.people.set_disabled(leaver_id, true))
   _ = add_release(lead, "{name} 1")
   bug = lead.send(Server.bugs.add([], BugDetails { title: "{name}'s bug" }))
   for move in round_trip {

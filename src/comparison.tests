@@ -141,7 +141,7 @@ fn Both.set_support(edit self, release: Text, support: Support) {
 fn Both.leave_and_return(edit self, who: Who, is_disabled: Bool) {
   id = id_of(@team.lead, who.name)
   for is_away in [true, false] {
-    @team.lead.send(
+    _ = @team.lead.send(
       if is_disabled {
         Server.people.set_disabled(id, is_away)
       } else {

@@ -1,11 +1,13 @@
 // An invitation lasts only while the lead who last sent it does.
+import tasks
 import test_tabs { BrowserTab, css, in_row }
-import server/scenarios { TestClient, anonymous, checkpoint, kill, start }
+import server/scenarios { TestClient, anonymous, checkpoint, consistently, kill, start, wait }
 import ./account { mailed_code, signed_in }
 import ./main { play }
 import ./people { id_of, invitation, invited, role_change }
 import ./reset
 import ./roles { Role }
+import ./releases
 
 with scenarios
 
@@ -24,8 +26,8 @@ test "a former lead can't come back by an invitation to another address of their
   play(() => {
     (lead, (xan, xan_id)) = (signed_in("lead"), invited("xan", :lead))
     code = invite(xan, "spare", :lead)
-    lead.send(role_change(lead, "xan", :engineer))
-    lead.send(Server.people.set_disabled(xan_id, true))
+    _ = lead.send(role_change(lead, "xan", :engineer))
+    _ = lead.send(Server.people.set_disabled(xan_id, true))
     expect accept(code) fails e and e.code == "bad-link"
   })
 }
@@ -47,6 +49,133 @@ test "People says who last sent each invitation, until it's used" with test_tabs
     accept(code)
     tab.reload()
     expect role_shown(tab, "bo") == "engineer" and role_shown(tab, "xan") == "lead"
+  })
+}
+
+fn choose(tab: BrowserTab, name: Str, action: Str) {
+  tab.click("Change {name}@example.com")
+  tab.click(action)
+}
+
+fn is_told(tab: BrowserTab, message: Str) -> Bool {
+  tab.count(css(".toast")) == 1 and tab.has_text(css(".toast"), message)
+}
+
+test "a demotion withdraws just that lead's unused invitations, and says so" with test_tabs {
+  play(() => {
+    (lead, (xan, _)) = (signed_in("lead"), invited("xan", :lead))
+    (spare, cy) = (invite(xan, "spare", role: :lead), invite(lead, "cy"))
+    accept(invite(xan, "bo"))
+    kill()
+    start([])
+
+    tab = lead.open_tab("/people")
+    tab.set_network(each(:ok, :lost_reply(1)))
+    choose(tab, "xan", "Make engineer")
+    wait(15m)
+    expect is_told(
+      tab,
+      "xan's unused invitation was withdrawn. You can invite spare (spare@example.com, lead) again.",
+    )
+    expect not tab.has_text(css("table"), "spare")
+    expect accept(spare) fails e and e.code == "bad-link"
+
+    since = checkpoint()
+    anonymous().send(Server.reset.send_link("spare@example.com"))
+    expect consistently(30s, () => since.outgoing_calls("MAIL").is_empty())
+    expect role_shown(tab, "bo") == "engineer"
+    expect signed_in("bo").send(Server.releases.list()) succeeds
+    accept(cy)
+  })
+}
+
+test "disabling a lead spares an invitation that another sent again, and enabling restores none"
+    with test_tabs {
+  play(() => {
+    (lead, (xan, _)) = (signed_in("lead"), invited("xan", :lead))
+    (di, _, ed) = (invite(xan, "di"), invite(xan, "ed"), invite(lead, "ed"))
+    tab = lead.open_tab("/people")
+    choose(tab, "xan", "Disable, and free their jobs")
+    expect is_told(tab, "was withdrawn. You can invite di (di@example.com, engineer) again.")
+    accept(ed)
+    choose(tab, "xan", "Enable")
+    expect role_shown(tab, "xan") == "lead"
+    expect accept(di) fails e and e.code == "bad-link"
+    accept(invite(lead, "di"))
+  })
+}
+
+test "the message names every invitation that went, and there's none if none did" with test_tabs {
+  play(() => {
+    (lead, (xan, _), _) = (signed_in("lead"), invited("xan", :lead), invited("yun", :lead))
+    _ = (invite(xan, "di"), invite(xan, "ed", role: :lead))
+    tab = lead.open_tab("/people")
+    choose(tab, "yun", "Make engineer")
+    expect role_shown(tab, "yun") == "engineer" and tab.count(css(".toast")) == 0
+    choose(tab, "xan", "Make engineer")
+    expect is_told(
+      tab,
+      "were withdrawn. You can invite di (di@example.com, engineer) and ed (ed@example.com, lead) again.",
+    )
+  })
+}
+
+test "the message comes even if the lead has left People by then" with test_tabs {
+  play(() => {
+    (lead, (xan, _)) = (signed_in("lead"), invited("xan", :lead))
+    _ = invite(xan, "di")
+    tab = lead.open_tab("/people")
+    tab.set_network(:late_request(5s))
+    choose(tab, "xan", each("Make engineer", "Disable, and free their jobs"))
+    tab.set_network(:ok)
+    tab.click("Jobs")
+    wait(30s)
+    expect tab.title() == "Jobs" and is_told(tab, "di@example.com")
+  })
+}
+
+test "a demotion that's refused withdraws nothing" {
+  play(() => {
+    (lead, (xan, xan_id)) = (signed_in("lead"), invited("xan", :lead))
+    code = invite(xan, "spare", role: :lead)
+    expect lead.send(Server.people.set_role(xan_id, :waiting, :engineer)) fails e
+      and e.code == "changed_elsewhere"
+    accept(code)
+  })
+}
+
+test "an invitation that was withdrawn by hand doesn't stop its sender's demotion" {
+  play(() => {
+    (lead, (xan, _)) = (signed_in("lead"), invited("xan", :lead))
+    _ = invite(xan, "di")
+    lead.send(Server.people.withdraw(id_of(lead, "di")))
+    expect lead.send(role_change(lead, "xan", :engineer)).is_empty()
+  })
+}
+
+test "as a lead is removed, what they send or is accepted comes wholly before that, or is refused" {
+  set_time_limit(5m)
+  play(() => {
+    (lead, (xan, xan_id)) = (signed_in("lead"), invited("xan", :lead))
+    accepting = Server.reset.set_password(invite(xan, "di"), "a-password")
+    sending = invitation(xan, "spare", :lead)
+    removing = each(role_change(lead, "xan", :engineer), Server.people.set_disabled(xan_id, true))
+    simulate(only: [], () => {
+      replies = tasks.map_index(3, i => match i {
+        0 => xan.post_call(sending)
+        1 => anonymous().post_call(accepting)
+        else => lead.post_call(removing)
+      })
+
+      (was_sent, was_accepted) = (replies[0].status() == 200, replies[1].status() == 200)
+      expect was_sent or replies[0].status() is 401 | 403
+      expect was_accepted or replies[1].contains("bad-link")
+      expect replies[2].status() == 200 and replies[2].contains("spare@") == was_sent
+      expect replies[2].contains("di@") == not was_accepted
+      everyone = lead.send(Server.people.list())
+      expect everyone.size == (if was_accepted { 3 } else { 2 })
+        and not everyone.any(it => it.is_invited)
+    })
   })
 }
 
@@ -97,7 +226,7 @@ fn take_step(edit model: Model, lead: TestClient, step: Step) {
       model.unused[guest] = Unused { sender, code }
     }
     :give_role(sender, role) => {
-      lead.send(role_change(lead, sender.name, role))
+      _ = lead.send(role_change(lead, sender.name, role))
       if role is :lead {
         _ = model.demoted.swap_remove(sender)
       } else {
@@ -105,7 +234,7 @@ fn take_step(edit model: Model, lead: TestClient, step: Step) {
       }
     }
     :disable(sender, is_disabled) => {
-      lead.send(Server.people.set_disabled(id_of(lead, sender.name), is_disabled))
+      _ = lead.send(Server.people.set_disabled(id_of(lead, sender.name), is_disabled))
       if is_disabled {
         _ = model.disabled.add(sender)
       } else {
@@ -113,7 +242,7 @@ fn take_step(edit model: Model, lead: TestClient, step: Step) {
       }
     }
     :disable_guest(guest) => if edit model.unused.get(guest) is some(unused) {
-      lead.send(Server.people.set_disabled(id_of(lead, guest.name), true))
+      _ = lead.send(Server.people.set_disabled(id_of(lead, guest.name), true))
       unused.is_disabled = true
     }
     :use_link(guest) => {

@@ -1,7 +1,9 @@
 // What has to fit on a screen. These measure the page, so they run in Chromium.
 import test_tabs { css }
 import server/scenarios
+import ./account { signed_in }
 import ./main { play }
+import ./people { invitation, invited }
 import ./team { Team }
 
 with scenarios, test_tabs
@@ -123,5 +125,22 @@ test "each link in a phone's bottom bar opens its screen" {
       expect tab.title() == if label == "Grid" { "Fix grid" } else { label }
       expect tab.texts(css("header [aria-current=page]")) == [label]
     }
+  })
+}
+
+test "on a phone, a message about many withdrawn invitations fits, and can be dismissed" {
+  set_time_limit(2m)
+  play(() => {
+    (xan, _) = invited("xan", :lead)
+    for n in 0..40 { xan.send(invitation(xan, "guest-{n}", :engineer)) }
+    tab = signed_in("lead").open_tab("/people")
+    tab.resize(390, 664)
+    tab.type(css("input[type=search]"), "xan@")
+    tab.click("Change xan@example.com")
+    tab.click("Make engineer")
+    toast = tab.bounding_box(css(".toast"))
+    expect toast.y >= 0.0 and toast.height < 664.0 / 2.0
+    tab.click(css(".toast button"))
+    expect not tab.is_visible(css(".toast"))
   })
 }

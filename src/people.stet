@@ -90,9 +90,34 @@ Invitation is backend.Change {
 
 // Removes someone who hasn't accepted, which ends their link and frees their address.
 export mutation withdraw(staff: Staff, edit db: State, edit tx: Tx, id: Text) {
+  remove_invitation(staff, edit db, edit tx, id)
+}
+
+fn remove_invitation(staff: Staff, edit db: State, edit tx: Tx, id: Text) {
   members.withdraw_invitation(edit tx, id, members.as_staff(staff), database)
   db.names.remove(id)
   db.senders.remove(id)
+}
+
+// An invitation that went with its sender, and all that it takes to send it again.
+pub data Withdrawn { name: UserName, email: Text, role: Role }
+
+// Otherwise a former lead could come back by an invitation to another address of theirs.
+fn withdraw_all_from(
+  staff: Staff,
+  edit db: State,
+  edit tx: Tx,
+  sender_id: Text,
+) -> List<Withdrawn> {
+  var withdrawn = List<Withdrawn>()
+  for id in db.senders.all().keys().filter(id => db.senders.get(id) == sender_id) {
+    member = tx.members.get(id) else panic("a sender's row goes with its invitation")
+    role = roles.with_rank(member.role)
+    withdrawn.push(Withdrawn { name: account.name_of(db, id), email: member.name, role })
+    remove_invitation(staff, edit db, edit tx, id)
+  }
+
+  withdrawn
 }
 
 // The history shows present names, so whoever could choose theirs could sign as anyone.
@@ -116,9 +141,10 @@ export mutation set_role(
   id: Text,
   shown: Role,
   role: Role,
-) {
+) -> List<Withdrawn> {
   change_role(staff, db, edit tx, id, shown, role)
   if role is :waiting { jobs.free_all(edit db, edit tx, id) }
+  if role is :lead { [] } else { withdraw_all_from(staff, edit db, edit tx, id) }
 }
 
 // Every change of role comes through here, as main.stet claims. `shown` is the role that the lead's
@@ -146,11 +172,13 @@ export mutation set_disabled(
   edit tx: Tx,
   id: Text,
   is_disabled: Bool,
-) {
+) -> List<Withdrawn> {
   if is_disabled {
     members.disable(edit tx, id, members.as_staff(staff), database)
     jobs.free_all(edit db, edit tx, id)
+    withdraw_all_from(staff, edit db, edit tx, id)
   } else {
     members.enable(edit tx, id, members.as_staff(staff), database)
+    []
   }
 }

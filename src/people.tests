@@ -24,7 +24,7 @@ pub fn invitation(lead: TestClient, name: Str, role: Role) -> ExportCall<()> {
   Server.people.invite(shown, name, "{name}@example.com", role)
 }
 
-pub fn role_change(lead: TestClient, name: Str, role: Role) -> ExportCall<()> {
+pub fn role_change(lead: TestClient, name: Str, role: Role) -> ExportCall<List<Withdrawn>> {
   person = listed(lead, name)
   Server.people.set_role(person.id, person.role, role)
 }
@@ -74,7 +74,7 @@ test "an engineer can't invite anyone, or change an account" with scenarios {
 test "a lead can disable another, even the first, but not themselves" with scenarios {
   play(() => {
     ((ann, ann_id), first) = (invited("ann", :lead), signed_in("lead"))
-    ann.send(Server.people.set_disabled(id_of(ann, "lead"), true))
+    _ = ann.send(Server.people.set_disabled(id_of(ann, "lead"), true))
     expect first.send(Server.people.list()) fails e and e.kind is :signed_out
     expect ann.send(Server.people.set_disabled(ann_id, true)) fails e and e.kind is :forbidden
   })
@@ -94,7 +94,7 @@ test "someone who leaves gives up their jobs, and their fixes stay" with scenari
   play(() => {
     team = Team.busy()
     ann_id = id_of(team.lead, "ann")
-    team.lead.send(
+    _ = team.lead.send(
       each(Server.people.set_disabled(ann_id, true), role_change(team.lead, "ann", :waiting))
     )
     expect team.job(4, "A").stage is :open
@@ -189,11 +189,11 @@ test "a change of role is saved just when the role is still the one shown" with 
     for shown in Role.all {
       for meanwhile in Role.all {
         for wanted in Role.all.filter(it => it != shown) {
-          lead.send(role_change(lead, "wes", shown))
+          _ = lead.send(role_change(lead, "wes", shown))
           late = role_change(lead, "wes", wanted)
-          lead.send(role_change(lead, "wes", meanwhile))
+          _ = lead.send(role_change(lead, "wes", meanwhile))
           if meanwhile == shown {
-            lead.send(late)
+            _ = lead.send(late)
           } else {
             expect lead.send(late) fails e and e.code == "changed_elsewhere"
           }
@@ -211,13 +211,12 @@ test "so is one that's made by inviting someone again" with scenarios {
     shown: Role? = each(none, some(Role.engineer), some(Role.lead))
     if shown is some(role) { lead.send(invitation(lead, "cy", role)) }
     late = invitation(lead, "cy", :lead)
-    lead.send(
-      if shown is none {
-        invitation(lead, "cy", :engineer)
-      } else {
-        role_change(lead, "cy", :engineer)
-      }
-    )
+    if shown is none {
+      lead.send(invitation(lead, "cy", :engineer))
+    } else {
+      _ = lead.send(role_change(lead, "cy", :engineer))
+    }
+
     if shown == :engineer {
       lead.send(late)
     } else {

@@ -67,7 +67,9 @@ view Brand() {
 view NavLink(to: Href, children: view()) {
   live section: Text = "/{router.segments().first() else ""}"
 
-  <a href={to} aria-current={if to.text() == @section { "page" }}>children()</a>
+  <a href={to} aria-current={if to.text() == @section { "page" }}>
+    children()
+  </a>
 }
 
 view PeopleLink() {

@@ -5,9 +5,10 @@ import icons { Icon }
 import extra/data_table { DataTable }
 import widgets/menus
 import widgets/toasts
-import ../../src/people { Invitee, Person }
+import ../../src/people { Invitee, Person, Withdrawn }
 import ../../src/roles { Role }
 import ./form_dialog { FormDialog }
+import ./job_parts { listed }
 import ./layout { Field, Shell }
 
 view PeopleScreen() at "/people" in Shell {
@@ -67,7 +68,7 @@ view PersonActions(person: Person, on.rename) {
       <button
         class="small"
         aria-label="Let in {person.email}"
-        on.click={await Server.people.set_role(person.id, person.role, :engineer)}
+        on.click={await set_role(person, :engineer)}
       >
         "Let in"
       </button>
@@ -77,13 +78,11 @@ view PersonActions(person: Person, on.rename) {
       <menus.MenuItem on.click={on.rename()}>"Rename"</menus.MenuItem>
       if person.may_change {
         for role in Role.all.filter(it => it != person.role and it is not :waiting) key role {
-          <menus.MenuItem on.click={await Server.people.set_role(person.id, person.role, role)}>
+          <menus.MenuItem on.click={await set_role(person, role)}>
             "Make {role.name}"
           </menus.MenuItem>
         }
-        <menus.MenuItem
-          on.click={await Server.people.set_disabled(person.id, not person.is_disabled)}
-        >
+        <menus.MenuItem on.click={await set_disabled(person, not person.is_disabled)}>
           if person.is_disabled { "Enable" } else { "Disable, and free their jobs" }
         </menus.MenuItem>
       }
@@ -94,6 +93,26 @@ view PersonActions(person: Person, on.rename) {
       }
     </menus.Menu>
   </div>
+}
+
+fn set_role(take person: Person, role: Role) {
+  announce(person.name, await Server.people.set_role(person.id, person.role, role))
+}
+
+fn set_disabled(take person: Person, is_disabled: Bool) {
+  announce(person.name, await Server.people.set_disabled(person.id, is_disabled))
+}
+
+// This stays until it's dismissed, since those addresses are no longer listed anywhere.
+fn announce(sender: Str, withdrawn: [Withdrawn]) {
+  if withdrawn.is_empty() { return }
+  whose = listed(withdrawn.map(it => "{it.name} ({it.email}, {it.role.name})"), "and")
+  went = if withdrawn.size == 1 { "invitation was" } else { "invitations were" }
+  toasts.show(
+    "{sender}'s unused {went} withdrawn. You can invite {whose} again.",
+    kind: :warning,
+    duration: 0s,
+  )
 }
 
 view NameEditor(person: Person, on.close) {
