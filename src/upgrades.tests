@@ -1,11 +1,12 @@
 import calls { Seen }
-import test_tabs { css }
+import test_tabs { BrowserTab, css }
 import server/scenarios
 import ./account { signed_in }
 import ./main { play }
 import ./people { invited }
 import ./releases { add_release }
 import ./removals
+import ./team { Team }
 
 with scenarios
 
@@ -40,5 +41,23 @@ test "an upgrade needs two releases, and goes when either of them does" {
     expect left[0].upgrades_to == [c] and left[1].upgrades_to.is_empty()
     expect lead.send(Server.upgrades.allow(a, b)) fails e
       and e.message == "That release has been removed."
+  })
+}
+
+fn offered(tab: BrowserTab) -> List<Text> { tab.texts(css("[role=option]")) }
+
+test "a release's whole name and Enter allow the upgrade to it, and not to a longer name"
+    with test_tabs {
+  play(() => {
+    team = Team.with_releases(["OS 13", "OS 14 beta", "OS 14"])
+    team.fix(team.ann, team.file("Leak"), "OS 13")
+    tab = team.lead.open_tab("/releases")
+    tab.type("OS 13 upgrades to", "14")
+    expect offered(tab) == ["OS 14 beta", "OS 14"]
+    tab.type("OS 13 upgrades to", "os 14")
+    expect offered(tab) == ["OS 14", "OS 14 beta"]
+    tab.press("enter")
+    expect team.release("OS 13").upgrades_to == [team.release("OS 14").id]
+    expect team.job(1, "OS 14").warnings.size == 1 and team.job(1, "OS 14 beta").warnings.is_empty()
   })
 }
