@@ -1,5 +1,7 @@
 import calls { Seen }
 import test_tabs { BrowserTab, css }
+import text_search
+import unicode
 import server/scenarios
 import ./account { signed_in }
 import ./main { play }
@@ -59,5 +61,56 @@ test "a release's whole name and Enter allow the upgrade to it, and not to a lon
     tab.press("enter")
     expect team.release("OS 13").upgrades_to == [team.release("OS 14").id]
     expect team.job(1, "OS 14").warnings.size == 1 and team.job(1, "OS 14 beta").warnings.is_empty()
+  })
+}
+
+// Each release's name, and the words that someone would type for it. A search for most of them
+// finds others too.
+const tangled: List<(Text, Text)> = [
+  ("OS 1", "OS 1"),
+  ("OS 14", "OS 14"),
+  ("ÖS 14", "ÖS 14"),
+  ("OS 14 beta", "OS 14 beta"),
+  ("Aurora OS 14", "Aurora OS 14"),
+  ("OS 14  b", "OS 14 b"),
+  ("Aurora\u{200f}", "Aurora"),
+]
+
+type Typing = plain | upper | padded | spread | lower
+
+fn Typing.of(self, words: Str) -> Text {
+  match self {
+    :plain => Text(words)
+    :lower => unicode.lower(words)
+    :upper => unicode.upper(words)
+    :padded => " {words} "
+    :spread => words.replace(" ", "  ")
+  }
+}
+
+test "however releases are listed and a whole name is typed, it's first, and Enter chooses it"
+    with test_tabs {
+  set_time_limit(5m)
+  play(() => {
+    lead = signed_in("lead")
+    from = add_release(lead, "Start")
+
+    // Between them, these put each name before each other one.
+    order = if each(false, true) { tangled.reversed() } else { tangled }
+    ids = order.map(((name, _)) => add_release(lead, name))
+    tab = lead.open_tab("/releases")
+    for i, (name, words) in order {
+      for typing in Typing.all {
+        typed = typing.of(words)
+        others = order.map(it => it.0).filter(it => it != name and text_search.contains(it, typed))
+        tab.type("Start upgrades to", typed)
+        expect offered(tab) == ([Text(name)] + others).map(it => it.replace("  ", " "))
+      }
+
+      tab.press("enter")
+      expect lead.send(Server.releases.list()).flat_map(it => it.upgrades_to) == [ids[i]]
+      lead.send(Server.upgrades.withdraw(from, ids[i]))
+      tab.reload()
+    }
   })
 }
