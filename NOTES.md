@@ -105,6 +105,8 @@ The screens:
 - The question before a removal counts the release's fixes (inherited ones too), its claimed jobs, and
   the jobs elsewhere that have a warning and would be left with none. If any of its jobs has moved
   since, or its details, its own upgrades or a figure has changed, the lead is asked again.
+- In "Upgrades to", a release on offer whose whole name is typed, apart from case, extra spaces and
+  characters that can't be seen, is listed first, and Enter chooses it. The other matches keep their order.
 - Two releases can't have names that differ only in case, by extra spaces, in the kind of space, or by
   invisible characters.
 - When a lead is demoted or disabled, every unused invitation that they were the last to send is withdrawn,

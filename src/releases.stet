@@ -1,8 +1,8 @@
 // The releases that the team maintains.
 import calls { Edit }
 import graph
-import unicode
 import server/backend { Tx, User }
+import ../share/looks { appearance }
 import ./access { Teammate }
 import ./history
 import ./move_rules { is_copy }
@@ -139,20 +139,14 @@ export mutation update(
 
 // A warning names its releases, so two that looked alike would make it useless.
 fn check_name(db: State, lead: Teammate, id: Str, name: Str) {
-  looks = appearance(name)
-  if looks.is_empty() {
+  seen = appearance(name)
+  if seen.is_empty() {
     fail calls.invalid("Enter a name that can be seen.", field: "name")
   }
 
   for other_id, other in access.releases(db, lead) {
-    if other_id != id and appearance(other.details.name) == looks {
+    if other_id != id and appearance(other.details.name) == seen {
       fail calls.invalid("There's already a release called {other.details.name}.", field: "name")
     }
   }
-}
-
-// A page draws any run of spaces as one, and some characters not at all. Case is left out too.
-fn appearance(name: Str) -> Text {
-  visible = unicode.split_where(name, unicode.is_default_ignorable).join("")
-  unicode.name_key(unicode.words(visible).join(" "))
 }

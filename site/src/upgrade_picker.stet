@@ -2,6 +2,7 @@
 import text_search
 import widgets/combobox { MultiSelect, Option }
 import widgets/dialog
+import ../../share/looks { appearance, spelling }
 import ../../src/releases { Release }
 import ../../src/upgrades
 
@@ -34,8 +35,16 @@ pub view UpgradePicker(release: Release, all: List<Release>) {
     aria-label="{release.details.name} upgrades to"
     placeholder="Add…"
     chosen={@chosen}
-    options={@others.filter(it => text_search.contains(it.label, @search))}
+    options={matches(@others, @search)}
     on.search={@search = value}
     on.change={save(@chosen, value)}
   />
+}
+
+// Enter chooses the first, so that's the one whose whole name was typed. If two names look like
+// it, the one that's spelled that way wins.
+fn matches(options: [Option], search: Str) -> List<Option> {
+  (seen, spelled) = (appearance(search), spelling(search))
+  options.filter(it => appearance(it.label) == seen or text_search.contains(it.label, search))
+    .sorted_by(it => (spelling(it.label) != spelled, appearance(it.label) != seen))
 }
