@@ -1,7 +1,8 @@
 // A warning runs from its fixed release on the left to its broken one on the right, in any script.
 // These measure the page, so they run in Chromium.
-import test_tabs { BrowserTab, css }
+import test_tabs { BrowserTab, css, open_blank_tab }
 import server/scenarios
+import ./account { sign_in_by_form }
 import ./main { play }
 import ./team { Team }
 
@@ -46,5 +47,40 @@ test "a warning between releases with Arabic and Hebrew names is drawn from left
     for paths in read_everywhere(team.ann.open_tab("/"), css(".fix-grid td:last-child button")) {
       expect paths.has("{first} → {middle} → {last}")
     }
+  })
+}
+
+// The last four have the controls that a paste can bring along: an override and an isolate that are
+// never ended, an isolate's end with no start, and a break between paragraphs.
+const scripts: List<Text> = [
+  "OS",
+  "إصدار",
+  "גרסה",
+  "",
+  "OS إصدار",
+  "גרסה (b)",
+  "\u{202e}a",
+  "\u{2067}b",
+  "\u{2069}\u{202e}c",
+  "ד\u{2029}ה",
+]
+
+test "so is one between names in any two scripts, even in a browser that's set to Arabic" {
+  set_time_limit(5m)
+  play(() => {
+    (fixed, broken) = (scripts.map(it => Text("{it} 1")), scripts.map(it => Text("{it} 2")))
+    team = Team.with_releases((fixed + broken).map(it => it[..]))
+    bug = team.file("Leak")
+    for from in fixed {
+      for to in broken { team.allow(from, to) }
+      team.fix(team.ann, bug, from)
+    }
+
+    tab = open_blank_tab()
+    tab.set_language("ar")
+    tab.visit("/")
+    sign_in_by_form(tab, "ann", "a-password")
+    found = read_everywhere(tab, css(".fix-grid td:last-child button"))
+    expect found.map(paths => paths.size) == [10, 100, 100, 3, 10]
   })
 }
