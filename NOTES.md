@@ -48,6 +48,8 @@ The work:
 
 The screens:
 - Every link that a screen shows opens what it names.
+- A warning never reads as going from the broken release to the fixed one. It's written from left to right
+  in any script, and each name in it is drawn as it is elsewhere in the app.
 
 ## Other rules that you'd notice
 - Every bug affects a new release, unless it's branched. A branch starts with the fixes and rulings

@@ -52,10 +52,6 @@ fieldset[name=code] { display: contents }
 .severity { padding: 0.05rem 0.4rem; border: 1px solid var(--border); border-radius: 0.25rem; color: var(--muted-foreground); font-size: 0.75rem; font-weight: 550 }
 .severity-high { border-color: var(--foreground); color: var(--foreground) }
 .severity-critical { border-color: var(--foreground); background: var(--foreground); color: var(--background) }
-.path { color: var(--muted-foreground) }
-.path > b { font-weight: 400; white-space: nowrap }
-.path > .is-fixed { color: var(--fixed); font-weight: 600 }
-.path > .is-broken { color: var(--broken); font-weight: 600 }
 .facts { display: grid; gap: 0.125rem; justify-items: start; overflow-wrap: anywhere }
 .facts:empty { display: none }
 .aside, .uncovered { color: var(--muted-foreground); font-size: 0.8125rem }
@@ -65,6 +61,12 @@ fieldset[name=code] { display: contents }
 .row-buttons { --gap: 0.375rem }
 td .row-buttons { flex-wrap: nowrap; justify-content: end }
 .job-dialog { text-align: start; white-space: normal }
+
+/* Each stop of a warning is a block, so that no script or direction control in its name can turn the rest round. */
+.path { color: var(--muted-foreground) }
+.path > b { display: inline-block; font-weight: 400; white-space: nowrap }
+.path > .is-fixed { color: var(--fixed); font-weight: 600 }
+.path > .is-broken { color: var(--broken); font-weight: 600 }
 
 /* A bug's screen and its forms */
 .bug-heading { flex: 1 1 24rem; min-width: 0; overflow-wrap: anywhere }
