@@ -56,7 +56,18 @@ test "a second space doesn't make a new name, since a page draws it as one" {
 
 // What a paste can bring along. A page draws any run of the first as one space, and none of the
 // rest.
-const spaces: List<Text> = [" ", "  ", "\t", "\n", "\u{a0}", "\u{2009}", "\u{202f}", " \u{200b} "]
+const spaces: List<Text> = [
+  " ",
+  "  ",
+  "\t",
+  "\n",
+  "\u{a0}",
+  "\u{2009}",
+  "\u{202f}",
+  " \u{200b} ",
+  "\u{2800}",
+  " \u{2800}",
+]
 
 const unseen: List<Text> = [
   "",
@@ -67,9 +78,11 @@ const unseen: List<Text> = [
   "\u{feff}",
   "\u{fe0f}",
   "\u{200d}",
+  "\u{fffc}",
+  "\u{1}",
 ]
 
-type Pick = Int where 0 <= it < 8
+type Pick = Int where 0 <= it < 10
 
 test "no release is added or renamed to look like another, or like nothing" (
   gaps: [Pick; 3],

@@ -1,7 +1,15 @@
 // A name, a title, a note or a reason has to have something in it that can be seen.
+import calls { Edit, ExportCall, Seen }
+import json
 import test_tabs { BrowserTab, css, open_tab }
-import server/scenarios { StoredRow, checkpoint, stored_rows }
+import server/scenarios { StoredRow, TestClient, anonymous, checkpoint, stored_rows }
+import ./account
+import ./bugs { BugDetails }
+import ./history
+import ./jobs
 import ./main { play }
+import ./people { id_of }
+import ./releases { ReleaseDetails }
 import ./team { Team }
 
 with scenarios, test_tabs
@@ -128,6 +136,68 @@ test "names in other scripts are accepted, and so is an emoji as a note" {
       tab.type(form.field, text)
       tab.click(form.button)
       expect tab.texts(css(".release h3, .written")).has(text)
+    }
+  })
+}
+
+// Spaces, blanks and fillers, zero-width characters, direction marks, selectors, tags and controls.
+const blanks: List<Text> = [
+  " ", "\u{a0}", "\u{3000}", "\u{2028}", "\u{2800}", "\u{3164}", "\u{fffc}", "\u{200b}",
+  "\u{200f}", "\u{2067}", "\u{34f}", "\u{fe0f}", "\u{e0041}", "\u{fff9}", "\u{1}", "\u{7f}",
+]
+
+const signs: [Str] = ["a", "7", ".", "إ", "⠁", "👍"]
+
+type Sign = Int where 0 <= it < 6
+type Blank = Int where 0 <= it < 16
+
+// A page wouldn't send some of these texts, so they're put into the call's JSON.
+fn status<T: Owned + Copy>(sender: TestClient, call: ExportCall<T>, text: Str) -> Int {
+  quoted = json.encode(Text(text))
+  body = call.body.replace("TEXT", quoted[1..quoted.size - 1])
+  sender.post_call(ExportCall { ..call, body }).status()
+}
+
+// Sends that text in every call that needs some, and returns the replies' statuses.
+fn send_everywhere(team: Team, text: Str) -> List<Int> {
+  (lead, fix, open) = (team.lead, team.job(1, "OS 15"), team.job(1, "OS 16"))
+  retitling = Edit.of(BugDetails { title: "Leak" }, BugDetails { title: "TEXT" })
+  renaming = Edit.of(ReleaseDetails { name: "OS 16" }, ReleaseDetails { name: "TEXTTEXT" })
+  [
+    status(lead, Server.bugs.add([], BugDetails { title: "TEXT" }), text),
+    status(lead, Server.bugs.update(1, retitling), text),
+    status(lead, Server.history.add_note(1, "TEXT"), text),
+    status(lead, Server.jobs.reopen(Seen.of(fix.version), Seen.of(fix.copies), "TEXT"), text),
+    status(lead, Server.jobs.declare_unaffected(Seen.of(open.version), "TEXT"), text),
+    status(lead, team.support_change("OS 15", :ended, "TEXT"), text),
+    status(lead, Server.releases.add(ReleaseDetails { name: "TEXT" }), text),
+    status(lead, Server.releases.update(team.release("OS 16").id, renaming), text),
+    status(lead, Server.people.invite([], "TEXT", "cy@example.com", :engineer), text),
+    status(lead, Server.people.rename(id_of(lead, "ann"), Edit.of("ann", "TEXT")), text),
+    status(anonymous(), Server.account.join("TEXT", "wes@example.com", "a-password", none), text),
+  ]
+}
+
+test "every call that needs text refuses any mix of blanks, and accepts it with one sign more" (
+  drawn: [Blank; 4],
+  sign: Sign,
+) {
+  set_time_limit(2m)
+  mix = drawn.map(i => blanks[i][..]).join("")
+  play(() => {
+    team = at_work()
+    before = saved_work()
+    expect send_everywhere(team, mix).all(status => status == 400) and saved_work() == before
+    expect send_everywhere(team, "{mix}{signs[sign]}{mix}").all(status => status == 200)
+  })
+}
+
+test "each of those blanks is refused by itself" {
+  set_time_limit(2m)
+  play(() => {
+    team = at_work()
+    for blank in blanks {
+      expect send_everywhere(team, blank).all(status => status == 400)
     }
   })
 }
