@@ -110,7 +110,9 @@ The screens:
 - In "Upgrades to", a release on offer whose whole name is typed, apart from case, extra spaces and
   characters that can't be seen, is listed first, and Enter chooses it. The other matches keep their order.
 - Two releases can't have names that differ only in case, by extra spaces, in the kind of space, or by
-  invisible characters.
+  characters that can't be seen.
+- A release's or a person's name, a title, a note and a reason each need something that can be seen, by the
+  rule in README.md. An edit that leaves a release's name or a bug's title alone doesn't check it again.
 - When a lead is demoted or disabled, every unused invitation that they were the last to send is withdrawn,
   whatever its role, and restoring them brings none back. Whoever made the change is told each one's name,
   address and role, in a message that stays until it's dismissed.

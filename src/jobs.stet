@@ -1,8 +1,8 @@
 // Moving a job from one stage to another. access.stet says who may make each move.
 import calls { Seen }
 import fields
-import unicode
 import server/backend { Tx }
+import ../share/looks { can_be_seen }
 import ../share/upgrade_paths { UpgradePath }
 import ../share/work { Move, Stage }
 import ./access { Teammate }
@@ -19,8 +19,7 @@ import ./warnings { brings_bug_back }
 
 pub type Remark = state.Remark
 
-pub type Reason = Remark
-  where not unicode.trim(it).is_empty(), "Say why, for whoever looks at this next."
+pub type Reason = Remark where can_be_seen(it), "Say why, for whoever looks at this next."
 
 // A job as someone saw it. With the revision, a press that arrives late can't undo newer work, even
 // if the job is back in the same stage.

@@ -65,6 +65,7 @@ export mutation invite(
   email: Text,
   role: Role,
 ) -> After<Invitation, ()> {
+  account.check_name(name)
   account_mail.check_can_send()
   After(Invitation { shown, name, email, role })
 }
@@ -120,18 +121,22 @@ fn withdraw_all_from(
   withdrawn
 }
 
+// This is a record so that a refusal can name its field.
+pub data Naming { name: UserName }
+
 // The history shows present names, so whoever could choose theirs could sign as anyone.
 export mutation rename(
   _: Staff,
   edit db: State,
   edit tx: Tx,
   id: Text,
-  change: Edit<UserName>,
-) -> UserName {
+  change: Edit<Naming>,
+) -> Naming {
   if tx.members.get(id) is none { fail calls.not_found() }
-  name = change.over(account.name_of(db, id))
-  db.names.put(id, name)
-  name
+  naming = change.over(Naming { name: account.name_of(db, id) })
+  account.check_name(naming.name)
+  db.names.put(id, naming.name)
+  naming
 }
 
 export mutation set_role(

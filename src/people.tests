@@ -29,6 +29,10 @@ pub fn role_change(lead: TestClient, name: Str, role: Role) -> ExportCall<List<W
   Server.people.set_role(person.id, person.role, role)
 }
 
+pub fn name_edit(was: Str, now: Str) -> Edit<Naming> {
+  Edit.of(Naming { name: was }, Naming { name: now })
+}
+
 pub fn id_of(lead: TestClient, name: Str) -> Text { listed(lead, name).id }
 
 fn listed(lead: TestClient, name: Str) -> Person {
@@ -106,7 +110,7 @@ test "an engineer can't sign her work as the lead" with scenarios {
   play(() => {
     team = Team()
     team.fix(team.ann, team.file("Leak"), "A")
-    renaming = Server.people.rename(id_of(team.lead, "ann"), Edit.of("ann", "Team lead"))
+    renaming = Server.people.rename(id_of(team.lead, "ann"), name_edit("ann", "Team lead"))
     expect team.ann.send(renaming) fails e and e.kind is :forbidden
     expect team.job(1, "A").engineer == "ann"
   })
@@ -126,7 +130,7 @@ test "an engineer, or someone who is waiting, has no way to rename themselves"
     expect tab.count(css("input:not([type=password])")) == 0
       and not tab.has_text(css("nav"), "People")
 
-    renaming = Server.people.rename(id_of(signed_in("lead"), name), Edit.of(name, "Team lead"))
+    renaming = Server.people.rename(id_of(signed_in("lead"), name), name_edit(name, "Team lead"))
     expect person.send(renaming) fails e and e.kind is :forbidden
     expect person.send(Server.account.me()).name == name
   })
@@ -152,11 +156,11 @@ test "a late rename can't undo a newer one, or name someone who has gone" with s
     lead = signed_in("lead")
     lead.send(invitation(lead, "cy", :engineer))
     id = id_of(lead, "cy")
-    _ = lead.send(Server.people.rename(id, Edit.of("cy", "Cy Young")))
-    expect lead.send(Server.people.rename(id, Edit.of("cy", "Cyrus"))) fails e
+    _ = lead.send(Server.people.rename(id, name_edit("cy", "Cy Young")))
+    expect lead.send(Server.people.rename(id, name_edit("cy", "Cyrus"))) fails e
       and e.code == "changed_elsewhere"
     lead.send(Server.people.withdraw(id))
-    expect lead.send(Server.people.rename(id, Edit.of("Someone", "Cyrus"))) fails e
+    expect lead.send(Server.people.rename(id, name_edit("Someone", "Cyrus"))) fails e
       and e.kind is :not_found
   })
 }

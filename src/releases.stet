@@ -2,7 +2,7 @@
 import calls { Edit }
 import graph
 import server/backend { Tx, User }
-import ../share/looks { appearance }
+import ../share/looks { appearance, can_be_seen }
 import ./access { Teammate }
 import ./history
 import ./move_rules { is_copy }
@@ -132,18 +132,20 @@ export mutation update(
   lead = access.lead(tx, "edit a release")
   saved = access.release(db, lead, id)
   details = change.over(saved.details)
-  check_name(db, lead, id, details.name)
+
+  // A name that an earlier version accepted may be kept.
+  if details.name != saved.details.name { check_name(db, lead, id, details.name) }
   db.releases.put(id, state.Release { ..saved, details })
   details
 }
 
 // A warning names its releases, so two that looked alike would make it useless.
 fn check_name(db: State, lead: Teammate, id: Str, name: Str) {
-  seen = appearance(name)
-  if seen.is_empty() {
+  if not can_be_seen(name) {
     fail calls.invalid("Enter a name that can be seen.", field: "name")
   }
 
+  seen = appearance(name)
   for other_id, other in access.releases(db, lead) {
     if other_id != id and appearance(other.details.name) == seen {
       fail calls.invalid("There's already a release called {other.details.name}.", field: "name")

@@ -8,7 +8,7 @@ import ./bugs { BugDetails }
 import ./history
 import ./jobs
 import ./main { play }
-import ./people { id_of }
+import ./people { id_of, name_edit }
 import ./releases { ReleaseDetails }
 import ./team { Team }
 
@@ -173,7 +173,7 @@ fn send_everywhere(team: Team, text: Str) -> List<Int> {
     status(lead, Server.releases.add(ReleaseDetails { name: "TEXT" }), text),
     status(lead, Server.releases.update(team.release("OS 16").id, renaming), text),
     status(lead, Server.people.invite([], "TEXT", "cy@example.com", :engineer), text),
-    status(lead, Server.people.rename(id_of(lead, "ann"), Edit.of("ann", "TEXT")), text),
+    status(lead, Server.people.rename(id_of(lead, "ann"), name_edit("ann", "TEXT")), text),
     status(anonymous(), Server.account.join("TEXT", "wes@example.com", "a-password", none), text),
   ]
 }

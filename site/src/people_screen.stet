@@ -5,7 +5,7 @@ import icons { Icon }
 import extra/data_table { DataTable }
 import widgets/menus
 import widgets/toasts
-import ../../src/people { Invitee, Person, Withdrawn }
+import ../../src/people { Invitee, Naming, Person, Withdrawn }
 import ../../src/roles { Role }
 import ./form_dialog { FormDialog }
 import ./job_parts { listed }
@@ -116,7 +116,7 @@ fn announce(sender: Str, withdrawn: [Withdrawn]) {
 }
 
 view NameEditor(person: Person, on.close) {
-  var draft = Draft.of(person.name)
+  var draft = Draft.of(Naming { name: person.name })
 
   <FormDialog aria-label="Rename" on.close={on.close()}>
     <form
@@ -128,7 +128,7 @@ view NameEditor(person: Person, on.close) {
       }
     >
       <h2>"Rename {person.name}"</h2>
-      <Field label="New name" value={edit @draft} required autocomplete="off" autofocus/>
+      <Field label="New name" value={edit @draft.name} required autocomplete="off" autofocus/>
       <p class="muted">"All that they've done so far will show this name too."</p>
       <footer>
         <button type="button" on.click={on.close()}>"Cancel"</button>

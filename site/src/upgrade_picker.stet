@@ -45,6 +45,7 @@ pub view UpgradePicker(release: Release, all: List<Release>) {
 // it, the one that's spelled that way wins.
 fn matches(options: [Option], search: Str) -> List<Option> {
   (seen, spelled) = (appearance(search), spelling(search))
-  options.filter(it => appearance(it.label) == seen or text_search.contains(it.label, search))
+  options
+    .filter(it => appearance(it.label) == seen or text_search.contains(it.label, search))
     .sorted_by(it => (spelling(it.label) != spelled, appearance(it.label) != seen))
 }
