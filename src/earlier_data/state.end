@@ -1,0 +1,2 @@
+
+1060481905 13856 22 2 5568
