@@ -4,12 +4,10 @@ import unicode
 // U+2800 is a Braille cell with no dots.
 fn is_gap(c: Char) -> Bool { c.is_space() or c == '\u{2800}' }
 
-// U+FFFC stands for an object that didn't come along with copied text.
+// U+FFF9 to U+FFFC stand for notes and objects that didn't come along with copied text.
 fn is_hidden(c: Char) -> Bool {
-  not is_gap(c)
-    and (unicode.is_default_ignorable(c)
-      or unicode.category(c) is :control | :format
-      or c == '\u{fffc}')
+  is_control = c is '\u{0}'..='\u{1f}' | '\u{7f}'..='\u{9f}' and not is_gap(c)
+  is_control or unicode.is_default_ignorable(c) or c is '\u{fff9}'..='\u{fffc}'
 }
 
 pub fn can_be_seen(text: Str) -> Bool {
