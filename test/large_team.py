@@ -5,11 +5,12 @@ import itertools
 import json
 import os
 import random
+import re
 import subprocess
 import time
 import uuid
 
-RELEASES, LAGGING, BUGS = 12, 20, 2000
+RELEASES, LAGGING, BUGS, INVITATIONS = 12, 20, 2000, 1000
 PORT = int(os.environ["PORT"])
 EMAIL, PASSWORD = "lead@example.com", "a long test password"
 
@@ -188,7 +189,33 @@ def check_claim_all(lead, fixed, broken):
     assert lead.call("grid/overview", {"query": {}})["totals"]["mine"] == 2 + 2 * len(broken)
 
 
-settings = {**os.environ, "ADMIN_EMAIL": EMAIL, "ADMIN_PASSWORD": PASSWORD}
+def mailed_code():
+    """With SMTP=log, the server prints each mail. This finds the first."""
+    for _ in range(300):
+        with open("server.log") as log:
+            if found := re.search(r"/reset#(\w+)", log.read()):
+                return found[1]
+        time.sleep(0.1)
+    raise SystemExit("No invitation was mailed.")
+
+
+def check_invitations(lead):
+    """However many invitations a lead has sent, they all go when that lead is disabled."""
+    print("invitations")
+    invitation = {"shown": [], "name": "n" * 100, "role": "lead"}
+    lead.call("people/invite", {**invitation, "email": "xan@example.com"})
+    xan = Client()
+    xan.call("reset/set_password", {"code": mailed_code(), "password": PASSWORD})
+    xan.call("account/sign_in", {"email": "xan@example.com", "password": PASSWORD})
+    addresses = {f"guest-{n}@example.com" for n in range(INVITATIONS)}
+    for address in addresses:
+        xan.call("people/invite", {**invitation, "email": address})
+    ids = {it["email"]: it["id"] for it in lead.timed("people/list", {})}
+    gone = lead.timed("people/set_disabled", {"id": ids["xan@example.com"], "is_disabled": True})
+    assert {it["email"] for it in gone} == addresses and len(lead.call("people/list", {})) == 2
+
+
+settings = {**os.environ, "ADMIN_EMAIL": EMAIL, "ADMIN_PASSWORD": PASSWORD, "SMTP": "log"}
 with open("server.log", "w") as log:
     server = subprocess.Popen([os.environ["PROGRAM"]], env=settings, stdout=log, stderr=log)
 try:
@@ -202,6 +229,7 @@ try:
     check_any_upgrades(lead, fixed, broken)
     check_support(lead, fixed, broken)
     check_claim_all(lead, fixed, broken)
+    check_invitations(lead)
 finally:
     server.terminate()
     server.wait()
