@@ -141,6 +141,12 @@ export mutation update(
 
 // A warning names its releases, so two that looked alike would make it useless.
 fn check_name(db: State, lead: Teammate, id: Str, name: Str) {
+  claim if succeeds {
+    every other_id, other in db.releases.all().to_map() {
+      other_id == id or other.details.name != name
+    }
+  }
+
   if not can_be_seen(name) {
     fail calls.invalid("Enter a name that can be seen.", field: "name")
   }
