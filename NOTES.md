@@ -1,7 +1,9 @@
 # Notes
 
 ## Open questions
-None.
+- In "Upgrades to", a release that's already chosen isn't on offer, and nor is the field's own. So if OS 14
+  is chosen, typing `OS 14` and Enter still allows the upgrade to OS 14 beta, which is the only match listed.
+  Should Enter do nothing there?
 
 ## Rules that always hold
 Who may see and do what:

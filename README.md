@@ -17,6 +17,10 @@ That needs Node 22.15 or later. Open http://127.0.0.1:8081 and sign in with thos
 
 **Copies that an earlier version saved can't be followed,** since it didn't mark them, and a ruling that was inherited looks just like one that was made in both releases. They load as the branch's own fixes and rulings, and have to be reopened by hand. A bug's history names each, as in "branched Fold from OS 14, already fixed".
 
+**An invitation that an earlier version saved has no sender.** Demoting or disabling a lead withdraws the unused invitations that they were the last to send, but it can't withdraw those. People shows them as just "invited", and each stays until it's used or withdrawn. So after upgrading, withdraw them or send them again.
+
+**Names, titles, notes and reasons need a character that can be seen.** That's any but a space, the blank Braille cell U+2800, a control character, U+FFF9 to U+FFFC, or one that Unicode calls default ignorable, such as U+200B. Releases' names are compared with U+2800 as a space, and without the rest. The rule knows nothing of fonts, so it accepts any other character that a font draws blank or tiny, and names that differ by look-alike letters, such as a Latin and a Cyrillic O. Text that's already saved stays as it is.
+
 Releases that an earlier version saved start with Full support. Back up the data before upgrading, since an earlier version refuses what this one saves.
 
 To check a change, run `stet prove --thorough`, and then `stet test --thorough --scripts`. After changing a saved type, run `stet accept`.
@@ -43,6 +47,8 @@ A *move* is claiming, finishing, unclaiming or reopening a job, or making or tak
 | Removing a release | The question's three figures are right. A removal only succeeds if they still are, and no job there has moved since the question. Each claim, fix or ruling that goes gets one event, with who removed which release and the job's stage. Other releases and their saved jobs don't change, though those jobs may lose warnings, and so be shelved | That an up-to-date answer is accepted, and that just its own upgrades go |
 | Deleting a bug | It succeeds exactly when a lead does it, and the bug's details and the size of its history are those in the question | That this bug goes, and no other |
 | Names and roles | Once someone has a name, only a lead can change or remove it. One function makes every change of role, and it refuses unless the person still has the role that it's told the lead saw | That it's told the role that the lead really saw. That a lead's renaming is accepted |
+| Invitations | | That a lead's unused invitations go when they're demoted or disabled, that no others do, and what People says of them |
+| Text that can't be seen | | That it's refused as a name, a title, a note or a reason |
 | Who has a job | Nobody gets a job except by claiming it while it's free, and only they or a lead can then change it. Only its engineer marks it done, though a new branch may copy its parent's fix. Freeing someone's jobs frees all that they've claimed, and no other | That their jobs are freed when they're disabled or set back to waiting |
 | The lead | Only a lead makes or takes back a ruling, or changes releases, their support, upgrades and bugs | That only leads manage accounts |
 | The history | Only the team changes jobs or writes notes. An event stays as it was saved until its bug is deleted, though it's shown with its author's present name. A change to a job adds to the history, unless the job goes with its bug, or is open and goes with its release | What an event says, apart from one for a move or a removal |
@@ -50,13 +56,13 @@ A *move* is claiming, finishing, unclaiming or reopening a job, or making or tak
 | Loose ends | No change leaves an upgrade, a job or an event that refers to something that's gone. Data that another build saved is checked for those as the server starts, and that check misses none | |
 | Outsiders | The queries for a bug, a job, a history, the grid, the jobs, the releases, their support and the report refuse everyone outside the team. The three questions refuse everyone but a lead. The compiler checks that a bug's details and events are only read for someone on the team, but its check leaves out the releases, and a job's commit or reason | That no route or refusal gives away a bug or an email address. Signing in |
 
-Two rules about copies are checked as the server runs, and not proved. Every change is checked to leave no copy of a job that it changed, unless that job's release was removed. Every reopening checks that each copy has the stage and the engineer of its original.
+Three rules are checked as the server runs, and not proved. Every change is checked to leave no unused invitation whose saved sender is disabled or isn't a lead. It's also checked to leave no copy of a job that it changed, unless that job's release was removed. Every reopening checks that each copy has the stage and the engineer of its original.
 
 The proofs don't rule out a panic, or running out of time or memory, and they take the store's word for how its tables work. The rules in src/rules.stet are also checked on every change, apart from the one about claiming a shelved job.
 
-src/comparison.tests plays generated steps against the server and a plain model, in which bugs, releases, upgrades and engineers come and go, and support changes. After each step it compares what's sent for the grid, the Jobs list, the releases, each bug and the question about removing each release. It also compares presses of Claim all that such steps have overtaken. Races, lost replies, crashes and stale screens are tested too, and src/layout.tests measures what has to fit on a laptop and a phone.
+src/comparison.tests plays generated steps against the server and a plain model, in which bugs, releases, upgrades and engineers come and go, and support changes. After each step it compares what's sent for the grid, the Jobs list, the releases, each bug and the question about removing each release. It also compares presses of Claim all that such steps have overtaken. Races, lost replies, crashes and stale screens are tested too, and src/layout.tests measures what has to fit on a laptop and a phone. src/invitations.tests has a model of its own, src/links.tests follows each screen's links, src/direction.tests measures which way a warning runs, and src/earlier_data.tests opens a store that the last version saved.
 
-Each screen is worked out afresh, for every open tab after every change. With 2,000 bugs in 12 releases that takes about 0.03 s. With 40 releases, half of which lack every fix, as in test/large_team.py, the grid and the question about a removal each take about 0.2 s, the releases' report 1 s, and the server's memory peaks at about 100 MB. With 20,000 bugs in those, a removal takes about 2 s, and the report 7 to 11 s, which is close to a request's limit. Asking about a change of support, or saving one, takes 0.03 s at that size. Claim all takes about 0.01 s in 40 releases, and 0.2 s in a chain of 150.
+Each screen is worked out afresh, for every open tab after every change. With 2,000 bugs in 12 releases that takes about 0.03 s. With 40 releases, half of which lack every fix, as in test/large_team.py, the grid and the question about a removal each take about 0.2 s, the releases' report 1 s, and the server's memory peaks at about 100 MB. With 20,000 bugs in those, a removal takes about 2 s, and the report 7 to 11 s, which is close to a request's limit. Asking about a change of support, or saving one, takes 0.03 s at that size. Claim all takes about 0.01 s in 40 releases, and 0.2 s in a chain of 150. With 10,000 unused invitations, each change takes about 5 ms longer, and withdrawing them all takes 0.4 s.
 
 ## Reading the code
 
