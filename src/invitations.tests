@@ -1,7 +1,7 @@
 // An invitation lasts only while the lead who last sent it does.
 import tasks
 import test_tabs { BrowserTab, css, in_row }
-import server/scenarios { TestClient, anonymous, checkpoint, consistently, kill, start, wait }
+import server/scenarios { TestClient, anonymous, checkpoint, consistently, day, kill, start, wait }
 import ./account { mailed_code, signed_in }
 import ./main { play }
 import ./people { id_of, invitation, invited, role_change }
@@ -150,6 +150,22 @@ test "an invitation that was withdrawn by hand doesn't stop its sender's demotio
     _ = invite(xan, "di")
     lead.send(Server.people.withdraw(id_of(lead, "di")))
     expect lead.send(role_change(lead, "xan", :engineer)).is_empty()
+  })
+}
+
+test "one that has expired, or whose guest was disabled and enabled, is withdrawn too" {
+  set_time_limit(2m)
+  play(() => {
+    (xan, _) = invited("xan", :lead)
+    _ = (invite(xan, "di"), invite(xan, "ed", role: :lead))
+    for is_disabled in [true, false] {
+      _ = xan.send(Server.people.set_disabled(id_of(xan, "ed"), is_disabled))
+    }
+
+    wait(day * 60, jumps: 10)
+    lead = signed_in("lead")
+    expect lead.send(role_change(lead, "xan", :engineer)).map(it => it.email).sorted()
+      == ["di@example.com", "ed@example.com"]
   })
 }
 
