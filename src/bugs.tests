@@ -126,3 +126,34 @@ test "the lead is asked again if a job is claimed while they're asked about dele
     expect cards(tab) == ["#1 Leak: A → B", "#1 Leak: A → B → C", "#2 Hang: A → B"]
   })
 }
+
+test "a double click doesn't answer the second question about a deletion, and Cancel ends it"
+    with test_tabs {
+  play(() => {
+    team = Team.with_fix()
+    tab = team.lead.open_tab("/bugs/1")
+    tab.click("Delete")
+    expect tab.texts(css("dialog p"))[0].starts_with("“Leak” has 3 events")
+    team.make(team.bo, :pick_up, 1, "B")
+    tab.double_click("Delete bug")
+    expect team.stages(1) == [:fixed, :claimed, :open]
+    expect tab.texts(css("dialog p"))[0].starts_with("Nothing was deleted")
+    expect tab.has_text(css("dialog"), "“Leak” has 4 events")
+
+    tab.click("Cancel")
+    expect tab.address() == "/bugs/1" and tab.count(css("dialog")) == 0
+    tab.click("Delete")
+    expect tab.texts(css("dialog p"))[0].starts_with("“Leak” has 4 events")
+  })
+}
+
+test "saving a bug with nothing changed closes the dialog, and adds no event" with test_tabs {
+  play(() => {
+    tab = Team.with_fix().lead.open_tab("/bugs/1")
+    tab.click("Edit")
+    tab.click("Save")
+    expect tab.count(css("dialog")) == 0
+    tab.reload()
+    expect tab.texts(css(".deed")) == ["ann fixed A", "ann claimed A", "Team lead filed this bug"]
+  })
+}

@@ -70,6 +70,21 @@ test "a job is claimed and finished from its cell, which raises the warnings" {
   })
 }
 
+test "a job that lacks its fix lists the fixes to start from, and a fixed one doesn't" {
+  play(() => {
+    team = Team.with_fix()
+    team.fix(team.bo, 1, "B")
+    tab = team.ann.open_tab("/")
+    tab.click(css(".fix-grid .tone-warned"))
+    expect tab.is_visible("Fixes to start from")
+    expect tab.texts(css(".earlier-fixes li > div")) == ["A by ann", "B by bo"]
+    expect tab.texts(css(".earlier-fixes code")) == ["abc123", "abc123"]
+    tab.click("Close")
+    tab.click("#1 in A: Fixed by you")
+    expect tab.texts(css("dialog h2")) == ["#1 in A"] and not tab.is_visible("Fixes to start from")
+  })
+}
+
 test "a new server says where to start, and a newcomer is told to wait" {
   play(() => {
     expect signed_in("lead").open_tab("/").is_visible("List the releases")

@@ -146,3 +146,20 @@ test "a search for #3 doesn't find bug 30, in the Jobs list or the grid" {
     }
   })
 }
+
+test "a sort in the address changes no order, and goes with the next search" {
+  play(() => {
+    team = Team.with_fix()
+    _ = team.file("Hang", :critical)
+    sort = each("", "?sort=severity", "?sort=-title")
+    (jobs, grid) = (team.ann.open_tab("/jobs{sort}"), team.ann.open_tab("/{sort}"))
+    expect listed(jobs) == ["#1 Leak B", "#1 Leak C", "#2 Hang A", "#2 Hang B", "#2 Hang C"]
+    expect grid.texts(css(".fix-grid .bug-link")) == ["#1 Leak", "#2 Hang"]
+    for (tab, path) in [(jobs, "/jobs"), (grid, "/")] {
+      expect tab.address() == "{path}{sort}" and tab.count(css("th button")) == 0
+      tab.type(css("input[type=search]"), "hang")
+      wait(2s)
+      expect tab.address() == "{path}?search=hang"
+    }
+  })
+}

@@ -176,6 +176,21 @@ test "a warned job is wanted where it isn't covered, beside those that are shelv
   })
 }
 
+test "Shelved and Claimed by you, ticked together, list both kinds in order of urgency"
+    with test_tabs {
+  play(() => {
+    team = Team.with_fix()
+    team.make(team.ann, :pick_up, 1, "C")
+    team.make(team.ann, :pick_up, team.file("Hang", :critical), "B")
+    team.set_support("A", :ended)
+    tab = team.ann.open_tab("/jobs")
+    tab.click(css("button", text: "Status"))
+    for status in ["Shelved", "Claimed by you"] { tab.click(status) }
+    expect listed(tab) == ["#1 Leak C", "#2 Hang A", "#2 Hang B"]
+    expect tab.texts(css("td .stage")) == ["Claimed by you", "Shelved", "Claimed by you"]
+  })
+}
+
 fn columns(tab: BrowserTab) -> List<Text> { tab.texts(css(".fix-grid th"))[1..] }
 
 test "an Ended release's column is hidden, unless a job there is claimed or warned" with test_tabs {

@@ -36,6 +36,13 @@ pub fn Team.chain() -> Team {
   team
 }
 
+// The same chain, in which Ann has fixed #1 in A. B and C have warnings.
+pub fn Team.with_fix() -> Team {
+  team = Team.chain()
+  team.fix(team.ann, team.file("Leak"), "A")
+  team
+}
+
 pub fn Team.release(self, name: Str) -> releases.Release {
   all = @lead.send(Server.releases.list())
   copy (all.first_where(it => it.details.name == name) else panic("no such release"))

@@ -32,11 +32,27 @@ const release_editor = Form {
 
 const note_form = Form { address: "/bugs/1", clicks: [], field: "Note", button: "Add note" }
 
+const new_bug = Form { address: "/", clicks: ["File a bug"], field: "Title", button: "File it" }
+
+const invitation_form = Form {
+  address: "/people",
+  clicks: ["Invite someone"],
+  field: "Their name",
+  button: "Invite",
+}
+
+const ruling_form = Form {
+  address: "/bugs/1",
+  clicks: ["More for #1 in OS 16", "Declare unaffected"],
+  field: "Why isn't it affected?",
+  button: "Declare unaffected",
+}
+
 const other_forms: List<Form> = [
-  Form { address: "/", clicks: ["File a bug"], field: "Title", button: "File it" },
+  new_bug,
   Form { address: "/bugs/1", clicks: ["Edit"], field: "Title", button: "Save" },
   note_form,
-  Form { address: "/people", clicks: ["Invite someone"], field: "Their name", button: "Invite" },
+  invitation_form,
   Form {
     address: "/people",
     clicks: ["Change ann@example.com", "Rename"],
@@ -49,12 +65,7 @@ const other_forms: List<Form> = [
     field: "What happened to the fix?",
     button: "Reopen",
   },
-  Form {
-    address: "/bugs/1",
-    clicks: ["More for #1 in OS 16", "Declare unaffected"],
-    field: "Why isn't it affected?",
-    button: "Declare unaffected",
-  },
+  ruling_form,
   Form {
     address: "/releases",
     clicks: ["Change OS 15", "Change support…"],
@@ -136,6 +147,50 @@ test "names in other scripts are accepted, and so is an emoji as a note" {
       tab.type(form.field, text)
       tab.click(form.button)
       expect tab.texts(css(".release h3, .written")).has(text)
+    }
+  })
+}
+
+test "a text may be as long as its limit in characters, and one more is refused with that limit" {
+  set_time_limit(2m)
+  play(() => {
+    team = at_work()
+    for (form, limit, refusal) in [
+      (ruling_form, 200, "Keep this to 200 characters."),
+      (new_release, 24, "Enter a name of up to 24 characters."),
+      (new_bug, 120, "Enter a title of up to 120 characters."),
+      (note_form, 4_000, "Keep this to 4,000 characters."),
+    ] {
+      (tab, longest) = (form.open(team), "系".repeat(limit))
+      check_is_refused(tab, form.field, form.button, longest + "系")
+      expect tab.texts(css(".field-error")) == [refusal]
+      tab.type(form.field, longest)
+      tab.click(form.button)
+      expect tab.count(css("dialog, .field-error")) == 0 and tab.has_text(css("main"), longest)
+      tab.close()
+    }
+  })
+}
+
+test "a blank text's message depends on its field, and on the kind of blank" {
+  set_time_limit(2m)
+  play(() => {
+    team = at_work()
+    for (form, text, refusal) in [
+      (new_release, "\u{a0}", "Enter a name of up to 24 characters."),
+      (new_release, "\u{200b}", "Enter a name that can be seen."),
+      (new_bug, "\u{a0}", "Enter a title of up to 120 characters."),
+      (new_bug, "\u{200b}", "Enter a title that can be seen."),
+      (invitation_form, "\u{200b}", "Enter a name of up to 100 characters."),
+      (invitation_form, "\u{2800}", "Enter a name that can be seen."),
+      (note_form, "\u{200b}", "Write something first."),
+      (ruling_form, "\u{200b}", "Say why, for whoever looks at this next."),
+      (ruling_form, " ".repeat(201), "Keep this to 200 characters."),
+    ] {
+      tab = form.open(team)
+      check_is_refused(tab, form.field, form.button, text)
+      expect tab.texts(css(".field-error")) == [refusal] and tab.is_focused(form.field)
+      tab.close()
     }
   })
 }

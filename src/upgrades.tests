@@ -29,6 +29,21 @@ test "the lead allows an upgrade, an engineer sees it, and the lead withdraws it
   })
 }
 
+test "an upgrade stays, with its chip and its warnings, if the lead cancels withdrawing it"
+    with test_tabs {
+  play(() => {
+    team = Team.with_fix()
+    tab = team.lead.open_tab("/releases")
+    tab.click(css(".release:first-child .chip-remove"))
+    expect tab.is_visible("Withdraw the upgrade from A to B?")
+    tab.click("Cancel")
+    expect tab.count(css(".release:first-child .chip-remove")) == 1
+    expect team.release("A").upgrades_to == [team.release("B").id]
+    tab.visit("/jobs")
+    expect tab.texts(css("td .path")) == ["A → B", "A → B → C"]
+  })
+}
+
 test "an upgrade needs two releases, and goes when either of them does" {
   play(() => {
     lead = signed_in("lead")
@@ -61,6 +76,20 @@ test "a release's whole name and Enter allow the upgrade to it, and not to a lon
     tab.press("enter")
     expect team.release("OS 13").upgrades_to == [team.release("OS 14").id]
     expect team.job(1, "OS 14").warnings.size == 1 and team.job(1, "OS 14 beta").warnings.is_empty()
+  })
+}
+
+test "a release that's already chosen isn't on offer, so Enter chooses the first that is"
+    with test_tabs {
+  play(() => {
+    team = Team.with_fix()
+    ids = ["OS 13", "OS 14 beta", "OS 14"].map(name => add_release(team.lead, name))
+    team.allow("OS 13", "OS 14")
+    tab = team.lead.open_tab("/releases")
+    tab.type("OS 13 upgrades to", "OS 14")
+    expect offered(tab) == ["OS 14 beta"]
+    tab.press("enter")
+    expect team.release("OS 13").upgrades_to == [ids[1], ids[2]]
   })
 }
 
