@@ -16,7 +16,7 @@ pub table Stage | label: Str {
   unaffected    | "Unaffected"
 }
 
-// Whether a phone on the release has the bug.
+// Whether a phone on the release has the bug. That's so even if the job is shelved.
 pub fn Stage.lacks_fix(self) -> Bool { self is :open | :claimed }
 
 // Which bugs a release still gets fixes for.

@@ -8,7 +8,7 @@ import ./access
 import ./queue { QueuedJob }
 import ./roles
 import ./screen_rules {
-  are_true_jobs_left, bugs_at_risk, cells_in, has_warned_bugs_first, has_warned_cell,
+  are_true_jobs_lacking_fix, bugs_at_risk, cells_in, has_warned_bugs_first, has_warned_cell,
   has_warned_rows_first, has_warning, is_all_clear, is_called, is_whole_bug, is_whole_row,
   jobs_at_risk, all_jobs, is_at_risk, is_shelved, jobs_left, jobs_shelved, stage_of, support_of,
 }
@@ -50,8 +50,8 @@ export query overview(user: User, db: State, query: Query) -> Overview {
   all = work.rows()
   proof screen_rules.rows_have_each_warning(db, all)
   proof screen_rules.all_clear_means_no_risk(db)
-  left = queue.for_bugs(all)
-  proof screen_rules.queue_has_each_warning(db, left)
+  left = queue.left_by_urgency(all)
+  proof screen_rules.left_has_each_warning(db, left)
   cards = queue.in_full(work, first_cells(left))
   prove are_first_jobs(db, cards)
   figures = totals(all)
@@ -92,7 +92,7 @@ spec fn are_true_totals(db: State, totals: Totals) -> Bool {
 // The cards are three jobs that are at risk, or as many as there are.
 spec fn are_first_jobs(db: State, jobs: [QueuedJob]) -> Bool {
   jobs.size == min(3, jobs_at_risk(db).size)
-    and are_true_jobs_left(db, jobs)
+    and are_true_jobs_lacking_fix(db, jobs)
     and every it in jobs { it.job.warnings.size > 0 }
 }
 

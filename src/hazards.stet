@@ -44,7 +44,7 @@ export query report(user: User, db: State) -> Report {
 
   work = Survey(db, access.viewer(user))
   rows = work.rows()
-  left = queue.for_bugs(rows)
+  left = queue.left_by_urgency(rows)
   hazards = most_urgent_first(work, left)
   proof no_hazards_means_all_clear(db, hazards)
 

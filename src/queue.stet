@@ -1,4 +1,4 @@
-// The jobs that are left to do, most urgent first.
+// The Jobs list, most urgent first. It has the jobs that are left, and on request the shelved ones.
 import fields
 import extra/data_table { Query, ServerPage }
 import server/backend { User }
@@ -6,7 +6,7 @@ import ../share/work { Severity }
 import ./access
 import ./roles
 import ./screen_rules {
-  are_all_cells_left, are_all_rows, are_true_cells_left, are_true_jobs_left, cells_in,
+  are_all_cells_left, are_all_rows, are_true_cells_lacking_fix, are_true_jobs_lacking_fix, cells_in,
   has_warned_cells_first, has_warnings_first, jobs_at_risk, jobs_left, left_among,
 }
 import ./search { Filter, has_page, is_short, is_unfiltered }
@@ -22,7 +22,7 @@ pub QueuedJob is fields.Fields
 export query page(user: User, db: State, query: Query) -> ServerPage<QueuedJob> {
   claim succeeds == (roles.is_on_team(user.role) and is_short(query))
   claim if succeeds {
-    are_true_jobs_left(db, result.rows) and has_warnings_first(result.rows)
+    are_true_jobs_lacking_fix(db, result.rows) and has_warnings_first(result.rows)
   }
 
   claim if succeeds and not asks_for_shelved(query) {
@@ -51,7 +51,7 @@ spec fn asks_for_shelved(query: Query) -> Bool { query.filter_values("holder").h
 
 fn matching(work: Survey, query: Query) -> List<Cell> {
   spec db = work.finder.db
-  claim succeeds and are_true_cells_left(db, result) and has_warned_cells_first(result)
+  claim succeeds and are_true_cells_lacking_fix(db, result) and has_warned_cells_first(result)
   claim if succeeds and is_unfiltered(query) { are_all_cells_left(db, result) }
   claim if succeeds and not asks_for_shelved(query) {
     every cell in result { not cell.is_shelved }
@@ -59,11 +59,12 @@ fn matching(work: Survey, query: Query) -> List<Cell> {
 
   rows = search.bugs(work.rows(), query)
   (releases, holders) = (Filter(query, "release"), Filter(query, "holder"))
-  left = if holders.has("shelved") { unfixed(rows) } else { unfinished(rows) }
-  proof screen_rules.queue_is_true(db, rows, left)
-  proof if is_unfiltered(query) { screen_rules.queue_is_whole(db, rows, left) }
-  cells = left.filter(cell => releases.passes(cell.release_id) and holders.passes(holder(cell)))
-  prove if is_unfiltered(query) { cells == left }
+  candidates = if holders.has("shelved") { cells_lacking_fix(rows) } else { cells_left(rows) }
+  proof screen_rules.picked_cells_are_true(db, rows, candidates)
+  proof if is_unfiltered(query) { screen_rules.none_left_is_missing(db, rows, candidates) }
+  cells =
+    candidates.filter(cell => releases.passes(cell.release_id) and holders.passes(holder(cell)))
+  prove if is_unfiltered(query) { cells == candidates }
   sorted = by_urgency(cells)
   proof screen_rules.sorting_loses_nothing(db, cells, sorted)
   sorted
@@ -76,8 +77,8 @@ fn holder(cell: Cell) -> Literal {
 
 // The jobs that those cells stand for.
 pub fn in_full(work: Survey, cells: [Cell]) -> List<QueuedJob> {
-  proved require are_true_cells_left(work.finder.db, cells)
-  claim succeeds and result.size == cells.size and are_true_jobs_left(work.finder.db, result)
+  proved require are_true_cells_lacking_fix(work.finder.db, cells)
+  claim succeeds and result.size == cells.size and are_true_jobs_lacking_fix(work.finder.db, result)
   claim if succeeds {
     every i, it in result {
       (it.job.warnings.size > 0) == cells[i].is_warned and it.job.is_shelved == cells[i].is_shelved
@@ -91,33 +92,31 @@ pub fn in_full(work: Survey, cells: [Cell]) -> List<QueuedJob> {
   })
 }
 
-// All the jobs that those bugs have left, most urgent first.
-pub fn for_bugs(rows: [Row]) -> List<Cell> {
+pub fn left_by_urgency(rows: [Row]) -> List<Cell> {
   claim has_warned_cells_first(result)
   claim every db: State {
     if are_all_rows(db, rows) { are_all_cells_left(db, result) }
   }
 
-  left = unfinished(rows)
+  left = cells_left(rows)
   sorted = by_urgency(left)
   prove every db: State {
     if are_all_rows(db, rows) { are_all_cells_left(db, sorted) }
   } by {
-    screen_rules.queue_is_whole(db, rows, left)
+    screen_rules.none_left_is_missing(db, rows, left)
     screen_rules.sorting_loses_nothing(db, left, sorted)
   }
 
   sorted
 }
 
-fn unfinished(rows: [Row]) -> List<Cell> {
+fn cells_left(rows: [Row]) -> List<Cell> {
   claim result == left_among(cells_in(rows))
 
   rows.flat_map(row => row.cells.filter(cell => cell.is_left()))
 }
 
-// The same, with the shelved ones too.
-fn unfixed(rows: [Row]) -> List<Cell> {
+fn cells_lacking_fix(rows: [Row]) -> List<Cell> {
   claim result == cells_in(rows).filter(cell => cell.stage is :open | :claimed)
 
   rows.flat_map(row => row.cells.filter(cell => cell.stage.lacks_fix()))

@@ -47,6 +47,8 @@ pub spec fn all_jobs(db: State) -> [(Int, Text)] {
   db.bug_numbers().flat_map(bug => db.release_ids().map(id => (bug, id)))
 }
 
+// A job *lacks its fix* while it's open or claimed, even if it's shelved. It's *left* if it lacks
+// its fix and isn't shelved. Every name that says "left" leaves the shelved jobs out.
 pub spec fn is_left(db: State, bug: Int, release_id: Text) -> Bool {
   stage_of(db, bug, release_id) is :open | :claimed and not is_shelved(db, bug, release_id)
 }
@@ -171,7 +173,8 @@ pub spec fn is_whole_bug(db: State, bug: Bug) -> Bool {
     and every job in bug.jobs { job.version.bug == bug.number and is_true_job(db, job) }
 }
 
-pub spec fn are_true_jobs_left(db: State, jobs: [QueuedJob]) -> Bool {
+// Some of them may be shelved.
+pub spec fn are_true_jobs_lacking_fix(db: State, jobs: [QueuedJob]) -> Bool {
   every it in jobs { is_true_job(db, it.job) and it.job.stage is :open | :claimed }
 }
 

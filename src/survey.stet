@@ -56,7 +56,7 @@ pub data Cell {
   is_shelved: Bool,
 }
 
-// Whether it's work that someone should do.
+// Whether it's work that someone should do. A shelved job lacks its fix too, but it isn't left.
 pub fn Cell.is_left(self) -> Bool { @stage.lacks_fix() and not @is_shelved }
 
 // One teammate's look at the work, with what all of its bugs have in common.

@@ -54,8 +54,8 @@ test "an upgrade needs two releases, and goes when either of them does" {
     lead.send(Server.upgrades.allow(a, c))
 
     lead.send(Server.removals.confirm(Seen.of(lead.send(Server.removals.question(b)))))
-    left = lead.send(Server.releases.list())
-    expect left[0].upgrades_to == [c] and left[1].upgrades_to.is_empty()
+    kept = lead.send(Server.releases.list())
+    expect kept[0].upgrades_to == [c] and kept[1].upgrades_to.is_empty()
     expect lead.send(Server.upgrades.allow(a, b)) fails e
       and e.message == "That release has been removed."
   })

@@ -50,6 +50,6 @@ proof fn dormant_has_none_left(db: State, left: [Cell], id: Text) {
   prove every bug in db.bug_numbers() {
     if screen_rules.is_left(db, bug, id) { left.any(cell => cell.release_id == id) }
   } by {
-    if screen_rules.is_left(db, bug, id) { screen_rules.is_in_the_queue(db, left, bug, id) }
+    if screen_rules.is_left(db, bug, id) { screen_rules.is_among_those_left(db, left, bug, id) }
   }
 }

@@ -30,7 +30,7 @@ proof fn has_each_bug_at_risk(db: State, left: [Cell], id: Text, bugs: [Int]) {
   prove every bug: Int {
     if db.has_bug(bug) and screen_rules.is_at_risk(db, bug, id) { bugs.has(bug) }
   } by {
-    screen_rules.is_in_the_queue(db, left, bug, id)
+    screen_rules.is_among_those_left(db, left, bug, id)
   }
 }
 

@@ -22,12 +22,13 @@ pub spec fn are_all_rows(db: State, rows: [Row]) -> Bool {
   rows.map(row => row.number) == db.bug_numbers() and every row in rows { is_whole_row(db, row) }
 }
 
-pub spec fn are_true_cells_left(db: State, cells: [Cell]) -> Bool {
+pub spec fn are_true_cells_lacking_fix(db: State, cells: [Cell]) -> Bool {
   every cell in cells { is_true_cell(db, cell) and cell.stage is :open | :claimed }
 }
 
+// There's a cell for each job that's left, and so for none that's shelved.
 pub spec fn are_all_cells_left(db: State, cells: [Cell]) -> Bool {
-  are_true_cells_left(db, cells)
+  are_true_cells_lacking_fix(db, cells)
     and (every cell in cells { not cell.is_shelved })
     and is_permutation(cells.map(key_of), jobs_left(db))
 }
@@ -86,20 +87,20 @@ proof fn row_has_each_key(db: State, row: Row) {
   prove row.cells.map(key_of) == ids.map(id => (row.number, id))
 }
 
-pub proof fn queue_is_true(db: State, rows: [Row], queued: [Cell]) {
+pub proof fn picked_cells_are_true(db: State, rows: [Row], picked: [Cell]) {
   require every row in rows { is_whole_row(db, row) }
-  require every it in queued { cells_in(rows).has(it) and it.stage is :open | :claimed }
-  claim are_true_cells_left(db, queued)
+  require every it in picked { cells_in(rows).has(it) and it.stage is :open | :claimed }
+  claim are_true_cells_lacking_fix(db, picked)
 
   cells_are_true(db, rows)
 }
 
-pub proof fn queue_is_whole(db: State, rows: [Row], queued: [Cell]) {
-  require queued == left_among(cells_in(rows)) and are_all_rows(db, rows)
-  claim are_all_cells_left(db, queued)
+pub proof fn none_left_is_missing(db: State, rows: [Row], left: [Cell]) {
+  require left == left_among(cells_in(rows)) and are_all_rows(db, rows)
+  claim are_all_cells_left(db, left)
 
   cells_are_true(db, rows)
-  queue_is_true(db, rows, queued)
+  picked_cells_are_true(db, rows, left)
   no_cell_is_missing(db, rows)
   filters_agree(
     cells_in(rows),
@@ -109,11 +110,11 @@ pub proof fn queue_is_whole(db: State, rows: [Row], queued: [Cell]) {
   )
 }
 
-pub proof fn queue_has_each_warning(db: State, queued: [Cell]) {
-  require are_all_cells_left(db, queued)
-  claim queued.count(it => it.is_warned) == jobs_at_risk(db).size
+pub proof fn left_has_each_warning(db: State, left: [Cell]) {
+  require are_all_cells_left(db, left)
+  claim left.count(it => it.is_warned) == jobs_at_risk(db).size
 
-  filters_agree(queued, jobs_left(db), cell => cell.is_warned, key => is_at_risk(db, key.0, key.1))
+  filters_agree(left, jobs_left(db), cell => cell.is_warned, key => is_at_risk(db, key.0, key.1))
   risks_are_left(db, all_jobs(db))
 }
 
@@ -152,20 +153,20 @@ pub proof fn fill_the_front<T: Exact>(items: [T], passes: fn(T) -> Bool) {
   if items.size > 0 { fill_the_front(items[..items.size - 1], passes) }
 }
 
-pub proof fn risks_fill_the_front(db: State, queued: [Cell]) {
-  require are_all_cells_left(db, queued) and has_warned_cells_first(queued)
-  claim every i, it in queued { it.is_warned == (i < jobs_at_risk(db).size) }
+pub proof fn risks_fill_the_front(db: State, left: [Cell]) {
+  require are_all_cells_left(db, left) and has_warned_cells_first(left)
+  claim every i, it in left { it.is_warned == (i < jobs_at_risk(db).size) }
 
-  queue_has_each_warning(db, queued)
-  fill_the_front(queued, it => it.is_warned)
+  left_has_each_warning(db, left)
+  fill_the_front(left, it => it.is_warned)
 }
 
-pub proof fn sorting_loses_nothing(db: State, queued: [Cell], sorted: [Cell]) {
-  require is_permutation(sorted, queued)
-  claim if are_true_cells_left(db, queued) { are_true_cells_left(db, sorted) }
-  claim if are_all_cells_left(db, queued) { are_all_cells_left(db, sorted) }
+pub proof fn sorting_loses_nothing(db: State, cells: [Cell], sorted: [Cell]) {
+  require is_permutation(sorted, cells)
+  claim if are_true_cells_lacking_fix(db, cells) { are_true_cells_lacking_fix(db, sorted) }
+  claim if are_all_cells_left(db, cells) { are_all_cells_left(db, sorted) }
 
-  permutation_map(sorted, queued, key_of)
+  permutation_map(sorted, cells, key_of)
 }
 
 pub proof fn rows_have_each_warning(db: State, rows: [Row]) {
@@ -236,25 +237,25 @@ pub proof fn cell_shows_risk(db: State, row: Row) {
   prove every i, cell in row.cells { cell.is_warned == is_at_risk(db, row.number, ids[i]) }
 }
 
-pub proof fn is_in_the_queue(db: State, queued: [Cell], bug: Int, id: Text) {
-  require are_all_cells_left(db, queued)
+pub proof fn is_among_those_left(db: State, left: [Cell], bug: Int, id: Text) {
+  require are_all_cells_left(db, left)
   require db.has_bug(bug) and db.has_release(id) and is_left(db, bug, id)
-  claim any it in queued { key_of(it) == (bug, id) }
+  claim any it in left { key_of(it) == (bug, id) }
 
   is_among_all_jobs(db, bug, id)
   prove jobs_left(db).has((bug, id))
-  prove queued.map(key_of).has((bug, id))
+  prove left.map(key_of).has((bug, id))
 }
 
-pub proof fn release_counts_agree(db: State, queued: [Cell], id: Text) {
-  require are_all_cells_left(db, queued)
-  claim queued.count(it => it.release_id == id) == jobs_left(db).count(key => key.1 == id)
-  claim queued.count(it => it.release_id == id and it.is_warned)
+pub proof fn release_counts_agree(db: State, left: [Cell], id: Text) {
+  require are_all_cells_left(db, left)
+  claim left.count(it => it.release_id == id) == jobs_left(db).count(key => key.1 == id)
+  claim left.count(it => it.release_id == id and it.is_warned)
     == jobs_at_risk(db).count(key => key.1 == id)
 
-  spec keys = queued.map(key_of)
-  prove queued.count(it => it.release_id == id) == keys.count(key => key.1 == id)
-  prove queued.count(it => it.release_id == id and it.is_warned)
+  spec keys = left.map(key_of)
+  prove left.count(it => it.release_id == id) == keys.count(key => key.1 == id)
+  prove left.count(it => it.release_id == id and it.is_warned)
     == keys.count(key => key.1 == id and is_at_risk(db, key.0, key.1))
   risks_are_left(db, all_jobs(db))
   prove jobs_left(db).filter(key => is_at_risk(db, key.0, key.1)).count(key => key.1 == id)
