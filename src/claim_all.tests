@@ -2,43 +2,19 @@
 import tasks
 import server/scenarios { anonymous }
 import ./account { joined }
-import ./history
 import ./jobs { Haul, JobVersion }
 import ./main { play }
-import ./state { Deed }
-import ./team { Team, call_for }
+import ./team { Team, call_for, claims_by }
 import ./board
 
 with scenarios
 
-// Phones upgrade from A to B to C to D, and #1 affects all four.
-pub fn team_with_bug() -> Team {
-  team = Team()
-  team.allow("C", "D")
-  _ = team.file("Leak")
-  team
-}
-
-// Who has each of #1's jobs, or "" if nobody does.
-pub fn engineers(team: Team) -> List<Text> {
-  team.lead.send(Server.board.bug(1)).jobs.map(job => job.engineer else "")
-}
-
-// What has happened to #1 since it was filed, oldest first, with who did it.
-pub fn deeds(team: Team) -> List<(Text, Deed)> {
-  team.lead.send(Server.history.of_bug(1)).reversed()[1..].map(it => (it.author, it.deed))
-}
-
-pub fn claims_by(name: Str, releases: [Str]) -> List<(Text, Deed)> {
-  releases.map(release => (Text(name), Deed.moved(:pick_up, release, "")))
-}
-
 test "each job that's claimed with the rest has its own event, and moves on by itself" {
   play(() => {
-    team = team_with_bug()
+    team = Team.with_bug()
     expect team.ann.send(team.claiming_all(1))
       == Haul { claimed: ["A", "B", "C", "D"], not_yours: [] }
-    expect deeds(team) == claims_by("ann", ["A", "B", "C", "D"])
+    expect team.deeds(1) == claims_by("ann", ["A", "B", "C", "D"])
 
     team.make(team.ann, :mark_done, 1, "A")
     team.make(team.ann, :give_back, 1, "C")
@@ -48,12 +24,12 @@ test "each job that's claimed with the rest has its own event, and moves on by i
 
 test "a job that was already the caller's is in neither list, and nor is someone else's fix" {
   play(() => {
-    team = team_with_bug()
+    team = Team.with_bug()
     late = team.claiming_all(1)
     team.make(team.ann, :pick_up, 1, "B")
     team.fix(team.bo, 1, "C")
     expect team.ann.send(late) == Haul { claimed: ["A", "D"], not_yours: [] }
-    expect engineers(team) == ["ann", "ann", "bo", "ann"]
+    expect team.engineers(1) == ["ann", "ann", "bo", "ann"]
   })
 }
 
@@ -70,7 +46,7 @@ test "the releases are named in the order of their upgrades, and not of their na
 
 test "a job that has been shelved since is left out, and so is one that was shelved when shown" {
   play(() => {
-    team = team_with_bug()
+    team = Team.with_bug()
     team.set_support("B", :ended)
     late = team.claiming_all(1)
     team.set_support("B", :full)
@@ -82,7 +58,7 @@ test "a job that has been shelved since is left out, and so is one that was shel
 
 test "a made-up list claims no job twice, none of another bug, and none that isn't free" {
   play(() => {
-    team = team_with_bug()
+    team = Team.with_bug()
     other = team.file("Hang")
     team.make(team.bo, :pick_up, 1, "B")
     team.set_support("C", :ended)
@@ -92,18 +68,18 @@ test "a made-up list claims no job twice, none of another bug, and none that isn
       == Haul { claimed: [], not_yours: ["A", "B", "C", "D"] }
     expect team.lead.send(Server.jobs.pick_up_all(1, shown))
       == Haul { claimed: ["A"], not_yours: ["B", "C", "D"] }
-    expect deeds(team) == claims_by("bo", ["B"]) + claims_by("Team lead", ["A"])
+    expect team.deeds(1) == claims_by("bo", ["B"]) + claims_by("Team lead", ["A"])
     expect team.stages(other) == [:open, :open, :open, :open]
   })
 }
 
 test "a visitor and someone who's waiting can't claim all, and nobody can once the bug has gone" {
   play(() => {
-    team = team_with_bug()
+    team = Team.with_bug()
     claiming = team.claiming_all(1)
     expect anonymous().post_call(claiming).status() == 401
     expect joined("mal").post_call(claiming).status() == 403
-    expect engineers(team) == ["", "", "", ""] and deeds(team) == []
+    expect team.engineers(1) == ["", "", "", ""] and team.deeds(1) == []
 
     team.lead.send(team.deletion(1))
     expect team.ann.send(claiming) fails e
@@ -114,7 +90,7 @@ test "a visitor and someone who's waiting can't claim all, and nobody can once t
 test "of two who claim all and one who claims a single job, each has just what they're told" {
   set_time_limit(2m)
   play(() => {
-    team = team_with_bug()
+    team = Team.with_bug()
     (all, single) = (team.claiming_all(1), call_for(:pick_up, team.job(1, "B")))
     lead_turn = each(0..3)
     simulate(only: [], () => {
@@ -125,10 +101,10 @@ test "of two who claim all and one who claims a single job, each has just what t
       })
 
       (lead, ann, bo) = (got[lead_turn], got[(lead_turn + 1) % 3], got[(lead_turn + 2) % 3])
-      expect (lead + ann + bo).sorted() == ["A", "B", "C", "D"] and deeds(team).size == 4
+      expect (lead + ann + bo).sorted() == ["A", "B", "C", "D"] and team.deeds(1).size == 4
       expect ann.is_empty() or bo.is_empty()
       winner = if bo.is_empty() { "ann" } else { "bo" }
-      expect engineers(team)
+      expect team.engineers(1)
         == [winner, if lead.is_empty() { winner } else { "Team lead" }, winner, winner]
     })
   })
@@ -137,11 +113,11 @@ test "of two who claim all and one who claims a single job, each has just what t
 test "the claims are saved together and once, even if the server crashes or its disk fails" {
   set_time_limit(2m)
   play(() => {
-    team = team_with_bug()
+    team = Team.with_bug()
     (same_call, claiming) = (team.ann.with_header("idempotency-key", "k1"), team.claiming_all(1))
     _ = simulate(() => same_call.post_call(claiming))
-    expect deeds(team).size is 0 | 4
+    expect team.deeds(1).size is 0 | 4
     expect same_call.send(claiming) == Haul { claimed: ["A", "B", "C", "D"], not_yours: [] }
-    expect deeds(team) == claims_by("ann", ["A", "B", "C", "D"])
+    expect team.deeds(1) == claims_by("ann", ["A", "B", "C", "D"])
   })
 }

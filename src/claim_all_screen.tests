@@ -1,9 +1,9 @@
 // Scenes with the Claim all button.
 import test_tabs { BrowserTab, css }
 import server/scenarios { becomes_true, kill, start, wait }
-import ./claim_all { claims_by, deeds, engineers, team_with_bug }
 import ./main { play }
 import ./releases { add_release }
+import ./team { Team, claims_by }
 
 with scenarios, test_tabs
 
@@ -23,7 +23,7 @@ fn is_soon_told(tab: BrowserTab, message: Text) -> Bool {
 
 test "one press claims the whole bug, and the button is back once two jobs are free" {
   play(() => {
-    team = team_with_bug()
+    team = Team.with_bug()
     tab = team.ann.open_tab("/bugs/1")
     tab.click("Claim all 4")
     expect messages(tab) == ["You claimed #1 in A, B, C and D."] and buttons(tab) == []
@@ -34,12 +34,12 @@ test "one press claims the whole bug, and the button is back once two jobs are f
 
     kill()
     start([])
-    expect deeds(team) == claims_by("ann", ["A", "B", "C", "D"])
+    expect team.deeds(1) == claims_by("ann", ["A", "B", "C", "D"])
     tab.visit("/bugs/1")
     expect tab.texts(css("td .stage")) == List.filled(4, Text("Claimed by you"))
     tab.click("More for #1 in B")
     tab.click("Unclaim")
-    expect engineers(team) == ["ann", "", "ann", "ann"] and buttons(tab) == []
+    expect team.engineers(1) == ["ann", "", "ann", "ann"] and buttons(tab) == []
     tab.click("More for #1 in C")
     tab.click("Unclaim")
     expect buttons(tab) == ["Claim all 2"]
@@ -48,14 +48,14 @@ test "one press claims the whole bug, and the button is back once two jobs are f
 
 test "a press leaves fixes, rulings, warnings and other bugs as they are" {
   play(() => {
-    team = team_with_bug()
+    team = Team.with_bug()
     team.fix(team.ann, 1, "A")
     team.make(team.lead, :declare_unaffected, 1, "B")
     (other, settled) = (team.file("Hang"), [team.job(1, "A"), team.job(1, "B")])
     tab = team.bo.open_tab("/bugs/1")
     tab.click("Claim all 2")
     expect messages(tab) == ["You claimed #1 in C and D."]
-    expect engineers(team) == ["ann", "", "bo", "bo"]
+    expect team.engineers(1) == ["ann", "", "bo", "bo"]
     expect tab.texts(css("td .path")) == ["A → B → C", "A → B → C → D"]
     expect [team.job(1, "A"), team.job(1, "B")] == settled
     expect team.stages(other) == [:open, :open, :open, :open]
@@ -64,13 +64,13 @@ test "a press leaves fixes, rulings, warnings and other bugs as they are" {
 
 test "even the lead's press takes no job from anyone" {
   play(() => {
-    team = team_with_bug()
+    team = Team.with_bug()
     team.make(team.bo, :pick_up, 1, "C")
     tab = team.lead.open_tab("/bugs/1")
     tab.click("Claim all 3")
     expect messages(tab)
       == ["You claimed #1 in A, B and D. C still has the bug, and its job isn't yours."]
-    expect engineers(team) == ["Team lead", "Team lead", "bo", "Team lead"]
+    expect team.engineers(1) == ["Team lead", "Team lead", "bo", "Team lead"]
     team.make(team.bo, :mark_done, 1, "C")
     expect team.stages(1) == [:claimed, :claimed, :fixed, :claimed]
   })
@@ -78,7 +78,7 @@ test "even the lead's press takes no job from anyone" {
 
 test "a late press leaves out a job that was taken, and releases that came or went" {
   play(() => {
-    team = team_with_bug()
+    team = Team.with_bug()
     tab = team.ann.open_tab("/bugs/1")
     tab.set_network(:late_request(delay))
     tab.click("Claim all 4")
@@ -89,14 +89,14 @@ test "a late press leaves out a job that was taken, and releases that came or we
       tab,
       "You claimed #1 in A and D. B and E still have the bug, and their jobs aren't yours.",
     )
-    expect engineers(team) == ["ann", "bo", "ann", ""]
-    expect deeds(team) == claims_by("bo", ["B"]) + claims_by("ann", ["A", "D"])
+    expect team.engineers(1) == ["ann", "bo", "ann", ""]
+    expect team.deeds(1) == claims_by("bo", ["B"]) + claims_by("ann", ["A", "D"])
   })
 }
 
 test "a late press leaves out a job that has moved, even if it's free again" {
   play(() => {
-    team = team_with_bug()
+    team = Team.with_bug()
     tab = team.ann.open_tab("/bugs/1")
     tab.set_network(:late_request(delay))
     tab.click("Claim all 4")
@@ -106,17 +106,17 @@ test "a late press leaves out a job that has moved, even if it's free again" {
       tab,
       "You claimed #1 in A, B and C. D still has the bug, and its job isn't yours.",
     )
-    expect engineers(team) == ["ann", "ann", "ann", ""]
+    expect team.engineers(1) == ["ann", "ann", "ann", ""]
 
     tab.set_network(:ok)
     tab.click("Claim: #1 in D")
-    expect engineers(team) == ["ann", "ann", "ann", "ann"]
+    expect team.engineers(1) == ["ann", "ann", "ann", "ann"]
   })
 }
 
 test "of two who press, the second is told that they got none, and a double click counts once" {
   play(() => {
-    team = team_with_bug()
+    team = Team.with_bug()
     (ann, bo) = (team.ann.open_tab("/bugs/1"), team.bo.open_tab("/bugs/1"))
     bo.set_network(:late_request(delay))
     bo.click("Claim all 4")
@@ -126,13 +126,13 @@ test "of two who press, the second is told that they got none, and a double clic
       bo,
       "You claimed none of the jobs of #1. A, B, C and D still have the bug, and their jobs aren't yours.",
     )
-    expect deeds(team) == claims_by("ann", ["A", "B", "C", "D"])
+    expect team.deeds(1) == claims_by("ann", ["A", "B", "C", "D"])
   })
 }
 
 test "a press that arrives after its bug was deleted is told that there's no such bug" {
   play(() => {
-    team = team_with_bug()
+    team = Team.with_bug()
     tab = team.ann.open_tab("/bugs/1")
     tab.set_network(:late_request(delay))
     tab.click("Claim all 4")
@@ -145,7 +145,7 @@ test "a press that arrives after its bug was deleted is told that there's no suc
 
 test "the button doesn't count a shelved job, and the message says that it still has the bug" {
   play(() => {
-    team = team_with_bug()
+    team = Team.with_bug()
     for release in ["A", "D"] { team.set_support(release, :ended) }
     team.fix(team.bo, 1, "B")
     tab = team.ann.open_tab("/bugs/1")
@@ -162,7 +162,7 @@ test "the button doesn't count a shelved job, and the message says that it still
 
 test "a change that the screen has already shown doesn't stop the press" {
   play(() => {
-    team = team_with_bug()
+    team = Team.with_bug()
     tab = team.ann.open_tab("/bugs/1")
     team.fix(team.bo, 1, "A")
     expect becomes_true(15s, () => buttons(tab) == ["Claim all 3"])
@@ -173,19 +173,19 @@ test "a change that the screen has already shown doesn't stop the press" {
 
 test "the message names what the press got, whatever the network does" {
   play(() => {
-    team = team_with_bug()
+    team = Team.with_bug()
     tab = team.ann.open_tab("/bugs/1")
     tab.set_network(each(:lost_request(1), :lost_reply(1), :repeat(5s)))
     tab.click("Claim all 4")
     expect is_soon_told(tab, "You claimed #1 in A, B, C and D.")
     wait(45s)
-    expect deeds(team) == claims_by("ann", ["A", "B", "C", "D"])
+    expect team.deeds(1) == claims_by("ann", ["A", "B", "C", "D"])
   })
 }
 
 test "someone who leaves the screen before the answer comes still gets the message" {
   play(() => {
-    team = team_with_bug()
+    team = Team.with_bug()
     tab = team.ann.open_tab("/")
     tab.click(css(".fix-grid .bug-link"))
     tab.set_network(:late_request(delay))

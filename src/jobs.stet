@@ -1,4 +1,6 @@
 // Moving a job from one stage to another. access.stet says who may make each move.
+part claim_all, proofs/claim_all
+
 import calls { Seen }
 import fields
 import server/backend { Tx }
@@ -8,11 +10,11 @@ import ../share/work { Move, Stage }
 import ./access { Teammate }
 import ./history
 import ./move_rules {
-  are_made, are_names_of, claimable, is_claimable, is_missed, missed, is_allowed, is_freed, is_made,
-  is_undone, may_undo, names_each_copy, stays_missed,
+  are_made, are_names_of, claimable, is_allowed, is_claimable, is_freed, is_made, is_not_yours,
+  is_undone, may_undo, names_each_copy, not_yours_in, stays_not_yours,
 }
 import ./roles
-import ./screen_rules { picks_agree, stage_of }
+import ./screen_rules { is_true_job, is_true_offer, picks_agree, stage_of }
 import ./state { Job, State }
 import ./survey { Survey }
 import ./warnings { brings_bug_back }
@@ -35,117 +37,6 @@ export mutation pick_up(edit db: State, edit tx: Tx, seen: Seen<JobVersion>) {
   claim fails or is_made(old db, db, old tx, seen.value, :pick_up, "")
 
   make_move(edit db, edit tx, seen, :pick_up)
-}
-
-// The releases that a press of Claim all got, and those that still have the bug and whose job isn't
-// the caller's. Both are by name, in the order of the bug's screen.
-pub data Haul { claimed: List<Text>, not_yours: List<Text> }
-
-// Claims each shown job that a single Claim would get. This takes no Seen, since a job that has
-// changed is only left out, and doesn't stop the rest.
-export mutation pick_up_all(
-  edit db: State,
-  edit tx: Tx,
-  bug: Int,
-  shown: List<JobVersion>,
-) -> Haul {
-  spec free = claimable(old db, old tx, bug, shown)
-  claim succeeds == (roles.is_on_team(old tx.role) and (old db).has_bug(bug))
-  claim fails or are_made(old db, db, old tx, bug, free, :pick_up, "")
-  claim if succeeds { are_names_of(db, result.claimed, free) }
-  claim if succeeds {
-    are_names_of(db, result.not_yours, missed(db, old tx.user_id, bug))
-  }
-
-  // Nobody loses a job, a fix or a ruling, and no warning comes or goes.
-  claim if succeeds {
-    every key: (Int, Text) {
-      stage_of(old db, key.0, key.1) is :open or db.jobs.row(key) == (old db).jobs.row(key)
-    }
-  }
-
-  claim if succeeds {
-    every number: Int {
-      every path: UpgradePath {
-        brings_bug_back(db, number, path) == brings_bug_back(old db, number, path)
-      }
-    }
-  }
-
-  actor = access.actor(tx)
-  (taken, left_out) = divide_jobs(db, tx, bug, shown)
-  prove every id in taken {
-    (old db).has_release(id) and stage_of(old db, bug, id) is :open
-  }
-
-  for done, id in taken {
-    invariant are_made(old db, db, old tx, bug, taken[..done], :pick_up, "")
-    invariant db.has_recorded_changes(old db)
-
-    prove db.has_release(id)
-    save_move(edit db, edit tx, actor, (bug, id), :pick_up, "")
-  }
-
-  prove every id: Text {
-    is_missed(db, old tx.user_id, bug, id) == stays_missed(old db, old tx, bug, id, shown)
-      or not db.has_release(id)
-  }
-
-  prove missed(db, old tx.user_id, bug)
-    == (old db).release_ids().filter(id => stays_missed(old db, old tx, bug, id, shown))
-  haul = Haul { claimed: names_of(db, actor, taken), not_yours: names_of(db, actor, left_out) }
-  proof move_rules.order_is_free(db, haul.claimed, taken, free)
-  proof move_rules.order_is_free(db, haul.not_yours, left_out, missed(db, old tx.user_id, bug))
-  haul
-}
-
-// Of the releases that have the bug and aren't the caller's, those that they get, and the rest.
-fn divide_jobs(db: State, tx: Tx, bug: Int, shown: [JobVersion]) -> (List<Text>, List<Text>) {
-  spec rest = db.release_ids().filter(id => stays_missed(db, tx, bug, id, shown))
-  claim succeeds == (roles.is_on_team(tx.role) and db.has_bug(bug))
-  claim if succeeds { is_permutation(result.0, claimable(db, tx, bug, shown)) }
-  claim if succeeds { is_permutation(result.1, rest) }
-
-  jobs = Survey(db, access.actor(tx)).bug(bug).jobs
-  prove every job in jobs {
-    is_taken(job, shown) == is_claimable(db, tx, bug, job.version.release_id, shown)
-  }
-
-  prove every job in jobs {
-    is_left_out(job, shown) == stays_missed(db, tx, bug, job.version.release_id, shown)
-  }
-
-  proof picks_agree(
-    db,
-    jobs,
-    job => is_taken(job, shown),
-    id => is_claimable(db, tx, bug, id, shown),
-  )
-  proof picks_agree(
-    db,
-    jobs,
-    job => is_left_out(job, shown),
-    id => stays_missed(db, tx, bug, id, shown),
-  )
-  (
-    jobs.filter(job => is_taken(job, shown)).map(job => job.version.release_id),
-    jobs.filter(job => is_left_out(job, shown)).map(job => job.version.release_id),
-  )
-}
-
-fn is_taken(job: survey.Job, shown: [JobVersion]) -> Bool {
-  job.moves.has(:pick_up) and shown.has(job.version)
-}
-
-fn is_left_out(job: survey.Job, shown: [JobVersion]) -> Bool {
-  job.stage.lacks_fix() and not job.is_mine and not is_taken(job, shown)
-}
-
-fn names_of(db: State, viewer: Teammate, ids: [Text]) -> List<Text> {
-  proved require every id in ids { db.has_release(id) }
-  claim succeeds and are_names_of(db, result, ids)
-
-  ids.map(id => Text(access.release(db, viewer, id).details.name))
 }
 
 export mutation mark_done(edit db: State, edit tx: Tx, seen: Seen<JobVersion>, commit: Remark) {

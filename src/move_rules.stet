@@ -170,16 +170,16 @@ pub spec fn is_claimable(db: State, tx: Tx, bug: Int, id: Text, shown: [JobVersi
 }
 
 // The releases that still have the bug, and whose job isn't that person's.
-pub spec fn missed(db: State, user_id: Text, bug: Int) -> [Text] {
-  db.release_ids().filter(id => is_missed(db, user_id, bug, id))
+pub spec fn not_yours_in(db: State, user_id: Text, bug: Int) -> [Text] {
+  db.release_ids().filter(id => is_not_yours(db, user_id, bug, id))
 }
 
-pub spec fn is_missed(db: State, user_id: Text, bug: Int, id: Text) -> Bool {
+pub spec fn is_not_yours(db: State, user_id: Text, bug: Int, id: Text) -> Bool {
   stage_of(db, bug, id) is :open | :claimed and db.jobs.row((bug, id))?.engineer_id != user_id
 }
 
-pub spec fn stays_missed(db: State, tx: Tx, bug: Int, id: Text, shown: [JobVersion]) -> Bool {
-  is_missed(db, tx.user_id, bug, id) and not is_claimable(db, tx, bug, id, shown)
+pub spec fn stays_not_yours(db: State, tx: Tx, bug: Int, id: Text, shown: [JobVersion]) -> Bool {
+  is_not_yours(db, tx.user_id, bug, id) and not is_claimable(db, tx, bug, id, shown)
 }
 
 // The names are those of just these releases, in any order.
@@ -191,9 +191,4 @@ pub spec fn are_names_of(db: State, names: [Text], ids: [Text]) -> Bool {
     and every name in names {
       any id in ids { is_called(db, id, name) }
     }
-}
-
-pub proof fn order_is_free(db: State, names: [Text], ids: [Text], reordered: [Text]) {
-  require are_names_of(db, names, ids) and is_permutation(ids, reordered)
-  claim are_names_of(db, names, reordered)
 }

@@ -5,6 +5,7 @@ import ../share/work { Move, Severity, Stage, Support }
 import ./account { signed_in }
 import ./board
 import ./bugs { BugDetails }
+import ./history { Deed }
 import ./jobs { Haul }
 import ./people { invited }
 import ./releases { ReleaseDetails, add_release }
@@ -40,6 +41,14 @@ pub fn Team.chain() -> Team {
 pub fn Team.with_fix() -> Team {
   team = Team.chain()
   team.fix(team.ann, team.file("Leak"), "A")
+  team
+}
+
+// Phones upgrade from A to B to C to D, and #1 affects all four.
+pub fn Team.with_bug() -> Team {
+  team = Team()
+  team.allow("C", "D")
+  _ = team.file("Leak")
   team
 }
 
@@ -99,6 +108,20 @@ pub fn Team.deletion(self, bug: Int) -> ExportCall<()> {
 
 pub fn Team.stages(self, bug: Int) -> List<Stage> {
   @lead.send(Server.board.bug(bug)).jobs.map(job => job.stage)
+}
+
+// Who has each of the bug's jobs, or "" if nobody does.
+pub fn Team.engineers(self, bug: Int) -> List<Text> {
+  @lead.send(Server.board.bug(bug)).jobs.map(job => job.engineer else "")
+}
+
+// What has happened to the bug since it was filed, oldest first, with who did it.
+pub fn Team.deeds(self, bug: Int) -> List<(Text, Deed)> {
+  @lead.send(Server.history.of_bug(bug)).reversed()[1..].map(it => (it.author, it.deed))
+}
+
+pub fn claims_by(name: Str, releases: [Str]) -> List<(Text, Deed)> {
+  releases.map(release => (Text(name), Deed.moved(:pick_up, release, "")))
 }
 
 pub fn Team.job(self, bug: Int, release: Str) -> board.Job {
