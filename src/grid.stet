@@ -8,9 +8,10 @@ import ./access
 import ./queue { QueuedJob }
 import ./roles
 import ./screen_rules {
-  are_true_jobs_lacking_fix, bugs_at_risk, cells_in, has_warned_bugs_first, has_warned_cell,
-  has_warned_rows_first, has_warning, is_all_clear, is_called, is_whole_bug, is_whole_row,
-  jobs_at_risk, all_jobs, is_at_risk, is_shelved, jobs_left, jobs_shelved, stage_of, support_of,
+  all_jobs, are_all_cells_left, are_all_rows, are_true_jobs_lacking_fix, bugs_at_risk, cells_in,
+  has_warned_bugs_first, has_warned_cell, has_warned_rows_first, has_warning, is_all_clear,
+  is_at_risk, is_called, is_shelved, is_whole_bug, is_whole_row, jobs_at_risk, jobs_left,
+  jobs_shelved, stage_of, support_of,
 }
 import ./search { Filter, has_page, is_short, is_unfiltered }
 import ./state { State }
@@ -47,38 +48,129 @@ export query overview(user: User, db: State, query: Query) -> Overview {
 
   work = Survey(db, access.viewer(user))
   search.check_is_short(query)
-  all = work.rows()
-  proof screen_rules.rows_have_each_warning(db, all)
-  proof screen_rules.all_clear_means_no_risk(db)
-  left = queue.left_by_urgency(all)
-  proof screen_rules.left_has_each_warning(db, left)
-  cards = queue.in_full(work, first_cells(left))
-  prove are_first_jobs(db, cards)
-  figures = totals(all)
-  proof totals_are_true(db, all, figures)
+  rows = work.rows()
+  left = queue.left_by_urgency(rows)
+  Overview {
+    totals: totals(work, rows),
+    first_jobs: first_jobs(work, left),
+    columns: columns(work, left),
+    bugs: page_of_bugs(work, rows, query),
+  }
+}
 
-  columns = work.releases.map((id, release) => Column {
+// ## The figures
+
+fn totals(work: Survey, rows: [Row]) -> Totals {
+  spec db = work.finder.db
+  proved require are_all_rows(db, rows)
+  claim result.warned == jobs_at_risk(db).size and (result.warned == 0) == is_all_clear(db)
+  claim are_true_totals(db, result)
+
+  proof counts_are_true(db, rows)
+  fixed = count_cells(rows, cell => cell.stage is :fixed)
+  Totals {
+    warned: count_cells(rows, cell => cell.is_warned),
+    unclaimed: count_cells(rows, cell => cell.stage is :open and not cell.is_shelved),
+    mine: count_cells(rows, cell => cell.stage is :claimed and cell.is_mine),
+    fixed,
+    affected: fixed + count_cells(rows, cell => cell.is_left()),
+    shelved: count_cells(rows, cell => cell.is_shelved),
+  }
+}
+
+fn count_cells(rows: [Row], counts: fn(Cell) -> Bool) -> Int {
+  claim result == cells_in(rows).count(counts)
+
+  rows.sum(row => row.cells.count(counts))
+}
+
+// ## The cards
+
+fn first_jobs(work: Survey, left: [Cell]) -> List<QueuedJob> {
+  spec db = work.finder.db
+  proved require are_all_cells_left(db, left)
+  claim succeeds and are_first_jobs(db, result)
+
+  proof screen_rules.left_has_each_warning(db, left)
+  queue.in_full(work, first_cells(left))
+}
+
+// Each warned bug gets a card before any gets a second, and they stay in the order that they came
+// in. That has each bug's cells together.
+fn first_cells(take cells: List<Cell>) -> List<Cell> {
+  claim result.size == min(3, (old cells).count(cell => cell.is_warned))
+  claim every cell in result { (old cells).has(cell) and cell.is_warned }
+
+  cells.retain(cell => cell.is_warned)
+  var places = List.filled_by(cells.size, i => i)
+  places.sort_by(i => i > 0 and cells[i - 1].bug == cells[i].bug)
+  places.truncate(max_first_jobs)
+  places.sorted().map(i => cells[i])
+}
+
+// ## The columns and rows
+
+fn columns(work: Survey, left: [Cell]) -> List<Column> {
+  spec db = work.finder.db
+  proved require are_all_cells_left(db, left)
+  claim are_all_columns(db, result)
+
+  proof dormant_has_none_left(db, left)
+  work.releases.map((id, release) => Column {
     id,
     name: release.details.name,
     is_dormant: release.support is :ended and not left.any(cell => cell.release_id == id),
   })
+}
 
-  prove columns.map(it => it.id) == work.releases.keys()
-  prove every column in columns { column.is_dormant == is_dormant(db, column.id) } by {
-    dormant_has_none_left(db, left, column.id)
+fn page_of_bugs(work: Survey, take rows: List<Row>, query: Query) -> ServerPage<Bug> {
+  spec db = work.finder.db
+  proved require are_all_rows(db, rows)
+  claim succeeds and is_grid_page(db, query, result)
+
+  found = matching(rows, query)
+  proof if is_unfiltered(query) { screen_rules.warned_rows_fill_the_front(db, old rows, found) }
+  page = search.page_of(found, query)
+  ServerPage { rows: in_full(work, page.rows), total: page.total, query: page.query }
+}
+
+fn matching(take rows: List<Row>, query: Query) -> List<Row> {
+  claim has_warned_rows_first(result) and every row in result { (old rows).has(row) }
+  claim if is_unfiltered(query) { is_permutation(result, old rows) }
+
+  var found = search.bugs(rows, query)
+  wanted = Filter(query, "progress")
+  found.retain(row => wanted.passes(progress(row).name))
+  found.sort_by(row => (Int(progress(row)), Int(row.severity), row.number))
+  found
+}
+
+fn progress(row: Row) -> Progress {
+  if row.cells.any(cell => cell.is_warned) { return :warned }
+  if row.cells.any(cell => cell.is_left()) { :under_way } else { :finished }
+}
+
+// The bugs that those rows stand for.
+fn in_full(work: Survey, rows: [Row]) -> List<Bug> {
+  spec db = work.finder.db
+  proved require every row in rows { is_whole_row(db, row) }
+  claim succeeds and result.size == rows.size
+  claim if succeeds {
+    every i, bug in result {
+      is_whole_bug(db, bug) and has_warning(bug) == has_warned_cell(rows[i])
+    }
   }
 
-  prove are_all_columns(db, columns)
+  bugs = rows.map(row => work.bug(row.number))
+  prove every i, bug in bugs { has_warning(bug) == has_warned_cell(rows[i]) } by {
+    screen_rules.warning_shows_risk(db, bug)
+    screen_rules.cell_shows_risk(db, rows[i])
+  }
 
-  spec unsorted = all
-  found = matching(all, query)
-  proof if is_unfiltered(query) { screen_rules.warned_rows_fill_the_front(db, unsorted, found) }
-  prove every row in found { is_whole_row(db, row) }
-  page = search.page_of(found, query)
-  bugs = ServerPage { rows: in_full(work, page.rows), total: page.total, query: page.query }
-  prove is_grid_page(db, query, bugs)
-  Overview { totals: figures, first_jobs: cards, columns, bugs }
+  bugs
 }
+
+// ## What the claims mean
 
 // Only a saved fix counts as done, and a shelved job is only counted as shelved.
 spec fn are_true_totals(db: State, totals: Totals) -> Bool {
@@ -119,74 +211,4 @@ spec fn is_grid_page(db: State, query: Query, page: ServerPage<Bug>) -> Bool {
           has_warning(bug) == (query.offset() + i < bugs_at_risk(db).size)
         }
     }
-}
-
-// Each warned bug gets a card before any gets a second, and they stay in the order that they came
-// in. That has each bug's cells together.
-fn first_cells(take cells: List<Cell>) -> List<Cell> {
-  claim result.size == min(3, (old cells).count(cell => cell.is_warned))
-  claim every cell in result { (old cells).has(cell) and cell.is_warned }
-
-  cells.retain(cell => cell.is_warned)
-  var places = List.filled_by(cells.size, i => i)
-  places.sort_by(i => i > 0 and cells[i - 1].bug == cells[i].bug)
-  places.truncate(max_first_jobs)
-  places.sorted().map(i => cells[i])
-}
-
-fn totals(rows: [Row]) -> Totals {
-  claim result.warned == cells_in(rows).count(cell => cell.is_warned)
-  claim are_totals_of(cells_in(rows), result)
-
-  fixed = count_cells(rows, cell => cell.stage is :fixed)
-  Totals {
-    warned: count_cells(rows, cell => cell.is_warned),
-    unclaimed: count_cells(rows, cell => cell.stage is :open and not cell.is_shelved),
-    mine: count_cells(rows, cell => cell.stage is :claimed and cell.is_mine),
-    fixed,
-    affected: fixed + count_cells(rows, cell => cell.is_left()),
-    shelved: count_cells(rows, cell => cell.is_shelved),
-  }
-}
-
-fn count_cells(rows: [Row], counts: fn(Cell) -> Bool) -> Int {
-  claim result == cells_in(rows).count(counts)
-
-  rows.sum(row => row.cells.count(counts))
-}
-
-fn matching(take rows: List<Row>, query: Query) -> List<Row> {
-  claim has_warned_rows_first(result) and every row in result { (old rows).has(row) }
-  claim if is_unfiltered(query) { is_permutation(result, old rows) }
-
-  var found = search.bugs(rows, query)
-  wanted = Filter(query, "progress")
-  found.retain(row => wanted.passes(progress(row).name))
-  found.sort_by(row => (Int(progress(row)), Int(row.severity), row.number))
-  found
-}
-
-fn progress(row: Row) -> Progress {
-  if row.cells.any(cell => cell.is_warned) { return :warned }
-  if row.cells.any(cell => cell.is_left()) { :under_way } else { :finished }
-}
-
-// The bugs that those rows stand for.
-fn in_full(work: Survey, rows: [Row]) -> List<Bug> {
-  spec db = work.finder.db
-  proved require every row in rows { is_whole_row(db, row) }
-  claim succeeds and result.size == rows.size
-  claim if succeeds {
-    every i, bug in result {
-      is_whole_bug(db, bug) and has_warning(bug) == has_warned_cell(rows[i])
-    }
-  }
-
-  bugs = rows.map(row => work.bug(row.number))
-  prove every i, bug in bugs { has_warning(bug) == has_warned_cell(rows[i]) } by {
-    screen_rules.warning_shows_risk(db, bug)
-    screen_rules.cell_shows_risk(db, rows[i])
-  }
-
-  bugs
 }
