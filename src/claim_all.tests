@@ -5,7 +5,6 @@ import ./account { joined }
 import ./jobs { Haul, JobVersion }
 import ./main { play }
 import ./team { Team, call_for, claims_by }
-import ./board
 
 with scenarios
 

@@ -1,13 +1,13 @@
 // The lead's dialogs for filing a bug, editing it and deleting it.
-import calls { Seen }
 import editing { Draft }
 import icons { Icon }
 import router
 import widgets/dialog
 import ../../share/work { Severity }
 import ../../src/board { Bug }
-import ../../src/bugs { BugDetails }
+import ../../src/bugs { BugDetails, Deletion }
 import ../../src/grid { Column }
+import ./asking { ask_and_save }
 import ./form_dialog { FormDialog }
 import ./layout { Field }
 
@@ -67,29 +67,13 @@ pub view BugButtons(bug: Bug) {
   action delete() {
     skip if running
 
-    var preface = ""
-    loop {
-      question = await Server.bugs.deletion(bug.number)
-      events = question.events.with_noun("event", "events")
-      is_sure = await dialog.confirm(
-        "Delete bug #{bug.number}?",
-        detail: preface
-          + "“{question.details.title}” has {events} in its history, which goes with it, "
-          + "as do its jobs and warnings. This can't be undone.",
-        accept: "Delete bug",
-        is_destructive: true,
-      )
-      if not is_sure { return }
-
-      // allow(unchecked-edit): The question is never refreshed while it's up.
-      await Server.bugs.remove(Seen.of(question)) catch e {
-        if e.code != "changed_elsewhere" { fail e }
-        preface = "Nothing was deleted, since the bug's history grew while you were being asked. "
-        continue
-      }
-
-      return router.replace("/")
-    }
+    is_deleted = await ask_and_save(
+      () => await Server.bugs.deletion(bug.number),
+      confirm_deletion,
+      seen => await Server.bugs.remove(seen),
+      "Nothing was deleted, since the bug's history grew while you were being asked.",
+    )
+    if is_deleted { router.replace("/") }
   }
 
   <div class="row">
@@ -97,6 +81,18 @@ pub view BugButtons(bug: Bug) {
     <button class="ghost" on.click={delete()}>"Delete"</button>
   </div>
   if @is_editing { <BugEditor bug={bug} on.close={@is_editing = false}/> }
+}
+
+fn confirm_deletion(question: Deletion, preface: Str) -> Bool {
+  events = question.events.with_noun("event", "events")
+  await dialog.confirm(
+    "Delete bug #{question.bug}?",
+    detail: preface
+      + "“{question.details.title}” has {events} in its history, which goes with it, "
+      + "as do its jobs and warnings. This can't be undone.",
+    accept: "Delete bug",
+    is_destructive: true,
+  )
 }
 
 view BugEditor(bug: Bug, on.close) {

@@ -1,11 +1,11 @@
 // A release's support, and the lead's dialog for changing it.
-import calls { Seen }
 import locale
 import widgets/dialog
 import ../../share/work { Support }
 import ../../src/jobs { Reason }
 import ../../src/releases { Release }
-import ../../src/support { Figures, Standing }
+import ../../src/support { Figures, Question, Standing }
+import ./asking { ask_and_save }
 import ./form_dialog { FormDialog }
 import ./layout { Field }
 
@@ -22,34 +22,28 @@ pub view SupportFacts(standing: Standing) {
 }
 
 pub view SupportDialog(release: Release, current: Support, on.close) {
+  fn confirm_change(question: Question, preface: Str) -> Bool {
+    await dialog.confirm(
+      "Change {release.details.name} from {question.from.label} to {question.to.label}?",
+      detail: preface + consequences(question.figures),
+      accept: "Change support",
+      decline: "Go back",
+    )
+  }
+
   // Returns false if the lead declines, which leaves what they've entered in the form.
-  fn ask_and_save(support: Support, reason: Reason) -> Bool {
-    var preface = ""
-    loop {
-      question = await Server.support.question(release.id, support)
-      is_sure = await dialog.confirm(
-        "Change {release.details.name} from {question.from.label} to {question.to.label}?",
-        detail: preface + consequences(question.figures),
-        accept: "Change support",
-        decline: "Go back",
-      )
-      if not is_sure { return false }
-
-      // allow(unchecked-edit): The question is never refreshed while it's up.
-      await Server.support.confirm(Seen.of(question), reason) catch e {
-        if e.code != "changed_elsewhere" { fail e }
-        preface =
-          "Nothing was saved, since the support or a figure changed while you were being asked. "
-        continue
-      }
-
-      return true
-    }
+  fn change(support: Support, reason: Reason) -> Bool {
+    await ask_and_save(
+      () => await Server.support.question(release.id, support),
+      confirm_change,
+      seen => await Server.support.confirm(seen, reason),
+      "Nothing was saved, since the support or a figure changed while you were being asked.",
+    )
   }
 
   <FormDialog aria-label="Support" on.close={on.close()}>
     // allow(unchecked-edit): The question names the support that would be replaced.
-    <form on.submit={if await ask_and_save(form) { await on.close() }}>
+    <form on.submit={if await change(form) { await on.close() }}>
       <h2>"Support for {release.details.name}"</h2>
       <div>
         <label>

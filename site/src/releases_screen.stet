@@ -1,5 +1,4 @@
 // The releases that the team maintains. Only a lead gets the controls that change them.
-import calls { Seen }
 import icons { Icon }
 import widgets/dialog
 import widgets/menus
@@ -9,6 +8,7 @@ import ../../src/hazards
 import ../../src/releases { Release }
 import ../../src/removals { Question }
 import ../../src/support { Standing }
+import ./asking { ask_and_save }
 import ./hazard_report { HazardList, HazardMap }
 import ./layout { Shell }
 import ./release_forms { NewReleaseDialog, ReleaseEditor }
@@ -88,26 +88,12 @@ view ReleaseMenu(release: Release, support: Support) {
   action remove() {
     skip if running
 
-    var preface = ""
-    loop {
-      question = await Server.removals.question(release.id)
-      is_sure = await dialog.confirm(
-        "Remove {question.release.details.name}?",
-        detail: preface + consequences(question),
-        accept: "Remove release",
-        is_destructive: true,
-      )
-      if not is_sure { return }
-
-      // allow(unchecked-edit): The question is never refreshed while it's up.
-      await Server.removals.confirm(Seen.of(question)) catch e {
-        if e.code != "changed_elsewhere" { fail e }
-        preface = "Nothing was removed, since the work changed while you were being asked. "
-        continue
-      }
-
-      return
-    }
+    _ = await ask_and_save(
+      () => await Server.removals.question(release.id),
+      confirm_removal,
+      seen => await Server.removals.confirm(seen),
+      "Nothing was removed, since the work changed while you were being asked.",
+    )
   }
 
   <menus.Menu class="ghost icon small end" aria-label="Change {release.details.name}">
@@ -122,6 +108,15 @@ view ReleaseMenu(release: Release, support: Support) {
   if @is_changing_support {
     <SupportDialog release={release} current={support} on.close={@is_changing_support = false}/>
   }
+}
+
+fn confirm_removal(question: Question, preface: Str) -> Bool {
+  await dialog.confirm(
+    "Remove {question.release.details.name}?",
+    detail: preface + consequences(question),
+    accept: "Remove release",
+    is_destructive: true,
+  )
 }
 
 fn consequences(question: Question) -> Text {
