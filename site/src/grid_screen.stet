@@ -1,6 +1,5 @@
 // The first screen: how the work stands, what to do first, and the grid.
 import icons { Icon }
-import extra/data_table { Query }
 import ../../src/account
 import ../../src/grid { Totals }
 import ../../src/queue { QueuedJob }
@@ -10,23 +9,18 @@ import ./hazard_report { AllClear }
 import ./job_actions { JobActions, keeping, list_key }
 import ./job_parts { BugLink, SeverityBadge, ShortestWarning, StageBadge }
 import ./layout { Shell }
+import ./table_query { unsorted_query }
 
 view GridScreen(
   edit search: Text = "",
   edit filter: Text = "",
-  edit sort: Text = "",
+  edit sort: Text = "",  // Nothing reads it, but this lets the table clear it from the address.
   edit page: Int = 1,
   edit page_size: Int = 25,
 ) at "/" in Shell {
   live me = await Server.account.me()
-  live overview = await Server.grid.overview(Query {
-    search: @search,
-    filter: @filter,
-    page: @page,
-    page_size: @page_size,
-  })
-
-  live query = Query { search: @search, filter: @filter, page: @page, page_size: @page_size }
+  live overview = await Server.grid.overview(unsorted_query(@search, @filter, @page, @page_size))
+  live query = unsorted_query(@search, @filter, @page, @page_size)
   var is_filing = false
 
   <title>"Fix grid"</title>

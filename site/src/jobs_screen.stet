@@ -1,11 +1,11 @@
-// Every job that's left to do, most urgent first. The order can't be changed, so that a warning is
-// never sorted out of sight.
-import extra/data_table { DataTable, FilterOption, Query }
+// Every job that's left to do, most urgent first, and on request those that are shelved.
+import extra/data_table { DataTable, FilterOption }
 import ../../src/queue { QueuedJob }
 import ../../src/releases
 import ./job_actions { JobActions, keeping, list_key }
 import ./job_parts { BugLink, severity_options, SeverityBadge, ShortestWarning, StageBadge }
 import ./layout { Shell }
+import ./table_query { unsorted_query }
 
 const holder_options: List<FilterOption> = [
   FilterOption { value: "me", label: "Claimed by you" },
@@ -17,20 +17,14 @@ const holder_options: List<FilterOption> = [
 view JobsScreen(
   edit search: Text = "",
   edit filter: Text = "",
-  edit sort: Text = "",
+  edit sort: Text = "",  // Nothing reads it, but this lets the table clear it from the address.
   edit page: Int = 1,
   edit page_size: Int = 25,
 ) at "/jobs" in Shell {
   live all = await Server.releases.list()
-  live found = await Server.queue.page(Query {
-    search: @search,
-    filter: @filter,
-    page: @page,
-    page_size: @page_size,
-  })
-
+  live found = await Server.queue.page(unsorted_query(@search, @filter, @page, @page_size))
   live rows = keeping(@found.rows)
-  live query = Query { search: @search, filter: @filter, page: @page, page_size: @page_size }
+  live query = unsorted_query(@search, @filter, @page, @page_size)
   live columns = columns_with(@all.map(it => FilterOption { value: it.id, label: it.details.name }))
   live table = data_table.table(
     @rows.jobs,
