@@ -2,21 +2,14 @@
 import calls
 import server/backend { Password, Session, User }
 import ../share/joining { anyone_may_join }
-import ../share/looks { can_be_seen }
 import ./account_mail
 import ./roles
 import ./state { database, State }
+import ./texts
 
 pub type UserName = state.UserName
 
 pub fn name_of(db: State, user_id: Str) -> UserName { db.names.get(user_id) else "Someone" }
-
-// This isn't part of the name's type, since whatever is already saved has to load.
-pub fn check_name(name: Str) {
-  if not can_be_seen(name) {
-    fail calls.invalid("Enter a name that can be seen.", field: "name")
-  }
-}
 
 pub data Me { name: UserName, is_lead: Bool }
 
@@ -38,7 +31,7 @@ export mutation join(
   safe to repeat
 
   if not anyone_may_join { fail calls.forbidden("You need an invitation to join.") }
-  check_name(name)
+  texts.check_name(name)
   account_mail.check_can_send()
   backend.sign_up_with_code(edit session, email, password, code, database, (draft, user) => {
     draft.state.names.insert(user.id, name)

@@ -1,12 +1,12 @@
 // Filing, editing and removing bugs, which only a lead does.
 import calls { Edit, Seen }
 import server/backend { Tx, User }
-import ../share/looks { can_be_seen }
 import ./access { Teammate }
 import ./history
 import ./roles
 import ./screen_rules { stage_of }
 import ./state { Job, State }
+import ./texts
 
 pub type BugDetails = state.BugDetails
 
@@ -26,7 +26,7 @@ export mutation add(
   }
 
   lead = access.lead(tx, "file a bug")
-  check_title(details.title)
+  texts.check_title(details.title)
   releases = access.releases(db, lead)
   if releases.all((id, _) => unaffected.has(id)) {
     fail calls.invalid("Choose at least one release that the bug affects.")
@@ -57,17 +57,10 @@ export mutation update(
   details = change.over(saved.details)
 
   // A title that an earlier version accepted may be kept.
-  if details.title != saved.details.title { check_title(details.title) }
+  if details.title != saved.details.title { texts.check_title(details.title) }
   if details != saved.details { history.record(edit db, edit tx, bug, :edited) }
   db.bugs.put(bug, access.for_team(state.Bug { ..saved, details }))
   details
-}
-
-// This isn't part of the title's type, since whatever is already saved has to load.
-fn check_title(title: Str) {
-  if not can_be_seen(title) {
-    fail calls.invalid("Enter a title that can be seen.", field: "title")
-  }
 }
 
 // What the lead is asked before a bug is deleted. A history is only added to, so its size tells

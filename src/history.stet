@@ -1,13 +1,12 @@
 // What has happened to each bug, and the notes that people have written about it.
 import server/backend { Tx, User }
-import ../share/looks { can_be_seen }
 import ./access
 import ./account
 import ./roles
 import ./state { Event, State }
+import ./texts { Note }
 
 pub type Deed = state.Deed
-pub type Note = state.LongText where can_be_seen(it), "Write something first."
 
 pub data Entry { key id: Text, author: Text, at: Moment, deed: Deed }
 

@@ -4,7 +4,6 @@ part claim_all, proofs/claim_all
 import calls { Seen }
 import fields
 import server/backend { Tx }
-import ../share/looks { can_be_seen }
 import ../share/upgrade_paths { UpgradePath }
 import ../share/work { Move, Stage }
 import ./access { Teammate }
@@ -17,11 +16,10 @@ import ./roles
 import ./screen_rules { is_true_job, is_true_offer, picks_agree, stage_of }
 import ./state { Job, State }
 import ./survey { Survey }
+import ./texts { Reason }
 import ./warnings { brings_bug_back }
 
 pub type Remark = state.Remark
-
-pub type Reason = Remark where can_be_seen(it), "Say why, for whoever looks at this next."
 
 // A job as someone saw it. With the revision, a press that arrives late can't undo newer work, even
 // if the job is back in the same stage.

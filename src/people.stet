@@ -8,13 +8,13 @@ import fields
 import server/backend { After, Staff, Tx }
 import server/members
 import server/password_reset
-import ./account
 import ./account { UserName }
 import ./account_mail
 import ./jobs
 import ./roles
 import ./roles { Role }
 import ./state { database, State }
+import ./texts
 
 // If the role went to whoever joined first, a stranger could take over a new server. If no lead
 // can sign in, a new ADMIN_EMAIL adds another, who can then disable the old ones.
@@ -65,7 +65,7 @@ export mutation invite(
   email: Text,
   role: Role,
 ) -> After<Invitation, ()> {
-  account.check_name(name)
+  texts.check_name(name)
   account_mail.check_can_send()
   After(Invitation { shown, name, email, role })
 }
@@ -134,7 +134,7 @@ export mutation rename(
 ) -> Naming {
   if tx.members.get(id) is none { fail calls.not_found() }
   naming = change.over(Naming { name: account.name_of(db, id) })
-  account.check_name(naming.name)
+  texts.check_name(naming.name)
   db.names.put(id, naming.name)
   naming
 }

@@ -2,13 +2,14 @@
 import calls { Edit }
 import graph
 import server/backend { Tx, User }
-import ../share/looks { appearance, can_be_seen }
+import ../share/looks { appearance }
 import ./access { Teammate }
 import ./history
 import ./move_rules { is_copy }
 import ./roles
 import ./screen_rules { stage_of }
 import ./state { Ancestor, Job, State, is_direct_copy }
+import ./texts
 
 pub type ReleaseDetails = state.ReleaseDetails
 
@@ -68,7 +69,8 @@ export mutation add(
 
   lead = access.lead(tx, "add a release")
   id = tx.new_id()
-  check_name(db, lead, id, details.name)
+  texts.check_name(details.name)
+  check_name_is_free(db, lead, id, details.name)
   ancestors = if branched_from is some(parent_id) { lineage(db, lead, parent_id) } else { [] }
   db.releases.insert(id, state.Release { details, branched_from, ancestors })
   if branched_from is some(parent_id) { inherit(edit db, edit tx, lead, id, parent_id) }
@@ -134,21 +136,21 @@ export mutation update(
   details = change.over(saved.details)
 
   // A name that an earlier version accepted may be kept.
-  if details.name != saved.details.name { check_name(db, lead, id, details.name) }
+  if details.name != saved.details.name {
+    texts.check_name(details.name)
+    check_name_is_free(db, lead, id, details.name)
+  }
+
   db.releases.put(id, state.Release { ..saved, details })
   details
 }
 
 // A warning names its releases, so two that looked alike would make it useless.
-fn check_name(db: State, lead: Teammate, id: Str, name: Str) {
+fn check_name_is_free(db: State, lead: Teammate, id: Str, name: Str) {
   claim if succeeds {
     every other_id, other in db.releases.all().to_map() {
       other_id == id or other.details.name != name
     }
-  }
-
-  if not can_be_seen(name) {
-    fail calls.invalid("Enter a name that can be seen.", field: "name")
   }
 
   seen = appearance(name)

@@ -34,78 +34,6 @@ test "the lead adds, renames and removes a release" with test_tabs {
   })
 }
 
-test "two releases can't have names that look alike" {
-  play(() => {
-    lead = signed_in("lead")
-    (_, second) = (add_release(lead, "OS 14"), add_release(lead, "OS 15"))
-    expect add_release(lead, " os 14") fails e
-      and e.message == "There's already a release called OS 14."
-    renaming = Edit.of(ReleaseDetails { name: "OS 15" }, ReleaseDetails { name: "OS 14" })
-    expect lead.send(Server.releases.update(second, renaming)) fails e and e.kind is :invalid
-  })
-}
-
-test "a second space doesn't make a new name, since a page draws it as one" {
-  play(() => {
-    lead = signed_in("lead")
-    _ = add_release(lead, "OS 14")
-    expect add_release(lead, "OS  14") fails e
-      and e.message == "There's already a release called OS 14."
-  })
-}
-
-// What a paste can bring along. A page draws any run of the first as one space, and none of the
-// rest.
-const spaces: List<Text> = [
-  " ",
-  "  ",
-  "\t",
-  "\n",
-  "\u{a0}",
-  "\u{2009}",
-  "\u{202f}",
-  " \u{200b} ",
-  "\u{2800}",
-  " \u{2800}",
-]
-
-const unseen: List<Text> = [
-  "",
-  "\u{200b}",
-  "\u{200e}",
-  "\u{ad}",
-  "\u{2060}",
-  "\u{feff}",
-  "\u{fe0f}",
-  "\u{200d}",
-  "\u{fffc}",
-  "\u{1}",
-]
-
-type Pick = Int where 0 <= it < 10
-
-test "no release is added or renamed to look like another, or like nothing" (
-  gaps: [Pick; 3],
-  marks: [Pick; 3],
-  is_lower: Bool,
-) {
-  set_time_limit(2m)
-  (space, mark) = (gaps.map(i => spaces[i][..]), marks.map(i => unseen[i][..]))
-  play(() => {
-    lead = signed_in("lead")
-    (_, other) = (add_release(lead, "OS 14"), add_release(lead, "Other"))
-    letters = if is_lower { "o{mark[0]}s" } else { "O{mark[0]}S" }
-    start = "{space[0]}{letters}{space[1]}{mark[1]}1"
-    for name in ["{start}4{mark[2]}{space[2]}", "{mark[0]}\u{200b}{space[0]}"] {
-      renaming = Edit.of(ReleaseDetails { name: "Other" }, ReleaseDetails { name })
-      expect add_release(lead, name) fails e and e.kind is :invalid
-      expect lead.send(Server.releases.update(other, renaming)) fails e and e.kind is :invalid
-    }
-
-    for name in ["{start}5", "{start} 4", "{letters}14"] { expect add_release(lead, name) succeeds }
-  })
-}
-
 test "an engineer sees the releases, but can't change them" with test_tabs {
   play(() => {
     (_, (ann, _)) = (add_release(signed_in("lead"), "OS 14"), invited("ann"))

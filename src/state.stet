@@ -13,7 +13,8 @@ import ./move_rules { is_copy }
 import ./roles { Role }
 import ./screen_rules
 
-// A form shows the message that follows each `where`.
+// A form shows the message that follows each `where`. texts.stet has the full rule against blank
+// text, and says why the tests for blanks here stay as they are.
 pub type UserName = Text
   where not it.is_blank() and it.char_count() <= 100, "Enter a name of up to 100 characters."
 

@@ -5,10 +5,10 @@ import ../share/upgrade_paths { UpgradePath }
 import ../share/work { Severity, Stage, Support }
 import ./access { Teammate }
 import ./account
-import ./jobs { Reason }
 import ./roles
 import ./screen_rules { is_at_risk, is_shelved_under, is_uncovered_under, stage_of }
 import ./state { State, SupportChange }
+import ./texts { Reason }
 import ./warnings { Finder, brings_bug_back }
 
 // This isn't part of releases.Release, where a change to it would stop a removal.

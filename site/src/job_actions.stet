@@ -5,8 +5,9 @@ import widgets/dialog
 import widgets/menus
 import ../../share/work { Move }
 import ../../src/board { Job }
-import ../../src/jobs { Copies, JobVersion, Reason, Remark }
+import ../../src/jobs { Copies, JobVersion, Remark }
 import ../../src/queue { QueuedJob }
+import ../../src/texts { Reason }
 import ./form_dialog { FormDialog }
 import ./layout { Field }
 
@@ -107,21 +108,21 @@ view RemarkDialog(move: Move, name: Str, seen: Seen<JobVersion>, copies: Copies,
   // The copies are first shown here, so only a change from now on stops a press.
   live named = calls.deciding_on(copies)
 
-  fn save(remark: Remark) {
-    if move is :mark_done { return await Server.jobs.mark_done(seen, remark) }
-    reason = Reason.of(remark)
-      else fail calls.invalid("Say why, for whoever looks at this next.", field: "remark")
+  // The form checks its field by the parameter's type, so a commit and a reason are saved apart.
+  fn save_commit(remark: Remark) { await Server.jobs.mark_done(seen, remark) }
+
+  fn save_reason(remark: Reason) {
     if move is :reopen {
-      await Server.jobs.reopen(seen, @named.seen, reason)
+      await Server.jobs.reopen(seen, @named.seen, remark)
     } else {
-      await Server.jobs.declare_unaffected(seen, reason)
+      await Server.jobs.declare_unaffected(seen, remark)
     }
   }
 
   <FormDialog class="job-dialog" aria-label="About {name}" on.close={on.close()}>
     <form
       on.submit={
-        await save(form)
+        if move is :mark_done { await save_commit(form) } else { await save_reason(form) }
         on.close()
       }
     >

@@ -2,9 +2,9 @@
 import locale
 import widgets/dialog
 import ../../share/work { Support }
-import ../../src/jobs { Reason }
 import ../../src/releases { Release }
 import ../../src/support { Figures, Question, Standing }
+import ../../src/texts { Reason }
 import ./asking { ask_and_save }
 import ./form_dialog { FormDialog }
 import ./layout { Field }

@@ -1,15 +1,15 @@
-// A name, a title, a note or a reason has to have something in it that can be seen.
+// Which names, titles, notes and reasons are refused, and with what message.
 import calls { Edit, ExportCall, Seen }
 import json
 import test_tabs { BrowserTab, css, open_tab }
 import server/scenarios { StoredRow, TestClient, anonymous, checkpoint, stored_rows }
-import ./account
+import ./account { signed_in }
 import ./bugs { BugDetails }
 import ./history
 import ./jobs
 import ./main { play }
 import ./people { id_of, name_edit }
-import ./releases { ReleaseDetails }
+import ./releases { ReleaseDetails, add_release }
 import ./team { Team }
 
 with scenarios, test_tabs
@@ -101,20 +101,7 @@ fn check_is_refused(tab: BrowserTab, field: Str, button: Str, text: Str) {
   expect tab.attribute(field, "aria-invalid") == "true" and tab.count(css(".field-error")) == 1
 }
 
-test "a release's name isn't made new by a character that can't be seen" {
-  set_time_limit(2m)
-  play(() => {
-    team = at_work()
-    for form in [new_release, release_editor] {
-      tab = form.open(team)
-      for name in ["OS 15\u{fffc}", "OS 15\u{2800}", "OS\u{2800}15", "\u{2800}", "\u{fffc}"] {
-        check_is_refused(tab, form.field, form.button, name)
-      }
-    }
-  })
-}
-
-test "such a character alone is refused at its field, as a title, a note, a name or a reason" {
+test "an unseen character alone is refused at its field, as a title, a note, a name or a reason" {
   set_time_limit(2m)
   play(() => {
     team = at_work()
@@ -254,5 +241,92 @@ test "each of those blanks is refused by itself" {
     for blank in blanks {
       expect send_everywhere(team, blank).all(status => status == 400)
     }
+  })
+}
+
+// ## Releases' names, which also have to look different from one another
+
+test "a release's name isn't made new by a character that can't be seen" {
+  set_time_limit(2m)
+  play(() => {
+    team = at_work()
+    for form in [new_release, release_editor] {
+      tab = form.open(team)
+      for name in ["OS 15\u{fffc}", "OS 15\u{2800}", "OS\u{2800}15", "\u{2800}", "\u{fffc}"] {
+        check_is_refused(tab, form.field, form.button, name)
+      }
+    }
+  })
+}
+
+test "two releases can't have names that look alike" {
+  play(() => {
+    lead = signed_in("lead")
+    (_, second) = (add_release(lead, "OS 14"), add_release(lead, "OS 15"))
+    expect add_release(lead, " os 14") fails e
+      and e.message == "There's already a release called OS 14."
+    renaming = Edit.of(ReleaseDetails { name: "OS 15" }, ReleaseDetails { name: "OS 14" })
+    expect lead.send(Server.releases.update(second, renaming)) fails e and e.kind is :invalid
+  })
+}
+
+test "a second space doesn't make a new name, since a page draws it as one" {
+  play(() => {
+    lead = signed_in("lead")
+    _ = add_release(lead, "OS 14")
+    expect add_release(lead, "OS  14") fails e
+      and e.message == "There's already a release called OS 14."
+  })
+}
+
+// What a paste can bring along. A page draws any run of the first as one space, and none of the
+// rest.
+const spaces: List<Text> = [
+  " ",
+  "  ",
+  "\t",
+  "\n",
+  "\u{a0}",
+  "\u{2009}",
+  "\u{202f}",
+  " \u{200b} ",
+  "\u{2800}",
+  " \u{2800}",
+]
+
+const unseen: List<Text> = [
+  "",
+  "\u{200b}",
+  "\u{200e}",
+  "\u{ad}",
+  "\u{2060}",
+  "\u{feff}",
+  "\u{fe0f}",
+  "\u{200d}",
+  "\u{fffc}",
+  "\u{1}",
+]
+
+type Pick = Int where 0 <= it < 10
+
+test "no release is added or renamed to look like another, or like nothing" (
+  gaps: [Pick; 3],
+  marks: [Pick; 3],
+  is_lower: Bool,
+) {
+  set_time_limit(2m)
+  (space, mark) = (gaps.map(i => spaces[i][..]), marks.map(i => unseen[i][..]))
+  play(() => {
+    lead = signed_in("lead")
+    (_, other) = (add_release(lead, "OS 14"), add_release(lead, "Other"))
+    letters = if is_lower { "o{mark[0]}s" } else { "O{mark[0]}S" }
+    start = "{space[0]}{letters}{space[1]}{mark[1]}1"
+    for name in ["{start}4{mark[2]}{space[2]}", "{mark[0]}\u{200b}{space[0]}"] {
+      renaming = Edit.of(ReleaseDetails { name: "Other" }, ReleaseDetails { name })
+      expect add_release(lead, name) fails e and e.kind is :invalid
+      expect lead.send(Server.releases.update(other, renaming)) fails e and e.kind is :invalid
+    }
+
+    for name in ["{start}5", "{start} 4", "{letters}14"] { expect add_release(lead, name) succeeds }
   })
 }
