@@ -1,7 +1,5 @@
 // Joining, signing in, and a user's own account.
-import calls
 import server/backend { Password, Session, User }
-import ../share/joining { anyone_may_join }
 import ./account_mail
 import ./roles
 import ./state { database, State }
@@ -17,10 +15,9 @@ export query me(user: User, db: State) -> Me {
   Me { name: name_of(db, user.id), is_lead: roles.is_lead(user.role) }
 }
 
-// The page calls this twice: the first call mails a code, and the second brings it. Without that, a
-// stranger could take someone's address, and be given their records by staff who go by it. The
-// function that's passed last runs in the transaction that adds the user. It can refuse them or
-// save rows.
+// Anyone may join, and then waits to be let in. The page calls this twice: the first call mails a
+// code, and the second brings it. Without that, a stranger could take an engineer's address, and be
+// let in by a lead who goes by it.
 export mutation join(
   edit session: Session,
   name: UserName,
@@ -30,7 +27,6 @@ export mutation join(
 ) by anyone {
   safe to repeat
 
-  if not anyone_may_join { fail calls.forbidden("You need an invitation to join.") }
   texts.check_name(name)
   account_mail.check_can_send()
   backend.sign_up_with_code(edit session, email, password, code, database, (draft, user) => {

@@ -209,7 +209,7 @@ type Step =
 
 data Unused { sender: Sender, code: Text, is_disabled: Bool = false }
 
-// Who can send, and what has become of each invitation, by the ticket's words.
+// Who can send, and what has become of each invitation, by the rule in NOTES.md.
 data Model {
   demoted: Set<Sender> = Set(),
   disabled: Set<Sender> = Set(),

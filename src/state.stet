@@ -33,8 +33,11 @@ pub type LongText = Text where it.char_count() <= 4_000, "Keep this to 4,000 cha
 pub data ReleaseDetails { name: ReleaseName, kernel: ShortText = "", phones: ShortText = "" }
 
 // `branched_from` is the id of the release whose fixes it started with, which may have gone since.
-// `ancestors` has that one, then its parent, and so on, so that removing one loses no link. It's
-// empty in a branch that was listed before copies were followed.
+// `ancestors` has that one, then its parent, and so on, so that removing one loses no link.
+//
+// Both stay because both are saved, and they can differ. A branch that was listed before copies
+// were followed has no ancestors, so `branched_from` is the only record of its parent. Copies are
+// followed by `ancestors`, and the rule on inherited fixes in rules.stet reads `branched_from`.
 pub data Release {
   details: ReleaseDetails,
   branched_from: Text? = none,

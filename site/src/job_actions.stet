@@ -132,7 +132,7 @@ view RemarkDialog(move: Move, name: Str, seen: Seen<JobVersion>, copies: Copies,
           "This also reopens the fix where it was inherited: {copies.join(", ")}."
         </p>
       }
-      <Field label={question(move)} name="remark" autocomplete="off" autofocus/>
+      <Field label={field_label(move)} name="remark" autocomplete="off" autofocus/>
       <footer>
         <button type="button" on.click={on.close()}>"Cancel"</button>
         <button class="primary">{move.label}</button>
@@ -141,7 +141,7 @@ view RemarkDialog(move: Move, name: Str, seen: Seen<JobVersion>, copies: Copies,
   </FormDialog>
 }
 
-table question(move: Move) -> Str {
+table field_label(move: Move) -> Str {
   :mark_done => "Commit or change (optional)"
   :reopen    => "What happened to the fix?"
   else       => "Why isn't it affected?"
