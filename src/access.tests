@@ -2,15 +2,15 @@ import server/access_test { Customer }
 import server/scenarios { TestClient, anonymous, checkpoint }
 import server/two_worlds
 import ../share/work { Move }
-import ./account { joined, mailed_code, signed_in }
+import ./board
 import ./bugs { BugDetails }
 import ./main { play }
-import ./people { invited, role_change }
+import ./people
 import ./releases { add_release }
 import ./reset
 import ./roles { Role }
 import ./team { call_for }
-import ./board
+import ./users { invited, joined, mailed_code, role_change, signed_in }
 
 // The team shares all of its work, so this tests the roles. It finds each export by itself.
 test "each route refuses the roles that may not use it" with scenarios {

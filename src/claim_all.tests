@@ -1,10 +1,10 @@
 // Claiming all of a bug's jobs at once.
 import tasks
 import server/scenarios { anonymous }
-import ./account { joined }
 import ./jobs { Haul, JobVersion }
 import ./main { play }
 import ./team { Team, call_for, claims_by }
+import ./users { joined }
 
 with scenarios
 

@@ -2,17 +2,17 @@
 import calls { Edit }
 import server/scenarios { TestClient }
 import ../share/work { Move, Severity, Support }
-import ./account { signed_in }
 import ./board
 import ./bugs { BugDetails }
 import ./main { play }
 import ./model { Model, Who }
 import ./model_screens { check_filters, check_screens }
-import ./people { id_of, role_change }
+import ./people
 import ./releases { ReleaseDetails }
 import ./removals
 import ./team { Team, remark_for }
 import ./upgrades
+import ./users { id_of, role_change, signed_in }
 
 // Chooses among the bugs or the releases that there are by then.
 type Pick = Int where 0 <= it < 6

@@ -2,9 +2,9 @@
 // These measure the page, so they run in Chromium.
 import test_tabs { BrowserTab, css, open_blank_tab }
 import server/scenarios
-import ./account { sign_in_by_form }
 import ./main { play }
 import ./team { Team }
+import ./users { sign_in_by_form }
 
 with scenarios, test_tabs
 

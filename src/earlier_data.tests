@@ -6,14 +6,13 @@
 // - Xan, a lead, and their unused invitation to spare@example.com, whose name is U+2800.
 import calls { Edit }
 import test_tabs { css, in_row }
-import server/scenarios { TestClient, anonymous, day, move_clock, start }
-import ./account { signed_in }
+import server/scenarios { TestClient, day, move_clock, start }
+import ./account
 import ./board
 import ./bugs { BugDetails }
 import ./main
-import ./people { role_change }
 import ./releases { ReleaseDetails }
-import ./reset
+import ./users { accept, role_change, signed_in }
 
 with scenarios, test_tabs
 
@@ -77,7 +76,7 @@ test "an invitation that was saved with no sender shows none, and outlasts Xan's
     tab = lead.open_tab("/people")
     expect tab.is_visible(in_row("spare@example.com", css(".muted", text: "invited")))
     expect lead.send(role_change(lead, "xan", :engineer)).is_empty()
-    anonymous().send(Server.reset.set_password(spare_code, "a-password"))
+    accept(spare_code)
     expect signed_in("spare").send(Server.account.me()).is_lead
   })
 }

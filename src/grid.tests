@@ -1,9 +1,9 @@
 import test_tabs { BrowserTab, css }
 import server/scenarios { wait }
 import ../share/work { Severity }
-import ./account { joined, signed_in }
 import ./main { play }
 import ./team { Team }
+import ./users { joined, signed_in }
 
 with scenarios, test_tabs
 

@@ -2,25 +2,14 @@
 import tasks
 import test_tabs { BrowserTab, css, in_row }
 import server/scenarios { TestClient, anonymous, checkpoint, consistently, day, kill, start, wait }
-import ./account { mailed_code, signed_in }
 import ./main { play }
-import ./people { id_of, invitation, invited, role_change }
+import ./people
+import ./releases
 import ./reset
 import ./roles { Role }
-import ./releases
+import ./users { accept, id_of, invitation, invite, invited, role_change, signed_in }
 
 with scenarios
-
-// Returns the code in the link that they're mailed.
-fn invite(sender: TestClient, name: Str, role: Role = :engineer) -> Text {
-  since = checkpoint()
-  sender.send(invitation(sender, name, role))
-  mailed_code(name, since)
-}
-
-fn accept(code: Str) {
-  anonymous().send(Server.reset.set_password(code, "a-password"))
-}
 
 test "a former lead can't come back by an invitation to another address of theirs" {
   play(() => {

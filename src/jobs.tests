@@ -1,10 +1,9 @@
 import tasks
 import server/scenarios { TestClient, kill, start }
-import ./account { joined }
-import ./main { play }
-import ./people { invited }
-import ./team { Team, call_for }
 import ./board
+import ./main { play }
+import ./team { Team, call_for }
+import ./users { invited, joined }
 
 with scenarios
 

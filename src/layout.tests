@@ -1,10 +1,9 @@
 // What has to fit on a screen. These measure the page, so they run in Chromium.
 import test_tabs { css }
 import server/scenarios
-import ./account { signed_in }
 import ./main { play }
-import ./people { invitation, invited }
 import ./team { Team }
+import ./users { invitation, invited, signed_in }
 
 with scenarios, test_tabs
 

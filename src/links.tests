@@ -1,9 +1,9 @@
 // Every link that a screen shows opens what it names.
 import test_tabs { BrowserTab, css, open_tab }
 import server/scenarios
-import ./account { signed_in }
 import ./main { play }
 import ./team { Team }
+import ./users { signed_in }
 
 with scenarios, test_tabs
 

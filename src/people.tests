@@ -1,43 +1,14 @@
-import calls { Edit, ExportCall }
 import tasks
 import test_tabs { css, open_tab }
-import server/scenarios { TestClient, anonymous, becomes_true, checkpoint, wait }
-import ./account { joined, mailed_code, signed_in }
+import server/scenarios { TestClient, becomes_true, checkpoint, wait }
+import ./account
 import ./main { play }
 import ./people
-import ./reset
 import ./roles { Role }
 import ./team { Team }
-
-// Returns someone whom the lead has invited, and their account's id.
-pub fn invited(name: Str, role: Role = :engineer) -> (TestClient, Text) {
-  (lead, since) = (signed_in("lead"), checkpoint())
-  lead.send(invitation(lead, name, role))
-  anonymous().send(Server.reset.set_password(mailed_code(name, since), "a-password"))
-  (signed_in(name), id_of(lead, name))
-}
-
-// These two are the calls that a page would send, if it were drawn now.
-pub fn invitation(lead: TestClient, name: Str, role: Role) -> ExportCall<()> {
-  invitees = lead.send(Server.people.list()).filter(it => it.is_invited)
-  shown = invitees.map(it => Invitee { id: it.id, role: it.role })
-  Server.people.invite(shown, name, "{name}@example.com", role)
-}
-
-pub fn role_change(lead: TestClient, name: Str, role: Role) -> ExportCall<List<Withdrawn>> {
-  person = listed(lead, name)
-  Server.people.set_role(person.id, person.role, role)
-}
-
-pub fn name_edit(was: Str, now: Str) -> Edit<Naming> {
-  Edit.of(Naming { name: was }, Naming { name: now })
-}
-
-pub fn id_of(lead: TestClient, name: Str) -> Text { listed(lead, name).id }
-
-fn listed(lead: TestClient, name: Str) -> Person {
-  everyone = lead.send(Server.people.list())
-  copy (everyone.first_where(it => it.email == "{name}@example.com") else panic("not listed"))
+import ./users {
+  accept, id_of, invitation, invited, joined, mailed_code, name_edit, person_named, role_change,
+  signed_in,
 }
 
 test "a lead invites another, demotes them, and disables them" with scenarios, test_tabs {
@@ -49,7 +20,7 @@ test "a lead invites another, demotes them, and disables them" with scenarios, t
     office.type("Their email", "ann@example.com")
     office.type("Their role", "lead")
     office.click("Invite")
-    anonymous().send(Server.reset.set_password(mailed_code("ann", since), "a-password"))
+    accept(mailed_code("ann", since))
 
     ann = signed_in("ann")
     expect ann.send(Server.people.list()).size == 2
@@ -165,7 +136,7 @@ test "a late rename can't undo a newer one, or name someone who has gone" with s
   })
 }
 
-fn role_of(lead: TestClient, name: Str) -> Role { listed(lead, name).role }
+fn role_of(lead: TestClient, name: Str) -> Role { person_named(lead, name).role }
 
 test "a late Let in doesn't demote someone who has been made a lead" with scenarios, test_tabs {
   play(() => {

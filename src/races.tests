@@ -4,8 +4,9 @@ import extra/data_table { Query }
 import server/scenarios
 import ./grid
 import ./main { play }
-import ./people { id_of, role_change }
+import ./people
 import ./team { Team, call_for }
+import ./users { id_of, role_change }
 
 with scenarios
 

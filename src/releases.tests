@@ -1,9 +1,8 @@
 import test_tabs { css }
 import server/scenarios { TestClient }
-import ./account { signed_in }
 import ./main { play }
-import ./people { invited }
 import ./team { Team }
+import ./users { invited, signed_in }
 
 with scenarios
 

@@ -3,9 +3,9 @@ import tasks
 import test_tabs { BrowserTab, css }
 import server/scenarios { becomes_true, kill, start, wait }
 import ./main { play }
-import ./people { invited }
 import ./releases { ReleaseDetails, add_release }
 import ./team { Team, call_for }
+import ./users { invited }
 
 with scenarios
 

@@ -2,16 +2,15 @@
 import calls { ExportCall, Seen }
 import server/scenarios { TestClient }
 import ../share/work { Move, Severity, Stage, Support }
-import ./account { signed_in }
 import ./board
 import ./bugs { BugDetails }
 import ./history { Deed }
 import ./jobs { Haul }
-import ./people { invited }
 import ./releases { ReleaseDetails, add_release }
 import ./removals
 import ./support { Question }
 import ./upgrades
+import ./users { invited, signed_in }
 
 pub data Team { lead: TestClient, ann: TestClient, bo: TestClient }
 

@@ -3,14 +3,15 @@ import calls { Edit, ExportCall, Seen }
 import json
 import test_tabs { BrowserTab, css, open_tab }
 import server/scenarios { StoredRow, TestClient, anonymous, checkpoint, stored_rows }
-import ./account { signed_in }
+import ./account
 import ./bugs { BugDetails }
 import ./history
 import ./jobs
 import ./main { play }
-import ./people { id_of, name_edit }
+import ./people
 import ./releases { ReleaseDetails, add_release }
 import ./team { Team }
+import ./users { id_of, name_edit, signed_in }
 
 with scenarios, test_tabs
 

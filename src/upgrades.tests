@@ -3,12 +3,11 @@ import test_tabs { BrowserTab, css }
 import text_search
 import unicode
 import server/scenarios
-import ./account { signed_in }
 import ./main { play }
-import ./people { invited }
 import ./releases { add_release }
 import ./removals
 import ./team { Team }
+import ./users { invited, signed_in }
 
 with scenarios
 
