@@ -6,10 +6,9 @@ import ./board
 import ./bugs { BugDetails }
 import ./main { play }
 import ./people
-import ./releases { add_release }
 import ./reset
 import ./roles { Role }
-import ./team { call_for }
+import ./team { add_release, call_for }
 import ./users { invited, joined, mailed_code, role_change, signed_in }
 
 // The team shares all of its work, so this tests the roles. It finds each export by itself.

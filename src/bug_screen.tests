@@ -32,8 +32,7 @@ test "an engineer carries a fix along, and the screen says what's at risk at eac
 
 test "the banner and a cell list several releases as a sentence would" {
   play(() => {
-    team = Team()
-    team.allow("C", "D")
+    team = Team.chain(names: ["A", "B", "C", "D"])
     team.fix(team.ann, team.file("Leak"), "A")
     tab = team.ann.open_tab("/bugs/1")
     expect tab.texts(css(".verdict"))

@@ -1,10 +1,9 @@
 import test_tabs { css }
 import server/scenarios { kill, start, wait }
 import ../share/work { Move, Severity }
-import ./grid { cards }
 import ./main { play }
-import ./releases { add_release }
-import ./team { Team }
+import ./screens { cards }
+import ./team { Team, add_release }
 
 with scenarios
 

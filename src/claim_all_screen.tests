@@ -2,8 +2,8 @@
 import test_tabs { BrowserTab, css }
 import server/scenarios { becomes_true, kill, start, wait }
 import ./main { play }
-import ./releases { add_release }
-import ./team { Team, claims_by }
+import ./screens { is_soon_told, messages }
+import ./team { Team, add_release, claims_by }
 
 with scenarios, test_tabs
 
@@ -11,15 +11,6 @@ with scenarios, test_tabs
 const delay = 1.5s
 
 fn buttons(tab: BrowserTab) -> List<Text> { tab.texts(css(".jobs-heading button")) }
-
-// The toasts, without the buttons that dismiss them.
-fn messages(tab: BrowserTab) -> List<Text> {
-  tab.texts(css(".toast")).map(text => text.replace(" ×", ""))
-}
-
-fn is_soon_told(tab: BrowserTab, message: Text) -> Bool {
-  becomes_true(15s, () => not messages(tab).is_empty()) and messages(tab) == [message]
-}
 
 test "one press claims the whole bug, and the button is back once two jobs are free" {
   play(() => {

@@ -2,16 +2,13 @@
 import calls { Edit }
 import server/scenarios { TestClient }
 import ../share/work { Move, Severity, Support }
-import ./board
-import ./bugs { BugDetails }
 import ./main { play }
 import ./model { Model, Who }
 import ./model_screens { check_filters, check_screens }
 import ./people
 import ./releases { ReleaseDetails }
 import ./removals
-import ./team { Team, remark_for }
-import ./upgrades
+import ./team { Team, add_release, remark_for }
 import ./users { id_of, role_change, signed_in }
 
 // Chooses among the bugs or the releases that there are by then.
@@ -81,8 +78,7 @@ fn Both.work(edit self, bug: Int, work: Work) {
     }
     :withdraw(from, to) => {
       upgrade = (@release(from), @release(to))
-      (from_id, to_id) = (@team.release(upgrade.0).id, @team.release(upgrade.1).id)
-      @team.lead.send(Server.upgrades.withdraw(from_id, to_id))
+      @team.withdraw(upgrade.0, upgrade.1)
       @model.upgrades.retain(it => it != upgrade)
     }
   }
@@ -97,8 +93,7 @@ fn Both.file(edit self, severity: Severity, unaffected: [Text]) {
 }
 
 fn Both.regrade(edit self, bug: Int, severity: Severity) {
-  was = @team.lead.send(Server.board.bug(bug)).details
-  _ = @team.lead.send(Server.bugs.update(bug, Edit.of(was, BugDetails { ..was, severity })))
+  @team.regrade(bug, severity)
   @model.regrade(bug, severity)
 }
 

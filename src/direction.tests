@@ -40,9 +40,7 @@ test "a warning between releases with Arabic and Hebrew names is drawn from left
   set_time_limit(2m)
   play(() => {
     (first, middle, last) = ("إصدار 14", "גרסה 15", "إصدار 16")
-    team = Team.with_releases([first, middle, last])
-    team.allow(first, middle)
-    team.allow(middle, last)
+    team = Team.chain(names: [first, middle, last])
     team.fix(team.ann, team.file("Leak"), first)
     for paths in read_everywhere(team.ann.open_tab("/"), css(".fix-grid td:last-child button")) {
       expect paths.has("{first} → {middle} → {last}")

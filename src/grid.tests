@@ -1,7 +1,8 @@
-import test_tabs { BrowserTab, css }
+import test_tabs { css }
 import server/scenarios { wait }
 import ../share/work { Severity }
 import ./main { play }
+import ./screens { cards }
 import ./team { Team }
 import ./users { joined, signed_in }
 
@@ -121,17 +122,9 @@ test "a card that's being marked done isn't pushed out by more urgent jobs" {
   })
 }
 
-// Each card's bug, and the way that its fix would be lost.
-pub fn cards(tab: BrowserTab) -> List<Text> {
-  (bugs, paths) =
-    (tab.texts(css(".warning-panel .bug-link")), tab.texts(css(".warning-panel .path")))
-  List.filled_by(bugs.size, i => "{bugs[i]}: {paths[i]}")
-}
-
 test "each warned bug gets a card before any gets a second" {
   play(() => {
-    team = Team()
-    team.allow("C", "D")
+    team = Team.chain(names: ["A", "B", "C", "D"])
     tab = team.ann.open_tab("/")
     steps: List<(Severity, List<Text>)> = [
       (:low, ["#1 Bug: A → B", "#1 Bug: A → B → C", "#1 Bug: A → B → C → D"]),

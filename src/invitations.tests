@@ -7,6 +7,7 @@ import ./people
 import ./releases
 import ./reset
 import ./roles { Role }
+import ./screens { messages }
 import ./users { accept, id_of, invitation, invite, invited, role_change, signed_in }
 
 with scenarios
@@ -46,10 +47,6 @@ fn choose(tab: BrowserTab, name: Str, action: Str) {
   tab.click(action)
 }
 
-fn is_told(tab: BrowserTab, message: Str) -> Bool {
-  tab.count(css(".toast")) == 1 and tab.has_text(css(".toast"), message)
-}
-
 test "a demotion withdraws just that lead's unused invitations, and says so" with test_tabs {
   play(() => {
     (lead, (xan, _)) = (signed_in("lead"), invited("xan", :lead))
@@ -62,10 +59,9 @@ test "a demotion withdraws just that lead's unused invitations, and says so" wit
     tab.set_network(each(:ok, :lost_reply(1)))
     choose(tab, "xan", "Make engineer")
     wait(15m)
-    expect is_told(
-      tab,
+    expect messages(tab) == [
       "xan's unused invitation was withdrawn. You can invite spare (spare@example.com, lead) again.",
-    )
+    ]
     expect not tab.has_text(css("table"), "spare")
     expect accept(spare) fails e and e.code == "bad-link"
 
@@ -78,6 +74,9 @@ test "a demotion withdraws just that lead's unused invitations, and says so" wit
   })
 }
 
+const di_was_withdrawn =
+  "xan's unused invitation was withdrawn. You can invite di (di@example.com, engineer) again."
+
 test "disabling a lead spares an invitation that another sent again, and enabling restores none"
     with test_tabs {
   play(() => {
@@ -85,7 +84,7 @@ test "disabling a lead spares an invitation that another sent again, and enablin
     (di, _, ed) = (invite(xan, "di"), invite(xan, "ed"), invite(lead, "ed"))
     tab = lead.open_tab("/people")
     choose(tab, "xan", "Disable, and free their jobs")
-    expect is_told(tab, "was withdrawn. You can invite di (di@example.com, engineer) again.")
+    expect messages(tab) == [di_was_withdrawn]
     accept(ed)
     choose(tab, "xan", "Enable")
     expect role_shown(tab, "xan") == "lead"
@@ -100,12 +99,12 @@ test "the message names every invitation that went, and there's none if none did
     _ = (invite(xan, "di"), invite(xan, "ed", role: :lead))
     tab = lead.open_tab("/people")
     choose(tab, "yun", "Make engineer")
-    expect role_shown(tab, "yun") == "engineer" and tab.count(css(".toast")) == 0
+    expect role_shown(tab, "yun") == "engineer" and messages(tab).is_empty()
     choose(tab, "xan", "Make engineer")
-    expect is_told(
-      tab,
-      "were withdrawn. You can invite di (di@example.com, engineer) and ed (ed@example.com, lead) again.",
-    )
+    expect messages(tab) == [
+      "xan's unused invitations were withdrawn. "
+        + "You can invite di (di@example.com, engineer) and ed (ed@example.com, lead) again.",
+    ]
   })
 }
 
@@ -119,7 +118,7 @@ test "the message comes even if the lead has left People by then" with test_tabs
     tab.set_network(:ok)
     tab.click("Jobs")
     wait(30s)
-    expect tab.title() == "Jobs" and is_told(tab, "di@example.com")
+    expect tab.title() == "Jobs" and messages(tab) == [di_was_withdrawn]
   })
 }
 

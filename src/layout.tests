@@ -8,9 +8,8 @@ import ./users { invitation, invited, signed_in }
 with scenarios, test_tabs
 
 // The releases form a chain. Three bugs with long titles are fixed in the second.
-fn chain_of(names: [Str]) -> Team {
-  team = Team.with_releases(names)
-  for i in 1..names.size { team.allow(names[i - 1], names[i]) }
+fn with_long_titles(names: [Str]) -> Team {
+  team = Team.chain(names: names)
   title = "usb: gadget: use after free when the cable is pulled out during a transfer, which lets any app become root on a phone"
   for _ in 0..3 {
     team.fix(team.ann, team.file(title, :high, unaffected: [names[names.size - 1]]), names[1])
@@ -35,7 +34,7 @@ const ten: [Str] = [
 test "ten releases fit in the grid at 1366 pixels, with room for a scroll bar" {
   set_time_limit(2m)
   play(() => {
-    tab = chain_of(ten).lead.open_tab("/")
+    tab = with_long_titles(ten).lead.open_tab("/")
     tab.resize(1366 - 17, 768)
     (grid, headings) = (tab.bounding_box(css(".fix-grid")), tab.bounding_boxes(css(".fix-grid th")))
     expect headings.size == 11 and headings[10].x + headings[10].width <= grid.x + grid.width + 0.5
@@ -49,7 +48,7 @@ test "ten releases fit in the grid at 1366 pixels, with room for a scroll bar" {
 test "on a phone, the cards leave room for the grid, and the last can still be claimed" {
   set_time_limit(2m)
   play(() => {
-    team = chain_of(["OS 13", "OS 14", "OS 15", "OS 16"])
+    team = with_long_titles(["OS 13", "OS 14", "OS 15", "OS 16"])
     tab = team.lead.open_tab("/")
     tab.resize(390, 664)
     (panel, nav) =
@@ -65,7 +64,7 @@ test "on a phone, the cards leave room for the grid, and the last can still be c
 test "a bug's map of seven releases can be read, and is swiped along on a phone" {
   set_time_limit(2m)
   play(() => {
-    tab = chain_of(ten[..7]).ann.open_tab("/bugs/1")
+    tab = with_long_titles(ten[..7]).ann.open_tab("/bugs/1")
     boxes = css(".box > rect")
 
     // A box is 132 pixels wide at its full size, where a name's letters are 13 high.
@@ -89,7 +88,7 @@ test "a bug's map of seven releases can be read, and is swiped along on a phone"
 test "Claim all is just above a bug's releases, which don't move when it goes" {
   set_time_limit(2m)
   play(() => {
-    tab = chain_of(ten[..4]).ann.open_tab("/bugs/1")
+    tab = with_long_titles(ten[..4]).ann.open_tab("/bugs/1")
     width = each(1366, 390)
     tab.resize(width, 1200)
     (button, list) = (tab.bounding_box("Claim all 2"), tab.bounding_box(css("table")))
@@ -103,7 +102,7 @@ test "Claim all is just above a bug's releases, which don't move when it goes" {
 test "on a phone, the message after Claim all doesn't cover the nav" {
   set_time_limit(2m)
   play(() => {
-    tab = chain_of(ten).ann.open_tab("/bugs/1")
+    tab = with_long_titles(ten).ann.open_tab("/bugs/1")
     tab.resize(390, 664)
     tab.click("Claim all 8")
     (toast, nav) =

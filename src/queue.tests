@@ -1,27 +1,23 @@
-import test_tabs { BrowserTab, css }
+import test_tabs { css }
 import server/scenarios { becomes_true, wait }
 import ./bugs { BugDetails }
 import ./main { play }
+import ./screens { jobs_listed }
 import ./team { Team }
 
 with scenarios, test_tabs
-
-pub fn listed(tab: BrowserTab) -> List<Text> {
-  (titles, releases) = (tab.texts(css("td .bug-link")), tab.texts(css("td strong")))
-  List.filled_by(titles.size, i => "{titles[i]} {releases[i]}")
-}
 
 test "warnings come first, even for a minor bug, and a job moves up when it gets one" {
   play(() => {
     team = Team.busy()
     tab = team.ann.open_tab("/jobs")
-    expect listed(tab)
+    expect jobs_listed(tab)
       == ["#5 Hang C", "#2 Typo B", "#2 Typo C", "#4 Root A", "#1 Glitch A", "#2 Typo D"]
     expect tab.texts(css("td .path")) == ["B → C", "A → B", "A → B → C"]
     expect tab.texts(css("td .aside")) == ["and 1 more"]
 
     team.allow("C", "D")
-    expect becomes_true(15s, () => listed(tab)[3] == "#2 Typo D")
+    expect becomes_true(15s, () => jobs_listed(tab)[3] == "#2 Typo D")
   })
 }
 
@@ -29,16 +25,16 @@ test "the jobs can be narrowed by engineer, release, severity and words" {
   play(() => {
     team = Team.busy()
     tab = team.ann.open_tab("/jobs?filter=holder:me")
-    expect listed(tab) == ["#4 Root A"]
+    expect jobs_listed(tab) == ["#4 Root A"]
     tab.visit("/jobs?filter=holder:others")
-    expect listed(tab) == ["#2 Typo C"]
+    expect jobs_listed(tab) == ["#2 Typo C"]
     tab.visit("/jobs?filter=holder:nobody,severity:low")
-    expect listed(tab) == ["#2 Typo B", "#2 Typo D"]
+    expect jobs_listed(tab) == ["#2 Typo B", "#2 Typo D"]
     tab.visit("/jobs?filter=release:{team.release("C").id}")
-    expect listed(tab) == ["#5 Hang C", "#2 Typo C"]
+    expect jobs_listed(tab) == ["#5 Hang C", "#2 Typo C"]
     tab.type("Search", "HANG")
     wait(2s)
-    expect listed(tab) == ["#5 Hang C"]
+    expect jobs_listed(tab) == ["#5 Hang C"]
   })
 }
 
@@ -60,10 +56,10 @@ test "of two bugs that are as bad, the older comes first, and either is found by
     _ = team.file("Older")
     _ = team.lead.send(Server.bugs.add([], BugDetails { title: "Newer", reference: "CVE-2027-77" }))
     tab = team.ann.open_tab("/jobs?filter=release:{team.release("A").id}")
-    expect listed(tab) == ["#1 Older A", "#2 Newer A"]
+    expect jobs_listed(tab) == ["#1 Older A", "#2 Newer A"]
     tab.type("Search", "cve-2027-77")
     wait(2s)
-    expect listed(tab) == ["#2 Newer A"]
+    expect jobs_listed(tab) == ["#2 Newer A"]
   })
 }
 
@@ -76,11 +72,11 @@ test "a job that's being marked done stays until its dialog closes, though it's 
     tab.type("Commit or change (optional)", "f00d")
     for _ in 0..7 { _ = team.file("Worse") }
     wait(1m)
-    expect listed(tab).size == 26
+    expect jobs_listed(tab).size == 26
     (button, remark) = each(("Mark done", "f00d"), ("Cancel", ""))
     tab.click(button)
     expect team.job(1, "A").remark == remark
-    expect listed(tab).size == 25 and not listed(tab).has("#1 Typo A")
+    expect jobs_listed(tab).size == 25 and not jobs_listed(tab).has("#1 Typo A")
   })
 }
 
@@ -99,7 +95,7 @@ test "an open dialog can't finish a job that has since gone to someone else" {
     expect tab.texts(css("dialog [role=alert]")) == ["bo has claimed this job."]
     expect team.job(4, "A").stage == :claimed and team.job(4, "A").engineer == "bo"
     tab.click("Cancel")
-    expect listed(tab).is_empty()
+    expect jobs_listed(tab).is_empty()
   })
 }
 
@@ -125,7 +121,7 @@ test "a search that's too long is refused, with a way back" {
     tab.paste("Search", "stack trace ".repeat(700))
     expect becomes_true(5s, () => tab.is_visible("That search or filter is too long."))
     tab.click("Jobs")
-    expect listed(tab).size == 6
+    expect jobs_listed(tab).size == 6
   })
 }
 
@@ -153,7 +149,7 @@ test "a sort in the address changes no order, and goes with the next search" {
     _ = team.file("Hang", :critical)
     sort = each("", "?sort=severity", "?sort=-title")
     (jobs, grid) = (team.ann.open_tab("/jobs{sort}"), team.ann.open_tab("/{sort}"))
-    expect listed(jobs) == ["#1 Leak B", "#1 Leak C", "#2 Hang A", "#2 Hang B", "#2 Hang C"]
+    expect jobs_listed(jobs) == ["#1 Leak B", "#1 Leak C", "#2 Hang A", "#2 Hang B", "#2 Hang C"]
     expect grid.texts(css(".fix-grid .bug-link")) == ["#1 Leak", "#2 Hang"]
     for (tab, path) in [(jobs, "/jobs"), (grid, "/")] {
       expect tab.address() == "{path}{sort}" and tab.count(css("th button")) == 0

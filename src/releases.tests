@@ -1,14 +1,10 @@
 import test_tabs { css }
-import server/scenarios { TestClient }
+import server/scenarios
 import ./main { play }
-import ./team { Team }
+import ./team { Team, add_release }
 import ./users { invited, signed_in }
 
 with scenarios
-
-pub fn add_release(lead: TestClient, name: Str) -> Text {
-  lead.send(Server.releases.add(ReleaseDetails { name }))
-}
 
 test "the lead adds, renames and removes a release" with test_tabs {
   play(() => {

@@ -1,16 +1,11 @@
 // What becomes of the jobs that a release's support doesn't cover.
-import calls { Edit }
 import tasks
 import test_tabs { BrowserTab, css }
 import server/scenarios { becomes_true, kill, start }
-import ../share/work { Severity }
-import ./board
-import ./bugs { BugDetails }
 import ./history
 import ./main { play }
-import ./queue { listed }
+import ./screens { jobs_listed }
 import ./team { Team, call_for }
-import ./upgrades
 
 with scenarios
 
@@ -25,18 +20,13 @@ test "a job is shelved when its warning goes, and a Claim from the earlier scree
     earlier = team.job(bug, "B")
     expect not earlier.is_shelved and earlier.warnings.size == 1 and earlier.moves.has(:pick_up)
 
-    team.lead.send(Server.upgrades.withdraw(team.release("A").id, team.release("B").id))
+    team.withdraw("A", "B")
     expect team.job(bug, "B").is_shelved and team.job(bug, "C").warnings.is_empty()
     expect team.bo.send(call_for(:pick_up, earlier)) fails e
       and e.message == "This job is shelved: B's support is Ended, and the job has no warning."
     expect team.bo.send(Server.history.of_bug(bug)).map(it => it.deed)
       == [:moved(:mark_done, "A", "abc123"), :moved(:pick_up, "A", ""), :filed]
   })
-}
-
-fn regrade(team: Team, bug: Int, severity: Severity) {
-  was = team.lead.send(Server.board.bug(bug)).details
-  _ = team.lead.send(Server.bugs.update(bug, Edit.of(was, BugDetails { ..was, severity })))
 }
 
 test "under Critical only, a job follows its bug's severity, unless it's claimed" {
@@ -46,9 +36,9 @@ test "under Critical only, a job follows its bug's severity, unless it's claimed
     bug = team.file("Leak", :high)
     expect team.make(team.lead, :pick_up, bug, "C") fails e
       and e.message.contains("C's support is Critical only")
-    regrade(team, bug, :critical)
+    team.regrade(bug, :critical)
     team.make(team.ann, :pick_up, bug, "C")
-    regrade(team, bug, :low)
+    team.regrade(bug, :low)
     expect team.job(bug, "C").engineer == "ann" and not team.job(bug, "C").is_shelved
     team.make(team.ann, :give_back, bug, "C")
     expect team.job(bug, "C").is_shelved
@@ -99,15 +89,15 @@ test "a shelved job isn't listed or counted, and comes back when its bug is made
     expect team.support_figures("A", :critical_only) == (1, 0, 0)
     team.set_support("A", :critical_only)
     (grid, jobs) = (team.ann.open_tab("/"), team.ann.open_tab("/jobs"))
-    expect listed(jobs) == ["#1 Root A", "#1 Root B", "#1 Root C", "#2 Leak B", "#2 Leak C"]
+    expect jobs_listed(jobs) == ["#1 Root A", "#1 Root B", "#1 Root C", "#2 Leak B", "#2 Leak C"]
     expect grid.texts(css(".figures li")) == ["0 yours", "5 unclaimed", "0 of 5 done", "1 shelved"]
     expect grid.texts(css(".fix-grid .tone-shelved")) == ["Shelved"]
     grid.click("#2 in A: Shelved")
     expect grid.is_visible("Outside this release's support, so it still has the bug")
     expect not grid.is_visible("Claim: #2 in A")
 
-    regrade(team, 2, :critical)
-    expect becomes_true(15s, () => listed(jobs).size == 6)
+    team.regrade(2, :critical)
+    expect becomes_true(15s, () => jobs_listed(jobs).size == 6)
     jobs.click("Claim: #2 in A")
     expect team.job(2, "A").engineer == "ann"
   })
@@ -130,7 +120,7 @@ test "a bug that's only shelved is finished, but no screen takes it for fixed" w
       tab.click("Shelved")
     }
 
-    expect listed(tab) == ["#1 Root A", "#2 Typo A"]
+    expect jobs_listed(tab) == ["#1 Root A", "#2 Typo A"]
     expect tab.texts(css("td .stage")) == ["Shelved", "Shelved"]
 
     tab.visit("/bugs/1")
@@ -170,9 +160,9 @@ test "a warned job is wanted where it isn't covered, beside those that are shelv
 
     tab.visit("/jobs?filter=holder:nobody")
     expect tab.texts(css("th")).has("Status") and not tab.texts(css("th")).has("Engineer")
-    expect listed(tab) == ["#1 Root C", "#2 Leak C"]
+    expect jobs_listed(tab) == ["#1 Root C", "#2 Leak C"]
     tab.visit("/jobs?filter=holder:shelved,holder:me")
-    expect listed(tab) == ["#1 Root B", "#2 Leak A", "#2 Leak B"]
+    expect jobs_listed(tab) == ["#1 Root B", "#2 Leak A", "#2 Leak B"]
   })
 }
 
@@ -186,7 +176,7 @@ test "Shelved and Claimed by you, ticked together, list both kinds in order of u
     tab = team.ann.open_tab("/jobs")
     tab.click(css("button", text: "Status"))
     for status in ["Shelved", "Claimed by you"] { tab.click(status) }
-    expect listed(tab) == ["#1 Leak C", "#2 Hang A", "#2 Hang B"]
+    expect jobs_listed(tab) == ["#1 Leak C", "#2 Hang A", "#2 Hang B"]
     expect tab.texts(css("td .stage")) == ["Claimed by you", "Shelved", "Claimed by you"]
   })
 }
@@ -262,7 +252,7 @@ test "a copy in an Ended branch is reopened and shelved, until a warning brings 
     }
 
     tab.visit("/jobs")
-    expect listed(tab) == ["#1 Leak Fold", "#1 Leak A", "#1 Leak B"]
+    expect jobs_listed(tab) == ["#1 Leak Fold", "#1 Leak A", "#1 Leak B"]
     expect tab.texts(css("td .path")) == ["C → Fold"] and not team.job(1, "Fold").is_covered
     tab.visit("/")
     expect columns(tab) == ["A", "B", "C", "Fold"] and not tab.is_visible("Show ended releases")

@@ -3,8 +3,8 @@ import tasks
 import test_tabs { BrowserTab, css }
 import server/scenarios { becomes_true, kill, start, wait }
 import ./main { play }
-import ./releases { ReleaseDetails, add_release }
-import ./team { Team, call_for }
+import ./releases { ReleaseDetails }
+import ./team { Team, add_release, call_for }
 import ./users { invited }
 
 with scenarios

@@ -1,12 +1,13 @@
-// The team that most scenes start with.
-import calls { ExportCall, Seen }
+// The team that most scenes start with, and helpers for the calls that change its work. The other
+// shared helpers are in users.tests and screens.tests.
+import calls { Edit, ExportCall, Seen }
 import server/scenarios { TestClient }
 import ../share/work { Move, Severity, Stage, Support }
 import ./board
 import ./bugs { BugDetails }
 import ./history { Deed }
 import ./jobs { Haul }
-import ./releases { ReleaseDetails, add_release }
+import ./releases { ReleaseDetails }
 import ./removals
 import ./support { Question }
 import ./upgrades
@@ -14,41 +15,67 @@ import ./users { invited, signed_in }
 
 pub data Team { lead: TestClient, ann: TestClient, bo: TestClient }
 
+// ## Teams to start with
+
 pub fn Team.with_releases(names: [Str]) -> Team {
   team = Team { lead: signed_in("lead"), ann: invited("ann").0, bo: invited("bo").0 }
   for name in names { _ = add_release(team.lead, name) }
   team
 }
 
-// Phones upgrade from A to B, and from B to C. D stands alone.
+// Phones upgrade from each of those releases to the next.
+pub fn Team.chain(names: [Str] = ["A", "B", "C"]) -> Team {
+  team = Team.with_releases(names)
+  for i in 1..names.size { team.allow(names[i - 1], names[i]) }
+  team
+}
+
+// The chain A → B → C, and D, which stands alone.
 pub fn Team.new() -> Team {
-  team = Team.with_releases(["A", "B", "C", "D"])
-  team.allow("A", "B")
-  team.allow("B", "C")
+  team = Team.chain()
+  _ = add_release(team.lead, "D")
   team
 }
 
-// The same, without D.
-pub fn Team.chain() -> Team {
-  team = Team.with_releases(["A", "B", "C"])
-  team.allow("A", "B")
-  team.allow("B", "C")
-  team
-}
-
-// The same chain, in which Ann has fixed #1 in A. B and C have warnings.
+// The chain A → B → C, in which Ann has fixed #1 in A.
 pub fn Team.with_fix() -> Team {
   team = Team.chain()
   team.fix(team.ann, team.file("Leak"), "A")
   team
 }
 
-// Phones upgrade from A to B to C to D, and #1 affects all four.
+// The chain A → B → C → D, in which #1 is open everywhere.
 pub fn Team.with_bug() -> Team {
-  team = Team()
-  team.allow("C", "D")
+  team = Team.chain(names: ["A", "B", "C", "D"])
   _ = team.file("Leak")
   team
+}
+
+// Files five bugs, in an order that's neither that of their urgency nor of their severity.
+//
+//                           A          B          C          D
+//     #1 Glitch, medium     open       -          -          -
+//     #2 Typo, low          fixed      WARNED     WARNED     open      Bo has claimed it in C.
+//     #3 Solved, critical   -          -          fixed      -
+//     #4 Root, critical     claimed    -          fixed      -         Ann has claimed it in A.
+//     #5 Hang, high         fixed      fixed      WARNED     -
+pub fn Team.busy() -> Team {
+  team = Team()
+  _ = team.file("Glitch", :medium, unaffected: ["B", "C", "D"])
+  team.fix(team.ann, team.file("Typo", :low), "A")
+  team.make(team.bo, :pick_up, 2, "C")
+  team.fix(team.bo, team.file("Solved", :critical, unaffected: ["A", "B", "D"]), "C")
+  team.fix(team.bo, team.file("Root", :critical, unaffected: ["B", "D"]), "C")
+  team.make(team.ann, :pick_up, 4, "A")
+  team.fix(team.ann, team.file("Hang", :high, unaffected: ["D"]), "A")
+  team.fix(team.ann, 5, "B")
+  team
+}
+
+// ## Releases
+
+pub fn add_release(lead: TestClient, name: Str) -> Text {
+  lead.send(Server.releases.add(ReleaseDetails { name }))
 }
 
 pub fn Team.release(self, name: Str) -> releases.Release {
@@ -95,9 +122,20 @@ pub fn Team.allow(self, from: Str, to: Str) {
   @lead.send(Server.upgrades.allow(@release(from).id, @release(to).id))
 }
 
+pub fn Team.withdraw(self, from: Str, to: Str) {
+  @lead.send(Server.upgrades.withdraw(@release(from).id, @release(to).id))
+}
+
+// ## Bugs and jobs
+
 pub fn Team.file(self, title: Str, severity: Severity = :medium, unaffected: [Str] = []) -> Int {
   ids = unaffected.map(name => copy @release(name).id)
   @lead.send(Server.bugs.add(ids, BugDetails { title, severity }))
+}
+
+pub fn Team.regrade(self, bug: Int, severity: Severity) {
+  was = @lead.send(Server.board.bug(bug)).details
+  _ = @lead.send(Server.bugs.update(bug, Edit.of(was, BugDetails { ..was, severity })))
 }
 
 // The call that confirms the question about deleting a bug, if that's asked now.
@@ -161,25 +199,4 @@ pub table remark_for(move: Move) -> Str {
   :reopen             => "It was reverted"
   :declare_unaffected => "No such driver"
   else                => ""
-}
-
-// Files five bugs, in an order that's neither that of their urgency nor of their severity.
-//
-//                           A          B          C          D
-//     #1 Glitch, medium     open       -          -          -
-//     #2 Typo, low          fixed      WARNED     WARNED     open      Bo has claimed it in C.
-//     #3 Solved, critical   -          -          fixed      -
-//     #4 Root, critical     claimed    -          fixed      -         Ann has claimed it in A.
-//     #5 Hang, high         fixed      fixed      WARNED     -
-pub fn Team.busy() -> Team {
-  team = Team()
-  _ = team.file("Glitch", :medium, unaffected: ["B", "C", "D"])
-  team.fix(team.ann, team.file("Typo", :low), "A")
-  team.make(team.bo, :pick_up, 2, "C")
-  team.fix(team.bo, team.file("Solved", :critical, unaffected: ["A", "B", "D"]), "C")
-  team.fix(team.bo, team.file("Root", :critical, unaffected: ["B", "D"]), "C")
-  team.make(team.ann, :pick_up, 4, "A")
-  team.fix(team.ann, team.file("Hang", :high, unaffected: ["D"]), "A")
-  team.fix(team.ann, 5, "B")
-  team
 }

@@ -9,8 +9,8 @@ import ./history
 import ./jobs
 import ./main { play }
 import ./people
-import ./releases { ReleaseDetails, add_release }
-import ./team { Team }
+import ./releases { ReleaseDetails }
+import ./team { Team, add_release }
 import ./users { id_of, name_edit, signed_in }
 
 with scenarios, test_tabs

@@ -4,9 +4,9 @@ import text_search
 import unicode
 import server/scenarios
 import ./main { play }
-import ./releases { add_release }
+import ./releases
 import ./removals
-import ./team { Team }
+import ./team { Team, add_release }
 import ./users { invited, signed_in }
 
 with scenarios

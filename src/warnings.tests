@@ -3,7 +3,6 @@ import server/scenarios
 import ./main { play }
 import ./team { Team }
 import ./board
-import ./upgrades
 
 with scenarios
 
@@ -57,7 +56,7 @@ test "warnings follow changes to the upgrades, and go round a loop" {
     team.fix(team.ann, bug, "C")
     team.allow("C", "A")
     expect warned(team, bug) == ["CA", "CAB"]
-    team.lead.send(Server.upgrades.withdraw(team.release("A").id, team.release("B").id))
+    team.withdraw("A", "B")
     expect warned(team, bug) == ["CA"]
     team.remove("C")
     expect warned(team, bug).is_empty()
