@@ -1,5 +1,4 @@
 // What becomes of the fixes and rulings that a branch has inherited.
-import calls { Seen }
 import tasks
 import test_tabs { BrowserTab, css }
 import server/scenarios { kill, start, wait }

@@ -1,5 +1,5 @@
 // Checks what each screen is sent against model.tests.
-import extra/data_table { Query, ServerPage }
+import extra/data_table { Query }
 import server/scenarios { TestClient }
 import ../share/work { Move, Progress, Severity }
 import ./board { Bug, Job, Warning }

@@ -1,4 +1,3 @@
-import calls { Seen }
 import server/scenarios
 import ./main { play }
 import ./team { Team }
