@@ -60,8 +60,8 @@ The screens:
 
 Bugs and releases:
 - A bug has to affect at least one release when it's filed.
-- Every bug affects a new release, unless it's branched. A branch starts with the fixes and rulings that
-  its parent has when it's listed, but not its claims.
+- Every bug affects a new release, unless it's branched. A branch's copies are taken when it's listed, and
+  it gets none of its parent's claims.
 - Every release starts with Full support, even a branch of one that has less. A lead changes it in any
   direction, with a reason, but not to what it already is. Releases shows just the last change.
 - In "Upgrades to", Enter chooses the first release that's listed, and one that's already chosen isn't
@@ -106,5 +106,3 @@ What people type:
   meanwhile, the next press is stopped, once.
 - Once anything has been entered in a dialog, Escape or a click outside it asks before discarding that.
   Cancel doesn't ask.
-- A search, or a set of filters, of over 8,000 bytes is refused.
-- A bug can have any number of notes, and its screen loads them all.
